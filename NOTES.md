@@ -1,0 +1,19 @@
+# Notes
+
+## Open questions about the spec
+- **Who is the current holder while shifts overlap?** We chose the person whose shift began last, so new items go to the incoming person from the start of their shift. The outgoing person may still finish their own items. Two people can't share a role's new items, so a team needs a role for each post.
+- **Who answers for an item if the shift ends before the handover is confirmed?** Nobody: it goes on the uncovered list. We don't name someone who has gone home, or someone who hasn't agreed to take it.
+- **How is patient information kept out?** No program can recognize it in free text, so a message has none. It's made of a fixed verb, a count, and names from a catalog that the coordinators keep. If staff need free text, this rule becomes a matter of trust.
+- **May a sender take a message back?** The spec keeps a message until it's accepted and completed, so no.
+- **Who may change the roster?** Only coordinators, even for a swap that both people have agreed to.
+
+## Rules that must always hold
+1. Every open item has exactly one responsible person, who is on duty in its role, or else it's on the uncovered list. It's never both.
+2. An item stays open until the person responsible for it has accepted it and then completed it. Reading it never closes it.
+3. An item changes hands only when the incoming person confirms a handover list that has it. Later arrivals are offered separately.
+4. The gaps that I'm shown are exactly the times when nobody is on the roster.
+5. Once the server has said OK, it doesn't forget, even if the power fails.
+6. Nothing that staff type about a patient can be stored.
+7. Nobody acts without signing in, and only a coordinator changes the roles, the roster or the catalog.
+
+## Other rules
