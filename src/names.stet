@@ -1,0 +1,10 @@
+// The names of people, roles and things. A name is checked once, where it's read.
+
+pub type Name = Text where is_name(it)
+
+// A name can't begin with "-", since a reply uses that for "nobody".
+fn is_name(text: Str) -> Bool {
+  1 <= text.size <= 40
+    and text[0] is 'a'..='z' | '0'..='9'
+    and text.bytes.all(c => c is 'a'..='z' | '0'..='9' | '-' | '.' | '_')
+}
