@@ -1,10 +1,24 @@
 // Carries out a request, and words its reply. Nothing here waits.
-import ./protocol { Command, Query }
+import ./protocol { AdminCommand, Command, Query }
+import ./rejection { Rejection }
 import ./scheduling
+import ./staff { User }
 import ./state { State }
 
 // `state` is a draft, which the caller discards if the command is rejected.
-pub fn run(edit state: State, command: Command) -> Text {
+pub fn run(edit state: State, user: User, command: Command) -> Text {
+  // Only a coordinator changes the roles.
+  claim if not user.is_coordinator { identical(state.roles, old state.roles) }
+
+  match command {
+    :admin(admin_command) => {
+      if not user.is_coordinator { fail Rejection.not_coordinator }
+      run_admin(edit state, admin_command)
+    }
+  }
+}
+
+fn run_admin(edit state: State, command: AdminCommand) -> Text {
   match command {
     :add_role(role) => {
       scheduling.add_role(edit state, role)

@@ -7,21 +7,35 @@ import server/rules
 import ./commands
 import ./protocol
 import ./rejection { Rejection }
+import ./staff { Staff, User }
 import ./state { database }
 
 const max_line_size = 1_024
+const signed_in_idle_timeout = 30m
 
 pub const options: listener.Options = listener.Options {
-  idle_timeout: 30m,
+  idle_timeout: 30s,  // until the client has signed in
   request_read_timeout: 30s,
   shutdown_timeout: 4s,
 }
 
-pub fn handle_connection(edit connection: listener.Connection) {
+pub fn handle_connection(edit connection: listener.Connection, staff: Staff) {
+  connection.mark_idle()
+  first_line = connection.read_line(max_line_size)
+  user = staff.sign_in(connection.socket, protocol.parse_login(first_line)) catch reason {
+    return connection.send("ERR {reason.words()}\n")
+  }
+
+  connection.send("OK {user.name}\n")
+  connection.idle_timeout = signed_in_idle_timeout
+  serve_requests(edit connection, user)
+}
+
+fn serve_requests(edit connection: listener.Connection, user: User) {
   loop {
     connection.mark_idle()  // A shutdown doesn't wait for a connection that is between requests.
     line = connection.read_line(max_line_size)
-    reply = respond(line) catch e {
+    reply = respond(user, line) catch e {
       match e {
         // The client may be speaking another protocol, so its later lines mustn't run as commands.
         Rejection(:unknown_command) => return connection.send("ERR unknown_command\n")
@@ -37,11 +51,11 @@ pub fn handle_connection(edit connection: listener.Connection) {
   }
 }
 
-fn respond(line: [u8]) -> Text {
+fn respond(user: User, line: [u8]) -> Text {
   match protocol.parse(line) {
     :query(query) => commands.answer(database.state(), query)
     :command(command) =>
-      database.change(rules.no_caller(), (state, _) => commands.run(edit state, command))
+      database.change(rules.no_caller(), (state, _) => commands.run(edit state, user, command))
   }
 }
 

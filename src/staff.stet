@@ -1,0 +1,37 @@
+// Who may sign in, and who is a coordinator. Both are read once, at startup.
+import net
+import settings
+import server/auth_throttle
+import server/config
+import ./names { Name }
+import ./rejection { Rejection }
+
+pub type Staff { tokens: config.Tokens, coordinators: List<Text> }
+
+// Someone who has signed in. Only this module can make one.
+pub type User { pub readonly name: Name, pub readonly is_coordinator: Bool }
+
+pub fn from_settings() -> Staff {
+  tokens = config.tokens_from_env("TOKENS")
+  if tokens.names().any(name => Name.of(name) is none) {
+    fail settings.invalid("TOKENS", "has a name that isn't 1 to 40 of a-z, 0-9, '-', '.' and '_'")
+  }
+
+  coordinators = settings.list("COORDINATORS") else []
+  if coordinators.is_empty() or not coordinators.all(name => tokens.has(name)) {
+    fail settings.invalid("COORDINATORS", "has to list one or more of the names in TOKENS")
+  }
+
+  Staff { tokens, coordinators }
+}
+
+pub fn Staff.sign_in(self, socket: net.Conn, token: Str) -> User {
+  match auth_throttle.verify_token_text(socket, token, @tokens) {
+    :valid(name) => User {
+      name: Name.of(name) else panic("the names were checked at startup"),
+      is_coordinator: @coordinators.has(name),
+    }
+    :invalid => fail Rejection.bad_token
+    :try_later => fail Rejection.try_later
+  }
+}
