@@ -1,40 +1,56 @@
-// Carries out a request, and words its reply. Nothing here waits.
+// Carries out a request. Nothing here waits.
+import ./names { Name }
 import ./protocol { AdminCommand, Command, Query }
 import ./rejection { Rejection }
+import ./replies { listing }
 import ./scheduling
-import ./staff { User }
 import ./state { State }
 
+// Who is asking, and when.
+pub data Context {
+  person: Name,
+  is_coordinator: Bool,
+  everyone: Frozen<Set<Text>>,  // all who can sign in
+  now: Moment,
+}
+
 // `state` is a draft, which the caller discards if the command is rejected.
-pub fn run(edit state: State, user: User, command: Command) -> Text {
-  // Only a coordinator changes the roles.
-  claim if not user.is_coordinator { identical(state.roles, old state.roles) }
+pub fn run(edit state: State, context: Context, command: Command) -> Text {
+  // Only a coordinator changes the roles or the roster.
+  claim if not context.is_coordinator {
+    identical(state.roles, old state.roles) and identical(state.shifts, old state.shifts)
+  }
 
   match command {
     :admin(admin_command) => {
-      if not user.is_coordinator { fail Rejection.not_coordinator }
-      run_admin(edit state, admin_command)
+      if not context.is_coordinator { fail Rejection.not_coordinator }
+      run_admin(edit state, context, admin_command)
     }
   }
 }
 
-fn run_admin(edit state: State, command: AdminCommand) -> Text {
+fn run_admin(edit state: State, context: Context, command: AdminCommand) -> Text {
   match command {
-    :add_role(role) => {
-      scheduling.add_role(edit state, role)
-      "OK"
+    :add_role(role) => scheduling.add_role(edit state, role)
+    :add_shift(shift) => {
+      if not context.everyone.has(shift.person) { fail Rejection.no_such_person }
+      return "OK {scheduling.add_shift(edit state, shift, context.now)}"
     }
+    :cancel_shift(id) => scheduling.cancel_shift(edit state, id, context.now)
   }
+
+  "OK"
 }
 
-pub fn answer(state: State, query: Query) -> Text {
+pub fn answer(state: State, context: Context, query: Query) -> Text {
+  now = context.now
   match query {
-    :roles => listing(state.roles.all().keys().map(role => "{role}"))
+    :roles => listing(
+      state.roles.all().keys().map(role => replies.role_line(role, state.holder(role, now)))
+    )
+    :roster(role) => listing(
+      scheduling.upcoming_shifts(state, role, now)
+        .map(((id, shift)) => replies.shift_line(id, shift))
+    )
   }
-}
-
-fn listing(lines: [Text]) -> Text {
-  var reply = "OK {lines.size}"
-  for line in lines { reply.add("\n{line}") }
-  reply
 }

@@ -83,7 +83,7 @@ test "roles survive a power failure" {
     power_loss()
     start([])
     reconnect("ann")
-    expect send("ann", "ROLES") == "OK 1\nporter"
+    expect send("ann", "ROLES") == "OK 1\nporter -"
   })
 }
 

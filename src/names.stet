@@ -1,4 +1,6 @@
-// The names of people, roles and things. A name is checked once, where it's read.
+// Names and IDs. A name is checked once, where it's read.
+
+pub type ShiftId = distinct Int
 
 pub type Name = Text where is_name(it)
 

@@ -1,16 +1,18 @@
 // Parses a line into a request. README.md lists the commands.
-import ./names { Name }
+import time
+import ./names { Name, ShiftId }
 import ./rejection { Rejection }
+import ./roster { Shift }
 
 pub type Request = query(Query) | command(Command)
 
 // A query only reads.
-pub type Query = | roles
+pub type Query = roles | roster(role: Name)
 
 pub type Command = | admin(AdminCommand)
 
 // These are for coordinators.
-pub type AdminCommand = | add_role(role: Name)
+pub type AdminCommand = add_role(role: Name) | add_shift(Shift) | cancel_shift(ShiftId)
 
 // Returns the token in a connection's first line.
 pub fn parse_login(line: [u8]) -> Text {
@@ -23,7 +25,10 @@ pub fn parse(line: [u8]) -> Request {
   text = line.utf8() else fail Rejection.unknown_command
   match text.words().list()[..] {
     ["ROLE", role] => admin(:add_role(parse_name(role)))
+    ["SHIFT", role, person, start, end] => admin(:add_shift(parse_shift(role, person, start, end)))
+    ["CANCEL", id] => admin(:cancel_shift(ShiftId(parse_number(id))))
     ["ROLES"] => :query(:roles)
+    ["ROSTER", role] => :query(:roster(parse_name(role)))
     [word, ..] if is_command(word) => fail Rejection.bad_arguments
     else => fail Rejection.unknown_command
   }
@@ -31,6 +36,21 @@ pub fn parse(line: [u8]) -> Request {
 
 fn admin(take command: AdminCommand) -> Request { :command(:admin(command)) }
 
-fn is_command(word: Str) -> Bool { word is "ROLE" | "ROLES" }
+fn is_command(word: Str) -> Bool { word is "ROLE" | "SHIFT" | "CANCEL" | "ROLES" | "ROSTER" }
 
 fn parse_name(word: Str) -> Name { Name.of(word) else fail Rejection.bad_arguments }
+
+fn parse_number(word: Str) -> Int { word.parse_digits(10) else fail Rejection.bad_arguments }
+
+// Replies show whole seconds, so a fraction would hide a gap between two shifts.
+fn parse_time(word: Str) -> Moment {
+  moment = time.parse(word) else fail Rejection.bad_arguments
+  if moment != moment.round_down(1s) { fail Rejection.bad_arguments }
+  moment
+}
+
+fn parse_shift(role: Str, person: Str, start_word: Str, end_word: Str) -> Shift {
+  (start, end) = (parse_time(start_word), parse_time(end_word))
+  if end <= start { fail Rejection.bad_arguments }
+  Shift { role: parse_name(role), person: parse_name(person), start, end }
+}

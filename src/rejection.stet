@@ -7,7 +7,17 @@ pub type Rejection =
   | unknown_command
   | bad_arguments  // There are too many or too few, or one is malformed or out of range.
   | exists         // That name is already in use.
-  | full           // The request would go over one of the server's limits.
+  | no_such_role
+  | no_such_person
+  | no_such_shift
+  | already_ended       // The shift would be wholly in the past.
+  | duplicate(id: Int)  // The same shift is already there, with this ID.
+  | full                // The request would go over one of the server's limits.
 
 // What the client is told, after "ERR".
-pub fn Rejection.words(self) -> Text { @name }
+pub fn Rejection.words(self) -> Text {
+  match self {
+    :duplicate(id) => "duplicate {id}"
+    else => "{self}".trim_prefix(":")
+  }
+}

@@ -1,12 +1,57 @@
 // Keeps the roles and their rosters.
-import ./names { Name }
+import ./names { Name, ShiftId }
 import ./rejection { Rejection }
+import ./roster { Shift }
 import ./state { Role, State }
 
 const max_roles = 1_000
+const max_shifts = 50_000
+const max_shifts_per_role = 2_000
 
 pub fn add_role(edit state: State, role: Name) {
   if state.roles.has(role) { fail Rejection.exists }
   if state.roles.size() >= max_roles { fail Rejection.full }
   state.roles.insert(role, Role {})
+}
+
+pub fn add_shift(edit state: State, shift: Shift, now: Moment) -> ShiftId {
+  state.check_role(shift.role)
+  if shift.end <= now { fail Rejection.already_ended }
+  forget_ended_shifts(edit state, now)
+
+  others = state.shifts.all_with_key(it => it.role, shift.role).to_list()
+  for (id, other) in others {
+    if other == shift { fail Rejection.duplicate(Int(id)) }
+  }
+
+  if others.size >= max_shifts_per_role or state.shifts.size() >= max_shifts { fail Rejection.full }
+  id = ShiftId(state.next_id(:shift))
+  state.shifts.insert(id, shift)
+  id
+}
+
+fn forget_ended_shifts(edit state: State, now: Moment) {
+  for id in state.shifts.all_by(it => it.end).through(now).keys() { state.shifts.remove(id) }
+}
+
+pub fn cancel_shift(edit state: State, id: ShiftId, now: Moment) {
+  _ = upcoming_shift(state, id, now)
+  state.shifts.remove(id)
+}
+
+// A shift that has ended counts as gone, whether or not it has been removed yet.
+fn upcoming_shift(state: State, id: ShiftId, now: Moment) -> Shift {
+  shift = state.shifts.get(id) else fail Rejection.no_such_shift
+  if shift.end <= now { fail Rejection.no_such_shift }
+  shift
+}
+
+// Returns the shifts that haven't ended, in the order that they begin.
+pub fn upcoming_shifts(state: State, role: Name, now: Moment) -> List<(ShiftId, Shift)> {
+  state.check_role(role)
+  state.shifts
+    .all_with_key(it => it.role, role)
+    .to_list()
+    .filter(((_, shift)) => now < shift.end)
+    .sorted_by(((_, shift)) => shift.start)
 }

@@ -6,10 +6,14 @@ import server/config
 import ./names { Name }
 import ./rejection { Rejection }
 
-pub type Staff { tokens: config.Tokens, coordinators: List<Text> }
+pub type Staff { tokens: config.Tokens, coordinators: List<Text>, everyone: Frozen<Set<Text>> }
 
 // Someone who has signed in. Only this module can make one.
-pub type User { pub readonly name: Name, pub readonly is_coordinator: Bool }
+pub type User {
+  pub readonly name: Name,
+  pub readonly is_coordinator: Bool,
+  pub readonly colleagues: Frozen<Set<Text>>,
+}
 
 pub fn from_settings() -> Staff {
   tokens = config.tokens_from_env("TOKENS")
@@ -22,7 +26,7 @@ pub fn from_settings() -> Staff {
     fail settings.invalid("COORDINATORS", "has to list one or more of the names in TOKENS")
   }
 
-  Staff { tokens, coordinators }
+  Staff { tokens, coordinators, everyone: Frozen.of(Set.of(tokens.names())) }
 }
 
 pub fn Staff.sign_in(self, socket: net.Conn, token: Str) -> User {
@@ -30,6 +34,7 @@ pub fn Staff.sign_in(self, socket: net.Conn, token: Str) -> User {
     :valid(name) => User {
       name: Name.of(name) else panic("the names were checked at startup"),
       is_coordinator: @coordinators.has(name),
+      colleagues: @everyone,
     }
     :invalid => fail Rejection.bad_token
     :try_later => fail Rejection.try_later

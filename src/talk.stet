@@ -4,7 +4,7 @@ import error
 import net
 import server/listener
 import server/rules
-import ./commands
+import ./commands { Context }
 import ./protocol
 import ./rejection { Rejection }
 import ./staff { Staff, User }
@@ -53,10 +53,16 @@ fn serve_requests(edit connection: listener.Connection, user: User) {
 
 fn respond(user: User, line: [u8]) -> Text {
   match protocol.parse(line) {
-    :query(query) => commands.answer(database.state(), query)
-    :command(command) =>
-      database.change(rules.no_caller(), (state, _) => commands.run(edit state, user, command))
+    :query(query) => commands.answer(database.state(), context_of(user, Clock.now()), query)
+    :command(command) => database.change(
+      rules.no_caller(),
+      (state, tx) => commands.run(edit state, context_of(user, tx.now), command),
+    )
   }
+}
+
+fn context_of(user: User, now: Moment) -> Context {
+  Context { person: user.name, is_coordinator: user.is_coordinator, everyone: user.colleagues, now }
 }
 
 // The listener calls this whenever a connection ends, unless handle_connection returned normally.

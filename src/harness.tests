@@ -1,0 +1,49 @@
+// Runs requests on a plain State, as talk.stet does, but with no network or disk.
+import time
+import ./commands { Context }
+import ./names { Name }
+import ./protocol
+import ./state { State }
+
+// Cora is the coordinator.
+pub data Hospital { state: State = State {}, now: Moment = moment("08:00") }
+
+// Writes out a time of day, such as "15:30", on the day of the tests.
+pub fn at(clock: Str) -> Text { "2027-01-07T{clock}:00Z" }
+
+pub fn moment(clock: Str) -> Moment { time.parse(at(clock)) else panic("that isn't a time") }
+
+pub fn Hospital.set_clock(edit self, clock: Str) { @now = moment(clock) }
+
+pub fn Hospital.ask(edit self, person: Name, line: Str) -> Text {
+  context = Context {
+    person,
+    is_coordinator: person == "cora",
+    everyone: Frozen.of(Set.of<Text>(["cora", "ann", "bob", "cy", "wes"])),
+    now: @now,
+  }
+
+  var draft = copy @state
+  reply = respond(edit draft, context, line) catch reason { return "ERR {reason.words()}" }
+  @state = draft
+  reply
+}
+
+fn respond(edit state: State, context: Context, line: Str) -> Text {
+  match protocol.parse(line) {
+    :query(query) => commands.answer(state, context, query)
+    :command(command) => commands.run(edit state, context, command)
+  }
+}
+
+// Makes a hospital with a pharmacist and a porter. Each shift is a pharmacist's name and hours.
+pub fn with_shifts(shifts: [(Str, Str, Str)]) -> Hospital {
+  var hospital = Hospital {}
+  for line in ["ROLE pharmacist", "ROLE porter"] { expect hospital.ask("cora", line) == "OK" }
+  for index, (person, start, end) in shifts {
+    reply = hospital.ask("cora", "SHIFT pharmacist {person} {at(start)} {at(end)}")
+    expect reply == "OK {index + 1}"
+  }
+
+  hospital
+}

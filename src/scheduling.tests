@@ -1,0 +1,81 @@
+import ./harness { at, moment, with_shifts }
+
+test "the holder is whoever is on duty and began last" {
+  var hospital =
+    with_shifts([("bob", "15:30", "23:00"), ("ann", "09:00", "16:00"), ("cy", "12:00", "13:00")])
+  for (clock, holder) in [
+    ("08:59", "-"),
+    ("09:00", "ann"),
+    ("12:00", "cy"),
+    ("13:00", "ann"),
+    ("15:30", "bob"),
+    ("22:59", "bob"),
+    ("23:00", "-"),
+  ] {
+    hospital.set_clock(clock)
+    expect hospital.ask("wes", "ROLES") == "OK 2\npharmacist {holder}\nporter -"
+  }
+}
+
+test "of two shifts that begin together, the one that was added last holds the role" {
+  var hospital = with_shifts([("bob", "08:00", "16:00"), ("ann", "08:00", "12:00")])
+  expect hospital.ask("wes", "ROLES") == "OK 2\npharmacist ann\nporter -"
+}
+
+test "a roster is in order of time and in UTC, and leaves out the shifts that have ended" {
+  var hospital = with_shifts([("bob", "16:00", "23:00"), ("ann", "08:00", "09:00")])
+  request = "SHIFT pharmacist cy 2027-01-07T10:00:00+01:00 2027-01-07T11:00:00-05:00"
+  expect hospital.ask("cora", request) == "OK 3"
+
+  hospital.set_clock("09:00")
+  expect hospital.ask("wes", "ROSTER pharmacist")
+    == "OK 2\n3 cy {at("09:00")} {at("16:00")}\n1 bob {at("16:00")} {at("23:00")}"
+}
+
+test "a canceled shift ends at once, and its ID isn't used again" {
+  var hospital = with_shifts([("ann", "08:00", "16:00")])
+  expect hospital.ask("cora", "CANCEL 1") == "OK"
+  expect hospital.ask("wes", "ROLES") == "OK 2\npharmacist -\nporter -"
+  expect hospital.ask("cora", "SHIFT porter ann {at("08:00")} {at("16:00")}") == "OK 2"
+  expect hospital.ask("cora", "CANCEL 1") == "ERR no_such_shift"
+}
+
+test "a bad change to the roster is told why" {
+  var hospital = with_shifts([("ann", "08:00", "16:00")])
+  hours = "{at("08:00")} {at("16:00")}"
+  for (line, reason) in [
+    ("ROLE Porter", "bad_arguments"),
+    ("ROLE -", "bad_arguments"),
+    ("ROLE {"x".repeat(41)}", "bad_arguments"),
+    ("ROLE porter", "exists"),
+    ("ROSTER cook", "no_such_role"),
+    ("SHIFT cook ann {hours}", "no_such_role"),
+    ("SHIFT porter zed {hours}", "no_such_person"),
+    ("SHIFT pharmacist ann {hours}", "duplicate 1"),
+    ("SHIFT porter ann {at("09:00")}", "bad_arguments"),
+    ("SHIFT porter ann {at("09:00")} {at("09:00")}", "bad_arguments"),
+    ("SHIFT porter ann {at("09:00")} 2027-01-07T10:00:00", "bad_arguments"),
+    ("SHIFT porter ann {at("09:00")} 2027-01-07T10:00:00.5Z", "bad_arguments"),
+    ("SHIFT porter ann {at("07:00")} {at("08:00")}", "already_ended"),
+    ("CANCEL 99999999999999999999", "bad_arguments"),
+  ] {
+    expect hospital.ask("cora", line) == "ERR {reason}"
+  }
+
+  for line in ["ROLE cook", "SHIFT porter ann {hours}", "CANCEL 1"] {
+    expect hospital.ask("ann", line) == "ERR not_coordinator"
+  }
+}
+
+test "shifts that have ended make room in a full roster" {
+  var state = with_shifts([]).state
+  start = moment("08:00")
+  for minutes in 1..=max_shifts_per_role {
+    shift = Shift { role: "porter", person: "ann", start, end: start + 1m * minutes }
+    state.shifts.insert(ShiftId(state.next_id(:shift)), shift)
+  }
+
+  extra = Shift { role: "porter", person: "bob", start, end: start + 1h }
+  expect add_shift(edit state, extra, start) fails :full
+  expect add_shift(edit state, extra, start + 1m) == ShiftId(max_shifts_per_role + 1)
+}
