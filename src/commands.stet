@@ -37,6 +37,7 @@ fn run_admin(edit state: State, context: Context, command: AdminCommand) -> Text
       return "OK {scheduling.add_shift(edit state, shift, context.now)}"
     }
     :cancel_shift(id) => scheduling.cancel_shift(edit state, id, context.now)
+    :swap_shifts(first, second) => scheduling.swap_shifts(edit state, first, second, context.now)
   }
 
   "OK"

@@ -3,6 +3,7 @@ import time
 import ./names { Name, ShiftId }
 import ./rejection { Rejection }
 import ./roster { Shift }
+import ./scheduling { Side }
 
 pub type Request = query(Query) | command(Command)
 
@@ -12,7 +13,11 @@ pub type Query = roles | roster(role: Name)
 pub type Command = | admin(AdminCommand)
 
 // These are for coordinators.
-pub type AdminCommand = add_role(role: Name) | add_shift(Shift) | cancel_shift(ShiftId)
+pub type AdminCommand =
+  | add_role(role: Name)
+  | add_shift(Shift)
+  | cancel_shift(ShiftId)
+  | swap_shifts(Side, Side)
 
 // Returns the token in a connection's first line.
 pub fn parse_login(line: [u8]) -> Text {
@@ -27,6 +32,8 @@ pub fn parse(line: [u8]) -> Request {
     ["ROLE", role] => admin(:add_role(parse_name(role)))
     ["SHIFT", role, person, start, end] => admin(:add_shift(parse_shift(role, person, start, end)))
     ["CANCEL", id] => admin(:cancel_shift(ShiftId(parse_number(id))))
+    ["SWAP", id, person, other_id, other_person] =>
+      admin(:swap_shifts(parse_side(id, person), parse_side(other_id, other_person)))
     ["ROLES"] => :query(:roles)
     ["ROSTER", role] => :query(:roster(parse_name(role)))
     [word, ..] if is_command(word) => fail Rejection.bad_arguments
@@ -36,7 +43,9 @@ pub fn parse(line: [u8]) -> Request {
 
 fn admin(take command: AdminCommand) -> Request { :command(:admin(command)) }
 
-fn is_command(word: Str) -> Bool { word is "ROLE" | "SHIFT" | "CANCEL" | "ROLES" | "ROSTER" }
+fn is_command(word: Str) -> Bool {
+  word is "ROLE" | "SHIFT" | "CANCEL" | "SWAP" | "ROLES" | "ROSTER"
+}
 
 fn parse_name(word: Str) -> Name { Name.of(word) else fail Rejection.bad_arguments }
 
@@ -53,4 +62,8 @@ fn parse_shift(role: Str, person: Str, start_word: Str, end_word: Str) -> Shift 
   (start, end) = (parse_time(start_word), parse_time(end_word))
   if end <= start { fail Rejection.bad_arguments }
   Shift { role: parse_name(role), person: parse_name(person), start, end }
+}
+
+fn parse_side(id: Str, person: Str) -> Side {
+  Side { shift: ShiftId(parse_number(id)), person: parse_name(person) }
 }

@@ -11,6 +11,7 @@ pub type Rejection =
   | no_such_person
   | no_such_shift
   | already_ended       // The shift would be wholly in the past.
+  | roster_changed      // A shift in the swap doesn't belong to the person who was named.
   | duplicate(id: Int)  // The same shift is already there, with this ID.
   | full                // The request would go over one of the server's limits.
 

@@ -39,6 +39,23 @@ pub fn cancel_shift(edit state: State, id: ShiftId, now: Moment) {
   state.shifts.remove(id)
 }
 
+// One side of a swap: a shift, and the person who has it now.
+pub data Side { shift: ShiftId, person: Name }
+
+// Exchanges the people of two shifts. Since the caller says who has each one, a request that's sent
+// again is rejected, and doesn't swap them back.
+pub fn swap_shifts(edit state: State, first: Side, second: Side, now: Moment) {
+  if first.person == second.person { fail Rejection.bad_arguments }
+  first_shift = upcoming_shift(state, first.shift, now)
+  second_shift = upcoming_shift(state, second.shift, now)
+  if first_shift.person != first.person or second_shift.person != second.person {
+    fail Rejection.roster_changed
+  }
+
+  state.shifts.put(first.shift, Shift { ..first_shift, person: second.person })
+  state.shifts.put(second.shift, Shift { ..second_shift, person: first.person })
+}
+
 // A shift that has ended counts as gone, whether or not it has been removed yet.
 fn upcoming_shift(state: State, id: ShiftId, now: Moment) -> Shift {
   shift = state.shifts.get(id) else fail Rejection.no_such_shift

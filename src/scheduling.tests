@@ -40,6 +40,27 @@ test "a canceled shift ends at once, and its ID isn't used again" {
   expect hospital.ask("cora", "CANCEL 1") == "ERR no_such_shift"
 }
 
+test "a swap exchanges two people, and sending it again doesn't undo it" {
+  var hospital = with_shifts([("ann", "08:00", "16:00"), ("bob", "16:00", "23:00")])
+  expect hospital.ask("ann", "SWAP 1 ann 2 bob") == "ERR not_coordinator"
+  expect hospital.ask("cora", "SWAP 1 ann 1 ann") == "ERR bad_arguments"
+  expect hospital.ask("cora", "SWAP 1 ann 1 bob") == "ERR roster_changed"
+  expect hospital.ask("cora", "SWAP 1 ann 2 bob") == "OK"
+  expect hospital.ask("cora", "SWAP 1 ann 2 bob") == "ERR roster_changed"
+  expect hospital.ask("wes", "ROSTER pharmacist")
+    == "OK 2\n1 bob {at("08:00")} {at("16:00")}\n2 ann {at("16:00")} {at("23:00")}"
+
+  hospital.set_clock("16:00")
+  expect hospital.ask("cora", "SWAP 1 bob 2 ann") == "ERR no_such_shift"
+}
+
+test "shifts in different roles can be swapped" {
+  var hospital = with_shifts([("ann", "08:00", "16:00")])
+  expect hospital.ask("cora", "SHIFT porter bob {at("08:00")} {at("16:00")}") == "OK 2"
+  expect hospital.ask("cora", "SWAP 2 bob 1 ann") == "OK"
+  expect hospital.ask("wes", "ROLES") == "OK 2\npharmacist bob\nporter ann"
+}
+
 test "a bad change to the roster is told why" {
   var hospital = with_shifts([("ann", "08:00", "16:00")])
   hours = "{at("08:00")} {at("16:00")}"
