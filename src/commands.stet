@@ -53,5 +53,10 @@ pub fn answer(state: State, context: Context, query: Query) -> Text {
       scheduling.upcoming_shifts(state, role, now)
         .map(((id, shift)) => replies.shift_line(id, shift))
     )
+    :gaps(hours, only) => {
+      from = now.round_down(1s)
+      gaps = scheduling.gaps(state, only, from, from + 1h * hours)
+      listing(gaps.map(((role, gap)) => replies.gap_line(role, gap)))
+    }
   }
 }

@@ -8,7 +8,9 @@ import ./scheduling { Side }
 pub type Request = query(Query) | command(Command)
 
 // A query only reads.
-pub type Query = roles | roster(role: Name)
+pub type Query = roles | roster(role: Name) | gaps(hours: Hours, role: Name?)
+
+pub type Hours = Int where 1 <= it <= 366 * 24
 
 pub type Command = | admin(AdminCommand)
 
@@ -36,6 +38,8 @@ pub fn parse(line: [u8]) -> Request {
       admin(:swap_shifts(parse_side(id, person), parse_side(other_id, other_person)))
     ["ROLES"] => :query(:roles)
     ["ROSTER", role] => :query(:roster(parse_name(role)))
+    ["GAPS", hours] => :query(:gaps(parse_hours(hours), none))
+    ["GAPS", hours, role] => :query(:gaps(parse_hours(hours), parse_name(role)))
     [word, ..] if is_command(word) => fail Rejection.bad_arguments
     else => fail Rejection.unknown_command
   }
@@ -44,12 +48,16 @@ pub fn parse(line: [u8]) -> Request {
 fn admin(take command: AdminCommand) -> Request { :command(:admin(command)) }
 
 fn is_command(word: Str) -> Bool {
-  word is "ROLE" | "SHIFT" | "CANCEL" | "SWAP" | "ROLES" | "ROSTER"
+  word is "ROLE" | "SHIFT" | "CANCEL" | "SWAP" | "ROLES" | "ROSTER" | "GAPS"
 }
 
 fn parse_name(word: Str) -> Name { Name.of(word) else fail Rejection.bad_arguments }
 
 fn parse_number(word: Str) -> Int { word.parse_digits(10) else fail Rejection.bad_arguments }
+
+fn parse_hours(word: Str) -> Hours {
+  Hours.of(parse_number(word)) else fail Rejection.bad_arguments
+}
 
 // Replies show whole seconds, so a fraction would hide a gap between two shifts.
 fn parse_time(word: Str) -> Moment {

@@ -35,3 +35,43 @@ pub fn holder(shifts: [Shift], now: Moment) -> Name? {
 
   latest?.person
 }
+
+// A time when nobody is on duty. It includes its start, but not its end.
+pub data Gap { start: Moment, end: Moment }
+
+spec fn is_covered(shifts: [Shift], moment: Moment) -> Bool {
+  any shift in shifts { shift.start <= moment < shift.end }
+}
+
+spec fn is_in_gap(gaps: [Gap], moment: Moment) -> Bool {
+  any gap in gaps { gap.start <= moment < gap.end }
+}
+
+// Returns the gaps between two times, in order.
+pub fn gaps(shifts: [Shift], from: Moment, until: Moment) -> List<Gap> {
+  // No gap is missed, and no covered time is called a gap.
+  claim every moment: Moment {
+    is_in_gap(result, moment) == (from <= moment < until and not is_covered(shifts, moment))
+  }
+
+  claim every gap in result { gap.start < gap.end }
+
+  sorted = shifts.sorted_by(shift => shift.start)
+  var found = List<Gap>(), reached = from
+  for at, shift in sorted {
+    invariant from <= reached
+    invariant every gap in found { gap.start < gap.end }
+    invariant every earlier in sorted[..at] { earlier.end <= reached }
+    invariant every moment: Moment {
+      is_in_gap(found, moment)
+        == (from <= moment < min(reached, until) and not is_covered(sorted, moment))
+    }
+
+    end = min(shift.start, until)
+    if reached < end { found.push(Gap { start: reached, end }) }
+    reached = max(reached, shift.end)
+  }
+
+  if reached < until { found.push(Gap { start: reached, end: until }) }
+  found
+}

@@ -1,7 +1,7 @@
 // Keeps the roles and their rosters.
 import ./names { Name, ShiftId }
 import ./rejection { Rejection }
-import ./roster { Shift }
+import ./roster { Gap, Shift }
 import ./state { Role, State }
 
 const max_roles = 1_000
@@ -71,4 +71,16 @@ pub fn upcoming_shifts(state: State, role: Name, now: Moment) -> List<(ShiftId, 
     .to_list()
     .filter(((_, shift)) => now < shift.end)
     .sorted_by(((_, shift)) => shift.start)
+}
+
+// Returns the gaps of one role or of all of them, with the earliest first.
+pub fn gaps(state: State, only: Name?, from: Moment, until: Moment) -> List<(Name, Gap)> {
+  var found = List<(Name, Gap)>()
+  for role in if only is some(role) { [role] } else { state.roles.all().keys() } {
+    state.check_role(role)
+    for gap in roster.gaps(state.shifts_of(role), from, until) { found.push((role, gap)) }
+  }
+
+  found.sort_by(((_, gap)) => gap.start)
+  found
 }

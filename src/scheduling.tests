@@ -61,7 +61,36 @@ test "shifts in different roles can be swapped" {
   expect hospital.ask("wes", "ROLES") == "OK 2\npharmacist bob\nporter ann"
 }
 
-test "a bad change to the roster is told why" {
+test "gaps are found among shifts that overlap, nest, touch or are out of order" {
+  var hospital = with_shifts([
+    ("cy", "19:00", "23:00"),
+    ("ann", "09:00", "14:00"),
+    ("cy", "10:00", "11:00"),
+    ("bob", "13:30", "16:00"),
+    ("ann", "16:00", "18:00"),
+  ])
+  expect hospital.ask("wes", "GAPS 12")
+    == [
+      "OK 3",
+      "pharmacist {at("08:00")} {at("09:00")}",
+      "porter {at("08:00")} {at("20:00")}",
+      "pharmacist {at("18:00")} {at("19:00")}",
+    ].join("\n")
+
+  hospital.set_clock("09:30")
+  expect hospital.ask("wes", "GAPS 8 pharmacist") == "OK 0"
+  expect hospital.ask("wes", "GAPS 9 pharmacist") == "OK 1\npharmacist {at("18:00")} {at("18:30")}"
+}
+
+test "a shift far in the future doesn't hide the gap before it" {
+  var hospital = with_shifts([])
+  expect hospital.ask("cora", "SHIFT porter ann 9999-01-01T00:00:00Z 9999-12-31T23:59:59Z")
+    == "OK 1"
+  expect hospital.ask("wes", "GAPS 8784 porter")
+    == "OK 1\nporter {at("08:00")} 2028-01-08T08:00:00Z"
+}
+
+test "a bad request about the roster is told why" {
   var hospital = with_shifts([("ann", "08:00", "16:00")])
   hours = "{at("08:00")} {at("16:00")}"
   for (line, reason) in [
@@ -70,6 +99,9 @@ test "a bad change to the roster is told why" {
     ("ROLE {"x".repeat(41)}", "bad_arguments"),
     ("ROLE porter", "exists"),
     ("ROSTER cook", "no_such_role"),
+    ("GAPS 1 cook", "no_such_role"),
+    ("GAPS 0", "bad_arguments"),
+    ("GAPS 8785", "bad_arguments"),
     ("SHIFT cook ann {hours}", "no_such_role"),
     ("SHIFT porter zed {hours}", "no_such_person"),
     ("SHIFT pharmacist ann {hours}", "duplicate 1"),
