@@ -1,4 +1,5 @@
 // Carries out a request. Nothing here waits.
+import ./catalog
 import ./names { Name }
 import ./protocol { AdminCommand, Command, Query }
 import ./rejection { Rejection }
@@ -16,9 +17,11 @@ pub data Context {
 
 // `state` is a draft, which the caller discards if the command is rejected.
 pub fn run(edit state: State, context: Context, command: Command) -> Text {
-  // Only a coordinator changes the roles or the roster.
+  // Only a coordinator changes the roles, the roster or the catalog.
   claim if not context.is_coordinator {
-    identical(state.roles, old state.roles) and identical(state.shifts, old state.shifts)
+    identical(state.roles, old state.roles)
+      and identical(state.shifts, old state.shifts)
+      and identical(state.catalog, old state.catalog)
   }
 
   match command {
@@ -38,6 +41,8 @@ fn run_admin(edit state: State, context: Context, command: AdminCommand) -> Text
     }
     :cancel_shift(id) => scheduling.cancel_shift(edit state, id, context.now)
     :swap_shifts(first, second) => scheduling.swap_shifts(edit state, first, second, context.now)
+    :add_entry(name, kind) => catalog.add(edit state, name, kind)
+    :remove_entry(name) => catalog.remove(edit state, name)
   }
 
   "OK"
@@ -53,6 +58,7 @@ pub fn answer(state: State, context: Context, query: Query) -> Text {
       scheduling.upcoming_shifts(state, role, now)
         .map(((id, shift)) => replies.shift_line(id, shift))
     )
+    :catalog => listing(state.catalog.all().map(row => "{row.value().kind.name} {row.key()}"))
     :gaps(hours, only) => {
       from = now.round_down(1s)
       gaps = scheduling.gaps(state, only, from, from + 1h * hours)

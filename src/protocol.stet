@@ -4,11 +4,12 @@ import ./names { Name, ShiftId }
 import ./rejection { Rejection }
 import ./roster { Shift }
 import ./scheduling { Side }
+import ./state { Kind }
 
 pub type Request = query(Query) | command(Command)
 
 // A query only reads.
-pub type Query = roles | roster(role: Name) | gaps(hours: Hours, role: Name?)
+pub type Query = roles | roster(role: Name) | gaps(hours: Hours, role: Name?) | catalog
 
 pub type Hours = Int where 1 <= it <= 366 * 24
 
@@ -20,6 +21,8 @@ pub type AdminCommand =
   | add_shift(Shift)
   | cancel_shift(ShiftId)
   | swap_shifts(Side, Side)
+  | add_entry(name: Name, kind: Kind)
+  | remove_entry(name: Name)
 
 // Returns the token in a connection's first line.
 pub fn parse_login(line: [u8]) -> Text {
@@ -36,6 +39,9 @@ pub fn parse(line: [u8]) -> Request {
     ["CANCEL", id] => admin(:cancel_shift(ShiftId(parse_number(id))))
     ["SWAP", id, person, other_id, other_person] =>
       admin(:swap_shifts(parse_side(id, person), parse_side(other_id, other_person)))
+    ["CATALOG", "ADD", kind, name] => admin(:add_entry(parse_name(name), parse_kind(kind)))
+    ["CATALOG", "REMOVE", name] => admin(:remove_entry(parse_name(name)))
+    ["CATALOG"] => :query(:catalog)
     ["ROLES"] => :query(:roles)
     ["ROSTER", role] => :query(:roster(parse_name(role)))
     ["GAPS", hours] => :query(:gaps(parse_hours(hours), none))
@@ -48,10 +54,12 @@ pub fn parse(line: [u8]) -> Request {
 fn admin(take command: AdminCommand) -> Request { :command(:admin(command)) }
 
 fn is_command(word: Str) -> Bool {
-  word is "ROLE" | "SHIFT" | "CANCEL" | "SWAP" | "ROLES" | "ROSTER" | "GAPS"
+  word is "ROLE" | "SHIFT" | "CANCEL" | "SWAP" | "CATALOG" | "ROLES" | "ROSTER" | "GAPS"
 }
 
 fn parse_name(word: Str) -> Name { Name.of(word) else fail Rejection.bad_arguments }
+
+fn parse_kind(word: Str) -> Kind { Kind.from_name(word) else fail Rejection.bad_arguments }
 
 fn parse_number(word: Str) -> Int { word.parse_digits(10) else fail Rejection.bad_arguments }
 

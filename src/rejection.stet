@@ -10,6 +10,7 @@ pub type Rejection =
   | no_such_role
   | no_such_person
   | no_such_shift
+  | not_in_catalog
   | already_ended       // The shift would be wholly in the past.
   | roster_changed      // A shift in the swap doesn't belong to the person who was named.
   | duplicate(id: Int)  // The same shift is already there, with this ID.

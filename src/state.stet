@@ -6,6 +6,10 @@ import ./rejection { Rejection }
 import ./roster { Shift }
 
 pub data Role {}
+
+pub type Kind = room | stock | equipment
+pub data Entry { kind: Kind }
+
 pub data Counter { last: Int }
 
 pub data ShiftIndexes { role: store.Index<Text>, end: store.Index<Moment> }
@@ -20,6 +24,7 @@ pub ShiftIndexes is store.Indexes<ShiftId, Shift> {
 pub data State {
   roles: store.Table<Name, Role> = store.Table(),
   shifts: store.Table<ShiftId, Shift, store.InMemory, ShiftIndexes> = store.Table(),
+  catalog: store.Table<Name, Entry> = store.Table(),
   counters: store.Table<Text, Counter> = store.Table(),
 }
 
