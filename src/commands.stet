@@ -1,6 +1,8 @@
 // Carries out a request. Nothing here waits.
 import ./catalog
-import ./names { Name }
+import ./items { Item, Message }
+import ./mailbox
+import ./names { ItemId, Name }
 import ./protocol { AdminCommand, Command, Query }
 import ./rejection { Rejection }
 import ./replies { listing }
@@ -28,6 +30,10 @@ pub fn run(edit state: State, context: Context, command: Command) -> Text {
     :admin(admin_command) => {
       if not context.is_coordinator { fail Rejection.not_coordinator }
       run_admin(edit state, context, admin_command)
+    }
+    :send(role, duty) => {
+      id = mailbox.send(edit state, Message { role, sender: context.person, duty }, context.now)
+      "OK {id} {replies.person_word(state.items.get(id)?.owner)}"
     }
   }
 }
@@ -59,10 +65,16 @@ pub fn answer(state: State, context: Context, query: Query) -> Text {
         .map(((id, shift)) => replies.shift_line(id, shift))
     )
     :catalog => listing(state.catalog.all().map(row => "{row.value().kind.name} {row.key()}"))
+    :inbox => listing(item_lines(state, mailbox.inbox(state, context.person, now), now))
+    :uncovered => listing(item_lines(state, mailbox.uncovered(state, now), now))
     :gaps(hours, only) => {
       from = now.round_down(1s)
       gaps = scheduling.gaps(state, only, from, from + 1h * hours)
       listing(gaps.map(((role, gap)) => replies.gap_line(role, gap)))
     }
   }
+}
+
+fn item_lines(state: State, found: [(ItemId, Item)], now: Moment) -> List<Text> {
+  found.map(((id, item)) => replies.item_line(id, item, mailbox.status(state, item, now)))
 }

@@ -29,6 +29,16 @@ pub fn Hospital.ask(edit self, person: Name, line: Str) -> Text {
   reply
 }
 
+// Returns the ID, the status and the person of each item in a listing, as in "1 offered ann".
+pub fn Hospital.list(edit self, person: Name, line: Str) -> List<Text> {
+  reply = @ask(person, line)
+  expect reply.starts_with("OK ")
+  reply.lines()[1..].map(item_line => {
+    words = item_line.words().list()
+    "{words[0]} {words[2]} {words[3]}"
+  })
+}
+
 fn respond(edit state: State, context: Context, line: Str) -> Text {
   match protocol.parse(line) {
     :query(query) => commands.answer(state, context, query)
@@ -36,10 +46,19 @@ fn respond(edit state: State, context: Context, line: Str) -> Text {
   }
 }
 
-// Makes a hospital with a pharmacist and a porter. Each shift is a pharmacist's name and hours.
+// Makes a hospital with two roles and a small catalog. Each shift is a pharmacist's name and hours.
 pub fn with_shifts(shifts: [(Str, Str, Str)]) -> Hospital {
   var hospital = Hospital {}
-  for line in ["ROLE pharmacist", "ROLE porter"] { expect hospital.ask("cora", line) == "OK" }
+  for line in [
+    "ROLE pharmacist",
+    "ROLE porter",
+    "CATALOG ADD room ward-7",
+    "CATALOG ADD stock saline",
+    "CATALOG ADD equipment pump",
+  ] {
+    expect hospital.ask("cora", line) == "OK"
+  }
+
   for index, (person, start, end) in shifts {
     reply = hospital.ask("cora", "SHIFT pharmacist {person} {at(start)} {at(end)}")
     expect reply == "OK {index + 1}"

@@ -1,6 +1,7 @@
 // Names and IDs. A name is checked once, where it's read.
 
 pub type ShiftId = distinct Int
+pub type ItemId = distinct Int
 
 pub type Name = Text where is_name(it)
 

@@ -1,5 +1,6 @@
 // Parses a line into a request. README.md lists the commands.
 import time
+import ./items { Count, Duty, Goods, Need }
 import ./names { Name, ShiftId }
 import ./rejection { Rejection }
 import ./roster { Shift }
@@ -9,11 +10,17 @@ import ./state { Kind }
 pub type Request = query(Query) | command(Command)
 
 // A query only reads.
-pub type Query = roles | roster(role: Name) | gaps(hours: Hours, role: Name?) | catalog
+pub type Query =
+  | roles
+  | roster(role: Name)
+  | gaps(hours: Hours, role: Name?)
+  | catalog
+  | inbox
+  | uncovered
 
 pub type Hours = Int where 1 <= it <= 366 * 24
 
-pub type Command = | admin(AdminCommand)
+pub type Command = admin(AdminCommand) | send(role: Name, duty: Duty)
 
 // These are for coordinators.
 pub type AdminCommand =
@@ -46,6 +53,11 @@ pub fn parse(line: [u8]) -> Request {
     ["ROSTER", role] => :query(:roster(parse_name(role)))
     ["GAPS", hours] => :query(:gaps(parse_hours(hours), none))
     ["GAPS", hours, role] => :query(:gaps(parse_hours(hours), parse_name(role)))
+    ["SEND", role, need, room] => :command(:send(parse_name(role), parse_duty(need, room, none)))
+    ["SEND", role, need, room, count, name] =>
+      :command(:send(parse_name(role), parse_duty(need, room, parse_goods(count, name))))
+    ["INBOX"] => :query(:inbox)
+    ["UNCOVERED"] => :query(:uncovered)
     [word, ..] if is_command(word) => fail Rejection.bad_arguments
     else => fail Rejection.unknown_command
   }
@@ -54,7 +66,8 @@ pub fn parse(line: [u8]) -> Request {
 fn admin(take command: AdminCommand) -> Request { :command(:admin(command)) }
 
 fn is_command(word: Str) -> Bool {
-  word is "ROLE" | "SHIFT" | "CANCEL" | "SWAP" | "CATALOG" | "ROLES" | "ROSTER" | "GAPS"
+  word is "ROLE" | "SHIFT" | "CANCEL" | "SWAP" | "CATALOG" | "ROLES" | "ROSTER" | "GAPS" | "SEND"
+    | "INBOX" | "UNCOVERED"
 }
 
 fn parse_name(word: Str) -> Name { Name.of(word) else fail Rejection.bad_arguments }
@@ -82,4 +95,14 @@ fn parse_shift(role: Str, person: Str, start_word: Str, end_word: Str) -> Shift 
 
 fn parse_side(id: Str, person: Str) -> Side {
   Side { shift: ShiftId(parse_number(id)), person: parse_name(person) }
+}
+
+fn parse_duty(need_word: Str, room: Str, take goods: Goods?) -> Duty {
+  need = Need.from_name(need_word) else fail Rejection.bad_arguments
+  Duty { need, room: parse_name(room), goods }
+}
+
+fn parse_goods(count_word: Str, name: Str) -> Goods {
+  count = Count.of(parse_number(count_word)) else fail Rejection.bad_arguments
+  Goods { count, name: parse_name(name) }
 }

@@ -13,7 +13,7 @@ pub type Rejection =
   | not_in_catalog
   | already_ended       // The shift would be wholly in the past.
   | roster_changed      // A shift in the swap doesn't belong to the person who was named.
-  | duplicate(id: Int)  // The same shift is already there, with this ID.
+  | duplicate(id: Int)  // The same shift or open item is already there, with this ID.
   | full                // The request would go over one of the server's limits.
 
 // What the client is told, after "ERR".

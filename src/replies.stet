@@ -1,6 +1,7 @@
 // The wording of replies. README.md describes each kind of line.
 import time
-import ./names { Name, ShiftId }
+import ./items { Duty, Item, Status }
+import ./names { ItemId, Name, ShiftId }
 import ./roster { Gap, Shift }
 
 pub fn listing(lines: [Text]) -> Text {
@@ -19,7 +20,26 @@ pub fn gap_line(role: Name, gap: Gap) -> Text {
   "{role} {time_word(gap.start)} {time_word(gap.end)}"
 }
 
-fn person_word(person: Name?) -> Text {
+pub fn item_line(id: ItemId, item: Item, status: Status) -> Text {
+  message = item.message
+  "{id} {message.role} {status_words(status)} {message.sender} {time_word(item.sent_at)} "
+    + duty_words(message.duty)
+}
+
+fn status_words(status: Status) -> Text {
+  match status {
+    :uncovered => "uncovered -"
+    :offered(person) => "offered {person}"
+    :accepted(person) => "accepted {person}"
+  }
+}
+
+fn duty_words(duty: Duty) -> Text {
+  goods = duty.goods else return "{duty.need.name} {duty.room}"
+  "{duty.need.name} {duty.room} {goods.count} {goods.name}"
+}
+
+pub fn person_word(person: Name?) -> Text {
   if person is some(name) { name } else { "-" }
 }
 

@@ -1,7 +1,8 @@
 // The stored data, and the rules that every change to it has to follow.
 import server/saved_state
 import server/store
-import ./names { Name, ShiftId }
+import ./items { Duty, Item }
+import ./names { ItemId, Name, ShiftId }
 import ./rejection { Rejection }
 import ./roster { Shift }
 
@@ -12,12 +13,26 @@ pub data Entry { kind: Kind }
 
 pub data Counter { last: Int }
 
-pub data ShiftIndexes { role: store.Index<Text>, end: store.Index<Moment> }
+pub data ShiftIndexes {
+  role: store.Index<Text>,
+  post: store.Index<(Text, Text)>,  // by role and person
+  end: store.Index<Moment>,
+}
 
 pub ShiftIndexes is store.Indexes<ShiftId, Shift> {
   fn add_keys(edit self, _id: ShiftId, shift: Shift) {
     @role.add(shift.role)
+    @post.add((shift.role, shift.person))
     @end.add(shift.end)
+  }
+}
+
+pub data ItemIndexes { sender: store.Index<Text>, owner: store.Index<Text> }
+
+pub ItemIndexes is store.Indexes<ItemId, Item> {
+  fn add_keys(edit self, _id: ItemId, item: Item) {
+    @sender.add(item.message.sender)
+    if item.owner is some(owner) { @owner.add(owner) }
   }
 }
 
@@ -25,6 +40,7 @@ pub data State {
   roles: store.Table<Name, Role> = store.Table(),
   shifts: store.Table<ShiftId, Shift, store.InMemory, ShiftIndexes> = store.Table(),
   catalog: store.Table<Name, Entry> = store.Table(),
+  items: store.Table<ItemId, Item, store.InMemory, ItemIndexes> = store.Table(),  // the open ones
   counters: store.Table<Text, Counter> = store.Table(),
 }
 
@@ -33,7 +49,17 @@ pub State is store.Tables
 pub const database = saved_state.Database<State>.new()
 
 pub State is saved_state.Stored {
-  fn rules(_before: State, _after: State, edit _tx: saved_state.Tx) {}
+  // This runs after every change, and nothing is saved if a rule is broken.
+  fn rules(before: State, after: State, edit tx: saved_state.Tx) {
+    is_from_catalog = after.items.all_new_values(
+      before.items,
+      item => item.message,
+      message => before.roles.has(message.role) and before.is_in_catalog(message.duty),
+    )
+    kept_catalog =
+      tx.keeps_rule("a message names only a role and what's in the catalog", is_from_catalog)
+    proved require kept_catalog
+  }
 }
 
 pub type Series = shift | item | handover
@@ -47,6 +73,12 @@ pub fn State.next_id(edit self, series: Series) -> Int {
 
 pub fn State.check_role(self, role: Name) {
   if not @roles.has(role) { fail Rejection.no_such_role }
+}
+
+pub fn State.is_in_catalog(self, duty: Duty) -> Bool {
+  if @catalog.get(duty.room)?.kind != Kind.room { return false }
+  goods = duty.goods else return true
+  @catalog.get(goods.name)?.kind is some(:stock | :equipment)
 }
 
 // Returns a role's shifts in the order that they were added.

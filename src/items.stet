@@ -1,0 +1,28 @@
+// An item is a message to a role, with a record of who has it.
+import ./names { Name }
+
+pub type Need = restock | bring | collect | clean | prepare | repair | check
+
+// The limit also keeps a patient's number from passing for a count.
+pub type Count = Int where 1 <= it <= 9_999
+
+// Some stock or equipment.
+pub data Goods { count: Count, name: Name }
+
+// What is to be done, and where. It has no free text, on purpose.
+pub data Duty { need: Need, room: Name, goods: Goods? }
+
+// What the sender said, which never changes.
+pub data Message { role: Name, sender: Name, duty: Duty }
+
+pub data Item {
+  message: Message,
+  sent_at: Moment,
+
+  // The last person that it was given to. They're responsible for it only while they're on duty.
+  owner: Name?,
+  is_accepted: Bool = false,
+}
+
+// How an item looks at one moment.
+pub type Status = uncovered | offered(to: Name) | accepted(by: Name)

@@ -1,0 +1,65 @@
+import ./harness { at, with_shifts }
+
+test "an item is offered to the holder of its role, and to nobody else" {
+  var hospital = with_shifts([("ann", "08:00", "16:00"), ("bob", "16:00", "23:00")])
+  expect hospital.ask("wes", "SEND pharmacist restock ward-7 20 saline") == "OK 1 ann"
+  expect hospital.ask("ann", "INBOX")
+    == "OK 1\n1 pharmacist offered ann wes {at("08:00")} restock ward-7 20 saline"
+  expect hospital.ask("bob", "INBOX") == "OK 0"
+  expect hospital.ask("wes", "UNCOVERED") == "OK 0"
+}
+
+test "an item for a role that nobody holds is uncovered" {
+  var hospital = with_shifts([("ann", "08:00", "16:00")])
+  expect hospital.ask("wes", "SEND porter clean ward-7") == "OK 1 -"
+  expect hospital.ask("wes", "UNCOVERED")
+    == "OK 1\n1 porter uncovered - wes {at("08:00")} clean ward-7"
+}
+
+test "an item is uncovered once its owner is off duty, though they're on duty in another role" {
+  var hospital = with_shifts([("ann", "08:00", "16:00")])
+  expect hospital.ask("cora", "SHIFT porter ann {at("08:00")} {at("23:00")}") == "OK 2"
+  expect hospital.ask("cora", "SHIFT porter bob {at("09:00")} {at("23:00")}") == "OK 3"
+  expect hospital.ask("wes", "SEND pharmacist check ward-7") == "OK 1 ann"
+  hospital.set_clock("15:59")
+  expect hospital.list("ann", "INBOX") == ["1 offered ann"]
+
+  match each("end", "cancel", "swap") {
+    "end" => hospital.set_clock("16:00")
+    "cancel" => expect hospital.ask("cora", "CANCEL 1") == "OK"
+    else => expect hospital.ask("cora", "SWAP 1 ann 3 bob") == "OK"
+  }
+
+  expect hospital.list("wes", "UNCOVERED") == ["1 uncovered -"]
+  expect hospital.list("ann", "INBOX") == [] and hospital.list("bob", "INBOX") == []
+}
+
+test "a message can't carry anything but a need, a count and names from the catalog" {
+  var hospital = with_shifts([])
+  for (words, reason) in [
+    ("porter collect jane-doe", "not_in_catalog"),
+    ("porter collect ward-7 1 jane-doe", "not_in_catalog"),
+    ("porter collect pump", "not_in_catalog"),
+    ("porter collect ward-7 1 ward-7", "not_in_catalog"),
+    ("porter collect ward-7 1 pump for jane", "bad_arguments"),
+    ("porter jane ward-7", "bad_arguments"),
+    ("porter bring ward-7 10000 pump", "bad_arguments"),
+    ("porter bring ward-7 0 pump", "bad_arguments"),
+    ("jane-doe clean ward-7", "no_such_role"),
+  ] {
+    expect hospital.ask("wes", "SEND {words}") == "ERR {reason}"
+  }
+
+  expect hospital.ask("wes", "UNCOVERED") == "OK 0"
+}
+
+test "a sender can't repeat an open item, or crowd out other senders" {
+  var hospital = with_shifts([])
+  for count in 1..=max_open_items_per_sender {
+    expect hospital.ask("wes", "SEND porter bring ward-7 {count} saline") == "OK {count} -"
+  }
+
+  expect hospital.ask("wes", "SEND porter bring ward-7 7 saline") == "ERR duplicate 7"
+  expect hospital.ask("wes", "SEND porter clean ward-7") == "ERR full"
+  expect hospital.ask("ann", "SEND porter bring ward-7 7 saline") == "OK 201 -"
+}
