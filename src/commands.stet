@@ -26,6 +26,15 @@ pub fn run(edit state: State, context: Context, command: Command) -> Text {
       and identical(state.catalog, old state.catalog)
   }
 
+  // **Rule 2.** Only COMPLETE closes an item, and only for the person who is responsible for it.
+  claim every id: ItemId {
+    if (old state).items.row(id) is some(item) and state.items.row(id) is none {
+      command == :complete(id)
+        and item.is_accepted
+        and mailbox.answers_for(old state, context.person, item, context.now)
+    }
+  }
+
   match command {
     :admin(admin_command) => {
       if not context.is_coordinator { fail Rejection.not_coordinator }
@@ -34,6 +43,14 @@ pub fn run(edit state: State, context: Context, command: Command) -> Text {
     :send(role, duty) => {
       id = mailbox.send(edit state, Message { role, sender: context.person, duty }, context.now)
       "OK {id} {replies.person_word(state.items.get(id)?.owner)}"
+    }
+    :accept(id) => {
+      mailbox.accept(edit state, context.person, id, context.now)
+      "OK"
+    }
+    :complete(id) => {
+      mailbox.complete(edit state, context.person, id, context.now)
+      "OK"
     }
   }
 }
@@ -67,6 +84,8 @@ pub fn answer(state: State, context: Context, query: Query) -> Text {
     :catalog => listing(state.catalog.all().map(row => "{row.value().kind.name} {row.key()}"))
     :inbox => listing(item_lines(state, mailbox.inbox(state, context.person, now), now))
     :uncovered => listing(item_lines(state, mailbox.uncovered(state, now), now))
+    :read(id) => listing([line_for(state, id, now)])
+    :sent => listing(mailbox.sent_by(state, context.person).map(id => line_for(state, id, now)))
     :gaps(hours, only) => {
       from = now.round_down(1s)
       gaps = scheduling.gaps(state, only, from, from + 1h * hours)
@@ -77,4 +96,9 @@ pub fn answer(state: State, context: Context, query: Query) -> Text {
 
 fn item_lines(state: State, found: [(ItemId, Item)], now: Moment) -> List<Text> {
   found.map(((id, item)) => replies.item_line(id, item, mailbox.status(state, item, now)))
+}
+
+fn line_for(state: State, id: ItemId, now: Moment) -> Text {
+  (item, status) = mailbox.look_up(state, id, now)
+  replies.item_line(id, item, status)
 }

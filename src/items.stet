@@ -24,5 +24,8 @@ pub data Item {
   is_accepted: Bool = false,
 }
 
+// A closed item. Its owner is the person who completed it.
+pub data Completed { item: Item, at: Moment }
+
 // How an item looks at one moment.
-pub type Status = uncovered | offered(to: Name) | accepted(by: Name)
+pub type Status = uncovered | offered(to: Name) | accepted(by: Name) | completed(by: Name)

@@ -1,11 +1,12 @@
-// Takes items in, and says who is responsible for each.
-import ./items { Item, Message, Status }
+// Takes an item from its sending to its completion, and says who is responsible for it meanwhile.
+import ./items { Completed, Item, Message, Status }
 import ./names { ItemId, Name }
 import ./rejection { Rejection }
 import ./state { State }
 
 const max_open_items = 10_000
 const max_open_items_per_sender = 200
+const max_completed_items_per_sender = 200  // Older ones are forgotten.
 
 // Stores a message, and offers it to the role's holder if there is one.
 pub fn send(edit state: State, message: Message, now: Moment) -> ItemId {
@@ -35,6 +36,42 @@ pub fn send(edit state: State, message: Message, now: Moment) -> ItemId {
   id
 }
 
+pub fn accept(edit state: State, person: Name, id: ItemId, now: Moment) {
+  claim succeeds
+    == ((old state).items.row(id) is some(item) and answers_for(old state, person, item, now))
+  claim if succeeds and (old state).items.row(id) is some(item) {
+    state.items.row(id) == Item { ..item, is_accepted: true }
+  }
+
+  item = own_item(state, person, id, now)
+  state.items.put(id, Item { ..item, is_accepted: true })
+}
+
+pub fn complete(edit state: State, person: Name, id: ItemId, now: Moment) {
+  claim succeeds
+    == ((old state).items.row(id) is some(item)
+      and item.is_accepted
+      and answers_for(old state, person, item, now))
+  claim if succeeds { state.items.row(id) is none }
+
+  item = own_item(state, person, id, now)
+  if not item.is_accepted { fail Rejection.not_accepted }
+
+  earlier = state.completed.all_by(it => it.sender).under(item.message.sender).keys()
+  if earlier.size >= max_completed_items_per_sender { state.completed.remove(earlier[0]) }
+  state.completed.put(id, Completed { item, at: now })
+  state.items.remove(id)
+}
+
+fn own_item(state: State, person: Name, id: ItemId, now: Moment) -> Item {
+  item = state.items.get(id) else {
+    fail if state.completed.has(id) { Rejection.already_completed } else { Rejection.no_such_item }
+  }
+
+  if responsible(state, item, now) != person { fail Rejection.not_responsible }
+  item
+}
+
 // This is the spec's word "responsible", for claims.
 pub spec fn answers_for(state: State, person: Name, item: Item, now: Moment) -> Bool {
   item.owner == person and any id: names.ShiftId {
@@ -57,6 +94,20 @@ pub fn responsible(state: State, item: Item, now: Moment) -> Name? {
 pub fn status(state: State, item: Item, now: Moment) -> Status {
   person = responsible(state, item, now) else return :uncovered
   if item.is_accepted { :accepted(person) } else { :offered(person) }
+}
+
+// Finds an item, whether it's open or completed.
+pub fn look_up(state: State, id: ItemId, now: Moment) -> (Item, Status) {
+  if state.items.get(id) is some(item) { return (item, status(state, item, now)) }
+  item = state.completed.get(id)?.item else fail Rejection.no_such_item
+  (item, :completed(item.owner else panic("a completed item has an owner")))
+}
+
+// Returns a person's open and recently completed items, oldest first.
+pub fn sent_by(state: State, sender: Name) -> List<ItemId> {
+  open = state.items.all_with_key(it => it.sender, sender).keys()
+  completed = state.completed.all_by(it => it.sender).under(sender).keys()
+  (open + completed).sorted()
 }
 
 // Returns the open items that a person is responsible for, oldest first.

@@ -63,3 +63,52 @@ test "a sender can't repeat an open item, or crowd out other senders" {
   expect hospital.ask("wes", "SEND porter clean ward-7") == "ERR full"
   expect hospital.ask("ann", "SEND porter bring ward-7 7 saline") == "OK 201 -"
 }
+
+test "an item is accepted and then completed, and its sender can follow it" {
+  var hospital = with_shifts([("ann", "08:00", "16:00")])
+  expect hospital.ask("wes", "SEND pharmacist check ward-7") == "OK 1 ann"
+  expect hospital.ask("ann", "COMPLETE 1") == "ERR not_accepted"
+  for _ in 0..2 { expect hospital.ask("ann", "ACCEPT 1") == "OK" }
+  expect hospital.list("wes", "SENT") == ["1 accepted ann"]
+
+  expect hospital.ask("ann", "COMPLETE 1") == "OK"
+  expect hospital.ask("ann", "COMPLETE 1") == "ERR already_completed"
+  expect hospital.ask("ann", "ACCEPT 2") == "ERR no_such_item"
+  expect hospital.ask("wes", "SEND pharmacist check ward-7") == "OK 2 ann"
+  expect hospital.list("wes", "SENT") == ["1 completed ann", "2 offered ann"]
+  expect hospital.list("ann", "INBOX") == ["2 offered ann"]
+  expect hospital.list("ann", "SENT") == []
+}
+
+test "reading an item neither accepts nor closes it" {
+  var hospital = with_shifts([("ann", "08:00", "16:00")])
+  expect hospital.ask("wes", "SEND pharmacist check ward-7") == "OK 1 ann"
+  for reader in ["ann", "ann", "bob"] {
+    expect hospital.list(reader, "READ 1") == ["1 offered ann"]
+  }
+
+  expect hospital.list("ann", "INBOX") == ["1 offered ann"]
+}
+
+test "only the responsible person accepts or completes an item" {
+  var hospital = with_shifts([("ann", "08:00", "16:00"), ("bob", "15:30", "23:00")])
+  expect hospital.ask("wes", "SEND pharmacist check ward-7") == "OK 1 ann"
+  hospital.set_clock("15:45")
+  expect hospital.ask("ann", "ACCEPT 1") == "OK"
+
+  (person, clock) = each(("bob", "15:45"), ("cora", "15:45"), ("wes", "15:45"), ("ann", "16:00"))
+  hospital.set_clock(clock)
+  expect hospital.ask(person, each("ACCEPT 1", "COMPLETE 1")) == "ERR not_responsible"
+}
+
+test "a sender's oldest completed items are forgotten, but never an open one" {
+  var hospital = with_shifts([("ann", "08:00", "16:00")])
+  expect hospital.ask("wes", "SEND porter clean ward-7") == "OK 1 -"
+  for id in 2..=max_completed_items_per_sender + 2 {
+    expect hospital.ask("wes", "SEND pharmacist check ward-7") == "OK {id} ann"
+    for verb in ["ACCEPT", "COMPLETE"] { expect hospital.ask("ann", "{verb} {id}") == "OK" }
+  }
+
+  expect hospital.ask("wes", "READ 2") == "ERR no_such_item"
+  expect hospital.list("wes", "SENT")[..2] == ["1 uncovered -", "3 completed ann"]
+}

@@ -1,7 +1,7 @@
 // Parses a line into a request. README.md lists the commands.
 import time
 import ./items { Count, Duty, Goods, Need }
-import ./names { Name, ShiftId }
+import ./names { ItemId, Name, ShiftId }
 import ./rejection { Rejection }
 import ./roster { Shift }
 import ./scheduling { Side }
@@ -17,10 +17,16 @@ pub type Query =
   | catalog
   | inbox
   | uncovered
+  | read(ItemId)
+  | sent
 
 pub type Hours = Int where 1 <= it <= 366 * 24
 
-pub type Command = admin(AdminCommand) | send(role: Name, duty: Duty)
+pub type Command =
+  | admin(AdminCommand)
+  | send(role: Name, duty: Duty)
+  | accept(ItemId)
+  | complete(ItemId)
 
 // These are for coordinators.
 pub type AdminCommand =
@@ -56,6 +62,10 @@ pub fn parse(line: [u8]) -> Request {
     ["SEND", role, need, room] => :command(:send(parse_name(role), parse_duty(need, room, none)))
     ["SEND", role, need, room, count, name] =>
       :command(:send(parse_name(role), parse_duty(need, room, parse_goods(count, name))))
+    ["ACCEPT", id] => :command(:accept(ItemId(parse_number(id))))
+    ["COMPLETE", id] => :command(:complete(ItemId(parse_number(id))))
+    ["READ", id] => :query(:read(ItemId(parse_number(id))))
+    ["SENT"] => :query(:sent)
     ["INBOX"] => :query(:inbox)
     ["UNCOVERED"] => :query(:uncovered)
     [word, ..] if is_command(word) => fail Rejection.bad_arguments
@@ -67,7 +77,7 @@ fn admin(take command: AdminCommand) -> Request { :command(:admin(command)) }
 
 fn is_command(word: Str) -> Bool {
   word is "ROLE" | "SHIFT" | "CANCEL" | "SWAP" | "CATALOG" | "ROLES" | "ROSTER" | "GAPS" | "SEND"
-    | "INBOX" | "UNCOVERED"
+    | "ACCEPT" | "COMPLETE" | "READ" | "SENT" | "INBOX" | "UNCOVERED"
 }
 
 fn parse_name(word: Str) -> Name { Name.of(word) else fail Rejection.bad_arguments }

@@ -10,6 +10,10 @@ pub type Rejection =
   | no_such_role
   | no_such_person
   | no_such_shift
+  | no_such_item
+  | not_responsible  // The item is someone else's, or uncovered.
+  | not_accepted     // An item has to be accepted before it's completed.
+  | already_completed
   | not_in_catalog
   | already_ended       // The shift would be wholly in the past.
   | roster_changed      // A shift in the swap doesn't belong to the person who was named.

@@ -31,6 +31,7 @@ fn status_words(status: Status) -> Text {
     :uncovered => "uncovered -"
     :offered(person) => "offered {person}"
     :accepted(person) => "accepted {person}"
+    :completed(person) => "completed {person}"
   }
 }
 

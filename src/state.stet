@@ -1,7 +1,7 @@
 // The stored data, and the rules that every change to it has to follow.
 import server/saved_state
 import server/store
-import ./items { Duty, Item }
+import ./items { Completed, Duty, Item }
 import ./names { ItemId, Name, ShiftId }
 import ./rejection { Rejection }
 import ./roster { Shift }
@@ -36,11 +36,20 @@ pub ItemIndexes is store.Indexes<ItemId, Item> {
   }
 }
 
+pub data CompletedIndexes { sender: store.Index<(Text, Moment)> }
+
+pub CompletedIndexes is store.Indexes<ItemId, Completed> {
+  fn add_keys(edit self, _id: ItemId, completed: Completed) {
+    @sender.add((completed.item.message.sender, completed.at))
+  }
+}
+
 pub data State {
   roles: store.Table<Name, Role> = store.Table(),
   shifts: store.Table<ShiftId, Shift, store.InMemory, ShiftIndexes> = store.Table(),
   catalog: store.Table<Name, Entry> = store.Table(),
   items: store.Table<ItemId, Item, store.InMemory, ItemIndexes> = store.Table(),  // the open ones
+  completed: store.Table<ItemId, Completed, store.InMemory, CompletedIndexes> = store.Table(),
   counters: store.Table<Text, Counter> = store.Table(),
 }
 
@@ -59,6 +68,20 @@ pub State is saved_state.Stored {
     kept_catalog =
       tx.keeps_rule("a message names only a role and what's in the catalog", is_from_catalog)
     proved require kept_catalog
+
+    closes_by_completion = after.items.all_changes(
+      before.items,
+      (id, old_item, new_item) => match (old_item, new_item) {
+        (some(item), none) => item.is_accepted and after.completed.get(id)?.item == item
+        (some(item), some(edited)) => edited.message == item.message
+        (none, _) => true
+      },
+    )
+    kept_open = tx.keeps_rule(
+      "a message stays as it is until it's accepted and completed",
+      closes_by_completion,
+    )
+    proved require kept_open
   }
 }
 

@@ -4,6 +4,7 @@ import error
 import net
 import server/listener
 import server/rules
+import server/saved_state
 import ./commands { Context }
 import ./protocol
 import ./rejection { Rejection }
@@ -52,6 +53,9 @@ fn serve_requests(edit connection: listener.Connection, user: User) {
 }
 
 fn respond(user: User, line: [u8]) -> Text {
+  // **Rule 2.** A query, such as READ, never changes what's stored.
+  claim before saved_state.Database.change { last protocol.parse returned :command(_) }
+
   match protocol.parse(line) {
     :query(query) => commands.answer(database.state(), context_of(user, Clock.now()), query)
     :command(command) => database.change(
