@@ -1,6 +1,7 @@
 // Carries out a request. Nothing here waits.
 import ./catalog
-import ./items { Item, Message }
+import ./handover
+import ./items { Message }
 import ./mailbox
 import ./names { ItemId, Name }
 import ./protocol { AdminCommand, Command, Query }
@@ -35,6 +36,19 @@ pub fn run(edit state: State, context: Context, command: Command) -> Text {
     }
   }
 
+  // **Rule 3.** An item changes hands only when its new owner confirms a list that has it.
+  claim every id: ItemId {
+    if (old state).items.row(id) is some(was)
+        and state.items.row(id) is some(item)
+        and item.owner != was.owner {
+      item.owner == context.person
+        and command is :confirm_handover(role, list_id)
+        and (old state).handovers.row(role) is some(list)
+        and list.id == list_id
+        and list.items.has(id)
+    }
+  }
+
   match command {
     :admin(admin_command) => {
       if not context.is_coordinator { fail Rejection.not_coordinator }
@@ -51,6 +65,14 @@ pub fn run(edit state: State, context: Context, command: Command) -> Text {
     :complete(id) => {
       mailbox.complete(edit state, context.person, id, context.now)
       "OK"
+    }
+    :prepare_handover(role) => {
+      list = handover.prepare(edit state, context.person, role, context.now)
+      replies.handover_listing(list.id, lines_for(state, list.items, context.now))
+    }
+    :confirm_handover(role, list_id) => {
+      transferred = handover.confirm(edit state, context.person, role, list_id, context.now)
+      listing(lines_for(state, transferred, context.now))
     }
   }
 }
@@ -82,10 +104,10 @@ pub fn answer(state: State, context: Context, query: Query) -> Text {
         .map(((id, shift)) => replies.shift_line(id, shift))
     )
     :catalog => listing(state.catalog.all().map(row => "{row.value().kind.name} {row.key()}"))
-    :inbox => listing(item_lines(state, mailbox.inbox(state, context.person, now), now))
-    :uncovered => listing(item_lines(state, mailbox.uncovered(state, now), now))
-    :read(id) => listing([line_for(state, id, now)])
-    :sent => listing(mailbox.sent_by(state, context.person).map(id => line_for(state, id, now)))
+    :inbox => listing(lines_for(state, mailbox.inbox(state, context.person, now), now))
+    :uncovered => listing(lines_for(state, mailbox.uncovered(state, now), now))
+    :read(id) => listing(lines_for(state, [id], now))
+    :sent => listing(lines_for(state, mailbox.sent_by(state, context.person), now))
     :gaps(hours, only) => {
       from = now.round_down(1s)
       gaps = scheduling.gaps(state, only, from, from + 1h * hours)
@@ -94,11 +116,9 @@ pub fn answer(state: State, context: Context, query: Query) -> Text {
   }
 }
 
-fn item_lines(state: State, found: [(ItemId, Item)], now: Moment) -> List<Text> {
-  found.map(((id, item)) => replies.item_line(id, item, mailbox.status(state, item, now)))
-}
-
-fn line_for(state: State, id: ItemId, now: Moment) -> Text {
-  (item, status) = mailbox.look_up(state, id, now)
-  replies.item_line(id, item, status)
+fn lines_for(state: State, ids: [ItemId], now: Moment) -> List<Text> {
+  ids.map(id => {
+    (item, status) = mailbox.look_up(state, id, now)
+    replies.item_line(id, item, status)
+  })
 }

@@ -111,34 +111,36 @@ pub fn sent_by(state: State, sender: Name) -> List<ItemId> {
 }
 
 // Returns the open items that a person is responsible for, oldest first.
-pub fn inbox(state: State, person: Name, now: Moment) -> List<(ItemId, Item)> {
-  claim every id: ItemId, item: Item {
-    result.has((id, item))
-      == (state.items.row(id) == item and responsible(state, item, now) == person)
+pub fn inbox(state: State, person: Name, now: Moment) -> List<ItemId> {
+  claim every id: ItemId {
+    result.has(id)
+      == (state.items.row(id) is some(item) and responsible(state, item, now) == person)
   }
 
   state.items
     .all_with_key(it => it.owner, person)
-    .to_list()
-    .filter(((_, item)) => responsible(state, item, now) == person)
+    .keys()
+    .filter(id => state.items.get(id) is some(item) and responsible(state, item, now) == person)
 }
 
 // Returns the open items that nobody is responsible for, oldest first.
-pub fn uncovered(state: State, now: Moment) -> List<(ItemId, Item)> {
-  claim every id: ItemId, item: Item {
-    result.has((id, item))
-      == (state.items.row(id) == item and responsible(state, item, now) is none)
+pub fn uncovered(state: State, now: Moment) -> List<ItemId> {
+  claim every id: ItemId {
+    result.has(id) == (state.items.row(id) is some(item) and responsible(state, item, now) is none)
   }
 
-  state.items.all().to_list().filter(((_, item)) => responsible(state, item, now) is none)
+  state.items.all()
+    .to_list()
+    .filter(((_, item)) => responsible(state, item, now) is none)
+    .map(((id, _)) => id)
 }
 
 // **Rule 1.** An open item is in exactly one inbox or on the uncovered list, and never both.
 pub proof fn item_is_in_one_place(state: State, id: ItemId, item: Item, now: Moment) {
   require state.items.row(id) == item
-  claim uncovered(state, now).has((id, item))
-    != (item.owner is some(owner) and inbox(state, owner, now).has((id, item)))
+  claim uncovered(state, now).has(id)
+    != (item.owner is some(owner) and inbox(state, owner, now).has(id))
   claim every person: Name {
-    if inbox(state, person, now).has((id, item)) { answers_for(state, person, item, now) }
+    if inbox(state, person, now).has(id) { answers_for(state, person, item, now) }
   }
 }

@@ -2,6 +2,7 @@
 
 pub type ShiftId = distinct Int
 pub type ItemId = distinct Int
+pub type HandoverId = distinct Int
 
 pub type Name = Text where is_name(it)
 

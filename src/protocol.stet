@@ -1,7 +1,7 @@
 // Parses a line into a request. README.md lists the commands.
 import time
 import ./items { Count, Duty, Goods, Need }
-import ./names { ItemId, Name, ShiftId }
+import ./names { HandoverId, ItemId, Name, ShiftId }
 import ./rejection { Rejection }
 import ./roster { Shift }
 import ./scheduling { Side }
@@ -27,6 +27,8 @@ pub type Command =
   | send(role: Name, duty: Duty)
   | accept(ItemId)
   | complete(ItemId)
+  | prepare_handover(role: Name)
+  | confirm_handover(role: Name, list: HandoverId)
 
 // These are for coordinators.
 pub type AdminCommand =
@@ -64,6 +66,9 @@ pub fn parse(line: [u8]) -> Request {
       :command(:send(parse_name(role), parse_duty(need, room, parse_goods(count, name))))
     ["ACCEPT", id] => :command(:accept(ItemId(parse_number(id))))
     ["COMPLETE", id] => :command(:complete(ItemId(parse_number(id))))
+    ["HANDOVER", role] => :command(:prepare_handover(parse_name(role)))
+    ["CONFIRM", role, list] =>
+      :command(:confirm_handover(parse_name(role), HandoverId(parse_number(list))))
     ["READ", id] => :query(:read(ItemId(parse_number(id))))
     ["SENT"] => :query(:sent)
     ["INBOX"] => :query(:inbox)
@@ -77,7 +82,7 @@ fn admin(take command: AdminCommand) -> Request { :command(:admin(command)) }
 
 fn is_command(word: Str) -> Bool {
   word is "ROLE" | "SHIFT" | "CANCEL" | "SWAP" | "CATALOG" | "ROLES" | "ROSTER" | "GAPS" | "SEND"
-    | "ACCEPT" | "COMPLETE" | "READ" | "SENT" | "INBOX" | "UNCOVERED"
+    | "ACCEPT" | "COMPLETE" | "HANDOVER" | "CONFIRM" | "READ" | "SENT" | "INBOX" | "UNCOVERED"
 }
 
 fn parse_name(word: Str) -> Name { Name.of(word) else fail Rejection.bad_arguments }

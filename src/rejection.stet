@@ -14,6 +14,9 @@ pub type Rejection =
   | not_responsible  // The item is someone else's, or uncovered.
   | not_accepted     // An item has to be accepted before it's completed.
   | already_completed
+  | not_holder
+  | stale_list  // That isn't the role's latest handover list, or it was built for someone else.
+  | already_confirmed
   | not_in_catalog
   | already_ended       // The shift would be wholly in the past.
   | roster_changed      // A shift in the swap doesn't belong to the person who was named.

@@ -1,11 +1,17 @@
 // The wording of replies. README.md describes each kind of line.
 import time
 import ./items { Duty, Item, Status }
-import ./names { ItemId, Name, ShiftId }
+import ./names { HandoverId, ItemId, Name, ShiftId }
 import ./roster { Gap, Shift }
 
-pub fn listing(lines: [Text]) -> Text {
-  var reply = "OK {lines.size}"
+pub fn listing(lines: [Text]) -> Text { with_lines("OK {lines.size}", lines) }
+
+pub fn handover_listing(id: HandoverId, lines: [Text]) -> Text {
+  with_lines("OK {lines.size} {id}", lines)
+}
+
+fn with_lines(take first_line: Text, lines: [Text]) -> Text {
+  var reply = first_line
   for line in lines { reply.add("\n{line}") }
   reply
 }

@@ -2,7 +2,7 @@
 import server/saved_state
 import server/store
 import ./items { Completed, Duty, Item }
-import ./names { ItemId, Name, ShiftId }
+import ./names { HandoverId, ItemId, Name, ShiftId }
 import ./rejection { Rejection }
 import ./roster { Shift }
 
@@ -10,6 +10,9 @@ pub data Role {}
 
 pub type Kind = room | stock | equipment
 pub data Entry { kind: Kind }
+
+// A role's latest handover list.
+pub data Handover { id: HandoverId, to: Name, items: List<ItemId>, is_confirmed: Bool = false }
 
 pub data Counter { last: Int }
 
@@ -27,10 +30,15 @@ pub ShiftIndexes is store.Indexes<ShiftId, Shift> {
   }
 }
 
-pub data ItemIndexes { sender: store.Index<Text>, owner: store.Index<Text> }
+pub data ItemIndexes {
+  role: store.Index<Text>,
+  sender: store.Index<Text>,
+  owner: store.Index<Text>,
+}
 
 pub ItemIndexes is store.Indexes<ItemId, Item> {
   fn add_keys(edit self, _id: ItemId, item: Item) {
+    @role.add(item.message.role)
     @sender.add(item.message.sender)
     if item.owner is some(owner) { @owner.add(owner) }
   }
@@ -50,6 +58,7 @@ pub data State {
   catalog: store.Table<Name, Entry> = store.Table(),
   items: store.Table<ItemId, Item, store.InMemory, ItemIndexes> = store.Table(),  // the open ones
   completed: store.Table<ItemId, Completed, store.InMemory, CompletedIndexes> = store.Table(),
+  handovers: store.Table<Name, Handover> = store.Table(),  // by role
   counters: store.Table<Text, Counter> = store.Table(),
 }
 

@@ -1,0 +1,98 @@
+// Carries a role's unfinished items over to its holder. The list is fixed when it's shown, so a
+// person takes on only what they've seen.
+import ./items { Item }
+import ./names { HandoverId, ItemId, Name }
+import ./rejection { Rejection }
+import ./state { Handover, State }
+
+// Returns the role's open items that were left with someone else, or with nobody.
+pub fn items_due(state: State, role: Name, holder: Name) -> List<ItemId> {
+  claim every id: ItemId {
+    result.has(id)
+      == (state.items.row(id) is some(item) and item.message.role == role and item.owner != holder)
+  }
+
+  state.items
+    .all_with_key(it => it.role, role)
+    .to_list()
+    .filter(((_, item)) => item.owner != holder)
+    .map(((id, _)) => id)
+}
+
+// Builds the list for the role's holder to confirm. It replaces any other list for the role.
+pub fn prepare(edit state: State, person: Name, role: Name, now: Moment) -> Handover {
+  claim identical(state.items, old state.items)
+  claim if succeeds {
+    state.handovers.row(role) == result
+      and result.to == person
+      and result.items == items_due(old state, role, person)
+  }
+
+  check_holder(state, person, role, now)
+  due = items_due(state, role, person)
+
+  // A second look at an unchanged list, perhaps from another device, doesn't spoil the first.
+  if state.handovers.get(role) is some(earlier)
+      and earlier.to == person
+      and earlier.items == due
+      and not earlier.is_confirmed {
+    return earlier
+  }
+
+  list = Handover { id: HandoverId(state.next_id(:handover)), to: person, items: due }
+  state.handovers.put(role, list)
+  list
+}
+
+// Transfers the items on the list that are still open, and returns them. That also accepts them.
+pub fn confirm(
+  edit state: State,
+  person: Name,
+  role: Name,
+  list_id: HandoverId,
+  now: Moment,
+) -> List<ItemId> {
+  spec saved = (old state).handovers.row(role)
+  claim succeeds
+    == ((old state).roles.has(role)
+      and (old state).holder(role, now) == person
+      and saved is some(list)
+      and list.id == list_id
+      and list.to == person
+      and not list.is_confirmed)
+
+  // **Rule 3.** Every open item on the list is transferred, and every other is left as it was.
+  claim every id: ItemId {
+    state.items.row(id)
+      == if succeeds and saved is some(list) and list.items.has(id) {
+        taken_over((old state).items.row(id), person)
+      } else {
+        (old state).items.row(id)
+      }
+  }
+
+  check_holder(state, person, role, now)
+  list = state.handovers.get(role) else fail Rejection.stale_list
+  if list.id != list_id or list.to != person { fail Rejection.stale_list }
+  if list.is_confirmed { fail Rejection.already_confirmed }
+
+  var transferred = List<ItemId>()
+  for id in list.items {
+    item = state.items.get(id) else continue  // It was completed after the list was built.
+    state.items.put(id, Item { ..item, owner: person, is_accepted: true })
+    transferred.push(id)
+  }
+
+  state.handovers.put(role, Handover { ..list, is_confirmed: true })
+  transferred
+}
+
+spec fn taken_over(row: Item?, person: Name) -> Item? {
+  item = row else return none
+  Item { ..item, owner: person, is_accepted: true }
+}
+
+fn check_holder(state: State, person: Name, role: Name, now: Moment) {
+  state.check_role(role)
+  if state.holder(role, now) != person { fail Rejection.not_holder }
+}

@@ -1,0 +1,103 @@
+import ./harness { Hospital, with_shifts }
+
+// Ann has accepted item 1 and been offered item 2. Bob's shift has begun, and hers hasn't ended.
+fn at_shift_change() -> Hospital {
+  var hospital = with_shifts([("ann", "08:00", "16:00"), ("bob", "15:30", "23:00")])
+  expect hospital.ask("wes", "SEND pharmacist check ward-7") == "OK 1 ann"
+  expect hospital.ask("wes", "SEND pharmacist restock ward-7 5 saline") == "OK 2 ann"
+  expect hospital.ask("ann", "ACCEPT 1") == "OK"
+  hospital.set_clock("15:30")
+  hospital
+}
+
+fn first_line(reply: Str) -> Text { reply.lines()[0] }
+
+test "the outgoing person stays responsible until the incoming one confirms" {
+  var hospital = at_shift_change()
+  expect hospital.list("bob", "HANDOVER pharmacist") == ["1 accepted ann", "2 offered ann"]
+  expect hospital.list("ann", "INBOX") == ["1 accepted ann", "2 offered ann"]
+  expect hospital.list("bob", "INBOX") == []
+
+  expect hospital.list("bob", "CONFIRM pharmacist 1") == ["1 accepted bob", "2 accepted bob"]
+  expect hospital.list("ann", "INBOX") == []
+  expect hospital.ask("ann", "COMPLETE 1") == "ERR not_responsible"
+  expect hospital.ask("bob", "COMPLETE 1") == "OK"
+  expect hospital.ask("bob", "CONFIRM pharmacist 1") == "ERR already_confirmed"
+}
+
+test "an item that arrives after the list was built is offered separately" {
+  var hospital = at_shift_change()
+  expect first_line(hospital.ask("bob", "HANDOVER pharmacist")) == "OK 2 1"
+  expect hospital.ask("wes", "SEND pharmacist bring ward-7 1 pump") == "OK 3 bob"
+  expect hospital.list("bob", "CONFIRM pharmacist 1") == ["1 accepted bob", "2 accepted bob"]
+  expect hospital.list("bob", "INBOX") == ["1 accepted bob", "2 accepted bob", "3 offered bob"]
+}
+
+test "a later arrival that went to someone else needs a list of its own" {
+  var hospital = at_shift_change()
+  expect first_line(hospital.ask("bob", "HANDOVER pharmacist")) == "OK 2 1"
+  relief = "SHIFT pharmacist cy {harness.at("15:35")} {harness.at("15:40")}"
+  expect hospital.ask("cora", relief) == "OK 3"
+  hospital.set_clock("15:35")
+  expect hospital.ask("wes", "SEND pharmacist bring ward-7 1 pump") == "OK 3 cy"
+  expect hospital.ask("bob", "CONFIRM pharmacist 1") == "ERR not_holder"
+  expect hospital.ask("cy", "CONFIRM pharmacist 1") == "ERR stale_list"
+
+  hospital.set_clock("15:40")
+  expect hospital.list("bob", "CONFIRM pharmacist 1") == ["1 accepted bob", "2 accepted bob"]
+  expect hospital.list("wes", "UNCOVERED") == ["3 uncovered -"]
+  expect hospital.list("bob", "HANDOVER pharmacist") == ["3 uncovered -"]
+  expect hospital.list("bob", "CONFIRM pharmacist 2") == ["3 accepted bob"]
+}
+
+test "an item that's completed during the handover isn't brought back" {
+  var hospital = at_shift_change()
+  expect first_line(hospital.ask("bob", "HANDOVER pharmacist")) == "OK 2 1"
+  expect hospital.ask("ann", "COMPLETE 1") == "OK"
+  expect hospital.list("bob", "CONFIRM pharmacist 1") == ["2 accepted bob"]
+  expect hospital.list("wes", "READ 1") == ["1 completed ann"]
+}
+
+test "a list keeps its number until it changes" {
+  var hospital = at_shift_change()
+  for _ in 0..2 {
+    expect first_line(hospital.ask("bob", "HANDOVER pharmacist")) == "OK 2 1"
+  }
+
+  expect hospital.ask("ann", "COMPLETE 1") == "OK"
+  expect first_line(hospital.ask("bob", "HANDOVER pharmacist")) == "OK 1 2"
+  expect hospital.ask("bob", "CONFIRM pharmacist 1") == "ERR stale_list"
+}
+
+test "items are uncovered through a gap, until the next holder confirms them" {
+  var hospital = with_shifts([("ann", "08:00", "16:00"), ("bob", "18:00", "23:00")])
+  expect hospital.ask("wes", "SEND pharmacist check ward-7") == "OK 1 ann"
+  hospital.set_clock("17:00")
+  expect hospital.ask("wes", "SEND pharmacist clean ward-7") == "OK 2 -"
+  expect hospital.ask("wes", "SEND porter clean ward-7") == "OK 3 -"
+  expect hospital.ask("bob", "HANDOVER pharmacist") == "ERR not_holder"
+
+  hospital.set_clock("18:00")
+  expect hospital.list("bob", "HANDOVER pharmacist") == ["1 uncovered -", "2 uncovered -"]
+  expect hospital.list("wes", "UNCOVERED").size == 3
+  expect hospital.list("bob", "CONFIRM pharmacist 1") == ["1 accepted bob", "2 accepted bob"]
+  expect hospital.list("wes", "UNCOVERED") == ["3 uncovered -"]
+}
+
+test "someone who works on into another shift keeps their items" {
+  var hospital = with_shifts([("ann", "08:00", "16:00"), ("ann", "16:00", "23:00")])
+  expect hospital.ask("wes", "SEND pharmacist check ward-7") == "OK 1 ann"
+  hospital.set_clock("16:00")
+  expect hospital.list("ann", "HANDOVER pharmacist") == []
+  expect hospital.list("ann", "INBOX") == ["1 offered ann"]
+}
+
+test "only the holder gets a list, and there has to be one to confirm" {
+  var hospital = at_shift_change()
+  for person in ["ann", "cora"] {
+    expect hospital.ask(person, "HANDOVER pharmacist") == "ERR not_holder"
+  }
+
+  expect hospital.ask("bob", "HANDOVER cook") == "ERR no_such_role"
+  expect hospital.ask("bob", "CONFIRM pharmacist 1") == "ERR stale_list"
+}
