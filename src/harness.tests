@@ -43,6 +43,7 @@ fn respond(edit state: State, context: Context, line: Str) -> Text {
   match protocol.parse(line) {
     :query(query) => commands.answer(state, context, query)
     :command(command) => commands.run(edit state, context, command)
+    :watch | :quit => panic("that needs a connection")
   }
 }
 

@@ -87,7 +87,7 @@ pub fn responsible(state: State, item: Item, now: Moment) -> Name? {
   claim every person: Name { (result == person) == answers_for(state, person, item, now) }
 
   owner = try item.owner
-  shifts = state.shifts.all_with_key(it => it.post, (item.message.role, owner)).values()
+  shifts = state.shifts.all_with_key(it => it.post, (owner, item.message.role)).values()
   if shifts.any(shift => shift.covers(now)) { owner } else { none }
 }
 

@@ -1,4 +1,5 @@
 // These tests run the real main on a simulated network, disk and clock.
+import time
 import server/scenarios { checkpoint, power_loss, send_sigterm, set_disk_fault, start, write_bytes }
 
 with scenarios
@@ -33,6 +34,36 @@ fn reconnect(person: Str) {
 // there wasn't one.
 fn send(connection: Str, request: Str) -> Text {
   write_bytes(connection, "{request}\n", 10s).bytes().utf8_lossy().trim_end()
+}
+
+// Returns what arrives within that time, without the time of sending that an item's line has.
+fn receive(connection: Str, timeout: Duration = 1s) -> Text {
+  without_times(write_bytes(connection, "", timeout).bytes().utf8_lossy())
+}
+
+fn without_times(reply: Str) -> Text {
+  reply.lines()
+    .map(line => line.words().filter(word => not word.ends_with("Z")).join(" "))
+    .join("\n")
+}
+
+// Adds a shift for the porter, with its hours counted from now.
+fn add_shift(person: Str, start: Duration, end: Duration) {
+  now = Moment.from_ms(checkpoint().at).round_down(1s)
+  request = "SHIFT porter {person} {time.format(now + start)} {time.format(now + end)}"
+  expect send("cora", request).starts_with("OK ")
+}
+
+// Ann is the porter for the next ten minutes.
+fn with_porter(scenario: fn()) {
+  with_server(() => {
+    for request in ["ROLE porter", "CATALOG ADD room ward-7"] {
+      expect send("cora", request) == "OK"
+    }
+
+    add_shift("ann", -1h, 10m)
+    scenario()
+  })
 }
 
 test "a client that doesn't sign in is closed, and its later lines aren't run" {
@@ -119,5 +150,62 @@ test "a shutdown doesn't wait for an idle client" {
     send_sigterm()
     expect since.exit_codes() == [0]
     expect checkpoint().at - since.at < 1000
+  })
+}
+
+test "QUIT closes the connection" {
+  with_server(() => {
+    reply = write_bytes("ann", "QUIT\nROLES\n", 1s)
+    expect reply.bytes() == "OK\n" and reply.is_closed()
+  })
+}
+
+test "a watcher is told once of each item that's offered to them" {
+  with_porter(() => {
+    expect send("wes", "SEND porter clean ward-7") == "OK 1 ann"
+    expect without_times(send("ann", "WATCH")) == "OK\n* ITEM 1 porter offered ann wes clean ward-7"
+    expect send("bob", "WATCH") == "OK"
+
+    expect send("wes", "SEND porter check ward-7") == "OK 2 ann"
+    expect receive("ann") == "* ITEM 2 porter offered ann wes check ward-7"
+    expect send("ann", "ACCEPT 1") == "OK"
+    expect receive("ann", 3m) == "" and receive("bob") == ""
+  })
+}
+
+test "the incoming person is told of the handover when their shift begins" {
+  with_porter(() => {
+    expect send("wes", "SEND porter clean ward-7") == "OK 1 ann"
+    expect send("bob", "WATCH") == "OK"
+    add_shift("bob", 30s, 8h)
+    expect receive("bob", 28s) == ""
+    expect receive("bob", 3s) == "* HANDOVER porter 1"
+    expect without_times(send("bob", "HANDOVER porter"))
+      == "OK 1 1\n1 porter offered ann wes clean ward-7"
+  })
+}
+
+test "a watcher hears of a handover that comes from a swap, or from setting the clock" {
+  with_porter(() => {
+    add_shift("bob", 5h, 8h)
+    expect send("wes", "SEND porter clean ward-7") == "OK 1 ann"
+    expect send("bob", "WATCH") == "OK"
+    if each(true, false) {
+      expect send("cora", "SWAP 1 ann 2 bob") == "OK"
+      expect receive("bob") == "* HANDOVER porter 1"
+    } else {
+      scenarios.move_clock(6h)
+      expect receive("bob", 61s) == "* HANDOVER porter 1"
+    }
+  })
+}
+
+test "a silent watcher stays connected, but doesn't hold up a shutdown" {
+  with_server(() => {
+    expect send("bob", "WATCH") == "OK"
+    scenarios.wait(40m, jumps: 10)
+    expect send("bob", "ROLES") == "OK 0"
+    send_sigterm()
+    expect receive("bob") == "BYE shutting_down"
   })
 }

@@ -7,7 +7,7 @@ import ./roster { Shift }
 import ./scheduling { Side }
 import ./state { Kind }
 
-pub type Request = query(Query) | command(Command)
+pub type Request = query(Query) | command(Command) | watch | quit
 
 // A query only reads.
 pub type Query =
@@ -73,6 +73,8 @@ pub fn parse(line: [u8]) -> Request {
     ["SENT"] => :query(:sent)
     ["INBOX"] => :query(:inbox)
     ["UNCOVERED"] => :query(:uncovered)
+    ["WATCH"] => :watch
+    ["QUIT"] => :quit
     [word, ..] if is_command(word) => fail Rejection.bad_arguments
     else => fail Rejection.unknown_command
   }
@@ -83,6 +85,7 @@ fn admin(take command: AdminCommand) -> Request { :command(:admin(command)) }
 fn is_command(word: Str) -> Bool {
   word is "ROLE" | "SHIFT" | "CANCEL" | "SWAP" | "CATALOG" | "ROLES" | "ROSTER" | "GAPS" | "SEND"
     | "ACCEPT" | "COMPLETE" | "HANDOVER" | "CONFIRM" | "READ" | "SENT" | "INBOX" | "UNCOVERED"
+    | "WATCH" | "QUIT"
 }
 
 fn parse_name(word: Str) -> Name { Name.of(word) else fail Rejection.bad_arguments }

@@ -36,6 +36,14 @@ pub fn holder(shifts: [Shift], now: Moment) -> Name? {
   latest?.person
 }
 
+// Returns the next time that a shift begins or ends.
+pub fn next_change(shifts: [Shift], now: Moment) -> Moment? {
+  shifts
+    .filter(shift => now < shift.end)
+    .map(shift => if now < shift.start { shift.start } else { shift.end })
+    .min()
+}
+
 // A time when nobody is on duty. It includes its start, but not its end.
 pub data Gap { start: Moment, end: Moment }
 

@@ -18,14 +18,14 @@ pub data Counter { last: Int }
 
 pub data ShiftIndexes {
   role: store.Index<Text>,
-  post: store.Index<(Text, Text)>,  // by role and person
+  post: store.Index<(Text, Text)>,  // by person and role
   end: store.Index<Moment>,
 }
 
 pub ShiftIndexes is store.Indexes<ShiftId, Shift> {
   fn add_keys(edit self, _id: ShiftId, shift: Shift) {
     @role.add(shift.role)
-    @post.add((shift.role, shift.person))
+    @post.add((shift.person, shift.role))
     @end.add(shift.end)
   }
 }

@@ -6,10 +6,12 @@ import server/listener
 import server/rules
 import server/saved_state
 import ./commands { Context }
+import ./names { Name }
+import ./notices { Waiting }
 import ./protocol
 import ./rejection { Rejection }
 import ./staff { Staff, User }
-import ./state { database }
+import ./state { database, State }
 
 const max_line_size = 1_024
 const signed_in_idle_timeout = 30m
@@ -32,15 +34,28 @@ pub fn handle_connection(edit connection: listener.Connection, staff: Staff) {
   serve_requests(edit connection, user)
 }
 
+type Session {
+  user: User,
+  announced: Waiting? = none,  // what the client has been told of, if it's watching
+  has_ended: Bool = false,
+}
+
 fn serve_requests(edit connection: listener.Connection, user: User) {
-  loop {
+  var session = Session { user }
+  while not session.has_ended {
+    if edit session.announced is some(announced) {
+      push_until_input(edit connection, user.name, edit announced)
+    }
+
     connection.mark_idle()  // A shutdown doesn't wait for a connection that is between requests.
     line = connection.read_line(max_line_size)
-    reply = respond(user, line) catch e {
+    reply = session.respond(line) catch e {
       match e {
-        // The client may be speaking another protocol, so its later lines mustn't run as commands.
-        Rejection(:unknown_command) => return connection.send("ERR unknown_command\n")
-        Rejection(reason) => "ERR {reason.words()}"
+        Rejection(reason) => {
+          // The client may be speaking another protocol, so its later lines mustn't run.
+          session.has_ended = reason is :unknown_command
+          "ERR {reason.words()}"
+        }
         error.Error(failure) => {
           Log.line("can't save a change: {failure}")
           if failure.had_no_effect() { "ERR not_saved" } else { "ERR maybe_saved" }
@@ -52,17 +67,50 @@ fn serve_requests(edit connection: listener.Connection, user: User) {
   }
 }
 
-fn respond(user: User, line: [u8]) -> Text {
+fn Session.respond(edit self, line: [u8]) -> Text {
   // **Rule 2.** A query, such as READ, never changes what's stored.
   claim before saved_state.Database.change { last protocol.parse returned :command(_) }
 
+  user = @user
   match protocol.parse(line) {
     :query(query) => commands.answer(database.state(), context_of(user, Clock.now()), query)
     :command(command) => database.change(
       rules.no_caller(),
       (state, tx) => commands.run(edit state, context_of(user, tx.now), command),
     )
+    :watch => {
+      @announced = Waiting {}
+      "OK"
+    }
+    :quit => {
+      @has_ended = true
+      "OK"
+    }
   }
+}
+
+// Sends notices until the client begins a request. They're worked out from the saved state, so a
+// client that falls behind needs no queue.
+fn push_until_input(edit connection: listener.Connection, person: Name, edit announced: Waiting) {
+  loop {
+    now = Clock.now()
+    connection.send(catch_up(database.state(), person, edit announced, now))
+    connection.mark_idle()
+
+    news = database.watch(state => notices.waiting_for(state, person, now) != announced) catch _ {
+      fail listener.EndReason.aborted
+    }
+
+    timeout = announced.stays_true_for(Clock.now())
+    if connection.wait_for_input_or(news.key, timeout, () => news.is_due()) is :input { return }
+  }
+}
+
+fn catch_up(state: State, person: Name, edit announced: Waiting, now: Moment) -> Text {
+  waiting = notices.waiting_for(state, person, now)
+  lines = notices.announce(state, announced, waiting, now)
+  announced = waiting
+  lines
 }
 
 fn context_of(user: User, now: Moment) -> Context {
