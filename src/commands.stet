@@ -80,6 +80,7 @@ pub fn run(edit state: State, context: Context, command: Command) -> Text {
 fn run_admin(edit state: State, context: Context, command: AdminCommand) -> Text {
   match command {
     :add_role(role) => scheduling.add_role(edit state, role)
+    :retire_role(role) => scheduling.retire_role(edit state, role, context.now)
     :add_shift(shift) => {
       if not context.everyone.has(shift.person) { fail Rejection.no_such_person }
       return "OK {scheduling.add_shift(edit state, shift, context.now)}"

@@ -33,6 +33,7 @@ pub type Command =
 // These are for coordinators.
 pub type AdminCommand =
   | add_role(role: Name)
+  | retire_role(role: Name)
   | add_shift(Shift)
   | cancel_shift(ShiftId)
   | swap_shifts(Side, Side)
@@ -50,6 +51,7 @@ pub fn parse(line: [u8]) -> Request {
   text = line.utf8() else fail Rejection.unknown_command
   match text.words().list()[..] {
     ["ROLE", role] => admin(:add_role(parse_name(role)))
+    ["RETIRE", role] => admin(:retire_role(parse_name(role)))
     ["SHIFT", role, person, start, end] => admin(:add_shift(parse_shift(role, person, start, end)))
     ["CANCEL", id] => admin(:cancel_shift(ShiftId(parse_number(id))))
     ["SWAP", id, person, other_id, other_person] =>
@@ -83,9 +85,9 @@ pub fn parse(line: [u8]) -> Request {
 fn admin(take command: AdminCommand) -> Request { :command(:admin(command)) }
 
 fn is_command(word: Str) -> Bool {
-  word is "ROLE" | "SHIFT" | "CANCEL" | "SWAP" | "CATALOG" | "ROLES" | "ROSTER" | "GAPS" | "SEND"
-    | "ACCEPT" | "COMPLETE" | "HANDOVER" | "CONFIRM" | "READ" | "SENT" | "INBOX" | "UNCOVERED"
-    | "WATCH" | "QUIT"
+  word is "ROLE" | "RETIRE" | "SHIFT" | "CANCEL" | "SWAP" | "CATALOG" | "ROLES" | "ROSTER" | "GAPS"
+    | "SEND" | "ACCEPT" | "COMPLETE" | "HANDOVER" | "CONFIRM" | "READ" | "SENT" | "INBOX"
+    | "UNCOVERED" | "WATCH" | "QUIT"
 }
 
 fn parse_name(word: Str) -> Name { Name.of(word) else fail Rejection.bad_arguments }

@@ -7,6 +7,7 @@ pub type Rejection =
   | unknown_command
   | bad_arguments  // There are too many or too few, or one is malformed or out of range.
   | exists         // That name is already in use.
+  | in_use         // The role still has open items, or shifts that haven't ended.
   | no_such_role
   | no_such_person
   | no_such_shift

@@ -14,6 +14,19 @@ pub fn add_role(edit state: State, role: Name) {
   state.roles.insert(role, Role {})
 }
 
+// Removes a role that's no longer needed, which would otherwise show as a gap forever.
+pub fn retire_role(edit state: State, role: Name, now: Moment) {
+  // No open item is left without a role.
+  claim if succeeds {
+    every id: names.ItemId { state.items.row(id)?.message.role != role }
+  }
+
+  has_shifts = not upcoming_shifts(state, role, now).is_empty()
+  if has_shifts or state.items.count_by(it => it.role, role) > 0 { fail Rejection.in_use }
+  state.roles.remove(role)
+  state.handovers.remove(role)
+}
+
 pub fn add_shift(edit state: State, shift: Shift, now: Moment) -> ShiftId {
   state.check_role(shift.role)
   if shift.end <= now { fail Rejection.already_ended }

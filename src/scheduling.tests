@@ -90,6 +90,20 @@ test "a shift far in the future doesn't hide the gap before it" {
     == "OK 1\nporter {at("08:00")} 2028-01-08T08:00:00Z"
 }
 
+test "a role can be retired only when it has no shifts to come and no open items" {
+  var hospital = with_shifts([("ann", "08:00", "16:00")])
+  expect hospital.ask("wes", "SEND porter clean ward-7") == "OK 1 -"
+  for role in ["pharmacist", "porter"] {
+    expect hospital.ask("cora", "RETIRE {role}") == "ERR in_use"
+  }
+
+  hospital.set_clock("16:00")
+  expect hospital.ask("ann", "RETIRE pharmacist") == "ERR not_coordinator"
+  expect hospital.ask("cora", "RETIRE pharmacist") == "OK"
+  expect hospital.ask("wes", "ROLES") == "OK 1\nporter -"
+  expect hospital.ask("wes", "SEND pharmacist check ward-7") == "ERR no_such_role"
+}
+
 test "a bad request about the roster is told why" {
   var hospital = with_shifts([("ann", "08:00", "16:00")])
   hours = "{at("08:00")} {at("16:00")}"
