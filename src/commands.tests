@@ -1,0 +1,231 @@
+// Compares the server with a plain model, which is written from SPEC.md and README.md alone. The
+// model counts whole hours, and finds everything by looking through lists.
+import random
+import time
+import ./harness { Hospital }
+
+const people: List<Name> = ["ann", "bob", "cy"]
+const roles: List<Text> = ["pharmacist", "porter"]
+
+data ModelShift { role: Text, person: Name, start: Int, end: Int, is_canceled: Bool = false }
+data ModelItem { role: Text, owner: Name?, is_accepted: Bool = false, is_done: Bool = false }
+data ModelList { id: Int, to: Name, items: List<Int>, is_confirmed: Bool = false }
+
+// The ID of a shift or an item is its position plus one.
+data Model {
+  hour: Int = 0,
+  shifts: List<ModelShift> = [],
+  items: List<ModelItem> = [],
+  lists: Map<Text, ModelList> = Map(),
+  list_count: Int = 0,
+}
+
+fn Model.on_duty(self, role: Str, hour: Int) -> List<ModelShift> {
+  @shifts.filter(
+    shift => shift.role == role and not shift.is_canceled and shift.start <= hour < shift.end
+  )
+}
+
+fn Model.holder(self, role: Str) -> Name? {
+  @on_duty(role, @hour).sorted_by(shift => shift.start).last()?.person
+}
+
+fn Model.responsible(self, item: ModelItem) -> Name? {
+  if @on_duty(item.role, @hour).any(shift => item.owner == shift.person) {
+    item.owner
+  } else {
+    none
+  }
+}
+
+fn Model.open_ids(self, matches: fn(ModelItem) -> Bool) -> List<Int> {
+  List
+    .filled_by(@items.size, index => index + 1)
+    .filter(id => not @items[id - 1].is_done and matches(@items[id - 1]))
+}
+
+fn Model.describe(self, ids: [Int]) -> List<Text> {
+  ids.map(id => {
+    item = @items[id - 1]
+    person = @responsible(item) else return "{id} uncovered -"
+    "{id} {if item.is_accepted { "accepted" } else { "offered" }} {person}"
+  })
+}
+
+fn Model.has_shift(self, index: Int) -> Bool {
+  not @shifts[index].is_canceled and @hour < @shifts[index].end
+}
+
+// The next `hours` hours, as the lines of a reply to GAPS.
+fn Model.gaps(self, role: Str, hours: Int) -> List<Text> {
+  List
+    .filled_by(hours, offset => @hour + offset)
+    .split_where(hour => not @on_duty(role, hour).is_empty())
+    .filter(run => not run.is_empty())
+    .map(run => "{role} {time_of(run[0])} {time_of(run[run.size - 1] + 1)}")
+}
+
+fn moment_of(hour: Int) -> Moment { harness.moment("08:00") + 1h * hour }
+
+fn time_of(hour: Int) -> Text { time.format(moment_of(hour)).replace(".000", "") }
+
+// A server and its model, which take the same random steps.
+data Trial { hospital: Hospital, model: Model = Model {}, rng: random.Rng }
+
+fn Trial.check(edit self, person: Name, line: Str, is_allowed: Bool) -> Bool {
+  expect @hospital.ask(person, line).starts_with("OK") == is_allowed
+  is_allowed
+}
+
+// Picks the likely person most of the time, so that commands often succeed.
+fn Trial.pick_person(edit self, likely: Name?) -> Name {
+  if likely is some(person) and @rng.below(4) > 0 { person } else { people[@rng.below(3)] }
+}
+
+// Picks one of the last few of `count` positions.
+fn Trial.pick_recent(edit self, count: Int) -> Int { count - 1 - @rng.below(min(count, 5)) }
+
+fn Trial.add_shift(edit self, role: Text) {
+  start = @model.hour - 1 + @rng.below(4)
+  shift = ModelShift { role, person: @pick_person(none), start, end: start + 1 + @rng.below(5) }
+  line = "SHIFT {role} {shift.person} {time_of(shift.start)} {time_of(shift.end)}"
+  if @check("cora", line, shift.end > @model.hour and not @model.shifts.has(shift)) {
+    @model.shifts.push(shift)
+  }
+}
+
+fn Trial.cancel(edit self) {
+  index = @pick_recent(@model.shifts.size)
+  if @check("cora", "CANCEL {index + 1}", @model.has_shift(index)) {
+    @model.shifts[index].is_canceled = true
+  }
+}
+
+fn Trial.swap(edit self) {
+  (a, b) = (@pick_recent(@model.shifts.size), @pick_recent(@model.shifts.size))
+  (first, second) = (copy @model.shifts[a].person, copy @model.shifts[b].person)
+  is_allowed = @model.has_shift(a) and @model.has_shift(b) and first != second
+  if @check("cora", "SWAP {a + 1} {first} {b + 1} {second}", is_allowed) {
+    @model.shifts[a].person = second
+    @model.shifts[b].person = first
+  }
+}
+
+fn Trial.send(edit self, role: Text) {
+  owner = @model.holder(role)
+  @model.items.push(ModelItem { role, owner })
+  id = @model.items.size
+  expect @hospital.ask("wes", "SEND {role} bring ward-7 {id} saline") == "OK {id} {owner else "-"}"
+}
+
+fn Trial.work_on_item(edit self) {
+  index = @pick_recent(@model.items.size)
+  item = copy @model.items[index]
+  person = @pick_person(copy item.owner)
+  is_theirs = not item.is_done and @model.responsible(item) == person
+  match @rng.below(3) {
+    0 => _ = @check(person, "READ {index + 1}", true)
+    1 => if @check(person, "ACCEPT {index + 1}", is_theirs) {
+      @model.items[index].is_accepted = true
+    }
+    else => if @check(person, "COMPLETE {index + 1}", is_theirs and item.is_accepted) {
+      @model.items[index].is_done = true
+    }
+  }
+}
+
+fn Trial.prepare(edit self, role: Text) {
+  person = @pick_person(@model.holder(role))
+  if @model.holder(role) != person {
+    expect @hospital.ask(person, "HANDOVER {role}") == "ERR not_holder"
+    return
+  }
+
+  due = @model.open_ids(item => item.role == role and item.owner != person)
+  expect @hospital.list(person, "HANDOVER {role}") == @model.describe(due)
+  if @model.lists.get(role) is some(list)
+      and list == ModelList { id: list.id, to: person, items: due } {
+    return
+  }
+
+  @model.list_count += 1
+  @model.lists[role] = ModelList { id: @model.list_count, to: person, items: due }
+}
+
+fn Trial.confirm(edit self, role: Text) {
+  list = copy (@model.lists.get(role) else return)
+  person = @pick_person(copy list.to)
+  id = if @rng.below(5) == 0 { list.id - 1 } else { list.id }
+  is_allowed =
+    id == list.id and person == list.to and @model.holder(role) == person and not list.is_confirmed
+  if not @check(person, "CONFIRM {role} {id}", is_allowed) { return }
+
+  @model.lists[role] = ModelList { ..list, is_confirmed: true }
+  for item_id in list.items {
+    edit item = @model.items[item_id - 1]
+    item.owner = person
+    item.is_accepted = true
+  }
+}
+
+fn Trial.step(edit self) {
+  role = roles[@rng.below(2)]
+  match @rng.below(20) {
+    0..=2 => @add_shift(role)
+    3 => if not @model.shifts.is_empty() { @cancel() }
+    4 => if not @model.shifts.is_empty() { @swap() }
+    5..=7 => @send(role)
+    8..=11 => if not @model.items.is_empty() { @work_on_item() }
+    12..=14 => @prepare(role)
+    15..=17 => @confirm(role)
+    else => {
+      @model.hour += 1
+      @hospital.now = moment_of(@model.hour)
+    }
+  }
+}
+
+fn Trial.compare(edit self) {
+  model = @model
+  var listed = @hospital.list("wes", "UNCOVERED")
+  expect listed == model.describe(model.open_ids(item => model.responsible(item) is none))
+  for person in people {
+    inbox = @hospital.list(person, "INBOX")
+    expect inbox == model.describe(model.open_ids(item => model.responsible(item) == person))
+    listed += inbox
+  }
+
+  // Between them, those lists have each open item once.
+  expect listed.sorted() == model.describe(model.open_ids(_ => true)).sorted()
+
+  for role in roles {
+    expect @hospital.ask("wes", "GAPS 6 {role}").lines()[1..].join("\n")
+      == model.gaps(role, 6).join("\n")
+  }
+}
+
+test "the server agrees with a plain model after every step" (seed: u32) {
+  set_time_limit(120s)
+  var trial = Trial { hospital: harness.with_shifts([]), rng: random.new(seed) }
+  for _ in 0..80 {
+    trial.step()
+    trial.compare()
+  }
+}
+
+const words: List<Text> = [
+  "ROLE", "RETIRE", "SHIFT", "CANCEL", "SWAP", "CATALOG", "ADD", "REMOVE", "ROSTER", "GAPS", "SEND",
+  "ACCEPT", "COMPLETE", "READ", "HANDOVER", "CONFIRM", "pharmacist", "ann", "ward-7", "clean", "0",
+  "1", "-1", "9223372036854775807", "é",
+]
+
+test "any line gets a reply, even from a coordinator" (picks: [u8; 3], ending: Text) {
+  var hospital = harness.with_shifts([("cora", "08:00", "16:00")])
+  for size in 1..=3 {
+    line = picks[..size].map(pick => words[pick % words.size]).join(" ")
+    for request in [line, "{line} {ending}"] {
+      reply = hospital.ask("cora", request)
+      expect reply.starts_with("OK") or reply.starts_with("ERR ")
+    }
+  }
+}
