@@ -1,4 +1,5 @@
 // These tests run the real main on a simulated network, disk and clock.
+import tasks
 import time
 import server/scenarios { checkpoint, power_loss, send_sigterm, set_disk_fault, start, write_bytes }
 
@@ -207,5 +208,111 @@ test "a silent watcher stays connected, but doesn't hold up a shutdown" {
     expect send("bob", "ROLES") == "OK 0"
     send_sigterm()
     expect receive("bob") == "BYE shutting_down"
+  })
+}
+
+// ## Races and failures
+
+// Ann has accepted item 1 and been offered item 2, and Bob has been shown both on list 1.
+fn with_handover_list(scenario: fn()) {
+  with_porter(() => {
+    expect send("wes", "SEND porter clean ward-7") == "OK 1 ann"
+    expect send("wes", "SEND porter check ward-7") == "OK 2 ann"
+    expect send("ann", "ACCEPT 1") == "OK"
+    add_shift("bob", -1m, 8h)
+    expect send("bob", "HANDOVER porter").starts_with("OK 2 1\n")
+    scenario()
+  })
+}
+
+// Returns the status and the person of each of Wes's items, as in "offered ann".
+fn statuses() -> List<Text> {
+  reconnect("wes")
+  send("wes", "SENT").lines()[1..].map(line => line.words().list()[2..4].join(" "))
+}
+
+test "a confirmation races with a completion and a new arrival" {
+  with_handover_list(() => {
+    requests = [
+      ("bob", "CONFIRM porter 1"),
+      ("ann", "COMPLETE 1"),
+      ("wes", "SEND porter repair ward-7"),
+    ]
+    replies =
+      simulate(only: [], () => tasks.map(requests, ((person, request)) => send(person, request)))
+
+    expect replies[2] == "OK 3 bob"
+    if replies[1] == "OK" {
+      expect replies[0].starts_with("OK 1\n2 ")
+      expect statuses() == ["completed ann", "accepted bob", "offered bob"]
+    } else {
+      expect replies[1] == "ERR not_responsible" and replies[0].starts_with("OK 2\n1 ")
+      expect statuses() == ["accepted bob", "accepted bob", "offered bob"]
+    }
+  })
+}
+
+test "a request that's sent from two devices at once takes effect once" {
+  with_handover_list(() => {
+    (person, request, rejection) = each(
+      ("bob", "CONFIRM porter 1", "already_confirmed"),
+      ("ann", "COMPLETE 1", "already_completed"),
+      ("wes", "SEND porter repair ward-7", "duplicate 3"),
+      ("cora", "SWAP 1 ann 2 bob", "roster_changed"),
+    )
+    expect send("phone", "LOGIN {token_of(person)}") == "OK {person}"
+    replies = simulate(
+      only: [],
+      () => tasks.map([person, "phone"], device => send(device, request)),
+    ).sorted()
+    expect replies[0] == "ERR {rejection}" and replies[1].starts_with("OK")
+  })
+}
+
+// These run many times, each with a different fault inside `simulate`: a crash, a power loss, a
+// full disk or a failed sync, at each write and sync in turn.
+test "whatever fails, a handover moves all of its items or none, and an OK is kept" {
+  with_handover_list(() => {
+    reply = simulate(() => send("bob", "CONFIRM porter 1"))
+    power_loss()
+    start([])
+
+    if statuses() == ["accepted bob", "accepted bob"] {
+      expect reply != "ERR not_saved"
+    } else {
+      expect statuses() == ["accepted ann", "offered ann"] and not reply.starts_with("OK")
+
+      // The list is still there to confirm.
+      reconnect("bob")
+      expect send("bob", "CONFIRM porter 1").starts_with("OK 2\n")
+    }
+  })
+}
+
+test "whatever fails, a message that's sent again is stored exactly once" {
+  with_porter(() => {
+    request = "SEND porter clean ward-7"
+    first = simulate(() => send("wes", request))
+    power_loss()
+    start([])
+
+    reconnect("wes")
+    if send("wes", request) == "OK 1 ann" {
+      expect not first.starts_with("OK")
+    } else {
+      expect first != "ERR not_saved"
+    }
+
+    expect statuses() == ["offered ann"]
+  })
+}
+
+test "a shift that ends while the server is down leaves its items uncovered" {
+  with_porter(() => {
+    expect send("wes", "SEND porter clean ward-7") == "OK 1 ann"
+    power_loss()
+    scenarios.move_clock(1h)
+    start([])
+    expect statuses() == ["uncovered -"]
   })
 }
