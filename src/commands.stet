@@ -107,7 +107,11 @@ pub fn answer(state: State, context: Context, query: Query) -> Text {
     :catalog => listing(state.catalog.all().map(row => "{row.value().kind.name} {row.key()}"))
     :inbox => listing(lines_for(state, mailbox.inbox(state, context.person, now), now))
     :uncovered => listing(lines_for(state, mailbox.uncovered(state, now), now))
-    :read(id) => listing(lines_for(state, [id], now))
+    :read(id) => {
+      lines = lines_for(state, [id], now)
+      if lines.is_empty() { fail Rejection.no_such_item }
+      listing(lines)
+    }
     :sent => listing(lines_for(state, mailbox.sent_by(state, context.person), now))
     :gaps(hours, only) => {
       from = now.round_down(1s)
@@ -118,8 +122,5 @@ pub fn answer(state: State, context: Context, query: Query) -> Text {
 }
 
 fn lines_for(state: State, ids: [ItemId], now: Moment) -> List<Text> {
-  ids.map(id => {
-    (item, status) = mailbox.look_up(state, id, now)
-    replies.item_line(id, item, status)
-  })
+  mailbox.look_up(state, ids, now).map(replies.item_line)
 }

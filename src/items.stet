@@ -1,5 +1,5 @@
 // An item is a message to a role, with a record of who has it.
-import ./names { Name }
+import ./names { ItemId, Name }
 
 pub type Need = restock | bring | collect | clean | prepare | repair | check
 
@@ -29,3 +29,5 @@ pub data Completed { item: Item, at: Moment }
 
 // How an item looks at one moment.
 pub type Status = uncovered | offered(to: Name) | accepted(by: Name) | completed(by: Name)
+
+pub data Listed { id: ItemId, item: Item, status: Status }

@@ -1,5 +1,5 @@
 // Takes an item from its sending to its completion, and says who is responsible for it meanwhile.
-import ./items { Completed, Item, Message, Status }
+import ./items { Completed, Item, Listed, Message, Status }
 import ./names { ItemId, Name }
 import ./rejection { Rejection }
 import ./state { State }
@@ -68,39 +68,88 @@ fn own_item(state: State, person: Name, id: ItemId, now: Moment) -> Item {
     fail if state.completed.has(id) { Rejection.already_completed } else { Rejection.no_such_item }
   }
 
-  if responsible(state, item, now) != person { fail Rejection.not_responsible }
+  if item.owner != person or not is_on_duty(state, person, item.message.role, now) {
+    fail Rejection.not_responsible
+  }
+
   item
 }
 
 // This is the spec's word "responsible", for claims.
 pub spec fn answers_for(state: State, person: Name, item: Item, now: Moment) -> Bool {
-  item.owner == person and any id: names.ShiftId {
+  item.owner == person and is_rostered(state, person, item.message.role, now)
+}
+
+spec fn nobody_answers_for(state: State, item: Item, now: Moment) -> Bool {
+  not (item.owner is some(owner) and is_rostered(state, owner, item.message.role, now))
+}
+
+spec fn is_rostered(state: State, person: Name, role: Name, now: Moment) -> Bool {
+  any id: names.ShiftId {
     state.shifts.row(id) is some(shift)
-      and shift.role == item.message.role
+      and shift.role == role
       and shift.person == person
       and shift.start <= now < shift.end
   }
 }
 
-// Returns none if the item is uncovered.
-pub fn responsible(state: State, item: Item, now: Moment) -> Name? {
-  claim every person: Name { (result == person) == answers_for(state, person, item, now) }
+fn is_on_duty(state: State, person: Name, role: Name, now: Moment) -> Bool {
+  claim result == is_rostered(state, person, role, now)
 
-  owner = try item.owner
-  shifts = state.shifts.all_with_key(it => it.post, (owner, item.message.role)).values()
-  if shifts.any(shift => shift.covers(now)) { owner } else { none }
+  state.shifts.all_with_key(it => it.post, (person, role)).values().any(shift => shift.covers(now))
 }
 
-pub fn status(state: State, item: Item, now: Moment) -> Status {
-  person = responsible(state, item, now) else return :uncovered
+// Whether the owners of some items are on duty, by person and role. With this, a long listing reads
+// each owner's shifts once, and not once for every item.
+type Cover { on_duty: Map<(Name, Name), Bool> }
+
+fn cover_for(state: State, ids: [ItemId], now: Moment) -> Cover {
+  claim every id in ids {
+    if state.items.row(id) is some(item) {
+      result.responsible(item)
+        == if nobody_answers_for(state, item, now) { none } else { item.owner }
+    }
+  }
+
+  var on_duty = Map<(Name, Name), Bool>()
+  for at, id in ids {
+    invariant every post, known in on_duty { known == is_rostered(state, post.0, post.1, now) }
+    invariant every earlier in ids[..at] {
+      if state.items.row(earlier) is some(item) and item.owner is some(owner) {
+        on_duty.has((owner, item.message.role))
+      }
+    }
+
+    item = state.items.get(id) else continue
+    owner = item.owner else continue
+    post = (owner, item.message.role)
+    if not on_duty.has(post) {
+      on_duty[post] = is_on_duty(state, owner, item.message.role, now)
+    }
+  }
+
+  Cover { on_duty }
+}
+
+// Returns none if the item is uncovered.
+fn Cover.responsible(self, item: Item) -> Name? {
+  owner = try item.owner
+  if @on_duty.get((owner, item.message.role)) == true { owner } else { none }
+}
+
+fn Cover.status(self, item: Item) -> Status {
+  person = @responsible(item) else return :uncovered
   if item.is_accepted { :accepted(person) } else { :offered(person) }
 }
 
-// Finds an item, whether it's open or completed.
-pub fn look_up(state: State, id: ItemId, now: Moment) -> (Item, Status) {
-  if state.items.get(id) is some(item) { return (item, status(state, item, now)) }
-  item = state.completed.get(id)?.item else fail Rejection.no_such_item
-  (item, :completed(item.owner else panic("a completed item has an owner")))
+// Finds items, whether they're open or completed. It leaves out an ID that's neither.
+pub fn look_up(state: State, ids: [ItemId], now: Moment) -> List<Listed> {
+  cover = cover_for(state, ids, now)
+  ids.filter_map(id => {
+    if state.items.get(id) is some(item) { return Listed { id, item, status: cover.status(item) } }
+    item = try state.completed.get(id)?.item
+    Listed { id, item, status: :completed(item.owner else panic("a completed item has an owner")) }
+  })
 }
 
 // Returns a person's open and recently completed items, oldest first.
@@ -113,26 +162,23 @@ pub fn sent_by(state: State, sender: Name) -> List<ItemId> {
 // Returns the open items that a person is responsible for, oldest first.
 pub fn inbox(state: State, person: Name, now: Moment) -> List<ItemId> {
   claim every id: ItemId {
-    result.has(id)
-      == (state.items.row(id) is some(item) and responsible(state, item, now) == person)
+    result.has(id) == (state.items.row(id) is some(item) and answers_for(state, person, item, now))
   }
 
-  state.items
-    .all_with_key(it => it.owner, person)
-    .keys()
-    .filter(id => state.items.get(id) is some(item) and responsible(state, item, now) == person)
+  ids = state.items.all_with_key(it => it.owner, person).keys()
+  cover = cover_for(state, ids, now)
+  ids.filter(id => state.items.get(id) is some(item) and cover.responsible(item) == person)
 }
 
 // Returns the open items that nobody is responsible for, oldest first.
 pub fn uncovered(state: State, now: Moment) -> List<ItemId> {
   claim every id: ItemId {
-    result.has(id) == (state.items.row(id) is some(item) and responsible(state, item, now) is none)
+    result.has(id) == (state.items.row(id) is some(item) and nobody_answers_for(state, item, now))
   }
 
-  state.items.all()
-    .to_list()
-    .filter(((_, item)) => responsible(state, item, now) is none)
-    .map(((id, _)) => id)
+  ids = state.items.all().keys()
+  cover = cover_for(state, ids, now)
+  ids.filter(id => state.items.get(id) is some(item) and cover.responsible(item) is none)
 }
 
 // **Rule 1.** An open item is in exactly one inbox or on the uncovered list, and never both.

@@ -50,10 +50,8 @@ pub fn announce(state: State, announced: Waiting, waiting: Waiting, now: Moment)
   }
 
   known = Set.of(announced.offered)
-  for id in waiting.offered {
-    if known.has(id) { continue }
-    item = state.items.get(id) else panic("`waiting` was worked out from this state")
-    lines.add("* ITEM {replies.item_line(id, item, mailbox.status(state, item, now))}\n")
+  for listed in mailbox.look_up(state, waiting.offered.filter(id => not known.has(id)), now) {
+    lines.add("* ITEM {replies.item_line(listed)}\n")
   }
 
   lines

@@ -1,7 +1,7 @@
 // The wording of replies. README.md describes each kind of line.
 import time
-import ./items { Duty, Item, Status }
-import ./names { HandoverId, ItemId, Name, ShiftId }
+import ./items { Duty, Listed, Status }
+import ./names { HandoverId, Name, ShiftId }
 import ./roster { Gap, Shift }
 
 pub fn listing(lines: [Text]) -> Text { with_lines("OK {lines.size}", lines) }
@@ -26,7 +26,8 @@ pub fn gap_line(role: Name, gap: Gap) -> Text {
   "{role} {time_word(gap.start)} {time_word(gap.end)}"
 }
 
-pub fn item_line(id: ItemId, item: Item, status: Status) -> Text {
+pub fn item_line(listed: Listed) -> Text {
+  Listed { id, item, status } = listed
   message = item.message
   "{id} {message.role} {status_words(status)} {message.sender} {time_word(item.sent_at)} "
     + duty_words(message.duty)

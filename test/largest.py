@@ -1,0 +1,144 @@
+#!/usr/bin/env python3
+"""Fills the built server to each of its limits, and runs every command at that size."""
+import os
+import socket
+import subprocess
+import time
+from concurrent.futures import ThreadPoolExecutor
+
+PORT = int(os.environ["PORT"])
+NOW = int(time.time())
+HOUR = 3600
+
+
+def name(prefix, number=0):
+    """Makes a name of the greatest length."""
+    return f"{prefix}-{number}-".ljust(40, "x")
+
+
+def stamp(offset):
+    return time.strftime("%Y-%m-%dT%H:%M:%SZ", time.gmtime(NOW + offset))
+
+
+CORA, ANN, BOB = name("cora"), name("ann"), name("bob")
+SENDERS = [name("sender", n) for n in range(50)]
+TOKENS = {person: os.urandom(16).hex() for person in [CORA, ANN, BOB] + SENDERS}
+ROLES = [name("role", n) for n in range(1000)]
+BUSY, ROOM, STOCK = ROLES[0], name("room"), name("stock")
+
+
+class Client:
+    def __init__(self, person):
+        self.socket = socket.create_connection(("127.0.0.1", PORT), timeout=120)
+        self.input = self.socket.makefile("r")
+        assert self.ask(f"LOGIN {TOKENS[person]}") == f"OK {person}"
+
+    def line(self):
+        return self.input.readline().rstrip("\n")
+
+    def ask(self, request):
+        self.socket.sendall(request.encode() + b"\n")
+        return self.line()
+
+    def listing(self, request):
+        began = time.monotonic()
+        head = self.ask(request).split()
+        assert head[:1] == ["OK"], (request, head)
+        lines = [self.line() for _ in range(int(head[1]))]
+        seconds = time.monotonic() - began
+        print(f"{request.split()[0]}: {len(lines)} lines in {seconds:.2f} s")
+        assert seconds < 3, "other clients wait while a listing is built"
+        return lines
+
+
+def start():
+    tokens = ",".join(f"{person}:{token}" for person, token in TOKENS.items())
+    server = subprocess.Popen(
+        [os.environ["PROGRAM"], "--listen", f"127.0.0.1:{PORT}"],
+        env={**os.environ, "TOKENS": tokens, "COORDINATORS": CORA, "DATA": "data"},
+        stdout=subprocess.PIPE,
+    )
+    assert server.stdout.readline().startswith(b"listening")
+    return server
+
+
+def run_together(batches):
+    """Sends each (person, requests) on a connection of its own. All have to succeed."""
+
+    def run(batch):
+        client = Client(batch[0])
+        for request in batch[1]:
+            reply = client.ask(request)
+            assert reply.startswith("OK"), (request, reply)
+
+    began = time.monotonic()
+    with ThreadPoolExecutor(len(batches)) as pool:
+        list(pool.map(run, batches))
+    count = sum(len(requests) for _, requests in batches)
+    print(f"{batches[0][1][0].split()[0]}: {count} in {time.monotonic() - began:.2f} s")
+
+
+def run_as(person, requests):
+    run_together([(person, requests[n::50]) for n in range(50)])
+
+
+def future_shifts(role, person, count):
+    return [f"SHIFT {role} {person} {stamp(n * 2 * HOUR)} {stamp((n * 2 + 1) * HOUR)}" for n in range(1, count + 1)]
+
+
+def fill():
+    cora = Client(CORA)
+    run_as(CORA, [f"ROLE {role}" for role in ROLES])
+    assert cora.ask("ROLE extra") == "ERR full"
+    run_as(CORA, [f"CATALOG ADD room {ROOM}"] + [f"CATALOG ADD stock {name('stock', n)}" for n in range(19_999)])
+    assert cora.ask("CATALOG ADD room extra") == "ERR full"
+
+    # The slowest case is a role with all of the items, whose owner has all of its shifts.
+    assert cora.ask(f"SHIFT {BUSY} {ANN} {stamp(-HOUR)} {stamp(HOUR)}") == "OK 1"
+    assert cora.ask(f"SHIFT {ROLES[1]} {BOB} {stamp(-HOUR)} {stamp(HOUR)}") == "OK 2"
+    run_as(CORA, future_shifts(BUSY, ANN, 1_999))
+    assert cora.ask(future_shifts(BUSY, BOB, 1)[0]) == "ERR full"
+    run_as(CORA, [shift for role in ROLES[1:] for shift in future_shifts(role, BOB, 49)][:47_999])
+    assert cora.ask(future_shifts(ROLES[-1], ANN, 1)[0]) == "ERR full"
+
+    sends = [f"SEND {BUSY} restock {ROOM} {9_999 - n} {STOCK}" for n in range(200)]
+    run_together([(sender, sends) for sender in SENDERS])
+    assert cora.ask(sends[0]) == "ERR full"
+
+
+def hand_over():
+    cora, ann, bob, watcher = Client(CORA), Client(ANN), Client(BOB), Client(BOB)
+    assert len(cora.listing("ROLES")) == 1_000
+    assert len(cora.listing("CATALOG")) == 20_000
+    assert len(cora.listing(f"ROSTER {BUSY}")) == 2_000
+    assert len(cora.listing("GAPS 8784")) == 50_998
+    assert len(Client(SENDERS[0]).listing("SENT")) == 200
+    assert len(ann.listing("INBOX")) == 10_000
+    assert cora.listing("UNCOVERED") == []
+
+    assert watcher.ask("WATCH") == "OK"
+    assert cora.ask(f"SWAP 1 {ANN} 2 {BOB}") == "OK"
+    assert watcher.line() == f"* HANDOVER {BUSY} 10000"
+    assert len(cora.listing("UNCOVERED")) == 10_000
+    assert len(bob.listing(f"HANDOVER {BUSY}")) == 10_000
+    assert len(bob.listing(f"CONFIRM {BUSY} 1")) == 10_000
+
+
+def finish():
+    assert len(Client(BOB).listing("INBOX")) == 10_000
+    run_as(BOB, [f"COMPLETE {n}" for n in range(1, 10_001)])
+    assert Client(BOB).listing("INBOX") == []
+
+
+server = start()
+try:
+    fill()
+    hand_over()
+    server.kill()
+    server.wait()
+    server = start()
+    finish()
+    server.terminate()
+    assert server.wait(30) == 0
+finally:
+    server.kill()
