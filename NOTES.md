@@ -17,3 +17,15 @@
 7. Nobody acts without signing in, and only a coordinator changes the roles, the roster or the catalog.
 
 ## Other rules
+- Of two shifts that begin at the same moment, the one that was added last holds the role.
+- When a short shift inside a longer one ends, the longer one's person is the holder again, and takes back any items by a handover.
+- A person who works on into another shift in the same role keeps their items. If nobody took their items over while they were away, those are theirs again when they come back on duty.
+- A handover list is fixed when the holder asks for it. A role has one list at a time, so a new one makes the last `stale_list`. Asking again for an unchanged list gives the same number.
+- A swap or a cancellation takes effect at once, even during the shift. Items don't move with it, and are uncovered until the new holder confirms them.
+- One person may be on duty in several roles at once, and a swap may be between roles.
+- A shift may begin in the past, but not end there. Shifts that have ended are forgotten, so the roster isn't a record of who worked.
+- A sender can't have two open items with the same role and words, and a roster can't be given the same shift twice.
+- Removing a catalog entry leaves the items that name it as they are.
+- Everyone who can sign in may read any item and any roster.
+- Taking someone out of TOKENS doesn't take them off the roster. A coordinator has to cancel or swap their shifts.
+- Who is on duty follows the machine's clock.

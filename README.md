@@ -1,2 +1,119 @@
 # Shift Role Mailboxes
-A TCP server that addresses duties to hospital roles. SPEC.md says what it's to do.
+A TCP server for reaching whoever is covering a hospital role, such as the night pharmacist, about stock, rooms and equipment. It follows the roster, keeps each message until it has been accepted and completed, carries unfinished items through a handover, and shows the gaps in coverage. A message has no free text, so that it can't hold patient information.
+
+## Running it
+    stet build
+    export TOKENS=cora:example-token-for-cora,ann:example-token-for-ann,bob:example-token-for-bob
+    COORDINATORS=cora DATA=data tmp/main --listen 127.0.0.1:9000
+
+- `TOKENS` has everyone's name and token. Make each real token from 16 random bytes, as `openssl rand -hex 16` does.
+- `COORDINATORS` names the people who keep the roles, the roster and the catalog. Restart the server to change either list.
+- `DATA` is the folder that it saves to.
+
+Connections aren't encrypted, so put a TLS proxy in front of it for clients on other machines.
+
+## A shift change
+Connect with a line client such as `nc 127.0.0.1 9000`. Here three people each have a connection, and the replies are indented. Use times around your own present. It's 15:00 UTC at first.
+
+    cora> LOGIN example-token-for-cora
+            OK cora
+    cora> ROLE pharmacist
+            OK
+    cora> CATALOG ADD room ward-7
+            OK
+    cora> CATALOG ADD stock saline
+            OK
+    cora> SHIFT pharmacist ann 2027-01-07T08:00:00Z 2027-01-07T16:00:00Z
+            OK 1
+    cora> SHIFT pharmacist bob 2027-01-07T15:30:00Z 2027-01-07T23:00:00Z
+            OK 2
+    cora> GAPS 12
+            OK 1
+            pharmacist 2027-01-07T23:00:00Z 2027-01-08T03:00:00Z
+    cora> SEND pharmacist restock ward-7 20 saline
+            OK 1 ann
+    ann>  LOGIN example-token-for-ann
+            OK ann
+    ann>  ACCEPT 1
+            OK
+    bob>  LOGIN example-token-for-bob
+            OK bob
+    bob>  WATCH
+            OK
+
+At 15:30, Bob is told that there's a handover. Item 2 arrives after he has seen the list, so it's offered separately.
+
+            * HANDOVER pharmacist 1
+    bob>  HANDOVER pharmacist
+            OK 1 1
+            1 pharmacist accepted ann cora 2027-01-07T15:00:00Z restock ward-7 20 saline
+    cora> SEND pharmacist check ward-7
+            OK 2 bob
+    bob>
+            * ITEM 2 pharmacist offered bob cora 2027-01-07T15:30:00Z check ward-7
+    bob>  CONFIRM pharmacist 1
+            OK 1
+            1 pharmacist accepted bob cora 2027-01-07T15:00:00Z restock ward-7 20 saline
+    bob>  COMPLETE 1
+            OK
+
+## The protocol
+A request is one line of words, and the first has to be `LOGIN token`. The reply is `OK …` or `ERR reason`, and src/rejection.stet lists the reasons. A listing is `OK n`, followed by n lines. A name is 1 to 40 of `a-z 0-9 - . _`, and begins with a letter or a digit. A time is RFC 3339 in whole seconds, with any offset, and replies give it in UTC. `-` means nobody.
+
+| Anyone may send | Reply |
+|-|-|
+| `SEND role need room [count goods]` | `OK item holder`. The need is `restock`, `bring`, `collect`, `clean`, `prepare`, `repair` or `check`. The room and the goods come from the catalog, and the count is 1 to 9999 |
+| `INBOX` | Lists the items that you're responsible for |
+| `UNCOVERED` | Lists the open items that nobody is responsible for |
+| `SENT` | Lists your open items, and the last 200 that were completed |
+| `READ item` | Lists that item |
+| `ROLES` | Lists `role holder` |
+| `ROSTER role` | Lists `shift person start end`, for the shifts that haven't ended |
+| `GAPS hours [role]` | Lists `role start end`, for the next 1 to 8784 hours |
+| `CATALOG` | Lists `kind name` |
+| `WATCH` | `OK`. From then on, `* ITEM …` announces each item that's offered to you, and `* HANDOVER role count` a handover that's due. They come between replies, beginning with what's waiting now |
+| `QUIT` | `OK`, and the connection closes |
+
+An item's line is `item role status person sender sent-at need room [count goods]`. Its status is `offered`, `accepted`, `uncovered` or `completed`.
+
+| The responsible person may send | Reply |
+|-|-|
+| `ACCEPT item` | `OK` |
+| `COMPLETE item` | `OK`, if it has been accepted. This closes it |
+
+| The role's holder may send | Reply |
+|-|-|
+| `HANDOVER role` | `OK n list`, and the n open items that were left with someone else or with nobody |
+| `CONFIRM role list` | Takes over and accepts those that are still open, and lists them |
+
+| A coordinator may send | Reply |
+|-|-|
+| `ROLE role`, `RETIRE role` | `OK`. A role can be retired once it has no open items and no shifts to come |
+| `SHIFT role person start end` | `OK shift`. Shifts may overlap, and each ends just before its `end` |
+| `SWAP shift person shift person` | `OK`. Name who has each shift now, and they're exchanged |
+| `CANCEL shift` | `OK` |
+| `CATALOG ADD kind name`, `CATALOG REMOVE name` | `OK`. The kind is `room`, `stock` or `equipment` |
+
+After `ERR not_saved`, `ERR maybe_saved` or a lost reply, send the request again. If the first took effect, the second is harmless, and may get a reason such as `duplicate ID`. The exception is a SEND whose item has been completed meanwhile, which SENT shows.
+
+The server closes the connection after a failed LOGIN or an unknown command. It sends `BYE reason` and closes if it's busy or stopping, a line is over 1,024 bytes, or a client is silent for 30 seconds before LOGIN or for 30 minutes after it. A watcher may stay silent.
+
+`ERR full` means one of these limits: 1,000 roles, 50,000 shifts (2,000 in a role), 20,000 catalog entries, or 10,000 open items (200 from a sender).
+
+## What's proved
+The proofs take the store library's word for how its tables behave.
+- At any moment, an open item is either on the uncovered list or in exactly one inbox, whose owner is on duty in the item's role.
+- Only COMPLETE closes an item. It succeeds exactly when the item has been accepted and the caller is responsible for it. A query, such as READ, saves nothing.
+- A handover list has exactly the role's open items that aren't the holder's. Confirming it transfers every open item on it and touches no other, and nothing else makes an item change hands.
+- A new item is offered to the role's holder, and isn't yet accepted.
+- Among a list of shifts, the holder is the person on duty who began last, and the gaps are exactly the times that no shift covers. Collecting a role's shifts for those is only tested.
+- A stored message never changes, and its role, room and goods were among the roles and in the catalog when it was sent. The store also checks this on every change.
+- Only a caller who is marked as a coordinator changes the roles, the roster or the catalog.
+
+## What's only tested
+Signing in and who is marked as a coordinator, parsing, the wording of replies, swaps, notices and the limits. So is that an OK survives a crash or a power failure, and that clients who act at once don't interfere. The commands are also compared with a plain model on random histories, and test/largest.py runs the built server at its limits.
+
+Nothing can stop a coordinator from putting a patient's name in the catalog.
+
+## The code
+In src/, main and talk handle connections, staff signs people in, protocol and replies read and write lines, and commands carries them out. The rules are in roster, scheduling, catalog, mailbox, handover and notices, and state has the stored tables. NOTES.md has the open questions.
