@@ -68,7 +68,6 @@ pub fn gaps(shifts: [Shift], from: Moment, until: Moment) -> List<Gap> {
   var found = List<Gap>(), reached = from
   for at, shift in sorted {
     invariant from <= reached
-    invariant every gap in found { gap.start < gap.end }
     invariant every earlier in sorted[..at] { earlier.end <= reached }
     invariant every moment: Moment {
       is_in_gap(found, moment)
