@@ -104,7 +104,7 @@ The server closes the connection after a failed LOGIN or an unknown command. It 
 The proofs take the store library's word for how its tables behave.
 - At any moment, an open item is either on the uncovered list or in exactly one inbox, whose owner is on duty in the item's role.
 - Only COMPLETE closes an item. It succeeds exactly when the item has been accepted and the caller is responsible for it. A query, such as READ, saves nothing.
-- A handover list has exactly the role's open items that aren't the holder's. Confirming it transfers every open item on it and touches no other, and nothing else makes an item change hands.
+- When it's built, a handover list has exactly the role's open items that aren't the holder's. Confirming it transfers every open item on it and touches no other, and nothing else makes an item change hands.
 - A new item is offered to the role's holder, and isn't yet accepted.
 - Among a list of shifts, the holder is the person on duty who began last, and the gaps are exactly the times that no shift covers. Collecting a role's shifts for those is only tested.
 - A stored message never changes, and its role, room and goods were among the roles and in the catalog when it was sent. The store also checks this on every change.
