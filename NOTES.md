@@ -24,7 +24,7 @@
 - A swap or a cancellation takes effect at once, even during the shift. Items don't move with it, and are uncovered until the new holder confirms them.
 - One person may be on duty in several roles at once, and a swap may be between roles.
 - A shift may begin in the past, but not end there. Shifts that have ended are forgotten, so the roster isn't a record of who worked.
-- A sender can't have two open items with the same role and words, and a roster can't be given the same shift twice.
+- A sender can't have two open items with the same role and words, and a roster can't be given the same shift twice, by SHIFT or by SWAP. Each is refused as a `duplicate`.
 - Removing a catalog entry leaves the items that name it as they are.
 - Everyone who can sign in may read any item and any roster.
 - Taking someone out of TOKENS doesn't take them off the roster. A coordinator has to cancel or swap their shifts.

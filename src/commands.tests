@@ -104,11 +104,14 @@ fn Trial.cancel(edit self) {
 fn Trial.swap(edit self) {
   (a, b) = (@pick_recent(@model.shifts.size), @pick_recent(@model.shifts.size))
   (first, second) = (copy @model.shifts[a].person, copy @model.shifts[b].person)
-  is_allowed = @model.has_shift(a) and @model.has_shift(b) and first != second
-  if @check("cora", "SWAP {a + 1} {first} {b + 1} {second}", is_allowed) {
-    @model.shifts[a].person = second
-    @model.shifts[b].person = first
-  }
+  var swapped = copy @model.shifts
+  swapped[a].person = second
+  swapped[b].person = first
+  is_allowed = @model.has_shift(a)
+    and @model.has_shift(b)
+    and first != second
+    and [a, b].all(index => swapped.count(shift => shift == swapped[index]) == 1)
+  if @check("cora", "SWAP {a + 1} {first} {b + 1} {second}", is_allowed) { @model.shifts = swapped }
 }
 
 fn Trial.send(edit self, role: Text) {

@@ -31,13 +31,10 @@ pub fn add_shift(edit state: State, shift: Shift, now: Moment) -> ShiftId {
   state.check_role(shift.role)
   if shift.end <= now { fail Rejection.already_ended }
   forget_ended_shifts(edit state, now)
+  check_no_duplicate(state, shift)
 
-  others = state.shifts.all_with_key(it => it.role, shift.role).to_list()
-  for (id, other) in others {
-    if other == shift { fail Rejection.duplicate(Int(id)) }
-  }
-
-  if others.size >= max_shifts_per_role or state.shifts.size() >= max_shifts { fail Rejection.full }
+  in_role = state.shifts.count_by(it => it.role, shift.role)
+  if in_role >= max_shifts_per_role or state.shifts.size() >= max_shifts { fail Rejection.full }
   id = ShiftId(state.next_id(:shift))
   state.shifts.insert(id, shift)
   id
@@ -65,8 +62,21 @@ pub fn swap_shifts(edit state: State, first: Side, second: Side, now: Moment) {
     fail Rejection.roster_changed
   }
 
-  state.shifts.put(first.shift, Shift { ..first_shift, person: second.person })
-  state.shifts.put(second.shift, Shift { ..second_shift, person: first.person })
+  new_first = Shift { ..first_shift, person: second.person }
+  new_second = Shift { ..second_shift, person: first.person }
+  check_no_duplicate(state, new_first, except: second.shift)
+  check_no_duplicate(state, new_second, except: first.shift)
+  state.shifts.put(first.shift, new_first)
+  state.shifts.put(second.shift, new_second)
+}
+
+// With a shift on the roster twice, canceling it would leave its person on duty.
+fn check_no_duplicate(state: State, shift: Shift, except: ShiftId? = none) {
+  for (id, other) in state.shifts
+      .all_with_key(it => it.post, (shift.person, shift.role))
+      .to_list() {
+    if other == shift and id != except { fail Rejection.duplicate(Int(id)) }
+  }
 }
 
 // A shift that has ended counts as gone, whether or not it has been removed yet.

@@ -54,6 +54,16 @@ test "a swap exchanges two people, and sending it again doesn't undo it" {
   expect hospital.ask("cora", "SWAP 1 bob 2 ann") == "ERR no_such_shift"
 }
 
+test "a swap can't give someone a shift that they already have" {
+  var hospital =
+    with_shifts([("ann", "08:00", "16:00"), ("bob", "08:00", "16:00"), ("ann", "16:00", "23:00")])
+  expect hospital.ask("cora", each("SWAP 2 bob 3 ann", "SWAP 3 ann 2 bob")) == "ERR duplicate 1"
+
+  // Two people who work the same hours may still change places.
+  expect hospital.ask("cora", "SWAP 1 ann 2 bob") == "OK"
+  expect hospital.ask("wes", "ROLES") == "OK 2\npharmacist ann\nporter -"
+}
+
 test "shifts in different roles can be swapped" {
   var hospital = with_shifts([("ann", "08:00", "16:00")])
   expect hospital.ask("cora", "SHIFT porter bob {at("08:00")} {at("16:00")}") == "OK 2"
