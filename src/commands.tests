@@ -3,6 +3,7 @@
 import random
 import time
 import ./harness { Hospital }
+import ./notices { Waiting }
 
 const people: List<Name> = ["ann", "bob", "cy"]
 const roles: List<Text> = ["pharmacist", "porter"]
@@ -47,6 +48,7 @@ fn Model.open_ids(self, matches: fn(ModelItem) -> Bool) -> List<Int> {
 fn Model.describe(self, ids: [Int]) -> List<Text> {
   ids.map(id => {
     item = @items[id - 1]
+    if item.is_done { return "{id} completed {item.owner else "-"}" }
     person = @responsible(item) else return "{id} uncovered -"
     "{id} {if item.is_accepted { "accepted" } else { "offered" }} {person}"
   })
@@ -65,12 +67,64 @@ fn Model.gaps(self, role: Str, hours: Int) -> List<Text> {
     .map(run => "{role} {time_of(run[0])} {time_of(run[run.size - 1] + 1)}")
 }
 
+// The lines of a reply to ROSTER.
+fn Model.roster(self, role: Str) -> List<Text> {
+  List
+    .filled_by(@shifts.size, index => index)
+    .filter(index => @has_shift(index) and @shifts[index].role == role)
+    .sorted_by(index => @shifts[index].start)
+    .map(index => {
+      shift = @shifts[index]
+      "{index + 1} {shift.person} {time_of(shift.start)} {time_of(shift.end)}"
+    })
+}
+
+// The items that a person has been offered, and has yet to accept.
+fn Model.offered(self, person: Name) -> List<Int> {
+  @open_ids(item => @responsible(item) == person and not item.is_accepted)
+}
+
+// The items that a person should take over in a role.
+fn Model.due(self, person: Name, role: Str) -> List<Int> {
+  @open_ids(item => @holder(role) == person and item.role == role and item.owner != person)
+}
+
+// What a person is told, if they were last told how things stood in `earlier`.
+fn Model.notices(self, earlier: Model, person: Name) -> List<Text> {
+  var lines = List<Text>()
+  for role in roles {
+    due = @due(person, role)
+    if due.any(id => not earlier.due(person, role).has(id)) {
+      lines.push("* HANDOVER {role} {due.size}")
+    }
+  }
+
+  for id in @offered(person).filter(id => not earlier.offered(person).has(id)) {
+    lines.push("* ITEM {id} {@items[id - 1].role} offered {person} wes bring ward-7 {id} saline")
+  }
+
+  lines.sorted()
+}
+
 fn moment_of(hour: Int) -> Moment { harness.moment("08:00") + 1h * hour }
 
 fn time_of(hour: Int) -> Text { time.format(moment_of(hour)).replace(".000", "") }
 
+// A connection that has sent WATCH. `seen` is the model as it was at the last look.
+data Watcher {
+  person: Name,
+  is_slow: Bool,
+  announced: Waiting = Waiting {},
+  seen: Model = Model {},
+}
+
 // A server and its model, which take the same random steps.
-data Trial { hospital: Hospital, model: Model = Model {}, rng: random.Rng }
+data Trial { hospital: Hospital, model: Model = Model {}, watchers: List<Watcher>, rng: random.Rng }
+
+fn Trial.new(seed: u32) -> Trial {
+  watchers = people.flat_map(person => [false, true].map(is_slow => Watcher { person, is_slow }))
+  Trial { hospital: harness.with_shifts([]), watchers, rng: random.new(seed) }
+}
 
 fn Trial.check(edit self, person: Name, line: Str, is_allowed: Bool) -> Bool {
   expect @hospital.ask(person, line).starts_with("OK") == is_allowed
@@ -127,7 +181,7 @@ fn Trial.work_on_item(edit self) {
   person = @pick_person(copy item.owner)
   is_theirs = not item.is_done and @model.responsible(item) == person
   match @rng.below(3) {
-    0 => _ = @check(person, "READ {index + 1}", true)
+    0 => expect @hospital.list(person, "READ {index + 1}") == @model.describe([index + 1])
     1 => if @check(person, "ACCEPT {index + 1}", is_theirs) {
       @model.items[index].is_accepted = true
     }
@@ -144,7 +198,7 @@ fn Trial.prepare(edit self, role: Text) {
     return
   }
 
-  due = @model.open_ids(item => item.role == role and item.owner != person)
+  due = @model.due(person, role)
   expect @hospital.list(person, "HANDOVER {role}") == @model.describe(due)
   if @model.lists.get(role) is some(list)
       and list == ModelList { id: list.id, to: person, items: due } {
@@ -161,14 +215,20 @@ fn Trial.confirm(edit self, role: Text) {
   id = if @rng.below(5) == 0 { list.id - 1 } else { list.id }
   is_allowed =
     id == list.id and person == list.to and @model.holder(role) == person and not list.is_confirmed
-  if not @check(person, "CONFIRM {role} {id}", is_allowed) { return }
+  if not is_allowed {
+    _ = @check(person, "CONFIRM {role} {id}", false)
+    return
+  }
 
   @model.lists[role] = ModelList { ..list, is_confirmed: true }
-  for item_id in list.items {
+  moved = list.items.filter(item_id => not @model.items[item_id - 1].is_done)
+  for item_id in moved {
     edit item = @model.items[item_id - 1]
     item.owner = person
     item.is_accepted = true
   }
+
+  expect @hospital.list(person, "CONFIRM {role} {id}") == @model.describe(moved)
 }
 
 fn Trial.step(edit self) {
@@ -201,18 +261,44 @@ fn Trial.compare(edit self) {
   // Between them, those lists have each open item once.
   expect listed.sorted() == model.describe(model.open_ids(_ => true)).sorted()
 
+  every_id = List.filled_by(model.items.size, index => index + 1)
+  expect @hospital.list("wes", "SENT") == model.describe(every_id)
+  expect @lines("ROLES") == roles.map(role => "{role} {model.holder(role) else "-"}")
   for role in roles {
-    expect @hospital.ask("wes", "GAPS 6 {role}").lines()[1..].join("\n")
-      == model.gaps(role, 6).join("\n")
+    expect @lines("ROSTER {role}") == model.roster(role)
+    expect @lines("GAPS 6 {role}") == model.gaps(role, 6)
+  }
+
+  all_gaps = roles.flat_map(role => model.gaps(role, 6))
+  expect @lines("GAPS 6") == all_gaps.sorted_by(line => "{line.words().list()[1]}")
+}
+
+// Returns the lines of a listing, once their count has been checked.
+fn Trial.lines(edit self, query: Str) -> List<Text> {
+  reply = @hospital.ask("wes", query)
+  lines = reply.lines()
+  expect lines[0] == "OK {lines.size - 1}"
+  lines[1..].map(line => "{line}")
+}
+
+// A slow watcher misses some states, as a client does that isn't reading.
+fn Trial.compare_notices(edit self) {
+  for edit watcher in @watchers {
+    if watcher.is_slow and @rng.below(6) > 0 { continue }
+    told = notices.catch_up(@hospital.state, watcher.person, edit watcher.announced, @hospital.now)
+    expect harness.without_times(told).lines().sorted().join("\n")
+      == @model.notices(watcher.seen, watcher.person).join("\n")
+    watcher.seen = @model
   }
 }
 
 test "the server agrees with a plain model after every step" (seed: u32) {
   set_time_limit(120s)
-  var trial = Trial { hospital: harness.with_shifts([]), rng: random.new(seed) }
+  var trial = Trial(seed)
   for _ in 0..80 {
     trial.step()
     trial.compare()
+    trial.compare_notices()
   }
 }
 

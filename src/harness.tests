@@ -13,6 +13,12 @@ pub fn at(clock: Str) -> Text { "2027-01-07T{clock}:00Z" }
 
 pub fn moment(clock: Str) -> Moment { time.parse(at(clock)) else panic("that isn't a time") }
 
+pub fn without_times(reply: Str) -> Text {
+  reply.lines()
+    .map(line => line.words().filter(word => not word.ends_with("Z")).join(" "))
+    .join("\n")
+}
+
 pub fn Hospital.set_clock(edit self, clock: Str) { @now = moment(clock) }
 
 pub fn Hospital.ask(edit self, person: Name, line: Str) -> Text {

@@ -2,6 +2,7 @@
 import tasks
 import time
 import server/scenarios { checkpoint, power_loss, send_sigterm, set_disk_fault, start, write_bytes }
+import ./harness { without_times }
 
 with scenarios
 
@@ -40,12 +41,6 @@ fn send(connection: Str, request: Str) -> Text {
 // Returns what arrives within that time, without the time of sending that an item's line has.
 fn receive(connection: Str, timeout: Duration = 1s) -> Text {
   without_times(write_bytes(connection, "", timeout).bytes().utf8_lossy())
-}
-
-fn without_times(reply: Str) -> Text {
-  reply.lines()
-    .map(line => line.words().filter(word => not word.ends_with("Z")).join(" "))
-    .join("\n")
 }
 
 // Adds a shift for the porter, with its hours counted from now.

@@ -41,8 +41,16 @@ pub fn Waiting.stays_true_for(self, now: Moment) -> Duration {
   min(change - now, max_wait)
 }
 
+// Returns the notices that a watcher hasn't had yet, and counts them as announced.
+pub fn catch_up(state: State, person: Name, edit announced: Waiting, now: Moment) -> Text {
+  waiting = waiting_for(state, person, now)
+  lines = announce(state, announced, waiting, now)
+  announced = waiting
+  lines
+}
+
 // Returns a line for each thing in `waiting` that wasn't in `announced`.
-pub fn announce(state: State, announced: Waiting, waiting: Waiting, now: Moment) -> Text {
+fn announce(state: State, announced: Waiting, waiting: Waiting, now: Moment) -> Text {
   var lines = ""
   for role, due in waiting.handovers {
     known = Set.of(announced.handovers.get(role) else [])

@@ -11,7 +11,7 @@ import ./notices { Waiting }
 import ./protocol
 import ./rejection { Rejection }
 import ./staff { Staff, User }
-import ./state { database, State }
+import ./state { database }
 
 const max_line_size = 1_024
 const signed_in_idle_timeout = 30m
@@ -94,7 +94,7 @@ fn Session.respond(edit self, line: [u8]) -> Text {
 fn push_until_input(edit connection: listener.Connection, person: Name, edit announced: Waiting) {
   loop {
     now = Clock.now()
-    connection.send(catch_up(database.state(), person, edit announced, now))
+    connection.send(notices.catch_up(database.state(), person, edit announced, now))
     connection.mark_idle()
 
     news = database.watch(state => notices.waiting_for(state, person, now) != announced) catch _ {
@@ -104,13 +104,6 @@ fn push_until_input(edit connection: listener.Connection, person: Name, edit ann
     timeout = announced.stays_true_for(Clock.now())
     if connection.wait_for_input_or(news.key, timeout, () => news.is_due()) is :input { return }
   }
-}
-
-fn catch_up(state: State, person: Name, edit announced: Waiting, now: Moment) -> Text {
-  waiting = notices.waiting_for(state, person, now)
-  lines = notices.announce(state, announced, waiting, now)
-  announced = waiting
-  lines
 }
 
 fn context_of(user: User, now: Moment) -> Context {
