@@ -1,305 +1,9 @@
-// Compares the server with a plain model, which is written from SPEC.md and README.md alone. The
-// model counts whole hours, and finds everything by looking through lists.
-import random
-import time
-import ./harness { Hospital }
-import ./notices { Waiting }
-
-const people: List<Name> = ["ann", "bob", "cy"]
-const roles: List<Text> = ["pharmacist", "porter"]
-
-data ModelShift { role: Text, person: Name, start: Int, end: Int, is_canceled: Bool = false }
-data ModelItem { role: Text, owner: Name?, is_accepted: Bool = false, is_done: Bool = false }
-data ModelList { id: Int, to: Name, items: List<Int>, is_confirmed: Bool = false }
-
-// The ID of a shift or an item is its position plus one.
-data Model {
-  hour: Int = 0,
-  shifts: List<ModelShift> = [],
-  items: List<ModelItem> = [],
-  lists: Map<Text, ModelList> = Map(),
-  list_count: Int = 0,
-}
-
-fn Model.on_duty(self, role: Str, hour: Int) -> List<ModelShift> {
-  @shifts.filter(
-    shift => shift.role == role and not shift.is_canceled and shift.start <= hour < shift.end
-  )
-}
-
-fn Model.holder(self, role: Str) -> Name? {
-  @on_duty(role, @hour).sorted_by(shift => shift.start).last()?.person
-}
-
-fn Model.responsible(self, item: ModelItem) -> Name? {
-  if @on_duty(item.role, @hour).any(shift => item.owner == shift.person) {
-    item.owner
-  } else {
-    none
-  }
-}
-
-fn Model.open_ids(self, matches: fn(ModelItem) -> Bool) -> List<Int> {
-  List
-    .filled_by(@items.size, index => index + 1)
-    .filter(id => not @items[id - 1].is_done and matches(@items[id - 1]))
-}
-
-fn Model.describe(self, ids: [Int]) -> List<Text> {
-  ids.map(id => {
-    item = @items[id - 1]
-    if item.is_done { return "{id} completed {item.owner else "-"}" }
-    person = @responsible(item) else return "{id} uncovered -"
-    "{id} {if item.is_accepted { "accepted" } else { "offered" }} {person}"
-  })
-}
-
-fn Model.has_shift(self, index: Int) -> Bool {
-  not @shifts[index].is_canceled and @hour < @shifts[index].end
-}
-
-// The next `hours` hours, as the lines of a reply to GAPS.
-fn Model.gaps(self, role: Str, hours: Int) -> List<Text> {
-  List
-    .filled_by(hours, offset => @hour + offset)
-    .split_where(hour => not @on_duty(role, hour).is_empty())
-    .filter(run => not run.is_empty())
-    .map(run => "{role} {time_of(run[0])} {time_of(run[run.size - 1] + 1)}")
-}
-
-// The lines of a reply to ROSTER.
-fn Model.roster(self, role: Str) -> List<Text> {
-  List
-    .filled_by(@shifts.size, index => index)
-    .filter(index => @has_shift(index) and @shifts[index].role == role)
-    .sorted_by(index => @shifts[index].start)
-    .map(index => {
-      shift = @shifts[index]
-      "{index + 1} {shift.person} {time_of(shift.start)} {time_of(shift.end)}"
-    })
-}
-
-// The items that a person has been offered, and has yet to accept.
-fn Model.offered(self, person: Name) -> List<Int> {
-  @open_ids(item => @responsible(item) == person and not item.is_accepted)
-}
-
-// The items that a person should take over in a role.
-fn Model.due(self, person: Name, role: Str) -> List<Int> {
-  @open_ids(item => @holder(role) == person and item.role == role and item.owner != person)
-}
-
-// What a person is told, if they were last told how things stood in `earlier`.
-fn Model.notices(self, earlier: Model, person: Name) -> List<Text> {
-  var lines = List<Text>()
-  for role in roles {
-    due = @due(person, role)
-    if due.any(id => not earlier.due(person, role).has(id)) {
-      lines.push("* HANDOVER {role} {due.size}")
-    }
-  }
-
-  for id in @offered(person).filter(id => not earlier.offered(person).has(id)) {
-    lines.push("* ITEM {id} {@items[id - 1].role} offered {person} wes bring ward-7 {id} saline")
-  }
-
-  lines.sorted()
-}
-
-fn moment_of(hour: Int) -> Moment { harness.moment("08:00") + 1h * hour }
-
-fn time_of(hour: Int) -> Text { time.format(moment_of(hour)).replace(".000", "") }
-
-// A connection that has sent WATCH. `seen` is the model as it was at the last look.
-data Watcher {
-  person: Name,
-  is_slow: Bool,
-  announced: Waiting = Waiting {},
-  seen: Model = Model {},
-}
-
-// A server and its model, which take the same random steps.
-data Trial { hospital: Hospital, model: Model = Model {}, watchers: List<Watcher>, rng: random.Rng }
-
-fn Trial.new(seed: u32) -> Trial {
-  watchers = people.flat_map(person => [false, true].map(is_slow => Watcher { person, is_slow }))
-  Trial { hospital: harness.with_shifts([]), watchers, rng: random.new(seed) }
-}
-
-fn Trial.check(edit self, person: Name, line: Str, is_allowed: Bool) -> Bool {
-  expect @hospital.ask(person, line).starts_with("OK") == is_allowed
-  is_allowed
-}
-
-// Picks the likely person most of the time, so that commands often succeed.
-fn Trial.pick_person(edit self, likely: Name?) -> Name {
-  if likely is some(person) and @rng.below(4) > 0 { person } else { people[@rng.below(3)] }
-}
-
-// Picks one of the last few of `count` positions.
-fn Trial.pick_recent(edit self, count: Int) -> Int { count - 1 - @rng.below(min(count, 5)) }
-
-fn Trial.add_shift(edit self, role: Text) {
-  start = @model.hour - 1 + @rng.below(4)
-  shift = ModelShift { role, person: @pick_person(none), start, end: start + 1 + @rng.below(5) }
-  line = "SHIFT {role} {shift.person} {time_of(shift.start)} {time_of(shift.end)}"
-  if @check("cora", line, shift.end > @model.hour and not @model.shifts.has(shift)) {
-    @model.shifts.push(shift)
-  }
-}
-
-fn Trial.cancel(edit self) {
-  index = @pick_recent(@model.shifts.size)
-  if @check("cora", "CANCEL {index + 1}", @model.has_shift(index)) {
-    @model.shifts[index].is_canceled = true
-  }
-}
-
-fn Trial.swap(edit self) {
-  (a, b) = (@pick_recent(@model.shifts.size), @pick_recent(@model.shifts.size))
-  (first, second) = (copy @model.shifts[a].person, copy @model.shifts[b].person)
-  var swapped = copy @model.shifts
-  swapped[a].person = second
-  swapped[b].person = first
-  is_allowed = @model.has_shift(a)
-    and @model.has_shift(b)
-    and first != second
-    and [a, b].all(index => swapped.count(shift => shift == swapped[index]) == 1)
-  if @check("cora", "SWAP {a + 1} {first} {b + 1} {second}", is_allowed) { @model.shifts = swapped }
-}
-
-fn Trial.send(edit self, role: Text) {
-  owner = @model.holder(role)
-  @model.items.push(ModelItem { role, owner })
-  id = @model.items.size
-  expect @hospital.ask("wes", "SEND {role} bring ward-7 {id} saline") == "OK {id} {owner else "-"}"
-}
-
-fn Trial.work_on_item(edit self) {
-  index = @pick_recent(@model.items.size)
-  item = copy @model.items[index]
-  person = @pick_person(copy item.owner)
-  is_theirs = not item.is_done and @model.responsible(item) == person
-  match @rng.below(3) {
-    0 => expect @hospital.list(person, "READ {index + 1}") == @model.describe([index + 1])
-    1 => if @check(person, "ACCEPT {index + 1}", is_theirs) {
-      @model.items[index].is_accepted = true
-    }
-    else => if @check(person, "COMPLETE {index + 1}", is_theirs and item.is_accepted) {
-      @model.items[index].is_done = true
-    }
-  }
-}
-
-fn Trial.prepare(edit self, role: Text) {
-  person = @pick_person(@model.holder(role))
-  if @model.holder(role) != person {
-    expect @hospital.ask(person, "HANDOVER {role}") == "ERR not_holder"
-    return
-  }
-
-  due = @model.due(person, role)
-  expect @hospital.list(person, "HANDOVER {role}") == @model.describe(due)
-  if @model.lists.get(role) is some(list)
-      and list == ModelList { id: list.id, to: person, items: due } {
-    return
-  }
-
-  @model.list_count += 1
-  @model.lists[role] = ModelList { id: @model.list_count, to: person, items: due }
-}
-
-fn Trial.confirm(edit self, role: Text) {
-  list = copy (@model.lists.get(role) else return)
-  person = @pick_person(copy list.to)
-  id = if @rng.below(5) == 0 { list.id - 1 } else { list.id }
-  is_allowed =
-    id == list.id and person == list.to and @model.holder(role) == person and not list.is_confirmed
-  if not is_allowed {
-    _ = @check(person, "CONFIRM {role} {id}", false)
-    return
-  }
-
-  @model.lists[role] = ModelList { ..list, is_confirmed: true }
-  moved = list.items.filter(item_id => not @model.items[item_id - 1].is_done)
-  for item_id in moved {
-    edit item = @model.items[item_id - 1]
-    item.owner = person
-    item.is_accepted = true
-  }
-
-  expect @hospital.list(person, "CONFIRM {role} {id}") == @model.describe(moved)
-}
-
-fn Trial.step(edit self) {
-  role = roles[@rng.below(2)]
-  match @rng.below(20) {
-    0..=2 => @add_shift(role)
-    3 => if not @model.shifts.is_empty() { @cancel() }
-    4 => if not @model.shifts.is_empty() { @swap() }
-    5..=7 => @send(role)
-    8..=11 => if not @model.items.is_empty() { @work_on_item() }
-    12..=14 => @prepare(role)
-    15..=17 => @confirm(role)
-    else => {
-      @model.hour += 1
-      @hospital.now = moment_of(@model.hour)
-    }
-  }
-}
-
-fn Trial.compare(edit self) {
-  model = @model
-  var listed = @hospital.list("wes", "UNCOVERED")
-  expect listed == model.describe(model.open_ids(item => model.responsible(item) is none))
-  for person in people {
-    inbox = @hospital.list(person, "INBOX")
-    expect inbox == model.describe(model.open_ids(item => model.responsible(item) == person))
-    listed += inbox
-  }
-
-  // Between them, those lists have each open item once.
-  expect listed.sorted() == model.describe(model.open_ids(_ => true)).sorted()
-
-  every_id = List.filled_by(model.items.size, index => index + 1)
-  expect @hospital.list("wes", "SENT") == model.describe(every_id)
-  expect @lines("ROLES") == roles.map(role => "{role} {model.holder(role) else "-"}")
-  for role in roles {
-    expect @lines("ROSTER {role}") == model.roster(role)
-    expect @lines("GAPS 6 {role}") == model.gaps(role, 6)
-  }
-
-  all_gaps = roles.flat_map(role => model.gaps(role, 6))
-  expect @lines("GAPS 6") == all_gaps.sorted_by(line => "{line.words().list()[1]}")
-}
-
-// Returns the lines of a listing, once their count has been checked.
-fn Trial.lines(edit self, query: Str) -> List<Text> {
-  reply = @hospital.ask("wes", query)
-  lines = reply.lines()
-  expect lines[0] == "OK {lines.size - 1}"
-  lines[1..].map(line => "{line}")
-}
-
-// A slow watcher misses some states, as a client does that isn't reading.
-fn Trial.compare_notices(edit self) {
-  for edit watcher in @watchers {
-    if watcher.is_slow and @rng.below(6) > 0 { continue }
-    told = notices.catch_up(@hospital.state, watcher.person, edit watcher.announced, @hospital.now)
-    expect harness.without_times(told).lines().sorted().join("\n")
-      == @model.notices(watcher.seen, watcher.person).join("\n")
-    watcher.seen = @model
-  }
-}
+import ./harness
+import ./model
 
 test "the server agrees with a plain model after every step" (seed: u32) {
   set_time_limit(120s)
-  var trial = Trial(seed)
-  for _ in 0..80 {
-    trial.step()
-    trial.compare()
-    trial.compare_notices()
-  }
+  _ = model.checked_history(seed, 80)
 }
 
 const words: List<Text> = [

@@ -35,9 +35,12 @@ pub fn Hospital.ask(edit self, person: Name, line: Str) -> Text {
   reply
 }
 
-// Returns the ID, the status and the person of each item in a listing, as in "1 offered ann".
 pub fn Hospital.list(edit self, person: Name, line: Str) -> List<Text> {
-  reply = @ask(person, line)
+  summaries(@ask(person, line))
+}
+
+// Returns the ID, the status and the person of each item in a listing, as in "1 offered ann".
+pub fn summaries(reply: Str) -> List<Text> {
   expect reply.starts_with("OK ")
   reply.lines()[1..].map(item_line => {
     words = item_line.words().list()
@@ -53,18 +56,18 @@ fn respond(edit state: State, context: Context, line: Str) -> Text {
   }
 }
 
+pub const setup: List<Text> = [
+  "ROLE pharmacist",
+  "ROLE porter",
+  "CATALOG ADD room ward-7",
+  "CATALOG ADD stock saline",
+  "CATALOG ADD equipment pump",
+]
+
 // Makes a hospital with two roles and a small catalog. Each shift is a pharmacist's name and hours.
 pub fn with_shifts(shifts: [(Str, Str, Str)]) -> Hospital {
   var hospital = Hospital {}
-  for line in [
-    "ROLE pharmacist",
-    "ROLE porter",
-    "CATALOG ADD room ward-7",
-    "CATALOG ADD stock saline",
-    "CATALOG ADD equipment pump",
-  ] {
-    expect hospital.ask("cora", line) == "OK"
-  }
+  for line in setup { expect hospital.ask("cora", line) == "OK" }
 
   for index, (person, start, end) in shifts {
     reply = hospital.ask("cora", "SHIFT pharmacist {person} {at(start)} {at(end)}")

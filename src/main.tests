@@ -3,10 +3,11 @@ import tasks
 import time
 import server/scenarios { checkpoint, power_loss, send_sigterm, set_disk_fault, start, write_bytes }
 import ./harness { without_times }
+import ./model
 
 with scenarios
 
-const people: List<Text> = ["cora", "ann", "bob", "wes"]
+const people: List<Text> = ["cora", "ann", "bob", "cy", "wes"]
 
 fn token_of(person: Str) -> Text { "0123456789abcdef-{person}" }
 
@@ -203,6 +204,41 @@ test "a silent watcher stays connected, but doesn't hold up a shutdown" {
     expect send("bob", "ROLES") == "OK 0"
     send_sigterm()
     expect receive("bob") == "BYE shutting_down"
+  })
+}
+
+fn set_clock(moment: Moment) {
+  scenarios.move_clock(moment - Moment.from_ms(checkpoint().at))
+}
+
+// Nothing here waits for long, so a watcher that only heard at its next routine look would fail.
+test "on a random history, each watcher is told at once of just what the model says" (seed: u32) {
+  set_time_limit(120s)
+  history = model.checked_history(seed, 60)
+  with_server(() => {
+    set_clock(harness.moment("08:00"))
+    for request in harness.setup { expect send("cora", request) == "OK" }
+    for person in model.people {
+      expect send("{person}-pager", "LOGIN {token_of(person)}") == "OK {person}"
+      expect send("{person}-pager", "WATCH") == "OK"
+    }
+
+    for step in history {
+      match step.event {
+        :request(person, line, reply) =>
+          expect without_times(send(person, line)) == without_times(reply)
+        :clock_reaches(moment) => {
+          // Skip most of the hour. A request has each watcher set its timer by the new clock.
+          set_clock(moment - 5s)
+          for person in model.people { expect send("{person}-pager", "INBOX").starts_with("OK ") }
+          scenarios.wait(5s)
+        }
+      }
+
+      for person, expected in step.notices {
+        expect receive("{person}-pager", 100ms).lines().sorted().join("\n") == expected.join("\n")
+      }
+    }
   })
 }
 
