@@ -77,24 +77,15 @@ fn own_item(state: State, person: Name, id: ItemId, now: Moment) -> Item {
 
 // This is the spec's word "responsible", for claims.
 pub spec fn answers_for(state: State, person: Name, item: Item, now: Moment) -> Bool {
-  item.owner == person and is_rostered(state, person, item.message.role, now)
+  item.owner == person and state.is_rostered(person, item.message.role, now)
 }
 
 spec fn nobody_answers_for(state: State, item: Item, now: Moment) -> Bool {
-  not (item.owner is some(owner) and is_rostered(state, owner, item.message.role, now))
-}
-
-spec fn is_rostered(state: State, person: Name, role: Name, now: Moment) -> Bool {
-  any id: names.ShiftId {
-    state.shifts.row(id) is some(shift)
-      and shift.role == role
-      and shift.person == person
-      and shift.start <= now < shift.end
-  }
+  not (item.owner is some(owner) and state.is_rostered(owner, item.message.role, now))
 }
 
 fn is_on_duty(state: State, person: Name, role: Name, now: Moment) -> Bool {
-  claim result == is_rostered(state, person, role, now)
+  claim result == state.is_rostered(person, role, now)
 
   state.shifts.all_with_key(it => it.post, (person, role)).values().any(shift => shift.covers(now))
 }
@@ -113,7 +104,7 @@ fn cover_for(state: State, ids: [ItemId], now: Moment) -> Cover {
 
   var on_duty = Map<(Name, Name), Bool>()
   for at, id in ids {
-    invariant every post, known in on_duty { known == is_rostered(state, post.0, post.1, now) }
+    invariant every post, known in on_duty { known == state.is_rostered(post.0, post.1, now) }
     invariant every earlier in ids[..at] {
       if state.items.row(earlier) is some(item) and item.owner is some(owner) {
         on_duty.has((owner, item.message.role))

@@ -11,19 +11,14 @@ pub fn Shift.covers(self, moment: Moment) -> Bool { @start <= moment < @end }
 pub fn holder(shifts: [Shift], now: Moment) -> Name? {
   claim (result is none) == every shift in shifts { now < shift.start or shift.end <= now }
   claim if result is some(person) {
-    any own in shifts {
-      own.person == person and own.start <= now < own.end and every other in shifts {
-        if other.covers(now) { other.start <= own.start }
-      }
-    }
+    any at, own in shifts { own.person == person and began_last(shifts, at, now) }
   }
 
   var latest: Shift? = none
+  spec var latest_at = 0
   for at, shift in shifts {
     invariant if latest is some(best) {
-      best.covers(now) and shifts.has(best) and every other in shifts[..at] {
-        if other.covers(now) { other.start <= best.start }
-      }
+      0 <= latest_at < at and best == shifts[latest_at] and began_last(shifts[..at], latest_at, now)
     } else {
       every other in shifts[..at] { not other.covers(now) }
     }
@@ -31,9 +26,19 @@ pub fn holder(shifts: [Shift], now: Moment) -> Name? {
     if not shift.covers(now) { continue }
     if latest is some(best) and shift.start < best.start { continue }
     latest = shift
+    spec latest_at = at
   }
 
   latest?.person
+}
+
+// Whether the shift at this position is under way, and comes after every other that is.
+pub spec fn began_last(shifts: [Shift], at: Int, now: Moment) -> Bool {
+  shifts.get(at) is some(own) and own.start <= now < own.end and every other_at, other in shifts {
+    if other.start <= now < other.end {
+      other.start < own.start or (other.start == own.start and other_at <= at)
+    }
+  }
 }
 
 // Returns the next time that a shift begins or ends.

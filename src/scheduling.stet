@@ -89,9 +89,7 @@ fn upcoming_shift(state: State, id: ShiftId, now: Moment) -> Shift {
 // Returns the shifts that haven't ended, in the order that they begin.
 pub fn upcoming_shifts(state: State, role: Name, now: Moment) -> List<(ShiftId, Shift)> {
   state.check_role(role)
-  state.shifts
-    .all_with_key(it => it.role, role)
-    .to_list()
+  state.roster_of(role)
     .filter(((_, shift)) => now < shift.end)
     .sorted_by(((_, shift)) => shift.start)
 }

@@ -118,9 +118,61 @@ pub fn State.is_in_catalog(self, duty: Duty) -> Bool {
   @catalog.get(goods.name)?.kind is some(:stock | :equipment)
 }
 
-// Returns a role's shifts in the order that they were added.
-pub fn State.shifts_of(self, role: Name) -> List<Shift> {
-  @shifts.all_with_key(it => it.role, role).values()
+// Whether a stored shift has this person on duty in this role.
+pub spec fn State.is_rostered(self, person: Name, role: Name, moment: Moment) -> Bool {
+  any id: ShiftId {
+    @shifts.row(id) is some(shift) and shift.person == person and staffs(shift, role, moment)
+  }
 }
 
-pub fn State.holder(self, role: Name, now: Moment) -> Name? { roster.holder(@shifts_of(role), now) }
+// Whether a stored shift has anyone on duty in this role.
+pub spec fn State.is_covered(self, role: Name, moment: Moment) -> Bool {
+  any id: ShiftId {
+    @shifts.row(id) is some(shift) and staffs(shift, role, moment)
+  }
+}
+
+spec fn staffs(shift: Shift, role: Name, moment: Moment) -> Bool {
+  shift.role == role and shift.start <= moment < shift.end
+}
+
+// Returns a role's shifts in the order that they were added.
+pub fn State.roster_of(self, role: Name) -> List<(ShiftId, Shift)> {
+  claim every (id, shift) in result { @shifts.row(id) == shift and shift.role == role }
+  claim every id: ShiftId {
+    if @shifts.row(id) is some(shift) and shift.role == role { result.has((id, shift)) }
+  }
+
+  claim every at in 0..result.size {
+    every later in at..result.size { result[at].0 <= result[later].0 }
+  }
+
+  @shifts.all_with_key(it => it.role, role).to_list()
+}
+
+pub fn State.shifts_of(self, role: Name) -> List<Shift> {
+  @roster_of(role).map(((_, shift)) => shift)
+}
+
+pub fn State.holder(self, role: Name, now: Moment) -> Name? {
+  // A role has a holder whenever anyone is on duty in it, and the holder is on duty.
+  claim (result is not none) == @is_covered(role, now)
+  claim if result is some(person) { @is_rostered(person, role, now) }
+  claim if result is some(person) {
+    any id: ShiftId {
+      @shifts.row(id)?.person == person and @holds_role(id, role, now)
+    }
+  }
+
+  roster.holder(@shifts_of(role), now)
+}
+
+// Of the role's shifts that are under way, this one began last, and in a tie it was added last.
+spec fn State.holds_role(self, id: ShiftId, role: Name, now: Moment) -> Bool {
+  own = @shifts.row(id) else return false
+  staffs(own, role, now) and every other_id: ShiftId {
+    if @shifts.row(other_id) is some(other) and staffs(other, role, now) {
+      other.start < own.start or (other.start == own.start and other_id <= id)
+    }
+  }
+}
