@@ -96,12 +96,61 @@ pub fn upcoming_shifts(state: State, role: Name, now: Moment) -> List<(ShiftId, 
 
 // Returns the gaps of one role or of all of them, with the earliest first.
 pub fn gaps(state: State, only: Name?, from: Moment, until: Moment) -> List<(Name, Gap)> {
+  claim fails == (only is some(role) and not state.roles.has(role))
+
+  // **Rule 4.** The gaps are exactly the times when nobody is on the stored roster.
+  claim if succeeds {
+    every role: Name {
+      every moment: Moment {
+        shows_gap(result, role, moment)
+          == (state.roles.has(role)
+            and (only is none or only == role)
+            and from <= moment < until
+            and not state.is_covered(role, moment))
+      }
+    }
+  }
+
+  claim if succeeds {
+    every (_, gap) in result { gap.start < gap.end }
+  }
+
+  claim if succeeds {
+    every at in 1..result.size { result[at - 1].1.start <= result[at].1.start }
+  }
+
+  roles: List<Name> = if only is some(role) { [role] } else { state.roles.all().keys() }
   var found = List<(Name, Gap)>()
-  for role in if only is some(role) { [role] } else { state.roles.all().keys() } {
+  for at, role in roles {
+    invariant every earlier in roles[..at] { state.roles.has(earlier) }
+    invariant every (_, gap) in found { gap.start < gap.end }
+    invariant every other: Name {
+      every moment: Moment {
+        shows_gap(found, other, moment)
+          == (roles[..at].has(other)
+            and from <= moment < until
+            and not state.is_covered(other, moment))
+      }
+    }
+
     state.check_role(role)
-    for gap in roster.gaps(state.shifts_of(role), from, until) { found.push((role, gap)) }
+    found.append(gaps_of_role(state, role, from, until))
   }
 
   found.sort_by(((_, gap)) => gap.start)
   found
+}
+
+fn gaps_of_role(state: State, role: Name, from: Moment, until: Moment) -> List<(Name, Gap)> {
+  claim every (named, gap) in result { named == role and gap.start < gap.end }
+  claim every moment: Moment {
+    shows_gap(result, role, moment)
+      == (from <= moment < until and not state.is_covered(role, moment))
+  }
+
+  roster.gaps(state.shifts_of(role), from, until).map(gap => (role, gap))
+}
+
+spec fn shows_gap(gaps: [(Name, Gap)], role: Name, moment: Moment) -> Bool {
+  any (named, gap) in gaps { named == role and gap.start <= moment < gap.end }
 }
