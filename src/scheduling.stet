@@ -28,6 +28,22 @@ pub fn retire_role(edit state: State, role: Name, now: Moment) {
 }
 
 pub fn add_shift(edit state: State, shift: Shift, now: Moment) -> ShiftId {
+  spec is_valid =
+    (old state).roles.has(shift.role) and now < shift.end and not has_shift(old state, shift)
+  claim if succeeds { is_valid and state.shifts.row(result) == shift }
+  claim if is_valid and has_room_for_shift(old state, shift.role) { succeeds }
+
+  // No shift that has yet to end is dropped or changed, and no other is added.
+  claim every id: ShiftId {
+    if upcoming_row(old state, id, now) is some(kept) { state.shifts.row(id) == kept }
+  }
+
+  claim every id: ShiftId {
+    if state.shifts.row(id) is some(stored) {
+      (old state).shifts.row(id) == stored or (succeeds and id == result)
+    }
+  }
+
   state.check_role(shift.role)
   if shift.end <= now { fail Rejection.already_ended }
   forget_ended_shifts(edit state, now)
@@ -40,11 +56,53 @@ pub fn add_shift(edit state: State, shift: Shift, now: Moment) -> ShiftId {
   id
 }
 
+spec fn has_shift(state: State, shift: Shift) -> Bool {
+  any id: ShiftId { state.shifts.row(id) == shift }
+}
+
+// These are the limits that README.md promises.
+spec fn has_room_for_shift(state: State, role: Name) -> Bool {
+  state.shifts.size() < 50_000 and count_in_role(state, role) < 2_000
+}
+
+spec fn count_in_role(state: State, role: Name) -> Int {
+  state.shifts.rows_with(it => it.role, role).size()
+}
+
+// The stored shift, unless it has ended.
+spec fn upcoming_row(state: State, id: ShiftId, now: Moment) -> Shift? {
+  shift = state.shifts.row(id) else return none
+  if now < shift.end { shift } else { none }
+}
+
 fn forget_ended_shifts(edit state: State, now: Moment) {
-  for id in state.shifts.all_by(it => it.end).through(now).keys() { state.shifts.remove(id) }
+  claim every id: ShiftId { state.shifts.row(id) == upcoming_row(old state, id, now) }
+  claim state.shifts.size() <= (old state).shifts.size()
+  claim every role: Name { count_in_role(state, role) <= count_in_role(old state, role) }
+
+  ended = state.shifts.all_by(it => it.end).through(now).keys()
+  prove every id: ShiftId {
+    ended.has(id) == (state.shifts.row(id) is some(shift) and shift.end <= now)
+  }
+
+  for at, gone in ended {
+    invariant every id: ShiftId {
+      state.shifts.row(id) == if ended[..at].has(id) { none } else { (old state).shifts.row(id) }
+    }
+
+    invariant state.shifts.size() <= (old state).shifts.size()
+    invariant every role: Name { count_in_role(state, role) <= count_in_role(old state, role) }
+
+    state.shifts.remove(gone)
+  }
 }
 
 pub fn cancel_shift(edit state: State, id: ShiftId, now: Moment) {
+  claim succeeds == (upcoming_row(old state, id, now) is not none)
+  claim if succeeds { state.shifts.row(id) is none }
+  claim state.shifts.differs_only_at(old state.shifts, id)
+  claim identical(state, State { ..old state, shifts: state.shifts })
+
   _ = upcoming_shift(state, id, now)
   state.shifts.remove(id)
 }
@@ -55,6 +113,32 @@ pub data Side { shift: ShiftId, person: Name }
 // Exchanges the people of two shifts. Since the caller says who has each one, a request that's sent
 // again is rejected, and doesn't swap them back.
 pub fn swap_shifts(edit state: State, first: Side, second: Side, now: Moment) {
+  claim succeeds
+    == (first.person != second.person
+      and can_give_up(old state, first, second, now)
+      and can_give_up(old state, second, first, now))
+
+  // The two people change places, and nothing else changes.
+  claim every id: ShiftId {
+    state.shifts.row(id)
+      == if succeeds and id == first.shift {
+        given_to((old state).shifts.row(id), second.person)
+      } else if succeeds and id == second.shift {
+        given_to((old state).shifts.row(id), first.person)
+      } else {
+        (old state).shifts.row(id)
+      }
+  }
+
+  claim identical(state, State { ..old state, shifts: state.shifts })
+
+  // A swap never opens a gap.
+  claim every role: Name {
+    every moment: Moment {
+      state.is_covered(role, moment) == (old state).is_covered(role, moment)
+    }
+  }
+
   if first.person == second.person { fail Rejection.bad_arguments }
   first_shift = upcoming_shift(state, first.shift, now)
   second_shift = upcoming_shift(state, second.shift, now)
@@ -70,8 +154,23 @@ pub fn swap_shifts(edit state: State, first: Side, second: Side, now: Moment) {
   state.shifts.put(second.shift, new_second)
 }
 
+// Whether the giver has their shift, and the taker wouldn't then have it twice.
+spec fn can_give_up(state: State, giver: Side, taker: Side, now: Moment) -> Bool {
+  shift = upcoming_row(state, giver.shift, now) else return false
+  shift.person == giver.person and every id: ShiftId {
+    id == taker.shift or state.shifts.row(id) != given_to(shift, taker.person)
+  }
+}
+
+spec fn given_to(row: Shift?, person: Name) -> Shift? {
+  shift = row else return none
+  Shift { ..shift, person }
+}
+
 // With a shift on the roster twice, canceling it would leave its person on duty.
 fn check_no_duplicate(state: State, shift: Shift, except: ShiftId? = none) {
+  claim succeeds == every id: ShiftId { id == except or state.shifts.row(id) != shift }
+
   for (id, other) in state.shifts
       .all_with_key(it => it.post, (shift.person, shift.role))
       .to_list() {
@@ -88,6 +187,19 @@ fn upcoming_shift(state: State, id: ShiftId, now: Moment) -> Shift {
 
 // Returns the shifts that haven't ended, in the order that they begin.
 pub fn upcoming_shifts(state: State, role: Name, now: Moment) -> List<(ShiftId, Shift)> {
+  claim succeeds == state.roles.has(role)
+  claim if succeeds {
+    every (id, shift) in result { upcoming_row(state, id, now) == shift and shift.role == role }
+  }
+
+  claim if succeeds {
+    every id: ShiftId {
+      if upcoming_row(state, id, now) is some(shift) and shift.role == role {
+        result.has((id, shift))
+      }
+    }
+  }
+
   state.check_role(role)
   state.roster_of(role)
     .filter(((_, shift)) => now < shift.end)
