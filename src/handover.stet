@@ -12,6 +12,8 @@ pub fn items_due(state: State, role: Name, holder: Name) -> List<ItemId> {
       == (state.items.row(id) is some(item) and item.message.role == role and item.owner != holder)
   }
 
+  claim result.all_distinct(id => id)
+
   state.items
     .all_with_key(it => it.role, role)
     .to_list()
@@ -21,10 +23,18 @@ pub fn items_due(state: State, role: Name, holder: Name) -> List<ItemId> {
 
 // Builds the list for the role's holder to confirm. It replaces any other list for the role.
 pub fn prepare(edit state: State, person: Name, role: Name, now: Moment) -> Handover {
-  claim identical(state.items, old state.items)
+  claim succeeds == ((old state).roles.has(role) and (old state).holder(role, now) == person)
+  claim identical(state, State {
+    ..old state,
+    handovers: state.handovers,
+    counters: state.counters,
+  })
+
+  claim state.handovers.differs_only_at(old state.handovers, role)
   claim if succeeds {
     state.handovers.row(role) == result
       and result.to == person
+      and not result.is_confirmed
       and result.items == items_due(old state, role, person)
   }
 
@@ -71,13 +81,35 @@ pub fn confirm(
       }
   }
 
+  // It returns just the items that it transferred, in the list's order.
+  claim if succeeds and saved is some(list) {
+    result == list.items.filter(id => (old state).items.row(id) is not none)
+  }
+
+  claim identical(state, State { ..old state, items: state.items, handovers: state.handovers })
+  claim state.handovers.differs_only_at(old state.handovers, role)
+  claim if succeeds and saved is some(list) {
+    state.handovers.row(role) == Handover { ..list, is_confirmed: true }
+  }
+
   check_holder(state, person, role, now)
   list = state.handovers.get(role) else fail Rejection.stale_list
   if list.id != list_id or list.to != person { fail Rejection.stale_list }
   if list.is_confirmed { fail Rejection.already_confirmed }
 
   var transferred = List<ItemId>()
-  for id in list.items {
+  for at, id in list.items {
+    invariant transferred
+      == list.items[..at].filter(done => (old state).items.row(done) is not none)
+    invariant every other: ItemId {
+      state.items.row(other)
+        == if list.items[..at].has(other) {
+          taken_over((old state).items.row(other), person)
+        } else {
+          (old state).items.row(other)
+        }
+    }
+
     item = state.items.get(id) else continue  // It was completed after the list was built.
     state.items.put(id, Item { ..item, owner: person, is_accepted: true })
     transferred.push(id)

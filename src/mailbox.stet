@@ -10,11 +10,23 @@ const max_completed_items_per_sender = 200  // Older ones are forgotten.
 
 // Stores a message, and offers it to the role's holder if there is one.
 pub fn send(edit state: State, message: Message, now: Moment) -> ItemId {
+  claim succeeds == can_send(old state, message)
   claim if succeeds {
-    state.items.row(result) is some(item)
+    (old state).items.row(result) is none
+      and state.items.differs_only_at(old state.items, result)
+      and state.items.row(result) is some(item)
       and item.message == message
+      and item.sent_at == now
       and item.owner == (old state).holder(message.role, now)
       and not item.is_accepted
+  }
+
+  // It's in the holder's inbox at once, and is uncovered only if nobody at all is on duty.
+  claim if succeeds and state.items.row(result) is some(item) {
+    match (old state).holder(message.role, now) {
+      some(holder) => answers_for(state, holder, item, now)
+      none => nobody_answers_for(state, item, now) and not state.is_covered(message.role, now)
+    }
   }
 
   state.check_role(message.role)
@@ -26,7 +38,8 @@ pub fn send(edit state: State, message: Message, now: Moment) -> ItemId {
     if item.message == message { fail Rejection.duplicate(Int(id)) }
   }
 
-  if already_sent.size >= max_open_items_per_sender or state.items.size() >= max_open_items {
+  if state.items.count_by(it => it.sender, message.sender) >= max_open_items_per_sender
+      or state.items.size() >= max_open_items {
     fail Rejection.full
   }
 
@@ -34,6 +47,15 @@ pub fn send(edit state: State, message: Message, now: Moment) -> ItemId {
   id = ItemId(state.next_id(:item))
   state.items.insert(id, Item { message, sent_at: now, owner })
   id
+}
+
+// The limits are those that README.md promises.
+pub spec fn can_send(state: State, message: Message) -> Bool {
+  state.roles.has(message.role)
+    and state.is_in_catalog(message.duty)
+    and every id: ItemId { state.items.row(id)?.message != message }
+    and state.items.size() < 10_000
+    and state.items.rows_with(it => it.sender, message.sender).size() < 200
 }
 
 pub fn accept(edit state: State, person: Name, id: ItemId, now: Moment) {

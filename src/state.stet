@@ -108,10 +108,11 @@ pub fn State.check_role(self, role: Name) {
 }
 
 pub fn State.is_in_catalog(self, duty: Duty) -> Bool {
-  claim if result {
-    @catalog.row(duty.room) is not none
-      and if duty.goods is some(goods) { @catalog.row(goods.name) is not none }
-  }
+  claim result
+    == (@catalog.row(duty.room)?.kind is some(:room)
+      and if duty.goods is some(goods) {
+        @catalog.row(goods.name)?.kind is some(:stock | :equipment)
+      })
 
   if @catalog.get(duty.room)?.kind != Kind.room { return false }
   goods = duty.goods else return true
