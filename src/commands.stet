@@ -20,6 +20,8 @@ pub data Context {
 
 // `state` is a draft, which the caller discards if the command is rejected.
 pub fn run(edit state: State, context: Context, command: Command) -> Text {
+  claim if succeeds and (old state).is_valid() { state.is_valid() }
+
   // Only a coordinator changes the roles, the roster or the catalog.
   claim if not context.is_coordinator {
     identical(state.roles, old state.roles)
@@ -78,6 +80,8 @@ pub fn run(edit state: State, context: Context, command: Command) -> Text {
 }
 
 fn run_admin(edit state: State, context: Context, command: AdminCommand) -> Text {
+  claim if succeeds and (old state).is_valid() { state.is_valid() }
+
   match command {
     :add_role(role) => scheduling.add_role(edit state, role)
     :retire_role(role) => scheduling.retire_role(edit state, role, context.now)

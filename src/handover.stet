@@ -1,6 +1,7 @@
 // Carries a role's unfinished items over to its holder. The list is fixed when it's shown, so a
 // person takes on only what they've seen.
 import ./items { Item }
+import ./mailbox
 import ./names { HandoverId, ItemId, Name }
 import ./rejection { Rejection }
 import ./state { Handover, State }
@@ -37,6 +38,13 @@ pub fn prepare(edit state: State, person: Name, role: Name, now: Moment) -> Hand
       and not result.is_confirmed
       and result.items == items_due(old state, role, person)
   }
+
+  // A number that has been shown never comes to mean another list.
+  claim if succeeds {
+    (old state).handovers.row(role) == result or Int(result.id) > (old state).last_id(:handover)
+  }
+
+  claim if succeeds and (old state).is_valid() { state.is_valid() }
 
   check_holder(state, person, role, now)
   due = items_due(state, role, person)
@@ -91,6 +99,18 @@ pub fn confirm(
   claim if succeeds and saved is some(list) {
     state.handovers.row(role) == Handover { ..list, is_confirmed: true }
   }
+
+  // Each of those has really changed hands, and is now in the holder's inbox.
+  claim if succeeds and (old state).is_valid() {
+    every id in result {
+      (old state).items.row(id)?.owner != person
+        and state.items.row(id) is some(item)
+        and item.message.role == role
+        and mailbox.answers_for(state, person, item, now)
+    }
+  }
+
+  claim if succeeds and (old state).is_valid() { state.is_valid() }
 
   check_holder(state, person, role, now)
   list = state.handovers.get(role) else fail Rejection.stale_list

@@ -11,6 +11,7 @@ const max_completed_items_per_sender = 200  // Older ones are forgotten.
 // Stores a message, and offers it to the role's holder if there is one.
 pub fn send(edit state: State, message: Message, now: Moment) -> ItemId {
   claim succeeds == can_send(old state, message)
+  claim if succeeds and (old state).is_valid() { state.is_valid() }
   claim if succeeds {
     (old state).items.row(result) is none
       and state.items.differs_only_at(old state.items, result)
@@ -65,6 +66,8 @@ pub fn accept(edit state: State, person: Name, id: ItemId, now: Moment) {
     state.items.row(id) == Item { ..item, is_accepted: true }
   }
 
+  claim if succeeds and (old state).is_valid() { state.is_valid() }
+
   item = own_item(state, person, id, now)
   state.items.put(id, Item { ..item, is_accepted: true })
 }
@@ -75,6 +78,7 @@ pub fn complete(edit state: State, person: Name, id: ItemId, now: Moment) {
       and item.is_accepted
       and answers_for(old state, person, item, now))
   claim if succeeds { state.items.row(id) is none }
+  claim if succeeds and (old state).is_valid() { state.is_valid() }
 
   item = own_item(state, person, id, now)
   if not item.is_accepted { fail Rejection.not_accepted }

@@ -91,13 +91,60 @@ pub State is saved_state.Stored {
       closes_by_completion,
     )
     proved require kept_open
+
+    // This leaves out the tests that break a rule on purpose.
+    if not tx.skips_proof {
+      proved require if before.is_valid() { after.is_valid() }
+    }
+  }
+}
+
+// What's true of all the stored data. A new server starts out so, and every change keeps it so.
+pub spec fn State.is_valid(self) -> Bool {
+  @has_valid_items()
+    and @has_valid_lists()
+    and every id: ShiftId { @shifts.row(id) is none or Int(id) <= @last_id(:shift) }
+}
+
+pub proof fn new_state_is_valid() { claim State {}.is_valid() }
+
+// An open item has a role to be handed over in, and a closed item's ID is never used again.
+pub spec fn State.has_valid_items(self) -> Bool {
+  every id: ItemId {
+    (if @items.row(id) is some(item) {
+      Int(id) <= @last_id(:item) and @roles.has(item.message.role)
+    })
+      and if @completed.row(id) is some(done) {
+        Int(id) <= @last_id(:item) and @items.row(id) is none and done.item.owner is not none
+      }
+  }
+}
+
+// A list has only its own role's items, and until it's confirmed they aren't its person's.
+pub spec fn State.has_valid_lists(self) -> Bool {
+  every role: Name {
+    if @handovers.row(role) is some(list) {
+      Int(list.id) <= @last_id(:handover) and every id in list.items {
+        Int(id) <= @last_id(:item)
+          and if @items.row(id) is some(item) {
+            item.message.role == role and (list.is_confirmed or item.owner != list.to)
+          }
+      }
+    }
   }
 }
 
 pub type Series = shift | item | handover
 
+pub spec fn State.last_id(self, series: Series) -> Int { @counters.row(series.name)?.last else 0 }
+
 // People type these IDs, so they're short and count from 1. Knowing one gives no rights.
 pub fn State.next_id(edit self, series: Series) -> Int {
+  claim result == (old self).last_id(series) + 1
+  claim every other: Series {
+    @last_id(other) == if other == series { result } else { (old self).last_id(other) }
+  }
+
   id = (@counters.get(series.name)?.last else 0) + 1
   @counters.put(series.name, Counter { last: id })
   id
