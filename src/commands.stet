@@ -70,11 +70,11 @@ pub fn run(edit state: State, context: Context, command: Command) -> Text {
     }
     :prepare_handover(role) => {
       list = handover.prepare(edit state, context.person, role, context.now)
-      replies.handover_listing(list.id, lines_for(state, list.items, context.now))
+      replies.handover_listing(list.id, mailbox.look_up(state, list.items, context.now))
     }
     :confirm_handover(role, list_id) => {
       transferred = handover.confirm(edit state, context.person, role, list_id, context.now)
-      listing(lines_for(state, transferred, context.now))
+      item_listing(state, transferred, context.now)
     }
   }
 }
@@ -99,6 +99,36 @@ fn run_admin(edit state: State, context: Context, command: AdminCommand) -> Text
 }
 
 pub fn answer(state: State, context: Context, query: Query) -> Text {
+  // **Rule 1.** INBOX and UNCOVERED reply with their whole lists, and READ with its item.
+  claim if query is :inbox {
+    succeeds
+      and result == replies.item_listing(
+        mailbox.look_up(state, mailbox.inbox(state, context.person, context.now), context.now)
+      )
+  }
+
+  claim if query is :uncovered {
+    succeeds
+      and result == replies.item_listing(
+        mailbox.look_up(state, mailbox.uncovered(state, context.now), context.now)
+      )
+  }
+
+  claim if query is :read(id) {
+    succeeds == mailbox.is_stored(state, id)
+      and if succeeds {
+        result == replies.item_listing(mailbox.look_up(state, [id], context.now))
+      }
+  }
+
+  // **Rule 4.** GAPS replies with all the gaps in the hours that were asked for.
+  claim if query is :gaps(hours, only) {
+    from = context.now.round_down(1s)
+    if scheduling.gaps(state, only, from, from + 1h * hours) returns gaps {
+      succeeds and result == replies.gap_listing(gaps)
+    }
+  }
+
   now = context.now
   match query {
     :roles => listing(
@@ -109,22 +139,21 @@ pub fn answer(state: State, context: Context, query: Query) -> Text {
         .map(((id, shift)) => replies.shift_line(id, shift))
     )
     :catalog => listing(state.catalog.all().map(row => "{row.value().kind.name} {row.key()}"))
-    :inbox => listing(lines_for(state, mailbox.inbox(state, context.person, now), now))
-    :uncovered => listing(lines_for(state, mailbox.uncovered(state, now), now))
+    :inbox => item_listing(state, mailbox.inbox(state, context.person, now), now)
+    :uncovered => item_listing(state, mailbox.uncovered(state, now), now)
     :read(id) => {
-      lines = lines_for(state, [id], now)
-      if lines.is_empty() { fail Rejection.no_such_item }
-      listing(lines)
+      found = mailbox.look_up(state, [id], now)
+      if found.is_empty() { fail Rejection.no_such_item }
+      replies.item_listing(found)
     }
-    :sent => listing(lines_for(state, mailbox.sent_by(state, context.person), now))
+    :sent => item_listing(state, mailbox.sent_by(state, context.person), now)
     :gaps(hours, only) => {
       from = now.round_down(1s)
-      gaps = scheduling.gaps(state, only, from, from + 1h * hours)
-      listing(gaps.map(((role, gap)) => replies.gap_line(role, gap)))
+      replies.gap_listing(scheduling.gaps(state, only, from, from + 1h * hours))
     }
   }
 }
 
-fn lines_for(state: State, ids: [ItemId], now: Moment) -> List<Text> {
-  mailbox.look_up(state, ids, now).map(replies.item_line)
+fn item_listing(state: State, ids: [ItemId], now: Moment) -> Text {
+  replies.item_listing(mailbox.look_up(state, ids, now))
 }

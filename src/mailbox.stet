@@ -161,12 +161,33 @@ fn Cover.status(self, item: Item) -> Status {
 
 // Finds items, whether they're open or completed. It leaves out an ID that's neither.
 pub fn look_up(state: State, ids: [ItemId], now: Moment) -> List<Listed> {
+  claim result.map(listed => listed.id) == ids.filter(id => is_stored(state, id))
+  claim every listed in result { is_true_to_state(state, listed, now) }
+
   cover = cover_for(state, ids, now)
   ids.filter_map(id => {
     if state.items.get(id) is some(item) { return Listed { id, item, status: cover.status(item) } }
     item = try state.completed.get(id)?.item
     Listed { id, item, status: :completed(item.owner else panic("a completed item has an owner")) }
   })
+}
+
+pub spec fn is_stored(state: State, id: ItemId) -> Bool {
+  state.items.row(id) is not none or state.completed.row(id) is not none
+}
+
+// Whether a listing has the item as it's stored, with the right status and the right person.
+spec fn is_true_to_state(state: State, listed: Listed, now: Moment) -> Bool {
+  item = listed.item
+  is_open = state.items.row(listed.id) == item
+  match listed.status {
+    :uncovered => is_open and nobody_answers_for(state, item, now)
+    :offered(person) => is_open and answers_for(state, person, item, now) and not item.is_accepted
+    :accepted(person) => is_open and answers_for(state, person, item, now) and item.is_accepted
+    :completed(person) => state.items.row(listed.id) is none
+      and state.completed.row(listed.id)?.item == item
+      and item.owner == person
+  }
 }
 
 // Returns a person's open and recently completed items, oldest first.
@@ -205,5 +226,21 @@ pub proof fn item_is_in_one_place(state: State, id: ItemId, item: Item, now: Mom
     != (item.owner is some(owner) and inbox(state, owner, now).has(id))
   claim every person: Name {
     if inbox(state, person, now).has(id) { answers_for(state, person, item, now) }
+  }
+}
+
+// **Rule 1.** An inbox has a line for each of its items, and every line names the inbox's owner.
+pub proof fn inbox_names_its_owner(state: State, person: Name, now: Moment) {
+  claim if inbox(state, person, now) returns ids and look_up(state, ids, now) returns lines {
+    lines.map(listed => listed.id) == ids and every listed in lines {
+      listed.status is :offered(named) | :accepted(named) and named == person
+    }
+  }
+}
+
+// **Rule 1.** The uncovered list has a line for each of its items, and no line names anyone.
+pub proof fn uncovered_list_names_nobody(state: State, now: Moment) {
+  claim if uncovered(state, now) returns ids and look_up(state, ids, now) returns lines {
+    lines.map(listed => listed.id) == ids and every listed in lines { listed.status is :uncovered }
   }
 }

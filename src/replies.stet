@@ -6,13 +6,39 @@ import ./roster { Gap, Shift }
 
 pub fn listing(lines: [Text]) -> Text { with_lines("OK {lines.size}", lines) }
 
-pub fn handover_listing(id: HandoverId, lines: [Text]) -> Text {
-  with_lines("OK {lines.size} {id}", lines)
+pub fn item_listing(items: [Listed]) -> Text {
+  claim is_listing(result, "OK {items.size}", items.map(item_line))
+
+  listing(items.map(item_line))
+}
+
+pub fn handover_listing(id: HandoverId, items: [Listed]) -> Text {
+  claim is_listing(result, "OK {items.size} {id}", items.map(item_line))
+
+  with_lines("OK {items.size} {id}", items.map(item_line))
+}
+
+pub fn gap_listing(gaps: [(Name, Gap)]) -> Text {
+  claim is_listing(result, "OK {gaps.size}", gaps.map(((role, gap)) => gap_line(role, gap)))
+
+  listing(gaps.map(((role, gap)) => gap_line(role, gap)))
+}
+
+// Whether a reply is its first line and then each of the others, with none left out.
+spec fn is_listing(reply: [u8], first_line: [u8], lines: [Text]) -> Bool {
+  reply == first_line + lines.flat_map(line => "\n" + line)
 }
 
 fn with_lines(take first_line: Text, lines: [Text]) -> Text {
+  claim is_listing(result, old first_line, lines)
+
   var reply = first_line
-  for line in lines { reply.add("\n{line}") }
+  for at, line in lines {
+    invariant is_listing(reply, old first_line, lines[..at])
+
+    reply.add("\n{line}")
+  }
+
   reply
 }
 
@@ -22,11 +48,18 @@ pub fn shift_line(id: ShiftId, shift: Shift) -> Text {
   "{id} {shift.person} {time_word(shift.start)} {time_word(shift.end)}"
 }
 
-pub fn gap_line(role: Name, gap: Gap) -> Text {
-  "{role} {time_word(gap.start)} {time_word(gap.end)}"
-}
+fn gap_line(role: Name, gap: Gap) -> Text { "{role} {time_word(gap.start)} {time_word(gap.end)}" }
 
 pub fn item_line(listed: Listed) -> Text {
+  // A line begins with its item, its role, its status and its person.
+  spec start = "{listed.id} {listed.item.message.role}"
+  claim match listed.status {
+    :uncovered => "{start} uncovered - ".is_prefix_of(result)
+    :offered(person) => "{start} offered {person} ".is_prefix_of(result)
+    :accepted(person) => "{start} accepted {person} ".is_prefix_of(result)
+    :completed(person) => "{start} completed {person} ".is_prefix_of(result)
+  }
+
   Listed { id, item, status } = listed
   message = item.message
   "{id} {message.role} {status_words(status)} {message.sender} {time_word(item.sent_at)} "
