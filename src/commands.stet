@@ -3,7 +3,7 @@ import ./catalog
 import ./handover
 import ./items { Message }
 import ./mailbox
-import ./names { ItemId, Name }
+import ./names { ItemId, Name, ShiftId }
 import ./protocol { AdminCommand, Command, Query }
 import ./rejection { Rejection }
 import ./replies { listing }
@@ -43,11 +43,107 @@ pub fn run(edit state: State, context: Context, command: Command) -> Text {
     if (old state).items.row(id) is some(was)
         and state.items.row(id) is some(item)
         and item.owner != was.owner {
-      item.owner == context.person
-        and command is :confirm_handover(role, list_id)
-        and (old state).handovers.row(role) is some(list)
-        and list.id == list_id
-        and list.items.has(id)
+      item.owner == context.person and confirms(old state, context, command, id)
+    }
+  }
+
+  // **Rule 2.** An item becomes accepted only by its own ACCEPT, or by a CONFIRM of a list that has
+  // it.
+  claim every id: ItemId {
+    if (old state).items.row(id) is some(was)
+        and state.items.row(id) is some(item)
+        and item.is_accepted != was.is_accepted {
+      item.is_accepted
+        and item.owner == context.person
+        and ((command == :accept(id)
+            and mailbox.answers_for(old state, context.person, was, context.now))
+          or confirms(old state, context, command, id))
+    }
+  }
+
+  // **Rule 6.** Only SEND makes an item. It's in the caller's name, and has to be accepted.
+  claim every id: ItemId {
+    if (old state).items.row(id) is none and state.items.row(id) is some(item) {
+      command == :send(item.message.role, item.message.duty)
+        and item.message.sender == context.person
+        and not item.is_accepted
+    }
+  }
+
+  // A shift that has yet to end goes only by its own CANCEL, and changes only by a SWAP that names
+  // it.
+  claim every id: ShiftId {
+    if (old state).shifts.row(id) is some(was) and context.now < was.end {
+      match state.shifts.row(id) {
+        none => command == :admin(:cancel_shift(id))
+        some(shift) => shift == was
+          or (command is :admin(:swap_shifts(first, second))
+            and (first.shift == id or second.shift == id))
+      }
+    }
+  }
+
+  // An OK to SHIFT, CANCEL or SWAP means that the roster is as it was asked to be.
+  claim if succeeds and command is :admin(change) {
+    match change {
+      :add_shift(shift) => any id: ShiftId { state.shifts.row(id) == shift and result == "OK {id}" }
+      :cancel_shift(id) => state.shifts.row(id) is none
+      :swap_shifts(first, second) => state.shifts.row(first.shift)?.person == second.person
+        and state.shifts.row(second.shift)?.person == first.person
+      else => true
+    }
+  }
+
+  // SEND takes every valid message, and its reply says who has it.
+  claim if command is :send(role, duty) {
+    succeeds == mailbox.can_send(old state, Message { role, sender: context.person, duty })
+      and if succeeds {
+        any id: ItemId {
+          (old state).items.row(id) is none
+            and state.items.row(id) is some(item)
+            and item.owner == (old state).holder(role, context.now)
+            and result == replies.receipt(id, item.owner)
+        }
+      }
+  }
+
+  // **Rule 3.** HANDOVER shows the holder the list that CONFIRM will use, with its number.
+  claim if command is :prepare_handover(role) {
+    succeeds
+        == ((old state).roles.has(role) and (old state).holder(role, context.now) == context.person)
+      and if succeeds {
+        state.handovers.row(role) is some(list)
+          and list.items == handover.items_due(old state, role, context.person)
+          and result
+            == replies.handover_listing(list.id, mailbox.look_up(state, list.items, context.now))
+      }
+  }
+
+  // The responsible person can always accept an item, and then complete it.
+  claim if command is :accept(id) and (old state).items.row(id) is some(item) {
+    succeeds == mailbox.answers_for(old state, context.person, item, context.now)
+      and if succeeds { state.items.row(id)?.is_accepted == true }
+  }
+
+  claim if command is :complete(id) and (old state).items.row(id) is some(item) {
+    succeeds
+        == (item.is_accepted and mailbox.answers_for(old state, context.person, item, context.now))
+      and if succeeds { state.items.row(id) is none }
+  }
+
+  // The holder can always confirm their list.
+  claim if command is :confirm_handover(role, list_id) {
+    succeeds == handover.can_confirm(old state, context.person, role, list_id, context.now)
+  }
+
+  // **Rule 3.** CONFIRM's reply lists exactly the items that changed hands.
+  claim if succeeds and command is :confirm_handover(role, _) and (old state).is_valid() {
+    (old state).handovers.row(role) is some(list) and {
+      moved = list.items.filter(id => (old state).items.row(id) is not none)
+      result == replies.item_listing(mailbox.look_up(state, moved, context.now))
+        and every id: ItemId {
+          moved.has(id) == (state.items.row(id)?.owner != (old state).items.row(id)?.owner)
+        }
     }
   }
 
@@ -58,7 +154,7 @@ pub fn run(edit state: State, context: Context, command: Command) -> Text {
     }
     :send(role, duty) => {
       id = mailbox.send(edit state, Message { role, sender: context.person, duty }, context.now)
-      "OK {id} {replies.person_word(state.items.get(id)?.owner)}"
+      replies.receipt(id, state.items.get(id)?.owner)
     }
     :accept(id) => {
       mailbox.accept(edit state, context.person, id, context.now)
@@ -77,6 +173,14 @@ pub fn run(edit state: State, context: Context, command: Command) -> Text {
       item_listing(state, transferred, context.now)
     }
   }
+}
+
+// Whether the role's holder is confirming their own list, and it has this item.
+spec fn confirms(state: State, context: Context, command: Command, id: ItemId) -> Bool {
+  command is :confirm_handover(role, list_id)
+    and handover.can_confirm(state, context.person, role, list_id, context.now)
+    and state.handovers.row(role) is some(list)
+    and list.items.has(id)
 }
 
 fn run_admin(edit state: State, context: Context, command: AdminCommand) -> Text {

@@ -71,13 +71,7 @@ pub fn confirm(
   now: Moment,
 ) -> List<ItemId> {
   spec saved = (old state).handovers.row(role)
-  claim succeeds
-    == ((old state).roles.has(role)
-      and (old state).holder(role, now) == person
-      and saved is some(list)
-      and list.id == list_id
-      and list.to == person
-      and not list.is_confirmed)
+  claim succeeds == can_confirm(old state, person, role, list_id, now)
 
   // **Rule 3.** Every open item on the list is transferred, and every other is left as it was.
   claim every id: ItemId {
@@ -137,6 +131,21 @@ pub fn confirm(
 
   state.handovers.put(role, Handover { ..list, is_confirmed: true })
   transferred
+}
+
+pub spec fn can_confirm(
+  state: State,
+  person: Name,
+  role: Name,
+  list_id: HandoverId,
+  now: Moment,
+) -> Bool {
+  state.roles.has(role)
+    and state.holder(role, now) == person
+    and state.handovers.row(role) is some(list)
+    and list.id == list_id
+    and list.to == person
+    and not list.is_confirmed
 }
 
 spec fn taken_over(row: Item?, person: Name) -> Item? {

@@ -1,7 +1,7 @@
 // The wording of replies. README.md describes each kind of line.
 import time
 import ./items { Duty, Listed, Status }
-import ./names { HandoverId, Name, ShiftId }
+import ./names { HandoverId, ItemId, Name, ShiftId }
 import ./roster { Gap, Shift }
 
 pub fn listing(lines: [Text]) -> Text { with_lines("OK {lines.size}", lines) }
@@ -42,6 +42,8 @@ fn with_lines(take first_line: Text, lines: [Text]) -> Text {
   reply
 }
 
+pub fn receipt(id: ItemId, holder: Name?) -> Text { "OK {id} {person_word(holder)}" }
+
 pub fn role_line(role: Name, holder: Name?) -> Text { "{role} {person_word(holder)}" }
 
 pub fn shift_line(id: ShiftId, shift: Shift) -> Text {
@@ -80,7 +82,7 @@ fn duty_words(duty: Duty) -> Text {
   "{duty.need.name} {duty.room} {goods.count} {goods.name}"
 }
 
-pub fn person_word(person: Name?) -> Text {
+fn person_word(person: Name?) -> Text {
   if person is some(name) { name } else { "-" }
 }
 
