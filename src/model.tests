@@ -5,6 +5,7 @@ import time
 import ./harness { Hospital, summaries }
 import ./names { Name }
 import ./notices { Waiting }
+import ./replies
 
 pub const people: List<Name> = ["ann", "bob", "cy"]
 const roles: List<Text> = ["pharmacist", "porter"]
@@ -305,7 +306,7 @@ fn Trial.compare_notices(edit self) {
   for edit watcher in @watchers {
     if watcher.is_slow and @rng.below(6) > 0 { continue }
     told = notices.catch_up(@hospital.state, watcher.person, edit watcher.announced, @hospital.now)
-    expect harness.without_times(told).lines().sorted().join("\n")
+    expect harness.without_times(replies.notice_lines(told)).lines().sorted().join("\n")
       == @model.notices(watcher.seen, watcher.person).join("\n")
     watcher.seen = @model
   }

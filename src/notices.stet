@@ -1,8 +1,8 @@
 // Works out what to tell a client that has sent WATCH.
 import ./handover
+import ./items { Item, Listed }
 import ./mailbox
-import ./names { ItemId, Name }
-import ./replies
+import ./names { ItemId, Name, ShiftId }
 import ./roster
 import ./state { State }
 
@@ -16,23 +16,69 @@ pub data Waiting {
   next_shift_change: Moment? = none,           // in any role where they have a shift
 }
 
+spec fn Waiting.has_due(self, role: Name, id: ItemId) -> Bool {
+  @handovers.get(role) is some(due) and due.has(id)
+}
+
+// Whether the item is this person's to accept.
+spec fn is_offered(state: State, person: Name, id: ItemId, now: Moment) -> Bool {
+  state.items.row(id) is some(item)
+    and mailbox.answers_for(state, person, item, now)
+    and not item.is_accepted
+}
+
+// Whether the item is this person's to take over.
+spec fn is_due(state: State, person: Name, role: Name, id: ItemId, now: Moment) -> Bool {
+  state.holder(role, now) == person
+    and state.items.row(id) is some(item)
+    and item.message.role == role
+    and item.owner != person
+}
+
+// Whether it has all that's waiting for the person, and nothing else.
+spec fn Waiting.is_right_for(self, state: State, person: Name, now: Moment) -> Bool {
+  every id: ItemId {
+    @offered.has(id) == is_offered(state, person, id, now)
+      and every role: Name { @has_due(role, id) == is_due(state, person, role, id, now) }
+  }
+}
+
 pub fn waiting_for(state: State, person: Name, now: Moment) -> Waiting {
+  claim result.is_right_for(state, person, now)
+
   offered =
     mailbox.inbox(state, person, now).filter(id => state.items.get(id)?.is_accepted == false)
-  var waiting = Waiting { offered }
-  own_shifts = state.shifts.all_by(it => it.post).under(person).values()
-  for role in Set.of(own_shifts.map(shift => shift.role)) {
+  var handovers = Map<Name, List<ItemId>>(), next_shift_change: Moment? = none
+  roles = roles_of(state, person)
+  for at, role in roles {
+    invariant every other: Name {
+      every id: ItemId {
+        (handovers.get(other) is some(due) and due.has(id))
+          == (roles[..at].has(other) and is_due(state, person, other, id, now))
+      }
+    }
+
     shifts = state.shifts_of(role)
     if roster.holder(shifts, now) == person {
-      waiting.handovers[role] = handover.items_due(state, role, person)
+      handovers[role] = handover.items_due(state, role, person)
     }
 
     if roster.next_change(shifts, now) is some(change) {
-      waiting.next_shift_change = min(change, waiting.next_shift_change else change)
+      next_shift_change = min(change, next_shift_change else change)
     }
   }
 
-  waiting
+  Waiting { offered, handovers, next_shift_change }
+}
+
+// Returns each role in which the person has a shift.
+fn roles_of(state: State, person: Name) -> List<Name> {
+  claim every id: ShiftId {
+    if state.shifts.row(id) is some(shift) and shift.person == person { result.has(shift.role) }
+  }
+
+  own_shifts = state.shifts.all_by(it => it.post).under(person).values()
+  Set.of(own_shifts.map(shift => shift.role)).keys()
 }
 
 // How long it is until time alone could bring news.
@@ -41,26 +87,81 @@ pub fn Waiting.stays_true_for(self, now: Moment) -> Duration {
   min(change - now, max_wait)
 }
 
+pub type Notice = handover(role: Name, count: Int) | item(Listed)
+
 // Returns the notices that a watcher hasn't had yet, and counts them as announced.
-pub fn catch_up(state: State, person: Name, edit announced: Waiting, now: Moment) -> Text {
+pub fn catch_up(state: State, person: Name, edit announced: Waiting, now: Moment) -> List<Notice> {
+  claim announced.is_right_for(state, person, now)
+
+  // An item is announced exactly when it's offered to the watcher, and they haven't heard yet.
+  claim every id: ItemId {
+    announces_item(result, id)
+      == (is_offered(state, person, id, now) and not (old announced).offered.has(id))
+  }
+
+  // A handover is announced exactly when it has an item that they haven't heard of.
+  claim every role: Name {
+    announces_handover(result, role) == any id: ItemId {
+      is_due(state, person, role, id, now) and not (old announced).has_due(role, id)
+    }
+  }
+
   waiting = waiting_for(state, person, now)
-  lines = announce(state, announced, waiting, now)
+  found = new_handovers(announced, waiting) + new_items(state, announced, waiting, now)
   announced = waiting
-  lines
+  found
 }
 
-// Returns a line for each thing in `waiting` that wasn't in `announced`.
-fn announce(state: State, announced: Waiting, waiting: Waiting, now: Moment) -> Text {
-  var lines = ""
+spec fn announces_item(notices: [Notice], id: ItemId) -> Bool {
+  any notice in notices { notice is :item(listed) and listed.id == id }
+}
+
+spec fn announces_handover(notices: [Notice], role: Name) -> Bool {
+  any notice in notices { notice is :handover(named, _) and named == role }
+}
+
+fn new_handovers(announced: Waiting, waiting: Waiting) -> List<Notice> {
+  claim every notice in result {
+    notice is :handover(role, count) and waiting.handovers.get(role)?.size == count
+  }
+
+  claim every role: Name {
+    announces_handover(result, role) == any id: ItemId {
+      waiting.has_due(role, id) and not announced.has_due(role, id)
+    }
+  }
+
+  var found = List<Notice>()
   for role, due in waiting.handovers {
     known = Set.of(announced.handovers.get(role) else [])
-    if due.any(id => not known.has(id)) { lines.add("* HANDOVER {role} {due.size}\n") }
+    if due.any(id => not known.has(id)) { found.push(:handover(role, due.size)) }
+  }
+
+  found
+}
+
+fn new_items(state: State, announced: Waiting, waiting: Waiting, now: Moment) -> List<Notice> {
+  claim every notice in result { notice is :item(_) }
+  claim every id: ItemId {
+    announces_item(result, id)
+      == (waiting.offered.has(id)
+        and not announced.offered.has(id)
+        and mailbox.is_stored(state, id))
   }
 
   known = Set.of(announced.offered)
-  for listed in mailbox.look_up(state, waiting.offered.filter(id => not known.has(id)), now) {
-    lines.add("* ITEM {replies.item_line(listed)}\n")
-  }
+  ids = waiting.offered.filter(id => not known.has(id))
+  mailbox.look_up(state, ids, now).map(listed => Notice.item(listed))
+}
 
-  lines
+// While anyone is on duty in its role, an open item is the holder's accepted work, or else it's
+// waiting for the holder, who is told of it on sending WATCH.
+pub proof fn no_item_waits_unseen(state: State, id: ItemId, item: Item, holder: Name, now: Moment) {
+  require state.items.row(id) == item
+  claim if state.holder(item.message.role, now) == holder
+      and waiting_for(state, holder, now) returns waiting {
+    (item.is_accepted and mailbox.answers_for(state, holder, item, now))
+      or waiting.offered.has(id)
+      or waiting.has_due(item.message.role, id)
+  }
 }

@@ -2,6 +2,7 @@
 import time
 import ./items { Duty, Listed, Status }
 import ./names { HandoverId, ItemId, Name, ShiftId }
+import ./notices { Notice }
 import ./roster { Gap, Shift }
 
 pub fn listing(lines: [Text]) -> Text { with_lines("OK {lines.size}", lines) }
@@ -44,6 +45,21 @@ fn with_lines(take first_line: Text, lines: [Text]) -> Text {
 
 pub fn receipt(id: ItemId, holder: Name?) -> Text { "OK {id} {person_word(holder)}" }
 
+pub fn notice_lines(notices: [Notice]) -> Text {
+  claim result == notices.flat_map(notice => notice_line(notice).bytes)
+
+  var lines = ""
+  for notice in notices { lines.add(notice_line(notice)) }
+  lines
+}
+
+fn notice_line(notice: Notice) -> Text {
+  match notice {
+    :handover(role, count) => "* HANDOVER {role} {count}\n"
+    :item(listed) => "* ITEM {item_line(listed)}\n"
+  }
+}
+
 pub fn role_line(role: Name, holder: Name?) -> Text { "{role} {person_word(holder)}" }
 
 pub fn shift_line(id: ShiftId, shift: Shift) -> Text {
@@ -52,7 +68,7 @@ pub fn shift_line(id: ShiftId, shift: Shift) -> Text {
 
 fn gap_line(role: Name, gap: Gap) -> Text { "{role} {time_word(gap.start)} {time_word(gap.end)}" }
 
-pub fn item_line(listed: Listed) -> Text {
+fn item_line(listed: Listed) -> Text {
   // A line begins with its item, its role, its status and its person.
   spec start = "{listed.id} {listed.item.message.role}"
   claim match listed.status {

@@ -10,6 +10,7 @@ import ./names { Name }
 import ./notices { Waiting }
 import ./protocol
 import ./rejection { Rejection }
+import ./replies
 import ./staff { Staff, User }
 import ./state { database }
 
@@ -94,7 +95,8 @@ fn Session.respond(edit self, line: [u8]) -> Text {
 fn push_until_input(edit connection: listener.Connection, person: Name, edit announced: Waiting) {
   loop {
     now = Clock.now()
-    connection.send(notices.catch_up(database.state(), person, edit announced, now))
+    unheard = notices.catch_up(database.state(), person, edit announced, now)
+    connection.send(replies.notice_lines(unheard))
     connection.mark_idle()
 
     news = database.watch(state => notices.waiting_for(state, person, now) != announced) catch _ {
