@@ -45,6 +45,11 @@ spec fn Waiting.is_right_for(self, state: State, person: Name, now: Moment) -> B
 
 pub fn waiting_for(state: State, person: Name, now: Moment) -> Waiting {
   claim result.is_right_for(state, person, now)
+  claim every id: ShiftId {
+    if state.shifts.row(id) is some(shift) and works_in(state, person, shift.role) {
+      shift.is_steady(now, result.next_shift_change)
+    }
+  }
 
   offered =
     mailbox.inbox(state, person, now).filter(id => state.items.get(id)?.is_accepted == false)
@@ -55,6 +60,12 @@ pub fn waiting_for(state: State, person: Name, now: Moment) -> Waiting {
       every id: ItemId {
         (handovers.get(other) is some(due) and due.has(id))
           == (roles[..at].has(other) and is_due(state, person, other, id, now))
+      }
+    }
+
+    invariant every id: ShiftId {
+      if state.shifts.row(id) is some(shift) and roles[..at].has(shift.role) {
+        shift.is_steady(now, next_shift_change)
       }
     }
 
@@ -71,10 +82,16 @@ pub fn waiting_for(state: State, person: Name, now: Moment) -> Waiting {
   Waiting { offered, handovers, next_shift_change }
 }
 
+spec fn works_in(state: State, person: Name, role: Name) -> Bool {
+  any id: ShiftId {
+    state.shifts.row(id) is some(shift) and shift.person == person and shift.role == role
+  }
+}
+
 // Returns each role in which the person has a shift.
 fn roles_of(state: State, person: Name) -> List<Name> {
-  claim every id: ShiftId {
-    if state.shifts.row(id) is some(shift) and shift.person == person { result.has(shift.role) }
+  claim every role: Name {
+    if works_in(state, person, role) { result.has(role) }
   }
 
   own_shifts = state.shifts.all_by(it => it.post).under(person).values()
@@ -83,6 +100,9 @@ fn roles_of(state: State, person: Name) -> List<Name> {
 
 // How long it is until time alone could bring news.
 pub fn Waiting.stays_true_for(self, now: Moment) -> Duration {
+  claim result <= 1m
+  claim if @next_shift_change is some(change) { result <= change - now }
+
   change = @next_shift_change else return max_wait
   min(change - now, max_wait)
 }
@@ -163,5 +183,20 @@ pub proof fn no_item_waits_unseen(state: State, id: ItemId, item: Item, holder: 
     (item.is_accepted and mailbox.answers_for(state, holder, item, now))
       or waiting.offered.has(id)
       or waiting.has_due(item.message.role, id)
+  }
+}
+
+// A watcher never sleeps through news: until the next shift change, time alone brings none.
+pub proof fn nothing_is_missed_while_asleep(
+  state: State,
+  person: Name,
+  now: Moment,
+  later: Moment,
+) {
+  require now <= later
+  claim if waiting_for(state, person, now) returns waiting
+      and (waiting.next_shift_change is none
+        or (waiting.next_shift_change is some(change) and later < change)) {
+    waiting.is_right_for(state, person, later)
   }
 }

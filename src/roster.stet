@@ -41,8 +41,17 @@ pub spec fn began_last(shifts: [Shift], at: Int, now: Moment) -> Bool {
   }
 }
 
+// Whether the shift neither begins nor ends between two times. With no `until`, that's for ever.
+pub spec fn Shift.is_steady(self, now: Moment, until: Moment?) -> Bool {
+  (@start <= now or (until is some(limit) and limit <= @start))
+    and (@end <= now or (until is some(limit) and limit <= @end))
+}
+
 // Returns the next time that a shift begins or ends.
 pub fn next_change(shifts: [Shift], now: Moment) -> Moment? {
+  claim if result is some(change) { now < change }
+  claim every shift in shifts { shift.is_steady(now, result) }
+
   shifts
     .filter(shift => now < shift.end)
     .map(shift => if now < shift.start { shift.start } else { shift.end })
