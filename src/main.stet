@@ -11,6 +11,13 @@ import ./staff { Staff }
 import ./state { database }
 import ./talk
 
+// **Rule 7.** There's no way to the stored data but a signed-in connection.
+claim never uses saved_state.Database.change except [talk.save]
+claim never uses talk.save except [talk.Session.respond]
+claim never uses saved_state.Database.state except [talk.serve_requests]
+claim never uses talk.serve_requests except [talk.handle_connection]
+claim never uses talk.Session.respond except [talk.serve_requests]
+
 data Options is cli.Cli {
   listen: net.Address,  // where clients connect
 }

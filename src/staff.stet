@@ -30,6 +30,15 @@ pub fn from_settings() -> Staff {
 }
 
 pub fn Staff.sign_in(self, socket: net.Conn, token: Str) -> User {
+  // **Rule 7.** A user is the owner of the token that they gave, and a coordinator only if listed.
+  claim if succeeds {
+    any auth_throttle.verify_token_text(_, given, _) returned outcome {
+      given == token and outcome is :valid(name) and name == result.name
+    }
+  }
+
+  claim if succeeds { result.is_coordinator == @coordinators.has(result.name) }
+
   match auth_throttle.verify_token_text(socket, token, @tokens) {
     :valid(name) => User {
       name: Name.of(name) else panic("the names were checked at startup"),

@@ -8,11 +8,11 @@ import server/saved_state
 import ./commands { Context }
 import ./names { Name }
 import ./notices { Waiting }
-import ./protocol
+import ./protocol { Command }
 import ./rejection { Rejection }
 import ./replies
 import ./staff { Staff, User }
-import ./state { database }
+import ./state { database, State }
 
 const max_line_size = 1_024
 const signed_in_idle_timeout = 30m
@@ -24,6 +24,11 @@ pub const options: listener.Options = listener.Options {
 }
 
 pub fn handle_connection(edit connection: listener.Connection, staff: Staff) {
+  // **Rule 7.** Requests are served only after a sign-in, and for the person who signed in.
+  claim before serve_requests(_, user) {
+    last Staff.sign_in returned signed_in and identical(signed_in, user)
+  }
+
   connection.mark_idle()
   first_line = connection.read_line(max_line_size)
   user = staff.sign_in(connection.socket, protocol.parse_login(first_line)) catch reason {
@@ -42,6 +47,9 @@ type Session {
 }
 
 fn serve_requests(edit connection: listener.Connection, user: User) {
+  claim before Session.respond(session, _) { identical(session.user, user) }
+  claim before push_until_input(_, person, _) { person == user.name }
+
   var session = Session { user }
   while not session.has_ended {
     if edit session.announced is some(announced) {
@@ -72,13 +80,29 @@ fn Session.respond(edit self, line: [u8]) -> Text {
   // **Rule 2.** A query, such as READ, never changes what's stored.
   claim before saved_state.Database.change { last protocol.parse returned :command(_) }
 
+  // **Rule 7.** A request is carried out as it was parsed, with this user's name and rights.
+  claim before save(user, command) {
+    identical(user, (old self).user)
+      and last protocol.parse returned :command(parsed)
+      and parsed == command
+  }
+
+  claim before commands.answer(_, context, query) {
+    is_for(context, (old self).user)
+      and last protocol.parse returned :query(parsed)
+      and parsed == query
+  }
+
+  claim if succeeds {
+    after protocol.parse(_) returned :command(_) {
+      any save(_, _) returned reply { reply == result }
+    }
+  }
+
   user = @user
   match protocol.parse(line) {
     :query(query) => commands.answer(database.state(), context_of(user, Clock.now()), query)
-    :command(command) => database.change(
-      rules.no_caller(),
-      (state, tx) => commands.run(edit state, context_of(user, tx.now), command),
-    )
+    :command(command) => save(user, command)
     :watch => {
       @announced = Waiting {}
       "OK"
@@ -90,9 +114,30 @@ fn Session.respond(edit self, line: [u8]) -> Text {
   }
 }
 
+fn save(user: User, command: Command) -> Text {
+  claim before commands.run(_, context, given) { is_for(context, user) and given == command }
+
+  // **Rule 5.** The reply comes from the store, which returns it only once the change is on disk.
+  claim if succeeds {
+    any saved_state.Database<State>.change<Text>(_, _) returned reply { reply == result }
+  }
+
+  database.change(
+    rules.no_caller(),
+    (state, tx) => commands.run(edit state, context_of(user, tx.now), command),
+  )
+}
+
 // Sends notices until the client begins a request. They're worked out from the saved state, so a
 // client that falls behind needs no queue.
 fn push_until_input(edit connection: listener.Connection, person: Name, edit announced: Waiting) {
+  // Whatever is counted as announced is sent.
+  claim if succeeds {
+    after notices.catch_up(_, _, _, _) returned unheard {
+      any listener.Connection.send(_, bytes) returned _ { bytes == replies.notice_lines(unheard) }
+    }
+  }
+
   loop {
     now = Clock.now()
     unheard = notices.catch_up(database.state(), person, edit announced, now)
@@ -106,6 +151,10 @@ fn push_until_input(edit connection: listener.Connection, person: Name, edit ann
     timeout = announced.stays_true_for(Clock.now())
     if connection.wait_for_input_or(news.key, timeout, () => news.is_due()) is :input { return }
   }
+}
+
+spec fn is_for(context: Context, user: User) -> Bool {
+  context.person == user.name and context.is_coordinator == user.is_coordinator
 }
 
 fn context_of(user: User, now: Moment) -> Context {
