@@ -46,9 +46,12 @@ fn receive(connection: Str, timeout: Duration = 1s) -> Text {
 
 // Adds a shift for the porter, with its hours counted from now.
 fn add_shift(person: Str, start: Duration, end: Duration) {
+  expect send("cora", shift_request(person, start, end)).starts_with("OK ")
+}
+
+fn shift_request(person: Str, start: Duration, end: Duration) -> Text {
   now = Moment.from_ms(checkpoint().at).round_down(1s)
-  request = "SHIFT porter {person} {time.format(now + start)} {time.format(now + end)}"
-  expect send("cora", request).starts_with("OK ")
+  "SHIFT porter {person} {time.format(now + start)} {time.format(now + end)}"
 }
 
 // Ann is the porter for the next ten minutes.
@@ -70,6 +73,66 @@ test "a client that doesn't sign in is closed, and its later lines aren't run" {
     reply = write_bytes("stranger", "{first_line}\nLOGIN {token_of("cora")}\nROLE porter\n", 1s)
     expect reply.bytes() == "ERR {reason}\n" and reply.is_closed()
     expect send("ann", "ROLES") == "OK 0"
+  })
+}
+
+test "a token that's nearly right gets the same answer as any other, and no token is recorded" {
+  with_server(() => {
+    since = checkpoint()
+    token = token_of("cora")
+    guesses = [token_of("zed"), token_of(""), "{token}x", token.upper_ascii(), "cora:{token}"]
+    for index, guess in guesses {
+      reply = write_bytes("stranger-{index}", "LOGIN {guess}\n", 1s)
+      expect reply.bytes() == "ERR bad_token\n" and reply.is_closed()
+    }
+
+    reconnect("cora")
+    expect send("cora", "ROLE porter") == "OK"
+    expect not since.was_logged(token_of(""))
+      and scenarios.count_files_containing(token_of("")) == 0
+  })
+}
+
+test "a restart takes away a token or a coordinator's rights" {
+  with_server(() => {
+    send_sigterm()
+    start(["TOKENS=cora:{token_of("cora")},ann:{token_of("ann")}", "COORDINATORS=ann"])
+    for person in ["cora", "ann"] { reconnect(person) }
+    expect send("cora", "ROLE porter") == "ERR not_coordinator"
+    expect send("ann", "ROLE porter") == "OK"
+    expect send("stranger", "LOGIN {token_of("bob")}") == "ERR bad_token"
+  })
+}
+
+test "what staff type about a patient reaches neither the disk nor the log" {
+  with_porter(() => {
+    since = checkpoint()
+    for request in [
+      "SEND jane-doe clean ward-7",
+      "SEND porter jane-doe ward-7",
+      "SEND porter collect jane-doe",
+      "SEND porter collect ward-7 1 jane-doe",
+      "SEND porter collect ward-7 jane-doe",
+      "HANDOVER jane-doe",
+      "CONFIRM jane-doe 1",
+      "COMPLETE 1 jane-doe",
+      "CATALOG ADD room jane-doe",
+      "ROLE jane-doe",
+      "jane-doe is in ward-7",
+    ] {
+      expect send("ann", request).starts_with("ERR ")
+    }
+
+    expect not since.was_logged("jane-doe") and scenarios.count_files_containing("jane-doe") == 0
+    expect scenarios.count_files_containing("ward-7") > 0  // The search does find what's stored.
+  })
+}
+
+test "a line that isn't UTF-8 closes the connection" {
+  with_server(() => {
+    (connection, reason) = each(("stranger", "sign_in_first"), ("cora", "unknown_command"))
+    reply = write_bytes(connection, [0xff, '\n'], 1s)
+    expect reply.bytes() == "ERR {reason}\n" and reply.is_closed()
   })
 }
 
