@@ -401,6 +401,77 @@ test "whatever fails, a message that's sent again is stored exactly once" {
   })
 }
 
+// All that can be seen of the stored data.
+fn everything() -> Text {
+  reconnect("wes")
+  without_times(
+    ["ROLES", "CATALOG", "ROSTER porter", "SENT"].map(query => send("wes", query)).join("\n")
+  )
+}
+
+test "whatever fails, each other command is all or nothing, an OK is kept and a repeat is harmless" {
+  set_time_limit(120s)
+  with_handover_list(() => {
+    expect send("cora", "ROLE cook") == "OK"
+    (person, request) = each(
+      ("ann", "ACCEPT 2"),
+      ("ann", "COMPLETE 1"),
+      ("cora", shift_request("cy", 1h, 2h)),
+      ("cora", "SWAP 1 ann 2 bob"),
+      ("cora", "CANCEL 1"),
+      ("cora", "ROLE nurse"),
+      ("cora", "RETIRE cook"),
+      ("cora", "CATALOG ADD stock saline"),
+      ("cora", "CATALOG REMOVE ward-7"),
+    )
+    at_first = everything()
+    reply = simulate(() => send(person, request))
+    power_loss()
+    start([])
+    recovered = everything()
+
+    reconnect(person)
+    _ = send(person, request)
+    at_last = everything()
+    expect at_last != at_first
+    if recovered == at_first {
+      expect not reply.starts_with("OK")
+    } else {
+      expect recovered == at_last and reply != "ERR not_saved"
+    }
+  })
+}
+
+// Reads through pauses, but gives up long before a watcher's routine look.
+fn read_lines(connection: Str, input: Str, count: Int) -> List<Text> {
+  reply = scenarios.write_bytes_until(
+    connection,
+    input,
+    5s,
+    so_far => so_far.bytes().count(byte => byte == '\n') >= count,
+  )
+  reply.bytes().utf8_lossy().lines().map(line => "{line}")
+}
+
+test "a watcher that stops reading holds nobody up, and then hears of every item at once" {
+  with_porter(() => {
+    // These notices are well over the 64 KB that a connection can hold.
+    (room, goods) = ("r".repeat(40), "g".repeat(40))
+    for entry in ["room {room}", "stock {goods}"] {
+      expect send("cora", "CATALOG ADD {entry}") == "OK"
+    }
+
+    expect send("ann", "WATCH") == "OK"
+    batch = List.filled_by(200, index => "SEND porter bring {room} {index + 1} {goods}").join("\n")
+    for sender in ["cora", "bob", "cy", "wes"] {
+      expect read_lines(sender, "{batch}\n", 200).count(reply => reply.starts_with("OK ")) == 200
+    }
+
+    heard = read_lines("ann", "", 800).map(line => line.words().list()[..3].join(" "))
+    expect heard == List.filled_by(800, index => "* ITEM {index + 1}")
+  })
+}
+
 test "a shift that ends while the server is down leaves its items uncovered" {
   with_porter(() => {
     expect send("wes", "SEND porter clean ward-7") == "OK 1 ann"
