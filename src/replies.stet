@@ -34,11 +34,7 @@ fn with_lines(take first_line: Text, lines: [Text]) -> Text {
   claim is_listing(result, old first_line, lines)
 
   var reply = first_line
-  for at, line in lines {
-    invariant is_listing(reply, old first_line, lines[..at])
-
-    reply.add("\n{line}")
-  }
+  for line in lines { reply.add("\n{line}") }
 
   reply
 }

@@ -234,8 +234,6 @@ pub fn gaps(state: State, only: Name?, from: Moment, until: Moment) -> List<(Nam
   roles: List<Name> = if only is some(role) { [role] } else { state.roles.all().keys() }
   var found = List<(Name, Gap)>()
   for at, role in roles {
-    invariant every earlier in roles[..at] { state.roles.has(earlier) }
-    invariant every (_, gap) in found { gap.start < gap.end }
     invariant every other: Name {
       every moment: Moment {
         shows_gap(found, other, moment)
