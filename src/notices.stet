@@ -69,7 +69,7 @@ pub fn waiting_for(state: State, person: Name, now: Moment) -> Waiting {
       }
     }
 
-    shifts = state.shifts_of(role)
+    shifts = state.roster_of(role)
     if roster.holder(shifts, now) == person {
       handovers[role] = handover.items_due(state, role, person)
     }

@@ -35,7 +35,6 @@ fn with_lines(take first_line: Text, lines: [Text]) -> Text {
 
   var reply = first_line
   for line in lines { reply.add("\n{line}") }
-
   reply
 }
 

@@ -1,5 +1,5 @@
 // What a list of shifts says about who is covering a role.
-import ./names { Name }
+import ./names { Name, ShiftId }
 
 // A shift includes its start, but not its end.
 pub data Shift { role: Name, person: Name, start: Moment, end: Moment } where start < end
@@ -8,19 +8,21 @@ pub fn Shift.covers(self, moment: Moment) -> Bool { @start <= moment < @end }
 
 // Returns the person whom new items go to. Of those on duty, it's the one whose shift began last,
 // and in a tie, the one whose shift is later in the list.
-pub fn holder(shifts: [Shift], now: Moment) -> Name? {
-  claim (result is none) == every shift in shifts { now < shift.start or shift.end <= now }
+pub fn holder(shifts: [(ShiftId, Shift)], now: Moment) -> Name? {
+  claim (result is none) == every (_, shift) in shifts { now < shift.start or shift.end <= now }
   claim if result is some(person) {
-    any at, own in shifts { own.person == person and began_last(shifts, at, now) }
+    any at, (_, own) in shifts { own.person == person and began_last(shifts, at, now) }
   }
 
   var latest: Shift? = none
   spec var latest_at = 0
-  for at, shift in shifts {
+  for at, (_, shift) in shifts {
     invariant if latest is some(best) {
-      0 <= latest_at < at and best == shifts[latest_at] and began_last(shifts[..at], latest_at, now)
+      0 <= latest_at < at
+        and best == shifts[latest_at].1
+        and began_last(shifts[..at], latest_at, now)
     } else {
-      every other in shifts[..at] { not other.covers(now) }
+      every (_, other) in shifts[..at] { not other.covers(now) }
     }
 
     if not shift.covers(now) { continue }
@@ -33,12 +35,14 @@ pub fn holder(shifts: [Shift], now: Moment) -> Name? {
 }
 
 // Whether the shift at this position is under way, and comes after every other that is.
-pub spec fn began_last(shifts: [Shift], at: Int, now: Moment) -> Bool {
-  shifts.get(at) is some(own) and own.start <= now < own.end and every other_at, other in shifts {
-    if other.start <= now < other.end {
-      other.start < own.start or (other.start == own.start and other_at <= at)
+pub spec fn began_last(shifts: [(ShiftId, Shift)], at: Int, now: Moment) -> Bool {
+  shifts.get(at) is some((_, own))
+    and own.start <= now < own.end
+    and every other_at, (_, other) in shifts {
+      if other.start <= now < other.end {
+        other.start < own.start or (other.start == own.start and other_at <= at)
+      }
     }
-  }
 }
 
 // Whether the shift neither begins nor ends between two times. With no `until`, that's for ever.
@@ -48,13 +52,13 @@ pub spec fn Shift.is_steady(self, now: Moment, until: Moment?) -> Bool {
 }
 
 // Returns the next time that a shift begins or ends.
-pub fn next_change(shifts: [Shift], now: Moment) -> Moment? {
+pub fn next_change(shifts: [(ShiftId, Shift)], now: Moment) -> Moment? {
   claim if result is some(change) { now < change }
-  claim every shift in shifts { shift.is_steady(now, result) }
+  claim every (_, shift) in shifts { shift.is_steady(now, result) }
 
   shifts
-    .filter(shift => now < shift.end)
-    .map(shift => if now < shift.start { shift.start } else { shift.end })
+    .filter(((_, shift)) => now < shift.end)
+    .map(((_, shift)) => if now < shift.start { shift.start } else { shift.end })
     .min()
 }
 

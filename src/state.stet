@@ -199,7 +199,15 @@ pub fn State.roster_of(self, role: Name) -> List<(ShiftId, Shift)> {
 }
 
 pub fn State.shifts_of(self, role: Name) -> List<Shift> {
-  @roster_of(role).map(((_, shift)) => shift)
+  claim every shift in result {
+    shift.role == role and any id: ShiftId { @shifts.row(id) == shift }
+  }
+
+  claim every id: ShiftId {
+    if @shifts.row(id) is some(shift) and shift.role == role { result.has(shift) }
+  }
+
+  @shifts.all_with_key(it => it.role, role).values()
 }
 
 pub fn State.holder(self, role: Name, now: Moment) -> Name? {
@@ -212,7 +220,7 @@ pub fn State.holder(self, role: Name, now: Moment) -> Name? {
     }
   }
 
-  roster.holder(@shifts_of(role), now)
+  roster.holder(@roster_of(role), now)
 }
 
 // Of the role's shifts that are under way, this one began last, and in a tie it was added last.
