@@ -22,7 +22,7 @@ pub data Context {
 pub fn run(edit state: State, context: Context, command: Command) -> Text {
   claim if succeeds and (old state).is_valid() { state.is_valid() }
 
-  // Only a coordinator changes the roles, the roster or the catalog.
+  // **Rule 7.** Only a coordinator changes the roles, the roster or the catalog.
   claim if not context.is_coordinator {
     identical(state.roles, old state.roles)
       and identical(state.shifts, old state.shifts)
@@ -47,8 +47,17 @@ pub fn run(edit state: State, context: Context, command: Command) -> Text {
     }
   }
 
-  // **Rule 2.** An item becomes accepted only by its own ACCEPT, or by a CONFIRM of a list that has
-  // it.
+  // **Rule 3.** A list's items are fixed. Only HANDOVER makes a new list, with a new number.
+  claim every role: Name {
+    if succeeds and state.handovers.row(role) is some(list) {
+      ((old state).handovers.row(role) is some(was)
+          and was.id == list.id
+          and was.items == list.items)
+        or (command == :prepare_handover(role) and Int(list.id) > (old state).last_id(:handover))
+    }
+  }
+
+  // **Rule 2.** An item is accepted only by its own ACCEPT, or by a CONFIRM of a list that has it.
   claim every id: ItemId {
     if (old state).items.row(id) is some(was)
         and state.items.row(id) is some(item)
@@ -70,8 +79,7 @@ pub fn run(edit state: State, context: Context, command: Command) -> Text {
     }
   }
 
-  // A shift that has yet to end goes only by its own CANCEL, and changes only by a SWAP that names
-  // it.
+  // Until it ends, a shift goes only by its own CANCEL, and changes only by a SWAP that names it.
   claim every id: ShiftId {
     if (old state).shifts.row(id) is some(was) and context.now < was.end {
       match state.shifts.row(id) {

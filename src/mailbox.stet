@@ -177,7 +177,7 @@ pub spec fn is_stored(state: State, id: ItemId) -> Bool {
 }
 
 // Whether a listing has the item as it's stored, with the right status and the right person.
-spec fn is_true_to_state(state: State, listed: Listed, now: Moment) -> Bool {
+pub spec fn is_true_to_state(state: State, listed: Listed, now: Moment) -> Bool {
   item = listed.item
   is_open = state.items.row(listed.id) == item
   match listed.status {

@@ -45,6 +45,7 @@ spec fn Waiting.is_right_for(self, state: State, person: Name, now: Moment) -> B
 
 pub fn waiting_for(state: State, person: Name, now: Moment) -> Waiting {
   claim result.is_right_for(state, person, now)
+  claim every role, due in result.handovers { due == handover.items_due(state, role, person) }
   claim every id: ShiftId {
     if state.shifts.row(id) is some(shift) and works_in(state, person, shift.role) {
       shift.is_steady(now, result.next_shift_change)
@@ -56,6 +57,7 @@ pub fn waiting_for(state: State, person: Name, now: Moment) -> Waiting {
   var handovers = Map<Name, List<ItemId>>(), next_shift_change: Moment? = none
   roles = roles_of(state, person)
   for at, role in roles {
+    invariant every other, due in handovers { due == handover.items_due(state, other, person) }
     invariant every other: Name {
       every id: ItemId {
         (handovers.get(other) is some(due) and due.has(id))
@@ -102,6 +104,7 @@ fn roles_of(state: State, person: Name) -> List<Name> {
 pub fn Waiting.stays_true_for(self, now: Moment) -> Duration {
   claim result <= 1m
   claim if @next_shift_change is some(change) { result <= change - now }
+  claim result == 1m or (@next_shift_change is some(change) and result == change - now)
 
   change = @next_shift_change else return max_wait
   min(change - now, max_wait)
@@ -111,7 +114,13 @@ pub type Notice = handover(role: Name, count: Int) | item(Listed)
 
 // Returns the notices that a watcher hasn't had yet, and counts them as announced.
 pub fn catch_up(state: State, person: Name, edit announced: Waiting, now: Moment) -> List<Notice> {
-  claim announced.is_right_for(state, person, now)
+  claim identical(announced, waiting_for(state, person, now))
+  claim every notice in result {
+    match notice {
+      :handover(role, count) => count == handover.items_due(state, role, person).size
+      :item(listed) => mailbox.is_true_to_state(state, listed, now)
+    }
+  }
 
   // An item is announced exactly when it's offered to the watcher, and they haven't heard yet.
   claim every id: ItemId {
@@ -161,7 +170,10 @@ fn new_handovers(announced: Waiting, waiting: Waiting) -> List<Notice> {
 }
 
 fn new_items(state: State, announced: Waiting, waiting: Waiting, now: Moment) -> List<Notice> {
-  claim every notice in result { notice is :item(_) }
+  claim every notice in result {
+    notice is :item(listed) and mailbox.is_true_to_state(state, listed, now)
+  }
+
   claim every id: ItemId {
     announces_item(result, id)
       == (waiting.offered.has(id)

@@ -131,6 +131,8 @@ fn save(user: User, command: Command) -> Text {
 // Sends notices until the client begins a request. They're worked out from the saved state, so a
 // client that falls behind needs no queue.
 fn push_until_input(edit connection: listener.Connection, person: Name, edit announced: Waiting) {
+  claim before listener.Connection.wait_for_input_or { notices.catch_up called }
+
   // Whatever is counted as announced is sent.
   claim if succeeds {
     after notices.catch_up(_, _, _, _) returned unheard {
