@@ -6,6 +6,7 @@
 - **How is patient information kept out?** No program can recognize it in free text, so a message has none. It's made of a fixed verb, a count, and names from a catalog that the coordinators keep. If staff need free text, this rule becomes a matter of trust.
 - **May a sender take a message back?** The spec keeps a message until it's accepted and completed, so no.
 - **Who may change the roster?** Only coordinators, even for a swap that both people have agreed to.
+- **Should someone who comes back on duty be reminded of items that they had accepted?** If nobody took those over, they leave the uncovered list and are in that person's INBOX again, but WATCH announces only the items that are still to be accepted.
 
 ## Rules that must always hold
 1. Every open item has exactly one responsible person, who is on duty in its role, or else it's on the uncovered list. It's never both.

@@ -101,19 +101,49 @@ The server closes the connection after a failed LOGIN or an unknown command. It 
 `ERR full` means one of these limits: 1,000 roles, 50,000 shifts (2,000 in a role), 20,000 catalog entries, or 10,000 open items (200 from a sender).
 
 ## What's proved
-The proofs take the store library's word for how its tables behave.
-- At any moment, an open item is either on the uncovered list or in exactly one inbox, whose owner is on duty in the item's role.
+**Responsibility**
+- At any moment, an open item is either on the uncovered list or in exactly one inbox, whose owner is on duty in the item's role. INBOX and UNCOVERED reply with a line for every item on those lists.
+- An item's line shows its true status, and the person who is responsible for it.
+- A role has a holder whenever the stored roster has anyone on duty in it. It's the person whose shift began last, or in a tie, was added last.
+- SEND succeeds exactly when the message is valid, new and within the limits. The item is in the caller's name, and is offered to the holder, in whose inbox it is at once. It's uncovered only if nobody is on duty.
+
+**Accepting, completing and handing over**
+- An item becomes accepted only by its own ACCEPT, or by a CONFIRM of a list that has it. ACCEPT succeeds exactly when the caller is responsible for the item.
 - Only COMPLETE closes an item. It succeeds exactly when the item has been accepted and the caller is responsible for it. A query, such as READ, saves nothing.
-- When it's built, a handover list has exactly the role's open items that aren't the holder's. Confirming it transfers every open item on it and touches no other, and nothing else makes an item change hands.
-- A new item is offered to the role's holder, and isn't yet accepted.
-- Among a list of shifts, the holder is the person on duty who began last, and the gaps are exactly the times that no shift covers. Collecting a role's shifts for those is only tested.
-- A stored message never changes, and its role, room and goods were among the roles and in the catalog when it was sent. The store also checks this on every change.
-- Only a caller who is marked as a coordinator changes the roles, the roster or the catalog.
+- HANDOVER succeeds exactly for the holder. It shows the list that CONFIRM will use, which has exactly the role's open items that aren't the holder's. Nothing joins that list later.
+- The holder can confirm their latest list once. That transfers every open item on it and touches no other, and nothing else makes an item change hands. The reply lists exactly the items that moved, and each is then in the holder's inbox.
+
+**The roster**
+- GAPS lists exactly the times in the hours that were asked for when the stored roster has nobody on duty, with the earliest first.
+- SHIFT stores its shift, and drops or changes none that has yet to end. CANCEL removes its shift and no other. SWAP exchanges two people, changes nothing else, and never opens a gap. None of them makes a duplicate shift.
+- The functions behind those three accept every valid request that's within the limits. That a coordinator's request gets that far is only tested.
+
+**Notices**
+- Each time that the server looks on a watcher's behalf, it announces exactly the offered items, and the handovers with items, that weren't waiting at its last look. While a role has a holder, each of its open items is the holder's accepted work or is among those waiting for them.
+- The wait that it works out until its next look is at most a minute, and time alone can't bring news before that's over. That the connection then wakes, and that it wakes after a save, is only tested.
+
+**Access and storage**
+- Requests are served only after the token library has accepted a token, and they run in its owner's name. No other code of ours reaches the store.
+- Only someone on the list of coordinators changes the roles, the roster or the catalog.
+- A stored message never changes, and its role, room and goods were among the roles and in the catalog when it was sent. An item goes only when it's accepted and is recorded as completed. The store also checks these on every change.
+- The reply to a command that succeeds is the one that the store returned after saving it.
+
+**Where the proofs stop**
+- They take the libraries' word for how tables behave, how tokens are checked and that a finished save is on disk.
+- They're about requests that finish. They don't rule out a panic, which would end that connection and save nothing.
+- They begin at a parsed request and the time that it's given, and end at the reply's text. Of an item's line they cover the first four words, and of a gap's line only that there's one for each gap.
+- That CONFIRM's items have all moved and are in the holder's inbox rests on `State.is_valid`. It's proved that a new store is valid and that every change keeps it so, but data that's already on disk isn't checked for it.
 
 ## What's only tested
-Signing in and who is marked as a coordinator, parsing, the wording of replies, swaps, notices and the limits. So is that an OK survives a crash or a power failure, and that clients who act at once don't interfere. The commands are also compared with a plain model on random histories, and test/largest.py runs the built server at its limits.
+- Reading the settings, parsing, the rest of the wording, and the reason that a refusal gives.
+- The replies to ROLES, ROSTER, SENT and CATALOG, the order of INBOX and UNCOVERED, and what ROLE, RETIRE and CATALOG do.
+- That an OK survives a crash or a power failure, that a repeated request is harmless, and that clients who act at once don't interfere.
+- That tokens, and the words of a refused request, reach neither the disk nor the log.
+- The limits other than SEND's. test/largest.py runs the built server at all of them.
+
+Replies and notices are also compared with a plain model on random histories, both directly and through the whole server on a simulated network.
 
 Nothing can stop a coordinator from putting a patient's name in the catalog.
 
 ## The code
-In src/, main and talk handle connections, staff signs people in, protocol and replies read and write lines, and commands carries them out. The rules are in roster, scheduling, catalog, mailbox, handover and notices, and state has the stored tables. NOTES.md has the open questions.
+In src/, main and talk handle connections, staff signs people in, protocol and replies read and write lines, and commands carries them out. The rules are in roster, scheduling, catalog, mailbox, handover and notices, and state has the stored tables. src/model.tests has the plain model. NOTES.md has the open questions.
