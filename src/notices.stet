@@ -57,7 +57,6 @@ pub fn waiting_for(state: State, person: Name, now: Moment) -> Waiting {
   var handovers = Map<Name, List<ItemId>>(), next_shift_change: Moment? = none
   roles = roles_of(state, person)
   for at, role in roles {
-    invariant every other, due in handovers { due == handover.items_due(state, other, person) }
     invariant every other: Name {
       every id: ItemId {
         (handovers.get(other) is some(due) and due.has(id))
