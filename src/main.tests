@@ -104,6 +104,27 @@ test "a restart takes away a token or a coordinator's rights" {
   })
 }
 
+// Restarts the server with Ann taken out of TOKENS.
+fn remove_ann() {
+  send_sigterm()
+  start(["TOKENS=cora:{token_of("cora")},bob:{token_of("bob")}"])
+  for person in ["cora", "bob"] { reconnect(person) }
+}
+
+test "a swap can't give a shift to someone who has left" {
+  with_porter(() => {
+    add_shift("bob", 5h, 8h)
+    remove_ann()
+    expect send("cora", each("SWAP 1 ann 2 bob", "SWAP 2 bob 1 ann")) == "ERR no_such_person"
+    expect without_times(send("cora", "ROSTER porter")) == "OK 2\n1 ann\n2 bob"
+
+    // Her shift can still be canceled, and given to someone else.
+    expect send("cora", "CANCEL 1") == "OK"
+    add_shift("bob", -1h, 10m)
+    expect send("cora", "SEND porter clean ward-7") == "OK 1 bob"
+  })
+}
+
 test "what staff type about a patient reaches neither the disk nor the log" {
   with_porter(() => {
     since = checkpoint()
