@@ -91,6 +91,13 @@ pub fn run(edit state: State, context: Context, command: Command) -> Text {
     }
   }
 
+  // Nobody is given a shift unless they can sign in to work it.
+  claim every id: ShiftId {
+    if state.shifts.row(id) is some(shift) and (old state).shifts.row(id) != shift {
+      context.everyone.has(shift.person)
+    }
+  }
+
   // An OK to SHIFT, CANCEL or SWAP means that the roster is as it was asked to be.
   claim if succeeds and command is :admin(change) {
     match change {

@@ -156,7 +156,9 @@ fn push_until_input(edit connection: listener.Connection, person: Name, edit ann
 }
 
 spec fn is_for(context: Context, user: User) -> Bool {
-  context.person == user.name and context.is_coordinator == user.is_coordinator
+  context.person == user.name
+    and context.is_coordinator == user.is_coordinator
+    and identical(context.everyone, user.colleagues)
 }
 
 fn context_of(user: User, now: Moment) -> Context {
