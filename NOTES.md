@@ -28,5 +28,5 @@
 - A sender can't have two open items with the same role and words, and a roster can't be given the same shift twice, by SHIFT or by SWAP. Each is refused as a `duplicate`.
 - Removing a catalog entry leaves the items that name it as they are.
 - Everyone who can sign in may read any item and any roster.
-- Taking someone out of TOKENS doesn't take them off the roster. A coordinator has to cancel or swap their shifts.
+- Taking someone out of TOKENS doesn't take them off the roster. A coordinator has to cancel their shifts. SHIFT and SWAP refuse to give them another, with `no_such_person`.
 - Who is on duty follows the machine's clock.

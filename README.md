@@ -116,6 +116,7 @@ The server closes the connection after a failed LOGIN or an unknown command. It 
 **The roster**
 - GAPS lists exactly the times in the hours that were asked for when the stored roster has nobody on duty, with the earliest first.
 - SHIFT stores its shift, and drops or changes none that has yet to end. CANCEL removes its shift and no other. SWAP exchanges two people, changes nothing else, and never opens a gap. None of them makes a duplicate shift.
+- A shift is given only to someone on the list of staff. That this list is the names in TOKENS is only tested.
 - The functions behind those three accept every valid request that's within the limits. That a coordinator's request gets that far is only tested.
 
 **Notices**

@@ -18,6 +18,10 @@ pub data Context {
   now: Moment,
 }
 
+fn Context.check_person(self, person: Name) {
+  if not @everyone.has(person) { fail Rejection.no_such_person }
+}
+
 // `state` is a draft, which the caller discards if the command is rejected.
 pub fn run(edit state: State, context: Context, command: Command) -> Text {
   claim if succeeds and (old state).is_valid() { state.is_valid() }
@@ -205,11 +209,15 @@ fn run_admin(edit state: State, context: Context, command: AdminCommand) -> Text
     :add_role(role) => scheduling.add_role(edit state, role)
     :retire_role(role) => scheduling.retire_role(edit state, role, context.now)
     :add_shift(shift) => {
-      if not context.everyone.has(shift.person) { fail Rejection.no_such_person }
+      context.check_person(shift.person)
       return "OK {scheduling.add_shift(edit state, shift, context.now)}"
     }
     :cancel_shift(id) => scheduling.cancel_shift(edit state, id, context.now)
-    :swap_shifts(first, second) => scheduling.swap_shifts(edit state, first, second, context.now)
+    :swap_shifts(first, second) => {
+      context.check_person(first.person)
+      context.check_person(second.person)
+      scheduling.swap_shifts(edit state, first, second, context.now)
+    }
     :add_entry(name, kind) => catalog.add(edit state, name, kind)
     :remove_entry(name) => catalog.remove(edit state, name)
   }
