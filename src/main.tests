@@ -281,6 +281,17 @@ test "a watcher hears of a handover that comes from a swap, or from setting the 
   })
 }
 
+test "when the clock is set back a little, commands and queries agree on who is on duty" {
+  with_porter(() => {
+    add_shift("bob", -10s, 8h)
+    scenarios.move_clock(-50s)
+    expect send("wes", "ROLES") == "OK 1\nporter ann"
+    expect send("wes", "SEND porter clean ward-7") == "OK 1 ann"
+    expect statuses() == ["offered ann"]
+    expect send("bob", "HANDOVER porter") == "ERR not_holder"
+  })
+}
+
 test "a silent watcher stays connected, but doesn't hold up a shutdown" {
   with_server(() => {
     expect send("bob", "WATCH") == "OK"
