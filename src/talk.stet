@@ -89,6 +89,7 @@ fn Session.respond(edit self, line: [u8]) -> Text {
 
   claim before commands.answer(_, context, query) {
     is_for(context, (old self).user)
+      and is_the_time(context.now)
       and last protocol.parse returned :query(parsed)
       and parsed == query
   }
@@ -101,7 +102,7 @@ fn Session.respond(edit self, line: [u8]) -> Text {
 
   user = @user
   match protocol.parse(line) {
-    :query(query) => commands.answer(database.state(), context_of(user, Clock.now()), query)
+    :query(query) => commands.answer(database.state(), context_of(user, current_time()), query)
     :command(command) => save(user, command)
     :watch => {
       @announced = Waiting {}
@@ -122,16 +123,18 @@ fn save(user: User, command: Command) -> Text {
     any saved_state.Database<State>.change<Text>(_, _) returned reply { reply == result }
   }
 
-  database.change(
-    rules.no_caller(),
-    (state, tx) => commands.run(edit state, context_of(user, tx.now), command),
-  )
+  database.change(rules.no_caller(), (state, tx) => {
+    claim before commands.run(_, context, _) { is_the_time(context.now) }
+
+    commands.run(edit state, context_of(user, tx.now), command)
+  })
 }
 
 // Sends notices until the client begins a request. They're worked out from the saved state, so a
 // client that falls behind needs no queue.
 fn push_until_input(edit connection: listener.Connection, person: Name, edit announced: Waiting) {
   claim before listener.Connection.wait_for_input_or { notices.catch_up called }
+  claim before notices.catch_up(_, _, _, moment) { is_the_time(moment) }
 
   // Whatever is counted as announced is sent.
   claim if succeeds {
@@ -141,7 +144,7 @@ fn push_until_input(edit connection: listener.Connection, person: Name, edit ann
   }
 
   loop {
-    now = Clock.now()
+    now = current_time()
     unheard = notices.catch_up(database.state(), person, edit announced, now)
     connection.send(replies.notice_lines(unheard))
     connection.mark_idle()
@@ -150,7 +153,7 @@ fn push_until_input(edit connection: listener.Connection, person: Name, edit ann
       fail listener.EndReason.aborted
     }
 
-    timeout = announced.stays_true_for(Clock.now())
+    timeout = announced.stays_true_for(current_time())
     if connection.wait_for_input_or(news.key, timeout, () => news.is_due()) is :input { return }
   }
 }
@@ -160,6 +163,12 @@ spec fn is_for(context: Context, user: User) -> Bool {
     and context.is_coordinator == user.is_coordinator
     and identical(context.everyone, user.colleagues)
 }
+
+spec fn is_the_time(moment: Moment) -> Bool { last current_time returned now and now == moment }
+
+// Commands, queries and notices all go by this clock, or they'd disagree on who is on duty. The
+// store's `tx.now` won't do, since it stands still when the machine's clock is set back a little.
+fn current_time() -> Moment { Clock.now() }
 
 fn context_of(user: User, now: Moment) -> Context {
   Context { person: user.name, is_coordinator: user.is_coordinator, everyone: user.colleagues, now }
