@@ -127,12 +127,13 @@ The server closes the connection after a failed LOGIN or an unknown command. It 
 - Requests are served only after the token library has accepted a token, and they run in its owner's name. No other code of ours reaches the store.
 - Only someone on the list of coordinators changes the roles, the roster or the catalog.
 - A stored message never changes, and its role, room and goods were among the roles and in the catalog when it was sent. An item goes only when it's accepted and is recorded as completed. The store also checks these on every change.
+- Commands, queries and notices all take their time from one clock.
 - The reply to a command that succeeds is the one that the store returned after saving it.
 
 **Where the proofs stop**
 - They take the libraries' word for how tables behave, how tokens are checked and that a finished save is on disk.
 - They're about requests that finish. They don't rule out a panic, which would end that connection and save nothing.
-- They begin at a parsed request and the time that it's given, and end at the reply's text. Of an item's line they cover the first four words, and of a gap's line only that there's one for each gap.
+- They begin at a parsed request and a reading of the clock, and end at the reply's text. Of an item's line they cover the first four words, and of a gap's line only that there's one for each gap.
 - That CONFIRM's items have all moved and are in the holder's inbox rests on `State.is_valid`. It's proved that a new store is valid and that every change keeps it so, but data that's already on disk isn't checked for it.
 
 ## What's only tested

@@ -123,10 +123,10 @@ fn save(user: User, command: Command) -> Text {
     any saved_state.Database<State>.change<Text>(_, _) returned reply { reply == result }
   }
 
-  database.change(rules.no_caller(), (state, tx) => {
+  database.change(rules.no_caller(), (state, _) => {
     claim before commands.run(_, context, _) { is_the_time(context.now) }
 
-    commands.run(edit state, context_of(user, tx.now), command)
+    commands.run(edit state, context_of(user, current_time()), command)
   })
 }
 
