@@ -292,6 +292,16 @@ test "when the clock is set back a little, commands and queries agree on who is 
   })
 }
 
+test "a watcher that has sent half of a line is still told of a new item" {
+  with_porter(() => {
+    expect send("ann", "WATCH") == "OK"
+    expect write_bytes("ann", "ROL", 1s).bytes() == ""
+    expect send("wes", "SEND porter clean ward-7") == "OK 1 ann"
+    expect receive("ann") == "* ITEM 1 porter offered ann wes clean ward-7"
+    expect send("ann", "ES") == "OK 1\nporter ann"
+  })
+}
+
 test "a silent watcher stays connected, but doesn't hold up a shutdown" {
   with_server(() => {
     expect send("bob", "WATCH") == "OK"
