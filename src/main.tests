@@ -302,6 +302,49 @@ test "a watcher that has sent half of a line is still told of a new item" {
   })
 }
 
+test "wherever a watcher's input pauses, it gets its replies, and the news of a save or a shift" {
+  set_time_limit(120s)
+  input = "WATCH\nREAD 9\r\nQUIT\r\n"
+  pause_at = each("WATCH\n".size..input.size)
+  with_porter(() => {
+    expect send("wes", "SEND porter clean ward-7") == "OK 1 ann"
+    add_shift("bob", 10s, 8h)
+    (first, rest) = (input[..pause_at], input[pause_at..])
+    replies = ["OK\n", "ERR no_such_item\n", "OK\n"]
+    answered = first.count("\n")
+    expect write_bytes("bob", first, 1s).bytes() == replies[..answered].join("")
+
+    expect receive("bob", 11s) == "* HANDOVER porter 1"
+    expect send("wes", "SEND porter check ward-7") == "OK 2 bob"
+    expect receive("bob") == "* ITEM 2 porter offered bob wes check ward-7"
+    expect write_bytes("bob", rest, 1s).bytes() == replies[answered..].join("")
+  })
+}
+
+test "an unfinished line has the same limits, whether or not its client is watching" {
+  with_server(() => {
+    if each(false, true) { expect send("ann", "WATCH") == "OK" }
+    longest = "ROLES".pad_end(1_024)
+    match each("longest", "too long", "abandoned", "shutdown") {
+      "longest" => {
+        expect write_bytes("ann", "{longest}\r", 1s).bytes() == ""
+        expect send("ann", "") == "OK 0"
+      }
+      "too long" => expect write_bytes("ann", "{longest}xx", 1s).bytes() == "BYE line_too_long\n"
+      "abandoned" => {
+        expect write_bytes("ann", "ROL", 29s).bytes() == ""
+        expect receive("ann", 2s) == "BYE idle"
+      }
+      else => {
+        expect write_bytes("ann", "ROL", 1s).bytes() == ""
+        since = checkpoint()
+        send_sigterm()
+        expect since.exit_codes() == [0] and receive("ann") == "BYE shutting_down"
+      }
+    }
+  })
+}
+
 test "a silent watcher stays connected, but doesn't hold up a shutdown" {
   with_server(() => {
     expect send("bob", "WATCH") == "OK"
