@@ -96,7 +96,7 @@ An item's line is `item role status person sender sent-at need room [count goods
 
 After `ERR not_saved`, `ERR maybe_saved` or a lost reply, send the request again. If the first took effect, the second is harmless, and may get a reason such as `duplicate ID`. The exception is a SEND whose item has been completed meanwhile, which SENT shows.
 
-The server closes the connection after a failed LOGIN or an unknown command. It sends `BYE reason` and closes if it's busy or stopping, a line is over 1,024 bytes, or a client is silent for 30 seconds before LOGIN or for 30 minutes after it. A watcher may stay silent.
+The server closes the connection after a failed LOGIN or an unknown command. It sends `BYE reason` and closes if it's busy or stopping, a line is over 1,024 bytes or takes over 30 seconds to arrive, or a client is silent for 30 seconds before LOGIN or for 30 minutes after it. A watcher may stay silent between lines.
 
 `ERR full` means one of these limits: 1,000 roles, 50,000 shifts (2,000 in a role), 20,000 catalog entries, or 10,000 open items (200 from a sender).
 

@@ -48,12 +48,12 @@ type Session {
 
 fn serve_requests(edit connection: listener.Connection, user: User) {
   claim before Session.respond(session, _) { identical(session.user, user) }
-  claim before push_until_input(_, person, _) { person == user.name }
+  claim before push_until_line(_, person, _) { person == user.name }
 
   var session = Session { user }
   while not session.has_ended {
     if edit session.announced is some(announced) {
-      push_until_input(edit connection, user.name, edit announced)
+      push_until_line(edit connection, user.name, edit announced)
     }
 
     connection.mark_idle()  // A shutdown doesn't wait for a connection that is between requests.
@@ -130,10 +130,10 @@ fn save(user: User, command: Command) -> Text {
   })
 }
 
-// Sends notices until the client begins a request. They're worked out from the saved state, so a
-// client that falls behind needs no queue.
-fn push_until_input(edit connection: listener.Connection, person: Name, edit announced: Waiting) {
-  claim before listener.Connection.wait_for_input_or { notices.catch_up called }
+// Sends notices until the client's next line has arrived. They're worked out from the saved state,
+// so a client that falls behind needs no queue.
+fn push_until_line(edit connection: listener.Connection, person: Name, edit announced: Waiting) {
+  claim before listener.Connection.wait_for_more_input_or { notices.catch_up called }
   claim before notices.catch_up(_, _, _, moment) { is_the_time(moment) }
 
   // Whatever is counted as announced is sent.
@@ -154,9 +154,13 @@ fn push_until_input(edit connection: listener.Connection, person: Name, edit ann
     }
 
     timeout = announced.stays_true_for(current_time())
-    if connection.wait_for_input_or(news.key, timeout, () => news.is_due()) is :input { return }
+    _ = connection.wait_for_more_input_or(news.key, timeout, () => news.is_due())
+    if has_line(connection.buffered()) { return }
   }
 }
+
+// Whether `read_line` would take or refuse this input without waiting for more.
+fn has_line(input: [u8]) -> Bool { input.has('\n') or input.size > max_line_size + "\r".size }
 
 spec fn is_for(context: Context, user: User) -> Bool {
   context.person == user.name
