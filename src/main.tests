@@ -557,6 +557,17 @@ test "a watcher that stops reading holds nobody up, and then hears of every item
   })
 }
 
+test "replies and notices don't wait for the saves of the requests behind them" {
+  with_porter(() => {
+    expect send("wes", "SEND porter clean ward-7") == "OK 1 ann"
+    set_disk_fault(:slow(5s))
+    batch = "WATCH\nACCEPT 1\nCOMPLETE 1\n"
+    expect without_times(write_bytes("ann", batch, 1s).bytes().utf8_lossy())
+      == "OK\n* ITEM 1 porter offered ann wes clean ward-7"
+    for _ in 0..2 { expect receive("ann", 1m) == "OK" }
+  })
+}
+
 test "a shift that ends while the server is down leaves its items uncovered" {
   with_porter(() => {
     expect send("wes", "SEND porter clean ward-7") == "OK 1 ann"
