@@ -58,6 +58,7 @@ fn serve_requests(edit connection: listener.Connection, user: User) {
 
     connection.mark_idle()  // A shutdown doesn't wait for a connection that is between requests.
     line = connection.read_line(max_line_size)
+    connection.flush()  // Earlier replies and notices don't wait while this request is saved.
     reply = session.respond(line) catch e {
       match e {
         Rejection(reason) => {
