@@ -121,20 +121,20 @@ The server closes the connection after a failed LOGIN or an unknown command. It 
 
 **Notices**
 - Each time that the server looks on a watcher's behalf, it announces exactly the offered items, and the handovers with items, that weren't waiting at its last look. While a role has a holder, each of its open items is the holder's accepted work or is among those waiting for them.
-- The wait that it works out until its next look is at most a minute, and time alone can't bring news before that's over. That the connection then wakes, and that it wakes after a save, is only tested.
+- The wait until its next look is at most a minute, and time alone can't bring news before that's over. That the connection then wakes, and that it wakes after a save, is only tested.
 
 **Access and storage**
 - Requests are served only after the token library has accepted a token, and they run in its owner's name. No other code of ours reaches the store.
 - Only someone on the list of coordinators changes the roles, the roster or the catalog.
 - A stored message never changes, and its role, room and goods were among the roles and in the catalog when it was sent. An item goes only when it's accepted and is recorded as completed. The store also checks these on every change.
-- Commands, queries and notices all take their time from one clock.
-- The reply to a command that succeeds is the one that the store returned after saving it.
+- Commands, queries and notices all take their time from one clock, and each query and each look reads the saved data afresh.
+- A request that succeeds gets the reply that was worked out for it, and a command gets it only from the store, after it's saved.
 
 **Where the proofs stop**
 - They take the libraries' word for how tables behave, how tokens are checked and that a finished save is on disk.
 - They're about requests that finish. They don't rule out a panic, which would end that connection and save nothing.
 - They begin at a parsed request and a reading of the clock, and end at the reply's text. Of an item's line they cover the first four words, and of a gap's line only that there's one for each gap.
-- That CONFIRM's items have all moved and are in the holder's inbox rests on `State.is_valid`. It's proved that a new store is valid and that every change keeps it so, but data that's already on disk isn't checked for it.
+- That CONFIRM's items have all moved and are in the holder's inbox, and that a tie goes to the shift that was added last, rest on `State.is_valid`. It's proved that a new store is valid and that every change keeps it so, but data that's already on disk isn't checked for it.
 
 ## What's only tested
 - Reading the settings, parsing, the rest of the wording, and the reason that a refusal gives.

@@ -33,6 +33,11 @@ pub fn add_shift(edit state: State, shift: Shift, now: Moment) -> ShiftId {
   claim if succeeds { is_valid and state.shifts.row(result) == shift }
   claim if is_valid and has_room_for_shift(old state, shift.role) { succeeds }
 
+  // A tie for holder goes to the highest ID, so that has to be the shift that was added last.
+  claim if succeeds and (old state).is_valid() {
+    every id: ShiftId { (old state).shifts.row(id) is none or id < result }
+  }
+
   // No shift that has yet to end is dropped or changed, and no other is added.
   claim every id: ShiftId {
     if upcoming_row(old state, id, now) is some(kept) { state.shifts.row(id) == kept }

@@ -88,8 +88,9 @@ fn Session.respond(edit self, line: [u8]) -> Text {
       and parsed == command
   }
 
-  claim before commands.answer(_, context, query) {
-    is_for(context, (old self).user)
+  claim before commands.answer(state, context, query) {
+    is_saved_state(state)
+      and is_for(context, (old self).user)
       and is_the_time(context.now)
       and last protocol.parse returned :query(parsed)
       and parsed == query
@@ -98,6 +99,12 @@ fn Session.respond(edit self, line: [u8]) -> Text {
   claim if succeeds {
     after protocol.parse(_) returned :command(_) {
       any save(_, _) returned reply { reply == result }
+    }
+  }
+
+  claim if succeeds {
+    after protocol.parse(_) returned :query(_) {
+      any commands.answer(_, _, _) returned reply { reply == result }
     }
   }
 
@@ -126,6 +133,7 @@ fn save(user: User, command: Command) -> Text {
 
   database.change(rules.no_caller(), (state, _) => {
     claim before commands.run(_, context, _) { is_the_time(context.now) }
+    claim if succeeds { last commands.run returned reply and reply == result }
 
     commands.run(edit state, context_of(user, current_time()), command)
   })
@@ -135,7 +143,13 @@ fn save(user: User, command: Command) -> Text {
 // so a client that falls behind needs no queue.
 fn push_until_line(edit connection: listener.Connection, person: Name, edit announced: Waiting) {
   claim before listener.Connection.wait_for_more_input_or { notices.catch_up called }
-  claim before notices.catch_up(_, _, _, moment) { is_the_time(moment) }
+  claim before notices.catch_up(state, watcher, _, moment) {
+    is_saved_state(state) and watcher == person and is_the_time(moment)
+  }
+
+  claim before listener.Connection.wait_for_more_input_or(_, _, timeout, _) {
+    last notices.Waiting.stays_true_for returned wait and wait == timeout
+  }
 
   // Whatever is counted as announced is sent.
   claim if succeeds {
@@ -167,6 +181,10 @@ spec fn is_for(context: Context, user: User) -> Bool {
   context.person == user.name
     and context.is_coordinator == user.is_coordinator
     and identical(context.everyone, user.colleagues)
+}
+
+spec fn is_saved_state(state: State) -> Bool {
+  last saved_state.Database<State>.state returned saved and identical(saved.value, state)
 }
 
 spec fn is_the_time(moment: Moment) -> Bool { last current_time returned now and now == moment }
