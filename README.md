@@ -132,7 +132,7 @@ The server closes the connection after a failed LOGIN or an unknown command. It 
 
 **Where the proofs stop**
 - They take the libraries' word for how tables behave, how tokens are checked and that a finished save is on disk.
-- They're about requests that finish. They don't rule out a panic, which would end that connection and save nothing.
+- They're about requests that finish. No index, sum or conversion of ours can panic, but three `panic` calls and the libraries still could. That would end the connection and save nothing, or in one place in the store's library, end the server.
 - They begin at a parsed request and a reading of the clock, and end at the reply's text. Of an item's line they cover the first four words, and of a gap's line only that there's one for each gap.
 - That CONFIRM's items have all moved and are in the holder's inbox, and that a tie goes to the shift that was added last, rest on `State.is_valid`. It's proved that a new store is valid and that every change keeps it so, but data that's already on disk isn't checked for it.
 

@@ -11,6 +11,8 @@ import ./staff { Staff }
 import ./state { database }
 import ./talk
 
+must only panic explicitly
+
 // **Rule 7.** There's no way to the stored data but a signed-in connection.
 claim never uses saved_state.Database.change except [talk.save]
 claim never uses talk.save except [talk.Session.respond]

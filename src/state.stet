@@ -145,7 +145,8 @@ pub fn State.next_id(edit self, series: Series) -> Int {
     @last_id(other) == if other == series { result } else { (old self).last_id(other) }
   }
 
-  id = (@counters.get(series.name)?.last else 0) + 1
+  last = @counters.get(series.name)?.last else 0
+  id = last.checked_add(1) else panic("a series never reaches 2^63 IDs")
   @counters.put(series.name, Counter { last: id })
   id
 }
