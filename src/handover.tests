@@ -92,6 +92,20 @@ test "someone who works on into another shift keeps their items" {
   expect hospital.list("ann", "INBOX") == ["1 offered ann"]
 }
 
+// NOTES.md asks the owner about this.
+test "an item that nobody took over goes back to its last person, with no handover" {
+  var hospital = with_shifts([("ann", "08:00", "12:00"), ("ann", "20:00", "23:00")])
+  expect hospital.ask("wes", "SEND pharmacist check ward-7") == "OK 1 ann"
+  expect hospital.ask("ann", "ACCEPT 1") == "OK"
+  hospital.set_clock("12:00")
+  expect hospital.list("wes", "UNCOVERED") == ["1 uncovered -"]
+
+  hospital.set_clock("20:00")
+  expect hospital.list("wes", "UNCOVERED") == []
+  expect hospital.list("ann", "HANDOVER pharmacist") == []
+  expect hospital.list("ann", "INBOX") == ["1 accepted ann"]
+}
+
 test "only the holder gets a list, and there has to be one to confirm" {
   var hospital = at_shift_change()
   for person in ["ann", "cora"] {

@@ -111,6 +111,17 @@ fn remove_ann() {
   for person in ["cora", "bob"] { reconnect(person) }
 }
 
+// NOTES.md asks the owner about this.
+test "someone who has left still holds their role until their shift is canceled" {
+  with_porter(() => {
+    remove_ann()
+    expect send("cora", "SEND porter clean ward-7") == "OK 1 ann"
+    expect send("cora", "UNCOVERED") == "OK 0"
+    expect send("cora", "CANCEL 1") == "OK"
+    expect harness.summaries(send("cora", "UNCOVERED")) == ["1 uncovered -"]
+  })
+}
+
 test "a swap can't give a shift to someone who has left" {
   with_porter(() => {
     add_shift("bob", 5h, 8h)
@@ -483,6 +494,22 @@ test "whatever fails, a message that's sent again is stored exactly once" {
     }
 
     expect statuses() == ["offered ann"]
+  })
+}
+
+test "whatever fails, a message is stored if either of two devices is told that it is" {
+  set_time_limit(120s)
+  with_porter(() => {
+    expect send("phone", "LOGIN {token_of("wes")}") == "OK wes"
+    replies = simulate(
+      () => tasks.map(["wes", "phone"], device => send(device, "SEND porter clean ward-7"))
+    )
+    power_loss()
+    start([])
+
+    if replies.has("OK 1 ann") or replies.has("ERR duplicate 1") {
+      expect statuses() == ["offered ann"]
+    }
   })
 }
 
