@@ -6,7 +6,10 @@
 - **How is patient information kept out?** No program can recognize it in free text, so a message has none. It's made of a fixed verb, a count, and names from a catalog that the coordinators keep. If staff need free text, this rule becomes a matter of trust.
 - **May a sender take a message back?** The spec keeps a message until it's accepted and completed, so no.
 - **Who may change the roster?** Only coordinators, even for a swap that both people have agreed to.
-- **Should someone who comes back on duty be reminded of items that they had accepted?** If nobody took those over, they leave the uncovered list and are in that person's INBOX again, but WATCH announces only the items that are still to be accepted.
+- **Should someone who comes back on duty have to confirm the items that they left?** If nobody took those over, they leave the uncovered list and are in that person's INBOX again. HANDOVER doesn't list them, and WATCH announces only those that are still to be accepted, so an accepted one can go unnoticed. They could instead stay uncovered until they're confirmed, which needs a record of when each person went off duty. Or WATCH could announce them, which would repeat them each time that a client connects.
+- **Should the shifts of someone who is taken out of TOKENS still count?** They do until a coordinator cancels them. Till then GAPS shows no gap, and items are offered to someone who can't sign in, and aren't on the uncovered list. The server could instead treat those shifts as gaps, or refuse to start, but then a slip in TOKENS would empty a role or stop the server.
+- **Should each person have a limit on connections?** There's none. Someone who has signed in can slow the server for everyone, with many watchers on a full inbox, or many long listings that they don't read. A limit would also refuse a gateway that signs in many times under one name.
+- **How long should ended shifts be kept?** They're deleted at the next SHIFT. So if one is added while the machine's clock is wrongly far ahead, the shifts that seem to have ended are lost, and have to be entered again. Keeping them for a while would count against the roster's limits.
 
 ## Rules that must always hold
 1. Every open item has exactly one responsible person, who is on duty in its role, or else it's on the uncovered list. It's never both.
@@ -28,5 +31,5 @@
 - A sender can't have two open items with the same role and words, and a roster can't be given the same shift twice, by SHIFT or by SWAP. Each is refused as a `duplicate`.
 - Removing a catalog entry leaves the items that name it as they are.
 - Everyone who can sign in may read any item and any roster.
-- Taking someone out of TOKENS doesn't take them off the roster. A coordinator has to cancel their shifts. SHIFT and SWAP refuse to give them another, with `no_such_person`.
+- SHIFT and SWAP refuse someone who isn't in TOKENS, with `no_such_person`. So a leaver's shifts are replaced by CANCEL and SHIFT.
 - Who is on duty follows the machine's clock.

@@ -94,7 +94,7 @@ An item's line is `item role status person sender sent-at need room [count goods
 | `CANCEL shift` | `OK` |
 | `CATALOG ADD kind name`, `CATALOG REMOVE name` | `OK`. The kind is `room`, `stock` or `equipment` |
 
-After `ERR not_saved`, `ERR maybe_saved` or a lost reply, send the request again. If the first took effect, the second is harmless, and may get a reason such as `duplicate ID`. The exception is a SEND whose item has been completed meanwhile, which SENT shows.
+After `ERR not_saved`, `ERR maybe_saved` or a lost reply, send the request again. If the first took effect, the second is harmless, and may get a reason such as `duplicate ID`. The exceptions are a SEND whose item has been completed meanwhile, which SENT shows, and a change that another coordinator has since altered or undone, which would be made again.
 
 The server closes the connection after a failed LOGIN or an unknown command. It sends `BYE reason` and closes if it's busy or stopping, a line is over 1,024 bytes or takes over 30 seconds to arrive, or a client is silent for 30 seconds before LOGIN or for 30 minutes after it. A watcher may stay silent between lines.
 
@@ -145,7 +145,7 @@ The server closes the connection after a failed LOGIN or an unknown command. It 
 
 Replies and notices are also compared with a plain model on random histories, both directly and through the whole server on a simulated network.
 
-Nothing can stop a coordinator from putting a patient's name in the catalog.
+Nothing can stop a coordinator from putting a patient's name in the catalog or using it for a role, and removing it doesn't erase it from the disk.
 
 ## The code
 In src/, main and talk handle connections, staff signs people in, protocol and replies read and write lines, and commands carries them out. The rules are in roster, scheduling, catalog, mailbox, handover and notices, and state has the stored tables. src/model.tests has the plain model. NOTES.md has the open questions.
