@@ -116,8 +116,8 @@ The server closes the connection after a failed LOGIN or an unknown command. It 
 **The roster**
 - GAPS lists exactly the times in the hours that were asked for when the stored roster has nobody on duty, with the earliest first.
 - SHIFT stores its shift, and drops or changes none that has yet to end. CANCEL removes its shift and no other. SWAP exchanges two people, changes nothing else, and never opens a gap. None of them makes a duplicate shift.
-- A shift is given only to someone on the list of staff. That this list is the names in TOKENS is only tested.
 - The functions behind those three accept every valid request that's within the limits. That a coordinator's request gets that far is only tested.
+- A shift is given only to someone on the list of staff. That this list is the names in TOKENS is only tested.
 
 **Notices**
 - Each time that the server looks on a watcher's behalf, it announces exactly the offered items, and the handovers with items, that weren't waiting at its last look. While a role has a holder, each of its open items is the holder's accepted work or is among those waiting for them.
@@ -128,7 +128,7 @@ The server closes the connection after a failed LOGIN or an unknown command. It 
 - Only someone on the list of coordinators changes the roles, the roster or the catalog.
 - A stored message never changes, and its role, room and goods were among the roles and in the catalog when it was sent. An item goes only when it's accepted and is recorded as completed. The store also checks these on every change.
 - Commands, queries and notices all take their time from one clock, and each query and each look reads the saved data afresh.
-- A request that succeeds gets the reply that was worked out for it, and a command gets it only from the store, after it's saved.
+- A query or a command that succeeds gets the reply that was worked out for it, and a command gets it only from the store, after it's saved.
 
 **Where the proofs stop**
 - They take the libraries' word for how tables behave, how tokens are checked and that a finished save is on disk.

@@ -147,6 +147,13 @@ fn push_until_line(edit connection: listener.Connection, person: Name, edit anno
     is_saved_state(state) and watcher == person and is_the_time(moment)
   }
 
+  // The timer is set from what the last look found.
+  claim before notices.Waiting.stays_true_for(waiting, moment) {
+    is_the_time(moment)
+      and last notices.catch_up(_, _, found, _) returned _
+      and identical(found, waiting)
+  }
+
   claim before listener.Connection.wait_for_more_input_or(_, _, timeout, _) {
     last notices.Waiting.stays_true_for returned wait and wait == timeout
   }
