@@ -2,7 +2,7 @@
 import tasks
 import time
 import server/scenarios { checkpoint, power_loss, send_sigterm, set_disk_fault, start, write_bytes }
-import ./harness { without_times }
+import ./harness { at, without_times }
 import ./model
 
 with scenarios
@@ -11,14 +11,19 @@ const people: List<Text> = ["cora", "ann", "bob", "cy", "wes"]
 
 fn token_of(person: Str) -> Text { "0123456789abcdef-{person}" }
 
+fn tokens_setting(staff: [Text]) -> Text {
+  "TOKENS=" + staff.map(person => "{person}:{token_of(person)}").join(",")
+}
+
+fn with_server(scenario: fn()) { with_staff(people, scenario) }
+
 // Each person has a connection under their own name, and has signed in. Cora is the coordinator.
-fn with_server(scenario: fn()) {
-  tokens = people.map(person => "{person}:{token_of(person)}").join(",")
+fn with_staff(staff: [Text], scenario: fn()) {
   scenarios.run(
     main,
-    settings: ["--listen", "127.0.0.1:8090", "TOKENS={tokens}", "COORDINATORS=cora"],
+    settings: ["--listen", "127.0.0.1:8090", tokens_setting(staff), "COORDINATORS=cora"],
     () => {
-      for person in people { sign_in(person) }
+      for person in staff { sign_in(person) }
       scenario()
     },
   )
@@ -31,6 +36,13 @@ fn sign_in(person: Str) {
 fn reconnect(person: Str) {
   scenarios.close(person)
   sign_in(person)
+}
+
+// Restarts the server with just these people in TOKENS, and signs them in.
+fn restart_with(staff: [Text]) {
+  send_sigterm()
+  start([tokens_setting(staff)])
+  for person in staff { reconnect(person) }
 }
 
 // Sends a request on the named connection, which stays open. Returns the reply, which is empty if
@@ -104,28 +116,10 @@ test "a restart takes away a token or a coordinator's rights" {
   })
 }
 
-// Restarts the server with Ann taken out of TOKENS.
-fn remove_ann() {
-  send_sigterm()
-  start(["TOKENS=cora:{token_of("cora")},bob:{token_of("bob")}"])
-  for person in ["cora", "bob"] { reconnect(person) }
-}
-
-// NOTES.md asks the owner about this.
-test "someone who has left still holds their role until their shift is canceled" {
-  with_porter(() => {
-    remove_ann()
-    expect send("cora", "SEND porter clean ward-7") == "OK 1 ann"
-    expect send("cora", "UNCOVERED") == "OK 0"
-    expect send("cora", "CANCEL 1") == "OK"
-    expect harness.summaries(send("cora", "UNCOVERED")) == ["1 uncovered -"]
-  })
-}
-
 test "a swap can't give a shift to someone who has left" {
   with_porter(() => {
     add_shift("bob", 5h, 8h)
-    remove_ann()
+    restart_with(["cora", "bob"])
     expect send("cora", each("SWAP 1 ann 2 bob", "SWAP 2 bob 1 ann")) == "ERR no_such_person"
     expect without_times(send("cora", "ROSTER porter")) == "OK 2\n1 ann\n2 bob"
 
@@ -398,6 +392,86 @@ test "on a random history, each watcher is told at once of just what the model s
         expect receive("{person}-pager", 100ms).lines().sorted().join("\n") == expected.join("\n")
       }
     }
+  })
+}
+
+// ## Leavers
+
+// Starts at 08:00, with Cora, Ann, Bob and Dee. Each shift is a pharmacist's name and hours.
+fn with_pharmacists(shifts: [(Str, Str, Str)], scenario: fn()) {
+  with_staff(["cora", "ann", "bob", "dee"], () => {
+    set_clock(harness.moment("08:00"))
+    for request in ["ROLE pharmacist", "CATALOG ADD room ward-7"] {
+      expect send("cora", request) == "OK"
+    }
+
+    for index, (person, from, until) in shifts {
+      expect send("cora", "SHIFT pharmacist {person} {at(from)} {at(until)}") == "OK {index + 1}"
+    }
+
+    scenario()
+  })
+}
+
+// Sends a request at just that time of day.
+fn send_at(clock: Str, connection: Str, request: Str) -> Text {
+  set_clock(harness.moment(clock))
+  send(connection, request)
+}
+
+// At 10:00, Ann accepts Dee's item 1 and is then taken out of TOKENS.
+fn ann_accepts_and_leaves() {
+  expect send_at("10:00", "dee", "SEND pharmacist check ward-7") == "OK 1 ann"
+  expect send("ann", "ACCEPT 1") == "OK"
+  restart_with(["cora", "bob", "dee"])
+}
+
+test "a leaver's role passes to whoever else is on duty, who takes over their items" {
+  with_pharmacists([("bob", "08:00", "12:00"), ("ann", "09:00", "16:00")], () => {
+    ann_accepts_and_leaves()
+    expect send("dee", "ROLES") == "OK 1\npharmacist bob"
+    expect send_at("10:00", "dee", "GAPS 6") == "OK 1\npharmacist {at("12:00")} {at("16:00")}"
+    left_behind = "1 pharmacist uncovered - dee {at("10:00")} check ward-7"
+    for query in ["UNCOVERED", "READ 1", "SENT"] {
+      expect send("dee", query) == "OK 1\n{left_behind}"
+    }
+
+    expect send("dee", "SEND pharmacist clean ward-7") == "OK 2 bob"
+    expect without_times(send("bob", "WATCH"))
+      == "OK\n* HANDOVER pharmacist 1\n* ITEM 2 pharmacist offered bob dee clean ward-7"
+    expect send("bob", "HANDOVER pharmacist") == "OK 1 1\n{left_behind}"
+    expect harness.summaries(send("bob", "CONFIRM pharmacist 1")) == ["1 accepted bob"]
+
+    // Her shift is still stored.
+    expect without_times(send("dee", "ROSTER pharmacist")) == "OK 2\n1 bob\n2 ann"
+    expect send("cora", "SWAP 1 bob 2 ann") == "ERR no_such_person"
+    expect send("cora", "CANCEL 2") == "OK"
+  })
+}
+
+test "a leaver's shift is a gap until they're put back, and then their items are theirs again" {
+  with_pharmacists([("ann", "09:00", "16:00")], () => {
+    ann_accepts_and_leaves()
+    expect send("dee", "ROLES") == "OK 1\npharmacist -"
+    expect send_at("10:00", "dee", "GAPS 6") == "OK 1\npharmacist {at("10:00")} {at("16:00")}"
+    expect send("dee", "SEND pharmacist clean ward-7") == "OK 2 -"
+
+    restart_with(["cora", "ann", "bob", "dee"])
+    expect send_at("10:00", "dee", "GAPS 6") == "OK 0"
+    expect harness.summaries(send("ann", "INBOX")) == ["1 accepted ann"]
+    expect harness.summaries(send("dee", "UNCOVERED")) == ["2 uncovered -"]
+    expect harness.summaries(send("ann", "HANDOVER pharmacist")) == ["2 uncovered -"]
+  })
+}
+
+test "a leaver's shift keeps its role in use, and the items that they sent stay open" {
+  with_pharmacists([("ann", "08:00", "16:00")], () => {
+    expect send("cora", "ROLE porter") == "OK"
+    expect send("ann", "SEND porter clean ward-7") == "OK 1 -"
+    restart_with(["cora", "bob", "dee"])
+    expect send("cora", "RETIRE pharmacist") == "ERR in_use"
+    expect send("cora", shift_request("ann", 0s, 1h)) == "ERR no_such_person"
+    expect without_times(send("dee", "UNCOVERED")) == "OK 1\n1 porter uncovered - ann clean ward-7"
   })
 }
 
