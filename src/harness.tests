@@ -6,7 +6,11 @@ import ./protocol
 import ./state { State }
 
 // Cora is the coordinator.
-pub data Hospital { state: State = State {}, now: Moment = moment("08:00") }
+pub data Hospital {
+  state: State = State {},
+  everyone: Set<Text> = Set.of<Text>(["cora", "ann", "bob", "cy", "wes"]),
+  now: Moment = moment("08:00"),
+}
 
 // Writes out a time of day, such as "15:30", on the day of the tests.
 pub fn at(clock: Str) -> Text { "2027-01-07T{clock}:00Z" }
@@ -25,7 +29,7 @@ pub fn Hospital.ask(edit self, person: Name, line: Str) -> Text {
   context = Context {
     person,
     is_coordinator: person == "cora",
-    everyone: Frozen.of(Set.of<Text>(["cora", "ann", "bob", "cy", "wes"])),
+    everyone: Frozen.of(@everyone),
     now: @now,
   }
 

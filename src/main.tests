@@ -364,6 +364,14 @@ fn set_clock(moment: Moment) {
   scenarios.move_clock(moment - Moment.from_ms(checkpoint().at))
 }
 
+// Connects a person's pager, and returns the notices that its WATCH begins with.
+fn start_pager(person: Str) -> Text {
+  expect send("{person}-pager", "LOGIN {token_of(person)}") == "OK {person}"
+  reply = without_times(send("{person}-pager", "WATCH"))
+  expect reply.lines()[0] == "OK"
+  reply.lines()[1..].join("\n")
+}
+
 // Nothing here waits for long, so a watcher that only heard at its next routine look would fail.
 test "on a random history, each watcher is told at once of just what the model says" (seed: u32) {
   set_time_limit(120s)
@@ -371,10 +379,7 @@ test "on a random history, each watcher is told at once of just what the model s
   with_server(() => {
     set_clock(harness.moment("08:00"))
     for request in harness.setup { expect send("cora", request) == "OK" }
-    for person in model.people {
-      expect send("{person}-pager", "LOGIN {token_of(person)}") == "OK {person}"
-      expect send("{person}-pager", "WATCH") == "OK"
-    }
+    for person in model.people { expect start_pager(person) == "" }
 
     for step in history {
       match step.event {
@@ -383,13 +388,26 @@ test "on a random history, each watcher is told at once of just what the model s
         :clock_reaches(moment) => {
           // Skip most of the hour. A request has each watcher set its timer by the new clock.
           set_clock(moment - 5s)
-          for person in model.people { expect send("{person}-pager", "INBOX").starts_with("OK ") }
+          for person, _ in step.notices {
+            expect send("{person}-pager", "INBOX").starts_with("OK ")
+          }
+
           scenarios.wait(5s)
+        }
+        :restart(everyone) => {
+          restart_with(everyone)
+          for person, _ in step.notices { scenarios.close("{person}-pager") }
         }
       }
 
       for person, expected in step.notices {
-        expect receive("{person}-pager", 100ms).lines().sorted().join("\n") == expected.join("\n")
+        heard = if step.event is :restart(_) {
+          start_pager(person)
+        } else {
+          receive("{person}-pager", 100ms)
+        }
+
+        expect heard.lines().sorted().join("\n") == expected.join("\n")
       }
     }
   })

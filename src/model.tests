@@ -17,16 +17,19 @@ data ModelList { id: Int, to: Name, items: List<Int>, is_confirmed: Bool = false
 // The ID of a shift or an item is its position plus one.
 data Model {
   hour: Int = 0,
+  leavers: List<Name> = [],  // those who are out of TOKENS
   shifts: List<ModelShift> = [],
   items: List<ModelItem> = [],
   lists: Map<Text, ModelList> = Map(),
   list_count: Int = 0,
 }
 
+fn Model.staff(self) -> List<Name> { people.filter(person => not @leavers.has(person)) }
+
 fn Model.on_duty(self, role: Str, hour: Int) -> List<ModelShift> {
-  @shifts.filter(
-    shift => shift.role == role and not shift.is_canceled and shift.start <= hour < shift.end
-  )
+  @shifts
+    .filter(shift => not shift.is_canceled and not @leavers.has(shift.person))
+    .filter(shift => shift.role == role and shift.start <= hour < shift.end)
 }
 
 fn Model.holder(self, role: Str) -> Name? {
@@ -120,7 +123,10 @@ data Watcher {
   seen: Model = Model {},
 }
 
-pub type Event = request(person: Name, line: Text, reply: Text) | clock_reaches(Moment)
+pub type Event =
+  | request(person: Name, line: Text, reply: Text)
+  | clock_reaches(Moment)
+  | restart(everyone: List<Text>)
 
 // Something that happened, and what it should bring to each person who is watching.
 pub data Step { event: Event, notices: Map<Name, List<Text>> }
@@ -135,8 +141,11 @@ data Trial {
 }
 
 fn Trial.new(seed: u32) -> Trial {
-  watchers = people.flat_map(person => [false, true].map(is_slow => Watcher { person, is_slow }))
-  Trial { hospital: harness.with_shifts([]), watchers, rng: random.new(seed) }
+  Trial { hospital: harness.with_shifts([]), watchers: new_watchers(people), rng: random.new(seed) }
+}
+
+fn new_watchers(staff: [Name]) -> List<Watcher> {
+  staff.flat_map(person => [false, true].map(is_slow => Watcher { person, is_slow }))
 }
 
 fn Trial.ask(edit self, person: Name, line: Str) -> Text {
@@ -155,6 +164,12 @@ fn Trial.pick_person(edit self, likely: Name?) -> Name {
   if likely is some(person) and @rng.below(4) > 0 { person } else { people[@rng.below(3)] }
 }
 
+// A leaver can't send a request, so Wes sends it.
+fn Trial.pick_caller(edit self, likely: Name?) -> Name {
+  person = @pick_person(likely)
+  if @model.leavers.has(person) { "wes" } else { person }
+}
+
 // Picks one of the last few of `count` positions.
 fn Trial.pick_recent(edit self, count: Int) -> Int { count - 1 - @rng.below(min(count, 5)) }
 
@@ -162,9 +177,9 @@ fn Trial.add_shift(edit self, role: Text) {
   start = @model.hour - 1 + @rng.below(4)
   shift = ModelShift { role, person: @pick_person(none), start, end: start + 1 + @rng.below(5) }
   line = "SHIFT {role} {shift.person} {time_of(shift.start)} {time_of(shift.end)}"
-  if @check("cora", line, shift.end > @model.hour and not @model.shifts.has(shift)) {
-    @model.shifts.push(shift)
-  }
+  is_allowed =
+    shift.end > @model.hour and not @model.shifts.has(shift) and @model.staff().has(shift.person)
+  if @check("cora", line, is_allowed) { @model.shifts.push(shift) }
 }
 
 fn Trial.cancel(edit self) {
@@ -183,6 +198,7 @@ fn Trial.swap(edit self) {
   is_allowed = @model.has_shift(a)
     and @model.has_shift(b)
     and first != second
+    and [first, second].all(person => @model.staff().has(person))
     and [a, b].all(index => swapped.count(shift => shift == swapped[index]) == 1)
   if @check("cora", "SWAP {a + 1} {first} {b + 1} {second}", is_allowed) { @model.shifts = swapped }
 }
@@ -197,7 +213,7 @@ fn Trial.send(edit self, role: Text) {
 fn Trial.work_on_item(edit self) {
   index = @pick_recent(@model.items.size)
   item = copy @model.items[index]
-  person = @pick_person(copy item.owner)
+  person = @pick_caller(copy item.owner)
   is_theirs = not item.is_done and @model.responsible(item) == person
   match @rng.below(3) {
     0 => expect summaries(@ask(person, "READ {index + 1}")) == @model.describe([index + 1])
@@ -211,7 +227,7 @@ fn Trial.work_on_item(edit self) {
 }
 
 fn Trial.prepare(edit self, role: Text) {
-  person = @pick_person(@model.holder(role))
+  person = @pick_caller(@model.holder(role))
   if @model.holder(role) != person {
     expect @ask(person, "HANDOVER {role}") == "ERR not_holder"
     return
@@ -230,7 +246,7 @@ fn Trial.prepare(edit self, role: Text) {
 
 fn Trial.confirm(edit self, role: Text) {
   list = copy (@model.lists.get(role) else return)
-  person = @pick_person(copy list.to)
+  person = @pick_caller(copy list.to)
   id = if @rng.below(5) == 0 { list.id - 1 } else { list.id }
   is_allowed =
     id == list.id and person == list.to and @model.holder(role) == person and not list.is_confirmed
@@ -250,9 +266,22 @@ fn Trial.confirm(edit self, role: Text) {
   expect summaries(@ask(person, "CONFIRM {role} {id}")) == @model.describe(moved)
 }
 
+// Takes people out of TOKENS or puts them back. Each watcher then connects afresh.
+fn Trial.restart(edit self) {
+  @model.leavers = []
+  var everyone: List<Text> = ["cora", "wes"]
+  for person in people {
+    if @rng.below(4) == 0 { @model.leavers.push(person) } else { everyone.push(person) }
+  }
+
+  @hospital.everyone = Set.of(everyone)
+  @watchers = new_watchers(@model.staff())
+  @event = :restart(everyone)
+}
+
 fn Trial.step(edit self) {
   role = roles[@rng.below(2)]
-  match @rng.below(20) {
+  match @rng.below(21) {
     0..=2 => @add_shift(role)
     3 => if not @model.shifts.is_empty() { @cancel() }
     4 => if not @model.shifts.is_empty() { @swap() }
@@ -260,6 +289,7 @@ fn Trial.step(edit self) {
     8..=11 => if not @model.items.is_empty() { @work_on_item() }
     12..=14 => @prepare(role)
     15..=17 => @confirm(role)
+    18 => @restart()
     else => {
       @model.hour += 1
       @hospital.now = moment_of(@model.hour)
@@ -272,7 +302,7 @@ fn Trial.compare(edit self) {
   model = @model
   var listed = @hospital.list("wes", "UNCOVERED")
   expect listed == model.describe(model.open_ids(item => model.responsible(item) is none))
-  for person in people {
+  for person in model.staff() {
     inbox = @hospital.list(person, "INBOX")
     expect inbox == model.describe(model.open_ids(item => model.responsible(item) == person))
     listed += inbox
@@ -321,7 +351,8 @@ pub fn checked_history(seed: u32, steps: Int) -> List<Step> {
     trial.compare()
     trial.compare_notices()
     if replace(edit trial.event, none) is some(event) {
-      told = Map.of(people, person => (person, trial.model.notices(earlier, person)))
+      seen = if event is :restart(_) { Model {} } else { earlier }
+      told = Map.of(trial.model.staff(), person => (person, trial.model.notices(seen, person)))
       history.push(Step { event, notices: told })
     }
   }

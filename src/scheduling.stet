@@ -266,6 +266,6 @@ fn gaps_of_role(state: State, role: Name, from: Moment, until: Moment) -> List<(
   roster.gaps(state.shifts_of(role), from, until).map(gap => (role, gap))
 }
 
-spec fn shows_gap(gaps: [(Name, Gap)], role: Name, moment: Moment) -> Bool {
+pub spec fn shows_gap(gaps: [(Name, Gap)], role: Name, moment: Moment) -> Bool {
   any (named, gap) in gaps { named == role and gap.start <= moment < gap.end }
 }
