@@ -7,15 +7,14 @@
 - **May a sender take a message back?** The spec keeps a message until it's accepted and completed, so no.
 - **Who may change the roster?** Only coordinators, even for a swap that both people have agreed to.
 - **Should someone who comes back on duty have to confirm the items that they left?** If nobody took those over, they leave the uncovered list and are in that person's INBOX again. HANDOVER doesn't list them, and WATCH announces only those that are still to be accepted, so an accepted one can go unnoticed. They could instead stay uncovered until they're confirmed, which needs a record of when each person went off duty. Or WATCH could announce them, which would repeat them each time that a client connects.
-- **Should the shifts of someone who is taken out of TOKENS still count?** They do until a coordinator cancels them. Till then GAPS shows no gap, and items are offered to someone who can't sign in, and aren't on the uncovered list. The server could instead treat those shifts as gaps, or refuse to start, but then a slip in TOKENS would empty a role or stop the server.
 - **Should each person have a limit on connections?** There's none. Someone who has signed in can slow the server for everyone, with many watchers on a full inbox, or many long listings that they don't read. A limit would also refuse a gateway that signs in many times under one name.
 - **How long should ended shifts be kept?** They're deleted at the next SHIFT. So if one is added while the machine's clock is wrongly far ahead, the shifts that seem to have ended are lost, and have to be entered again. Keeping them for a while would count against the roster's limits.
 
 ## Rules that must always hold
-1. Every open item has exactly one responsible person, who is on duty in its role, or else it's on the uncovered list. It's never both.
+1. Every open item has exactly one responsible person, who is on duty in its role and can sign in, or else it's on the uncovered list. It's never both.
 2. An item stays open until the person responsible for it has accepted it and then completed it. Reading it never closes it.
 3. An item changes hands only when the incoming person confirms a handover list that has it. Later arrivals are offered separately.
-4. The gaps that I'm shown are exactly the times when nobody is on the roster.
+4. The gaps that I'm shown are exactly the times when nobody who can sign in is on the roster.
 5. Once the server has said OK, it doesn't forget, even if the power fails.
 6. Nothing that staff type about a patient can be stored.
 7. Nobody acts without signing in, and only a coordinator changes the roles, the roster or the catalog.
@@ -31,5 +30,7 @@
 - A sender can't have two open items with the same role and words, and a roster can't be given the same shift twice, by SHIFT or by SWAP. Each is refused as a `duplicate`.
 - Removing a catalog entry leaves the items that name it as they are.
 - Everyone who can sign in may read any item and any roster.
+- A leaver's shift stays stored. ROSTER lists it, CANCEL removes it, it counts against the limits, and RETIRE is `in_use`. The items that a leaver sent stay open.
+- When a leaver is put back in TOKENS, their shifts count again, and any items that nobody took over are theirs again.
 - SHIFT and SWAP refuse someone who isn't in TOKENS, with `no_such_person`. So a leaver's shifts are replaced by CANCEL and SHIFT.
 - Who is on duty follows the machine's clock.

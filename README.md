@@ -6,7 +6,7 @@ A TCP server for reaching whoever is covering a hospital role, such as the night
     export TOKENS=cora:example-token-for-cora,ann:example-token-for-ann,bob:example-token-for-bob
     COORDINATORS=cora DATA=data tmp/main --listen 127.0.0.1:9000
 
-- `TOKENS` has everyone's name and token. Make each real token from 16 random bytes, as `openssl rand -hex 16` does.
+- `TOKENS` has everyone's name and token. Make each real token from 16 random bytes, as `openssl rand -hex 16` does. A shift puts its person on duty only while they're in TOKENS. So once a leaver is taken out, their open items are uncovered until a holder confirms them, and the time that only they were to cover is a gap.
 - `COORDINATORS` names the people who keep the roles, the roster and the catalog. Restart the server to change either list.
 - `DATA` is the folder that it saves to.
 
@@ -102,9 +102,9 @@ The server closes the connection after a failed LOGIN or an unknown command. It 
 
 ## What's proved
 **Responsibility**
-- At any moment, an open item is either on the uncovered list or in exactly one inbox, whose owner is on duty in the item's role. INBOX and UNCOVERED reply with a line for every item on those lists.
+- At any moment, an open item is either on the uncovered list or in exactly one inbox, whose owner is on duty in the item's role and is on the list of staff. INBOX and UNCOVERED reply with a line for every item on those lists.
 - An item's line shows its true status, and the person who is responsible for it.
-- A role has a holder whenever the stored roster has anyone on duty in it. It's the person whose shift began last, or in a tie, was added last.
+- A role has a holder exactly when someone on the list of staff has a shift under way in it. Of those people, it's the one whose shift began last, or in a tie, was added last.
 - SEND succeeds exactly when the message is valid, new and within the limits. The item is in the caller's name, and is offered to the holder, in whose inbox it is at once. It's uncovered only if nobody is on duty.
 
 **Accepting, completing and handing over**
@@ -114,10 +114,10 @@ The server closes the connection after a failed LOGIN or an unknown command. It 
 - The holder can confirm their latest list once. That transfers every open item on it and touches no other, and nothing else makes an item change hands. The reply lists exactly the items that moved, and each is then in the holder's inbox.
 
 **The roster**
-- GAPS lists exactly the times in the hours that were asked for when the stored roster has nobody on duty, with the earliest first.
+- GAPS lists exactly the times in the hours that were asked for when nobody on the list of staff has a shift, with the earliest first.
 - SHIFT stores its shift, and drops or changes none that has yet to end. CANCEL removes its shift and no other. SWAP exchanges two people, changes nothing else, and never opens a gap. None of them makes a duplicate shift.
 - The functions behind those three accept every valid request that's within the limits. That a coordinator's request gets that far is only tested.
-- A shift is given only to someone on the list of staff. That this list is the names in TOKENS is only tested.
+- A shift or an item is given only to someone on the list of staff. Commands, queries and notices all go by that list. That it's the names in TOKENS is only tested.
 
 **Notices**
 - Each time that the server looks on a watcher's behalf, it announces exactly the offered items, and the handovers with items, that weren't waiting at its last look. While a role has a holder, each of its open items is the holder's accepted work or is among those waiting for them.
@@ -143,7 +143,7 @@ The server closes the connection after a failed LOGIN or an unknown command. It 
 - That tokens, and the words of a refused request, reach neither the disk nor the log.
 - The limits other than SEND's. test/largest.py runs the built server at all of them.
 
-Replies and notices are also compared with a plain model on random histories, both directly and through the whole server on a simulated network.
+Replies and notices are also compared with a plain model on random histories, in which people leave and are put back, both directly and through the whole server on a simulated network.
 
 Nothing can stop a coordinator from putting a patient's name in the catalog or using it for a role, and removing it doesn't erase it from the disk.
 

@@ -3,7 +3,7 @@ import ./catalog
 import ./handover
 import ./items { Message }
 import ./mailbox
-import ./names { ItemId, Name, ShiftId }
+import ./names { Everyone, ItemId, Name, ShiftId }
 import ./protocol { AdminCommand, Command, Query }
 import ./rejection { Rejection }
 import ./replies { listing }
@@ -11,12 +11,7 @@ import ./scheduling
 import ./state { State }
 
 // Who is asking, and when.
-pub data Context {
-  person: Name,
-  is_coordinator: Bool,
-  everyone: Frozen<Set<Text>>,  // all who can sign in
-  now: Moment,
-}
+pub data Context { person: Name, is_coordinator: Bool, everyone: Everyone, now: Moment }
 
 fn Context.check_person(self, person: Name) {
   if not @everyone.has(person) { fail Rejection.no_such_person }
@@ -38,7 +33,7 @@ pub fn run(edit state: State, context: Context, command: Command) -> Text {
     if (old state).items.row(id) is some(item) and state.items.row(id) is none {
       command == :complete(id)
         and item.is_accepted
-        and mailbox.answers_for(old state, context.person, item, context.now)
+        and mailbox.answers_for(old state, context.everyone, context.person, item, context.now)
     }
   }
 
@@ -69,7 +64,7 @@ pub fn run(edit state: State, context: Context, command: Command) -> Text {
       item.is_accepted
         and item.owner == context.person
         and ((command == :accept(id)
-            and mailbox.answers_for(old state, context.person, was, context.now))
+            and mailbox.answers_for(old state, context.everyone, context.person, was, context.now))
           or confirms(old state, context, command, id))
     }
   }
@@ -120,6 +115,16 @@ pub fn run(edit state: State, context: Context, command: Command) -> Text {
     }
   }
 
+  // A swap never opens a gap.
+  claim if command is :admin(:swap_shifts(_, _)) {
+    every role: Name {
+      every moment: Moment {
+        state.is_covered(context.everyone, role, moment)
+          == (old state).is_covered(context.everyone, role, moment)
+      }
+    }
+  }
+
   // SEND takes every valid message, and its reply says who has it.
   claim if command is :send(role, duty) {
     succeeds == mailbox.can_send(old state, Message { role, sender: context.person, duty })
@@ -127,7 +132,7 @@ pub fn run(edit state: State, context: Context, command: Command) -> Text {
         any id: ItemId {
           (old state).items.row(id) is none
             and state.items.row(id) is some(item)
-            and item.owner == (old state).holder(role, context.now)
+            and item.owner == (old state).holder(context.everyone, role, context.now)
             and result == replies.receipt(id, item.owner)
         }
       }
@@ -136,37 +141,48 @@ pub fn run(edit state: State, context: Context, command: Command) -> Text {
   // **Rule 3.** HANDOVER shows the holder the list that CONFIRM will use, with its number.
   claim if command is :prepare_handover(role) {
     succeeds
-        == ((old state).roles.has(role) and (old state).holder(role, context.now) == context.person)
+        == ((old state).roles.has(role)
+          and (old state).holder(context.everyone, role, context.now) == context.person)
       and if succeeds {
         state.handovers.row(role) is some(list)
           and list.items == handover.items_due(old state, role, context.person)
-          and result
-            == replies.handover_listing(list.id, mailbox.look_up(state, list.items, context.now))
+          and result == replies.handover_listing(
+            list.id,
+            mailbox.look_up(state, context.everyone, list.items, context.now),
+          )
       }
   }
 
   // The responsible person can always accept an item, and then complete it.
   claim if command is :accept(id) and (old state).items.row(id) is some(item) {
-    succeeds == mailbox.answers_for(old state, context.person, item, context.now)
+    succeeds == mailbox.answers_for(old state, context.everyone, context.person, item, context.now)
       and if succeeds { state.items.row(id)?.is_accepted == true }
   }
 
   claim if command is :complete(id) and (old state).items.row(id) is some(item) {
     succeeds
-        == (item.is_accepted and mailbox.answers_for(old state, context.person, item, context.now))
+        == (item.is_accepted
+          and mailbox.answers_for(old state, context.everyone, context.person, item, context.now))
       and if succeeds { state.items.row(id) is none }
   }
 
   // The holder can always confirm their list.
   claim if command is :confirm_handover(role, list_id) {
-    succeeds == handover.can_confirm(old state, context.person, role, list_id, context.now)
+    succeeds == handover.can_confirm(
+      old state,
+      context.everyone,
+      context.person,
+      role,
+      list_id,
+      context.now,
+    )
   }
 
   // **Rule 3.** CONFIRM's reply lists exactly the items that changed hands.
   claim if succeeds and command is :confirm_handover(role, _) and (old state).is_valid() {
     (old state).handovers.row(role) is some(list) and {
       moved = list.items.filter(id => (old state).items.row(id) is not none)
-      result == replies.item_listing(mailbox.look_up(state, moved, context.now))
+      result == replies.item_listing(mailbox.look_up(state, context.everyone, moved, context.now))
         and every id: ItemId {
           moved.has(id) == (state.items.row(id)?.owner != (old state).items.row(id)?.owner)
         }
@@ -179,24 +195,33 @@ pub fn run(edit state: State, context: Context, command: Command) -> Text {
       run_admin(edit state, context, admin_command)
     }
     :send(role, duty) => {
-      id = mailbox.send(edit state, Message { role, sender: context.person, duty }, context.now)
+      id = mailbox.send(
+        edit state,
+        context.everyone,
+        Message { role, sender: context.person, duty },
+        context.now,
+      )
       replies.receipt(id, state.items.get(id)?.owner)
     }
     :accept(id) => {
-      mailbox.accept(edit state, context.person, id, context.now)
+      mailbox.accept(edit state, context.everyone, context.person, id, context.now)
       "OK"
     }
     :complete(id) => {
-      mailbox.complete(edit state, context.person, id, context.now)
+      mailbox.complete(edit state, context.everyone, context.person, id, context.now)
       "OK"
     }
     :prepare_handover(role) => {
-      list = handover.prepare(edit state, context.person, role, context.now)
-      replies.handover_listing(list.id, mailbox.look_up(state, list.items, context.now))
+      list = handover.prepare(edit state, context.everyone, context.person, role, context.now)
+      replies.handover_listing(
+        list.id,
+        mailbox.look_up(state, context.everyone, list.items, context.now),
+      )
     }
     :confirm_handover(role, list_id) => {
-      transferred = handover.confirm(edit state, context.person, role, list_id, context.now)
-      item_listing(state, transferred, context.now)
+      transferred =
+        handover.confirm(edit state, context.everyone, context.person, role, list_id, context.now)
+      item_listing(state, context, transferred)
     }
   }
 }
@@ -204,7 +229,7 @@ pub fn run(edit state: State, context: Context, command: Command) -> Text {
 // Whether the role's holder is confirming their own list, and it has this item.
 spec fn confirms(state: State, context: Context, command: Command, id: ItemId) -> Bool {
   command is :confirm_handover(role, list_id)
-    and handover.can_confirm(state, context.person, role, list_id, context.now)
+    and handover.can_confirm(state, context.everyone, context.person, role, list_id, context.now)
     and state.handovers.row(role) is some(list)
     and list.items.has(id)
 }
@@ -237,34 +262,45 @@ pub fn answer(state: State, context: Context, query: Query) -> Text {
   claim if query is :inbox {
     succeeds
       and result == replies.item_listing(
-        mailbox.look_up(state, mailbox.inbox(state, context.person, context.now), context.now)
+        mailbox.look_up(
+          state,
+          context.everyone,
+          mailbox.inbox(state, context.everyone, context.person, context.now),
+          context.now,
+        )
       )
   }
 
   claim if query is :uncovered {
     succeeds
       and result == replies.item_listing(
-        mailbox.look_up(state, mailbox.uncovered(state, context.now), context.now)
+        mailbox.look_up(
+          state,
+          context.everyone,
+          mailbox.uncovered(state, context.everyone, context.now),
+          context.now,
+        )
       )
   }
 
   claim if query is :read(id) {
     succeeds == mailbox.is_stored(state, id)
       and if succeeds {
-        result == replies.item_listing(mailbox.look_up(state, [id], context.now))
+        result == replies.item_listing(mailbox.look_up(state, context.everyone, [id], context.now))
       }
   }
 
   // **Rule 4.** GAPS replies with all the gaps in the hours that were asked for.
   claim if query is :gaps(hours, only) {
     from = context.now.round_down(1s)
-    if scheduling.gaps(state, only, from, from + 1h * hours) returns gaps {
+    if scheduling.gaps(state, context.everyone, only, from, from + 1h * hours) returns gaps {
       succeeds and result == replies.gap_listing(gaps)
     }
   }
 
   // **Rule 1.** An open item stays off the uncovered list only if someone can attend to it.
-  claim if query is :uncovered and mailbox.uncovered(state, context.now) returns listed {
+  claim if query is :uncovered
+      and mailbox.uncovered(state, context.everyone, context.now) returns listed {
     every id: ItemId {
       if state.items.row(id) is some(item) and not listed.has(id) {
         item.owner is some(owner)
@@ -276,7 +312,7 @@ pub fn answer(state: State, context: Context, query: Query) -> Text {
   // **Rule 4.** A time is shown as a gap exactly when nobody could attend to the role.
   claim if query is :gaps(hours, only) {
     from = context.now.round_down(1s)
-    if scheduling.gaps(state, only, from, from + 1h * hours) returns gaps {
+    if scheduling.gaps(state, context.everyone, only, from, from + 1h * hours) returns gaps {
       every role: Name {
         every moment: Moment {
           if state.roles.has(role)
@@ -293,24 +329,27 @@ pub fn answer(state: State, context: Context, query: Query) -> Text {
   now = context.now
   match query {
     :roles => listing(
-      state.roles.all().keys().map(role => replies.role_line(role, state.holder(role, now)))
+      state.roles.all()
+        .keys()
+        .map(role => replies.role_line(role, state.holder(context.everyone, role, now)))
     )
     :roster(role) => listing(
       scheduling.upcoming_shifts(state, role, now)
         .map(((id, shift)) => replies.shift_line(id, shift))
     )
     :catalog => listing(state.catalog.all().map(row => "{row.value().kind.name} {row.key()}"))
-    :inbox => item_listing(state, mailbox.inbox(state, context.person, now), now)
-    :uncovered => item_listing(state, mailbox.uncovered(state, now), now)
+    :inbox =>
+      item_listing(state, context, mailbox.inbox(state, context.everyone, context.person, now))
+    :uncovered => item_listing(state, context, mailbox.uncovered(state, context.everyone, now))
     :read(id) => {
-      found = mailbox.look_up(state, [id], now)
+      found = mailbox.look_up(state, context.everyone, [id], now)
       if found.is_empty() { fail Rejection.no_such_item }
       replies.item_listing(found)
     }
-    :sent => item_listing(state, mailbox.sent_by(state, context.person), now)
+    :sent => item_listing(state, context, mailbox.sent_by(state, context.person))
     :gaps(hours, only) => {
       from = now.round_down(1s)
-      replies.gap_listing(scheduling.gaps(state, only, from, from + 1h * hours))
+      replies.gap_listing(scheduling.gaps(state, context.everyone, only, from, from + 1h * hours))
     }
   }
 }
@@ -332,6 +371,6 @@ spec fn can_attend(
   }
 }
 
-fn item_listing(state: State, ids: [ItemId], now: Moment) -> Text {
-  replies.item_listing(mailbox.look_up(state, ids, now))
+fn item_listing(state: State, context: Context, ids: [ItemId]) -> Text {
+  replies.item_listing(mailbox.look_up(state, context.everyone, ids, context.now))
 }

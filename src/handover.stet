@@ -2,7 +2,7 @@
 // person takes on only what they've seen.
 import ./items { Item }
 import ./mailbox
-import ./names { HandoverId, ItemId, Name }
+import ./names { Everyone, HandoverId, ItemId, Name }
 import ./rejection { Rejection }
 import ./state { Handover, State }
 
@@ -23,8 +23,15 @@ pub fn items_due(state: State, role: Name, holder: Name) -> List<ItemId> {
 }
 
 // Builds the list for the role's holder to confirm. It replaces any other list for the role.
-pub fn prepare(edit state: State, person: Name, role: Name, now: Moment) -> Handover {
-  claim succeeds == ((old state).roles.has(role) and (old state).holder(role, now) == person)
+pub fn prepare(
+  edit state: State,
+  everyone: Everyone,
+  person: Name,
+  role: Name,
+  now: Moment,
+) -> Handover {
+  claim succeeds
+    == ((old state).roles.has(role) and (old state).holder(everyone, role, now) == person)
   claim identical(state, State {
     ..old state,
     handovers: state.handovers,
@@ -46,7 +53,7 @@ pub fn prepare(edit state: State, person: Name, role: Name, now: Moment) -> Hand
 
   claim if succeeds and (old state).is_valid() { state.is_valid() }
 
-  check_holder(state, person, role, now)
+  check_holder(state, everyone, person, role, now)
   due = items_due(state, role, person)
 
   // A second look at an unchanged list, perhaps from another device, doesn't spoil the first.
@@ -65,13 +72,14 @@ pub fn prepare(edit state: State, person: Name, role: Name, now: Moment) -> Hand
 // Transfers the items on the list that are still open, and returns them. That also accepts them.
 pub fn confirm(
   edit state: State,
+  everyone: Everyone,
   person: Name,
   role: Name,
   list_id: HandoverId,
   now: Moment,
 ) -> List<ItemId> {
   spec saved = (old state).handovers.row(role)
-  claim succeeds == can_confirm(old state, person, role, list_id, now)
+  claim succeeds == can_confirm(old state, everyone, person, role, list_id, now)
 
   // **Rule 3.** Every open item on the list is transferred, and every other is left as it was.
   claim every id: ItemId {
@@ -100,13 +108,13 @@ pub fn confirm(
       (old state).items.row(id)?.owner != person
         and state.items.row(id) is some(item)
         and item.message.role == role
-        and mailbox.answers_for(state, person, item, now)
+        and mailbox.answers_for(state, everyone, person, item, now)
     }
   }
 
   claim if succeeds and (old state).is_valid() { state.is_valid() }
 
-  check_holder(state, person, role, now)
+  check_holder(state, everyone, person, role, now)
   list = state.handovers.get(role) else fail Rejection.stale_list
   if list.id != list_id or list.to != person { fail Rejection.stale_list }
   if list.is_confirmed { fail Rejection.already_confirmed }
@@ -135,13 +143,14 @@ pub fn confirm(
 
 pub spec fn can_confirm(
   state: State,
+  everyone: Everyone,
   person: Name,
   role: Name,
   list_id: HandoverId,
   now: Moment,
 ) -> Bool {
   state.roles.has(role)
-    and state.holder(role, now) == person
+    and state.holder(everyone, role, now) == person
     and state.handovers.row(role) is some(list)
     and list.id == list_id
     and list.to == person
@@ -153,7 +162,7 @@ spec fn taken_over(row: Item?, person: Name) -> Item? {
   Item { ..item, owner: person, is_accepted: true }
 }
 
-fn check_holder(state: State, person: Name, role: Name, now: Moment) {
+fn check_holder(state: State, everyone: Everyone, person: Name, role: Name, now: Moment) {
   state.check_role(role)
-  if state.holder(role, now) != person { fail Rejection.not_holder }
+  if state.holder(everyone, role, now) != person { fail Rejection.not_holder }
 }

@@ -1,14 +1,14 @@
 // Runs requests on a plain State, as talk.stet does, but with no network or disk.
 import time
 import ./commands { Context }
-import ./names { Name }
+import ./names { Everyone, Name }
 import ./protocol
 import ./state { State }
 
 // Cora is the coordinator.
 pub data Hospital {
   state: State = State {},
-  everyone: Set<Text> = Set.of<Text>(["cora", "ann", "bob", "cy", "wes"]),
+  everyone: Everyone = Frozen.of(Set.of<Text>(["cora", "ann", "bob", "cy", "wes"])),
   now: Moment = moment("08:00"),
 }
 
@@ -26,12 +26,7 @@ pub fn without_times(reply: Str) -> Text {
 pub fn Hospital.set_clock(edit self, clock: Str) { @now = moment(clock) }
 
 pub fn Hospital.ask(edit self, person: Name, line: Str) -> Text {
-  context = Context {
-    person,
-    is_coordinator: person == "cora",
-    everyone: Frozen.of(@everyone),
-    now: @now,
-  }
+  context = Context { person, is_coordinator: person == "cora", everyone: @everyone, now: @now }
 
   var draft = copy @state
   reply = respond(edit draft, context, line) catch reason { return "ERR {reason.words()}" }

@@ -1,6 +1,6 @@
 // Takes an item from its sending to its completion, and says who is responsible for it meanwhile.
 import ./items { Completed, Item, Listed, Message, Status }
-import ./names { ItemId, Name }
+import ./names { Everyone, ItemId, Name }
 import ./rejection { Rejection }
 import ./state { State }
 
@@ -9,7 +9,7 @@ const max_open_items_per_sender = 200
 const max_completed_items_per_sender = 200  // Older ones are forgotten.
 
 // Stores a message, and offers it to the role's holder if there is one.
-pub fn send(edit state: State, message: Message, now: Moment) -> ItemId {
+pub fn send(edit state: State, everyone: Everyone, message: Message, now: Moment) -> ItemId {
   claim succeeds == can_send(old state, message)
   claim if succeeds and (old state).is_valid() { state.is_valid() }
   claim if succeeds {
@@ -18,15 +18,16 @@ pub fn send(edit state: State, message: Message, now: Moment) -> ItemId {
       and state.items.row(result) is some(item)
       and item.message == message
       and item.sent_at == now
-      and item.owner == (old state).holder(message.role, now)
+      and item.owner == (old state).holder(everyone, message.role, now)
       and not item.is_accepted
   }
 
   // It's in the holder's inbox at once, and is uncovered only if nobody at all is on duty.
   claim if succeeds and state.items.row(result) is some(item) {
-    match (old state).holder(message.role, now) {
-      some(holder) => answers_for(state, holder, item, now)
-      none => nobody_answers_for(state, item, now) and not state.is_covered(message.role, now)
+    match (old state).holder(everyone, message.role, now) {
+      some(holder) => answers_for(state, everyone, holder, item, now)
+      none => nobody_answers_for(state, everyone, item, now)
+        and not state.is_covered(everyone, message.role, now)
     }
   }
 
@@ -44,7 +45,7 @@ pub fn send(edit state: State, message: Message, now: Moment) -> ItemId {
     fail Rejection.full
   }
 
-  owner = state.holder(message.role, now)
+  owner = state.holder(everyone, message.role, now)
   id = ItemId(state.next_id(:item))
   state.items.insert(id, Item { message, sent_at: now, owner })
   id
@@ -59,28 +60,29 @@ pub spec fn can_send(state: State, message: Message) -> Bool {
     and state.items.rows_with(it => it.sender, message.sender).size() < 200
 }
 
-pub fn accept(edit state: State, person: Name, id: ItemId, now: Moment) {
+pub fn accept(edit state: State, everyone: Everyone, person: Name, id: ItemId, now: Moment) {
   claim succeeds
-    == ((old state).items.row(id) is some(item) and answers_for(old state, person, item, now))
+    == ((old state).items.row(id) is some(item)
+      and answers_for(old state, everyone, person, item, now))
   claim if succeeds and (old state).items.row(id) is some(item) {
     state.items.row(id) == Item { ..item, is_accepted: true }
   }
 
   claim if succeeds and (old state).is_valid() { state.is_valid() }
 
-  item = own_item(state, person, id, now)
+  item = own_item(state, everyone, person, id, now)
   state.items.put(id, Item { ..item, is_accepted: true })
 }
 
-pub fn complete(edit state: State, person: Name, id: ItemId, now: Moment) {
+pub fn complete(edit state: State, everyone: Everyone, person: Name, id: ItemId, now: Moment) {
   claim succeeds
     == ((old state).items.row(id) is some(item)
       and item.is_accepted
-      and answers_for(old state, person, item, now))
+      and answers_for(old state, everyone, person, item, now))
   claim if succeeds { state.items.row(id) is none }
   claim if succeeds and (old state).is_valid() { state.is_valid() }
 
-  item = own_item(state, person, id, now)
+  item = own_item(state, everyone, person, id, now)
   if not item.is_accepted { fail Rejection.not_accepted }
 
   earlier = state.completed.all_by(it => it.sender).under(item.message.sender).keys()
@@ -89,12 +91,12 @@ pub fn complete(edit state: State, person: Name, id: ItemId, now: Moment) {
   state.items.remove(id)
 }
 
-fn own_item(state: State, person: Name, id: ItemId, now: Moment) -> Item {
+fn own_item(state: State, everyone: Everyone, person: Name, id: ItemId, now: Moment) -> Item {
   item = state.items.get(id) else {
     fail if state.completed.has(id) { Rejection.already_completed } else { Rejection.no_such_item }
   }
 
-  if item.owner != person or not is_on_duty(state, person, item.message.role, now) {
+  if item.owner != person or not is_on_duty(state, everyone, person, item.message.role, now) {
     fail Rejection.not_responsible
   }
 
@@ -102,35 +104,48 @@ fn own_item(state: State, person: Name, id: ItemId, now: Moment) -> Item {
 }
 
 // This is the spec's word "responsible", for claims.
-pub spec fn answers_for(state: State, person: Name, item: Item, now: Moment) -> Bool {
-  item.owner == person and state.is_rostered(person, item.message.role, now)
+pub spec fn answers_for(
+  state: State,
+  everyone: Everyone,
+  person: Name,
+  item: Item,
+  now: Moment,
+) -> Bool {
+  item.owner == person and state.is_rostered(everyone, person, item.message.role, now)
 }
 
-spec fn nobody_answers_for(state: State, item: Item, now: Moment) -> Bool {
-  not (item.owner is some(owner) and state.is_rostered(owner, item.message.role, now))
+spec fn nobody_answers_for(state: State, everyone: Everyone, item: Item, now: Moment) -> Bool {
+  not (item.owner is some(owner) and state.is_rostered(everyone, owner, item.message.role, now))
 }
 
-fn is_on_duty(state: State, person: Name, role: Name, now: Moment) -> Bool {
-  claim result == state.is_rostered(person, role, now)
+fn is_on_duty(state: State, everyone: Everyone, person: Name, role: Name, now: Moment) -> Bool {
+  claim result == state.is_rostered(everyone, person, role, now)
 
-  state.shifts.all_with_key(it => it.post, (person, role)).values().any(shift => shift.covers(now))
+  everyone.has(person)
+    and state.shifts
+      .all_with_key(it => it.post, (person, role))
+      .values()
+      .any(shift => shift.covers(now))
 }
 
 // Whether the owners of some items are on duty, by person and role. With this, a long listing reads
 // each owner's shifts once, and not once for every item.
 type Cover { on_duty: Map<(Name, Name), Bool> }
 
-fn cover_for(state: State, ids: [ItemId], now: Moment) -> Cover {
+fn cover_for(state: State, everyone: Everyone, ids: [ItemId], now: Moment) -> Cover {
   claim every id in ids {
     if state.items.row(id) is some(item) {
       result.responsible(item)
-        == if nobody_answers_for(state, item, now) { none } else { item.owner }
+        == if nobody_answers_for(state, everyone, item, now) { none } else { item.owner }
     }
   }
 
   var on_duty = Map<(Name, Name), Bool>()
   for at, id in ids {
-    invariant every post, known in on_duty { known == state.is_rostered(post.0, post.1, now) }
+    invariant every post, known in on_duty {
+      known == state.is_rostered(everyone, post.0, post.1, now)
+    }
+
     invariant every earlier in ids[..at] {
       if state.items.row(earlier) is some(item) and item.owner is some(owner) {
         on_duty.has((owner, item.message.role))
@@ -141,7 +156,7 @@ fn cover_for(state: State, ids: [ItemId], now: Moment) -> Cover {
     owner = item.owner else continue
     post = (owner, item.message.role)
     if not on_duty.has(post) {
-      on_duty[post] = is_on_duty(state, owner, item.message.role, now)
+      on_duty[post] = is_on_duty(state, everyone, owner, item.message.role, now)
     }
   }
 
@@ -160,11 +175,11 @@ fn Cover.status(self, item: Item) -> Status {
 }
 
 // Finds items, whether they're open or completed. It leaves out an ID that's neither.
-pub fn look_up(state: State, ids: [ItemId], now: Moment) -> List<Listed> {
+pub fn look_up(state: State, everyone: Everyone, ids: [ItemId], now: Moment) -> List<Listed> {
   claim result.map(listed => listed.id) == ids.filter(id => is_stored(state, id))
-  claim every listed in result { is_true_to_state(state, listed, now) }
+  claim every listed in result { is_true_to_state(state, everyone, listed, now) }
 
-  cover = cover_for(state, ids, now)
+  cover = cover_for(state, everyone, ids, now)
   ids.filter_map(id => {
     if state.items.get(id) is some(item) { return Listed { id, item, status: cover.status(item) } }
     item = try state.completed.get(id)?.item
@@ -177,13 +192,20 @@ pub spec fn is_stored(state: State, id: ItemId) -> Bool {
 }
 
 // Whether a listing has the item as it's stored, with the right status and the right person.
-pub spec fn is_true_to_state(state: State, listed: Listed, now: Moment) -> Bool {
+pub spec fn is_true_to_state(
+  state: State,
+  everyone: Everyone,
+  listed: Listed,
+  now: Moment,
+) -> Bool {
   item = listed.item
   is_open = state.items.row(listed.id) == item
   match listed.status {
-    :uncovered => is_open and nobody_answers_for(state, item, now)
-    :offered(person) => is_open and answers_for(state, person, item, now) and not item.is_accepted
-    :accepted(person) => is_open and answers_for(state, person, item, now) and item.is_accepted
+    :uncovered => is_open and nobody_answers_for(state, everyone, item, now)
+    :offered(person) =>
+      is_open and answers_for(state, everyone, person, item, now) and not item.is_accepted
+    :accepted(person) =>
+      is_open and answers_for(state, everyone, person, item, now) and item.is_accepted
     :completed(person) => state.items.row(listed.id) is none
       and state.completed.row(listed.id)?.item == item
       and item.owner == person
@@ -198,40 +220,51 @@ pub fn sent_by(state: State, sender: Name) -> List<ItemId> {
 }
 
 // Returns the open items that a person is responsible for, oldest first.
-pub fn inbox(state: State, person: Name, now: Moment) -> List<ItemId> {
+pub fn inbox(state: State, everyone: Everyone, person: Name, now: Moment) -> List<ItemId> {
   claim every id: ItemId {
-    result.has(id) == (state.items.row(id) is some(item) and answers_for(state, person, item, now))
+    result.has(id)
+      == (state.items.row(id) is some(item) and answers_for(state, everyone, person, item, now))
   }
 
   ids = state.items.all_with_key(it => it.owner, person).keys()
-  cover = cover_for(state, ids, now)
+  cover = cover_for(state, everyone, ids, now)
   ids.filter(id => state.items.get(id) is some(item) and cover.responsible(item) == person)
 }
 
 // Returns the open items that nobody is responsible for, oldest first.
-pub fn uncovered(state: State, now: Moment) -> List<ItemId> {
+pub fn uncovered(state: State, everyone: Everyone, now: Moment) -> List<ItemId> {
   claim every id: ItemId {
-    result.has(id) == (state.items.row(id) is some(item) and nobody_answers_for(state, item, now))
+    result.has(id)
+      == (state.items.row(id) is some(item) and nobody_answers_for(state, everyone, item, now))
   }
 
   ids = state.items.all().keys()
-  cover = cover_for(state, ids, now)
+  cover = cover_for(state, everyone, ids, now)
   ids.filter(id => state.items.get(id) is some(item) and cover.responsible(item) is none)
 }
 
 // **Rule 1.** An open item is in exactly one inbox or on the uncovered list, and never both.
-pub proof fn item_is_in_one_place(state: State, id: ItemId, item: Item, now: Moment) {
+pub proof fn item_is_in_one_place(
+  state: State,
+  everyone: Everyone,
+  id: ItemId,
+  item: Item,
+  now: Moment,
+) {
   require state.items.row(id) == item
-  claim uncovered(state, now).has(id)
-    != (item.owner is some(owner) and inbox(state, owner, now).has(id))
+  claim uncovered(state, everyone, now).has(id)
+    != (item.owner is some(owner) and inbox(state, everyone, owner, now).has(id))
   claim every person: Name {
-    if inbox(state, person, now).has(id) { answers_for(state, person, item, now) }
+    if inbox(state, everyone, person, now).has(id) {
+      answers_for(state, everyone, person, item, now)
+    }
   }
 }
 
 // **Rule 1.** An inbox has a line for each of its items, and every line names the inbox's owner.
-pub proof fn inbox_names_its_owner(state: State, person: Name, now: Moment) {
-  claim if inbox(state, person, now) returns ids and look_up(state, ids, now) returns lines {
+pub proof fn inbox_names_its_owner(state: State, everyone: Everyone, person: Name, now: Moment) {
+  claim if inbox(state, everyone, person, now) returns ids
+      and look_up(state, everyone, ids, now) returns lines {
     lines.map(listed => listed.id) == ids and every listed in lines {
       listed.status is :offered(named) | :accepted(named) and named == person
     }
@@ -239,8 +272,9 @@ pub proof fn inbox_names_its_owner(state: State, person: Name, now: Moment) {
 }
 
 // **Rule 1.** The uncovered list has a line for each of its items, and no line names anyone.
-pub proof fn uncovered_list_names_nobody(state: State, now: Moment) {
-  claim if uncovered(state, now) returns ids and look_up(state, ids, now) returns lines {
+pub proof fn uncovered_list_names_nobody(state: State, everyone: Everyone, now: Moment) {
+  claim if uncovered(state, everyone, now) returns ids
+      and look_up(state, everyone, ids, now) returns lines {
     lines.map(listed => listed.id) == ids and every listed in lines { listed.status is :uncovered }
   }
 }

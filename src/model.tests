@@ -274,7 +274,7 @@ fn Trial.restart(edit self) {
     if @rng.below(4) == 0 { @model.leavers.push(person) } else { everyone.push(person) }
   }
 
-  @hospital.everyone = Set.of(everyone)
+  @hospital.everyone = Frozen.of(Set.of(everyone))
   @watchers = new_watchers(@model.staff())
   @event = :restart(everyone)
 }
@@ -335,7 +335,13 @@ fn Trial.lines(edit self, query: Str) -> List<Text> {
 fn Trial.compare_notices(edit self) {
   for edit watcher in @watchers {
     if watcher.is_slow and @rng.below(6) > 0 { continue }
-    told = notices.catch_up(@hospital.state, watcher.person, edit watcher.announced, @hospital.now)
+    told = notices.catch_up(
+      @hospital.state,
+      @hospital.everyone,
+      watcher.person,
+      edit watcher.announced,
+      @hospital.now,
+    )
     expect harness.without_times(replies.notice_lines(told)).lines().sorted().join("\n")
       == @model.notices(watcher.seen, watcher.person).join("\n")
     watcher.seen = @model

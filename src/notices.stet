@@ -2,7 +2,7 @@
 import ./handover
 import ./items { Item, Listed }
 import ./mailbox
-import ./names { ItemId, Name, ShiftId }
+import ./names { Everyone, ItemId, Name, ShiftId }
 import ./roster
 import ./state { State }
 
@@ -21,30 +21,50 @@ spec fn Waiting.has_due(self, role: Name, id: ItemId) -> Bool {
 }
 
 // Whether the item is this person's to accept.
-spec fn is_offered(state: State, person: Name, id: ItemId, now: Moment) -> Bool {
+spec fn is_offered(
+  state: State,
+  everyone: Everyone,
+  person: Name,
+  id: ItemId,
+  now: Moment,
+) -> Bool {
   state.items.row(id) is some(item)
-    and mailbox.answers_for(state, person, item, now)
+    and mailbox.answers_for(state, everyone, person, item, now)
     and not item.is_accepted
 }
 
 // Whether the item is this person's to take over.
-spec fn is_due(state: State, person: Name, role: Name, id: ItemId, now: Moment) -> Bool {
-  state.holder(role, now) == person
+spec fn is_due(
+  state: State,
+  everyone: Everyone,
+  person: Name,
+  role: Name,
+  id: ItemId,
+  now: Moment,
+) -> Bool {
+  state.holder(everyone, role, now) == person
     and state.items.row(id) is some(item)
     and item.message.role == role
     and item.owner != person
 }
 
 // Whether it has all that's waiting for the person, and nothing else.
-spec fn Waiting.is_right_for(self, state: State, person: Name, now: Moment) -> Bool {
+spec fn Waiting.is_right_for(
+  self,
+  state: State,
+  everyone: Everyone,
+  person: Name,
+  now: Moment,
+) -> Bool {
   every id: ItemId {
-    @offered.has(id) == is_offered(state, person, id, now)
-      and every role: Name { @has_due(role, id) == is_due(state, person, role, id, now) }
+    @offered.has(id) == is_offered(state, everyone, person, id, now) and every role: Name {
+      @has_due(role, id) == is_due(state, everyone, person, role, id, now)
+    }
   }
 }
 
-pub fn waiting_for(state: State, person: Name, now: Moment) -> Waiting {
-  claim result.is_right_for(state, person, now)
+pub fn waiting_for(state: State, everyone: Everyone, person: Name, now: Moment) -> Waiting {
+  claim result.is_right_for(state, everyone, person, now)
   claim every role, due in result.handovers { due == handover.items_due(state, role, person) }
   claim every id: ShiftId {
     if state.shifts.row(id) is some(shift) and works_in(state, person, shift.role) {
@@ -52,15 +72,15 @@ pub fn waiting_for(state: State, person: Name, now: Moment) -> Waiting {
     }
   }
 
-  offered =
-    mailbox.inbox(state, person, now).filter(id => state.items.get(id)?.is_accepted == false)
+  offered = mailbox.inbox(state, everyone, person, now)
+    .filter(id => state.items.get(id)?.is_accepted == false)
   var handovers = Map<Name, List<ItemId>>(), next_shift_change: Moment? = none
   roles = roles_of(state, person)
   for at, role in roles {
     invariant every other: Name {
       every id: ItemId {
         (handovers.get(other) is some(due) and due.has(id))
-          == (roles[..at].has(other) and is_due(state, person, other, id, now))
+          == (roles[..at].has(other) and is_due(state, everyone, person, other, id, now))
       }
     }
 
@@ -71,7 +91,7 @@ pub fn waiting_for(state: State, person: Name, now: Moment) -> Waiting {
     }
 
     shifts = state.roster_of(role)
-    if roster.holder(shifts, now) == person {
+    if roster.holder(shifts, everyone, now) == person {
       handovers[role] = handover.items_due(state, role, person)
     }
 
@@ -112,30 +132,36 @@ pub fn Waiting.stays_true_for(self, now: Moment) -> Duration {
 pub type Notice = handover(role: Name, count: Int) | item(Listed)
 
 // Returns the notices that a watcher hasn't had yet, and counts them as announced.
-pub fn catch_up(state: State, person: Name, edit announced: Waiting, now: Moment) -> List<Notice> {
-  claim identical(announced, waiting_for(state, person, now))
+pub fn catch_up(
+  state: State,
+  everyone: Everyone,
+  person: Name,
+  edit announced: Waiting,
+  now: Moment,
+) -> List<Notice> {
+  claim identical(announced, waiting_for(state, everyone, person, now))
   claim every notice in result {
     match notice {
       :handover(role, count) => count == handover.items_due(state, role, person).size
-      :item(listed) => mailbox.is_true_to_state(state, listed, now)
+      :item(listed) => mailbox.is_true_to_state(state, everyone, listed, now)
     }
   }
 
   // An item is announced exactly when it's offered to the watcher, and they haven't heard yet.
   claim every id: ItemId {
     announces_item(result, id)
-      == (is_offered(state, person, id, now) and not (old announced).offered.has(id))
+      == (is_offered(state, everyone, person, id, now) and not (old announced).offered.has(id))
   }
 
   // A handover is announced exactly when it has an item that they haven't heard of.
   claim every role: Name {
     announces_handover(result, role) == any id: ItemId {
-      is_due(state, person, role, id, now) and not (old announced).has_due(role, id)
+      is_due(state, everyone, person, role, id, now) and not (old announced).has_due(role, id)
     }
   }
 
-  waiting = waiting_for(state, person, now)
-  found = new_handovers(announced, waiting) + new_items(state, announced, waiting, now)
+  waiting = waiting_for(state, everyone, person, now)
+  found = new_handovers(announced, waiting) + new_items(state, everyone, announced, waiting, now)
   announced = waiting
   found
 }
@@ -168,9 +194,15 @@ fn new_handovers(announced: Waiting, waiting: Waiting) -> List<Notice> {
   found
 }
 
-fn new_items(state: State, announced: Waiting, waiting: Waiting, now: Moment) -> List<Notice> {
+fn new_items(
+  state: State,
+  everyone: Everyone,
+  announced: Waiting,
+  waiting: Waiting,
+  now: Moment,
+) -> List<Notice> {
   claim every notice in result {
-    notice is :item(listed) and mailbox.is_true_to_state(state, listed, now)
+    notice is :item(listed) and mailbox.is_true_to_state(state, everyone, listed, now)
   }
 
   claim every id: ItemId {
@@ -182,16 +214,23 @@ fn new_items(state: State, announced: Waiting, waiting: Waiting, now: Moment) ->
 
   known = Set.of(announced.offered)
   ids = waiting.offered.filter(id => not known.has(id))
-  mailbox.look_up(state, ids, now).map(listed => Notice.item(listed))
+  mailbox.look_up(state, everyone, ids, now).map(listed => Notice.item(listed))
 }
 
 // While anyone is on duty in its role, an open item is the holder's accepted work, or else it's
 // waiting for the holder, who is told of it on sending WATCH.
-pub proof fn no_item_waits_unseen(state: State, id: ItemId, item: Item, holder: Name, now: Moment) {
+pub proof fn no_item_waits_unseen(
+  state: State,
+  everyone: Everyone,
+  id: ItemId,
+  item: Item,
+  holder: Name,
+  now: Moment,
+) {
   require state.items.row(id) == item
-  claim if state.holder(item.message.role, now) == holder
-      and waiting_for(state, holder, now) returns waiting {
-    (item.is_accepted and mailbox.answers_for(state, holder, item, now))
+  claim if state.holder(everyone, item.message.role, now) == holder
+      and waiting_for(state, everyone, holder, now) returns waiting {
+    (item.is_accepted and mailbox.answers_for(state, everyone, holder, item, now))
       or waiting.offered.has(id)
       or waiting.has_due(item.message.role, id)
   }
@@ -200,14 +239,15 @@ pub proof fn no_item_waits_unseen(state: State, id: ItemId, item: Item, holder: 
 // A watcher never sleeps through news: until the next shift change, time alone brings none.
 pub proof fn nothing_is_missed_while_asleep(
   state: State,
+  everyone: Everyone,
   person: Name,
   now: Moment,
   later: Moment,
 ) {
   require now <= later
-  claim if waiting_for(state, person, now) returns waiting
+  claim if waiting_for(state, everyone, person, now) returns waiting
       and (waiting.next_shift_change is none
         or (waiting.next_shift_change is some(change) and later < change)) {
-    waiting.is_right_for(state, person, later)
+    waiting.is_right_for(state, everyone, person, later)
   }
 }

@@ -1,5 +1,5 @@
 // What a list of shifts says about who is covering a role.
-import ./names { Name, ShiftId }
+import ./names { Everyone, Name, ShiftId }
 
 // A shift includes its start, but not its end.
 pub data Shift { role: Name, person: Name, start: Moment, end: Moment } where start < end
@@ -8,10 +8,15 @@ pub fn Shift.covers(self, moment: Moment) -> Bool { @start <= moment < @end }
 
 // Returns the person whom new items go to. Of those on duty, it's the one whose shift began last,
 // and in a tie, the one whose shift is later in the list.
-pub fn holder(shifts: [(ShiftId, Shift)], now: Moment) -> Name? {
-  claim (result is none) == every (_, shift) in shifts { now < shift.start or shift.end <= now }
+pub fn holder(shifts: [(ShiftId, Shift)], everyone: Everyone, now: Moment) -> Name? {
+  claim (result is none) == every (_, shift) in shifts {
+    now < shift.start or shift.end <= now or not everyone.has(shift.person)
+  }
+
   claim if result is some(person) {
-    any at, (_, own) in shifts { own.person == person and began_last(shifts, at, now) }
+    any at, (_, own) in shifts {
+      own.person == person and began_last(shifts, everyone, at, now)
+    }
   }
 
   var latest: Shift? = none
@@ -20,12 +25,12 @@ pub fn holder(shifts: [(ShiftId, Shift)], now: Moment) -> Name? {
     invariant if latest is some(best) {
       0 <= latest_at < at
         and best == shifts[latest_at].1
-        and began_last(shifts[..at], latest_at, now)
+        and began_last(shifts[..at], everyone, latest_at, now)
     } else {
-      every (_, other) in shifts[..at] { not other.covers(now) }
+      every (_, other) in shifts[..at] { not other.covers(now) or not everyone.has(other.person) }
     }
 
-    if not shift.covers(now) { continue }
+    if not shift.covers(now) or not everyone.has(shift.person) { continue }
     if latest is some(best) and shift.start < best.start { continue }
     latest = shift
     spec latest_at = at
@@ -34,12 +39,18 @@ pub fn holder(shifts: [(ShiftId, Shift)], now: Moment) -> Name? {
   latest?.person
 }
 
-// Whether the shift at this position is under way, and comes after every other that is.
-pub spec fn began_last(shifts: [(ShiftId, Shift)], at: Int, now: Moment) -> Bool {
+// Whether the shift at this position has its person on duty, and comes after every other that does.
+pub spec fn began_last(
+  shifts: [(ShiftId, Shift)],
+  everyone: Everyone,
+  at: Int,
+  now: Moment,
+) -> Bool {
   shifts.get(at) is some((_, own))
     and own.start <= now < own.end
+    and everyone.has(own.person)
     and every other_at, (_, other) in shifts {
-      if other.start <= now < other.end {
+      if other.start <= now < other.end and everyone.has(other.person) {
         other.start < own.start or (other.start == own.start and other_at <= at)
       }
     }

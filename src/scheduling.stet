@@ -1,5 +1,5 @@
 // Keeps the roles and their rosters.
-import ./names { Name, ShiftId }
+import ./names { Everyone, Name, ShiftId }
 import ./rejection { Rejection }
 import ./roster { Gap, Shift }
 import ./state { Role, State }
@@ -137,13 +137,6 @@ pub fn swap_shifts(edit state: State, first: Side, second: Side, now: Moment) {
 
   claim identical(state, State { ..old state, shifts: state.shifts })
 
-  // A swap never opens a gap.
-  claim every role: Name {
-    every moment: Moment {
-      state.is_covered(role, moment) == (old state).is_covered(role, moment)
-    }
-  }
-
   if first.person == second.person { fail Rejection.bad_arguments }
   first_shift = upcoming_shift(state, first.shift, now)
   second_shift = upcoming_shift(state, second.shift, now)
@@ -212,10 +205,16 @@ pub fn upcoming_shifts(state: State, role: Name, now: Moment) -> List<(ShiftId, 
 }
 
 // Returns the gaps of one role or of all of them, with the earliest first.
-pub fn gaps(state: State, only: Name?, from: Moment, until: Moment) -> List<(Name, Gap)> {
+pub fn gaps(
+  state: State,
+  everyone: Everyone,
+  only: Name?,
+  from: Moment,
+  until: Moment,
+) -> List<(Name, Gap)> {
   claim fails == (only is some(role) and not state.roles.has(role))
 
-  // **Rule 4.** The gaps are exactly the times when nobody is on the stored roster.
+  // **Rule 4.** The gaps are exactly the times when nobody who can sign in is on the stored roster.
   claim if succeeds {
     every role: Name {
       every moment: Moment {
@@ -223,7 +222,7 @@ pub fn gaps(state: State, only: Name?, from: Moment, until: Moment) -> List<(Nam
           == (state.roles.has(role)
             and (only is none or only == role)
             and from <= moment < until
-            and not state.is_covered(role, moment))
+            and not state.is_covered(everyone, role, moment))
       }
     }
   }
@@ -244,26 +243,32 @@ pub fn gaps(state: State, only: Name?, from: Moment, until: Moment) -> List<(Nam
         shows_gap(found, other, moment)
           == (roles[..at].has(other)
             and from <= moment < until
-            and not state.is_covered(other, moment))
+            and not state.is_covered(everyone, other, moment))
       }
     }
 
     state.check_role(role)
-    found.append(gaps_of_role(state, role, from, until))
+    found.append(gaps_of_role(state, everyone, role, from, until))
   }
 
   found.sort_by(((_, gap)) => gap.start)
   found
 }
 
-fn gaps_of_role(state: State, role: Name, from: Moment, until: Moment) -> List<(Name, Gap)> {
+fn gaps_of_role(
+  state: State,
+  everyone: Everyone,
+  role: Name,
+  from: Moment,
+  until: Moment,
+) -> List<(Name, Gap)> {
   claim every (named, gap) in result { named == role and gap.start < gap.end }
   claim every moment: Moment {
     shows_gap(result, role, moment)
-      == (from <= moment < until and not state.is_covered(role, moment))
+      == (from <= moment < until and not state.is_covered(everyone, role, moment))
   }
 
-  roster.gaps(state.shifts_of(role), from, until).map(gap => (role, gap))
+  roster.gaps(state.shifts_of(everyone, role), from, until).map(gap => (role, gap))
 }
 
 pub spec fn shows_gap(gaps: [(Name, Gap)], role: Name, moment: Moment) -> Bool {

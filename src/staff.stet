@@ -3,16 +3,16 @@ import net
 import settings
 import server/auth_throttle
 import server/config
-import ./names { Name }
+import ./names { Everyone, Name }
 import ./rejection { Rejection }
 
-pub type Staff { tokens: config.Tokens, coordinators: List<Text>, everyone: Frozen<Set<Text>> }
+pub type Staff { tokens: config.Tokens, coordinators: List<Text>, everyone: Everyone }
 
 // Someone who has signed in. Only this module can make one.
 pub type User {
   pub readonly name: Name,
   pub readonly is_coordinator: Bool,
-  pub readonly colleagues: Frozen<Set<Text>>,
+  pub readonly colleagues: Everyone,
 }
 
 pub fn from_settings() -> Staff {
@@ -38,6 +38,7 @@ pub fn Staff.sign_in(self, socket: net.Conn, token: Str) -> User {
   }
 
   claim if succeeds { result.is_coordinator == @coordinators.has(result.name) }
+  claim if succeeds { identical(result.colleagues, @everyone) }
 
   match auth_throttle.verify_token_text(socket, token, @tokens) {
     :valid(name) => User {

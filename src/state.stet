@@ -2,7 +2,7 @@
 import server/saved_state
 import server/store
 import ./items { Completed, Duty, Item }
-import ./names { HandoverId, ItemId, Name, ShiftId }
+import ./names { Everyone, HandoverId, ItemId, Name, ShiftId }
 import ./rejection { Rejection }
 import ./roster { Shift }
 
@@ -168,21 +168,29 @@ pub fn State.is_in_catalog(self, duty: Duty) -> Bool {
 }
 
 // Whether a stored shift has this person on duty in this role.
-pub spec fn State.is_rostered(self, person: Name, role: Name, moment: Moment) -> Bool {
+pub spec fn State.is_rostered(
+  self,
+  everyone: Everyone,
+  person: Name,
+  role: Name,
+  moment: Moment,
+) -> Bool {
   any id: ShiftId {
-    @shifts.row(id) is some(shift) and shift.person == person and staffs(shift, role, moment)
+    @shifts.row(id) is some(shift)
+      and shift.person == person
+      and staffs(shift, everyone, role, moment)
   }
 }
 
 // Whether a stored shift has anyone on duty in this role.
-pub spec fn State.is_covered(self, role: Name, moment: Moment) -> Bool {
+pub spec fn State.is_covered(self, everyone: Everyone, role: Name, moment: Moment) -> Bool {
   any id: ShiftId {
-    @shifts.row(id) is some(shift) and staffs(shift, role, moment)
+    @shifts.row(id) is some(shift) and staffs(shift, everyone, role, moment)
   }
 }
 
-spec fn staffs(shift: Shift, role: Name, moment: Moment) -> Bool {
-  shift.role == role and shift.start <= moment < shift.end
+spec fn staffs(shift: Shift, everyone: Everyone, role: Name, moment: Moment) -> Bool {
+  shift.role == role and everyone.has(shift.person) and shift.start <= moment < shift.end
 }
 
 // Returns a role's shifts in the order that they were added.
@@ -199,36 +207,41 @@ pub fn State.roster_of(self, role: Name) -> List<(ShiftId, Shift)> {
   @shifts.all_with_key(it => it.role, role).to_list()
 }
 
-pub fn State.shifts_of(self, role: Name) -> List<Shift> {
+// Returns a role's shifts, without those of leavers.
+pub fn State.shifts_of(self, everyone: Everyone, role: Name) -> List<Shift> {
   claim every shift in result {
-    shift.role == role and any id: ShiftId { @shifts.row(id) == shift }
+    shift.role == role
+      and everyone.has(shift.person)
+      and any id: ShiftId { @shifts.row(id) == shift }
   }
 
   claim every id: ShiftId {
-    if @shifts.row(id) is some(shift) and shift.role == role { result.has(shift) }
-  }
-
-  @shifts.all_with_key(it => it.role, role).values()
-}
-
-pub fn State.holder(self, role: Name, now: Moment) -> Name? {
-  // A role has a holder whenever anyone is on duty in it, and the holder is on duty.
-  claim (result is not none) == @is_covered(role, now)
-  claim if result is some(person) { @is_rostered(person, role, now) }
-  claim if result is some(person) {
-    any id: ShiftId {
-      @shifts.row(id)?.person == person and @holds_role(id, role, now)
+    if @shifts.row(id) is some(shift) and shift.role == role and everyone.has(shift.person) {
+      result.has(shift)
     }
   }
 
-  roster.holder(@roster_of(role), now)
+  @shifts.all_with_key(it => it.role, role).values().filter(shift => everyone.has(shift.person))
 }
 
-// Of the role's shifts that are under way, this one began last, and in a tie it was added last.
-spec fn State.holds_role(self, id: ShiftId, role: Name, now: Moment) -> Bool {
+pub fn State.holder(self, everyone: Everyone, role: Name, now: Moment) -> Name? {
+  // A role has a holder whenever anyone is on duty in it, and the holder is on duty.
+  claim (result is not none) == @is_covered(everyone, role, now)
+  claim if result is some(person) { @is_rostered(everyone, person, role, now) }
+  claim if result is some(person) {
+    any id: ShiftId {
+      @shifts.row(id)?.person == person and @holds_role(everyone, id, role, now)
+    }
+  }
+
+  roster.holder(@roster_of(role), everyone, now)
+}
+
+// Of the shifts that staff the role now, this one began last, and in a tie it was added last.
+spec fn State.holds_role(self, everyone: Everyone, id: ShiftId, role: Name, now: Moment) -> Bool {
   own = @shifts.row(id) else return false
-  staffs(own, role, now) and every other_id: ShiftId {
-    if @shifts.row(other_id) is some(other) and staffs(other, role, now) {
+  staffs(own, everyone, role, now) and every other_id: ShiftId {
+    if @shifts.row(other_id) is some(other) and staffs(other, everyone, role, now) {
       other.start < own.start or (other.start == own.start and other_id <= id)
     }
   }

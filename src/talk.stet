@@ -6,7 +6,6 @@ import server/listener
 import server/rules
 import server/saved_state
 import ./commands { Context }
-import ./names { Name }
 import ./notices { Waiting }
 import ./protocol { Command }
 import ./rejection { Rejection }
@@ -48,12 +47,12 @@ type Session {
 
 fn serve_requests(edit connection: listener.Connection, user: User) {
   claim before Session.respond(session, _) { identical(session.user, user) }
-  claim before push_until_line(_, person, _) { person == user.name }
+  claim before push_until_line(_, watcher, _) { identical(watcher, user) }
 
   var session = Session { user }
   while not session.has_ended {
     if edit session.announced is some(announced) {
-      push_until_line(edit connection, user.name, edit announced)
+      push_until_line(edit connection, user, edit announced)
     }
 
     connection.mark_idle()  // A shutdown doesn't wait for a connection that is between requests.
@@ -141,16 +140,19 @@ fn save(user: User, command: Command) -> Text {
 
 // Sends notices until the client's next line has arrived. They're worked out from the saved state,
 // so a client that falls behind needs no queue.
-fn push_until_line(edit connection: listener.Connection, person: Name, edit announced: Waiting) {
+fn push_until_line(edit connection: listener.Connection, user: User, edit announced: Waiting) {
   claim before listener.Connection.wait_for_more_input_or { notices.catch_up called }
-  claim before notices.catch_up(state, watcher, _, moment) {
-    is_saved_state(state) and watcher == person and is_the_time(moment)
+  claim before notices.catch_up(state, everyone, watcher, _, moment) {
+    is_saved_state(state)
+      and identical(everyone, user.colleagues)
+      and watcher == user.name
+      and is_the_time(moment)
   }
 
   // The timer is set from what the last look found.
   claim before notices.Waiting.stays_true_for(waiting, moment) {
     is_the_time(moment)
-      and last notices.catch_up(_, _, found, _) returned _
+      and last notices.catch_up(_, _, _, found, _) returned _
       and identical(found, waiting)
   }
 
@@ -160,18 +162,20 @@ fn push_until_line(edit connection: listener.Connection, person: Name, edit anno
 
   // Whatever is counted as announced is sent.
   claim if succeeds {
-    after notices.catch_up(_, _, _, _) returned unheard {
+    after notices.catch_up(_, _, _, _, _) returned unheard {
       any listener.Connection.send(_, bytes) returned _ { bytes == replies.notice_lines(unheard) }
     }
   }
 
   loop {
     now = current_time()
-    unheard = notices.catch_up(database.state(), person, edit announced, now)
+    unheard = notices.catch_up(database.state(), user.colleagues, user.name, edit announced, now)
     connection.send(replies.notice_lines(unheard))
     connection.mark_idle()
 
-    news = database.watch(state => notices.waiting_for(state, person, now) != announced) catch _ {
+    news = database.watch(
+      state => notices.waiting_for(state, user.colleagues, user.name, now) != announced
+    ) catch _ {
       fail listener.EndReason.aborted
     }
 
