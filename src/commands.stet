@@ -298,34 +298,6 @@ pub fn answer(state: State, context: Context, query: Query) -> Text {
     }
   }
 
-  // **Rule 1.** An open item stays off the uncovered list only if someone can attend to it.
-  claim if query is :uncovered
-      and mailbox.uncovered(state, context.everyone, context.now) returns listed {
-    every id: ItemId {
-      if state.items.row(id) is some(item) and not listed.has(id) {
-        item.owner is some(owner)
-          and can_attend(state, context, owner, item.message.role, context.now)
-      }
-    }
-  }
-
-  // **Rule 4.** A time is shown as a gap exactly when nobody could attend to the role.
-  claim if query is :gaps(hours, only) {
-    from = context.now.round_down(1s)
-    if scheduling.gaps(state, context.everyone, only, from, from + 1h * hours) returns gaps {
-      every role: Name {
-        every moment: Moment {
-          if state.roles.has(role)
-              and (only is none or only == role)
-              and from <= moment < from + 1h * hours {
-            scheduling.shows_gap(gaps, role, moment)
-              != any person: Name { can_attend(state, context, person, role, moment) }
-          }
-        }
-      }
-    }
-  }
-
   now = context.now
   match query {
     :roles => listing(
@@ -351,23 +323,6 @@ pub fn answer(state: State, context: Context, query: Query) -> Text {
       from = now.round_down(1s)
       replies.gap_listing(scheduling.gaps(state, context.everyone, only, from, from + 1h * hours))
     }
-  }
-}
-
-// Whether the person can sign in, and has a shift then. This is from the owner's words, and shares
-// nothing with the code that decides who is on duty.
-spec fn can_attend(
-  state: State,
-  context: Context,
-  person: Name,
-  role: Name,
-  moment: Moment,
-) -> Bool {
-  context.everyone.has(person) and any id: ShiftId {
-    state.shifts.row(id) is some(shift)
-      and shift.person == person
-      and shift.role == role
-      and shift.start <= moment < shift.end
   }
 }
 

@@ -238,6 +238,13 @@ pub fn uncovered(state: State, everyone: Everyone, now: Moment) -> List<ItemId> 
       == (state.items.row(id) is some(item) and nobody_answers_for(state, everyone, item, now))
   }
 
+  // **Rule 1.** An open item stays off the list only if someone can attend to it.
+  claim every id: ItemId {
+    if state.items.row(id) is some(item) and not result.has(id) {
+      item.owner is some(owner) and state.can_attend(everyone, owner, item.message.role, now)
+    }
+  }
+
   ids = state.items.all().keys()
   cover = cover_for(state, everyone, ids, now)
   ids.filter(id => state.items.get(id) is some(item) and cover.responsible(item) is none)

@@ -227,6 +227,18 @@ pub fn gaps(
     }
   }
 
+  // **Rule 4.** A time is shown as a gap exactly when nobody could attend to the role.
+  claim if succeeds {
+    every role: Name {
+      every moment: Moment {
+        if state.roles.has(role) and (only is none or only == role) and from <= moment < until {
+          shows_gap(result, role, moment)
+            != any person: Name { state.can_attend(everyone, person, role, moment) }
+        }
+      }
+    }
+  }
+
   claim if succeeds {
     every (_, gap) in result { gap.start < gap.end }
   }
@@ -271,6 +283,6 @@ fn gaps_of_role(
   roster.gaps(state.shifts_of(everyone, role), from, until).map(gap => (role, gap))
 }
 
-pub spec fn shows_gap(gaps: [(Name, Gap)], role: Name, moment: Moment) -> Bool {
+spec fn shows_gap(gaps: [(Name, Gap)], role: Name, moment: Moment) -> Bool {
   any (named, gap) in gaps { named == role and gap.start <= moment < gap.end }
 }

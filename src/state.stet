@@ -193,6 +193,23 @@ spec fn staffs(shift: Shift, everyone: Everyone, role: Name, moment: Moment) -> 
   shift.role == role and everyone.has(shift.person) and shift.start <= moment < shift.end
 }
 
+// Whether the person can sign in, and has a shift then. This is from the owner's words, and shares
+// nothing with the code or the other claims on who is on duty.
+pub spec fn State.can_attend(
+  self,
+  everyone: Everyone,
+  person: Name,
+  role: Name,
+  moment: Moment,
+) -> Bool {
+  everyone.has(person) and any id: ShiftId {
+    @shifts.row(id) is some(shift)
+      and shift.person == person
+      and shift.role == role
+      and shift.start <= moment < shift.end
+  }
+}
+
 // Returns a role's shifts in the order that they were added.
 pub fn State.roster_of(self, role: Name) -> List<(ShiftId, Shift)> {
   claim every (id, shift) in result { @shifts.row(id) == shift and shift.role == role }
