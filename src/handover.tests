@@ -92,7 +92,6 @@ test "someone who works on into another shift keeps their items" {
   expect hospital.list("ann", "INBOX") == ["1 offered ann"]
 }
 
-// NOTES.md asks the owner about this.
 test "an item that nobody took over goes back to its last person, with no handover" {
   var hospital = with_shifts([("ann", "08:00", "12:00"), ("ann", "20:00", "23:00")])
   expect hospital.ask("wes", "SEND pharmacist check ward-7") == "OK 1 ann"

@@ -493,6 +493,83 @@ test "a leaver's shift keeps its role in use, and the items that they sent stay 
   })
 }
 
+// ## Items that come back
+
+// Skips to a time of day. The last minutes really pass, so that watchers' timers are set by then.
+fn reach(clock: Str) {
+  set_clock(harness.moment(clock) - 2m)
+  scenarios.wait(2m)
+}
+
+// Ann watches from 08:00. She's offered two items at 09:00, and accepts the first.
+fn with_ann_due_back(scenario: fn()) {
+  shifts = [("ann", "08:00", "16:00"), ("bob", "16:00", "20:00"), ("ann", "20:00", "23:00")]
+  with_pharmacists(shifts[..], () => {
+    expect send("ann", "WATCH") == "OK"
+    for (id, need) in [(1, "check"), (2, "clean")] {
+      expect send_at("09:00", "dee", "SEND pharmacist {need} ward-7") == "OK {id} ann"
+      expect receive("ann") == "* ITEM {id} pharmacist offered ann dee {need} ward-7"
+    }
+
+    expect send("ann", "ACCEPT 1") == "OK" and receive("ann") == ""
+    scenario()
+  })
+}
+
+const returned_items: Text = """
+  * ITEM 1 pharmacist accepted ann dee 2027-01-07T09:00:00Z check ward-7
+  * ITEM 2 pharmacist offered ann dee 2027-01-07T09:00:00Z clean ward-7
+  """
+
+test "a watcher is told of the items that come back to them, whether or not they're accepted" {
+  with_ann_due_back(() => {
+    reach("16:00")
+    expect receive("ann") == ""
+    reach("20:00")
+    expect write_bytes("ann", "", 1s).bytes() == "{returned_items}\n"
+    expect send("ann", "HANDOVER pharmacist") == "OK 0 1"
+    expect send("ann", "COMPLETE 1") == "OK"
+  })
+}
+
+test "WATCH begins with the items that came back while the client was away" {
+  with_ann_due_back(() => {
+    reach("16:00")
+    scenarios.close("ann")
+    reach("20:30")
+    sign_in("ann")
+    expect send("ann", "WATCH") == "OK\n{returned_items}"
+    reach("21:00")
+    expect receive("ann") == ""
+  })
+}
+
+test "items that were announced in a handover don't come back as notices of their own" {
+  with_ann_due_back(() => {
+    expect send_at("15:00", "bob", "WATCH") == "OK"
+    reach("16:00")
+    expect receive("bob") == "* HANDOVER pharmacist 2"
+    expect harness.summaries(send("bob", "HANDOVER pharmacist"))
+      == ["1 uncovered -", "2 uncovered -"]
+    expect harness.summaries(send("bob", "CONFIRM pharmacist 1"))
+      == ["1 accepted bob", "2 accepted bob"]
+    reach("20:00")
+    expect receive("ann") == "* HANDOVER pharmacist 2"
+    expect receive("ann", 2m) == "" and receive("bob") == ""
+  })
+}
+
+test "items don't come back to a watcher who works straight on into another shift" {
+  with_pharmacists([("ann", "08:00", "16:00"), ("ann", "16:00", "20:00")], () => {
+    expect send("ann", "WATCH") == "OK"
+    expect send_at("09:00", "dee", "SEND pharmacist check ward-7") == "OK 1 ann"
+    expect receive("ann") == "* ITEM 1 pharmacist offered ann dee check ward-7"
+    expect send("ann", "ACCEPT 1") == "OK"
+    reach("16:00")
+    expect receive("ann", 2m) == ""
+  })
+}
+
 // ## Races and failures
 
 // Ann has accepted item 1 and been offered item 2, and Bob has been shown both on list 1.
