@@ -18,6 +18,7 @@
 5. Once the server has said OK, it doesn't forget, even if the power fails.
 6. Nothing that staff type about a patient can be stored.
 7. Nobody acts without signing in, and only a coordinator changes the roles, the roster or the catalog.
+8. While I'm watching, every item in my inbox has been announced to me, by itself or in a handover.
 
 ## Other rules
 - Of two shifts that begin at the same moment, the one that was added last holds the role.

@@ -407,7 +407,7 @@ test "on a random history, each watcher is told at once of just what the model s
           receive("{person}-pager", 100ms)
         }
 
-        expect heard.lines().sorted().join("\n") == expected.join("\n")
+        expect heard == expected.join("\n")
       }
     }
   })

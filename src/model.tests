@@ -84,10 +84,7 @@ fn Model.roster(self, role: Str) -> List<Text> {
     })
 }
 
-// The items that a person has been offered, and has yet to accept.
-fn Model.offered(self, person: Name) -> List<Int> {
-  @open_ids(item => @responsible(item) == person and not item.is_accepted)
-}
+fn Model.inbox(self, person: Name) -> List<Int> { @open_ids(item => @responsible(item) == person) }
 
 // The items that a person should take over in a role.
 fn Model.due(self, person: Name, role: Str) -> List<Int> {
@@ -104,11 +101,14 @@ fn Model.notices(self, earlier: Model, person: Name) -> List<Text> {
     }
   }
 
-  for id in @offered(person).filter(id => not earlier.offered(person).has(id)) {
-    lines.push("* ITEM {id} {@items[id - 1].role} offered {person} wes bring ward-7 {id} saline")
+  for id in @inbox(person) {
+    item = @items[id - 1]
+    if earlier.inbox(person).has(id) or earlier.due(person, item.role).has(id) { continue }
+    status = if item.is_accepted { "accepted" } else { "offered" }
+    lines.push("* ITEM {id} {item.role} {status} {person} wes bring ward-7 {id} saline")
   }
 
-  lines.sorted()
+  lines
 }
 
 fn moment_of(hour: Int) -> Moment { harness.moment("08:00") + 1h * hour }
@@ -121,6 +121,23 @@ data Watcher {
   is_slow: Bool,
   announced: Waiting = Waiting {},
   seen: Model = Model {},
+  heard_of: Set<Int> = Set(),  // the items in its notices, until they stop being its concern
+}
+
+// Rule 8, judged by the notices that were sent, and not by those that the model expects.
+fn Watcher.check_inbox_is_known(edit self, model: Model, lines: Str) {
+  for line in lines.lines() {
+    match line.words().list()[..] {
+      ["*", "ITEM", id, ..] => _ = @heard_of.add(id.to_int() else panic("that isn't an ID"))
+      ["*", "HANDOVER", role, _] => @heard_of.extend(model.due(@person, role))
+      else => panic("that isn't a notice")
+    }
+  }
+
+  inbox = model.inbox(@person)
+  expect inbox.all(id => @heard_of.has(id))
+  concerns = inbox + roles.flat_map(role => model.due(@person, role))
+  @heard_of.retain(id => concerns.has(id))
 }
 
 pub type Event =
@@ -304,7 +321,7 @@ fn Trial.compare(edit self) {
   expect listed == model.describe(model.open_ids(item => model.responsible(item) is none))
   for person in model.staff() {
     inbox = @hospital.list(person, "INBOX")
-    expect inbox == model.describe(model.open_ids(item => model.responsible(item) == person))
+    expect inbox == model.describe(model.inbox(person))
     listed += inbox
   }
 
@@ -342,8 +359,9 @@ fn Trial.compare_notices(edit self) {
       edit watcher.announced,
       @hospital.now,
     )
-    expect harness.without_times(replies.notice_lines(told)).lines().sorted().join("\n")
-      == @model.notices(watcher.seen, watcher.person).join("\n")
+    lines = harness.without_times(replies.notice_lines(told))
+    watcher.check_inbox_is_known(@model, lines)
+    expect lines == @model.notices(watcher.seen, watcher.person).join("\n")
     watcher.seen = @model
   }
 }

@@ -20,6 +20,11 @@ spec fn Waiting.has_due(self, role: Name, id: ItemId) -> Bool {
   @handovers.get(role) is some(due) and due.has(id)
 }
 
+// Whether it has the item, by itself or in a handover.
+spec fn Waiting.has(self, id: ItemId) -> Bool {
+  @offered.has(id) or any role: Name { @has_due(role, id) }
+}
+
 // Whether the item is this person's to accept.
 spec fn is_offered(
   state: State,
@@ -157,6 +162,23 @@ pub fn catch_up(
   claim every role: Name {
     announces_handover(result, role) == any id: ItemId {
       is_due(state, everyone, person, role, id, now) and not (old announced).has_due(role, id)
+    }
+  }
+
+  // **Rule 8.** Every item in the inbox counts as announced, and no item comes to count as that
+  // without a notice, of itself or of a handover that has it.
+  claim every id: ItemId {
+    if state.items.row(id) is some(item)
+        and mailbox.answers_for(state, everyone, person, item, now) {
+      announced.has(id)
+    }
+  }
+
+  claim every id: ItemId {
+    if announced.has(id) and not (old announced).has(id) {
+      announces_item(result, id) or any role: Name {
+        announces_handover(result, role) and is_due(state, everyone, person, role, id, now)
+      }
     }
   }
 
