@@ -6,7 +6,6 @@
 - **How is patient information kept out?** No program can recognize it in free text, so a message has none. It's made of a fixed verb, a count, and names from a catalog that the coordinators keep. If staff need free text, this rule becomes a matter of trust.
 - **May a sender take a message back?** The spec keeps a message until it's accepted and completed, so no.
 - **Who may change the roster?** Only coordinators, even for a swap that both people have agreed to.
-- **Should someone who comes back on duty have to confirm the items that they left?** If nobody took those over, they leave the uncovered list and are in that person's INBOX again. HANDOVER doesn't list them, and WATCH announces only those that are still to be accepted, so an accepted one can go unnoticed. They could instead stay uncovered until they're confirmed, which needs a record of when each person went off duty. Or WATCH could announce them, which would repeat them each time that a client connects.
 - **Should each person have a limit on connections?** There's none. Someone who has signed in can slow the server for everyone, with many watchers on a full inbox, or many long listings that they don't read. A limit would also refuse a gateway that signs in many times under one name.
 - **How long should ended shifts be kept?** They're deleted at the next SHIFT. So if one is added while the machine's clock is wrongly far ahead, the shifts that seem to have ended are lost, and have to be entered again. Keeping them for a while would count against the roster's limits.
 
@@ -23,7 +22,9 @@
 ## Other rules
 - Of two shifts that begin at the same moment, the one that was added last holds the role.
 - When a short shift inside a longer one ends, the longer one's person is the holder again, and takes back any items by a handover.
-- A person who works on into another shift in the same role keeps their items. If nobody took their items over while they were away, those are theirs again when they come back on duty.
+- A person who works on into another shift in the same role keeps their items. If nobody took their items over while they were away, those are theirs again when they come back on duty, with no confirmation.
+- Each WATCH starts afresh, even on the same connection, so it repeats all that's waiting. Handover notices come before the items that are announced with them.
+- Notices say what has changed since the server last looked for that watcher. It looks at each save and shift change that concerns them, unless their connection is held up or the clock jumps. So an item that left the inbox and came back between two looks isn't announced again, and one that was confirmed from another device before its handover was announced gets `* ITEM`.
 - A handover list is fixed when the holder asks for it. A role has one list at a time, so a new one makes the last `stale_list`. Asking again for an unchanged list gives the same number.
 - A swap or a cancellation takes effect at once, even during the shift. Items don't move with it, and are uncovered until the new holder confirms them.
 - One person may be on duty in several roles at once, and a swap may be between roles.

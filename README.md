@@ -71,10 +71,12 @@ A request is one line of words, and the first has to be `LOGIN token`. The reply
 | `ROSTER role` | Lists `shift person start end`, for the shifts that haven't ended |
 | `GAPS hours [role]` | Lists `role start end`, for the next 1 to 8784 hours |
 | `CATALOG` | Lists `kind name` |
-| `WATCH` | `OK`. From then on, `* ITEM …` announces each item that's offered to you, and `* HANDOVER role count` a handover that's due. They come between replies, beginning with what's waiting now |
+| `WATCH` | `OK`. From then on, `* ITEM …` announces each item that comes into your inbox, offered or accepted, and `* HANDOVER role count` a handover that's due. They come between replies, beginning with all that's in your inbox or due now |
 | `QUIT` | `OK`, and the connection closes |
 
 An item's line is `item role status person sender sent-at need room [count goods]`. Its status is `offered`, `accepted`, `uncovered` or `completed`.
+
+Items that are announced together come in INBOX's order. An item isn't announced again while it stays in your inbox, or when you confirm it from a handover that was announced.
 
 | The responsible person may send | Reply |
 |-|-|
@@ -120,7 +122,8 @@ The server closes the connection after a failed LOGIN or an unknown command. It 
 - A shift or an item is given only to someone on the list of staff. Commands, queries and notices all go by that list. That it's the names in TOKENS is only tested.
 
 **Notices**
-- Each time that the server looks on a watcher's behalf, it announces exactly the offered items, and the handovers with items, that weren't waiting at its last look. While a role has a holder, each of its open items is the holder's accepted work or is among those waiting for them.
+- Each time that the server looks on a watcher's behalf, it announces exactly the items in their inbox that were neither there nor in a handover at its last look, and the handovers with an item that wasn't due then.
+- WATCH begins with nothing counted as announced. After each look, every item in the watcher's inbox has been announced, by itself or in a handover. While a role has a holder, each of its open items is in their inbox or due to them in a handover.
 - The wait until its next look is at most a minute, and time alone can't bring news before that's over. That the connection then wakes, and that it wakes after a save, is only tested.
 
 **Access and storage**
@@ -138,7 +141,7 @@ The server closes the connection after a failed LOGIN or an unknown command. It 
 
 ## What's only tested
 - Reading the settings, parsing, the rest of the wording, and the reason that a refusal gives.
-- The replies to ROLES, ROSTER, SENT and CATALOG, the order of INBOX and UNCOVERED, and what ROLE, RETIRE and CATALOG do.
+- The replies to ROLES, ROSTER, SENT and CATALOG, the order of INBOX, UNCOVERED and notices, and what ROLE, RETIRE and CATALOG do.
 - That an OK survives a crash or a power failure, that a repeated request is harmless, and that clients who act at once don't interfere.
 - That tokens, and the words of a refused request, reach neither the disk nor the log.
 - The limits other than SEND's. test/largest.py runs the built server at all of them.

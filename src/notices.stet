@@ -11,7 +11,7 @@ const max_wait = 1m
 
 // What is waiting for a person to act on it.
 pub data Waiting {
-  offered: List<ItemId> = [],
+  inbox: List<ItemId> = [],
   handovers: Map<Name, List<ItemId>> = Map(),  // the items that are due, by role
   next_shift_change: Moment? = none,           // in any role where they have a shift
 }
@@ -22,20 +22,34 @@ spec fn Waiting.has_due(self, role: Name, id: ItemId) -> Bool {
 
 // Whether it has the item, by itself or in a handover.
 spec fn Waiting.has(self, id: ItemId) -> Bool {
-  @offered.has(id) or any role: Name { @has_due(role, id) }
+  @inbox.has(id) or any role: Name { @has_due(role, id) }
 }
 
-// Whether the item is this person's to accept.
-spec fn is_offered(
+fn Waiting.items(self) -> Set<ItemId> {
+  claim every id: ItemId { result.has(id) == @has(id) }
+
+  var ids = Set.of(@inbox)
+  for _, due in @handovers {
+    invariant every id: ItemId {
+      ids.has(id)
+        == (@inbox.has(id) or any role: Name { not _rest.has(role) and @has_due(role, id) })
+    }
+
+    ids.extend(due)
+  }
+
+  ids
+}
+
+// Whether the item is this person's to work on, offered or accepted.
+spec fn is_in_inbox(
   state: State,
   everyone: Everyone,
   person: Name,
   id: ItemId,
   now: Moment,
 ) -> Bool {
-  state.items.row(id) is some(item)
-    and mailbox.answers_for(state, everyone, person, item, now)
-    and not item.is_accepted
+  state.items.row(id) is some(item) and mailbox.answers_for(state, everyone, person, item, now)
 }
 
 // Whether the item is this person's to take over.
@@ -62,7 +76,7 @@ spec fn Waiting.is_right_for(
   now: Moment,
 ) -> Bool {
   every id: ItemId {
-    @offered.has(id) == is_offered(state, everyone, person, id, now) and every role: Name {
+    @inbox.has(id) == is_in_inbox(state, everyone, person, id, now) and every role: Name {
       @has_due(role, id) == is_due(state, everyone, person, role, id, now)
     }
   }
@@ -77,8 +91,7 @@ pub fn waiting_for(state: State, everyone: Everyone, person: Name, now: Moment) 
     }
   }
 
-  offered = mailbox.inbox(state, everyone, person, now)
-    .filter(id => state.items.get(id)?.is_accepted == false)
+  inbox = mailbox.inbox(state, everyone, person, now)
   var handovers = Map<Name, List<ItemId>>(), next_shift_change: Moment? = none
   roles = roles_of(state, person)
   for at, role in roles {
@@ -105,7 +118,7 @@ pub fn waiting_for(state: State, everyone: Everyone, person: Name, now: Moment) 
     }
   }
 
-  Waiting { offered, handovers, next_shift_change }
+  Waiting { inbox, handovers, next_shift_change }
 }
 
 spec fn works_in(state: State, person: Name, role: Name) -> Bool {
@@ -152,10 +165,11 @@ pub fn catch_up(
     }
   }
 
-  // An item is announced exactly when it's offered to the watcher, and they haven't heard yet.
+  // An item is announced exactly when it's in the watcher's inbox, and they haven't heard of it.
+  // So one that they confirm from an announced handover brings no more news.
   claim every id: ItemId {
     announces_item(result, id)
-      == (is_offered(state, everyone, person, id, now) and not (old announced).offered.has(id))
+      == (is_in_inbox(state, everyone, person, id, now) and not (old announced).has(id))
   }
 
   // A handover is announced exactly when it has an item that they haven't heard of.
@@ -229,18 +243,16 @@ fn new_items(
 
   claim every id: ItemId {
     announces_item(result, id)
-      == (waiting.offered.has(id)
-        and not announced.offered.has(id)
-        and mailbox.is_stored(state, id))
+      == (waiting.inbox.has(id) and not announced.has(id) and mailbox.is_stored(state, id))
   }
 
-  known = Set.of(announced.offered)
-  ids = waiting.offered.filter(id => not known.has(id))
+  known = announced.items()
+  ids = waiting.inbox.filter(id => not known.has(id))
   mailbox.look_up(state, everyone, ids, now).map(listed => Notice.item(listed))
 }
 
-// While anyone is on duty in its role, an open item is the holder's accepted work, or else it's
-// waiting for the holder, who is told of it on sending WATCH.
+// While anyone is on duty in its role, an open item is waiting for the holder, who is told of it
+// on sending WATCH.
 pub proof fn no_item_waits_unseen(
   state: State,
   everyone: Everyone,
@@ -252,9 +264,7 @@ pub proof fn no_item_waits_unseen(
   require state.items.row(id) == item
   claim if state.holder(everyone, item.message.role, now) == holder
       and waiting_for(state, everyone, holder, now) returns waiting {
-    (item.is_accepted and mailbox.answers_for(state, everyone, holder, item, now))
-      or waiting.offered.has(id)
-      or waiting.has_due(item.message.role, id)
+    waiting.inbox.has(id) or waiting.has_due(item.message.role, id)
   }
 }
 

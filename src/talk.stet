@@ -107,6 +107,11 @@ fn Session.respond(edit self, line: [u8]) -> Text {
     }
   }
 
+  // **Rule 8.** WATCH begins with nothing counted as announced.
+  claim if succeeds {
+    after protocol.parse(_) returned :watch { identical(@announced, some(Waiting {})) }
+  }
+
   user = @user
   match protocol.parse(line) {
     :query(query) => commands.answer(database.state(), context_of(user, current_time()), query)
