@@ -611,6 +611,33 @@ test "a confirmation races with a completion and a new arrival" {
   })
 }
 
+test "a WATCH that races with a confirmation hears of the handover or of its items, but not both" {
+  with_handover_list(() => {
+    expect send("pager", "LOGIN {token_of("bob")}") == "OK bob"
+    requests = [("pager", "WATCH"), ("bob", "CONFIRM porter 1")]
+    replies =
+      simulate(only: [], () => tasks.map(requests, ((device, request)) => send(device, request)))
+
+    expect replies[1].starts_with("OK 2\n")
+    items = ["1 porter accepted bob wes clean ward-7", "2 porter accepted bob wes check ward-7"]
+    heard = without_times(replies[0])
+    expect heard == "OK\n* HANDOVER porter 2" or heard == "OK\n* ITEM {items[0]}\n* ITEM {items[1]}"
+    expect receive("pager", 2m) == ""
+  })
+}
+
+test "a watcher is told of items that another device confirmed before the handover was announced" {
+  with_porter(() => {
+    add_shift("bob", 5h, 8h)
+    expect send("wes", "SEND porter clean ward-7") == "OK 1 ann"
+    expect start_pager("bob") == ""
+    scenarios.move_clock(6h)  // The pager's timer doesn't notice this.
+    expect send("bob", "HANDOVER porter").starts_with("OK 1 1\n")
+    expect send("bob", "CONFIRM porter 1").starts_with("OK 1\n")
+    expect receive("bob-pager") == "* ITEM 1 porter accepted bob wes clean ward-7"
+  })
+}
+
 test "a request that's sent from two devices at once takes effect once" {
   with_handover_list(() => {
     (person, request, rejection) = each(

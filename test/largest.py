@@ -51,8 +51,8 @@ class Client:
         return lines
 
 
-def start():
-    tokens = ",".join(f"{person}:{token}" for person, token in TOKENS.items())
+def start(leaver=None):
+    tokens = ",".join(f"{person}:{token}" for person, token in TOKENS.items() if person != leaver)
     server = subprocess.Popen(
         [os.environ["PROGRAM"], "--listen", f"127.0.0.1:{PORT}"],
         env={**os.environ, "TOKENS": tokens, "COORDINATORS": CORA, "DATA": "data"},
@@ -122,10 +122,29 @@ def hand_over():
     assert len(cora.listing("UNCOVERED")) == 10_000
     assert len(bob.listing(f"HANDOVER {BUSY}")) == 10_000
     assert len(bob.listing(f"CONFIRM {BUSY} 1")) == 10_000
+    assert watcher.ask("QUIT") == "OK", "the confirmed items bring no notices"
+
+
+def without_bob():
+    """Bob has all of the items, and all but 2,000 of the shifts."""
+    cora = Client(CORA)
+    assert sum(not line.endswith(" -") for line in cora.listing("ROLES")) == 1
+    assert len(cora.listing("GAPS 8784")) == 2_999
+    assert len(cora.listing(f"ROSTER {BUSY}")) == 2_000
+    assert len(cora.listing("UNCOVERED")) == 10_000
+    assert cora.ask(future_shifts(ROLES[-1], ANN, 1)[0]) == "ERR full"
 
 
 def finish():
-    assert len(Client(BOB).listing("INBOX")) == 10_000
+    inbox = Client(BOB).listing("INBOX")
+    assert len(inbox) == 10_000
+    watcher = Client(BOB)
+    began = time.monotonic()
+    assert watcher.ask("WATCH") == "OK"
+    assert [watcher.line() for _ in inbox] == [f"* ITEM {line}" for line in inbox]
+    print(f"WATCH: {len(inbox)} notices in {time.monotonic() - began:.2f} s")
+    assert watcher.ask("QUIT") == "OK"
+
     run_as(BOB, [f"COMPLETE {n}" for n in range(1, 10_001)])
     assert Client(BOB).listing("INBOX") == []
 
@@ -134,6 +153,10 @@ server = start()
 try:
     fill()
     hand_over()
+    server.kill()
+    server.wait()
+    server = start(leaver=BOB)
+    without_bob()
     server.kill()
     server.wait()
     server = start()
