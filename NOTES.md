@@ -1,13 +1,7 @@
 # Notes
 
 ## Open questions about the spec
-- **Who is the current holder while shifts overlap?** We chose the person whose shift began last, so new items go to the incoming person from the start of their shift. The outgoing person may still finish their own items. Two people can't share a role's new items, so a team needs a role for each post.
-- **Who answers for an item if the shift ends before the handover is confirmed?** Nobody: it goes on the uncovered list. We don't name someone who has gone home, or someone who hasn't agreed to take it.
-- **How is patient information kept out?** No program can recognize it in free text, so a message has none. It's made of a fixed verb, a count, and names from a catalog that the coordinators keep. If staff need free text, this rule becomes a matter of trust.
-- **May a sender take a message back?** The spec keeps a message until it's accepted and completed, so no.
-- **Who may change the roster?** Only coordinators, even for a swap that both people have agreed to.
-- **Should each person have a limit on connections?** There's none. Someone who has signed in can slow the server for everyone, with many watchers on a full inbox, or many long listings that they don't read. A limit would also refuse a gateway that signs in many times under one name.
-- **How long should ended shifts be kept?** They're deleted at the next SHIFT. So if one is added while the machine's clock is wrongly far ahead, the shifts that seem to have ended are lost, and have to be entered again. Keeping them for a while would count against the roster's limits.
+None.
 
 ## Rules that must always hold
 1. Every open item has exactly one responsible person, who is on duty in its role and can sign in, or else it's on the uncovered list. It's never both.
@@ -20,7 +14,12 @@
 8. While I'm watching, every item in my inbox has been announced to me, by itself or in a handover.
 
 ## Other rules
-- Of two shifts that begin at the same moment, the one that was added last holds the role.
+- The person whose shift began last holds the role, and of two shifts that begin at the same moment, it's the one that was added last. The outgoing person may still finish their own items.
+- An unconfirmed item is uncovered once its owner goes off duty.
+- A message has no free text. It's a fixed verb, a count, and names from the catalog.
+- A sender can't take a message back.
+- Only coordinators change the roster, even for a swap that both people have agreed to.
+- There's no limit on one person's connections.
 - When a short shift inside a longer one ends, the longer one's person is the holder again, and takes back any items by a handover.
 - A person who works on into another shift in the same role keeps their items. If nobody took their items over while they were away, those are theirs again when they come back on duty, with no confirmation.
 - Each WATCH starts afresh, even on the same connection, so it repeats all that's waiting. Handover notices come before the items that are announced with them.
@@ -28,7 +27,7 @@
 - A handover list is fixed when the holder asks for it. A role has one list at a time, so a new one makes the last `stale_list`. Asking again for an unchanged list gives the same number.
 - A swap or a cancellation takes effect at once, even during the shift. Items don't move with it, and are uncovered until the new holder confirms them.
 - One person may be on duty in several roles at once, and a swap may be between roles.
-- A shift may begin in the past, but not end there. Shifts that have ended are forgotten, so the roster isn't a record of who worked.
+- A shift may begin in the past, but not end there. Shifts that have ended are deleted at the next SHIFT, so the roster isn't a record of who worked.
 - A sender can't have two open items with the same role and words, and a roster can't be given the same shift twice, by SHIFT or by SWAP. Each is refused as a `duplicate`.
 - Removing a catalog entry leaves the items that name it as they are.
 - Everyone who can sign in may read any item and any roster.

@@ -12,6 +12,10 @@ A TCP server for reaching whoever is covering a hospital role, such as the night
 
 Connections aren't encrypted, so put a TLS proxy in front of it for clients on other machines.
 
+Staff who have signed in are trusted not to flood the server. There's no limit on one person's connections, so someone with many watchers or many unread listings can slow it for everyone.
+
+Keep the machine's clock right. A SHIFT that's made while the clock is far ahead loses the shifts that seem to have ended, and they have to be entered again.
+
 ## A shift change
 Connect with a line client such as `nc 127.0.0.1 9000`. Here three people each have a connection, and the replies are indented. Use times around your own present. It's 15:00 UTC at first.
 
@@ -151,4 +155,4 @@ Replies and notices are also compared with a plain model on random histories, in
 Nothing can stop a coordinator from putting a patient's name in the catalog or using it for a role, and removing it doesn't erase it from the disk.
 
 ## The code
-In src/, main and talk handle connections, staff signs people in, protocol and replies read and write lines, and commands carries them out. The rules are in roster, scheduling, catalog, mailbox, handover and notices, and state has the stored tables. src/model.tests has the plain model. NOTES.md has the open questions.
+In src/, main and talk handle connections, staff signs people in, protocol and replies read and write lines, and commands carries them out. The rules are in roster, scheduling, catalog, mailbox, handover and notices, and state has the stored tables. src/model.tests has the plain model. NOTES.md has the rules.
