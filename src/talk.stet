@@ -107,7 +107,8 @@ fn Session.respond(edit self, line: [u8]) -> Text {
     }
   }
 
-  // **Rule 8.** WATCH begins with nothing counted as announced.
+  // **Rule 8.** WATCH begins with nothing counted as announced, and no request adds to that.
+  claim identical(@announced, old @announced) or identical(@announced, some(Waiting {}))
   claim if succeeds {
     after protocol.parse(_) returned :watch { identical(@announced, some(Waiting {})) }
   }
