@@ -12,18 +12,25 @@ None.
 6. Nothing that staff type about a patient can be stored.
 7. Nobody acts without signing in, and only a coordinator changes the roles, the roster or the catalog.
 8. While I'm watching, every item in my inbox has been announced to me, by itself or in a handover.
+9. While an open item is late, uncovered or unanswered, it's on the chase list of its sender and of every coordinator, and each of them who is watching has been told of each reason.
+10. Being chased never closes an item, or changes who is responsible for it.
+11. Only the sender changes a due time. Handovers, roster changes and restarts leave it as it is.
 
 ## Other rules
 - The person whose shift began last holds the role, and of two shifts that begin at the same moment, it's the one that was added last. The outgoing person may still finish their own items.
 - An unconfirmed item is uncovered once its owner goes off duty.
 - A message has no free text. It's a fixed verb, a count, and names from the catalog.
 - A sender can't take a message back.
+- SEND is refused for its role, its catalog names, being a `duplicate`, `bad_due` and `full`, in that order. DUE is refused for `no_such_item` or `already_completed`, whoever asks, then `not_sender`, and then `bad_due`.
+- The wait before an item is `unanswered` counts from the sent-at that its line shows, and follows the due time as it is now. So moving the due time can bring that reason or take it away.
 - Only coordinators change the roster, even for a swap that both people have agreed to.
 - There's no limit on one person's connections.
 - When a short shift inside a longer one ends, the longer one's person is the holder again, and takes back any items by a handover.
 - A person who works on into another shift in the same role keeps their items. If nobody took their items over while they were away, those are theirs again when they come back on duty, with no confirmation.
-- Each WATCH starts afresh, even on the same connection, so it repeats all that's waiting. Handover notices come before the items that are announced with them.
-- Notices say what has changed since the server last looked for that watcher. It looks at each save and shift change that concerns them, unless their connection is held up or the clock jumps. So an item that left the inbox and came back between two looks isn't announced again, and one that was confirmed from another device before its handover was announced gets `* ITEM`.
+- Each WATCH starts afresh, even on the same connection, so it repeats all that's waiting or needs chasing. It doesn't lose a `* SENT` that the connection had yet to be told.
+- Notices say what has changed since the server last looked for that watcher. It looks at each save, shift change and deadline that concerns them, unless it's still busy with the last look, their connection is held up or the clock jumps. So an item that left the inbox and came back between two looks isn't announced again, and one that was confirmed from another device before its handover was announced gets `* ITEM`.
+- In the same way, a due time that's moved and moved back between two looks brings no notice, and nor does an item that stops being uncovered or unanswered and becomes so again. An item that's late for a new due time always brings one.
+- A completed item that's forgotten before the server looks, since 200 more of its sender's were completed, gets no `* SENT`.
 - A handover list is fixed when the holder asks for it. A role has one list at a time, so a new one makes the last `stale_list`. Asking again for an unchanged list gives the same number.
 - A swap or a cancellation takes effect at once, even during the shift. Items don't move with it, and are uncovered until the new holder confirms them.
 - One person may be on duty in several roles at once, and a swap may be between roles.
