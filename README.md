@@ -66,7 +66,7 @@ A request is one line of words, and the first has to be `LOGIN token`. The reply
 
 | Anyone may send | Reply |
 |-|-|
-| `SEND role need room [count goods]` | `OK item holder`. The need is `restock`, `bring`, `collect`, `clean`, `prepare`, `repair` or `check`. The room and the goods come from the catalog, and the count is 1 to 9999 |
+| `SEND role need room [count goods] [due]` | `OK item holder`. The need is `restock`, `bring`, `collect`, `clean`, `prepare`, `repair` or `check`. The room and the goods come from the catalog, and the count is 1 to 9999. It may end with `BY time` or `WITHIN minutes` |
 | `INBOX` | Lists the items that you're responsible for |
 | `UNCOVERED` | Lists the open items that nobody is responsible for |
 | `SENT` | Lists your open items, and the last 200 that were completed |
@@ -78,7 +78,9 @@ A request is one line of words, and the first has to be `LOGIN token`. The reply
 | `WATCH` | `OK`. From then on, `* ITEM …` announces each item that comes into your inbox, offered or accepted, and `* HANDOVER role count` a handover that's due. They come between replies, beginning with all that's in your inbox or due now |
 | `QUIT` | `OK`, and the connection closes |
 
-An item's line is `item role status person sender sent-at need room [count goods]`. Its status is `offered`, `accepted`, `uncovered` or `completed`.
+An item's line is `item role status person sender sent-at need room [count goods] [BY time]`. Its status is `offered`, `accepted`, `uncovered` or `completed`.
+
+A due time has to be after now and at most a week ahead, or it's `bad_due`. The minutes are 1 to 10080, and count from the sent-at that the line shows. A due time plays no part in whether a SEND is a `duplicate`.
 
 Items that are announced together come in INBOX's order. An item isn't announced again while it stays in your inbox, or when you confirm it from a handover that was announced.
 

@@ -72,8 +72,9 @@ pub fn run(edit state: State, context: Context, command: Command) -> Text {
   // **Rule 6.** Only SEND makes an item. It's in the caller's name, and has to be accepted.
   claim every id: ItemId {
     if (old state).items.row(id) is none and state.items.row(id) is some(item) {
-      command == :send(item.message.role, item.message.duty)
-        and item.message.sender == context.person
+      command is :send(role, duty, deadline)
+        and item.message == Message { role, sender: context.person, duty }
+        and item.due_at == deadline.map(given => given.moment(context.now))
         and not item.is_accepted
     }
   }
@@ -126,8 +127,10 @@ pub fn run(edit state: State, context: Context, command: Command) -> Text {
   }
 
   // SEND takes every valid message, and its reply says who has it.
-  claim if command is :send(role, duty) {
-    succeeds == mailbox.can_send(old state, Message { role, sender: context.person, duty })
+  claim if command is :send(role, duty, deadline) {
+    succeeds
+        == (mailbox.can_send(old state, Message { role, sender: context.person, duty })
+          and mailbox.is_allowed_due(deadline.map(given => given.moment(context.now)), context.now))
       and if succeeds {
         any id: ItemId {
           (old state).items.row(id) is none
@@ -194,11 +197,12 @@ pub fn run(edit state: State, context: Context, command: Command) -> Text {
       if not context.is_coordinator { fail Rejection.not_coordinator }
       run_admin(edit state, context, admin_command)
     }
-    :send(role, duty) => {
+    :send(role, duty, deadline) => {
       id = mailbox.send(
         edit state,
         context.everyone,
         Message { role, sender: context.person, duty },
+        deadline.map(given => given.moment(context.now)),
         context.now,
       )
       replies.receipt(id, state.items.get(id)?.owner)

@@ -22,6 +22,20 @@ pub data Item {
   // The last person that it was given to. They're responsible for it only while they're on duty.
   owner: Name?,
   is_accepted: Bool = false,
+  due_at: Moment? = none,
+}
+
+// How a sender says when an item is due.
+pub type Deadline = by(Moment) | within(Minutes)
+
+pub type Minutes = Int where 1 <= it <= 7 * 24 * 60
+
+// Minutes count from the sent-at that the item's line shows, which is in whole seconds.
+pub fn Deadline.moment(self, sent_at: Moment) -> Moment {
+  match self {
+    :by(moment) => moment
+    :within(minutes) => sent_at.round_down(1s) + 1m * minutes
+  }
 }
 
 // A closed item. Its owner is the person who completed it.

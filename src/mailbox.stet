@@ -7,10 +7,17 @@ import ./state { State }
 const max_open_items = 10_000
 const max_open_items_per_sender = 200
 const max_completed_items_per_sender = 200  // Older ones are forgotten.
+const max_time_until_due = 7 * 24h
 
 // Stores a message, and offers it to the role's holder if there is one.
-pub fn send(edit state: State, everyone: Everyone, message: Message, now: Moment) -> ItemId {
-  claim succeeds == can_send(old state, message)
+pub fn send(
+  edit state: State,
+  everyone: Everyone,
+  message: Message,
+  due_at: Moment?,
+  now: Moment,
+) -> ItemId {
+  claim succeeds == (can_send(old state, message) and is_allowed_due(due_at, now))
   claim if succeeds and (old state).is_valid() { state.is_valid() }
   claim if succeeds {
     (old state).items.row(result) is none
@@ -18,6 +25,7 @@ pub fn send(edit state: State, everyone: Everyone, message: Message, now: Moment
       and state.items.row(result) is some(item)
       and item.message == message
       and item.sent_at == now
+      and item.due_at == due_at
       and item.owner == (old state).holder(everyone, message.role, now)
       and not item.is_accepted
   }
@@ -40,6 +48,7 @@ pub fn send(edit state: State, everyone: Everyone, message: Message, now: Moment
     if item.message == message { fail Rejection.duplicate(Int(id)) }
   }
 
+  check_due(due_at, now)
   if state.items.count_by(it => it.sender, message.sender) >= max_open_items_per_sender
       or state.items.size() >= max_open_items {
     fail Rejection.full
@@ -47,7 +56,7 @@ pub fn send(edit state: State, everyone: Everyone, message: Message, now: Moment
 
   owner = state.holder(everyone, message.role, now)
   id = ItemId(state.next_id(:item))
-  state.items.insert(id, Item { message, sent_at: now, owner })
+  state.items.insert(id, Item { message, sent_at: now, owner, due_at })
   id
 }
 
@@ -58,6 +67,16 @@ pub spec fn can_send(state: State, message: Message) -> Bool {
     and every id: ItemId { state.items.row(id)?.message != message }
     and state.items.size() < 10_000
     and state.items.rows_with(it => it.sender, message.sender).size() < 200
+}
+
+pub spec fn is_allowed_due(due_at: Moment?, now: Moment) -> Bool {
+  if due_at is some(moment) { now < moment and moment - now <= 168h } else { true }
+}
+
+fn check_due(due_at: Moment?, now: Moment) {
+  if due_at is some(moment) and not (0s < moment - now <= max_time_until_due) {
+    fail Rejection.bad_due
+  }
 }
 
 pub fn accept(edit state: State, everyone: Everyone, person: Name, id: ItemId, now: Moment) {

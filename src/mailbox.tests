@@ -112,3 +112,73 @@ test "a sender's oldest completed items are forgotten, but never an open one" {
   expect hospital.ask("wes", "READ 2") == "ERR no_such_item"
   expect hospital.list("wes", "SENT")[..2] == ["1 uncovered -", "3 completed ann"]
 }
+
+// ## Due times
+
+// It's 09:00, and Ann has been offered four of Wes's items.
+fn with_four_items() -> harness.Hospital {
+  var hospital = with_shifts([("ann", "08:00", "16:00"), ("bob", "16:00", "23:00")])
+  hospital.set_clock("09:00")
+  for index, words in [
+    "check ward-7",
+    "restock ward-7 20 saline WITHIN 60",
+    "clean ward-7 BY 2027-01-07T10:20:00+01:00",
+    "repair ward-7 BY {at("10:00")}",
+  ] {
+    expect hospital.ask("wes", "SEND pharmacist {words}") == "OK {index + 1} ann"
+  }
+
+  hospital
+}
+
+fn four_lines() -> List<Text> {
+  start = "pharmacist offered ann wes {at("09:00")}"
+  [
+    "1 {start} check ward-7",
+    "2 {start} restock ward-7 20 saline BY {at("10:00")}",
+    "3 {start} clean ward-7 BY {at("09:20")}",
+    "4 {start} repair ward-7 BY {at("10:00")}",
+  ]
+}
+
+test "an item's line ends with its due time, even once it's completed" {
+  var hospital = with_four_items()
+  expect hospital.ask("wes", "SENT") == "OK 4\n" + four_lines().join("\n")
+  for verb in ["ACCEPT", "COMPLETE"] { expect hospital.ask("ann", "{verb} 3") == "OK" }
+  expect hospital.ask("wes", "READ 3") == "OK 1\n" + four_lines()[2].replace("offered", "completed")
+}
+
+test "a repeat is a duplicate whatever its due time, and leaves the first as it was" {
+  var hospital = with_four_items()
+  expect hospital.ask("wes", "SEND pharmacist restock ward-7 20 saline WITHIN 5")
+    == "ERR duplicate 2"
+  expect hospital.ask("wes", "SEND pharmacist clean ward-7 BY {at("08:00")}") == "ERR duplicate 3"
+  expect hospital.ask("wes", "SENT") == "OK 4\n" + four_lines().join("\n")
+}
+
+test "a due time has to be well formed, after now and at most a week ahead" {
+  var hospital = with_four_items()
+  for (ending, reason) in [
+    ("BY {at("09:00")}", "bad_due"),
+    ("BY 2027-01-14T09:00:01Z", "bad_due"),
+    ("BY 9999-12-31T23:59:59Z", "bad_due"),
+    ("WITHIN 0", "bad_arguments"),
+    ("WITHIN 10081", "bad_arguments"),
+    ("WITHIN", "bad_arguments"),
+    ("BY soon", "bad_arguments"),
+    ("BY -", "bad_arguments"),
+    ("BY 2027-01-07T10:00:00.5Z", "bad_arguments"),
+    ("by {at("10:00")}", "bad_arguments"),
+    ("WITHIN 5 BY {at("10:00")}", "bad_arguments"),
+    ("BY {at("10:00")} WITHIN 5", "bad_arguments"),
+    ("WITHIN 5 20 saline", "bad_arguments"),
+  ] {
+    expect hospital.ask("wes", "SEND pharmacist bring ward-7 {ending}") == "ERR {reason}"
+  }
+
+  hospital.now += each(0ms, 999ms)
+  ending = each("WITHIN 10080", "BY 2027-01-14T09:00:00Z")
+  expect hospital.ask("wes", "SEND pharmacist bring ward-7 {ending}") == "OK 5 ann"
+  expect hospital.ask("wes", "READ 5")
+    == "OK 1\n5 pharmacist offered ann wes {at("09:00")} bring ward-7 BY 2027-01-14T09:00:00Z"
+}

@@ -1,6 +1,6 @@
 // Parses a line into a request. README.md lists the commands.
 import time
-import ./items { Count, Duty, Goods, Need }
+import ./items { Count, Deadline, Duty, Goods, Minutes, Need }
 import ./names { HandoverId, ItemId, Name, ShiftId }
 import ./rejection { Rejection }
 import ./roster { Shift }
@@ -24,7 +24,7 @@ pub type Hours = Int where 1 <= it <= 366 * 24
 
 pub type Command =
   | admin(AdminCommand)
-  | send(role: Name, duty: Duty)
+  | send(role: Name, duty: Duty, deadline: Deadline?)
   | accept(ItemId)
   | complete(ItemId)
   | prepare_handover(role: Name)
@@ -49,7 +49,8 @@ pub fn parse_login(line: [u8]) -> Text {
 
 pub fn parse(line: [u8]) -> Request {
   text = line.utf8() else fail Rejection.unknown_command
-  match text.words().list()[..] {
+  words = text.words().list()
+  match words[..] {
     ["ROLE", role] => admin(:add_role(parse_name(role)))
     ["RETIRE", role] => admin(:retire_role(parse_name(role)))
     ["SHIFT", role, person, start, end] => admin(:add_shift(parse_shift(role, person, start, end)))
@@ -63,9 +64,7 @@ pub fn parse(line: [u8]) -> Request {
     ["ROSTER", role] => :query(:roster(parse_name(role)))
     ["GAPS", hours] => :query(:gaps(parse_hours(hours), none))
     ["GAPS", hours, role] => :query(:gaps(parse_hours(hours), parse_name(role)))
-    ["SEND", role, need, room] => :command(:send(parse_name(role), parse_duty(need, room, none)))
-    ["SEND", role, need, room, count, name] =>
-      :command(:send(parse_name(role), parse_duty(need, room, parse_goods(count, name))))
+    ["SEND", ..] => :command(parse_send(words[1..]))
     ["ACCEPT", id] => :command(:accept(ItemId(parse_number(id))))
     ["COMPLETE", id] => :command(:complete(ItemId(parse_number(id))))
     ["HANDOVER", role] => :command(:prepare_handover(parse_name(role)))
@@ -100,6 +99,10 @@ fn parse_hours(word: Str) -> Hours {
   Hours.of(parse_number(word)) else fail Rejection.bad_arguments
 }
 
+fn parse_minutes(word: Str) -> Minutes {
+  Minutes.of(parse_number(word)) else fail Rejection.bad_arguments
+}
+
 // Replies show whole seconds, so a fraction would hide a gap between two shifts.
 fn parse_time(word: Str) -> Moment {
   moment = time.parse(word) else fail Rejection.bad_arguments
@@ -115,6 +118,21 @@ fn parse_shift(role: Str, person: Str, start_word: Str, end_word: Str) -> Shift 
 
 fn parse_side(id: Str, person: Str) -> Side {
   Side { shift: ShiftId(parse_number(id)), person: parse_name(person) }
+}
+
+fn parse_send(words: [Str]) -> Command {
+  deadline: Deadline? = match words.last_items(2) {
+    ["BY", moment] => :by(parse_time(moment))
+    ["WITHIN", minutes] => :within(parse_minutes(minutes))
+    else => none
+  }
+
+  match if deadline is none { words } else { words[..words.size - 2] } {
+    [role, need, room] => :send(parse_name(role), parse_duty(need, room, none), deadline)
+    [role, need, room, count, name] =>
+      :send(parse_name(role), parse_duty(need, room, parse_goods(count, name)), deadline)
+    else => fail Rejection.bad_arguments
+  }
 }
 
 fn parse_duty(need_word: Str, room: Str, take goods: Goods?) -> Duty {

@@ -19,6 +19,7 @@ pub type Rejection =
   | stale_list  // That isn't the role's latest handover list, or it was built for someone else.
   | already_confirmed
   | not_in_catalog
+  | bad_due             // The due time isn't after now, or is over a week ahead.
   | already_ended       // The shift would be wholly in the past.
   | roster_changed      // A shift in the swap doesn't belong to the person who was named.
   | duplicate(id: Int)  // The same shift or open item is already there, with this ID.

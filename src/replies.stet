@@ -73,10 +73,14 @@ fn item_line(listed: Listed) -> Text {
     :completed(person) => "{start} completed {person} ".is_prefix_of(result)
   }
 
+  // It ends with the due time, if there is one.
+  claim if listed.item.due_at is some(moment) { result.ends_with(" BY {time_word(moment)}") }
+
   Listed { id, item, status } = listed
   message = item.message
   "{id} {message.role} {status_words(status)} {message.sender} {time_word(item.sent_at)} "
     + duty_words(message.duty)
+    + due_words(item.due_at)
 }
 
 fn status_words(status: Status) -> Text {
@@ -91,6 +95,10 @@ fn status_words(status: Status) -> Text {
 fn duty_words(duty: Duty) -> Text {
   goods = duty.goods else return "{duty.need.name} {duty.room}"
   "{duty.need.name} {duty.room} {goods.count} {goods.name}"
+}
+
+fn due_words(due_at: Moment?) -> Text {
+  if due_at is some(moment) { " BY {time_word(moment)}" } else { "" }
 }
 
 fn person_word(person: Name?) -> Text {
