@@ -238,8 +238,9 @@ pub fn sent_by(state: State, sender: Name) -> List<ItemId> {
   (open + completed).sorted()
 }
 
-// Returns the open items that a person is responsible for, oldest first.
+// Returns the open items that a person is responsible for, soonest due first.
 pub fn inbox(state: State, everyone: Everyone, person: Name, now: Moment) -> List<ItemId> {
+  claim is_soonest_first(state, result)
   claim every id: ItemId {
     result.has(id)
       == (state.items.row(id) is some(item) and answers_for(state, everyone, person, item, now))
@@ -247,11 +248,12 @@ pub fn inbox(state: State, everyone: Everyone, person: Name, now: Moment) -> Lis
 
   ids = state.items.all_with_key(it => it.owner, person).keys()
   cover = cover_for(state, everyone, ids, now)
-  ids.filter(id => state.items.get(id) is some(item) and cover.responsible(item) == person)
+  soonest_first(state, ids, item => cover.responsible(item) == person)
 }
 
-// Returns the open items that nobody is responsible for, oldest first.
+// Returns the open items that nobody is responsible for, soonest due first.
 pub fn uncovered(state: State, everyone: Everyone, now: Moment) -> List<ItemId> {
+  claim is_soonest_first(state, result)
   claim every id: ItemId {
     result.has(id)
       == (state.items.row(id) is some(item) and nobody_answers_for(state, everyone, item, now))
@@ -266,7 +268,41 @@ pub fn uncovered(state: State, everyone: Everyone, now: Moment) -> List<ItemId> 
 
   ids = state.items.all().keys()
   cover = cover_for(state, everyone, ids, now)
-  ids.filter(id => state.items.get(id) is some(item) and cover.responsible(item) is none)
+  soonest_first(state, ids, item => cover.responsible(item) is none)
+}
+
+// Returns those of the open items that are wanted. The ones with no due time come last.
+pub inline fn soonest_first(
+  state: State,
+  ids: [ItemId],
+  is_wanted: fn(Item) -> Bool,
+) -> List<ItemId> {
+  ids
+    .filter_map(id => {
+      item = try state.items.get(id)
+      if is_wanted(item) {
+        (item.due_at is none, item.due_at else Moment.epoch(), id)
+      } else {
+        none
+      }
+    })
+    .sorted()
+    .map(((_, _, id)) => id)
+}
+
+pub spec fn is_soonest_first(state: State, ids: [ItemId]) -> Bool {
+  every at in 0..ids.size {
+    every later in at..ids.size { may_precede(state, ids[at], ids[later]) }
+  }
+}
+
+spec fn may_precede(state: State, id: ItemId, other: ItemId) -> Bool {
+  match (state.items.row(id)?.due_at, state.items.row(other)?.due_at) {
+    (some(due), some(other_due)) => due < other_due or (due == other_due and id <= other)
+    (some(_), none) => true
+    (none, some(_)) => false
+    (none, none) => id <= other
+  }
 }
 
 // **Rule 1.** An open item is in exactly one inbox or on the uncovered list, and never both.

@@ -148,6 +148,18 @@ test "an item's line ends with its due time, even once it's completed" {
   expect hospital.ask("wes", "READ 3") == "OK 1\n" + four_lines()[2].replace("offered", "completed")
 }
 
+test "INBOX and UNCOVERED list the soonest due first, but a handover keeps its order" {
+  var hospital = with_four_items()
+  expect hospital.ask("ann", "INBOX")
+    == "OK 4\n" + [3, 2, 4, 1].map(id => copy four_lines()[id - 1]).join("\n")
+
+  hospital.set_clock("16:00")
+  expect hospital.list("wes", "UNCOVERED") == [3, 2, 4, 1].map(id => "{id} uncovered -")
+  expect hospital.list("bob", "HANDOVER pharmacist") == [1, 2, 3, 4].map(id => "{id} uncovered -")
+  expect hospital.list("bob", "CONFIRM pharmacist 1") == [1, 2, 3, 4].map(id => "{id} accepted bob")
+  expect hospital.list("bob", "INBOX") == [3, 2, 4, 1].map(id => "{id} accepted bob")
+}
+
 test "a repeat is a duplicate whatever its due time, and leaves the first as it was" {
   var hospital = with_four_items()
   expect hospital.ask("wes", "SEND pharmacist restock ward-7 20 saline WITHIN 5")

@@ -11,7 +11,15 @@ pub const people: List<Name> = ["ann", "bob", "cy"]
 const roles: List<Text> = ["pharmacist", "porter"]
 
 data ModelShift { role: Text, person: Name, start: Int, end: Int, is_canceled: Bool = false }
-data ModelItem { role: Text, owner: Name?, is_accepted: Bool = false, is_done: Bool = false }
+
+data ModelItem {
+  role: Text,
+  owner: Name?,
+  due_hour: Int?,
+  is_accepted: Bool = false,
+  is_done: Bool = false,
+}
+
 data ModelList { id: Int, to: Name, items: List<Int>, is_confirmed: Bool = false }
 
 // The ID of a shift or an item is its position plus one.
@@ -84,7 +92,21 @@ fn Model.roster(self, role: Str) -> List<Text> {
     })
 }
 
-fn Model.inbox(self, person: Name) -> List<Int> { @open_ids(item => @responsible(item) == person) }
+fn Model.by_due_time(self, matches: fn(ModelItem) -> Bool) -> List<Int> {
+  @open_ids(matches).sorted_by(id => @items[id - 1].due_hour else Int.max_value())
+}
+
+fn Model.inbox(self, person: Name) -> List<Int> {
+  @by_due_time(item => @responsible(item) == person)
+}
+
+// An item's line, without its times.
+fn Model.line(self, id: Int) -> Text {
+  item = @items[id - 1]
+  status = @describe([id])[0].trim_prefix("{id} ")
+  ending = if item.due_hour is none { "" } else { " BY" }
+  "{id} {item.role} {status} wes bring ward-7 {id} saline{ending}"
+}
 
 // The items that a person should take over in a role.
 fn Model.due(self, person: Name, role: Str) -> List<Int> {
@@ -104,8 +126,7 @@ fn Model.notices(self, earlier: Model, person: Name) -> List<Text> {
   for id in @inbox(person) {
     item = @items[id - 1]
     if earlier.inbox(person).has(id) or earlier.due(person, item.role).has(id) { continue }
-    status = if item.is_accepted { "accepted" } else { "offered" }
-    lines.push("* ITEM {id} {item.role} {status} {person} wes bring ward-7 {id} saline")
+    lines.push("* ITEM {@line(id)}")
   }
 
   lines
@@ -220,11 +241,17 @@ fn Trial.swap(edit self) {
   if @check("cora", "SWAP {a + 1} {first} {b + 1} {second}", is_allowed) { @model.shifts = swapped }
 }
 
+fn Trial.pick_due_hour(edit self) -> Int? {
+  if @rng.below(3) == 0 { none } else { @model.hour + 1 + @rng.below(3) }
+}
+
 fn Trial.send(edit self, role: Text) {
   owner = @model.holder(role)
-  @model.items.push(ModelItem { role, owner })
+  due_hour = @pick_due_hour()
+  @model.items.push(ModelItem { role, owner, due_hour })
   id = @model.items.size
-  expect @ask("wes", "SEND {role} bring ward-7 {id} saline") == "OK {id} {owner else "-"}"
+  ending = if due_hour is some(hour) { " BY {time_of(hour)}" } else { "" }
+  expect @ask("wes", "SEND {role} bring ward-7 {id} saline{ending}") == "OK {id} {owner else "-"}"
 }
 
 fn Trial.work_on_item(edit self) {
@@ -318,7 +345,7 @@ fn Trial.step(edit self) {
 fn Trial.compare(edit self) {
   model = @model
   var listed = @hospital.list("wes", "UNCOVERED")
-  expect listed == model.describe(model.open_ids(item => model.responsible(item) is none))
+  expect listed == model.describe(model.by_due_time(item => model.responsible(item) is none))
   for person in model.staff() {
     inbox = @hospital.list(person, "INBOX")
     expect inbox == model.describe(model.inbox(person))
