@@ -84,6 +84,10 @@ A due time has to be after now and at most a week ahead, or it's `bad_due`. The 
 
 Items that are announced together come in INBOX's order. An item isn't announced again while it stays in your inbox, or when you confirm it from a handover that was announced.
 
+| An open item's sender may send | Reply |
+|-|-|
+| `DUE item time`, `DUE item -` | `OK`. This sets, moves or removes its due time, and changes nothing else |
+
 | The responsible person may send | Reply |
 |-|-|
 | `ACCEPT item` | `OK` |
@@ -102,7 +106,7 @@ Items that are announced together come in INBOX's order. An item isn't announced
 | `CANCEL shift` | `OK` |
 | `CATALOG ADD kind name`, `CATALOG REMOVE name` | `OK`. The kind is `room`, `stock` or `equipment` |
 
-After `ERR not_saved`, `ERR maybe_saved` or a lost reply, send the request again. If the first took effect, the second is harmless, and may get a reason such as `duplicate ID`. The exceptions are a SEND whose item has been completed meanwhile, which SENT shows, and a change that another coordinator has since altered or undone, which would be made again.
+After `ERR not_saved`, `ERR maybe_saved` or a lost reply, send the request again. If the first took effect, the second is harmless, and may get a reason such as `duplicate ID`. The exceptions are a SEND whose item has been completed meanwhile, which SENT shows, and a change that another coordinator or device has since altered or undone, which would be made again.
 
 The server closes the connection after a failed LOGIN or an unknown command. It sends `BYE reason` and closes if it's busy or stopping, a line is over 1,024 bytes or takes over 30 seconds to arrive, or a client is silent for 30 seconds before LOGIN or for 30 minutes after it. A watcher may stay silent between lines.
 

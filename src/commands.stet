@@ -1,7 +1,7 @@
 // Carries out a request. Nothing here waits.
 import ./catalog
 import ./handover
-import ./items { Message }
+import ./items { Item, Message }
 import ./mailbox
 import ./names { Everyone, ItemId, Name, ShiftId }
 import ./protocol { AdminCommand, Command, Query }
@@ -66,6 +66,15 @@ pub fn run(edit state: State, context: Context, command: Command) -> Text {
         and ((command == :accept(id)
             and mailbox.answers_for(old state, context.everyone, context.person, was, context.now))
           or confirms(old state, context, command, id))
+    }
+  }
+
+  // **Rule 11.** A due time changes only by a DUE from the item's sender.
+  claim every id: ItemId {
+    if (old state).items.row(id) is some(was)
+        and state.items.row(id) is some(item)
+        and item.due_at != was.due_at {
+      command == :set_due(id, item.due_at) and context.person == was.message.sender
     }
   }
 
@@ -141,6 +150,17 @@ pub fn run(edit state: State, context: Context, command: Command) -> Text {
       }
   }
 
+  // The sender can always change an open item's due time, and that changes nothing else.
+  claim if command is :set_due(id, due_at) and (old state).items.row(id) is some(item) {
+    succeeds
+        == (item.message.sender == context.person and mailbox.is_allowed_due(due_at, context.now))
+      and if succeeds {
+        state.items.row(id) == Item { ..item, due_at }
+          and state.items.differs_only_at(old state.items, id)
+          and identical(state, State { ..old state, items: state.items })
+      }
+  }
+
   // **Rule 3.** HANDOVER shows the holder the list that CONFIRM will use, with its number.
   claim if command is :prepare_handover(role) {
     succeeds
@@ -206,6 +226,10 @@ pub fn run(edit state: State, context: Context, command: Command) -> Text {
         context.now,
       )
       replies.receipt(id, state.items.get(id)?.owner)
+    }
+    :set_due(id, due_at) => {
+      mailbox.set_due(edit state, context.person, id, due_at, context.now)
+      "OK"
     }
     :accept(id) => {
       mailbox.accept(edit state, context.everyone, context.person, id, context.now)

@@ -114,3 +114,14 @@ test "only the holder gets a list, and there has to be one to confirm" {
   expect hospital.ask("bob", "HANDOVER cook") == "ERR no_such_role"
   expect hospital.ask("bob", "CONFIRM pharmacist 1") == "ERR stale_list"
 }
+
+test "a new due time makes no list stale, and goes over with its item" {
+  var hospital = at_shift_change()
+  expect first_line(hospital.ask("bob", "HANDOVER pharmacist")) == "OK 2 1"
+  expect hospital.ask("wes", "DUE 2 {harness.at("17:00")}") == "OK"
+  if each(false, true) {
+    expect first_line(hospital.ask("bob", "HANDOVER pharmacist")) == "OK 2 1"
+  }
+
+  expect hospital.ask("bob", "CONFIRM pharmacist 1").ends_with("saline BY {harness.at("17:00")}")
+}

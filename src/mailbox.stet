@@ -110,11 +110,26 @@ pub fn complete(edit state: State, everyone: Everyone, person: Name, id: ItemId,
   state.items.remove(id)
 }
 
-fn own_item(state: State, everyone: Everyone, person: Name, id: ItemId, now: Moment) -> Item {
-  item = state.items.get(id) else {
+// Sets, moves or removes an open item's due time.
+pub fn set_due(edit state: State, person: Name, id: ItemId, due_at: Moment?, now: Moment) {
+  claim succeeds
+    == ((old state).items.row(id)?.message.sender == person and is_allowed_due(due_at, now))
+  claim if succeeds and (old state).is_valid() { state.is_valid() }
+
+  item = open_item(state, id)
+  if item.message.sender != person { fail Rejection.not_sender }
+  check_due(due_at, now)
+  state.items.put(id, Item { ..item, due_at })
+}
+
+fn open_item(state: State, id: ItemId) -> Item {
+  state.items.get(id) else {
     fail if state.completed.has(id) { Rejection.already_completed } else { Rejection.no_such_item }
   }
+}
 
+fn own_item(state: State, everyone: Everyone, person: Name, id: ItemId, now: Moment) -> Item {
+  item = open_item(state, id)
   if item.owner != person or not is_on_duty(state, everyone, person, item.message.role, now) {
     fail Rejection.not_responsible
   }

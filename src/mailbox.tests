@@ -194,3 +194,36 @@ test "a due time has to be well formed, after now and at most a week ahead" {
   expect hospital.ask("wes", "READ 5")
     == "OK 1\n5 pharmacist offered ann wes {at("09:00")} bring ward-7 BY 2027-01-14T09:00:00Z"
 }
+
+test "only an item's sender changes its due time, and only within the bounds" {
+  var hospital = with_four_items()
+  for (person, words, reason) in [
+    ("ann", "1 {at("09:30")}", "not_sender"),
+    ("cora", "1 {at("09:30")}", "not_sender"),
+    ("cora", "2 -", "not_sender"),
+    ("ann", "1 {at("09:00")}", "not_sender"),
+    ("wes", "9 {at("09:30")}", "no_such_item"),
+    ("wes", "1 {at("09:00")}", "bad_due"),
+    ("wes", "1 2027-01-14T09:00:01Z", "bad_due"),
+    ("wes", "1 soon", "bad_arguments"),
+    ("wes", "1", "bad_arguments"),
+  ] {
+    expect hospital.ask(Name(person), "DUE {words}") == "ERR {reason}"
+  }
+
+  expect hospital.ask("wes", "SENT") == "OK 4\n" + four_lines().join("\n")
+}
+
+test "DUE sets, moves and removes a due time, until the item is completed" {
+  var hospital = with_four_items()
+  for words in ["1 {at("09:30")}", "2 2027-01-14T09:00:00Z", "3 -", "3 -"] {
+    expect hospital.ask("wes", "DUE {words}") == "OK"
+  }
+
+  expect hospital.list("ann", "INBOX") == [1, 4, 2, 3].map(id => "{id} offered ann")
+  expect hospital.ask("wes", "READ 1") == "OK 1\n{four_lines()[0]} BY {at("09:30")}"
+  expect hospital.ask("wes", "READ 3").ends_with(" clean ward-7")
+
+  for verb in ["ACCEPT", "COMPLETE"] { expect hospital.ask("ann", "{verb} 1") == "OK" }
+  expect hospital.ask(each("wes", "ann"), "DUE 1 -") == "ERR already_completed"
+}

@@ -724,6 +724,7 @@ test "whatever fails, each other command is all or nothing, an OK is kept and a 
     (person, request) = each(
       ("ann", "ACCEPT 2"),
       ("ann", "COMPLETE 1"),
+      ("wes", "DUE 1 {time.format(Moment.from_ms(checkpoint().at).round_down(1s) + 1h)}"),
       ("cora", shift_request("cy", 1h, 2h)),
       ("cora", "SWAP 1 ann 2 bob"),
       ("cora", "CANCEL 1"),

@@ -254,6 +254,16 @@ fn Trial.send(edit self, role: Text) {
   expect @ask("wes", "SEND {role} bring ward-7 {id} saline{ending}") == "OK {id} {owner else "-"}"
 }
 
+fn Trial.set_due(edit self) {
+  index = @pick_recent(@model.items.size)
+  person = @pick_caller("wes")
+  due_hour = @pick_due_hour()
+  line = "DUE {index + 1} {due_hour.map(time_of) else "-"}"
+  if @check(person, line, person == "wes" and not @model.items[index].is_done) {
+    @model.items[index].due_hour = due_hour
+  }
+}
+
 fn Trial.work_on_item(edit self) {
   index = @pick_recent(@model.items.size)
   item = copy @model.items[index]
@@ -325,7 +335,7 @@ fn Trial.restart(edit self) {
 
 fn Trial.step(edit self) {
   role = roles[@rng.below(2)]
-  match @rng.below(21) {
+  match @rng.below(23) {
     0..=2 => @add_shift(role)
     3 => if not @model.shifts.is_empty() { @cancel() }
     4 => if not @model.shifts.is_empty() { @swap() }
@@ -334,6 +344,7 @@ fn Trial.step(edit self) {
     12..=14 => @prepare(role)
     15..=17 => @confirm(role)
     18 => @restart()
+    19..=20 => if not @model.items.is_empty() { @set_due() }
     else => {
       @model.hour += 1
       @hospital.now = moment_of(@model.hour)

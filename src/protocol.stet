@@ -25,6 +25,7 @@ pub type Hours = Int where 1 <= it <= 366 * 24
 pub type Command =
   | admin(AdminCommand)
   | send(role: Name, duty: Duty, deadline: Deadline?)
+  | set_due(id: ItemId, due_at: Moment?)
   | accept(ItemId)
   | complete(ItemId)
   | prepare_handover(role: Name)
@@ -65,6 +66,8 @@ pub fn parse(line: [u8]) -> Request {
     ["GAPS", hours] => :query(:gaps(parse_hours(hours), none))
     ["GAPS", hours, role] => :query(:gaps(parse_hours(hours), parse_name(role)))
     ["SEND", ..] => :command(parse_send(words[1..]))
+    ["DUE", id, "-"] => :command(:set_due(ItemId(parse_number(id)), none))
+    ["DUE", id, moment] => :command(:set_due(ItemId(parse_number(id)), parse_time(moment)))
     ["ACCEPT", id] => :command(:accept(ItemId(parse_number(id))))
     ["COMPLETE", id] => :command(:complete(ItemId(parse_number(id))))
     ["HANDOVER", role] => :command(:prepare_handover(parse_name(role)))
@@ -85,7 +88,7 @@ fn admin(take command: AdminCommand) -> Request { :command(:admin(command)) }
 
 fn is_command(word: Str) -> Bool {
   word is "ROLE" | "RETIRE" | "SHIFT" | "CANCEL" | "SWAP" | "CATALOG" | "ROLES" | "ROSTER" | "GAPS"
-    | "SEND" | "ACCEPT" | "COMPLETE" | "HANDOVER" | "CONFIRM" | "READ" | "SENT" | "INBOX"
+    | "SEND" | "DUE" | "ACCEPT" | "COMPLETE" | "HANDOVER" | "CONFIRM" | "READ" | "SENT" | "INBOX"
     | "UNCOVERED" | "WATCH" | "QUIT"
 }
 

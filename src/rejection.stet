@@ -15,6 +15,7 @@ pub type Rejection =
   | not_responsible  // The item is someone else's, or uncovered.
   | not_accepted     // An item has to be accepted before it's completed.
   | already_completed
+  | not_sender  // Only an item's sender changes its due time.
   | not_holder
   | stale_list  // That isn't the role's latest handover list, or it was built for someone else.
   | already_confirmed
