@@ -82,7 +82,7 @@ An item's line is `item role status person sender sent-at need room [count goods
 
 A due time has to be after now and at most a week ahead, or it's `bad_due`. The minutes are 1 to 10080, and count from the sent-at that the line shows. A due time plays no part in whether a SEND is a `duplicate`. INBOX and UNCOVERED list the soonest due first, and items with no due time last. Ties, and the other listings of items, go by item number.
 
-Items that are announced together come in INBOX's order. An item isn't announced again while it stays in your inbox, or when you confirm it from a handover that was announced.
+Items that are announced together come in INBOX's order. An item isn't announced again while it stays in your inbox, or when you confirm it from a handover that was announced. But it is announced again when its due time changes while it's there.
 
 | An open item's sender may send | Reply |
 |-|-|

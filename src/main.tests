@@ -259,6 +259,23 @@ test "a watcher is told once of each item that's offered to them" {
   })
 }
 
+test "an item is announced again when its due time changes, but not for a repeat of that" {
+  with_pharmacists([("ann", "08:00", "16:00")], () => {
+    expect send_at("09:00", "dee", "SEND pharmacist check ward-7") == "OK 1 ann"
+    notice = "* ITEM 1 pharmacist offered ann dee {at("09:00")} check ward-7"
+    expect send("ann", "WATCH") == "OK\n{notice}"
+    for (word, ending) in [
+      (at("09:30"), " BY {at("09:30")}"),
+      (at("10:00"), " BY {at("10:00")}"),
+      ("-", ""),
+    ] {
+      expect send("dee", "DUE 1 {word}") == "OK"
+      expect write_bytes("ann", "", 1s).bytes() == "{notice}{ending}\n"
+      expect send("dee", "DUE 1 {word}") == "OK" and receive("ann") == ""
+    }
+  })
+}
+
 test "the incoming person is told of the handover when their shift begins" {
   with_porter(() => {
     expect send("wes", "SEND porter clean ward-7") == "OK 1 ann"

@@ -125,7 +125,8 @@ fn Model.notices(self, earlier: Model, person: Name) -> List<Text> {
 
   for id in @inbox(person) {
     item = @items[id - 1]
-    if earlier.inbox(person).has(id) or earlier.due(person, item.role).has(id) { continue }
+    is_known = earlier.inbox(person).has(id) or earlier.due(person, item.role).has(id)
+    if is_known and earlier.items[id - 1].due_hour == item.due_hour { continue }
     lines.push("* ITEM {@line(id)}")
   }
 

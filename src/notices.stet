@@ -13,6 +13,7 @@ const max_wait = 1m
 pub data Waiting {
   inbox: List<ItemId> = [],
   handovers: Map<Name, List<ItemId>> = Map(),  // the items that are due, by role
+  due_times: Map<ItemId, Moment?> = Map(),     // of all those items
   next_shift_change: Moment? = none,           // in any role where they have a shift
 }
 
@@ -40,6 +41,8 @@ fn Waiting.items(self) -> Set<ItemId> {
 
   ids
 }
+
+fn Waiting.due_time(self, id: ItemId) -> Moment? { try @due_times.get(id) }
 
 // Whether the item is this person's to work on, offered or accepted.
 spec fn is_in_inbox(
@@ -85,6 +88,10 @@ spec fn Waiting.is_right_for(
 pub fn waiting_for(state: State, everyone: Everyone, person: Name, now: Moment) -> Waiting {
   claim result.is_right_for(state, everyone, person, now)
   claim every role, due in result.handovers { due == handover.items_due(state, role, person) }
+  claim every id: ItemId {
+    if result.has(id) { result.due_time(id) == state.items.row(id)?.due_at }
+  }
+
   claim every id: ShiftId {
     if state.shifts.row(id) is some(shift) and works_in(state, person, shift.role) {
       shift.is_steady(now, result.next_shift_change)
@@ -118,7 +125,9 @@ pub fn waiting_for(state: State, everyone: Everyone, person: Name, now: Moment) 
     }
   }
 
-  Waiting { inbox, handovers, next_shift_change }
+  waiting = Waiting { inbox, handovers, next_shift_change }
+  due_times = Map.of(waiting.items().keys(), id => (id, state.items.get(id)?.due_at))
+  Waiting { ..waiting, due_times }
 }
 
 spec fn works_in(state: State, person: Name, role: Name) -> Bool {
@@ -165,11 +174,14 @@ pub fn catch_up(
     }
   }
 
-  // An item is announced exactly when it's in the watcher's inbox, and they haven't heard of it.
-  // So one that they confirm from an announced handover brings no more news.
+  // An item is announced exactly when it's in the watcher's inbox, and either they haven't heard
+  // of it or its due time has changed. So one that they confirm from an announced handover brings
+  // no more news.
   claim every id: ItemId {
     announces_item(result, id)
-      == (is_in_inbox(state, everyone, person, id, now) and not (old announced).has(id))
+      == (is_in_inbox(state, everyone, person, id, now)
+        and (not (old announced).has(id)
+          or (old announced).due_time(id) != state.items.row(id)?.due_at))
   }
 
   // A handover is announced exactly when it has an item that they haven't heard of.
@@ -243,11 +255,15 @@ fn new_items(
 
   claim every id: ItemId {
     announces_item(result, id)
-      == (waiting.inbox.has(id) and not announced.has(id) and mailbox.is_stored(state, id))
+      == (waiting.inbox.has(id)
+        and (not announced.has(id) or announced.due_time(id) != waiting.due_time(id))
+        and mailbox.is_stored(state, id))
   }
 
   known = announced.items()
-  ids = waiting.inbox.filter(id => not known.has(id))
+  ids = waiting.inbox.filter(
+    id => not known.has(id) or announced.due_time(id) != waiting.due_time(id)
+  )
   mailbox.look_up(state, everyone, ids, now).map(listed => Notice.item(listed))
 }
 
