@@ -69,6 +69,7 @@ A request is one line of words, and the first has to be `LOGIN token`. The reply
 | `SEND role need room [count goods] [due]` | `OK item holder`. The need is `restock`, `bring`, `collect`, `clean`, `prepare`, `repair` or `check`. The room and the goods come from the catalog, and the count is 1 to 9999. It may end with `BY time` or `WITHIN minutes` |
 | `INBOX` | Lists the items that you're responsible for |
 | `UNCOVERED` | Lists the open items that nobody is responsible for |
+| `CHASE` | Lists `reasons` and the item's line, for each item that needs chasing. A coordinator sees them all, and anyone else those that they sent or are responsible for |
 | `SENT` | Lists your open items, and the last 200 that were completed |
 | `READ item` | Lists that item |
 | `ROLES` | Lists `role holder` |
@@ -80,7 +81,12 @@ A request is one line of words, and the first has to be `LOGIN token`. The reply
 
 An item's line is `item role status person sender sent-at need room [count goods] [BY time]`. Its status is `offered`, `accepted`, `uncovered` or `completed`.
 
-A due time has to be after now and at most a week ahead, or it's `bad_due`. The minutes are 1 to 10080, and count from the sent-at that the line shows. A due time plays no part in whether a SEND is a `duplicate`. INBOX and UNCOVERED list the soonest due first, and items with no due time last. Ties, and the other listings of items, go by item number.
+A due time has to be after now and at most a week ahead, or it's `bad_due`. The minutes are 1 to 10080, and count from the sent-at that the line shows. A due time plays no part in whether a SEND is a `duplicate`. INBOX, UNCOVERED and CHASE list the soonest due first, and items with no due time last. Ties, and the other listings of items, go by item number.
+
+An open item needs chasing while it has any of these reasons, which are given in this order and joined by commas:
+- `late`: its due time has been reached.
+- `uncovered`: it's on the uncovered list.
+- `unanswered`: it's `offered`, and 15 minutes have passed since its sent-at. If half of the time from its sent-at to its due time, rounded down to a second, is shorter, that's the wait.
 
 Items that are announced together come in INBOX's order. An item isn't announced again while it stays in your inbox, or when you confirm it from a handover that was announced. But it is announced again when its due time changes while it's there.
 
@@ -161,4 +167,4 @@ Replies and notices are also compared with a plain model on random histories, in
 Nothing can stop a coordinator from putting a patient's name in the catalog or using it for a role, and removing it doesn't erase it from the disk.
 
 ## The code
-In src/, main and talk handle connections, staff signs people in, protocol and replies read and write lines, and commands carries them out. The rules are in roster, scheduling, catalog, mailbox, handover and notices, and state has the stored tables. src/model.tests has the plain model. NOTES.md has the rules.
+In src/, main and talk handle connections, staff signs people in, protocol and replies read and write lines, and commands carries them out. The rules are in roster, scheduling, catalog, mailbox, handover, chase and notices, and state has the stored tables. src/model.tests has the plain model. NOTES.md has the rules.

@@ -1,20 +1,19 @@
 // Carries out a request. Nothing here waits.
 import ./catalog
+import ./chase
+import ./context { Context }
 import ./handover
 import ./items { Item, Message }
 import ./mailbox
-import ./names { Everyone, ItemId, Name, ShiftId }
+import ./names { ItemId, Name, ShiftId }
 import ./protocol { AdminCommand, Command, Query }
 import ./rejection { Rejection }
 import ./replies { listing }
 import ./scheduling
 import ./state { State }
 
-// Who is asking, and when.
-pub data Context { person: Name, is_coordinator: Bool, everyone: Everyone, now: Moment }
-
-fn Context.check_person(self, person: Name) {
-  if not @everyone.has(person) { fail Rejection.no_such_person }
+fn check_person(context: Context, person: Name) {
+  if not context.everyone.has(person) { fail Rejection.no_such_person }
 }
 
 // `state` is a draft, which the caller discards if the command is rejected.
@@ -269,13 +268,13 @@ fn run_admin(edit state: State, context: Context, command: AdminCommand) -> Text
     :add_role(role) => scheduling.add_role(edit state, role)
     :retire_role(role) => scheduling.retire_role(edit state, role, context.now)
     :add_shift(shift) => {
-      context.check_person(shift.person)
+      check_person(context, shift.person)
       return "OK {scheduling.add_shift(edit state, shift, context.now)}"
     }
     :cancel_shift(id) => scheduling.cancel_shift(edit state, id, context.now)
     :swap_shifts(first, second) => {
-      context.check_person(first.person)
-      context.check_person(second.person)
+      check_person(context, first.person)
+      check_person(context, second.person)
       scheduling.swap_shifts(edit state, first, second, context.now)
     }
     :add_entry(name, kind) => catalog.add(edit state, name, kind)
@@ -311,6 +310,11 @@ pub fn answer(state: State, context: Context, query: Query) -> Text {
       )
   }
 
+  // **Rule 9.** CHASE replies with the whole of the caller's list.
+  claim if query is :chase {
+    succeeds and result == replies.chase_listing(chase.list(state, context))
+  }
+
   claim if query is :read(id) {
     succeeds == mailbox.is_stored(state, id)
       and if succeeds {
@@ -341,6 +345,7 @@ pub fn answer(state: State, context: Context, query: Query) -> Text {
     :inbox =>
       item_listing(state, context, mailbox.inbox(state, context.everyone, context.person, now))
     :uncovered => item_listing(state, context, mailbox.uncovered(state, context.everyone, now))
+    :chase => replies.chase_listing(chase.list(state, context))
     :read(id) => {
       found = mailbox.look_up(state, context.everyone, [id], now)
       if found.is_empty() { fail Rejection.no_such_item }

@@ -1,6 +1,7 @@
 // Runs requests on a plain State, as talk.stet does, but with no network or disk.
 import time
-import ./commands { Context }
+import ./commands
+import ./context { Context }
 import ./names { Everyone, Name }
 import ./protocol
 import ./state { State }

@@ -587,6 +587,33 @@ test "items don't come back to a watcher who works straight on into another shif
   })
 }
 
+// ## Due times and chasing
+
+// The build before due times saved this at 09:00: Ann and Bob's shifts, and Dee's `check ward-7`.
+const old_data = embed "../test/before-due-times/"
+
+test "an item that was saved before there were due times is chased, and can be given one" {
+  scenarios.run(main, autostart: false, () => {
+    for (name, bytes) in old_data { scenarios.write_file("data/{name}", bytes) }
+    set_clock(harness.moment("09:20"))
+    start([
+      "--listen",
+      "127.0.0.1:8090",
+      tokens_setting(["cora", "ann", "bob", "dee"]),
+      "COORDINATORS=cora",
+    ])
+    sign_in("dee")
+    line = "1 pharmacist offered ann dee {at("09:00")} check ward-7"
+    expect send("dee", "CHASE") == "OK 1\nunanswered {line}"
+    expect send("dee", "DUE 1 {at("10:00")}") == "OK"
+
+    power_loss()
+    start([])
+    reconnect("dee")
+    expect send("dee", "READ 1") == "OK 1\n{line} BY {at("10:00")}"
+  })
+}
+
 // ## Races and failures
 
 // Ann has accepted item 1 and been offered item 2, and Bob has been shown both on list 1.

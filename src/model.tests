@@ -15,6 +15,7 @@ data ModelShift { role: Text, person: Name, start: Int, end: Int, is_canceled: B
 data ModelItem {
   role: Text,
   owner: Name?,
+  sent_hour: Int,
   due_hour: Int?,
   is_accepted: Bool = false,
   is_done: Bool = false,
@@ -107,6 +108,29 @@ fn Model.line(self, id: Int) -> Text {
   ending = if item.due_hour is none { "" } else { " BY" }
   "{id} {item.role} {status} wes bring ward-7 {id} saline{ending}"
 }
+
+// Times are whole hours, so an offer is unanswered from the hour after it was sent.
+fn Model.reasons(self, item: ModelItem) -> List<Text> {
+  var reasons = List<Text>()
+  if item.due_hour is some(hour) and hour <= @hour { reasons.push("late") }
+  if @responsible(item) is none {
+    reasons.push("uncovered")
+  } else if not item.is_accepted and item.sent_hour < @hour {
+    reasons.push("unanswered")
+  }
+
+  reasons
+}
+
+// Cora is the coordinator, and Wes sends every item.
+fn Model.chased(self, person: Name) -> List<Int> {
+  @by_due_time(
+    item => not @reasons(item).is_empty()
+      and (person == "cora" or person == "wes" or @responsible(item) == person)
+  )
+}
+
+fn Model.chase_line(self, id: Int) -> Text { "{@reasons(@items[id - 1]).join(",")} {@line(id)}" }
 
 // The items that a person should take over in a role.
 fn Model.due(self, person: Name, role: Str) -> List<Int> {
@@ -249,7 +273,7 @@ fn Trial.pick_due_hour(edit self) -> Int? {
 fn Trial.send(edit self, role: Text) {
   owner = @model.holder(role)
   due_hour = @pick_due_hour()
-  @model.items.push(ModelItem { role, owner, due_hour })
+  @model.items.push(ModelItem { role, owner, sent_hour: @model.hour, due_hour })
   id = @model.items.size
   ending = if due_hour is some(hour) { " BY {time_of(hour)}" } else { "" }
   expect @ask("wes", "SEND {role} bring ward-7 {id} saline{ending}") == "OK {id} {owner else "-"}"
@@ -366,6 +390,11 @@ fn Trial.compare(edit self) {
 
   // Between them, those lists have each open item once.
   expect listed.sorted() == model.describe(model.open_ids(_ => true)).sorted()
+
+  for person in model.staff() + ["cora", "wes"] {
+    chased = model.chased(person).map(id => model.chase_line(id))
+    expect harness.without_times(@hospital.ask(person, "CHASE")) == replies.listing(chased)
+  }
 
   every_id = List.filled_by(model.items.size, index => index + 1)
   expect @hospital.list("wes", "SENT") == model.describe(every_id)

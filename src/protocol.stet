@@ -17,6 +17,7 @@ pub type Query =
   | catalog
   | inbox
   | uncovered
+  | chase
   | read(ItemId)
   | sent
 
@@ -77,6 +78,7 @@ pub fn parse(line: [u8]) -> Request {
     ["SENT"] => :query(:sent)
     ["INBOX"] => :query(:inbox)
     ["UNCOVERED"] => :query(:uncovered)
+    ["CHASE"] => :query(:chase)
     ["WATCH"] => :watch
     ["QUIT"] => :quit
     [word, ..] if is_command(word) => fail Rejection.bad_arguments
@@ -89,7 +91,7 @@ fn admin(take command: AdminCommand) -> Request { :command(:admin(command)) }
 fn is_command(word: Str) -> Bool {
   word is "ROLE" | "RETIRE" | "SHIFT" | "CANCEL" | "SWAP" | "CATALOG" | "ROLES" | "ROSTER" | "GAPS"
     | "SEND" | "DUE" | "ACCEPT" | "COMPLETE" | "HANDOVER" | "CONFIRM" | "READ" | "SENT" | "INBOX"
-    | "UNCOVERED" | "WATCH" | "QUIT"
+    | "UNCOVERED" | "CHASE" | "WATCH" | "QUIT"
 }
 
 fn parse_name(word: Str) -> Name { Name.of(word) else fail Rejection.bad_arguments }

@@ -1,5 +1,6 @@
 // The wording of replies. README.md describes each kind of line.
 import time
+import ./chase { Chased, Reason }
 import ./items { Duty, Listed, Status }
 import ./names { HandoverId, ItemId, Name, ShiftId }
 import ./notices { Notice }
@@ -17,6 +18,12 @@ pub fn handover_listing(id: HandoverId, items: [Listed]) -> Text {
   claim is_listing(result, "OK {items.size} {id}", items.map(item_line))
 
   with_lines("OK {items.size} {id}", items.map(item_line))
+}
+
+pub fn chase_listing(lines: [Chased]) -> Text {
+  claim is_listing(result, "OK {lines.size}", lines.map(chase_line))
+
+  listing(lines.map(chase_line))
 }
 
 pub fn gap_listing(gaps: [(Name, Gap)]) -> Text {
@@ -62,6 +69,16 @@ pub fn shift_line(id: ShiftId, shift: Shift) -> Text {
 }
 
 fn gap_line(role: Name, gap: Gap) -> Text { "{role} {time_word(gap.start)} {time_word(gap.end)}" }
+
+fn chase_line(chased: Chased) -> Text {
+  "{chased.reasons.map(reason_word).join(",")} {item_line(chased.listed)}"
+}
+
+table reason_word(reason: Reason) -> Str {
+  :late(_)    => "late"
+  :uncovered  => "uncovered"
+  :unanswered => "unanswered"
+}
 
 fn item_line(listed: Listed) -> Text {
   // A line begins with its item, its role, its status and its person.

@@ -5,7 +5,8 @@ import net
 import server/listener
 import server/rules
 import server/saved_state
-import ./commands { Context }
+import ./commands
+import ./context { Context }
 import ./notices { Waiting }
 import ./protocol { Command }
 import ./rejection { Rejection }

@@ -1,0 +1,110 @@
+// Finds the open items that are slipping. Nothing here is stored: it all follows from the items,
+// the roster and the time.
+import ./context { Context }
+import ./items { Item, Listed }
+import ./mailbox
+import ./names { Everyone, ItemId }
+import ./state { State }
+
+const max_wait_for_answer = 15m
+
+// To be late for another due time is a new reason, since a due time is always set in the future.
+pub type Reason = late(due_at: Moment) | uncovered | unanswered
+
+// A line of the chase list.
+pub data Chased { reasons: List<Reason>, listed: Listed }
+
+// Whether an open item has this reason. This is from the owner's words, for claims.
+pub spec fn has_reason(
+  state: State,
+  everyone: Everyone,
+  item: Item,
+  reason: Reason,
+  now: Moment,
+) -> Bool {
+  is_covered = item.owner is some(owner) and mailbox.answers_for(state, everyone, owner, item, now)
+  match reason {
+    :late(due_at) => item.due_at == due_at and due_at <= now
+    :uncovered => not is_covered
+    :unanswered => is_covered and not item.is_accepted and has_waited_too_long(item, now)
+  }
+}
+
+spec fn has_waited_too_long(item: Item, now: Moment) -> Bool {
+  sent = item.sent_at.round_down(1s)
+  now >= sent + 15m
+    or (item.due_at is some(due) and now >= sent + ((due - sent) / 2).round_down(1s))
+}
+
+// Whether this person's chase list should have the item, for this reason.
+pub spec fn should_chase(state: State, context: Context, id: ItemId, reason: Reason) -> Bool {
+  state.items.row(id) is some(item)
+    and has_reason(state, context.everyone, item, reason, context.now)
+    and (context.is_coordinator
+      or item.message.sender == context.person
+      or mailbox.answers_for(state, context.everyone, context.person, item, context.now))
+}
+
+pub spec fn gives_reason(lines: [Chased], id: ItemId, reason: Reason) -> Bool {
+  any line in lines { line.listed.id == id and line.reasons.has(reason) }
+}
+
+// Returns a person's chase list, soonest due first.
+pub fn list(state: State, context: Context) -> List<Chased> {
+  // **Rule 9.** It has every item that they should chase, with all of its reasons, and no more.
+  claim every id: ItemId {
+    every reason: Reason {
+      gives_reason(result, id, reason) == should_chase(state, context, id, reason)
+    }
+  }
+
+  claim every line in result {
+    not line.reasons.is_empty()
+      and mailbox.is_true_to_state(state, context.everyone, line.listed, context.now)
+  }
+
+  ids = mailbox.soonest_first(state, candidates(state, context), _ => true)
+  mailbox.look_up(state, context.everyone, ids, context.now).filter_map(listed => {
+    reasons = reasons_for(listed, context.now)
+    if reasons.is_empty() or not is_shown(context, listed) { return none }
+    Chased { reasons, listed }
+  })
+}
+
+// Returns the open items that could come onto a person's list with no more changes to them.
+fn candidates(state: State, context: Context) -> List<ItemId> {
+  claim every id: ItemId {
+    result.has(id) == (state.items.row(id) is some(item) and is_candidate(context, item))
+  }
+
+  if context.is_coordinator { return state.items.all().keys() }
+  sent = state.items.all_with_key(it => it.sender, context.person).keys()
+  owned = state.items.all_with_key(it => it.owner, context.person).keys()
+  Set.of(sent + owned).keys()
+}
+
+spec fn is_candidate(context: Context, item: Item) -> Bool {
+  context.is_coordinator or item.message.sender == context.person or item.owner == context.person
+}
+
+fn is_shown(context: Context, listed: Listed) -> Bool {
+  context.is_coordinator
+    or listed.item.message.sender == context.person
+    or (listed.status is :offered(person) | :accepted(person) and person == context.person)
+}
+
+// Returns an open item's reasons, in the order that they're shown.
+fn reasons_for(listed: Listed, now: Moment) -> List<Reason> {
+  var reasons = List<Reason>()
+  if listed.item.due_at is some(due_at) and due_at <= now { reasons.push(:late(due_at)) }
+  if listed.status is :uncovered { reasons.push(:uncovered) }
+  if listed.status is :offered(_) and answer_by(listed.item) <= now { reasons.push(:unanswered) }
+  reasons
+}
+
+// When an item becomes unanswered, if it's still only offered.
+fn answer_by(item: Item) -> Moment {
+  sent_at = item.sent_at.round_down(1s)  // as its line shows it
+  due_at = item.due_at else return sent_at + max_wait_for_answer
+  sent_at + min(max_wait_for_answer, ((due_at - sent_at) / 2).round_down(1s))
+}

@@ -1,0 +1,2 @@
+
+755525434 2769 10 2 2285
