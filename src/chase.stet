@@ -3,7 +3,8 @@
 import ./context { Context }
 import ./items { Item, Listed }
 import ./mailbox
-import ./names { Everyone, ItemId }
+import ./names { Everyone, ItemId, ShiftId }
+import ./roster
 import ./state { State }
 
 const max_wait_for_answer = 15m
@@ -69,6 +70,51 @@ pub fn list(state: State, context: Context) -> List<Chased> {
     if reasons.is_empty() or not is_shown(context, listed) { return none }
     Chased { reasons, listed }
   })
+}
+
+// Returns a time before which time alone can't change a person's list, or none if it never can.
+pub fn next_change(state: State, context: Context) -> Moment? {
+  claim every id: ItemId {
+    if state.items.row(id) is some(item) and is_candidate(context, item) {
+      is_steady(state, item, context.now, result)
+    }
+  }
+
+  items = candidates(state, context).filter_map(id => state.items.get(id))
+  roles = Set.of(items.map(item => copy item.message.role)).keys()
+  changes = items.map(answer_by)
+    + items.filter_map(item => item.due_at)
+    + roles.filter_map(role => roster.next_change(state.roster_of(role), context.now))
+  changes.filter(change => context.now < change).min()
+}
+
+// Whether nothing that the item's reasons depend on falls between two times.
+spec fn is_steady(state: State, item: Item, now: Moment, until: Moment?) -> Bool {
+  is_outside(answer_by(item), now, until)
+    and (if item.due_at is some(due_at) { is_outside(due_at, now, until) })
+    and every id: ShiftId {
+      if state.shifts.row(id) is some(shift) and shift.role == item.message.role {
+        shift.is_steady(now, until)
+      }
+    }
+}
+
+spec fn is_outside(moment: Moment, now: Moment, until: Moment?) -> Bool {
+  moment <= now or (until is some(limit) and limit <= moment)
+}
+
+// **Rule 9.** A watcher never sleeps through a reason.
+pub proof fn no_reason_comes_early(state: State, context: Context, later: Moment) {
+  require context.now <= later
+  claim if next_change(state, context) returns next
+      and (next is none or (next is some(change) and later < change)) {
+    every id: ItemId {
+      every reason: Reason {
+        should_chase(state, Context { ..context, now: later }, id, reason)
+          == should_chase(state, context, id, reason)
+      }
+    }
+  }
 }
 
 // Returns the open items that could come onto a person's list with no more changes to them.

@@ -26,11 +26,16 @@ pub fn without_times(reply: Str) -> Text {
 
 pub fn Hospital.set_clock(edit self, clock: Str) { @now = moment(clock) }
 
-pub fn Hospital.ask(edit self, person: Name, line: Str) -> Text {
-  context = Context { person, is_coordinator: person == "cora", everyone: @everyone, now: @now }
+pub fn Hospital.context_of(self, person: Name) -> Context {
+  Context { person, is_coordinator: person == "cora", everyone: @everyone, now: @now }
+}
 
+pub fn Hospital.ask(edit self, person: Name, line: Str) -> Text {
   var draft = copy @state
-  reply = respond(edit draft, context, line) catch reason { return "ERR {reason.words()}" }
+  reply = respond(edit draft, @context_of(person), line) catch reason {
+    return "ERR {reason.words()}"
+  }
+
   @state = draft
   reply
 }

@@ -389,6 +389,13 @@ fn start_pager(person: Str) -> Text {
   reply.lines()[1..].join("\n")
 }
 
+// Has a watcher look and set its timer by the new clock. Returns the notices that this brings.
+fn wake(connection: Str) -> Text {
+  heard = without_times(send(connection, "READ 0"))
+  expect heard.lines().has("ERR no_such_item")
+  heard.lines().filter(line => line != "ERR no_such_item").join("\n")
+}
+
 // Nothing here waits for long, so a watcher that only heard at its next routine look would fail.
 test "on a random history, each watcher is told at once of just what the model says" (seed: u32) {
   set_time_limit(120s)
@@ -396,21 +403,14 @@ test "on a random history, each watcher is told at once of just what the model s
   with_server(() => {
     set_clock(harness.moment("08:00"))
     for request in harness.setup { expect send("cora", request) == "OK" }
-    for person in model.people { expect start_pager(person) == "" }
+    for person in people { expect start_pager(person) == "" }
 
     for step in history {
       match step.event {
         :request(person, line, reply) =>
           expect without_times(send(person, line)) == without_times(reply)
-        :clock_reaches(moment) => {
-          // Skip most of the hour. A request has each watcher set its timer by the new clock.
-          set_clock(moment - 5s)
-          for person, _ in step.notices {
-            expect send("{person}-pager", "INBOX").starts_with("OK ")
-          }
-
-          scenarios.wait(5s)
-        }
+        :clock_nears(moment) => set_clock(moment)
+        :clock_reaches(_) => scenarios.wait(5s)
         :restart(everyone) => {
           restart_with(everyone)
           for person, _ in step.notices { scenarios.close("{person}-pager") }
@@ -418,10 +418,10 @@ test "on a random history, each watcher is told at once of just what the model s
       }
 
       for person, expected in step.notices {
-        heard = if step.event is :restart(_) {
-          start_pager(person)
-        } else {
-          receive("{person}-pager", 100ms)
+        heard = match step.event {
+          :restart(_) => start_pager(person)
+          :clock_nears(_) => wake("{person}-pager")
+          else => receive("{person}-pager", 100ms)
         }
 
         expect heard == expected.join("\n")
@@ -518,7 +518,7 @@ fn reach(clock: Str) {
   scenarios.wait(2m)
 }
 
-// Ann watches from 08:00. She's offered two items at 09:00, and accepts the first.
+// Ann watches from 08:00. She's offered two items at 09:00, and accepts just the first.
 fn with_ann_due_back(scenario: fn()) {
   shifts = [("ann", "08:00", "16:00"), ("bob", "16:00", "20:00"), ("ann", "20:00", "23:00")]
   with_pharmacists(shifts[..], () => {
@@ -529,6 +529,8 @@ fn with_ann_due_back(scenario: fn()) {
     }
 
     expect send("ann", "ACCEPT 1") == "OK" and receive("ann") == ""
+    reach("09:15")
+    expect receive("ann") == "* CHASE unanswered 2 pharmacist offered ann dee clean ward-7"
     scenario()
   })
 }
@@ -536,6 +538,7 @@ fn with_ann_due_back(scenario: fn()) {
 const returned_items: Text = """
   * ITEM 1 pharmacist accepted ann dee 2027-01-07T09:00:00Z check ward-7
   * ITEM 2 pharmacist offered ann dee 2027-01-07T09:00:00Z clean ward-7
+  * CHASE unanswered 2 pharmacist offered ann dee 2027-01-07T09:00:00Z clean ward-7
   """
 
 test "a watcher is told of the items that come back to them, whether or not they're accepted" {
@@ -589,6 +592,85 @@ test "items don't come back to a watcher who works straight on into another shif
 
 // ## Due times and chasing
 
+const watchers: List<Text> = ["cora", "ann", "bob", "dee"]
+const two_shifts: [(Str, Str, Str)] = [("ann", "08:00", "16:00"), ("bob", "16:00", "23:00")]
+
+// Ann works until 16:00 and then Bob does. Everyone has a pager, which watches from 08:00.
+fn with_pagers(scenario: fn()) {
+  with_pharmacists(two_shifts, () => {
+    for person in watchers { expect start_pager(person) == "" }
+    scenario()
+  })
+}
+
+// Checks that these notices reach these people's pagers within a second, and that no others do.
+fn expect_notices(expected: [(Str, Str)]) {
+  heard = tasks.map(watchers, person => write_bytes("{person}-pager", "", 1s).bytes().utf8_lossy())
+  for index, person in watchers {
+    own = expected.filter(((to, _)) => to.words().has(person))
+    expect heard[index] == own.map(((_, notice)) => "{notice}\n").join("")
+  }
+}
+
+// Reaches a time of day, and checks that nobody is told anything in the seconds before it.
+fn reach_quietly(clock: Str) {
+  set_clock(harness.moment(clock) - 2s)
+  for person in watchers { expect wake("{person}-pager") == "" }
+  expect_notices([])
+  scenarios.wait(harness.moment(clock) - Moment.from_ms(checkpoint().at))
+}
+
+test "a watcher is told of each reason that an item gains, and again if it's lost and regained" {
+  with_pagers(() => {
+    line = "1 pharmacist offered ann dee {at("09:00")} check ward-7"
+    expect send_at("09:00", "dee", "SEND pharmacist check ward-7") == "OK 1 ann"
+    expect_notices([("ann", "* ITEM {line}")])
+    reach_quietly("09:15")
+    expect_notices([("ann cora dee", "* CHASE unanswered {line}")])
+
+    for (clock, due) in [("09:20", "09:30"), ("09:35", "10:00")] {
+      expect send_at(clock, "dee", "DUE 1 {at(due)}") == "OK"
+      expect_notices([("ann", "* ITEM {line} BY {at(due)}")])
+      expect send("dee", "DUE 1 {at(due)}") == "OK"
+      expect_notices([])
+      expect send("cora", "CHASE") == "OK 1\nunanswered {line} BY {at(due)}"
+      reach_quietly(due)
+      expect_notices([("ann cora dee", "* CHASE late,unanswered {line} BY {at(due)}")])
+    }
+
+    expect send_at("10:05", "dee", "DUE 1 -") == "OK"
+    expect_notices([("ann", "* ITEM {line}")])
+  })
+}
+
+test "WATCH begins with what slipped while the server was down, and a leaver's items are chased" {
+  with_pharmacists(two_shifts, () => {
+    expect send_at("09:00", "dee", "SEND pharmacist clean ward-7") == "OK 1 ann"
+    expect send("dee", "SEND pharmacist check ward-7 WITHIN 5") == "OK 2 ann"
+    set_clock(harness.moment("09:01"))
+    scenarios.kill()
+    set_clock(harness.moment("09:30"))
+    start([])
+    reconnect("ann")
+    first = "dee {at("09:00")} clean ward-7"
+    second = "dee {at("09:00")} check ward-7 BY {at("09:05")}"
+    expect send("ann", "WATCH") == """
+      OK
+      * ITEM 2 pharmacist offered ann {second}
+      * ITEM 1 pharmacist offered ann {first}
+      * CHASE late,unanswered 2 pharmacist offered ann {second}
+      * CHASE unanswered 1 pharmacist offered ann {first}
+      """
+
+    restart_with(["cora", "bob", "dee"])
+    expect send("cora", "CHASE") == """
+      OK 2
+      late,uncovered 2 pharmacist uncovered - {second}
+      uncovered 1 pharmacist uncovered - {first}
+      """
+  })
+}
+
 // The build before due times saved this at 09:00: Ann and Bob's shifts, and Dee's `check ward-7`.
 const old_data = embed "../test/before-due-times/"
 
@@ -596,12 +678,7 @@ test "an item that was saved before there were due times is chased, and can be g
   scenarios.run(main, autostart: false, () => {
     for (name, bytes) in old_data { scenarios.write_file("data/{name}", bytes) }
     set_clock(harness.moment("09:20"))
-    start([
-      "--listen",
-      "127.0.0.1:8090",
-      tokens_setting(["cora", "ann", "bob", "dee"]),
-      "COORDINATORS=cora",
-    ])
+    start(["--listen", "127.0.0.1:8090", tokens_setting(watchers), "COORDINATORS=cora"])
     sign_in("dee")
     line = "1 pharmacist offered ann dee {at("09:00")} check ward-7"
     expect send("dee", "CHASE") == "OK 1\nunanswered {line}"

@@ -4,10 +4,10 @@ import random
 import time
 import ./harness { Hospital, summaries }
 import ./names { Name }
-import ./notices { Waiting }
+import ./notices { View }
 import ./replies
 
-pub const people: List<Name> = ["ann", "bob", "cy"]
+const people: List<Name> = ["ann", "bob", "cy"]
 const roles: List<Text> = ["pharmacist", "porter"]
 
 data ModelShift { role: Text, person: Name, start: Int, end: Int, is_canceled: Bool = false }
@@ -26,7 +26,8 @@ data ModelList { id: Int, to: Name, items: List<Int>, is_confirmed: Bool = false
 // The ID of a shift or an item is its position plus one.
 data Model {
   hour: Int = 0,
-  leavers: List<Name> = [],  // those who are out of TOKENS
+  is_hour_ending: Bool = false,  // It's the last seconds of the hour.
+  leavers: List<Name> = [],      // those who are out of TOKENS
   shifts: List<ModelShift> = [],
   items: List<ModelItem> = [],
   lists: Map<Text, ModelList> = Map(),
@@ -34,6 +35,8 @@ data Model {
 }
 
 fn Model.staff(self) -> List<Name> { people.filter(person => not @leavers.has(person)) }
+
+fn Model.everyone(self) -> List<Name> { @staff() + ["cora", "wes"] }
 
 fn Model.on_duty(self, role: Str, hour: Int) -> List<ModelShift> {
   @shifts
@@ -109,13 +112,13 @@ fn Model.line(self, id: Int) -> Text {
   "{id} {item.role} {status} wes bring ward-7 {id} saline{ending}"
 }
 
-// Times are whole hours, so an offer is unanswered from the hour after it was sent.
+// Items are sent on the hour, so an offer is unanswered by the end of that hour.
 fn Model.reasons(self, item: ModelItem) -> List<Text> {
   var reasons = List<Text>()
   if item.due_hour is some(hour) and hour <= @hour { reasons.push("late") }
   if @responsible(item) is none {
     reasons.push("uncovered")
-  } else if not item.is_accepted and item.sent_hour < @hour {
+  } else if not item.is_accepted and (item.sent_hour < @hour or @is_hour_ending) {
     reasons.push("unanswered")
   }
 
@@ -154,7 +157,22 @@ fn Model.notices(self, earlier: Model, person: Name) -> List<Text> {
     lines.push("* ITEM {@line(id)}")
   }
 
+  was_chased = earlier.chased(person)
+  for id in @chased(person) {
+    if not was_chased.has(id) or @gained_reason(earlier, id) {
+      lines.push("* CHASE {@chase_line(id)}")
+    }
+  }
+
   lines
+}
+
+fn Model.gained_reason(self, earlier: Model, id: Int) -> Bool {
+  (was, item) = (earlier.items[id - 1], @items[id - 1])
+
+  // A due time is set in the future, so an item whose due time was moved stopped being late.
+  kept = earlier.reasons(was).filter(reason => reason != "late" or was.due_hour == item.due_hour)
+  @reasons(item).any(reason => not kept.has(reason))
 }
 
 fn moment_of(hour: Int) -> Moment { harness.moment("08:00") + 1h * hour }
@@ -165,7 +183,7 @@ fn time_of(hour: Int) -> Text { time.format(moment_of(hour)).replace(".000", "")
 data Watcher {
   person: Name,
   is_slow: Bool,
-  announced: Waiting = Waiting {},
+  announced: View = View {},
   seen: Model = Model {},
   heard_of: Set<Int> = Set(),  // the items in its notices, until they stop being its concern
 }
@@ -176,6 +194,7 @@ fn Watcher.check_inbox_is_known(edit self, model: Model, lines: Str) {
     match line.words().list()[..] {
       ["*", "ITEM", id, ..] => _ = @heard_of.add(id.to_int() else panic("that isn't an ID"))
       ["*", "HANDOVER", role, _] => @heard_of.extend(model.due(@person, role))
+      ["*", "CHASE", ..] => {}
       else => panic("that isn't a notice")
     }
   }
@@ -188,6 +207,7 @@ fn Watcher.check_inbox_is_known(edit self, model: Model, lines: Str) {
 
 pub type Event =
   | request(person: Name, line: Text, reply: Text)
+  | clock_nears(Moment)
   | clock_reaches(Moment)
   | restart(everyone: List<Text>)
 
@@ -204,7 +224,11 @@ data Trial {
 }
 
 fn Trial.new(seed: u32) -> Trial {
-  Trial { hospital: harness.with_shifts([]), watchers: new_watchers(people), rng: random.new(seed) }
+  Trial {
+    hospital: harness.with_shifts([]),
+    watchers: new_watchers(Model {}.everyone()),
+    rng: random.new(seed),
+  }
 }
 
 fn new_watchers(staff: [Name]) -> List<Watcher> {
@@ -354,7 +378,7 @@ fn Trial.restart(edit self) {
   }
 
   @hospital.everyone = Frozen.of(Set.of(everyone))
-  @watchers = new_watchers(@model.staff())
+  @watchers = new_watchers(@model.everyone())
   @event = :restart(everyone)
 }
 
@@ -371,11 +395,18 @@ fn Trial.step(edit self) {
     18 => @restart()
     19..=20 => if not @model.items.is_empty() { @set_due() }
     else => {
-      @model.hour += 1
-      @hospital.now = moment_of(@model.hour)
-      @event = :clock_reaches(@hospital.now)
+      @model.is_hour_ending = true
+      @hospital.now = moment_of(@model.hour + 1) - 5s
+      @event = :clock_nears(@hospital.now)
     }
   }
+}
+
+fn Trial.begin_hour(edit self) {
+  @model.is_hour_ending = false
+  @model.hour += 1
+  @hospital.now = moment_of(@model.hour)
+  @event = :clock_reaches(@hospital.now)
 }
 
 fn Trial.compare(edit self) {
@@ -391,7 +422,7 @@ fn Trial.compare(edit self) {
   // Between them, those lists have each open item once.
   expect listed.sorted() == model.describe(model.open_ids(_ => true)).sorted()
 
-  for person in model.staff() + ["cora", "wes"] {
+  for person in model.everyone() {
     chased = model.chased(person).map(id => model.chase_line(id))
     expect harness.without_times(@hospital.ask(person, "CHASE")) == replies.listing(chased)
   }
@@ -420,13 +451,8 @@ fn Trial.lines(edit self, query: Str) -> List<Text> {
 fn Trial.compare_notices(edit self) {
   for edit watcher in @watchers {
     if watcher.is_slow and @rng.below(6) > 0 { continue }
-    told = notices.catch_up(
-      @hospital.state,
-      @hospital.everyone,
-      watcher.person,
-      edit watcher.announced,
-      @hospital.now,
-    )
+    context = @hospital.context_of(watcher.person)
+    told = notices.catch_up(@hospital.state, context, edit watcher.announced)
     lines = harness.without_times(replies.notice_lines(told))
     watcher.check_inbox_is_known(@model, lines)
     expect lines == @model.notices(watcher.seen, watcher.person).join("\n")
@@ -437,14 +463,21 @@ fn Trial.compare_notices(edit self) {
 // Takes random steps, and compares the server with the model after each one.
 pub fn checked_history(seed: u32, steps: Int) -> List<Step> {
   var trial = Trial(seed), history = List<Step>()
-  for _ in 0..steps {
+  var steps_left = steps
+  while steps_left > 0 {
     earlier = copy trial.model
-    trial.step()
-    trial.compare()
+    if trial.model.is_hour_ending { trial.begin_hour() } else { trial.step() }
+
+    // The end of an hour is half of a step, and the model has no gaps for it.
+    if not trial.model.is_hour_ending {
+      trial.compare()
+      steps_left -= 1
+    }
+
     trial.compare_notices()
     if replace(edit trial.event, none) is some(event) {
       seen = if event is :restart(_) { Model {} } else { earlier }
-      told = Map.of(trial.model.staff(), person => (person, trial.model.notices(seen, person)))
+      told = Map.of(trial.model.everyone(), person => (person, trial.model.notices(seen, person)))
       history.push(Step { event, notices: told })
     }
   }

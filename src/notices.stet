@@ -1,4 +1,6 @@
 // Works out what to tell a client that has sent WATCH.
+import ./chase { Chased, Reason }
+import ./context { Context }
 import ./handover
 import ./items { Item, Listed }
 import ./mailbox
@@ -146,31 +148,53 @@ fn roles_of(state: State, person: Name) -> List<Name> {
   Set.of(own_shifts.map(shift => shift.role)).keys()
 }
 
-// How long it is until time alone could bring news.
-pub fn Waiting.stays_true_for(self, now: Moment) -> Duration {
-  claim result <= 1m
-  claim if @next_shift_change is some(change) { result <= change - now }
-  claim result == 1m or (@next_shift_change is some(change) and result == change - now)
+// All that one look finds for a watcher.
+pub data View {
+  waiting: Waiting = Waiting {},
+  chased: List<Chased> = [],
+  next_change: Moment? = none,  // the first time at which time alone could bring news
+}
 
-  change = @next_shift_change else return max_wait
+pub fn view_for(state: State, context: Context) -> View {
+  claim identical(result.waiting, waiting_for(state, context.everyone, context.person, context.now))
+  claim result.chased == chase.list(state, context)
+  claim if result.waiting.next_shift_change is some(change) { result.ends_by(change) }
+  claim if chase.next_change(state, context) is some(change) { result.ends_by(change) }
+
+  waiting = waiting_for(state, context.everyone, context.person, context.now)
+  changes = [waiting.next_shift_change, chase.next_change(state, context)]
+  next_change = changes.filter_map(change => change).min()
+  View { waiting, chased: chase.list(state, context), next_change }
+}
+
+spec fn View.ends_by(self, moment: Moment) -> Bool {
+  @next_change is some(change) and change <= moment
+}
+
+// How long it is until time alone could bring news.
+pub fn View.stays_true_for(self, now: Moment) -> Duration {
+  claim result <= 1m
+  claim if @next_change is some(change) { result <= change - now }
+  claim result == 1m or (@next_change is some(change) and result == change - now)
+
+  change = @next_change else return max_wait
   min(change - now, max_wait)
 }
 
-pub type Notice = handover(role: Name, count: Int) | item(Listed)
+pub type Notice = handover(role: Name, count: Int) | item(Listed) | chase(Chased)
 
 // Returns the notices that a watcher hasn't had yet, and counts them as announced.
-pub fn catch_up(
-  state: State,
-  everyone: Everyone,
-  person: Name,
-  edit announced: Waiting,
-  now: Moment,
-) -> List<Notice> {
-  claim identical(announced, waiting_for(state, everyone, person, now))
+pub fn catch_up(state: State, context: Context, edit announced: View) -> List<Notice> {
+  spec everyone = context.everyone
+  spec person = context.person
+  spec now = context.now
+  spec known = (old announced).waiting
+  claim identical(announced, view_for(state, context))
   claim every notice in result {
     match notice {
       :handover(role, count) => count == handover.items_due(state, role, person).size
       :item(listed) => mailbox.is_true_to_state(state, everyone, listed, now)
+      :chase(line) => chase.list(state, context).has(line)
     }
   }
 
@@ -180,14 +204,13 @@ pub fn catch_up(
   claim every id: ItemId {
     announces_item(result, id)
       == (is_in_inbox(state, everyone, person, id, now)
-        and (not (old announced).has(id)
-          or (old announced).due_time(id) != state.items.row(id)?.due_at))
+        and (not known.has(id) or known.due_time(id) != state.items.row(id)?.due_at))
   }
 
   // A handover is announced exactly when it has an item that they haven't heard of.
   claim every role: Name {
     announces_handover(result, role) == any id: ItemId {
-      is_due(state, everyone, person, role, id, now) and not (old announced).has_due(role, id)
+      is_due(state, everyone, person, role, id, now) and not known.has_due(role, id)
     }
   }
 
@@ -196,22 +219,49 @@ pub fn catch_up(
   claim every id: ItemId {
     if state.items.row(id) is some(item)
         and mailbox.answers_for(state, everyone, person, item, now) {
-      announced.has(id)
+      announced.waiting.has(id)
     }
   }
 
   claim every id: ItemId {
-    if announced.has(id) and not (old announced).has(id) {
+    if announced.waiting.has(id) and not known.has(id) {
       announces_item(result, id) or any role: Name {
         announces_handover(result, role) and is_due(state, everyone, person, role, id, now)
       }
     }
   }
 
-  waiting = waiting_for(state, everyone, person, now)
-  found = new_handovers(announced, waiting) + new_items(state, everyone, announced, waiting, now)
-  announced = waiting
+  // **Rule 9.** Each reason to chase is in a notice now, or the last look found it too.
+  claim every id: ItemId {
+    every reason: Reason {
+      if chase.should_chase(state, context, id, reason) {
+        announces_reason(result, id, reason)
+          or chase.gives_reason((old announced).chased, id, reason)
+      }
+    }
+  }
+
+  // An item is chased again only for a new reason.
+  claim every notice in result {
+    if notice is :chase(line) { has_new_reason(line, (old announced).chased) }
+  }
+
+  view = view_for(state, context)
+  found = new_handovers(announced.waiting, view.waiting)
+    + new_items(state, context.everyone, announced.waiting, view.waiting, context.now)
+    + new_chases(announced.chased, view.chased)
+  announced = view
   found
+}
+
+spec fn announces_reason(notices: [Notice], id: ItemId, reason: Reason) -> Bool {
+  any notice in notices {
+    notice is :chase(line) and line.listed.id == id and line.reasons.has(reason)
+  }
+}
+
+spec fn has_new_reason(line: Chased, earlier: [Chased]) -> Bool {
+  any reason in line.reasons { not chase.gives_reason(earlier, line.listed.id, reason) }
 }
 
 spec fn announces_item(notices: [Notice], id: ItemId) -> Bool {
@@ -265,6 +315,25 @@ fn new_items(
     id => not known.has(id) or announced.due_time(id) != waiting.due_time(id)
   )
   mailbox.look_up(state, everyone, ids, now).map(listed => Notice.item(listed))
+}
+
+fn new_chases(announced: [Chased], chased: [Chased]) -> List<Notice> {
+  claim every notice in result {
+    notice is :chase(line) and chased.has(line) and has_new_reason(line, announced)
+  }
+
+  claim every line in chased {
+    if has_new_reason(line, announced) { result.has(:chase(line)) }
+  }
+
+  var known = Set<(ItemId, Reason)>()
+  for line in announced {
+    for reason in line.reasons { known.add((line.listed.id, reason)) }
+  }
+
+  chased
+    .filter(line => line.reasons.any(reason => not known.has((line.listed.id, reason))))
+    .map(line => Notice.chase(line))
 }
 
 // While anyone is on duty in its role, an open item is waiting for the holder, who is told of it

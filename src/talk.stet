@@ -7,7 +7,7 @@ import server/rules
 import server/saved_state
 import ./commands
 import ./context { Context }
-import ./notices { Waiting }
+import ./notices { View }
 import ./protocol { Command }
 import ./rejection { Rejection }
 import ./replies
@@ -42,7 +42,7 @@ pub fn handle_connection(edit connection: listener.Connection, staff: Staff) {
 
 type Session {
   user: User,
-  announced: Waiting? = none,  // what the client has been told of, if it's watching
+  announced: View? = none,  // what the client has been told of, if it's watching
   has_ended: Bool = false,
 }
 
@@ -109,9 +109,9 @@ fn Session.respond(edit self, line: [u8]) -> Text {
   }
 
   // **Rule 8.** WATCH begins with nothing counted as announced, and no request adds to that.
-  claim identical(@announced, old @announced) or identical(@announced, some(Waiting {}))
+  claim identical(@announced, old @announced) or identical(@announced, some(View {}))
   claim if succeeds {
-    after protocol.parse(_) returned :watch { identical(@announced, some(Waiting {})) }
+    after protocol.parse(_) returned :watch { identical(@announced, some(View {})) }
   }
 
   user = @user
@@ -119,7 +119,7 @@ fn Session.respond(edit self, line: [u8]) -> Text {
     :query(query) => commands.answer(database.state(), context_of(user, current_time()), query)
     :command(command) => save(user, command)
     :watch => {
-      @announced = Waiting {}
+      @announced = View {}
       "OK"
     }
     :quit => {
@@ -147,42 +147,37 @@ fn save(user: User, command: Command) -> Text {
 
 // Sends notices until the client's next line has arrived. They're worked out from the saved state,
 // so a client that falls behind needs no queue.
-fn push_until_line(edit connection: listener.Connection, user: User, edit announced: Waiting) {
+fn push_until_line(edit connection: listener.Connection, user: User, edit announced: View) {
   claim before listener.Connection.wait_for_more_input_or { notices.catch_up called }
-  claim before notices.catch_up(state, everyone, watcher, _, moment) {
-    is_saved_state(state)
-      and identical(everyone, user.colleagues)
-      and watcher == user.name
-      and is_the_time(moment)
+  claim before notices.catch_up(state, context, _) {
+    is_saved_state(state) and is_for(context, user) and is_the_time(context.now)
   }
 
   // The timer is set from what the last look found.
-  claim before notices.Waiting.stays_true_for(waiting, moment) {
+  claim before notices.View.stays_true_for(waiting, moment) {
     is_the_time(moment)
-      and last notices.catch_up(_, _, _, found, _) returned _
+      and last notices.catch_up(_, _, found) returned _
       and identical(found, waiting)
   }
 
   claim before listener.Connection.wait_for_more_input_or(_, _, timeout, _) {
-    last notices.Waiting.stays_true_for returned wait and wait == timeout
+    last notices.View.stays_true_for returned wait and wait == timeout
   }
 
   // Whatever is counted as announced is sent.
   claim if succeeds {
-    after notices.catch_up(_, _, _, _, _) returned unheard {
+    after notices.catch_up(_, _, _) returned unheard {
       any listener.Connection.send(_, bytes) returned _ { bytes == replies.notice_lines(unheard) }
     }
   }
 
   loop {
-    now = current_time()
-    unheard = notices.catch_up(database.state(), user.colleagues, user.name, edit announced, now)
+    context = context_of(user, current_time())
+    unheard = notices.catch_up(database.state(), context, edit announced)
     connection.send(replies.notice_lines(unheard))
     connection.mark_idle()
 
-    news = database.watch(
-      state => notices.waiting_for(state, user.colleagues, user.name, now) != announced
-    ) catch _ {
+    news = database.watch(state => notices.view_for(state, context) != announced) catch _ {
       fail listener.EndReason.aborted
     }
 
