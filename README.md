@@ -76,7 +76,7 @@ A request is one line of words, and the first has to be `LOGIN token`. The reply
 | `ROSTER role` | Lists `shift person start end`, for the shifts that haven't ended |
 | `GAPS hours [role]` | Lists `role start end`, for the next 1 to 8784 hours |
 | `CATALOG` | Lists `kind name` |
-| `WATCH` | `OK`. From then on, `* ITEM …` announces each item that comes into your inbox, offered or accepted, `* HANDOVER role count` a handover that's due, and `* CHASE …` each item that comes onto your chase list or gains a reason. They come between replies, beginning with all that's in your inbox, due to be handed over or on your chase list now |
+| `WATCH` | `OK`. From then on, `* ITEM …` announces each item that comes into your inbox, offered or accepted, `* HANDOVER role count` a handover that's due, `* SENT …` each item of yours that's accepted, taken over or completed, and `* CHASE …` each item that comes onto your chase list or gains a reason. They come between replies, beginning with all that's in your inbox, due to be handed over or on your chase list now |
 | `QUIT` | `OK`, and the connection closes |
 
 An item's line is `item role status person sender sent-at need room [count goods] [BY time]`. Its status is `offered`, `accepted`, `uncovered` or `completed`.
@@ -88,7 +88,7 @@ An open item needs chasing while it has any of these reasons, which are given in
 - `uncovered`: it's on the uncovered list.
 - `unanswered`: it's `offered`, and 15 minutes have passed since its sent-at. If half of the time from its sent-at to its due time, rounded down to a second, is shorter, that's the wait.
 
-Notices that come together are in the order HANDOVER, ITEM, CHASE, and their items in INBOX's order. Losing a reason to chase brings no notice, but gaining it again does. An item isn't announced again while it stays in your inbox, or when you confirm it from a handover that was announced. But it is announced again when its due time changes while it's there.
+Notices that come together are in the order HANDOVER, ITEM, SENT, CHASE. `* SENT` goes by item number, and has the item's latest line. The other items come in INBOX's order. Losing a reason to chase brings no notice, but gaining it again does. An item isn't announced again while it stays in your inbox, or when you confirm it from a handover that was announced. But it is announced again when its due time changes while it's there.
 
 | An open item's sender may send | Reply |
 |-|-|
@@ -167,4 +167,4 @@ Replies and notices are also compared with a plain model on random histories, in
 Nothing can stop a coordinator from putting a patient's name in the catalog or using it for a role, and removing it doesn't erase it from the disk.
 
 ## The code
-In src/, main and talk handle connections, staff signs people in, protocol and replies read and write lines, and commands carries them out. The rules are in roster, scheduling, catalog, mailbox, handover, chase and notices, and state has the stored tables. src/model.tests has the plain model. NOTES.md has the rules.
+In src/, main and talk handle connections, staff signs people in, protocol and replies read and write lines, and commands carries them out. The rules are in roster, scheduling, catalog, mailbox, handover, chase, progress and notices, and state has the stored tables. src/model.tests has the plain model. NOTES.md has the rules.

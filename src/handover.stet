@@ -85,7 +85,7 @@ pub fn confirm(
   claim every id: ItemId {
     state.items.row(id)
       == if succeeds and saved is some(list) and list.items.has(id) {
-        taken_over((old state).items.row(id), person)
+        taken_over((old state).items.row(id), person, list_id)
       } else {
         (old state).items.row(id)
       }
@@ -126,14 +126,14 @@ pub fn confirm(
     invariant every other: ItemId {
       state.items.row(other)
         == if list.items[..at].has(other) {
-          taken_over((old state).items.row(other), person)
+          taken_over((old state).items.row(other), person, list_id)
         } else {
           (old state).items.row(other)
         }
     }
 
     item = state.items.get(id) else continue  // It was completed after the list was built.
-    state.items.put(id, Item { ..item, owner: person, is_accepted: true })
+    state.items.put(id, Item { ..item, owner: person, is_accepted: true, taken_over_in: list_id })
     transferred.push(id)
   }
 
@@ -157,9 +157,9 @@ pub spec fn can_confirm(
     and not list.is_confirmed
 }
 
-spec fn taken_over(row: Item?, person: Name) -> Item? {
+spec fn taken_over(row: Item?, person: Name, list_id: HandoverId) -> Item? {
   item = row else return none
-  Item { ..item, owner: person, is_accepted: true }
+  Item { ..item, owner: person, is_accepted: true, taken_over_in: list_id }
 }
 
 fn check_holder(state: State, everyone: Everyone, person: Name, role: Name, now: Moment) {

@@ -1,5 +1,5 @@
 // An item is a message to a role, with a record of who has it.
-import ./names { ItemId, Name }
+import ./names { HandoverId, ItemId, Name }
 
 pub type Need = restock | bring | collect | clean | prepare | repair | check
 
@@ -23,6 +23,10 @@ pub data Item {
   owner: Name?,
   is_accepted: Bool = false,
   due_at: Moment? = none,
+
+  // The last list that it was confirmed from. This shows a handover even if it ends up with the
+  // person who had it before.
+  taken_over_in: HandoverId? = none,
 }
 
 // How a sender says when an item is due.

@@ -248,9 +248,16 @@ pub spec fn is_true_to_state(
 
 // Returns a person's open and recently completed items, oldest first.
 pub fn sent_by(state: State, sender: Name) -> List<ItemId> {
+  claim every id: ItemId { result.has(id) == is_from(state, sender, id) }
+
   open = state.items.all_with_key(it => it.sender, sender).keys()
   completed = state.completed.all_by(it => it.sender).under(sender).keys()
   (open + completed).sorted()
+}
+
+pub spec fn is_from(state: State, sender: Name, id: ItemId) -> Bool {
+  state.items.row(id)?.message.sender == sender
+    or state.completed.row(id)?.item.message.sender == sender
 }
 
 // Returns the open items that a person is responsible for, soonest due first.

@@ -19,6 +19,7 @@ data ModelItem {
   due_hour: Int?,
   is_accepted: Bool = false,
   is_done: Bool = false,
+  events: Int = 0,  // how often it has been accepted, taken over or completed
 }
 
 data ModelList { id: Int, to: Name, items: List<Int>, is_confirmed: Bool = false }
@@ -157,6 +158,12 @@ fn Model.notices(self, earlier: Model, person: Name) -> List<Text> {
     lines.push("* ITEM {@line(id)}")
   }
 
+  for index, item in @items {
+    if person == "wes" and item.events > (earlier.items.get(index)?.events else 0) {
+      lines.push("* SENT {@line(index + 1)}")
+    }
+  }
+
   was_chased = earlier.chased(person)
   for id in @chased(person) {
     if not was_chased.has(id) or @gained_reason(earlier, id) {
@@ -165,6 +172,11 @@ fn Model.notices(self, earlier: Model, person: Name) -> List<Text> {
   }
 
   lines
+}
+
+// What a new watcher counts as having been told: nothing is waiting, and no item has moved on.
+fn Model.at_watch(self) -> Model {
+  Model { items: @items.map(item => ModelItem { ..item, is_done: true }) }
 }
 
 fn Model.gained_reason(self, earlier: Model, id: Int) -> Bool {
@@ -183,8 +195,8 @@ fn time_of(hour: Int) -> Text { time.format(moment_of(hour)).replace(".000", "")
 data Watcher {
   person: Name,
   is_slow: Bool,
-  announced: View = View {},
-  seen: Model = Model {},
+  announced: View,
+  seen: Model,
   heard_of: Set<Int> = Set(),  // the items in its notices, until they stop being its concern
 }
 
@@ -194,7 +206,7 @@ fn Watcher.check_inbox_is_known(edit self, model: Model, lines: Str) {
     match line.words().list()[..] {
       ["*", "ITEM", id, ..] => _ = @heard_of.add(id.to_int() else panic("that isn't an ID"))
       ["*", "HANDOVER", role, _] => @heard_of.extend(model.due(@person, role))
-      ["*", "CHASE", ..] => {}
+      ["*", "SENT" | "CHASE", ..] => {}
       else => panic("that isn't a notice")
     }
   }
@@ -224,15 +236,17 @@ data Trial {
 }
 
 fn Trial.new(seed: u32) -> Trial {
-  Trial {
-    hospital: harness.with_shifts([]),
-    watchers: new_watchers(Model {}.everyone()),
-    rng: random.new(seed),
-  }
+  hospital = harness.with_shifts([])
+  Trial { hospital, watchers: new_watchers(hospital, Model {}), rng: random.new(seed) }
 }
 
-fn new_watchers(staff: [Name]) -> List<Watcher> {
-  staff.flat_map(person => [false, true].map(is_slow => Watcher { person, is_slow }))
+fn new_watchers(hospital: Hospital, model: Model) -> List<Watcher> {
+  model.everyone().flat_map(person => [false, true].map(is_slow => Watcher {
+    person,
+    is_slow,
+    announced: notices.begin(hospital.state, person, none),
+    seen: model.at_watch(),
+  }))
 }
 
 fn Trial.ask(edit self, person: Name, line: Str) -> Text {
@@ -321,9 +335,11 @@ fn Trial.work_on_item(edit self) {
   match @rng.below(3) {
     0 => expect summaries(@ask(person, "READ {index + 1}")) == @model.describe([index + 1])
     1 => if @check(person, "ACCEPT {index + 1}", is_theirs) {
+      if not item.is_accepted { @model.items[index].events += 1 }
       @model.items[index].is_accepted = true
     }
     else => if @check(person, "COMPLETE {index + 1}", is_theirs and item.is_accepted) {
+      @model.items[index].events += 1
       @model.items[index].is_done = true
     }
   }
@@ -364,6 +380,7 @@ fn Trial.confirm(edit self, role: Text) {
     edit item = @model.items[item_id - 1]
     item.owner = person
     item.is_accepted = true
+    item.events += 1
   }
 
   expect summaries(@ask(person, "CONFIRM {role} {id}")) == @model.describe(moved)
@@ -378,7 +395,7 @@ fn Trial.restart(edit self) {
   }
 
   @hospital.everyone = Frozen.of(Set.of(everyone))
-  @watchers = new_watchers(@model.everyone())
+  @watchers = new_watchers(@hospital, @model)
   @event = :restart(everyone)
 }
 
@@ -476,7 +493,7 @@ pub fn checked_history(seed: u32, steps: Int) -> List<Step> {
 
     trial.compare_notices()
     if replace(edit trial.event, none) is some(event) {
-      seen = if event is :restart(_) { Model {} } else { earlier }
+      seen = if event is :restart(_) { trial.model.at_watch() } else { earlier }
       told = Map.of(trial.model.everyone(), person => (person, trial.model.notices(seen, person)))
       history.push(Step { event, notices: told })
     }

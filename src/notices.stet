@@ -5,6 +5,7 @@ import ./handover
 import ./items { Item, Listed }
 import ./mailbox
 import ./names { Everyone, ItemId, Name, ShiftId }
+import ./progress { Progress }
 import ./roster
 import ./state { State }
 
@@ -151,12 +152,25 @@ fn roles_of(state: State, person: Name) -> List<Name> {
 // All that one look finds for a watcher.
 pub data View {
   waiting: Waiting = Waiting {},
+  sent: Map<ItemId, Progress>,
   chased: List<Chased> = [],
   next_change: Moment? = none,  // the first time at which time alone could bring news
 }
 
+// Returns what counts as announced when WATCH is sent. That's only how far the watcher's own items
+// had got, by now or by the connection's last look.
+pub fn begin(state: State, person: Name, take earlier: View?) -> View {
+  claim result.is_fresh()
+
+  if take earlier is some(view) { return View { sent: view.sent } }
+  View { sent: progress.of_items_from(state, person) }
+}
+
+pub spec fn View.is_fresh(self) -> Bool { identical(self, View { sent: @sent }) }
+
 pub fn view_for(state: State, context: Context) -> View {
   claim identical(result.waiting, waiting_for(state, context.everyone, context.person, context.now))
+  claim identical(result.sent, progress.of_items_from(state, context.person))
   claim result.chased == chase.list(state, context)
   claim if result.waiting.next_shift_change is some(change) { result.ends_by(change) }
   claim if chase.next_change(state, context) is some(change) { result.ends_by(change) }
@@ -164,7 +178,8 @@ pub fn view_for(state: State, context: Context) -> View {
   waiting = waiting_for(state, context.everyone, context.person, context.now)
   changes = [waiting.next_shift_change, chase.next_change(state, context)]
   next_change = changes.filter_map(change => change).min()
-  View { waiting, chased: chase.list(state, context), next_change }
+  sent = progress.of_items_from(state, context.person)
+  View { waiting, sent, chased: chase.list(state, context), next_change }
 }
 
 spec fn View.ends_by(self, moment: Moment) -> Bool {
@@ -181,7 +196,7 @@ pub fn View.stays_true_for(self, now: Moment) -> Duration {
   min(change - now, max_wait)
 }
 
-pub type Notice = handover(role: Name, count: Int) | item(Listed) | chase(Chased)
+pub type Notice = handover(role: Name, count: Int) | item(Listed) | sent(Listed) | chase(Chased)
 
 // Returns the notices that a watcher hasn't had yet, and counts them as announced.
 pub fn catch_up(state: State, context: Context, edit announced: View) -> List<Notice> {
@@ -193,7 +208,7 @@ pub fn catch_up(state: State, context: Context, edit announced: View) -> List<No
   claim every notice in result {
     match notice {
       :handover(role, count) => count == handover.items_due(state, role, person).size
-      :item(listed) => mailbox.is_true_to_state(state, everyone, listed, now)
+      :item(listed) | :sent(listed) => mailbox.is_true_to_state(state, everyone, listed, now)
       :chase(line) => chase.list(state, context).has(line)
     }
   }
@@ -231,6 +246,13 @@ pub fn catch_up(state: State, context: Context, edit announced: View) -> List<No
     }
   }
 
+  // A sender is told of exactly those of their items that have got further since the last look.
+  claim every id: ItemId {
+    announces_sent(result, id)
+      == (mailbox.is_from(state, person, id)
+        and progress.of(state, id) != ((old announced).sent.get(id) else Progress {}))
+  }
+
   // **Rule 9.** Each reason to chase is in a notice now, or the last look found it too.
   claim every id: ItemId {
     every reason: Reason {
@@ -247,11 +269,18 @@ pub fn catch_up(state: State, context: Context, edit announced: View) -> List<No
   }
 
   view = view_for(state, context)
+  advanced = progress.advanced(announced.sent, view.sent)
   found = new_handovers(announced.waiting, view.waiting)
     + new_items(state, context.everyone, announced.waiting, view.waiting, context.now)
+    + mailbox.look_up(state, context.everyone, advanced, context.now)
+      .map(listed => Notice.sent(listed))
     + new_chases(announced.chased, view.chased)
   announced = view
   found
+}
+
+spec fn announces_sent(notices: [Notice], id: ItemId) -> Bool {
+  any notice in notices { notice is :sent(listed) and listed.id == id }
 }
 
 spec fn announces_reason(notices: [Notice], id: ItemId, reason: Reason) -> Bool {

@@ -108,10 +108,11 @@ fn Session.respond(edit self, line: [u8]) -> Text {
     }
   }
 
-  // **Rule 8.** WATCH begins with nothing counted as announced, and no request adds to that.
-  claim identical(@announced, old @announced) or identical(@announced, some(View {}))
+  // **Rules 8 and 9.** WATCH begins with no item, handover or reason counted as announced, and no
+  // request adds to that.
+  claim identical(@announced, old @announced) or (@announced is some(view) and view.is_fresh())
   claim if succeeds {
-    after protocol.parse(_) returned :watch { identical(@announced, some(View {})) }
+    after protocol.parse(_) returned :watch { @announced is some(view) and view.is_fresh() }
   }
 
   user = @user
@@ -119,7 +120,7 @@ fn Session.respond(edit self, line: [u8]) -> Text {
     :query(query) => commands.answer(database.state(), context_of(user, current_time()), query)
     :command(command) => save(user, command)
     :watch => {
-      @announced = View {}
+      @announced = notices.begin(database.state(), user.name, @announced)
       "OK"
     }
     :quit => {

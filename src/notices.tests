@@ -1,0 +1,68 @@
+// These watchers miss some states, as one does whose connection is held up.
+import ./harness { at, Hospital, with_shifts }
+import ./replies
+
+fn told(hospital: Hospital, person: Name, edit announced: View) -> Text {
+  unheard = catch_up(hospital.state, hospital.context_of(person), edit announced)
+  harness.without_times(replies.notice_lines(unheard))
+}
+
+test "a sender is told of an item that was taken over and then taken back" {
+  var hospital = with_shifts([("ann", "08:00", "16:00"), ("bob", "09:00", "10:00")])
+  expect hospital.ask("wes", "SEND pharmacist check ward-7") == "OK 1 ann"
+  expect hospital.ask("ann", "ACCEPT 1") == "OK"
+  var announced = begin(hospital.state, "wes", none)
+  expect told(hospital, "wes", edit announced) == ""
+
+  for index, (person, clock) in [(Name("bob"), "09:00"), (Name("ann"), "10:00")] {
+    hospital.set_clock(clock)
+    expect hospital.list(person, "HANDOVER pharmacist").size == 1
+    expect hospital.list(person, "CONFIRM pharmacist {index + 1}").size == 1
+  }
+
+  expect told(hospital, "wes", edit announced)
+    == "* SENT 1 pharmacist accepted ann wes check ward-7"
+}
+
+test "a second WATCH doesn't lose the news of an item that was sent and completed meanwhile" {
+  var hospital = with_shifts([("ann", "08:00", "16:00")])
+  first = begin(hospital.state, "wes", none)
+  expect hospital.ask("wes", "SEND pharmacist check ward-7") == "OK 1 ann"
+  for verb in ["ACCEPT", "COMPLETE"] { expect hospital.ask("ann", "{verb} 1") == "OK" }
+
+  var announced = begin(hospital.state, "wes", first)
+  expect told(hospital, "wes", edit announced)
+    == "* SENT 1 pharmacist completed ann wes check ward-7"
+}
+
+test "an item that's late for a new due time is chased again" {
+  var hospital = with_shifts([])
+  var announced = begin(hospital.state, "cora", none)
+  expect hospital.ask("wes", "SEND porter clean ward-7") == "OK 1 -"
+  for clock in ["09:00", "10:00"] {
+    expect hospital.ask("wes", "DUE 1 {at(clock)}") == "OK"
+    hospital.set_clock(clock)
+    expect told(hospital, "cora", edit announced)
+      == "* CHASE late,uncovered 1 porter uncovered - wes clean ward-7 BY"
+  }
+}
+
+test "notices that come together are in the order HANDOVER, ITEM, SENT, CHASE" {
+  var hospital = with_shifts([("ann", "09:00", "16:00")])
+  var announced = begin(hospital.state, "ann", none)
+  expect hospital.ask("ann", "SEND pharmacist check ward-7") == "OK 1 -"
+  hospital.set_clock("09:00")
+  expect hospital.ask("ann", "SEND pharmacist clean ward-7") == "OK 2 ann"
+  expect hospital.ask("ann", "SEND pharmacist repair ward-7 WITHIN 5") == "OK 3 ann"
+  for id in [3, 2] { expect hospital.ask("ann", "ACCEPT {id}") == "OK" }
+  hospital.set_clock("09:05")
+  expect told(hospital, "ann", edit announced) == """
+    * HANDOVER pharmacist 1
+    * ITEM 3 pharmacist accepted ann ann repair ward-7 BY
+    * ITEM 2 pharmacist accepted ann ann clean ward-7
+    * SENT 2 pharmacist accepted ann ann clean ward-7
+    * SENT 3 pharmacist accepted ann ann repair ward-7 BY
+    * CHASE late 3 pharmacist accepted ann ann repair ward-7 BY
+    * CHASE uncovered 1 pharmacist uncovered - ann check ward-7
+    """
+}
