@@ -737,6 +737,30 @@ test "WATCH begins with what slipped while the server was down, and a leaver's i
   })
 }
 
+// That's enough items for a look to run on another thread.
+test "with many items open, watchers are told of saves that race with their looks" {
+  set_time_limit(120s)
+  with_porter(() => {
+    for request in ["ROLE cook", "CATALOG ADD stock soap"] { expect send("cora", request) == "OK" }
+    batch = List.filled_by(101, index => "SEND porter bring ward-7 {index + 1} soap").join("\n")
+    expect read_lines("wes", "{batch}\n", 101).count(reply => reply.starts_with("OK ")) == 101
+    for person in ["cora", "wes"] { expect start_pager(person) == "" }
+
+    requests = [("ann", "ACCEPT 7"), ("wes", "SEND cook clean ward-7"), ("cora-pager", "READ 0")]
+    replies =
+      simulate(only: [], () => tasks.map(requests, ((device, request)) => send(device, request)))
+    expect replies[..2] == ["OK", "OK 102 -"]
+    chase = "* CHASE uncovered 102 cook uncovered - wes clean ward-7"
+    heard = "{without_times(replies[2])}\n{receive("cora-pager")}"
+    expect heard.lines().sorted() == [chase, "ERR no_such_item"]
+    expect receive("wes-pager").lines().sorted()
+      == [chase, "* SENT 7 porter accepted ann wes bring ward-7 7 soap"]
+
+    send_sigterm()
+    expect receive("cora-pager") == "BYE shutting_down"
+  })
+}
+
 // The build before due times saved this at 09:00: Ann and Bob's shifts, and Dee's `check ward-7`.
 const old_data = embed "../test/before-due-times/"
 

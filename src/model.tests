@@ -469,7 +469,8 @@ fn Trial.compare_notices(edit self) {
   for edit watcher in @watchers {
     if watcher.is_slow and @rng.below(6) > 0 { continue }
     context = @hospital.context_of(watcher.person)
-    told = notices.catch_up(@hospital.state, context, edit watcher.announced)
+    (view, told) = notices.catch_up(@hospital.state, context, watcher.announced)
+    watcher.announced = view
     lines = harness.without_times(replies.notice_lines(told))
     watcher.check_inbox_is_known(@model, lines)
     expect lines == @model.notices(watcher.seen, watcher.person).join("\n")

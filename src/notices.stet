@@ -159,11 +159,10 @@ pub data View {
 
 // Returns what counts as announced when WATCH is sent. That's only how far the watcher's own items
 // had got, by now or by the connection's last look.
-pub fn begin(state: State, person: Name, take earlier: View?) -> View {
+pub fn begin(state: State, person: Name, take last_seen: Map<ItemId, Progress>?) -> View {
   claim result.is_fresh()
 
-  if take earlier is some(view) { return View { sent: view.sent } }
-  View { sent: progress.of_items_from(state, person) }
+  View { sent: last_seen else progress.of_items_from(state, person) }
 }
 
 pub spec fn View.is_fresh(self) -> Bool { identical(self, View { sent: @sent }) }
@@ -186,6 +185,12 @@ spec fn View.ends_by(self, moment: Moment) -> Bool {
   @next_change is some(change) and change <= moment
 }
 
+// Estimates how many rows the next look will read, without reading them.
+pub fn View.rows_to_read(self, state: State, context: Context) -> Int {
+  if context.is_coordinator { return state.items.size() + state.shifts.size() }
+  max(state.items.count_by(it => it.owner, context.person), @waiting.due_times.size) + @sent.size
+}
+
 // How long it is until time alone could bring news.
 pub fn View.stays_true_for(self, now: Moment) -> Duration {
   claim result <= 1m
@@ -198,14 +203,14 @@ pub fn View.stays_true_for(self, now: Moment) -> Duration {
 
 pub type Notice = handover(role: Name, count: Int) | item(Listed) | sent(Listed) | chase(Chased)
 
-// Returns the notices that a watcher hasn't had yet, and counts them as announced.
-pub fn catch_up(state: State, context: Context, edit announced: View) -> List<Notice> {
+// Returns the notices that a watcher hasn't had yet, after what will then count as announced.
+pub fn catch_up(state: State, context: Context, announced: View) -> (View, List<Notice>) {
   spec everyone = context.everyone
   spec person = context.person
   spec now = context.now
-  spec known = (old announced).waiting
-  claim identical(announced, view_for(state, context))
-  claim every notice in result {
+  spec known = announced.waiting
+  claim identical(result.0, view_for(state, context))
+  claim every notice in result.1 {
     match notice {
       :handover(role, count) => count == handover.items_due(state, role, person).size
       :item(listed) | :sent(listed) => mailbox.is_true_to_state(state, everyone, listed, now)
@@ -217,14 +222,14 @@ pub fn catch_up(state: State, context: Context, edit announced: View) -> List<No
   // of it or its due time has changed. So one that they confirm from an announced handover brings
   // no more news.
   claim every id: ItemId {
-    announces_item(result, id)
+    announces_item(result.1, id)
       == (is_in_inbox(state, everyone, person, id, now)
         and (not known.has(id) or known.due_time(id) != state.items.row(id)?.due_at))
   }
 
   // A handover is announced exactly when it has an item that they haven't heard of.
   claim every role: Name {
-    announces_handover(result, role) == any id: ItemId {
+    announces_handover(result.1, role) == any id: ItemId {
       is_due(state, everyone, person, role, id, now) and not known.has_due(role, id)
     }
   }
@@ -234,38 +239,37 @@ pub fn catch_up(state: State, context: Context, edit announced: View) -> List<No
   claim every id: ItemId {
     if state.items.row(id) is some(item)
         and mailbox.answers_for(state, everyone, person, item, now) {
-      announced.waiting.has(id)
+      result.0.waiting.has(id)
     }
   }
 
   claim every id: ItemId {
-    if announced.waiting.has(id) and not known.has(id) {
-      announces_item(result, id) or any role: Name {
-        announces_handover(result, role) and is_due(state, everyone, person, role, id, now)
+    if result.0.waiting.has(id) and not known.has(id) {
+      announces_item(result.1, id) or any role: Name {
+        announces_handover(result.1, role) and is_due(state, everyone, person, role, id, now)
       }
     }
   }
 
   // A sender is told of exactly those of their items that have got further since the last look.
   claim every id: ItemId {
-    announces_sent(result, id)
+    announces_sent(result.1, id)
       == (mailbox.is_from(state, person, id)
-        and progress.of(state, id) != ((old announced).sent.get(id) else Progress {}))
+        and progress.of(state, id) != (announced.sent.get(id) else Progress {}))
   }
 
   // **Rule 9.** Each reason to chase is in a notice now, or the last look found it too.
   claim every id: ItemId {
     every reason: Reason {
       if chase.should_chase(state, context, id, reason) {
-        announces_reason(result, id, reason)
-          or chase.gives_reason((old announced).chased, id, reason)
+        announces_reason(result.1, id, reason) or chase.gives_reason(announced.chased, id, reason)
       }
     }
   }
 
   // An item is chased again only for a new reason.
-  claim every notice in result {
-    if notice is :chase(line) { has_new_reason(line, (old announced).chased) }
+  claim every notice in result.1 {
+    if notice is :chase(line) { has_new_reason(line, announced.chased) }
   }
 
   view = view_for(state, context)
@@ -275,8 +279,7 @@ pub fn catch_up(state: State, context: Context, edit announced: View) -> List<No
     + mailbox.look_up(state, context.everyone, advanced, context.now)
       .map(listed => Notice.sent(listed))
     + new_chases(announced.chased, view.chased)
-  announced = view
-  found
+  (view, found)
 }
 
 spec fn announces_sent(notices: [Notice], id: ItemId) -> Bool {

@@ -3,7 +3,8 @@ import ./harness { at, Hospital, with_shifts }
 import ./replies
 
 fn told(hospital: Hospital, person: Name, edit announced: View) -> Text {
-  unheard = catch_up(hospital.state, hospital.context_of(person), edit announced)
+  (view, unheard) = catch_up(hospital.state, hospital.context_of(person), announced)
+  announced = view
   harness.without_times(replies.notice_lines(unheard))
 }
 
@@ -30,7 +31,7 @@ test "a second WATCH doesn't lose the news of an item that was sent and complete
   expect hospital.ask("wes", "SEND pharmacist check ward-7") == "OK 1 ann"
   for verb in ["ACCEPT", "COMPLETE"] { expect hospital.ask("ann", "{verb} 1") == "OK" }
 
-  var announced = begin(hospital.state, "wes", first)
+  var announced = begin(hospital.state, "wes", first.sent)
   expect told(hospital, "wes", edit announced)
     == "* SENT 1 pharmacist completed ann wes check ward-7"
 }

@@ -1,10 +1,13 @@
 // Handles one connection. A command gets its reply only once it's safely on disk, and a query sees
 // only what's on disk.
+import cores
 import error
 import net
+import tasks
 import server/listener
 import server/rules
 import server/saved_state
+import server/store
 import ./commands
 import ./context { Context }
 import ./notices { View }
@@ -16,6 +19,15 @@ import ./state { database, State }
 
 const max_line_size = 1_024
 const signed_in_idle_timeout = 30m
+
+// A look at more rows than this would delay other clients. After one, the watcher rests for a
+// multiple of the time that it took, so that a stream of saves doesn't keep a core busy. The limit
+// on that leaves time for a notice to come within a second.
+const max_rows_in_short_look = 100
+const rest_per_look = 4
+const max_rest = 250ms
+
+const never_woken = tasks.Notify.new()
 
 pub const options: listener.Options = listener.Options {
   idle_timeout: 30s,  // until the client has signed in
@@ -42,18 +54,23 @@ pub fn handle_connection(edit connection: listener.Connection, staff: Staff) {
 
 type Session {
   user: User,
-  announced: View? = none,  // what the client has been told of, if it's watching
+  watcher: Watcher? = none,  // if the client has sent WATCH
   has_ended: Bool = false,
+}
+
+type Watcher {
+  announced: Frozen<View>,  // what the client has been told of
+  rests_until: MonotonicTime = MonotonicTime.distant_past(),
 }
 
 fn serve_requests(edit connection: listener.Connection, user: User) {
   claim before Session.respond(session, _) { identical(session.user, user) }
-  claim before push_until_line(_, watcher, _) { identical(watcher, user) }
+  claim before push_until_line(_, watching, _) { identical(watching, user) }
 
   var session = Session { user }
   while not session.has_ended {
-    if edit session.announced is some(announced) {
-      push_until_line(edit connection, user, edit announced)
+    if edit session.watcher is some(watcher) {
+      push_until_line(edit connection, user, edit watcher)
     }
 
     connection.mark_idle()  // A shutdown doesn't wait for a connection that is between requests.
@@ -110,9 +127,9 @@ fn Session.respond(edit self, line: [u8]) -> Text {
 
   // **Rules 8 and 9.** WATCH begins with no item, handover or reason counted as announced, and no
   // request adds to that.
-  claim identical(@announced, old @announced) or (@announced is some(view) and view.is_fresh())
+  claim identical(@watcher, old @watcher) or is_fresh(@watcher)
   claim if succeeds {
-    after protocol.parse(_) returned :watch { @announced is some(view) and view.is_fresh() }
+    after protocol.parse(_) returned :watch { is_fresh(@watcher) }
   }
 
   user = @user
@@ -120,7 +137,8 @@ fn Session.respond(edit self, line: [u8]) -> Text {
     :query(query) => commands.answer(database.state(), context_of(user, current_time()), query)
     :command(command) => save(user, command)
     :watch => {
-      @announced = notices.begin(database.state(), user.name, @announced)
+      announced = notices.begin(database.state(), user.name, @watcher?.announced.sent)
+      @watcher = Watcher { announced: Frozen.of(announced) }
       "OK"
     }
     :quit => {
@@ -148,17 +166,40 @@ fn save(user: User, command: Command) -> Text {
 
 // Sends notices until the client's next line has arrived. They're worked out from the saved state,
 // so a client that falls behind needs no queue.
-fn push_until_line(edit connection: listener.Connection, user: User, edit announced: View) {
-  claim before listener.Connection.wait_for_more_input_or { notices.catch_up called }
-  claim before notices.catch_up(state, context, _) {
-    is_saved_state(state) and is_for(context, user) and is_the_time(context.now)
+fn push_until_line(edit connection: listener.Connection, user: User, edit watcher: Watcher) {
+  claim before push_and_wait(_, watching, _, _) { identical(watching, user) }
+
+  loop {
+    rest = watcher.rests_until - Clock.monotonic()
+    if rest > 0s {
+      connection.mark_idle()
+      _ = connection.wait_for_more_input_or(never_woken, rest, () => false)
+    } else {
+      store.on_sync.watch(saves => push_and_wait(edit connection, user, edit watcher, saves))
+    }
+
+    if has_line(connection.buffered()) { return }
+  }
+}
+
+// Looks once, sends the notices, and waits until there may be more or there's input. `saves` began
+// before the look, so it notes any save that the look didn't see.
+fn push_and_wait(
+  edit connection: listener.Connection,
+  user: User,
+  edit watcher: Watcher,
+  saves: tasks.Watch,
+) {
+  claim before listener.Connection.wait_for_more_input_or { Watcher.look called }
+  claim before Watcher.look(_, state, context, _) {
+    is_saved_state(state.value) and is_for(context, user) and is_the_time(context.now)
   }
 
   // The timer is set from what the last look found.
-  claim before notices.View.stays_true_for(waiting, moment) {
+  claim before notices.View.stays_true_for(view, moment) {
     is_the_time(moment)
-      and last notices.catch_up(_, _, found) returned _
-      and identical(found, waiting)
+      and last Watcher.look(looked, _, _, _) returned _
+      and identical(looked.announced.value, view)
   }
 
   claim before listener.Connection.wait_for_more_input_or(_, _, timeout, _) {
@@ -167,29 +208,64 @@ fn push_until_line(edit connection: listener.Connection, user: User, edit announ
 
   // Whatever is counted as announced is sent.
   claim if succeeds {
-    after notices.catch_up(_, _, _) returned unheard {
-      any listener.Connection.send(_, bytes) returned _ { bytes == replies.notice_lines(unheard) }
+    after Watcher.look(_, _, _, _) returned lines {
+      any listener.Connection.send(_, bytes) returned _ { bytes == lines }
     }
   }
 
-  loop {
-    context = context_of(user, current_time())
-    unheard = notices.catch_up(database.state(), context, edit announced)
-    connection.send(replies.notice_lines(unheard))
-    connection.mark_idle()
+  began = Clock.monotonic()
+  context = context_of(user, current_time())
+  state = database.state()
+  is_long = watcher.announced.rows_to_read(state, context) > max_rows_in_short_look
+  connection.send(watcher.look(state, context, is_long))
+  connection.mark_idle()
 
-    news = database.watch(state => notices.view_for(state, context) != announced) catch _ {
-      fail listener.EndReason.aborted
-    }
+  // Nearly every save concerns a coordinator, and to find out which would take a second look.
+  news = if user.is_coordinator { none } else { some(watch_view(context, watcher.announced)) }
+  if is_long {
+    ended = Clock.monotonic()
+    watcher.rests_until = ended + min((ended - began) * rest_per_look, max_rest)
+  }
 
-    timeout = announced.stays_true_for(current_time())
-    _ = connection.wait_for_more_input_or(news.key, timeout, () => news.is_due())
-    if has_line(connection.buffered()) { return }
+  timeout = watcher.announced.stays_true_for(current_time())
+  _ = match news {
+    some(watch) => connection.wait_for_more_input_or(watch.key, timeout, () => watch.is_due())
+    none => connection.wait_for_more_input_or(store.on_sync, timeout, () => saves.was_woken())
+  }
+}
+
+// Returns the lines of the notices that are due. A long look runs on another thread, so that other
+// clients are served meanwhile.
+fn Watcher.look(edit self, state: Frozen<State>, context: Context, is_long: Bool) -> Text {
+  (view, lines) = if is_long {
+    cores.compute(() => news_since(@announced, state, context)) else fail listener.EndReason.aborted
+  } else {
+    news_since(@announced, state, context)
+  }
+
+  @announced = view
+  lines
+}
+
+fn news_since(announced: View, state: State, context: Context) -> (Frozen<View>, Text) {
+  (view, unheard) = notices.catch_up(state, context, announced)
+  (Frozen.of(view), replies.notice_lines(unheard))
+}
+
+fn watch_view(context: Context, view: View) -> saved_state.Watch {
+  database.watch(state => notices.view_for(state, context) != view) catch _ {
+    fail listener.EndReason.aborted
   }
 }
 
 // Whether `read_line` would take or refuse this input without waiting for more.
 fn has_line(input: [u8]) -> Bool { input.has('\n') or input.size > max_line_size + "\r".size }
+
+spec fn is_fresh(watcher: Watcher?) -> Bool {
+  watcher is some(new)
+    and new.announced.is_fresh()
+    and new.rests_until == MonotonicTime.distant_past()
+}
 
 spec fn is_for(context: Context, user: User) -> Bool {
   context.person == user.name

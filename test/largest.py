@@ -101,9 +101,46 @@ def fill():
     run_as(CORA, [shift for role in ROLES[1:] for shift in future_shifts(role, BOB, 49)][:47_999])
     assert cora.ask(future_shifts(ROLES[-1], ANN, 1)[0]) == "ERR full"
 
-    sends = [f"SEND {BUSY} restock {ROOM} {9_999 - n} {STOCK}" for n in range(200)]
+    sends = [f"SEND {BUSY} restock {ROOM} {9_999 - n} {STOCK} WITHIN {10_080 - n}" for n in range(200)]
     run_together([(sender, sends) for sender in SENDERS])
     assert cora.ask(sends[0]) == "ERR full"
+
+
+def time_saves(sender, item):
+    """Returns the best of five times for 200 saves, each of which has a coordinator look again."""
+    times = []
+    for _ in range(5):
+        began = time.monotonic()
+        for n in range(200):
+            assert sender.ask(f"DUE {item} {stamp(HOUR + n)}") == "OK"
+        times.append(time.monotonic() - began)
+    return min(times)
+
+
+def chase():
+    """All 10,000 items are uncovered."""
+    cora, sender = Client(CORA), Client(SENDERS[0])
+    item = sender.listing("SENT")[0].split()[0]
+    alone = time_saves(sender, item)
+    chased = cora.listing("CHASE")
+    assert len(chased) == 10_000 and len(sender.listing("CHASE")) == 200
+    assert cora.ask("WATCH") == "OK"
+    assert [cora.line() for _ in chased] == [f"* CHASE {line}" for line in chased]
+
+    watched = time_saves(sender, item)
+    print(f"DUE: 200 in {alone:.2f} s, and in {watched:.2f} s while a coordinator watches")
+    assert watched < 4 * alone, "a watching coordinator holds up other clients"
+
+    # The coordinator's own requests don't each wait for a look, or keep a notice from coming.
+    due = int(time.time()) + 2
+    assert sender.ask(f"DUE {item} {stamp(due - NOW)}") == "OK"
+    answered = 0
+    while (line := cora.ask("READ 0")) == "ERR no_such_item" and time.time() < due + 1:
+        answered += 1
+    assert line.startswith(f"* CHASE late,uncovered {item} ") and due <= time.time() < due + 1, line
+    print(f"CHASE notice: {time.time() - due:.2f} s after the due time and {answered} requests")
+    assert answered > 200
+    assert sender.ask(f"DUE {item} -") == "OK"
 
 
 def hand_over():
@@ -120,8 +157,10 @@ def hand_over():
     assert cora.ask(f"SWAP 1 {ANN} 2 {BOB}") == "OK"
     assert watcher.line() == f"* HANDOVER {BUSY} 10000"
     assert len(cora.listing("UNCOVERED")) == 10_000
+    chase()
     assert len(bob.listing(f"HANDOVER {BUSY}")) == 10_000
     assert len(bob.listing(f"CONFIRM {BUSY} 1")) == 10_000
+    time.sleep(1)
     assert watcher.ask("QUIT") == "OK", "the confirmed items bring no notices"
 
 
@@ -132,6 +171,7 @@ def without_bob():
     assert len(cora.listing("GAPS 8784")) == 2_999
     assert len(cora.listing(f"ROSTER {BUSY}")) == 2_000
     assert len(cora.listing("UNCOVERED")) == 10_000
+    assert len(cora.listing("CHASE")) == 10_000
     assert cora.ask(future_shifts(ROLES[-1], ANN, 1)[0]) == "ERR full"
 
 
@@ -145,7 +185,14 @@ def finish():
     print(f"WATCH: {len(inbox)} notices in {time.monotonic() - began:.2f} s")
     assert watcher.ask("QUIT") == "OK"
 
+    sender = Client(SENDERS[0])
+    unheard = {line.split()[0] for line in sender.listing("SENT")}
+    assert sender.ask("WATCH") == "OK"
     run_as(BOB, [f"COMPLETE {n}" for n in range(1, 10_001)])
+    while unheard:
+        _, kind, item, _, status, *_ = sender.line().split()
+        assert (kind, status) == ("SENT", "completed")
+        unheard.remove(item)
     assert Client(BOB).listing("INBOX") == []
 
 
