@@ -3,7 +3,7 @@
 import ./context { Context }
 import ./items { Item, Listed }
 import ./mailbox
-import ./names { Everyone, ItemId, ShiftId }
+import ./names { Everyone, ItemId, Name, ShiftId }
 import ./roster
 import ./state { State }
 
@@ -64,8 +64,40 @@ pub fn list(state: State, context: Context) -> List<Chased> {
       and mailbox.is_true_to_state(state, context.everyone, line.listed, context.now)
   }
 
-  ids = mailbox.soonest_first(state, candidates(state, context), _ => true)
-  mailbox.look_up(state, context.everyone, ids, context.now).filter_map(listed => {
+  ids = mailbox.soonest_first(state, candidates(state, context))
+  found = mailbox.look_up(state, context.everyone, ids, context.now)
+  prove found.map(listed => listed.id) == ids
+  prove every id: ItemId {
+    ids.has(id) == any listed in found { listed.id == id }
+  }
+
+  prove every listed in found { state.items.row(listed.id) == listed.item }
+  prove every listed in found {
+    every reason: Reason {
+      (is_shown(context, listed) and reasons_for(listed, context.now).has(reason))
+        == should_chase(state, context, listed.id, reason)
+    }
+  }
+
+  lines_for(context, found)
+}
+
+fn lines_for(context: Context, found: [Listed]) -> List<Chased> {
+  claim every line in result {
+    found.has(line.listed)
+      and is_shown(context, line.listed)
+      and line.reasons == reasons_for(line.listed, context.now)
+      and not line.reasons.is_empty()
+  }
+
+  claim every listed in found {
+    reasons = reasons_for(listed, context.now)
+    if is_shown(context, listed) and not reasons.is_empty() {
+      result.has(Chased { reasons, listed })
+    }
+  }
+
+  found.filter_map(listed => {
     reasons = reasons_for(listed, context.now)
     if reasons.is_empty() or not is_shown(context, listed) { return none }
     Chased { reasons, listed }
@@ -84,8 +116,20 @@ pub fn next_change(state: State, context: Context) -> Moment? {
   roles = Set.of(items.map(item => copy item.message.role)).keys()
   changes = items.map(answer_by)
     + items.filter_map(item => item.due_at)
-    + roles.filter_map(role => roster.next_change(state.roster_of(role), context.now))
+    + shift_changes(state, roles, context.now)
   changes.filter(change => context.now < change).min()
+}
+
+// Returns the next change of each role that has one.
+fn shift_changes(state: State, roles: [Name], now: Moment) -> List<Moment> {
+  claim every change in result { now < change }
+  claim every id: ShiftId {
+    if state.shifts.row(id) is some(shift) and roles.has(shift.role) {
+      shift.is_steady(now, none) or any change in result { shift.is_steady(now, change) }
+    }
+  }
+
+  roles.filter_map(role => roster.next_change(state.roster_of(role), now))
 }
 
 // Whether nothing that the item's reasons depend on falls between two times.
@@ -141,6 +185,14 @@ fn is_shown(context: Context, listed: Listed) -> Bool {
 
 // Returns an open item's reasons, in the order that they're shown.
 fn reasons_for(listed: Listed, now: Moment) -> List<Reason> {
+  claim every reason: Reason {
+    result.has(reason) == match reason {
+      :late(due_at) => listed.item.due_at == due_at and due_at <= now
+      :uncovered => listed.status is :uncovered
+      :unanswered => listed.status is :offered(_) and has_waited_too_long(listed.item, now)
+    }
+  }
+
   var reasons = List<Reason>()
   if listed.item.due_at is some(due_at) and due_at <= now { reasons.push(:late(due_at)) }
   if listed.status is :uncovered { reasons.push(:uncovered) }

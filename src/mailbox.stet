@@ -252,6 +252,14 @@ pub fn sent_by(state: State, sender: Name) -> List<ItemId> {
 
   open = state.items.all_with_key(it => it.sender, sender).keys()
   completed = state.completed.all_by(it => it.sender).under(sender).keys()
+  prove every id: ItemId {
+    open.has(id) == (state.items.row(id)?.message.sender == sender)
+  }
+
+  prove every id: ItemId {
+    completed.has(id) == (state.completed.row(id)?.item.message.sender == sender)
+  }
+
   (open + completed).sorted()
 }
 
@@ -270,7 +278,8 @@ pub fn inbox(state: State, everyone: Everyone, person: Name, now: Moment) -> Lis
 
   ids = state.items.all_with_key(it => it.owner, person).keys()
   cover = cover_for(state, everyone, ids, now)
-  soonest_first(state, ids, item => cover.responsible(item) == person)
+  own = ids.filter(id => state.items.get(id) is some(item) and cover.responsible(item) == person)
+  soonest_first(state, own)
 }
 
 // Returns the open items that nobody is responsible for, soonest due first.
@@ -290,26 +299,23 @@ pub fn uncovered(state: State, everyone: Everyone, now: Moment) -> List<ItemId> 
 
   ids = state.items.all().keys()
   cover = cover_for(state, everyone, ids, now)
-  soonest_first(state, ids, item => cover.responsible(item) is none)
+  left = ids.filter(id => state.items.get(id) is some(item) and cover.responsible(item) is none)
+  soonest_first(state, left)
 }
 
-// Returns those of the open items that are wanted. The ones with no due time come last.
-pub inline fn soonest_first(
-  state: State,
-  ids: [ItemId],
-  is_wanted: fn(Item) -> Bool,
-) -> List<ItemId> {
-  ids
-    .filter_map(id => {
-      item = try state.items.get(id)
-      if is_wanted(item) {
-        (item.due_at is none, item.due_at else Moment.epoch(), id)
-      } else {
-        none
-      }
-    })
-    .sorted()
-    .map(((_, _, id)) => id)
+// Sorts open items by due time, and then by ID. The ones with no due time come last.
+pub fn soonest_first(state: State, ids: [ItemId]) -> List<ItemId> {
+  claim is_soonest_first(state, result)
+  claim every id: ItemId { result.has(id) == ids.has(id) }
+
+  ranks = ids.map(id => rank(state, id)).sorted()
+  prove every id in ids { ranks.has(rank(state, id)) }
+  ranks.map(((_, _, id)) => id)
+}
+
+fn rank(state: State, id: ItemId) -> (Bool, Moment, ItemId) {
+  due_at = state.items.get(id)?.due_at
+  (due_at is none, due_at else Moment.epoch(), id)
 }
 
 pub spec fn is_soonest_first(state: State, ids: [ItemId]) -> Bool {

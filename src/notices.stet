@@ -273,11 +273,9 @@ pub fn catch_up(state: State, context: Context, announced: View) -> (View, List<
   }
 
   view = view_for(state, context)
-  advanced = progress.advanced(announced.sent, view.sent)
   found = new_handovers(announced.waiting, view.waiting)
     + new_items(state, context.everyone, announced.waiting, view.waiting, context.now)
-    + mailbox.look_up(state, context.everyone, advanced, context.now)
-      .map(listed => Notice.sent(listed))
+    + sent_notices(state, context, progress.advanced(announced.sent, view.sent))
     + new_chases(announced.chased, view.chased)
   (view, found)
 }
@@ -349,6 +347,19 @@ fn new_items(
   mailbox.look_up(state, everyone, ids, now).map(listed => Notice.item(listed))
 }
 
+fn sent_notices(state: State, context: Context, ids: [ItemId]) -> List<Notice> {
+  claim every notice in result {
+    notice is :sent(listed)
+      and mailbox.is_true_to_state(state, context.everyone, listed, context.now)
+  }
+
+  claim every id: ItemId {
+    announces_sent(result, id) == (ids.has(id) and mailbox.is_stored(state, id))
+  }
+
+  mailbox.look_up(state, context.everyone, ids, context.now).map(listed => Notice.sent(listed))
+}
+
 fn new_chases(announced: [Chased], chased: [Chased]) -> List<Notice> {
   claim every notice in result {
     notice is :chase(line) and chased.has(line) and has_new_reason(line, announced)
@@ -358,14 +369,31 @@ fn new_chases(announced: [Chased], chased: [Chased]) -> List<Notice> {
     if has_new_reason(line, announced) { result.has(:chase(line)) }
   }
 
-  var known = Set<(ItemId, Reason)>()
-  for line in announced {
-    for reason in line.reasons { known.add((line.listed.id, reason)) }
-  }
-
+  known = reasons_in(announced)
   chased
     .filter(line => line.reasons.any(reason => not known.has((line.listed.id, reason))))
     .map(line => Notice.chase(line))
+}
+
+fn reasons_in(lines: [Chased]) -> Set<(ItemId, Reason)> {
+  claim every id: ItemId {
+    every reason: Reason {
+      result.has((id, reason)) == chase.gives_reason(lines, id, reason)
+    }
+  }
+
+  var found = Set<(ItemId, Reason)>()
+  for at, line in lines {
+    invariant every id: ItemId {
+      every reason: Reason {
+        found.has((id, reason)) == chase.gives_reason(lines[..at], id, reason)
+      }
+    }
+
+    found.extend(line.reasons.map(reason => (line.listed.id, reason)))
+  }
+
+  found
 }
 
 // While anyone is on duty in its role, an open item is waiting for the holder, who is told of it
