@@ -64,6 +64,8 @@ pub fn list(state: State, context: Context) -> List<Chased> {
       and mailbox.is_true_to_state(state, context.everyone, line.listed, context.now)
   }
 
+  claim mailbox.is_soonest_first(state, result.map(line => line.listed.id))
+
   ids = mailbox.soonest_first(state, candidates(state, context))
   found = mailbox.look_up(state, context.everyone, ids, context.now)
   prove found.map(listed => listed.id) == ids
@@ -79,10 +81,46 @@ pub fn list(state: State, context: Context) -> List<Chased> {
     }
   }
 
+  prove every at in 0..found.size { found[at].id == ids[at] }
   lines_for(context, found)
 }
 
+// **Rule 9.** Whatever the roster is, neither its sender nor a coordinator can miss an item that's
+// overdue, that's on the uncovered list, or that nobody has accepted in a quarter of an hour.
+pub proof fn no_item_slips_unseen(state: State, context: Context, id: ItemId, item: Item) {
+  require state.items.row(id) == item
+  require context.is_coordinator or context.person == item.message.sender
+  claim if (item.due_at is some(due_at) and context.now >= due_at)
+      or mailbox.uncovered(state, context.everyone, context.now).has(id)
+      or (not item.is_accepted and context.now - item.sent_at >= 15m) {
+    any line in list(state, context) { line.listed.id == id }
+  }
+
+  prove if item.due_at is some(due_at) and context.now >= due_at {
+    gives_reason(list(state, context), id, :late(due_at))
+  }
+
+  prove if mailbox.uncovered(state, context.everyone, context.now).has(id) {
+    gives_reason(list(state, context), id, :uncovered)
+  }
+
+  prove if not item.is_accepted and context.now - item.sent_at >= 15m {
+    gives_reason(list(state, context), id, :uncovered)
+      or gives_reason(list(state, context), id, :unanswered)
+  }
+}
+
 fn lines_for(context: Context, found: [Listed]) -> List<Chased> {
+  claim every at in 0..result.size {
+    every later in at..result.size {
+      any from in 0..found.size {
+        any to in from..found.size {
+          found[from] == result[at].listed and found[to] == result[later].listed
+        }
+      }
+    }
+  }
+
   claim every line in result {
     found.has(line.listed)
       and is_shown(context, line.listed)

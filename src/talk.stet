@@ -213,6 +213,10 @@ fn push_and_wait(
     }
   }
 
+  // A rest leaves most of a second for a notice to come.
+  claim watcher.rests_until == (old watcher).rests_until
+    or any Clock.monotonic() returned moment { watcher.rests_until - moment <= 250ms }
+
   began = Clock.monotonic()
   context = context_of(user, current_time())
   state = database.state()
@@ -237,6 +241,12 @@ fn push_and_wait(
 // Returns the lines of the notices that are due. A long look runs on another thread, so that other
 // clients are served meanwhile.
 fn Watcher.look(edit self, state: Frozen<State>, context: Context, is_long: Bool) -> Text {
+  claim if succeeds {
+    if news_since((old self).announced, state, context) returns (view, lines) {
+      identical(@announced, view) and result == lines
+    }
+  }
+
   (view, lines) = if is_long {
     cores.compute(() => news_since(@announced, state, context)) else fail listener.EndReason.aborted
   } else {
@@ -248,6 +258,10 @@ fn Watcher.look(edit self, state: Frozen<State>, context: Context, is_long: Bool
 }
 
 fn news_since(announced: View, state: State, context: Context) -> (Frozen<View>, Text) {
+  claim if notices.catch_up(state, context, announced) returns (view, unheard) {
+    identical(result.0.value, view) and result.1 == replies.notice_lines(unheard)
+  }
+
   (view, unheard) = notices.catch_up(state, context, announced)
   (Frozen.of(view), replies.notice_lines(unheard))
 }
