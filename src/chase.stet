@@ -73,6 +73,7 @@ pub fn list(state: State, context: Context) -> List<Chased> {
     ids.has(id) == any listed in found { listed.id == id }
   }
 
+  // The candidates are all open, so each one's status gives its true reasons.
   prove every listed in found { state.items.row(listed.id) == listed.item }
   prove every listed in found {
     every reason: Reason {
@@ -96,6 +97,7 @@ pub proof fn no_item_slips_unseen(state: State, context: Context, id: ItemId, it
     any line in list(state, context) { line.listed.id == id }
   }
 
+  // Each of the three cases has a reason on the list.
   prove if item.due_at is some(due_at) and context.now >= due_at {
     gives_reason(list(state, context), id, :late(due_at))
   }

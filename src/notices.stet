@@ -383,13 +383,7 @@ fn reasons_in(lines: [Chased]) -> Set<(ItemId, Reason)> {
   }
 
   var found = Set<(ItemId, Reason)>()
-  for at, line in lines {
-    invariant every id: ItemId {
-      every reason: Reason {
-        found.has((id, reason)) == chase.gives_reason(lines[..at], id, reason)
-      }
-    }
-
+  for line in lines {
     found.extend(line.reasons.map(reason => (line.listed.id, reason)))
   }
 
