@@ -1,5 +1,5 @@
 # Shift Role Mailboxes
-A TCP server for reaching whoever is covering a hospital role, such as the night pharmacist, about stock, rooms and equipment. It follows the roster, keeps each message until it has been accepted and completed, carries unfinished items through a handover, and shows the gaps in coverage. A message has no free text, so that it can't hold patient information.
+A TCP server for reaching whoever is covering a hospital role, such as the night pharmacist, about stock, rooms and equipment. It follows the roster, keeps each message until it has been accepted and completed, carries unfinished items through a handover, chases the ones that slip, and shows the gaps in coverage. A message has no free text, so that it can't hold patient information.
 
 ## Running it
     stet build
@@ -8,7 +8,7 @@ A TCP server for reaching whoever is covering a hospital role, such as the night
 
 - `TOKENS` has everyone's name and token. Make each real token from 16 random bytes, as `openssl rand -hex 16` does. A shift puts its person on duty only while they're in TOKENS. So once a leaver is taken out, their open items are uncovered until a holder confirms them, and the time that only they were to cover is a gap.
 - `COORDINATORS` names the people who keep the roles, the roster and the catalog. Restart the server to change either list.
-- `DATA` is the folder that it saves to.
+- `DATA` is the folder that it saves to. Data from before there were due times opens as it is. Once a due time or a CONFIRM has been saved, that older build refuses the data, so take a backup before you upgrade.
 
 Connections aren't encrypted, so put a TLS proxy in front of it for clients on other machines.
 
@@ -121,15 +121,23 @@ The server closes the connection after a failed LOGIN or an unknown command. It 
 ## What's proved
 **Responsibility**
 - At any moment, an open item is either on the uncovered list or in exactly one inbox, whose owner is on duty in the item's role and is on the list of staff. INBOX and UNCOVERED reply with a line for every item on those lists.
-- An item's line shows its true status, and the person who is responsible for it.
+- An item's line shows its true status, and the person who is responsible for it. If the item has a due time, the line ends with it.
 - A role has a holder exactly when someone on the list of staff has a shift under way in it. Of those people, it's the one whose shift began last, or in a tie, was added last.
-- SEND succeeds exactly when the message is valid, new and within the limits. The item is in the caller's name, and is offered to the holder, in whose inbox it is at once. It's uncovered only if nobody is on duty.
+- SEND succeeds exactly when the message is valid, new and within the limits, and any due time is within its bounds. The item is in the caller's name, and is offered to the holder, in whose inbox it is at once. It's uncovered only if nobody is on duty.
 
 **Accepting, completing and handing over**
 - An item becomes accepted only by its own ACCEPT, or by a CONFIRM of a list that has it. ACCEPT succeeds exactly when the caller is responsible for the item.
 - Only COMPLETE closes an item. It succeeds exactly when the item has been accepted and the caller is responsible for it. A query, such as READ, saves nothing.
 - HANDOVER succeeds exactly for the holder. It shows the list that CONFIRM will use, which has exactly the role's open items that aren't the holder's. Nothing joins that list later.
 - The holder can confirm their latest list once. That transfers every open item on it and touches no other, and nothing else makes an item change hands. The reply lists exactly the items that moved, and each is then in the holder's inbox.
+
+**Due times and chasing**
+- An item gets the due time that its SEND gave. While it's open, that changes only by a DUE from its sender, and it's completed with the one that it had. Working out a time from `WITHIN` is only tested.
+- DUE succeeds exactly for an open item's sender, with a time that's within the bounds or with none, and changes nothing else.
+- A person's chase list has exactly the open items that are late, uncovered or unanswered, each with just the reasons that hold: all such items for a coordinator, and for anyone else those that they sent or are responsible for. CHASE replies with a line for each.
+- So an open item is on the lists of its sender and of every coordinator if it's overdue, uncovered, or still not accepted after 15 minutes.
+- The lists behind INBOX, UNCOVERED and CHASE have the soonest due first, then those with no due time, and ties by item number.
+- Neither CHASE nor watching saves anything, so being chased never closes an item or changes who is responsible for it.
 
 **The roster**
 - GAPS lists exactly the times in the hours that were asked for when nobody on the list of staff has a shift, with the earliest first.
@@ -138,9 +146,11 @@ The server closes the connection after a failed LOGIN or an unknown command. It 
 - A shift or an item is given only to someone on the list of staff. Commands, queries and notices all go by that list. That it's the names in TOKENS is only tested.
 
 **Notices**
-- Each time that the server looks on a watcher's behalf, it announces exactly the items in their inbox that were neither there nor in a handover at its last look, and the handovers with an item that wasn't due then.
-- WATCH begins with nothing counted as announced. After each look, every item in the watcher's inbox has been announced, by itself or in a handover. While a role has a holder, each of its open items is in their inbox or due to them in a handover.
-- The wait until its next look is at most a minute, and time alone can't bring news before that's over. That the connection then wakes, and that it wakes after a save, is only tested.
+- Each time that the server looks on a watcher's behalf, it announces exactly the items in their inbox that were neither there nor in a handover at its last look, or whose due time has changed since, and the handovers with an item that wasn't due then.
+- At each look, every reason on the watcher's chase list is announced unless the last look found it too, and an item is chased again only for a new reason.
+- `* SENT` announces exactly those of the watcher's stored items whose recorded progress has changed since the last look. That ACCEPT, CONFIRM and COMPLETE change it, that nothing else does, and where WATCH starts it from, are only tested.
+- WATCH begins with no item, handover or reason counted as announced. After each look, every item in the watcher's inbox has been announced, by itself or in a handover. While a role has a holder, each of its open items is in their inbox or due to them in a handover.
+- The wait until its next look is at most a minute, and time alone can't bring news before that's over. A rest after a long look is set to end within a quarter of a second. That the connection then wakes, that it wakes after a save, and that a notice comes within a second, are only tested.
 
 **Access and storage**
 - Requests are served only after the token library has accepted a token, and they run in its owner's name. No other code of ours reaches the store.
@@ -152,12 +162,13 @@ The server closes the connection after a failed LOGIN or an unknown command. It 
 **Where the proofs stop**
 - They take the libraries' word for how tables behave, how tokens are checked and that a finished save is on disk.
 - They're about requests that finish. No index, sum or conversion of ours can panic, but three `panic` calls and the libraries still could. That would end the connection and save nothing, or in one place in the store's library, end the server.
-- They begin at a parsed request and a reading of the clock, and end at the reply's text. Of an item's line they cover the first four words, and of a gap's line only that there's one for each gap.
+- They begin at a parsed request and a reading of the clock, and end at the reply's text. Of an item's line they cover the first four words and the due time at its end, but not how a time is written. Of a gap's line and a chase line they cover only that there's one for each.
 - That CONFIRM's items have all moved and are in the holder's inbox, and that a tie goes to the shift that was added last, rest on `State.is_valid`. It's proved that a new store is valid and that every change keeps it so, but data that's already on disk isn't checked for it.
 
 ## What's only tested
 - Reading the settings, parsing, the rest of the wording, and the reason that a refusal gives.
-- The replies to ROLES, ROSTER, SENT and CATALOG, the order of INBOX, UNCOVERED and notices, and what ROLE, RETIRE and CATALOG do.
+- The replies to ROLES, ROSTER, SENT and CATALOG, the order of notices and of an item's reasons, that a list has no item twice, and what ROLE, RETIRE and CATALOG do.
+- That a coordinator who watches 10,000 items doesn't hold up other clients, and that data from before there were due times opens.
 - That an OK survives a crash or a power failure, that a repeated request is harmless, and that clients who act at once don't interfere.
 - That tokens, and the words of a refused request, reach neither the disk nor the log.
 - The limits other than SEND's. test/largest.py runs the built server at all of them.
@@ -167,4 +178,4 @@ Replies and notices are also compared with a plain model on random histories, in
 Nothing can stop a coordinator from putting a patient's name in the catalog or using it for a role, and removing it doesn't erase it from the disk.
 
 ## The code
-In src/, main and talk handle connections, staff signs people in, protocol and replies read and write lines, and commands carries them out. The rules are in roster, scheduling, catalog, mailbox, handover, chase, progress and notices, and state has the stored tables. src/model.tests has the plain model. NOTES.md has the rules.
+In src/, main and talk handle connections, staff signs people in, protocol and replies read and write lines, and commands carries them out. The rules are in roster, scheduling, catalog, mailbox, handover, chase, progress and notices, and state has the stored tables. src/model.tests has the plain model, and test/before-due-times/ has data that an older build saved. NOTES.md has the rules.
