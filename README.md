@@ -146,7 +146,7 @@ The server closes the connection after a failed LOGIN or an unknown command. It 
 - A shift or an item is given only to someone on the list of staff. Commands, queries and notices all go by that list. That it's the names in TOKENS is only tested.
 
 **Notices**
-- Each time that the server looks on a watcher's behalf, it announces exactly the items in their inbox that were neither there nor in a handover at its last look, or whose due time has changed since, and the handovers with an item that wasn't due then.
+- Each time that the server looks on a watcher's behalf, it announces exactly the items in their inbox that were neither there nor in a handover at its last look, or whose due time has changed since then or, for one from a handover, since its CONFIRM. It also announces exactly the handovers with an item that wasn't due then.
 - At each look, every reason on the watcher's chase list is announced unless the last look found it too, and an item is chased again only for a new reason.
 - `* SENT` announces exactly those of the watcher's stored items whose recorded progress has changed since the last look. That ACCEPT, CONFIRM and COMPLETE change it, that nothing else does, and where WATCH starts it from, are only tested.
 - WATCH begins with no item, handover or reason counted as announced. After each look, every item in the watcher's inbox has been announced, by itself or in a handover. While a role has a holder, each of its open items is in their inbox or due to them in a handover.

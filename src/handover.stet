@@ -1,6 +1,6 @@
 // Carries a role's unfinished items over to its holder. The list is fixed when it's shown, so a
 // person takes on only what they've seen.
-import ./items { Item }
+import ./items { Item, Takeover }
 import ./mailbox
 import ./names { Everyone, HandoverId, ItemId, Name }
 import ./rejection { Rejection }
@@ -133,7 +133,8 @@ pub fn confirm(
     }
 
     item = state.items.get(id) else continue  // It was completed after the list was built.
-    state.items.put(id, Item { ..item, owner: person, is_accepted: true, taken_over_in: list_id })
+    takeover = Takeover { list: list_id, due_at: item.due_at }
+    state.items.put(id, Item { ..item, owner: person, is_accepted: true, takeover })
     transferred.push(id)
   }
 
@@ -159,7 +160,8 @@ pub spec fn can_confirm(
 
 spec fn taken_over(row: Item?, person: Name, list_id: HandoverId) -> Item? {
   item = row else return none
-  Item { ..item, owner: person, is_accepted: true, taken_over_in: list_id }
+  takeover = Takeover { list: list_id, due_at: item.due_at }
+  Item { ..item, owner: person, is_accepted: true, takeover }
 }
 
 fn check_holder(state: State, everyone: Everyone, person: Name, role: Name, now: Moment) {

@@ -23,11 +23,12 @@ pub data Item {
   owner: Name?,
   is_accepted: Bool = false,
   due_at: Moment? = none,
-
-  // The last list that it was confirmed from. This shows a handover even if it ends up with the
-  // person who had it before.
-  taken_over_in: HandoverId? = none,
+  takeover: Takeover? = none,
 }
+
+// An item's latest CONFIRM. A watcher who missed it can still tell from this that there was one,
+// and whether the due time changed before it or after.
+pub data Takeover { list: HandoverId, due_at: Moment? }
 
 // How a sender says when an item is due.
 pub type Deadline = by(Moment) | within(Minutes)

@@ -19,7 +19,8 @@ data ModelItem {
   due_hour: Int?,
   is_accepted: Bool = false,
   is_done: Bool = false,
-  events: Int = 0,  // how often it has been accepted, taken over or completed
+  confirmed_due_hour: Int? = none,  // its due time when it was last taken over
+  events: Int = 0,                  // how often it has been accepted, taken over or completed
 }
 
 data ModelList { id: Int, to: Name, items: List<Int>, is_confirmed: Bool = false }
@@ -153,8 +154,14 @@ fn Model.notices(self, earlier: Model, person: Name) -> List<Text> {
 
   for id in @inbox(person) {
     item = @items[id - 1]
-    is_known = earlier.inbox(person).has(id) or earlier.due(person, item.role).has(id)
-    if is_known and earlier.items[id - 1].due_hour == item.due_hour { continue }
+    if earlier.inbox(person).has(id) and earlier.items[id - 1].due_hour == item.due_hour {
+      continue
+    }
+
+    if earlier.due(person, item.role).has(id) and item.confirmed_due_hour == item.due_hour {
+      continue
+    }
+
     lines.push("* ITEM {@line(id)}")
   }
 
@@ -380,6 +387,7 @@ fn Trial.confirm(edit self, role: Text) {
     edit item = @model.items[item_id - 1]
     item.owner = person
     item.is_accepted = true
+    item.confirmed_due_hour = item.due_hour
     item.events += 1
   }
 

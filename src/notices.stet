@@ -16,7 +16,7 @@ const max_wait = 1m
 pub data Waiting {
   inbox: List<ItemId> = [],
   handovers: Map<Name, List<ItemId>> = Map(),  // the items that are due, by role
-  due_times: Map<ItemId, Moment?> = Map(),     // of all those items
+  due_times: Map<ItemId, Moment?> = Map(),     // of the items in the inbox
   next_shift_change: Moment? = none,           // in any role where they have a shift
 }
 
@@ -45,7 +45,18 @@ fn Waiting.items(self) -> Set<ItemId> {
   ids
 }
 
-fn Waiting.due_time(self, id: ItemId) -> Moment? { try @due_times.get(id) }
+// Whether an item's due time differs from the one that it had in this inbox, or if it wasn't there,
+// from the one that it was taken over with.
+fn Waiting.misses_due_time(self, state: State, id: ItemId) -> Bool {
+  claim result
+    == (state.items.row(id) is some(item) and match @due_times.get(id) {
+      some(known) => item.due_at != known
+      none => item.due_at != item.takeover?.due_at
+    })
+
+  item = state.items.get(id) else return false
+  item.due_at != if @due_times.get(id) is some(known) { known } else { item.takeover?.due_at }
+}
 
 // Whether the item is this person's to work on, offered or accepted.
 spec fn is_in_inbox(
@@ -92,7 +103,8 @@ pub fn waiting_for(state: State, everyone: Everyone, person: Name, now: Moment) 
   claim result.is_right_for(state, everyone, person, now)
   claim every role, due in result.handovers { due == handover.items_due(state, role, person) }
   claim every id: ItemId {
-    if result.has(id) { result.due_time(id) == state.items.row(id)?.due_at }
+    result.due_times.has(id) == result.inbox.has(id)
+      and if result.due_times.get(id) is some(due_at) { due_at == state.items.row(id)?.due_at }
   }
 
   claim every id: ShiftId {
@@ -128,9 +140,8 @@ pub fn waiting_for(state: State, everyone: Everyone, person: Name, now: Moment) 
     }
   }
 
-  waiting = Waiting { inbox, handovers, next_shift_change }
-  due_times = Map.of(waiting.items().keys(), id => (id, state.items.get(id)?.due_at))
-  Waiting { ..waiting, due_times }
+  due_times = Map.of(inbox, id => (id, state.items.get(id)?.due_at))
+  Waiting { inbox, handovers, due_times, next_shift_change }
 }
 
 spec fn works_in(state: State, person: Name, role: Name) -> Bool {
@@ -188,7 +199,8 @@ spec fn View.ends_by(self, moment: Moment) -> Bool {
 // Estimates how many rows the next look will read, without reading them.
 pub fn View.rows_to_read(self, state: State, context: Context) -> Int {
   if context.is_coordinator { return state.items.size() + state.shifts.size() }
-  max(state.items.count_by(it => it.owner, context.person), @waiting.due_times.size) + @sent.size
+  largest_handover = @waiting.handovers.map((_, due) => due.size).max() else 0
+  state.items.count_by(it => it.owner, context.person) + largest_handover + @sent.size
 }
 
 // How long it is until time alone could bring news.
@@ -224,7 +236,7 @@ pub fn catch_up(state: State, context: Context, announced: View) -> (View, List<
   claim every id: ItemId {
     announces_item(result.1, id)
       == (is_in_inbox(state, everyone, person, id, now)
-        and (not known.has(id) or known.due_time(id) != state.items.row(id)?.due_at))
+        and (not known.has(id) or known.misses_due_time(state, id)))
   }
 
   // A handover is announced exactly when it has an item that they haven't heard of.
@@ -336,14 +348,12 @@ fn new_items(
   claim every id: ItemId {
     announces_item(result, id)
       == (waiting.inbox.has(id)
-        and (not announced.has(id) or announced.due_time(id) != waiting.due_time(id))
+        and (not announced.has(id) or announced.misses_due_time(state, id))
         and mailbox.is_stored(state, id))
   }
 
   known = announced.items()
-  ids = waiting.inbox.filter(
-    id => not known.has(id) or announced.due_time(id) != waiting.due_time(id)
-  )
+  ids = waiting.inbox.filter(id => not known.has(id) or announced.misses_due_time(state, id))
   mailbox.look_up(state, everyone, ids, now).map(listed => Notice.item(listed))
 }
 

@@ -36,6 +36,25 @@ test "a second WATCH doesn't lose the news of an item that was sent and complete
     == "* SENT 1 pharmacist completed ann wes check ward-7"
 }
 
+test "a confirmed item is announced only if its due time changed after the confirmation" {
+  var hospital = with_shifts([("ann", "08:00", "16:00"), ("bob", "16:00", "23:00")])
+  expect hospital.ask("wes", "SEND pharmacist check ward-7") == "OK 1 ann"
+  hospital.set_clock("16:00")
+  var announced = begin(hospital.state, "bob", none)
+  expect told(hospital, "bob", edit announced) == "* HANDOVER pharmacist 1"
+
+  expect hospital.list("bob", "HANDOVER pharmacist") == ["1 uncovered -"]
+  expect hospital.ask("wes", "DUE 1 {at("17:00")}") == "OK"
+  expect hospital.list("bob", "CONFIRM pharmacist 1") == ["1 accepted bob"]
+  if each(false, true) {
+    expect hospital.ask("wes", "DUE 1 -") == "OK"
+    expect told(hospital, "bob", edit announced)
+      == "* ITEM 1 pharmacist accepted bob wes check ward-7"
+  }
+
+  expect told(hospital, "bob", edit announced) == ""
+}
+
 test "an item that's late for a new due time is chased again" {
   var hospital = with_shifts([])
   var announced = begin(hospital.state, "cora", none)

@@ -22,7 +22,7 @@ pub fn of_items_from(state: State, sender: Name) -> Map<ItemId, Progress> {
 // An item that isn't open is taken to be completed.
 pub fn of(state: State, id: ItemId) -> Progress {
   item = state.items.get(id) else return Progress { is_completed: true }
-  Progress { is_accepted: item.is_accepted, taken_over_in: item.taken_over_in }
+  Progress { is_accepted: item.is_accepted, taken_over_in: item.takeover?.list }
 }
 
 // Returns the items that have got further. One that wasn't there before began as a new item does.

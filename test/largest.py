@@ -161,7 +161,7 @@ def hand_over():
     assert len(bob.listing(f"HANDOVER {BUSY}")) == 10_000
     assert len(bob.listing(f"CONFIRM {BUSY} 1")) == 10_000
     time.sleep(1)
-    assert watcher.ask("QUIT") == "OK", "the confirmed items bring no notices"
+    assert (line := watcher.ask("QUIT")) == "OK", f"the confirmed items brought a notice: {line}"
 
 
 def without_bob():
