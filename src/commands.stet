@@ -267,6 +267,7 @@ fn run_admin(edit state: State, context: Context, command: AdminCommand) -> Text
   match command {
     :add_role(role) => scheduling.add_role(edit state, role)
     :retire_role(role) => scheduling.retire_role(edit state, role, context.now)
+    :set_target(role, target) => scheduling.set_target(edit state, role, target)
     :add_shift(shift) => {
       check_person(context, shift.person)
       return "OK {scheduling.add_shift(edit state, shift, context.now)}"
@@ -337,6 +338,7 @@ pub fn answer(state: State, context: Context, query: Query) -> Text {
         .keys()
         .map(role => replies.role_line(role, state.holder(context.everyone, role, now)))
     )
+    :targets => listing(scheduling.targets(state).map(((role, minutes)) => "{role} {minutes}"))
     :roster(role) => listing(
       scheduling.upcoming_shifts(state, role, now)
         .map(((id, shift)) => replies.shift_line(id, shift))

@@ -9,7 +9,7 @@ test "the server agrees with a plain model after every step" (seed: u32) {
 const words: List<Text> = [
   "ROLE", "RETIRE", "SHIFT", "CANCEL", "SWAP", "CATALOG", "ADD", "REMOVE", "ROSTER", "GAPS", "SEND",
   "ACCEPT", "COMPLETE", "READ", "HANDOVER", "CONFIRM", "pharmacist", "ann", "ward-7", "clean", "0",
-  "CHASE", "DUE", "-", "BY", "WITHIN", "1", "-1", "9223372036854775807", "é",
+  "CHASE", "DUE", "TARGET", "TARGETS", "-", "BY", "WITHIN", "1", "-1", "9223372036854775807", "é",
 ]
 
 test "any line gets a reply, even from a coordinator" (picks: [u8; 3], ending: Text) {

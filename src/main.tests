@@ -144,6 +144,7 @@ test "what staff type about a patient reaches neither the disk nor the log" {
       "COMPLETE 1 jane-doe",
       "CATALOG ADD room jane-doe",
       "ROLE jane-doe",
+      "TARGET jane-doe 20",
       "jane-doe is in ward-7",
     ] {
       expect send("ann", request).starts_with("ERR ")
@@ -781,6 +782,62 @@ test "an item that was saved before there were due times is chased, and can be g
   })
 }
 
+// ## Targets
+
+// Ann is the pharmacist and Bob the porter, from 08:00 to 16:00.
+fn with_two_roles(scenario: fn()) {
+  with_pharmacists([("ann", "08:00", "16:00")], () => {
+    expect send("cora", "ROLE porter") == "OK"
+    expect send("cora", "SHIFT porter bob {at("08:00")} {at("16:00")}") == "OK 2"
+    scenario()
+  })
+}
+
+test "a TARGET is refused for its arguments, then its caller, then its role, and changes nothing" {
+  with_two_roles(() => {
+    for (person, request, reason) in [
+      ("bob", "TARGET porter 20", "not_coordinator"),
+      ("bob", "TARGET porter -", "not_coordinator"),
+      ("bob", "TARGET cook 20", "not_coordinator"),
+      ("bob", "TARGET cook 0", "bad_arguments"),
+      ("cora", "TARGET cook 20", "no_such_role"),
+      ("cora", "TARGET cook -", "no_such_role"),
+      ("cora", "TARGET porter 0", "bad_arguments"),
+      ("cora", "TARGET porter 10081", "bad_arguments"),
+      ("cora", "TARGET porter -20", "bad_arguments"),
+      ("cora", "TARGET porter 20 20", "bad_arguments"),
+      ("cora", "TARGET Porter -", "bad_arguments"),
+      ("cora", "TARGET porter", "bad_arguments"),
+      ("cora", "TARGETS porter", "bad_arguments"),
+    ] {
+      expect send(person, request) == "ERR {reason}"
+    }
+
+    expect send("cora", "TARGETS") == "OK 0"
+  })
+}
+
+// The build before targets saved this at 09:00: the two roles and their shifts, and Dee's
+// `SEND porter check ward-7 WITHIN 60`.
+const data_before_targets = embed "../test/before-targets/"
+
+test "data that was saved before there were targets opens with none, and can be given one" {
+  scenarios.run(main, autostart: false, () => {
+    for (name, bytes) in data_before_targets { scenarios.write_file("data/{name}", bytes) }
+    set_clock(harness.moment("09:05"))
+    start(["--listen", "127.0.0.1:8090", tokens_setting(watchers), "COORDINATORS=cora"])
+    sign_in("cora")
+    listing = "OK 1\n1 porter offered bob dee {at("09:00")} check ward-7 BY {at("10:00")}"
+    expect send("cora", "TARGETS") == "OK 0" and send("cora", "READ 1") == listing
+    expect send("cora", "TARGET porter 20") == "OK"
+
+    power_loss()
+    start([])
+    reconnect("cora")
+    expect send("cora", "TARGETS") == "OK 1\nporter 20" and send("cora", "READ 1") == listing
+  })
+}
+
 // ## Races and failures
 
 // Ann has accepted item 1 and been offered item 2, and Bob has been shown both on list 1.
@@ -924,7 +981,9 @@ test "whatever fails, a message is stored if either of two devices is told that 
 fn everything() -> Text {
   reconnect("wes")
   without_times(
-    ["ROLES", "CATALOG", "ROSTER porter", "SENT"].map(query => send("wes", query)).join("\n")
+    ["ROLES", "TARGETS", "CATALOG", "ROSTER porter", "SENT"]
+      .map(query => send("wes", query))
+      .join("\n")
   )
 }
 
@@ -941,6 +1000,7 @@ test "whatever fails, each other command is all or nothing, an OK is kept and a 
       ("cora", "CANCEL 1"),
       ("cora", "ROLE nurse"),
       ("cora", "RETIRE cook"),
+      ("cora", "TARGET porter 20"),
       ("cora", "CATALOG ADD stock saline"),
       ("cora", "CATALOG REMOVE ward-7"),
     )

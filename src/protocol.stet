@@ -12,6 +12,7 @@ pub type Request = query(Query) | command(Command) | watch | quit
 // A query only reads.
 pub type Query =
   | roles
+  | targets
   | roster(role: Name)
   | gaps(hours: Hours, role: Name?)
   | catalog
@@ -36,6 +37,7 @@ pub type Command =
 pub type AdminCommand =
   | add_role(role: Name)
   | retire_role(role: Name)
+  | set_target(role: Name, target: Minutes?)
   | add_shift(Shift)
   | cancel_shift(ShiftId)
   | swap_shifts(Side, Side)
@@ -55,6 +57,8 @@ pub fn parse(line: [u8]) -> Request {
   match words[..] {
     ["ROLE", role] => admin(:add_role(parse_name(role)))
     ["RETIRE", role] => admin(:retire_role(parse_name(role)))
+    ["TARGET", role, "-"] => admin(:set_target(parse_name(role), none))
+    ["TARGET", role, minutes] => admin(:set_target(parse_name(role), parse_minutes(minutes)))
     ["SHIFT", role, person, start, end] => admin(:add_shift(parse_shift(role, person, start, end)))
     ["CANCEL", id] => admin(:cancel_shift(ShiftId(parse_number(id))))
     ["SWAP", id, person, other_id, other_person] =>
@@ -63,6 +67,7 @@ pub fn parse(line: [u8]) -> Request {
     ["CATALOG", "REMOVE", name] => admin(:remove_entry(parse_name(name)))
     ["CATALOG"] => :query(:catalog)
     ["ROLES"] => :query(:roles)
+    ["TARGETS"] => :query(:targets)
     ["ROSTER", role] => :query(:roster(parse_name(role)))
     ["GAPS", hours] => :query(:gaps(parse_hours(hours), none))
     ["GAPS", hours, role] => :query(:gaps(parse_hours(hours), parse_name(role)))
@@ -91,7 +96,7 @@ fn admin(take command: AdminCommand) -> Request { :command(:admin(command)) }
 fn is_command(word: Str) -> Bool {
   word is "ROLE" | "RETIRE" | "SHIFT" | "CANCEL" | "SWAP" | "CATALOG" | "ROLES" | "ROSTER" | "GAPS"
     | "SEND" | "DUE" | "ACCEPT" | "COMPLETE" | "HANDOVER" | "CONFIRM" | "READ" | "SENT" | "INBOX"
-    | "UNCOVERED" | "CHASE" | "WATCH" | "QUIT"
+    | "UNCOVERED" | "CHASE" | "TARGET" | "TARGETS" | "WATCH" | "QUIT"
 }
 
 fn parse_name(word: Str) -> Name { Name.of(word) else fail Rejection.bad_arguments }

@@ -1,4 +1,5 @@
 // Keeps the roles and their rosters.
+import ./items { Minutes }
 import ./names { Everyone, Name, ShiftId }
 import ./rejection { Rejection }
 import ./roster { Gap, Shift }
@@ -25,6 +26,18 @@ pub fn retire_role(edit state: State, role: Name, now: Moment) {
   if has_shifts or state.items.count_by(it => it.role, role) > 0 { fail Rejection.in_use }
   state.roles.remove(role)
   state.handovers.remove(role)
+}
+
+// Sets, changes or removes a role's target. Its open items keep the due times that they have.
+pub fn set_target(edit state: State, role: Name, target: Minutes?) {
+  if not state.roles.update(role, stored => { stored.target = target }) {
+    fail Rejection.no_such_role
+  }
+}
+
+// Returns the roles that have a target, in the order of their names.
+pub fn targets(state: State) -> List<(Name, Minutes)> {
+  state.roles.all().to_list().filter_map(((role, stored)) => (role, try stored.target))
 }
 
 pub fn add_shift(edit state: State, shift: Shift, now: Moment) -> ShiftId {

@@ -114,6 +114,45 @@ test "a role can be retired only when it has no shifts to come and no open items
   expect hospital.ask("wes", "SEND pharmacist check ward-7") == "ERR no_such_role"
 }
 
+test "a coordinator sets, changes and removes a target, and anyone can list them" {
+  var hospital = with_shifts([("ann", "08:00", "16:00")])
+  expect hospital.ask("wes", "TARGETS") == "OK 0"
+  for words in ["porter 20", "pharmacist 60"] {
+    expect hospital.ask("cora", "TARGET {words}") == "OK"
+  }
+
+  expect hospital.ask("wes", "TARGETS") == "OK 2\npharmacist 60\nporter 20"
+  expect hospital.ask("wes", "ROLES") == "OK 2\npharmacist ann\nporter -"
+  for words in ["porter 10080", "porter 10080", "pharmacist -", "pharmacist -"] {
+    expect hospital.ask("cora", "TARGET {words}") == "OK"
+  }
+
+  expect hospital.ask("cora", "ROLE porter") == "ERR exists"
+  expect hospital.ask("wes", "TARGETS") == "OK 1\nporter 10080"
+}
+
+test "targets are listed by name, whatever order their roles were added in" {
+  var hospital = with_shifts([])
+  for role in ["z", "a-2", "a", "a-10", "9"] {
+    for line in ["ROLE {role}", "TARGET {role} 1"] { expect hospital.ask("cora", line) == "OK" }
+  }
+
+  expect hospital.ask("wes", "TARGETS") == "OK 5\n9 1\na 1\na-10 1\na-2 1\nz 1"
+}
+
+test "a target doesn't keep its role in use, and is retired with it" {
+  var hospital = with_shifts([])
+  for line in ["ROLE cook", "TARGET cook 5", "RETIRE cook"] {
+    expect hospital.ask("cora", line) == "OK"
+  }
+
+  expect hospital.ask("wes", "TARGETS") == "OK 0"
+  expect hospital.ask("cora", "ROLE cook") == "OK"
+  hospital.set_clock("09:00")
+  expect hospital.ask("wes", "SEND cook check ward-7") == "OK 1 -"
+  expect hospital.ask("wes", "READ 1") == "OK 1\n1 cook uncovered - wes {at("09:00")} check ward-7"
+}
+
 test "a bad request about the roster is told why" {
   var hospital = with_shifts([("ann", "08:00", "16:00")])
   hours = "{at("08:00")} {at("16:00")}"

@@ -1,12 +1,13 @@
 // The stored data, and the rules that every change to it has to follow.
 import server/saved_state
 import server/store
-import ./items { Completed, Duty, Item }
+import ./items { Completed, Duty, Item, Minutes }
 import ./names { Everyone, HandoverId, ItemId, Name, ShiftId }
 import ./rejection { Rejection }
 import ./roster { Shift }
 
-pub data Role {}
+// The target is the role's standard response time.
+pub data Role { target: Minutes? = none }
 
 pub type Kind = room | stock | equipment
 pub data Entry { kind: Kind }

@@ -1,0 +1,2 @@
+
+1093585277 2950 10 2 2465
