@@ -1,5 +1,5 @@
 // Takes an item from its sending to its completion, and says who is responsible for it meanwhile.
-import ./items { Completed, Item, Listed, Message, Status }
+import ./items { Completed, Deadline, Item, Listed, Message, Status }
 import ./names { Everyone, ItemId, Name }
 import ./rejection { Rejection }
 import ./state { State }
@@ -9,7 +9,8 @@ const max_open_items_per_sender = 200
 const max_completed_items_per_sender = 200  // Older ones are forgotten.
 const max_time_until_due = 7 * 24h
 
-// Stores a message, and offers it to the role's holder if there is one.
+// Stores a message, and offers it to the role's holder if there is one. If the sender gave no
+// `due_at`, the item takes one from the target that its role has now.
 pub fn send(
   edit state: State,
   everyone: Everyone,
@@ -56,8 +57,14 @@ pub fn send(
 
   owner = state.holder(everyone, message.role, now)
   id = ItemId(state.next_id(:item))
-  state.items.insert(id, Item { message, sent_at: now, owner, due_at })
+  first_due_at = due_at else due_by_target(state, message.role, now)
+  state.items.insert(id, Item { message, sent_at: now, owner, due_at: first_due_at })
   id
+}
+
+fn due_by_target(state: State, role: Name, sent_at: Moment) -> Moment? {
+  minutes = try state.roles.get(role)?.target
+  Deadline.within(minutes).moment(sent_at)
 }
 
 // The limits are those that README.md promises.

@@ -227,3 +227,73 @@ test "DUE sets, moves and removes a due time, until the item is completed" {
   for verb in ["ACCEPT", "COMPLETE"] { expect hospital.ask("ann", "{verb} 1") == "OK" }
   expect hospital.ask(each("wes", "ann"), "DUE 1 -") == "ERR already_completed"
 }
+
+// ## Targets
+
+// It's 09:00. Ann is the pharmacist, and Bob the porter, whose target is 20 minutes.
+fn with_target() -> harness.Hospital {
+  var hospital = with_shifts([("ann", "08:00", "16:00")])
+  expect hospital.ask("cora", "SHIFT porter bob {at("08:00")} {at("16:00")}") == "OK 2"
+  expect hospital.ask("cora", "TARGET porter 20") == "OK"
+  hospital.set_clock("09:00")
+  hospital
+}
+
+test "an item is due by its role's target, unless its sender gives a sooner or later time" {
+  var hospital = with_target()
+  for index, words in ["check ward-7", "clean ward-7 WITHIN 60", "repair ward-7 BY {at("09:10")}"] {
+    expect hospital.ask("wes", "SEND porter {words}") == "OK {index + 1} bob"
+  }
+
+  expect hospital.ask("wes", "SEND pharmacist check ward-7") == "OK 4 ann"
+  expect hospital.ask("ann", "INBOX")
+    == "OK 1\n4 pharmacist offered ann wes {at("09:00")} check ward-7"
+  expect hospital.ask("bob", "INBOX") == """
+    OK 3
+    3 porter offered bob wes {at("09:00")} repair ward-7 BY {at("09:10")}
+    1 porter offered bob wes {at("09:00")} check ward-7 BY {at("09:20")}
+    2 porter offered bob wes {at("09:00")} clean ward-7 BY {at("10:00")}
+    """
+}
+
+test "a target counts from the sent-at that the line shows" {
+  (minutes, due) = each((1, "2027-01-07T09:01:00Z"), (10_080, "2027-01-14T09:00:00Z"))
+  var hospital = with_target()
+  expect hospital.ask("cora", "TARGET porter {minutes}") == "OK"
+  expect hospital.ask("cora", "SHIFT porter bob {at("16:00")} 2027-01-15T00:00:00Z") == "OK 3"
+  hospital.now += each(0ms, 999ms)
+  expect hospital.ask("wes", "SEND porter check ward-7") == "OK 1 bob"
+  expect hospital.ask("bob", "ACCEPT 1") == "OK"
+
+  hospital.now = harness.moment("09:00") + 1m * minutes - 1us
+  expect hospital.ask("cora", "CHASE") == "OK 0"
+  hospital.now += 1us
+  expect hospital.ask("cora", "CHASE")
+    == "OK 1\nlate 1 porter accepted bob wes {at("09:00")} check ward-7 BY {due}"
+}
+
+test "a target doesn't stand in for a bad due time, or make a repeat new" {
+  var hospital = with_target()
+  expect hospital.ask("wes", "SEND porter check ward-7 BY {at("09:00")}") == "ERR bad_due"
+  expect hospital.ask("wes", "SEND porter check ward-7") == "OK 1 bob"
+  expect hospital.ask("cora", "TARGET porter 5") == "OK"
+  expect hospital.ask("wes", "SEND porter check ward-7") == "ERR duplicate 1"
+}
+
+// Only the sender changes a due time (rule 11).
+test "setting, changing or removing a target leaves open items as they are" {
+  (role, word, ending) = each(
+    ("pharmacist", "5", " BY {at("09:15")}"),
+    ("porter", "5", " BY {at("09:15")}"),
+    ("porter", "-", ""),
+  )
+  var hospital = with_target()
+  expect hospital.ask(each("wes", "cora"), "SEND {role} check ward-7").starts_with("OK 1 ")
+  before = hospital.ask("wes", "READ 1")
+
+  hospital.set_clock("09:10")
+  expect hospital.ask("cora", "TARGET {role} {word}") == "OK"
+  expect hospital.ask("wes", "READ 1") == before
+  expect hospital.ask("wes", "SEND {role} clean ward-7").starts_with("OK 2 ")
+  expect hospital.ask("wes", "READ 2").ends_with(" clean ward-7{ending}")
+}

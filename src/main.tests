@@ -817,6 +817,64 @@ test "a TARGET is refused for its arguments, then its caller, then its role, and
   })
 }
 
+test "an item that's due by its role's target is announced and chased like any other" {
+  with_two_roles(() => {
+    expect send("cora", "TARGET porter 20") == "OK"
+    for person in watchers { expect start_pager(person) == "" }
+    rest = "bob dee {at("09:00")} check ward-7 BY {at("09:20")}"
+    expect send_at("09:00", "dee", "SEND porter check ward-7") == "OK 1 bob"
+    expect_notices([("bob", "* ITEM 1 porter offered {rest}")])
+    reach_quietly("09:10")
+    expect_notices([("bob cora dee", "* CHASE unanswered 1 porter offered {rest}")])
+    expect send_at("09:12", "bob", "ACCEPT 1") == "OK"
+    expect_notices([("dee", "* SENT 1 porter accepted {rest}")])
+    reach_quietly("09:20")
+    expect_notices([("bob cora dee", "* CHASE late 1 porter accepted {rest}")])
+  })
+}
+
+test "a sender moves or removes a target's due time, and a restart doesn't bring it back" {
+  with_two_roles(() => {
+    expect send("cora", "TARGET porter 20") == "OK"
+    expect send_at("09:00", "dee", "SEND porter check ward-7") == "OK 1 bob"
+    expect send("bob", "ACCEPT 1") == "OK"
+    listing = "OK 1\n1 porter accepted bob dee {at("09:00")} check ward-7"
+    expect send("dee", "DUE 1 {at("10:00")}") == "OK"
+    expect send("dee", "READ 1") == "{listing} BY {at("10:00")}"
+    expect send("dee", "DUE 1 -") == "OK" and send("dee", "READ 1") == listing
+
+    restart_with(watchers)
+    expect send_at("11:00", "dee", "READ 1") == listing and send("cora", "CHASE") == "OK 0"
+  })
+}
+
+test "a target survives a crash, and applies when nobody is on duty" {
+  with_two_roles(() => {
+    expect send("cora", "TARGET porter 20") == "OK"
+    scenarios.kill()
+    start([])
+    reconnect("dee")
+    expect send_at("17:00", "dee", "SEND porter check ward-7") == "OK 1 -"
+    expect send("dee", "UNCOVERED")
+      == "OK 1\n1 porter uncovered - dee {at("17:00")} check ward-7 BY {at("17:20")}"
+  })
+}
+
+test "a SEND that races with a change of target is due by the old one or the new one" {
+  with_two_roles(() => {
+    expect send_at("09:00", "cora", "TARGET porter 20") == "OK"
+    requests = [("cora", "TARGET porter 60"), ("dee", "SEND porter check ward-7")]
+    replies =
+      simulate(only: [], () => tasks.map(requests, ((person, request)) => send(person, request)))
+    expect replies == ["OK", "OK 1 bob"] and send("dee", "TARGETS") == "OK 1\nporter 60"
+
+    words = send("dee", "READ 1").lines()[1].words().list()
+    expect time.parse(words[5]) is some(sent_at)
+      and time.parse(words[9]) is some(due_at)
+      and [20m, 60m].has(due_at - sent_at)
+  })
+}
+
 // The build before targets saved this at 09:00: the two roles and their shifts, and Dee's
 // `SEND porter check ward-7 WITHIN 60`.
 const data_before_targets = embed "../test/before-targets/"
