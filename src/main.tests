@@ -406,12 +406,19 @@ test "on a random history, each watcher is told at once of just what the model s
     for request in harness.setup { expect send("cora", request) == "OK" }
     for person in people { expect start_pager(person) == "" }
 
+    var hour = harness.moment("08:00")
     for step in history {
       match step.event {
-        :request(person, line, reply) =>
+        :request(person, line, reply) => {
+          // A target counts from the sent-at, and the model's items are sent just on the hour.
+          if line.starts_with("SEND ") { set_clock(hour) }
           expect without_times(send(person, line)) == without_times(reply)
+        }
         :clock_nears(moment) => set_clock(moment)
-        :clock_reaches(_) => scenarios.wait(5s)
+        :clock_reaches(moment) => {
+          scenarios.wait(5s)
+          hour = moment
+        }
         :restart(everyone) => {
           restart_with(everyone)
           for person, _ in step.notices { scenarios.close("{person}-pager") }

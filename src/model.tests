@@ -34,6 +34,7 @@ data Model {
   items: List<ModelItem> = [],
   lists: Map<Text, ModelList> = Map(),
   list_count: Int = 0,
+  target_hours: Map<Text, Int> = Map(),  // by role
 }
 
 fn Model.staff(self) -> List<Name> { people.filter(person => not @leavers.has(person)) }
@@ -317,11 +318,24 @@ fn Trial.pick_due_hour(edit self) -> Int? {
 
 fn Trial.send(edit self, role: Text) {
   owner = @model.holder(role)
-  due_hour = @pick_due_hour()
+  given_hour = @pick_due_hour()
+  due_hour = given_hour else @model.target_hours.get(role).map(hours => @model.hour + hours)
   @model.items.push(ModelItem { role, owner, sent_hour: @model.hour, due_hour })
   id = @model.items.size
-  ending = if due_hour is some(hour) { " BY {time_of(hour)}" } else { "" }
+  ending = if given_hour is some(hour) { " BY {time_of(hour)}" } else { "" }
   expect @ask("wes", "SEND {role} bring ward-7 {id} saline{ending}") == "OK {id} {owner else "-"}"
+}
+
+fn Trial.set_target(edit self, role: Text) {
+  person = @pick_caller("cora")
+  hours = @rng.below(3)
+  line = "TARGET {role} {if hours == 0 { "-" } else { "{hours * 60}" }}"
+  if not @check(person, line, person == "cora") { return }
+  if hours == 0 {
+    _ = @model.target_hours.swap_remove(role)
+  } else {
+    @model.target_hours[role] = hours
+  }
 }
 
 fn Trial.set_due(edit self) {
@@ -409,7 +423,7 @@ fn Trial.restart(edit self) {
 
 fn Trial.step(edit self) {
   role = roles[@rng.below(2)]
-  match @rng.below(23) {
+  match @rng.below(25) {
     0..=2 => @add_shift(role)
     3 => if not @model.shifts.is_empty() { @cancel() }
     4 => if not @model.shifts.is_empty() { @swap() }
@@ -419,6 +433,7 @@ fn Trial.step(edit self) {
     15..=17 => @confirm(role)
     18 => @restart()
     19..=20 => if not @model.items.is_empty() { @set_due() }
+    21..=22 => @set_target(role)
     else => {
       @model.is_hour_ending = true
       @hospital.now = moment_of(@model.hour + 1) - 5s
@@ -455,6 +470,8 @@ fn Trial.compare(edit self) {
   every_id = List.filled_by(model.items.size, index => index + 1)
   expect @hospital.list("wes", "SENT") == model.describe(every_id)
   expect @lines("ROLES") == roles.map(role => "{role} {model.holder(role) else "-"}")
+  expect @lines("TARGETS")
+    == roles.filter_map(role => model.target_hours.get(role).map(hours => "{role} {hours * 60}"))
   for role in roles {
     expect @lines("ROSTER {role}") == model.roster(role)
     expect @lines("GAPS 6 {role}") == model.gaps(role, 6)
