@@ -82,10 +82,46 @@ pub fn run(edit state: State, context: Context, command: Command) -> Text {
     if (old state).items.row(id) is none and state.items.row(id) is some(item) {
       command is :send(role, duty, deadline)
         and item.message == Message { role, sender: context.person, duty }
-        and item.due_at == deadline.map(given => given.moment(context.now))
+        and item.sent_at == context.now
+        and mailbox.has_first_due_time(
+          old state,
+          item,
+          deadline.map(given => given.moment(context.now)),
+        )
         and not item.is_accepted
     }
   }
+
+  // **Rule 12.** An item for a role with a target begins neither late nor unable to become late.
+  claim every id: ItemId {
+    if (old state).items.row(id) is none
+        and state.items.row(id) is some(item)
+        and (old state).target_of(item.message.role) is not none {
+      is_end_of_time = context.now + 1s == context.now  // A Moment stops in the year 20237.
+      item.due_at is some(due_at)
+        and (context.now < due_at or is_end_of_time)
+        and due_at - context.now <= 168h
+    }
+  }
+
+  // **Rule 13.** A target changes only by a coordinator's TARGET for its role, or goes with the
+  // role.
+  claim every role: Name {
+    if state.target_of(role) != (old state).target_of(role) {
+      context.is_coordinator
+        and (command == :admin(:set_target(role, state.target_of(role)))
+          or (command == :admin(:retire_role(role)) and state.target_of(role) is none))
+    }
+  }
+
+  // A coordinator can always change a role's target, and that changes nothing but the roles.
+  claim if command is :admin(:set_target(role, target)) {
+    succeeds == (context.is_coordinator and (old state).roles.has(role))
+      and identical(state, State { ..old state, roles: state.roles })
+      and if succeeds { state.target_of(role) == target }
+  }
+
+  claim if succeeds and command is :admin(:retire_role(role)) { state.target_of(role) is none }
 
   // Until it ends, a shift goes only by its own CANCEL, and changes only by a SWAP that names it.
   claim every id: ShiftId {
@@ -248,6 +284,14 @@ pub fn run(edit state: State, context: Context, command: Command) -> Text {
     :confirm_handover(role, list_id) => {
       transferred =
         handover.confirm(edit state, context.everyone, context.person, role, list_id, context.now)
+
+      // In valid data, no item on an unconfirmed list was its person's already.
+      prove if (old state).is_valid() {
+        every id: ItemId {
+          transferred.has(id) == (state.items.row(id)?.owner != (old state).items.row(id)?.owner)
+        }
+      }
+
       item_listing(state, context, transferred)
     }
   }

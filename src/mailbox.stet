@@ -26,7 +26,7 @@ pub fn send(
       and state.items.row(result) is some(item)
       and item.message == message
       and item.sent_at == now
-      and item.due_at == due_at
+      and has_first_due_time(old state, item, due_at)
       and item.owner == (old state).holder(everyone, message.role, now)
       and not item.is_accepted
   }
@@ -65,6 +65,14 @@ pub fn send(
 fn due_by_target(state: State, role: Name, sent_at: Moment) -> Moment? {
   minutes = try state.roles.get(role)?.target
   Deadline.within(minutes).moment(sent_at)
+}
+
+// Whether a new item has the due time that its sender gave, or else its role's target's, or none.
+pub spec fn has_first_due_time(state: State, item: Item, given: Moment?) -> Bool {
+  match (given, state.target_of(item.message.role)) {
+    (none, some(minutes)) => item.due_at == item.sent_at.round_down(1s) + 1m * minutes
+    else => item.due_at == given
+  }
 }
 
 // The limits are those that README.md promises.

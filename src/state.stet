@@ -156,6 +156,8 @@ pub fn State.check_role(self, role: Name) {
   if not @roles.has(role) { fail Rejection.no_such_role }
 }
 
+pub spec fn State.target_of(self, role: Name) -> Minutes? { @roles.row(role)?.target }
+
 pub fn State.is_in_catalog(self, duty: Duty) -> Bool {
   claim result
     == (@catalog.row(duty.room)?.kind is some(:room)
