@@ -90,6 +90,7 @@ def fill():
     cora = Client(CORA)
     run_as(CORA, [f"ROLE {role}" for role in ROLES])
     assert cora.ask("ROLE extra") == "ERR full"
+    run_as(CORA, [f"TARGET {role} 10080" for role in ROLES])
     run_as(CORA, [f"CATALOG ADD room {ROOM}"] + [f"CATALOG ADD stock {name('stock', n)}" for n in range(19_999)])
     assert cora.ask("CATALOG ADD room extra") == "ERR full"
 
@@ -102,6 +103,7 @@ def fill():
     assert cora.ask(future_shifts(ROLES[-1], ANN, 1)[0]) == "ERR full"
 
     sends = [f"SEND {BUSY} restock {ROOM} {9_999 - n} {STOCK} WITHIN {10_080 - n}" for n in range(200)]
+    sends[0] = sends[0].removesuffix(" WITHIN 10080")  # The role's target gives it the same time.
     run_together([(sender, sends) for sender in SENDERS])
     assert cora.ask(sends[0]) == "ERR full"
 
@@ -150,7 +152,10 @@ def hand_over():
     assert len(cora.listing(f"ROSTER {BUSY}")) == 2_000
     assert len(cora.listing("GAPS 8784")) == 50_998
     assert len(Client(SENDERS[0]).listing("SENT")) == 200
-    assert len(ann.listing("INBOX")) == 10_000
+    inbox = ann.listing("INBOX")
+    assert len(inbox) == 10_000 and all(" BY " in line for line in inbox)
+    assert cora.ask(f"TARGET {BUSY} 1") == "OK" and ann.listing("INBOX") == inbox
+    assert cora.listing("TARGETS") == [f"{role} {1 if role == BUSY else 10080}" for role in sorted(ROLES)]
     assert cora.listing("UNCOVERED") == []
 
     assert watcher.ask("WATCH") == "OK"
