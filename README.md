@@ -7,8 +7,8 @@ A TCP server for reaching whoever is covering a hospital role, such as the night
     COORDINATORS=cora DATA=data tmp/main --listen 127.0.0.1:9000
 
 - `TOKENS` has everyone's name and token. Make each real token from 16 random bytes, as `openssl rand -hex 16` does. A shift puts its person on duty only while they're in TOKENS. So once a leaver is taken out, their open items are uncovered until a holder confirms them, and the time that only they were to cover is a gap.
-- `COORDINATORS` names the people who keep the roles, the roster and the catalog. Restart the server to change either list.
-- `DATA` is the folder that it saves to. Data from before there were due times opens as it is. Once a due time or a CONFIRM has been saved, that older build refuses the data, so take a backup before you upgrade.
+- `COORDINATORS` names the people who keep the roles and their targets, the roster and the catalog. Restart the server to change either list.
+- `DATA` is the folder that it saves to. Data from before there were due times or targets opens as it is. Once a target has been saved, any older build refuses the data, and the one before due times also does after a due time or a CONFIRM. So take a backup before you upgrade.
 
 Connections aren't encrypted, so put a TLS proxy in front of it for clients on other machines.
 
@@ -73,6 +73,7 @@ A request is one line of words, and the first has to be `LOGIN token`. The reply
 | `SENT` | Lists your open items, and the last 200 that were completed |
 | `READ item` | Lists that item |
 | `ROLES` | Lists `role holder` |
+| `TARGETS` | Lists `role minutes` for each role that has a target, in the order of their names |
 | `ROSTER role` | Lists `shift person start end`, for the shifts that haven't ended |
 | `GAPS hours [role]` | Lists `role start end`, for the next 1 to 8784 hours |
 | `CATALOG` | Lists `kind name` |
@@ -82,6 +83,8 @@ A request is one line of words, and the first has to be `LOGIN token`. The reply
 An item's line is `item role status person sender sent-at need room [count goods] [BY time]`. Its status is `offered`, `accepted`, `uncovered` or `completed`.
 
 A due time has to be after now and at most a week ahead, or it's `bad_due`. The minutes are 1 to 10080, and count from the sent-at that the line shows. A due time plays no part in whether a SEND is a `duplicate`. INBOX, UNCOVERED and CHASE list the soonest due first, and items with no due time last. Ties, and the other listings of items, go by item number.
+
+A role may have a target, which is its standard response time. An item that's sent to it without `BY` or `WITHIN` is due that many minutes after its sent-at. That's a due time like any other, which the sender may move or remove. Setting, changing or removing a target leaves the items that are already open as they are.
 
 An open item needs chasing while it has any of these reasons, which are given in this order and joined by commas:
 - `late`: its due time has been reached.
@@ -106,7 +109,8 @@ Notices that come together are in the order HANDOVER, ITEM, SENT, CHASE. `* SENT
 
 | A coordinator may send | Reply |
 |-|-|
-| `ROLE role`, `RETIRE role` | `OK`. A role can be retired once it has no open items and no shifts to come |
+| `ROLE role`, `RETIRE role` | `OK`. A role can be retired once it has no open items and no shifts to come, and its target goes with it |
+| `TARGET role minutes`, `TARGET role -` | `OK`. This sets, changes or removes the role's target, which is 1 to 10080 minutes |
 | `SHIFT role person start end` | `OK shift`. Shifts may overlap, and each ends just before its `end` |
 | `SWAP shift person shift person` | `OK`. Name who has each shift now, and they're exchanged |
 | `CANCEL shift` | `OK` |
@@ -132,12 +136,17 @@ The server closes the connection after a failed LOGIN or an unknown command. It 
 - The holder can confirm their latest list once. That transfers every open item on it and touches no other, and nothing else makes an item change hands. The reply lists exactly the items that moved, and each is then in the holder's inbox.
 
 **Due times and chasing**
-- An item gets the due time that its SEND gave. While it's open, that changes only by a DUE from its sender, and it's completed with the one that it had. Working out a time from `WITHIN` is only tested.
+- An item gets the due time that its SEND gave. If that gave none, it's due its role's target after its sent-at, and has no due time only if the role has no target. While it's open, that changes only by a DUE from its sender, and it's completed with the one that it had. Working out a time from `WITHIN` is only tested.
 - DUE succeeds exactly for an open item's sender, with a time that's within the bounds or with none, and changes nothing else.
 - A person's chase list has exactly the open items that are late, uncovered or unanswered, each with just the reasons that hold: all such items for a coordinator, and for anyone else those that they sent or are responsible for. CHASE replies with a line for each.
 - So an open item is on the lists of its sender and of every coordinator if it's overdue, uncovered, or still not accepted after 15 minutes.
 - The lists behind INBOX, UNCOVERED and CHASE have the soonest due first, then those with no due time, and ties by item number.
 - Neither CHASE nor watching saves anything, so being chased never closes an item or changes who is responsible for it.
+
+**Targets**
+- An item that's sent to a role with a target begins with a due time, which is after now and at most a week ahead. "After now" leaves out the last instant that the clock can hold, in the year 20237.
+- A target changes only by a coordinator's TARGET for that role, or by their RETIRE, which always removes it.
+- TARGET succeeds exactly for a coordinator and a role that exists. The role then has the target that was asked for, and no other target and no item has changed.
 
 **The roster**
 - GAPS lists exactly the times in the hours that were asked for when nobody on the list of staff has a shift, with the earliest first.
@@ -167,8 +176,8 @@ The server closes the connection after a failed LOGIN or an unknown command. It 
 
 ## What's only tested
 - Reading the settings, parsing, the rest of the wording, and the reason that a refusal gives.
-- The replies to ROLES, ROSTER, SENT and CATALOG, the order of notices and of an item's reasons, that a list has no item twice, and what ROLE, RETIRE and CATALOG do.
-- That a coordinator who watches 10,000 items doesn't hold up other clients, and that data from before there were due times opens.
+- The replies to ROLES, TARGETS, ROSTER, SENT and CATALOG, the order of notices and of an item's reasons, that a list has no item twice, and the rest of what ROLE, RETIRE and CATALOG do.
+- That a coordinator who watches 10,000 items doesn't hold up other clients, and that data from before there were due times or targets opens.
 - That an OK survives a crash or a power failure, that a repeated request is harmless, and that clients who act at once don't interfere.
 - That tokens, and the words of a refused request, reach neither the disk nor the log.
 - The limits other than SEND's. test/largest.py runs the built server at all of them.
@@ -178,4 +187,4 @@ Replies and notices are also compared with a plain model on random histories, in
 Nothing can stop a coordinator from putting a patient's name in the catalog or using it for a role, and removing it doesn't erase it from the disk.
 
 ## The code
-In src/, main and talk handle connections, staff signs people in, protocol and replies read and write lines, and commands carries them out. The rules are in roster, scheduling, catalog, mailbox, handover, chase, progress and notices, and state has the stored tables. src/model.tests has the plain model, and test/before-due-times/ has data that an older build saved. NOTES.md has the rules.
+In src/, main and talk handle connections, staff signs people in, protocol and replies read and write lines, and commands carries them out. The rules are in roster, scheduling, catalog, mailbox, handover, chase, progress and notices, and state has the stored tables. src/model.tests has the plain model, and test/before-due-times/ and test/before-targets/ have data that older builds saved. NOTES.md has the rules.
