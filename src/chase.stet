@@ -73,8 +73,10 @@ pub fn list(state: State, context: Context) -> List<Chased> {
     ids.has(id) == any listed in found { listed.id == id }
   }
 
-  // The candidates are all open, so each one's status gives its true reasons.
+  // The candidates are all open.
   prove every listed in found { state.items.row(listed.id) == listed.item }
+
+  // So each one's status gives its true reasons.
   prove every listed in found {
     every reason: Reason {
       (is_shown(context, listed) and reasons_for(listed, context.now).has(reason))
@@ -102,6 +104,7 @@ pub proof fn no_item_slips_unseen(state: State, context: Context, id: ItemId, it
     gives_reason(list(state, context), id, :late(due_at))
   }
 
+  // The uncovered list and the reason `uncovered` agree.
   prove if mailbox.uncovered(state, context.everyone, context.now).has(id) {
     gives_reason(list(state, context), id, :uncovered)
   }
