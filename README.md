@@ -123,56 +123,64 @@ The server closes the connection after a failed LOGIN or an unknown command. It 
 `ERR full` means one of these limits: 1,000 roles, 50,000 shifts (2,000 in a role), 20,000 catalog entries, or 10,000 open items (200 from a sender).
 
 ## What's proved
+Here "staff" means the people who can sign in, and a "look" is one check by the server for a watcher's news.
+
 **Responsibility**
-- At any moment, an open item is either on the uncovered list or in exactly one inbox, whose owner is on duty in the item's role and is on the list of staff. INBOX and UNCOVERED reply with a line for every item on those lists.
+- At any moment, an open item is either on the uncovered list or in exactly one inbox, whose owner is on the staff and on duty in the item's role. INBOX and UNCOVERED reply with a line for every item on those lists.
 - An item's line shows its true status, and the person who is responsible for it. If the item has a due time, the line ends with it.
-- A role has a holder exactly when someone on the list of staff has a shift under way in it. Of those people, it's the one whose shift began last, or in a tie, was added last.
+- A role has a holder exactly when one of the staff has a shift under way in it. Of those people, it's the one whose shift began last, or in a tie, was added last.
 - SEND succeeds exactly when the message is valid, new and within the limits, and any due time is within its bounds. The item is in the caller's name, and is offered to the holder, in whose inbox it is at once. It's uncovered only if nobody is on duty.
 
 **Accepting, completing and handing over**
 - An item becomes accepted only by its own ACCEPT, or by a CONFIRM of a list that has it. ACCEPT succeeds exactly when the caller is responsible for the item.
 - Only COMPLETE closes an item. It succeeds exactly when the item has been accepted and the caller is responsible for it. A query, such as READ, saves nothing.
 - HANDOVER succeeds exactly for the holder. It shows the list that CONFIRM will use, which has exactly the role's open items that aren't the holder's. Nothing joins that list later.
-- The holder can confirm their latest list once. That transfers every open item on it and touches no other, and nothing else makes an item change hands. The reply lists exactly the items that moved, and each is then in the holder's inbox.
+- The holder can confirm their latest list once. That the list is still there after other requests, such as a later SEND, is only tested.
+- CONFIRM transfers every open item on the list and touches no other, and nothing else makes an item change hands. The reply lists exactly the items that moved, and each is then in the holder's inbox.
 
 **Due times and chasing**
-- An item gets the due time that its SEND gave. If that gave none, it's due its role's target after its sent-at, and has no due time only if the role has no target. While it's open, that changes only by a DUE from its sender, and it's completed with the one that it had. Working out a time from `WITHIN` is only tested.
+- An item gets the due time that its SEND gave. If SEND gave none, it's due by its role's target, and with no target it has no due time. Turning `BY` or `WITHIN` into a time is only tested.
+- An open item's due time changes only by a DUE from its sender, and the item is completed with the one that it had.
 - DUE succeeds exactly for an open item's sender, with a time that's within the bounds or with none, and changes nothing else.
 - A person's chase list has exactly the open items that are late, uncovered or unanswered, each with just the reasons that hold: all such items for a coordinator, and for anyone else those that they sent or are responsible for. CHASE replies with a line for each.
 - So an open item is on the lists of its sender and of every coordinator if it's overdue, uncovered, or still not accepted after 15 minutes.
-- The lists behind INBOX, UNCOVERED and CHASE have the soonest due first, then those with no due time, and ties by item number.
+- INBOX, UNCOVERED and CHASE list the soonest due first, then those with no due time, and ties by item number.
 - Neither CHASE nor watching saves anything, so being chased never closes an item or changes who is responsible for it.
 
 **Targets**
-- An item that's sent to a role with a target begins with a due time, which is after now and at most a week ahead. "After now" leaves out the last instant that the clock can hold, in the year 20237.
+- An item that's sent to a role with a target begins with a due time, which is after now and at most a week ahead.
 - A target changes only by a coordinator's TARGET for that role, or by their RETIRE, which always removes it.
 - TARGET succeeds exactly for a coordinator and a role that exists. The role then has the target that was asked for, and no other target and no item has changed.
 
 **The roster**
-- GAPS lists exactly the times in the hours that were asked for when nobody on the list of staff has a shift, with the earliest first.
+- Within the hours that were asked for, GAPS lists exactly the times when none of the staff has a shift, with the earliest first.
 - SHIFT stores its shift, and drops or changes none that has yet to end. CANCEL removes its shift and no other. SWAP exchanges two people, changes nothing else, and never opens a gap. None of them makes a duplicate shift.
-- The functions behind those three accept every valid request that's within the limits. That a coordinator's request gets that far is only tested.
-- A shift or an item is given only to someone on the list of staff. Commands, queries and notices all go by that list. That it's the names in TOKENS is only tested.
+- The roster takes every valid SHIFT, CANCEL and SWAP that's within the limits. That a coordinator's request reaches the roster is only tested.
+- A shift or an item is given only to one of the staff. Commands, queries and notices all go by the same list of staff. That it has just the names in TOKENS is only tested.
 
 **Notices**
-- Each time that the server looks on a watcher's behalf, it announces exactly the items in their inbox that were neither there nor in a handover at its last look, or whose due time has changed since then or, for one from a handover, since its CONFIRM. It also announces exactly the handovers with an item that wasn't due then.
-- At each look, every reason on the watcher's chase list is announced unless the last look found it too, and an item is chased again only for a new reason.
-- `* SENT` announces exactly those of the watcher's stored items whose recorded progress has changed since the last look. That ACCEPT, CONFIRM and COMPLETE change it, that nothing else does, and where WATCH starts it from, are only tested.
+- A look announces an item in the watcher's inbox exactly when it's new to them or its due time has changed. It's new if the last look found it neither in their inbox nor in a handover. For an item from a handover, only a change since its CONFIRM counts.
+- A look announces a handover exactly when it has an item that it didn't have at the last look.
+- A look announces every reason on the watcher's chase list that the last look didn't find, and an item is chased again only for a new reason.
+- `* SENT` announces exactly those of the watcher's items that have got further since the last look. That this means accepted, taken over or completed, and that WATCH doesn't begin with old news of them, are only tested.
 - WATCH begins with no item, handover or reason counted as announced. After each look, every item in the watcher's inbox has been announced, by itself or in a handover. While a role has a holder, each of its open items is in their inbox or due to them in a handover.
-- The wait until its next look is at most a minute, and time alone can't bring news before that's over. A rest after a long look is set to end within a quarter of a second. That the connection then wakes, that it wakes after a save, and that a notice comes within a second, are only tested.
+- The next look is set for at most a minute ahead, and no later than the next shift change or deadline that could bring news. A rest after a long look is set for at most a quarter of a second.
+- That the server does look then, and after a save, is only tested. So is a notice coming within a second, and with hundreds of watchers it can take longer (see REVIEWS.md).
 
 **Access and storage**
 - Requests are served only after the token library has accepted a token, and they run in its owner's name. No other code of ours reaches the store.
 - Only someone on the list of coordinators changes the roles, the roster or the catalog.
-- A stored message never changes, and its role, room and goods were among the roles and in the catalog when it was sent. An item goes only when it's accepted and is recorded as completed. The store also checks these on every change.
+- An open item's message never changes, and its role, room and goods all existed when it was sent. The item leaves the open ones only once it's accepted, and is then recorded as completed. The store also checks these on every change. That the record is kept afterwards is only tested.
 - Commands, queries and notices all take their time from one clock, and each query and each look reads the saved data afresh.
-- A query or a command that succeeds gets the reply that was worked out for it, and a command gets it only from the store, after it's saved.
+- A query or a command that succeeds has the reply that was worked out for it, and a command has it only once it's saved.
 
 **Where the proofs stop**
 - They take the libraries' word for how tables behave, how tokens are checked and that a finished save is on disk.
-- They're about requests that finish. No index, sum or conversion of ours can panic, but three `panic` calls and the libraries still could. That would end the connection and save nothing, or in one place in the store's library, end the server.
-- They begin at a parsed request and a reading of the clock, and end at the reply's text. Of an item's line they cover the first four words and the due time at its end, but not how a time is written. Of a gap's line and a chase line they cover only that there's one for each.
-- That CONFIRM's items have all moved and are in the holder's inbox, and that a tie goes to the shift that was added last, rest on `State.is_valid`. It's proved that a new store is valid and that every change keeps it so, but data that's already on disk isn't checked for it.
+- They're about requests that finish, so one that "succeeds" above may still fail to be saved.
+- No index, sum or conversion of ours can panic, but three `panic` calls and the libraries still could. That would end the connection and save nothing, or in one place in the store's library, end the server.
+- They begin once a request has been parsed and the clock read, and end at the reply's text. Sending that reply to the client is only tested.
+- Of an item's line they cover the first four words and the due time at its end, but not how a time is written. They cover that each gap, chased item and notice gets a line, but not what that line says, nor the words of SEND's reply.
+- Two rules assume that the saved data is consistent (`State.is_valid`): that CONFIRM's items have all moved to the holder's inbox, and that a tie goes to the shift that was added last. It's proved that new data is consistent and that every change keeps it so, but data that's already on disk isn't checked.
 
 ## What's only tested
 - Reading the settings, parsing, the rest of the wording, and the reason that a refusal gives.
