@@ -1,8 +1,5 @@
 # Notes
 
-## Open questions about the spec
-- **Should TARGET change the due times of items that are already open?** The ticket on targets says "While a role has a target, each of its open items is due that many minutes after the sent-at". Rule 11 says that only the sender changes a due time, and the ticket doesn't lift it. So rule 11 is kept: an item takes the target that its role has when it's sent, and setting, changing or removing a target leaves every open item as it is, even one that the coordinator sent. The cost is that an item that was open with no due time before its role got a target is still never late, unless its sender uses DUE. For open items to follow the target, rule 11 needs an exception, and items have to record whether their sender gave or removed a due time, which saved ones don't.
-
 ## Rules that must always hold
 1. Every open item has exactly one responsible person, who is on duty in its role and can sign in, or else it's on the uncovered list. It's never both.
 2. An item stays open until the person responsible for it has accepted it and then completed it. Reading it never closes it.
@@ -14,7 +11,7 @@
 8. While I'm watching, every item in my inbox has been announced to me, by itself or in a handover.
 9. While an open item is late, uncovered or unanswered, it's on the chase list of its sender and of every coordinator, and each of them who is watching has been told of each reason.
 10. Being chased never closes an item, or changes who is responsible for it.
-11. Only the sender changes a due time. Handovers, roster changes and restarts leave it as it is.
+11. Only the sender changes a due time. Handovers, roster changes and restarts leave it as it is. So does TARGET: a target applies when an item is sent, and never to one that's already open.
 12. An item that's sent to a role with a target always begins with a due time: the sender's, or else the target's.
 13. Only a coordinator sets, changes or removes a target.
 
