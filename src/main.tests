@@ -194,6 +194,36 @@ test "the server doesn't start with a bad list of staff" {
   })
 }
 
+// Restarts the server with these TOKENS, which give Ann this token. Returns false if it refuses
+// them as a bad setting. Otherwise her LOGIN has to work.
+fn takes_token(setting: Str, token: Str) -> Bool {
+  send_sigterm()
+  since = checkpoint()
+  start(["TOKENS={setting}"])
+  if since.exit_codes().is_empty() {
+    expect send("ann-phone", "LOGIN {token}") == "OK ann"
+    return true
+  }
+
+  expect since.exit_codes() == [2] and since.output() == "" and since.was_logged("TOKENS")
+  expect not since.was_logged(token_of("cora")) and not since.was_logged(token.first_bytes(16))
+  false
+}
+
+test "the server starts only with tokens that LOGIN can take" {
+  (token, is_taken): (Text, Bool) = each(
+    ("correct horse battery staple", false),
+    ("a".repeat(1_019), false),
+    ("a".repeat(16_384), false),
+    ("a".repeat(1_018), true),
+    ("correct:horse:battery:staple", true),
+    ("córrect-hörse-battery-staple", true),
+  )
+  with_server(() => {
+    expect takes_token("cora:{token_of("cora")},ann:{token}", token) == is_taken
+  })
+}
+
 test "roles survive a power failure" {
   with_server(() => {
     expect send("cora", "ROLE porter") == "OK"
