@@ -14,6 +14,7 @@
 11. Only the sender changes a due time. Handovers, roster changes and restarts leave it as it is. So does TARGET: a target applies when an item is sent, and never to one that's already open.
 12. An item that's sent to a role with a target always begins with a due time: the sender's, or else the target's.
 13. Only a coordinator sets, changes or removes a target.
+14. Everyone who counts as cover can sign in with their token.
 
 ## Other rules
 - The person whose shift began last holds the role, and of two shifts that begin at the same moment, it's the one that was added last. The outgoing person may still finish their own items.

@@ -1,4 +1,5 @@
 // These tests run the real main on a simulated network, disk and clock.
+import json
 import tasks
 import time
 import server/scenarios { checkpoint, power_loss, send_sigterm, set_disk_fault, start, write_bytes }
@@ -222,6 +223,48 @@ test "the server starts only with tokens that LOGIN can take" {
   with_server(() => {
     expect takes_token("cora:{token_of("cora")},ann:{token}", token) == is_taken
   })
+}
+
+const token_pieces: List<Text> = [
+  "x",
+  ":",
+  "é",
+  "'",
+  "\{",
+  "}",
+  "\\",
+  "\u{a0}",
+  " ",
+  "\t",
+  "\r",
+  "\n",
+  "\"",
+  ",",
+  "\u{7f}",
+]
+
+// **Rule 14.** The padding takes a token to either side of the longest that fits in a line.
+test "whatever a token is, either LOGIN takes it or the server doesn't start" (
+  picks: [u8; 2],
+  padding: u8?,
+  is_json: Bool,
+) {
+  set_time_limit(120s)
+  pieces = picks.map(pick => token_pieces[pick % token_pieces.size])
+  filler = "a".repeat(if padding is some(extra) { 990 + Int(extra % 16) } else { 0 })
+  token = "a-secret-of-anns-own{pieces[0]}{filler}z{pieces[1]}"
+
+  // A comma would end the token in a list of pairs.
+  setting = if is_json or token.has(',') {
+    "\{{json.encode(token_of("cora"))}: \"cora\", {json.encode(token)}: \"ann\"}"
+  } else {
+    "cora:{token_of("cora")},ann:{token}"
+  }
+
+  is_allowed = token.size <= 1_018
+    and token.bytes.all(byte => byte > ' ' and byte != 0x7f)
+    and (setting.starts_with("\{") or not token.has('"'))
+  with_server(() => { expect takes_token(setting, token) == is_allowed })
 }
 
 test "roles survive a power failure" {
