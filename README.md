@@ -6,7 +6,8 @@ A TCP server for reaching whoever is covering a hospital role, such as the night
     export TOKENS=cora:example-token-for-cora,ann:example-token-for-ann,bob:example-token-for-bob
     COORDINATORS=cora DATA=data tmp/main --listen 127.0.0.1:9000
 
-- `TOKENS` has everyone's name and token. Make each real token from 16 random bytes, as `openssl rand -hex 16` does. A shift puts its person on duty only while they're in TOKENS. So once a leaver is taken out, their open items are uncovered until a holder confirms them, and the time that only they were to cover is a gap.
+- `TOKENS` has everyone's name and token. Make each real token from 16 random bytes, as `openssl rand -hex 16` does. A token may be any UTF-8 text of 1 to 1,018 bytes, with no ASCII space or control character, and no two may be the same. For one with a comma or a `"`, write the whole setting as JSON, as in `{"token":"name"}`. With any other token, the server doesn't start, and exits with code 2.
+- A shift puts its person on duty only while they're in `TOKENS`. So once a leaver is taken out, their open items are uncovered until a holder confirms them, and the time that only they were to cover is a gap.
 - `COORDINATORS` names the people who keep the roles and their targets, the roster and the catalog. Restart the server to change either list.
 - `DATA` is the folder that it saves to. Data from before there were due times or targets opens as it is. Once a target has been saved, any older build refuses the data, and the one before due times also does after a due time or a CONFIRM. So take a backup before you upgrade.
 

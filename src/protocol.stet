@@ -7,6 +7,8 @@ import ./roster { Shift }
 import ./scheduling { Side }
 import ./state { Kind }
 
+pub const max_line_size = 1_024
+
 pub type Request = query(Query) | command(Command) | watch | quit
 
 // A query only reads.
@@ -49,6 +51,13 @@ pub fn parse_login(line: [u8]) -> Text {
   text = line.utf8() else fail Rejection.sign_in_first
   ["LOGIN", token] = text.words().list()[..] else fail Rejection.sign_in_first
   token
+}
+
+// Whether a client can give this token in a LOGIN.
+pub fn fits_in_login(token: Str) -> Bool {
+  line = "LOGIN {token}"
+  parsed = parse_login(line) catch _ { return false }
+  line.size <= max_line_size and parsed == token
 }
 
 pub fn parse(line: [u8]) -> Request {

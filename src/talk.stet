@@ -11,13 +11,12 @@ import server/store
 import ./commands
 import ./context { Context }
 import ./notices { View }
-import ./protocol { Command }
+import ./protocol { Command, max_line_size }
 import ./rejection { Rejection }
 import ./replies
 import ./staff { Staff, User }
 import ./state { database, State }
 
-const max_line_size = 1_024
 const signed_in_idle_timeout = 30m
 
 // A look at more rows than this would delay other clients. After one, the watcher rests for a
