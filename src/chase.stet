@@ -4,7 +4,6 @@ import ./context { Context }
 import ./items { Item, Listed }
 import ./mailbox
 import ./names { Everyone, ItemId, Name, ShiftId }
-import ./roster
 import ./state { State }
 
 const max_wait_for_answer = 15m
@@ -163,7 +162,7 @@ pub fn next_change(state: State, context: Context) -> Moment? {
   changes.filter(change => context.now < change).min()
 }
 
-// Returns the next change of each role that has one.
+// Returns the next time at which each role's cover could change.
 fn shift_changes(state: State, roles: [Name], now: Moment) -> List<Moment> {
   claim every change in result { now < change }
   claim every id: ShiftId {
@@ -172,7 +171,7 @@ fn shift_changes(state: State, roles: [Name], now: Moment) -> List<Moment> {
     }
   }
 
-  roles.filter_map(role => roster.next_change(state.roster_of(role), now))
+  roles.filter_map(role => state.next_shift_change(role, now))
 }
 
 // Whether nothing that the item's reasons depend on falls between two times.

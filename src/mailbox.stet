@@ -1,6 +1,7 @@
 // Takes an item from its sending to its completion, and says who is responsible for it meanwhile.
 import ./items { Completed, Deadline, Item, Listed, Message, Status }
 import ./names { Everyone, ItemId, Name }
+import ./periods
 import ./rejection { Rejection }
 import ./state { State }
 
@@ -170,11 +171,10 @@ spec fn nobody_answers_for(state: State, everyone: Everyone, item: Item, now: Mo
 fn is_on_duty(state: State, everyone: Everyone, person: Name, role: Name, now: Moment) -> Bool {
   claim result == state.is_rostered(everyone, person, role, now)
 
-  everyone.has(person)
-    and state.shifts
-      .all_with_key(it => it.post, (person, role))
-      .values()
-      .any(shift => shift.covers(now))
+  everyone.has(person) and periods.around(now).any(period => {
+    shifts = state.shifts.all_with_key(it => it.post, (person, period, role)).values()
+    shifts.any(shift => shift.covers(now))
+  })
 }
 
 // Whether the owners of some items are on duty, by person and role. With this, a long listing reads

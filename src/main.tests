@@ -475,11 +475,11 @@ test "on a random history, each watcher is told at once of just what the model s
   set_time_limit(120s)
   history = model.checked_history(seed, 60)
   with_server(() => {
-    set_clock(harness.moment("08:00"))
+    set_clock(model.moment_of(0))
     for request in harness.setup { expect send("cora", request) == "OK" }
     for person in people { expect start_pager(person) == "" }
 
-    var hour = harness.moment("08:00")
+    var hour = model.moment_of(0)
     for step in history {
       match step.event {
         :request(person, line, reply) => {
@@ -973,6 +973,45 @@ test "data that was saved before there were targets opens with none, and can be 
     start([])
     reconnect("cora")
     expect send("cora", "TARGETS") == "OK 1\nporter 20" and send("cora", "READ 1") == listing
+  })
+}
+
+// ## Long rosters
+
+test "a long roster hides no news of today's shifts" {
+  with_pharmacists([("bob", "08:00", "16:00")], () => {
+    for day in 1..=90 {
+      hours = ["08:00", "16:00"].map(clock => time.format(harness.moment(clock) + 24h * day))
+      expect send("cora", "SHIFT pharmacist bob {hours.join(" ")}") == "OK {day + 1}"
+    }
+
+    for person in watchers { expect start_pager(person) == "" }
+    rest = "dee {at("09:00")} check ward-7"
+    expect send_at("09:00", "dee", "SEND pharmacist check ward-7") == "OK 1 bob"
+    expect_notices([("bob", "* ITEM 1 pharmacist offered bob {rest}")])
+    expect send("bob", "ACCEPT 1") == "OK"
+    expect_notices([("dee", "* SENT 1 pharmacist accepted bob {rest}")])
+
+    expect send_at("09:10", "cora", "SHIFT pharmacist ann {at("10:00")} {at("12:00")}") == "OK 92"
+    expect_notices([])
+    expect send_at("09:20", "cora", "CANCEL 1") == "OK"
+    expect_notices([("cora dee", "* CHASE uncovered 1 pharmacist uncovered - {rest}")])
+    reach("10:00")
+    expect_notices([("ann", "* HANDOVER pharmacist 1")])
+  })
+}
+
+// Until midnight, no look reads Bob's shift or is woken by it.
+test "a watcher is told on time of a shift that begins as the next day does" {
+  with_pharmacists([], () => {
+    expect send_at("23:59", "dee", "SEND pharmacist check ward-7") == "OK 1 -"
+    scenarios.wait(30s)
+    expect start_pager("bob") == ""
+    start = harness.moment("00:00") + 24h + each(0s, 1s)
+    hours = "{time.format(start)} {time.format(start + 8h)}"
+    expect send("cora", "SHIFT pharmacist bob {hours}") == "OK 1"
+    expect receive("bob-pager", start - Moment.from_ms(checkpoint().at) - 100ms) == ""
+    expect receive("bob-pager") == "* HANDOVER pharmacist 1"
   })
 }
 

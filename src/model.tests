@@ -195,7 +195,8 @@ fn Model.gained_reason(self, earlier: Model, id: Int) -> Bool {
   @reasons(item).any(reason => not kept.has(reason))
 }
 
-fn moment_of(hour: Int) -> Moment { harness.moment("08:00") + 1h * hour }
+// A history begins in the evening, so that most go past midnight.
+pub fn moment_of(hour: Int) -> Moment { harness.moment("21:00") + 1h * hour }
 
 fn time_of(hour: Int) -> Text { time.format(moment_of(hour)).replace(".000", "") }
 
@@ -244,7 +245,7 @@ data Trial {
 }
 
 fn Trial.new(seed: u32) -> Trial {
-  hospital = harness.with_shifts([])
+  hospital = Hospital { ..harness.with_shifts([]), now: moment_of(0) }
   Trial { hospital, watchers: new_watchers(hospital, Model {}), rng: random.new(seed) }
 }
 

@@ -5,8 +5,8 @@ import ./handover
 import ./items { Item, Listed }
 import ./mailbox
 import ./names { Everyone, ItemId, Name, ShiftId }
+import ./periods
 import ./progress { Progress }
-import ./roster
 import ./state { State }
 
 // Timers don't notice when the machine's clock is set, so a watcher looks again this often.
@@ -17,7 +17,7 @@ pub data Waiting {
   inbox: List<ItemId> = [],
   handovers: Map<Name, List<ItemId>> = Map(),  // the items that are due, by role
   due_times: Map<ItemId, Moment?> = Map(),     // of the items in the inbox
-  next_shift_change: Moment? = none,           // in any role where they have a shift
+  next_shift_change: Moment? = none,           // in any of today's roles, or else midnight
 }
 
 spec fn Waiting.has_due(self, role: Name, id: ItemId) -> Bool {
@@ -114,8 +114,8 @@ pub fn waiting_for(state: State, everyone: Everyone, person: Name, now: Moment) 
   }
 
   inbox = mailbox.inbox(state, everyone, person, now)
-  var handovers = Map<Name, List<ItemId>>(), next_shift_change: Moment? = none
-  roles = roles_of(state, person)
+  var handovers = Map<Name, List<ItemId>>(), next_shift_change = periods.end_of_day(now)
+  roles = roles_of(state, person, now)
   for at, role in roles {
     invariant every other: Name {
       every id: ItemId {
@@ -130,12 +130,11 @@ pub fn waiting_for(state: State, everyone: Everyone, person: Name, now: Moment) 
       }
     }
 
-    shifts = state.roster_of(role)
-    if roster.holder(shifts, everyone, now) == person {
+    if state.holder(everyone, role, now) == person {
       handovers[role] = handover.items_due(state, role, person)
     }
 
-    if roster.next_change(shifts, now) is some(change) {
+    if state.next_shift_change(role, now) is some(change) {
       next_shift_change = min(change, next_shift_change else change)
     }
   }
@@ -150,14 +149,15 @@ spec fn works_in(state: State, person: Name, role: Name) -> Bool {
   }
 }
 
-// Returns each role in which the person has a shift.
-fn roles_of(state: State, person: Name) -> List<Name> {
+// Returns each role in which the person has a shift today, and perhaps others of theirs, by name.
+fn roles_of(state: State, person: Name, now: Moment) -> List<Name> {
   claim every role: Name {
     if works_in(state, person, role) { result.has(role) }
   }
 
-  own_shifts = state.shifts.all_by(it => it.post).under(person).values()
-  Set.of(own_shifts.map(shift => shift.role)).keys()
+  own_shifts = periods.around(now)
+    .flat_map(period => state.shifts.all_by(it => it.post).under((person, period)).values())
+  Set.of(own_shifts.map(shift => shift.role)).keys().sorted()
 }
 
 // All that one look finds for a watcher.

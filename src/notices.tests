@@ -86,3 +86,29 @@ test "notices that come together are in the order HANDOVER, ITEM, SENT, CHASE" {
     * CHASE uncovered 1 pharmacist uncovered - ann check ward-7
     """
 }
+
+test "a shift of any length is found all through it, and handovers come in the order of their roles" (
+  units_before: u16,
+  units_after: u16,
+  scale: u8,
+) {
+  var hospital = with_shifts([])
+  for role in ["porter", "pharmacist"] {
+    expect hospital.ask("wes", "SEND {role} check ward-7").ends_with(" -")
+  }
+
+  unit = [1m, 1h, 240h][scale % 3]
+  (start, end) = (hospital.now - unit * units_before, hospital.now + unit * (Int(units_after) + 1))
+  for line in ["pharmacist ann {start} {end}", "porter ann {at("08:00")} {at("09:00")}"] {
+    expect hospital.ask("cora", "SHIFT {line}").starts_with("OK ")
+  }
+
+  var announced = begin(hospital.state, "ann", none)
+  expect told(hospital, "ann", edit announced) == "* HANDOVER pharmacist 1\n* HANDOVER porter 1"
+  expect hospital.ask("wes", "SEND pharmacist clean ward-7") == "OK 3 ann"
+  for (moment, is_on_duty) in [(start - 1s, false), (start, true), (end - 1s, true), (end, false)] {
+    hospital.now = moment
+    expect hospital.ask("wes", "ROLES").contains("pharmacist ann") == is_on_duty
+    expect hospital.list("ann", "INBOX").has("3 offered ann") == is_on_duty
+  }
+}

@@ -1,6 +1,7 @@
 // Keeps the roles and their rosters.
 import ./items { Minutes }
 import ./names { Everyone, Name, ShiftId }
+import ./periods
 import ./rejection { Rejection }
 import ./roster { Gap, Shift }
 import ./state { Role, State }
@@ -182,9 +183,8 @@ spec fn given_to(row: Shift?, person: Name) -> Shift? {
 fn check_no_duplicate(state: State, shift: Shift, except: ShiftId? = none) {
   claim succeeds == every id: ShiftId { id == except or state.shifts.row(id) != shift }
 
-  for (id, other) in state.shifts
-      .all_with_key(it => it.post, (shift.person, shift.role))
-      .to_list() {
+  post = (shift.person, periods.of_shift(shift).0, shift.role)
+  for (id, other) in state.shifts.all_with_key(it => it.post, post).to_list() {
     if other == shift and id != except { fail Rejection.duplicate(Int(id)) }
   }
 }

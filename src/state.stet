@@ -3,6 +3,7 @@ import server/saved_state
 import server/store
 import ./items { Completed, Duty, Item, Minutes }
 import ./names { Everyone, HandoverId, ItemId, Name, ShiftId }
+import ./periods { Period }
 import ./rejection { Rejection }
 import ./roster { Shift }
 
@@ -19,14 +20,19 @@ pub data Counter { last: Int }
 
 pub data ShiftIndexes {
   role: store.Index<Text>,
-  post: store.Index<(Text, Text)>,  // by person and role
+  period: store.Index<(Text, Period)>,      // by role and period
+  post: store.Index<(Text, Period, Text)>,  // by person, period and role
   end: store.Index<Moment>,
 }
 
 pub ShiftIndexes is store.Indexes<ShiftId, Shift> {
   fn add_keys(edit self, _id: ShiftId, shift: Shift) {
     @role.add(shift.role)
-    @post.add((shift.person, shift.role))
+    (first, last) = periods.of_shift(shift)
+    @period.add((shift.role, first))
+    @period.add((shift.role, last))
+    @post.add((shift.person, first, shift.role))
+    @post.add((shift.person, last, shift.role))
     @end.add(shift.end)
   }
 }
@@ -227,6 +233,20 @@ pub fn State.roster_of(self, role: Name) -> List<(ShiftId, Shift)> {
   @shifts.all_with_key(it => it.role, role).to_list()
 }
 
+// Returns all of a role's shifts that are under way today, and perhaps some that are near it, in
+// the order that they were added.
+fn State.roster_around(self, role: Name, now: Moment) -> List<(ShiftId, Shift)> {
+  periods.around(now)
+    .flat_map(period => @shifts.all_with_key(it => it.period, (role, period)).to_list())
+    .sorted_by(((id, _)) => id)
+}
+
+// Returns a time before which no shift begins or ends in the role. It's midnight at the latest.
+pub fn State.next_shift_change(self, role: Name, now: Moment) -> Moment? {
+  changes = [roster.next_change(@roster_around(role, now), now), periods.end_of_day(now)]
+  changes.filter_map(change => change).min()
+}
+
 // Returns a role's shifts, without those of leavers.
 pub fn State.shifts_of(self, everyone: Everyone, role: Name) -> List<Shift> {
   claim every shift in result {
@@ -254,7 +274,7 @@ pub fn State.holder(self, everyone: Everyone, role: Name, now: Moment) -> Name? 
     }
   }
 
-  roster.holder(@roster_of(role), everyone, now)
+  roster.holder(@roster_around(role, now), everyone, now)
 }
 
 // Of the shifts that staff the role now, this one began last, and in a tie it was added last.
