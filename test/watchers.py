@@ -43,14 +43,15 @@ class Client:
 
 
 class Hospital:
-    def __init__(self, folder, people):
-        self.folder, self.people, self.clients = folder, people + ["cora", "dee"], []
+    def __init__(self, folder, people, coordinators=("cora",)):
+        self.folder, self.coordinators, self.clients = folder, coordinators, []
+        self.people = [*people, *coordinators, "dee"]
 
     async def __aenter__(self):
         tokens = ",".join(f"{person}:{token(person)}" for person in self.people)
         self.server = await asyncio.create_subprocess_exec(
             *[os.environ["PROGRAM"], "--listen", f"127.0.0.1:{PORT}"],
-            env={**os.environ, "TOKENS": tokens, "COORDINATORS": "cora", "DATA": self.folder},
+            env={**os.environ, "TOKENS": tokens, "COORDINATORS": ",".join(self.coordinators), "DATA": self.folder},
             stdout=asyncio.subprocess.PIPE,
         )
         assert (await self.server.stdout.readline()).startswith(b"listening")
@@ -117,10 +118,11 @@ async def rotating_staff():
         check("the last notice of 40 SENDs at once", max(at for at, _ in last) - began, 1)
 
 
-async def shift_change(shifts_per_role):
-    """All 40 roles change hands at once with 1,500 items open, and then the roster is extended."""
+async def shift_change(shifts_per_role, sender_count=300, coordinator_count=1):
+    """All 40 roles change hands at once with items open, and then the roster is extended."""
     pairs = [(f"a{i}", f"b{i}") for i in range(40)]
-    senders = [f"s{n}" for n in range(300)]
+    senders = [f"s{n}" for n in range(sender_count)]
+    coordinators = ["cora"] + [f"c{n}" for n in range(1, coordinator_count)]
     people = [person for pair in pairs for person in pair] + senders
     origin = int(time.time())
 
@@ -128,18 +130,18 @@ async def shift_change(shifts_per_role):
         start, end = start or origin + (j - 1) * SHIFT, end or origin + j * SHIFT
         return f"SHIFT {ROLES[i]} {pairs[i][j % 2]} {stamp(start)} {stamp(end)}"
 
-    async with Hospital(f"change-{shifts_per_role}", people) as hospital:
+    async with Hospital(f"change-{shifts_per_role}-{sender_count}", people, coordinators) as hospital:
         # The first two shifts come last, so that the change is soon however long the rest took.
         await hospital.set_up([shift(i, j) for j in range(2, shifts_per_role)] for i in range(40))
         clerk, dee = await hospital.sign_in("cora"), await hospital.sign_in("dee")
         phones = [await hospital.sign_in(sender) for sender in senders]
         change = int(time.time()) + 12
         await clerk.ask(*[shift(i, 0, end=change) for i in range(40)], *[shift(i, 1, start=change) for i in range(40)])
-        sends = [[f"SEND {ROLES[(i + j) % 40]} bring ward-7 {j + 1} saline" for j in range(5)] for i in range(300)]
+        sends = [[f"SEND {ROLES[(i + j) % 40]} bring ward-7 {j + 1} saline" for j in range(5)] for i in range(sender_count)]
         await asyncio.gather(*[phone.ask(*requests) for phone, requests in zip(phones, sends)])
         for phone in phones:
             phone.writer.close()
-        watchers = await hospital.watch(people + ["cora"])
+        watchers = await hospital.watch(people + coordinators)
         assert time.time() < change - 1, "the setup ran into the shift change"
         await asyncio.sleep(change - 0.5 - time.time())
         for watcher in watchers.values():
@@ -151,8 +153,9 @@ async def shift_change(shifts_per_role):
         await asyncio.sleep(change + 1.5 - time.time())
         times = [at for watcher in watchers.values() for at, _ in watcher.notices]
         check("the last notice of a shift change", max(times) - change, 1)
-        expected = {sender: ["* CHASE uncovered"] * 5 for sender in senders} | {"cora": ["* CHASE uncovered"] * 1500}
-        expected |= {incoming: [f"* HANDOVER {role}"] for role, (_, incoming) in zip(ROLES, pairs)}
+        expected = {sender: ["* CHASE uncovered"] * 5 for sender in senders}
+        expected |= {person: ["* CHASE uncovered"] * 5 * sender_count for person in coordinators}
+        expected |= {incoming: [f"* HANDOVER {role}"] for role, (_, incoming) in zip(ROLES[: sender_count + 4], pairs)}
         for person, watcher in watchers.items():
             assert [" ".join(line.split()[:3]) for _, line in watcher.notices] == expected.get(person, []), person
             watcher.notices.clear()
@@ -168,7 +171,7 @@ async def shift_change(shifts_per_role):
 
 
 failures = []
-for case in [rotating_staff(), shift_change(1095), shift_change(90)]:
+for case in [rotating_staff(), shift_change(1095), shift_change(90), shift_change(90, sender_count=15, coordinator_count=40)]:
     try:
         asyncio.run(asyncio.wait_for(case, 180))
     except AssertionError as failure:
