@@ -26,6 +26,9 @@ const max_rows_in_short_look = 100
 const rest_per_look = 4
 const max_rest = 250ms
 
+// Every save wakes a coordinator, even each SHIFT of a long roster, so their rest has a minimum.
+const min_coordinator_rest = 50ms
+
 const never_woken = tasks.Notify.new()
 
 pub const options: listener.Options = listener.Options {
@@ -227,7 +230,8 @@ fn push_and_wait(
   news = if user.is_coordinator { none } else { some(watch_view(context, watcher.announced)) }
   if is_long {
     ended = Clock.monotonic()
-    watcher.rests_until = ended + min((ended - began) * rest_per_look, max_rest)
+    min_rest = if user.is_coordinator { min_coordinator_rest } else { 0s }
+    watcher.rests_until = ended + max(min((ended - began) * rest_per_look, max_rest), min_rest)
   }
 
   timeout = watcher.announced.stays_true_for(current_time())

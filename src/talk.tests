@@ -14,7 +14,8 @@ fn run_at(context: Context, line: Str) {
 
 // **Rule 15.** A watch is due once a save writes any row that its look read, so this finds a look
 // that reads a distant shift as well as one that's woken by it. A long shift counts as distant once
-// it's many times its own length away.
+// it's many times its own length away. Cora's watch only shows what she reads, since a real
+// coordinator's connection waits for any save.
 test "no look depends on a shift that's weeks away" (
   picks: [u8; 2],
   hours: u16,

@@ -135,7 +135,7 @@ async def shift_change(shifts_per_role, sender_count=300, coordinator_count=1):
         await hospital.set_up([shift(i, j) for j in range(2, shifts_per_role)] for i in range(40))
         clerk, dee = await hospital.sign_in("cora"), await hospital.sign_in("dee")
         phones = [await hospital.sign_in(sender) for sender in senders]
-        change = int(time.time()) + 12
+        change = int(time.time()) + 9
         await clerk.ask(*[shift(i, 0, end=change) for i in range(40)], *[shift(i, 1, start=change) for i in range(40)])
         sends = [[f"SEND {ROLES[(i + j) % 40]} bring ward-7 {j + 1} saline" for j in range(5)] for i in range(sender_count)]
         await asyncio.gather(*[phone.ask(*requests) for phone, requests in zip(phones, sends)])
