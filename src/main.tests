@@ -976,6 +976,76 @@ test "data that was saved before there were targets opens with none, and can be 
   })
 }
 
+// ## Items that are taken over
+
+// Bob works until 16:00, and Ann from 15:30. Everyone has a pager. At 15:00 the sender sends an
+// item for each of these needs.
+fn with_bobs_items(sender: Str, needs: [Str], scenario: fn()) {
+  with_pharmacists([("bob", "08:00", "16:00"), ("ann", "15:30", "23:00")], () => {
+    for person in watchers { expect start_pager(person) == "" }
+    for index, need in needs {
+      expect send_at("15:00", sender, "SEND pharmacist {need} ward-7") == "OK {index + 1} bob"
+      line = "{index + 1} pharmacist offered bob {sender} {at("15:00")} {need} ward-7"
+      expect_notices([("bob", "* ITEM {line}")])
+    }
+
+    scenario()
+  })
+}
+
+// Reaches a time of day, and drops the notices up to then, which mustn't have a `* TAKEN`.
+fn reach_with_nothing_taken(clock: Str) {
+  reach(clock)
+  for person in watchers { expect not wake("{person}-pager").contains("TAKEN") }
+}
+
+test "a watcher is told once of each item that's taken from them, whether offered or accepted" {
+  with_bobs_items("dee", ["check", "clean", "repair"], () => {
+    for id in [1, 3] { expect send("bob", "ACCEPT {id}") == "OK" }
+    reach_with_nothing_taken("15:20")
+    reach_quietly("15:30")
+    expect_notices([("ann", "* HANDOVER pharmacist 3")])
+    expect send("ann", "HANDOVER pharmacist").starts_with("OK 3 1\n")
+
+    sent = "dee {at("15:00")}"
+    expect send("bob", "COMPLETE 3") == "OK"
+    expect_notices([("dee", "* SENT 3 pharmacist completed bob {sent} repair ward-7")])
+    expect send("ann", "CONFIRM pharmacist 1").starts_with("OK 2\n")
+    expect_notices([
+      ("bob", "* TAKEN 1 pharmacist accepted ann {sent} check ward-7"),
+      ("bob", "* TAKEN 2 pharmacist accepted ann {sent} clean ward-7"),
+      ("dee", "* SENT 1 pharmacist accepted ann {sent} check ward-7"),
+      ("dee", "* SENT 2 pharmacist accepted ann {sent} clean ward-7"),
+    ])
+
+    expect send("ann", "COMPLETE 1") == "OK"
+    expect_notices([("dee", "* SENT 1 pharmacist completed ann {sent} check ward-7")])
+    for connection in ["bob-pager", "bob"] { expect send(connection, "WATCH") == "OK" }
+    expect_notices([])
+  })
+}
+
+test "a watcher whose own item is taken from them gets TAKEN and then SENT" {
+  with_bobs_items("bob", ["check"], () => {
+    expect send("bob", "ACCEPT 1") == "OK"
+    reach_with_nothing_taken("15:30")
+    expect send("ann", "HANDOVER pharmacist").starts_with("OK 1 1\n")
+    expect send("ann", "CONFIRM pharmacist 1").starts_with("OK 1\n")
+    line = "1 pharmacist accepted ann bob {at("15:00")} check ward-7"
+    expect_notices([("bob", "* TAKEN {line}"), ("bob", "* SENT {line}")])
+  })
+}
+
+test "an item that was already uncovered brings no TAKEN" {
+  with_bobs_items("dee", ["check"], () => {
+    expect send("bob", "ACCEPT 1") == "OK"
+    reach_with_nothing_taken("16:00")
+    expect send_at("16:05", "ann", "HANDOVER pharmacist").starts_with("OK 1 1\n")
+    expect send("ann", "CONFIRM pharmacist 1").starts_with("OK 1\n")
+    expect_notices([("dee", "* SENT 1 pharmacist accepted ann dee {at("15:00")} check ward-7")])
+  })
+}
+
 // ## Long rosters
 
 test "a long roster hides no news of today's shifts" {
