@@ -16,6 +16,7 @@
 13. Only a coordinator sets, changes or removes a target.
 14. Everyone who counts as cover can sign in with their token.
 15. Shifts that are weeks away don't make watching slow the server, and no notice is lost to gain that speed.
+16. While I'm watching, I'm told of each item that someone takes out of my inbox.
 
 ## Other rules
 - The person whose shift began last holds the role, and of two shifts that begin at the same moment, it's the one that was added last. The outgoing person may still finish their own items.

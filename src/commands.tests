@@ -3,7 +3,7 @@ import ./model
 
 test "the server agrees with a plain model after every step" (seed: u32) {
   set_time_limit(120s)
-  _ = model.checked_history(seed, 80)
+  _ = model.checked_history(seed, 96)
 }
 
 const words: List<Text> = [

@@ -473,7 +473,7 @@ fn wake(connection: Str) -> Text {
 // Nothing here waits for long, so a watcher that only heard at its next routine look would fail.
 test "on a random history, each watcher is told at once of just what the model says" (seed: u32) {
   set_time_limit(120s)
-  history = model.checked_history(seed, 60)
+  history = model.checked_history(seed, 72)
   with_server(() => {
     set_clock(model.moment_of(0))
     for request in harness.setup { expect send("cora", request) == "OK" }

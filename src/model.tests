@@ -21,6 +21,11 @@ data ModelItem {
   is_done: Bool = false,
   confirmed_due_hour: Int? = none,  // its due time when it was last taken over
   events: Int = 0,                  // how often it has been accepted, taken over or completed
+  taken_from: List<Name> = [],      // each person whose inbox a CONFIRM took it out of
+}
+
+fn ModelItem.times_taken_from(self, person: Name) -> Int {
+  @taken_from.count(name => name == person)
 }
 
 data ModelList { id: Int, to: Name, items: List<Int>, is_confirmed: Bool = false }
@@ -167,6 +172,11 @@ fn Model.notices(self, earlier: Model, person: Name) -> List<Text> {
   }
 
   for index, item in @items {
+    taken_earlier = earlier.items.get(index).map(was => was.times_taken_from(person)) else 0
+    if item.times_taken_from(person) > taken_earlier { lines.push("* TAKEN {@line(index + 1)}") }
+  }
+
+  for index, item in @items {
     if person == "wes" and item.events > (earlier.items.get(index)?.events else 0) {
       lines.push("* SENT {@line(index + 1)}")
     }
@@ -215,7 +225,7 @@ fn Watcher.check_inbox_is_known(edit self, model: Model, lines: Str) {
     match line.words().list()[..] {
       ["*", "ITEM", id, ..] => _ = @heard_of.add(id.to_int() else panic("that isn't an ID"))
       ["*", "HANDOVER", role, _] => @heard_of.extend(model.due(@person, role))
-      ["*", "SENT" | "CHASE", ..] => {}
+      ["*", "TAKEN" | "SENT" | "CHASE", ..] => {}
       else => panic("that isn't a notice")
     }
   }
@@ -283,8 +293,7 @@ fn Trial.pick_caller(edit self, likely: Name?) -> Name {
 // Picks one of the last few of `count` positions.
 fn Trial.pick_recent(edit self, count: Int) -> Int { count - 1 - @rng.below(min(count, 5)) }
 
-fn Trial.add_shift(edit self, role: Text) {
-  start = @model.hour - 1 + @rng.below(4)
+fn Trial.add_shift(edit self, role: Text, start: Int) {
   shift = ModelShift { role, person: @pick_person(none), start, end: start + 1 + @rng.below(5) }
   line = "SHIFT {role} {shift.person} {time_of(shift.start)} {time_of(shift.end)}"
   is_allowed =
@@ -399,7 +408,9 @@ fn Trial.confirm(edit self, role: Text) {
   @model.lists[role] = ModelList { ..list, is_confirmed: true }
   moved = list.items.filter(item_id => not @model.items[item_id - 1].is_done)
   for item_id in moved {
+    outgoing = @model.responsible(@model.items[item_id - 1])
     edit item = @model.items[item_id - 1]
+    if outgoing is some(name) { item.taken_from.push(name) }
     item.owner = person
     item.is_accepted = true
     item.confirmed_due_hour = item.due_hour
@@ -407,6 +418,20 @@ fn Trial.confirm(edit self, role: Text) {
   }
 
   expect summaries(@ask(person, "CONFIRM {role} {id}")) == @model.describe(moved)
+}
+
+// Few histories would otherwise have a CONFIRM while the outgoing person is still on duty.
+fn Trial.work_toward_takeover(edit self, role: Text) {
+  holder = @model.holder(role) else return @add_shift(role, @model.hour)
+  if @model.lists.get(role) is some(list) and list.to == holder and not list.is_confirmed {
+    @confirm(role)
+  } else if not @model.due(holder, role).is_empty() {
+    @prepare(role)
+  } else if @model.open_ids(item => item.role == role).is_empty() {
+    @send(role)
+  } else {
+    @add_shift(role, @model.hour)
+  }
 }
 
 // Takes people out of TOKENS or puts them back. Each watcher then connects afresh.
@@ -424,8 +449,8 @@ fn Trial.restart(edit self) {
 
 fn Trial.step(edit self) {
   role = roles[@rng.below(2)]
-  match @rng.below(25) {
-    0..=2 => @add_shift(role)
+  match @rng.below(30) {
+    0..=2 => @add_shift(role, @model.hour - 1 + @rng.below(4))
     3 => if not @model.shifts.is_empty() { @cancel() }
     4 => if not @model.shifts.is_empty() { @swap() }
     5..=7 => @send(role)
@@ -435,6 +460,7 @@ fn Trial.step(edit self) {
     18 => @restart()
     19..=20 => if not @model.items.is_empty() { @set_due() }
     21..=22 => @set_target(role)
+    23..=27 => @work_toward_takeover(role)
     else => {
       @model.is_hour_ending = true
       @hospital.now = moment_of(@model.hour + 1) - 5s
