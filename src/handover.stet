@@ -5,6 +5,7 @@ import ./mailbox
 import ./names { Everyone, HandoverId, ItemId, Name }
 import ./rejection { Rejection }
 import ./state { Handover, State }
+import ./takings
 
 // Returns the role's open items that were left with someone else, or with nobody.
 pub fn items_due(state: State, role: Name, holder: Name) -> List<ItemId> {
@@ -96,7 +97,13 @@ pub fn confirm(
     result == list.items.filter(id => (old state).items.row(id) is not none)
   }
 
-  claim identical(state, State { ..old state, items: state.items, handovers: state.handovers })
+  claim identical(state, State {
+    ..old state,
+    items: state.items,
+    handovers: state.handovers,
+    takings: state.takings,
+  })
+
   claim state.handovers.differs_only_at(old state.handovers, role)
   claim if succeeds and saved is some(list) {
     state.handovers.row(role) == Handover { ..list, is_confirmed: true }
@@ -119,6 +126,7 @@ pub fn confirm(
   if list.id != list_id or list.to != person { fail Rejection.stale_list }
   if list.is_confirmed { fail Rejection.already_confirmed }
 
+  takings.record(edit state, everyone, list.items, now)
   var transferred = List<ItemId>()
   for at, id in list.items {
     invariant transferred

@@ -121,9 +121,14 @@ pub fn complete(edit state: State, everyone: Everyone, person: Name, id: ItemId,
   if not item.is_accepted { fail Rejection.not_accepted }
 
   earlier = state.completed.all_by(it => it.sender).under(item.message.sender).keys()
-  if earlier.size >= max_completed_items_per_sender { state.completed.remove(earlier[0]) }
+  if earlier.size >= max_completed_items_per_sender { forget(edit state, earlier[0]) }
   state.completed.put(id, Completed { item, at: now })
   state.items.remove(id)
+}
+
+fn forget(edit state: State, id: ItemId) {
+  state.completed.remove(id)
+  for key in state.takings.all_with_key(it => it.item, id).keys() { state.takings.remove(key) }
 }
 
 // Sets, moves or removes an open item's due time.

@@ -1126,6 +1126,19 @@ test "a confirmation races with a completion and a new arrival" {
   })
 }
 
+test "when a confirmation races with a completion, the outgoing person is told of just what's taken" {
+  with_handover_list(() => {
+    expect start_pager("ann").lines().size == 2
+    requests = [("bob", "CONFIRM porter 1"), ("ann", "COMPLETE 1")]
+    replies =
+      simulate(only: [], () => tasks.map(requests, ((person, request)) => send(person, request)))
+
+    lines = ["1 porter accepted bob wes clean ward-7", "2 porter accepted bob wes check ward-7"]
+    taken = lines[if replies[1] == "OK" { 1 } else { 0 }..]
+    expect receive("ann-pager") == taken.map(line => "* TAKEN {line}").join("\n")
+  })
+}
+
 test "a WATCH that races with a confirmation hears of the handover or of its items, but not both" {
   with_handover_list(() => {
     expect send("pager", "LOGIN {token_of("bob")}") == "OK bob"

@@ -7,7 +7,8 @@ import ./mailbox
 import ./names { Everyone, ItemId, Name, ShiftId }
 import ./periods
 import ./progress { Progress }
-import ./state { State }
+import ./state { State, Taking }
+import ./takings
 
 // Timers don't notice when the machine's clock is set, so a watcher looks again this often.
 const max_wait = 1m
@@ -163,20 +164,22 @@ fn roles_of(state: State, person: Name, now: Moment) -> List<Name> {
 // All that one look finds for a watcher.
 pub data View {
   waiting: Waiting = Waiting {},
+  taken: Map<ItemId, Taking>,
   sent: Map<ItemId, Progress>,
   chased: List<Chased> = [],
   next_change: Moment? = none,  // the first time at which time alone could bring news
 }
 
-// Returns what counts as announced when WATCH is sent. That's only how far the watcher's own items
-// had got, by now or by the connection's last look.
-pub fn begin(state: State, person: Name, take last_seen: Map<ItemId, Progress>?) -> View {
+// Returns what counts as announced when WATCH is sent. That's only what had been taken from the
+// watcher and how far their own items had got, by now or by the connection's last look.
+pub fn begin(state: State, person: Name, last_look: View?) -> View {
   claim result.is_fresh()
 
-  View { sent: last_seen else progress.of_items_from(state, person) }
+  if last_look is some(seen) { return View { taken: seen.taken, sent: seen.sent } }
+  View { taken: takings.from(state, person), sent: progress.of_items_from(state, person) }
 }
 
-pub spec fn View.is_fresh(self) -> Bool { identical(self, View { sent: @sent }) }
+pub spec fn View.is_fresh(self) -> Bool { identical(self, View { taken: @taken, sent: @sent }) }
 
 pub fn view_for(state: State, context: Context) -> View {
   claim identical(result.waiting, waiting_for(state, context.everyone, context.person, context.now))
@@ -188,8 +191,9 @@ pub fn view_for(state: State, context: Context) -> View {
   waiting = waiting_for(state, context.everyone, context.person, context.now)
   changes = [waiting.next_shift_change, chase.next_change(state, context)]
   next_change = changes.filter_map(change => change).min()
+  taken = takings.from(state, context.person)
   sent = progress.of_items_from(state, context.person)
-  View { waiting, sent, chased: chase.list(state, context), next_change }
+  View { waiting, taken, sent, chased: chase.list(state, context), next_change }
 }
 
 spec fn View.ends_by(self, moment: Moment) -> Bool {
@@ -201,7 +205,7 @@ spec fn View.ends_by(self, moment: Moment) -> Bool {
 pub fn View.rows_to_read(self, state: State, context: Context) -> Int {
   if context.is_coordinator { return state.items.size() + state.shifts.size() }
   largest_handover = @waiting.handovers.map((_, due) => due.size).max() else 0
-  state.items.count_by(it => it.owner, context.person) + largest_handover + @sent.size
+  state.items.count_by(it => it.owner, context.person) + largest_handover + @taken.size + @sent.size
 }
 
 // How long it is until time alone could bring news.
@@ -214,7 +218,12 @@ pub fn View.stays_true_for(self, now: Moment) -> Duration {
   min(change - now, max_wait)
 }
 
-pub type Notice = handover(role: Name, count: Int) | item(Listed) | sent(Listed) | chase(Chased)
+pub type Notice =
+  | handover(role: Name, count: Int)
+  | item(Listed)
+  | taken(Listed)
+  | sent(Listed)
+  | chase(Chased)
 
 // Returns the notices that a watcher hasn't had yet, after what will then count as announced.
 pub fn catch_up(state: State, context: Context, announced: View) -> (View, List<Notice>) {
@@ -226,7 +235,8 @@ pub fn catch_up(state: State, context: Context, announced: View) -> (View, List<
   claim every notice in result.1 {
     match notice {
       :handover(role, count) => count == handover.items_due(state, role, person).size
-      :item(listed) | :sent(listed) => mailbox.is_true_to_state(state, everyone, listed, now)
+      :item(listed) | :taken(listed) | :sent(listed) =>
+        mailbox.is_true_to_state(state, everyone, listed, now)
       :chase(line) => chase.list(state, context).has(line)
     }
   }
@@ -288,6 +298,7 @@ pub fn catch_up(state: State, context: Context, announced: View) -> (View, List<
   view = view_for(state, context)
   found = new_handovers(announced.waiting, view.waiting)
     + new_items(state, context.everyone, announced.waiting, view.waiting, context.now)
+    + taken_notices(state, context, takings.between(announced.taken, view.taken))
     + sent_notices(state, context, progress.advanced(announced.sent, view.sent))
     + new_chases(announced.chased, view.chased)
   (view, found)
@@ -356,6 +367,10 @@ fn new_items(
   known = announced.items()
   ids = waiting.inbox.filter(id => not known.has(id) or announced.misses_due_time(state, id))
   mailbox.look_up(state, everyone, ids, now).map(listed => Notice.item(listed))
+}
+
+fn taken_notices(state: State, context: Context, ids: [ItemId]) -> List<Notice> {
+  mailbox.look_up(state, context.everyone, ids, context.now).map(listed => Notice.taken(listed))
 }
 
 fn sent_notices(state: State, context: Context, ids: [ItemId]) -> List<Notice> {

@@ -31,7 +31,7 @@ test "a second WATCH doesn't lose the news of an item that was sent and complete
   expect hospital.ask("wes", "SEND pharmacist check ward-7") == "OK 1 ann"
   for verb in ["ACCEPT", "COMPLETE"] { expect hospital.ask("ann", "{verb} 1") == "OK" }
 
-  var announced = begin(hospital.state, "wes", first.sent)
+  var announced = begin(hospital.state, "wes", first)
   expect told(hospital, "wes", edit announced)
     == "* SENT 1 pharmacist completed ann wes check ward-7"
 }
@@ -85,6 +85,89 @@ test "notices that come together are in the order HANDOVER, ITEM, SENT, CHASE" {
     * CHASE late 3 pharmacist accepted ann ann repair ward-7 BY
     * CHASE uncovered 1 pharmacist uncovered - ann check ward-7
     """
+}
+
+// The person, who holds the role from this time of day, confirms all that's due to them.
+fn take_over(edit hospital: Hospital, person: Name, clock: Str) {
+  hospital.set_clock(clock)
+  reply = hospital.ask(person, "HANDOVER pharmacist")
+  list = reply.words().list()[2]
+  expect not hospital.list(person, "CONFIRM pharmacist {list}").is_empty()
+}
+
+test "a watcher is told of an item that was taken, whatever else happened to it between two looks" {
+  var hospital =
+    with_shifts([("ann", "08:00", "16:00"), ("bob", "09:00", "12:00"), ("cy", "10:00", "11:00")])
+  var announced = begin(hospital.state, "ann", none)
+  expect hospital.ask("wes", "SEND pharmacist check ward-7") == "OK 1 ann"
+  if each(false, true) {
+    expect told(hospital, "ann", edit announced).starts_with("* ITEM 1 ")
+  }
+
+  take_over(edit hospital, "bob", "09:00")
+  status = each("accepted bob", "completed bob", "accepted cy", "uncovered -")
+  if status == "completed bob" { expect hospital.ask("bob", "COMPLETE 1") == "OK" }
+  if status is "accepted cy" | "uncovered -" { take_over(edit hospital, "cy", "10:00") }
+  if status == "uncovered -" { hospital.set_clock("17:00") }
+
+  if each(false, true) { announced = begin(hospital.state, "ann", announced) }  // a second WATCH
+  expect told(hospital, "ann", edit announced) == "* TAKEN 1 pharmacist {status} wes check ward-7"
+  expect told(hospital, "ann", edit announced) == ""
+}
+
+test "a watcher is told each time that an item is taken, even if it's theirs again by then" {
+  var hospital =
+    with_shifts([("ann", "08:00", "16:00"), ("bob", "09:00", "10:00"), ("bob", "11:00", "12:00")])
+  var announced = begin(hospital.state, "ann", none)
+  expect hospital.ask("wes", "SEND pharmacist check ward-7") == "OK 1 ann"
+  expect told(hospital, "ann", edit announced).starts_with("* ITEM 1 ")
+  for (from, until) in [("09:00", "10:00"), ("11:00", "12:00")] {
+    take_over(edit hospital, "bob", from)
+    take_over(edit hospital, "ann", until)
+    expect told(hospital, "ann", edit announced)
+      == "* TAKEN 1 pharmacist accepted ann wes check ward-7"
+  }
+}
+
+test "an item that was uncovered and then confirmed between two looks brings no TAKEN" {
+  var hospital = with_shifts([("ann", "08:00", "16:00"), ("bob", "15:30", "23:00")])
+  var announced = begin(hospital.state, "ann", none)
+  expect hospital.ask("wes", "SEND pharmacist check ward-7") == "OK 1 ann"
+  expect told(hospital, "ann", edit announced).starts_with("* ITEM 1 ")
+  take_over(edit hospital, "bob", "16:00")
+  expect told(hospital, "ann", edit announced) == ""
+}
+
+test "TAKEN goes by item number, after ITEM and before SENT" {
+  var hospital = with_shifts([("ann", "08:00", "16:00"), ("bob", "09:00", "10:00")])
+  var announced = begin(hospital.state, "ann", none)
+  expect hospital.ask("ann", "SEND pharmacist check ward-7") == "OK 1 ann"
+  expect hospital.ask("wes", "SEND pharmacist clean ward-7 WITHIN 600") == "OK 2 ann"
+  take_over(edit hospital, "bob", "09:00")
+  expect hospital.ask("cora", "SHIFT porter ann {at("08:00")} {at("16:00")}") == "OK 3"
+  expect hospital.ask("wes", "SEND porter repair ward-7") == "OK 3 ann"
+  expect told(hospital, "ann", edit announced) == """
+    * ITEM 3 porter offered ann wes repair ward-7
+    * TAKEN 1 pharmacist accepted bob ann check ward-7
+    * TAKEN 2 pharmacist accepted bob wes clean ward-7 BY
+    * SENT 1 pharmacist accepted bob ann check ward-7
+    """
+}
+
+test "who an item was taken from is forgotten along with the item" {
+  var hospital = with_shifts([("ann", "08:00", "16:00"), ("bob", "09:00", "16:00")])
+  expect hospital.ask("wes", "SEND pharmacist check ward-7") == "OK 1 ann"
+  take_over(edit hospital, "bob", "09:00")
+  for id in 1..=201 {
+    expect hospital.state.takings.size() == 1
+    if id > 1 {
+      expect hospital.ask("wes", "SEND pharmacist check ward-7") == "OK {id} bob"
+    }
+
+    for verb in ["ACCEPT", "COMPLETE"] { expect hospital.ask("bob", "{verb} {id}") == "OK" }
+  }
+
+  expect hospital.ask("wes", "READ 1") == "ERR no_such_item" and hospital.state.takings.size() == 0
 }
 
 test "a shift of any length is found all through it, and handovers come in the order of their roles" (

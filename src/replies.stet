@@ -59,6 +59,7 @@ fn notice_line(notice: Notice) -> Text {
   match notice {
     :handover(role, count) => "* HANDOVER {role} {count}\n"
     :item(listed) => "* ITEM {item_line(listed)}\n"
+    :taken(listed) => "* TAKEN {item_line(listed)}\n"
     :sent(listed) => "* SENT {item_line(listed)}\n"
     :chase(line) => "* CHASE {chase_line(line)}\n"
   }

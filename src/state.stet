@@ -16,6 +16,9 @@ pub data Entry { kind: Kind }
 // A role's latest handover list.
 pub data Handover { id: HandoverId, to: Name, items: List<ItemId>, is_confirmed: Bool = false }
 
+// How often a CONFIRM has taken one item out of one person's inbox. It's kept as long as the item.
+pub data Taking { times: Int }
+
 pub data Counter { last: Int }
 
 pub data ShiftIndexes {
@@ -59,6 +62,12 @@ pub CompletedIndexes is store.Indexes<ItemId, Completed> {
   }
 }
 
+pub data TakingIndexes { item: store.Index<ItemId> }
+
+pub TakingIndexes is store.Indexes<(Name, ItemId), Taking> {
+  fn add_keys(edit self, key: (Name, ItemId), _taking: Taking) { @item.add(key.1) }
+}
+
 pub data State {
   roles: store.Table<Name, Role> = store.Table(),
   shifts: store.Table<ShiftId, Shift, store.InMemory, ShiftIndexes> = store.Table(),
@@ -67,6 +76,7 @@ pub data State {
   completed: store.Table<ItemId, Completed, store.InMemory, CompletedIndexes> = store.Table(),
   handovers: store.Table<Name, Handover> = store.Table(),  // by role
   counters: store.Table<Text, Counter> = store.Table(),
+  takings: store.Table<(Name, ItemId), Taking, store.InMemory, TakingIndexes> = store.Table(),
 }
 
 pub State is store.Tables

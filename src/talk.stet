@@ -139,7 +139,7 @@ fn Session.respond(edit self, line: [u8]) -> Text {
     :query(query) => commands.answer(database.state(), context_of(user, current_time()), query)
     :command(command) => save(user, command)
     :watch => {
-      announced = notices.begin(database.state(), user.name, @watcher?.announced.sent)
+      announced = notices.begin(database.state(), user.name, @watcher?.announced.value)
       @watcher = Watcher { announced: Frozen.of(announced) }
       "OK"
     }

@@ -180,6 +180,24 @@ def without_bob():
     assert cora.ask(future_shifts(ROLES[-1], ANN, 1)[0]) == "ERR full"
 
 
+def take_over():
+    """Ann takes all of the items from Bob while he's on duty, and he takes them back."""
+    cora, ann, bob, watcher = Client(CORA), Client(ANN), Client(BOB), Client(BOB)
+    assert watcher.ask("WATCH") == "OK"
+    assert all(watcher.line().startswith("* ITEM ") for _ in range(10_000))
+    assert cora.ask("CANCEL 3") == "OK"  # That makes room for another shift.
+    shift = cora.ask(f"SHIFT {BUSY} {ANN} {stamp(0)} {stamp(HOUR)}").split()[1]
+    assert len(ann.listing(f"HANDOVER {BUSY}")) == 10_000
+    taken = ann.listing(f"CONFIRM {BUSY} 2")
+    began = time.monotonic()
+    assert [watcher.line() for _ in range(10_000)] == [f"* TAKEN {line}" for line in taken]
+    print(f"TAKEN: {len(taken)} notices in {time.monotonic() - began:.2f} s")
+    assert time.monotonic() - began < 1
+
+    assert cora.ask(f"CANCEL {shift}") == "OK"
+    assert len(bob.listing(f"HANDOVER {BUSY}")) == len(bob.listing(f"CONFIRM {BUSY} 3")) == 10_000
+
+
 def finish():
     inbox = Client(BOB).listing("INBOX")
     assert len(inbox) == 10_000
@@ -212,6 +230,7 @@ try:
     server.kill()
     server.wait()
     server = start()
+    take_over()
     finish()
     server.terminate()
     assert server.wait(30) == 0
