@@ -45,6 +45,22 @@ pub fn run(edit state: State, context: Context, command: Command) -> Text {
     }
   }
 
+  // **Rule 16.** An item counts as taken from a person exactly when it goes from their inbox to
+  // someone else, and that's remembered as long as the item is.
+  claim if succeeds and (old state).is_valid() {
+    every person: Name {
+      every id: ItemId {
+        if mailbox.is_in_inbox(old state, context.everyone, person, id, context.now)
+            and state.items.row(id) is some(item)
+            and item.owner != person {
+          state.times_taken(person, id) > (old state).times_taken(person, id)
+        } else if mailbox.is_stored(state, id) {
+          state.takings.row((person, id)) == (old state).takings.row((person, id))
+        }
+      }
+    }
+  }
+
   // **Rule 3.** A list's items are fixed. Only HANDOVER makes a new list, with a new number.
   claim every role: Name {
     if succeeds and state.handovers.row(role) is some(list) {

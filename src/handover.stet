@@ -92,6 +92,11 @@ pub fn confirm(
       }
   }
 
+  // **Rule 16.** Each of them counts as taken from whoever had it in their inbox, and nobody else.
+  claim if succeeds and saved is some(list) {
+    takings.are_recorded(old state, state, everyone, list.items, now)
+  }
+
   // It returns just the items that it transferred, in the list's order.
   claim if succeeds and saved is some(list) {
     result == list.items.filter(id => (old state).items.row(id) is not none)

@@ -1,7 +1,7 @@
 // Takes an item from its sending to its completion, and says who is responsible for it meanwhile.
 import ./items { Completed, Deadline, Item, Listed, Message, Status }
-import ./names { Everyone, ItemId, Name }
-import ./periods
+import ./names { Everyone, ItemId, Name, ShiftId }
+import ./periods { Period }
 import ./rejection { Rejection }
 import ./state { State }
 
@@ -127,6 +127,12 @@ pub fn complete(edit state: State, everyone: Everyone, person: Name, id: ItemId,
 }
 
 fn forget(edit state: State, id: ItemId) {
+  claim identical(state, State { ..old state, completed: state.completed, takings: state.takings })
+  claim state.completed.row(id) is none and state.completed.differs_only_at(old state.completed, id)
+  claim every key: (Name, ItemId) {
+    key.1 == id or state.takings.row(key) == (old state).takings.row(key)
+  }
+
   state.completed.remove(id)
   for key in state.takings.all_with_key(it => it.item, id).keys() { state.takings.remove(key) }
 }
@@ -169,6 +175,17 @@ pub spec fn answers_for(
   item.owner == person and state.is_rostered(everyone, person, item.message.role, now)
 }
 
+// Whether the item is this person's to work on, offered or accepted.
+pub spec fn is_in_inbox(
+  state: State,
+  everyone: Everyone,
+  person: Name,
+  id: ItemId,
+  now: Moment,
+) -> Bool {
+  state.items.row(id) is some(item) and answers_for(state, everyone, person, item, now)
+}
+
 spec fn nobody_answers_for(state: State, everyone: Everyone, item: Item, now: Moment) -> Bool {
   not (item.owner is some(owner) and state.is_rostered(everyone, owner, item.message.role, now))
 }
@@ -176,10 +193,23 @@ spec fn nobody_answers_for(state: State, everyone: Everyone, item: Item, now: Mo
 fn is_on_duty(state: State, everyone: Everyone, person: Name, role: Name, now: Moment) -> Bool {
   claim result == state.is_rostered(everyone, person, role, now)
 
-  everyone.has(person) and periods.around(now).any(period => {
-    shifts = state.shifts.all_with_key(it => it.post, (person, period, role)).values()
-    shifts.any(shift => shift.covers(now))
-  })
+  everyone.has(person)
+    and periods.around(now).any(period => has_shift_at(state, person, period, role, now))
+}
+
+fn has_shift_at(state: State, person: Name, period: Period, role: Name, now: Moment) -> Bool {
+  claim result == any id: ShiftId {
+    state.shifts.row(id) is some(shift)
+      and shift.person == person
+      and shift.role == role
+      and periods.is_filed_under(shift, period)
+      and shift.covers(now)
+  }
+
+  state.shifts
+    .all_with_key(it => it.post, (person, period, role))
+    .values()
+    .any(shift => shift.covers(now))
 }
 
 // Whether the owners of some items are on duty, by person and role. With this, a long listing reads

@@ -5,7 +5,7 @@ import ./handover
 import ./items { Item, Listed }
 import ./mailbox
 import ./names { Everyone, ItemId, Name, ShiftId }
-import ./periods
+import ./periods { Period }
 import ./progress { Progress }
 import ./state { State, Taking }
 import ./takings
@@ -59,17 +59,6 @@ fn Waiting.misses_due_time(self, state: State, id: ItemId) -> Bool {
   item.due_at != if @due_times.get(id) is some(known) { known } else { item.takeover?.due_at }
 }
 
-// Whether the item is this person's to work on, offered or accepted.
-spec fn is_in_inbox(
-  state: State,
-  everyone: Everyone,
-  person: Name,
-  id: ItemId,
-  now: Moment,
-) -> Bool {
-  state.items.row(id) is some(item) and mailbox.answers_for(state, everyone, person, item, now)
-}
-
 // Whether the item is this person's to take over.
 spec fn is_due(
   state: State,
@@ -79,7 +68,7 @@ spec fn is_due(
   id: ItemId,
   now: Moment,
 ) -> Bool {
-  state.holder(everyone, role, now) == person
+  state.is_holder(everyone, person, role, now)
     and state.items.row(id) is some(item)
     and item.message.role == role
     and item.owner != person
@@ -94,7 +83,7 @@ spec fn Waiting.is_right_for(
   now: Moment,
 ) -> Bool {
   every id: ItemId {
-    @inbox.has(id) == is_in_inbox(state, everyone, person, id, now) and every role: Name {
+    @inbox.has(id) == mailbox.is_in_inbox(state, everyone, person, id, now) and every role: Name {
       @has_due(role, id) == is_due(state, everyone, person, role, id, now)
     }
   }
@@ -109,7 +98,8 @@ pub fn waiting_for(state: State, everyone: Everyone, person: Name, now: Moment) 
   }
 
   claim every id: ShiftId {
-    if state.shifts.row(id) is some(shift) and works_in(state, person, shift.role) {
+    if state.shifts.row(id) is some(shift)
+        and (shift.person == person or works_today(state, person, shift.role, now)) {
       shift.is_steady(now, result.next_shift_change)
     }
   }
@@ -126,7 +116,8 @@ pub fn waiting_for(state: State, everyone: Everyone, person: Name, now: Moment) 
     }
 
     invariant every id: ShiftId {
-      if state.shifts.row(id) is some(shift) and roles[..at].has(shift.role) {
+      if state.shifts.row(id) is some(shift)
+          and (roles[..at].has(shift.role) or not periods.matters_today(shift, now)) {
         shift.is_steady(now, next_shift_change)
       }
     }
@@ -144,21 +135,34 @@ pub fn waiting_for(state: State, everyone: Everyone, person: Name, now: Moment) 
   Waiting { inbox, handovers, due_times, next_shift_change }
 }
 
-spec fn works_in(state: State, person: Name, role: Name) -> Bool {
+spec fn works_today(state: State, person: Name, role: Name, now: Moment) -> Bool {
   any id: ShiftId {
-    state.shifts.row(id) is some(shift) and shift.person == person and shift.role == role
+    state.shifts.row(id) is some(shift)
+      and shift.person == person
+      and shift.role == role
+      and periods.matters_today(shift, now)
   }
 }
 
 // Returns each role in which the person has a shift today, and perhaps others of theirs, by name.
 fn roles_of(state: State, person: Name, now: Moment) -> List<Name> {
   claim every role: Name {
-    if works_in(state, person, role) { result.has(role) }
+    if works_today(state, person, role, now) { result.has(role) }
   }
 
-  own_shifts = periods.around(now)
-    .flat_map(period => state.shifts.all_by(it => it.post).under((person, period)).values())
-  Set.of(own_shifts.map(shift => shift.role)).keys().sorted()
+  Set.of(periods.around(now).flat_map(period => roles_in(state, person, period))).keys().sorted()
+}
+
+fn roles_in(state: State, person: Name, period: Period) -> List<Name> {
+  claim every id: ShiftId {
+    if state.shifts.row(id) is some(shift)
+        and shift.person == person
+        and periods.is_filed_under(shift, period) {
+      result.has(shift.role)
+    }
+  }
+
+  state.shifts.all_by(it => it.post).under((person, period)).values().map(shift => shift.role)
 }
 
 // All that one look finds for a watcher.
@@ -175,6 +179,12 @@ pub data View {
 pub fn begin(state: State, person: Name, last_look: View?) -> View {
   claim result.is_fresh()
 
+  // **Rule 16.** WATCH neither begins with old takings, nor loses any that are yet to be told.
+  claim every id: ItemId {
+    result.taken.get(id)
+      == if last_look is some(seen) { seen.taken.get(id) } else { state.takings.row((person, id)) }
+  }
+
   if last_look is some(seen) { return View { taken: seen.taken, sent: seen.sent } }
   View { taken: takings.from(state, person), sent: progress.of_items_from(state, person) }
 }
@@ -183,6 +193,7 @@ pub spec fn View.is_fresh(self) -> Bool { identical(self, View { taken: @taken, 
 
 pub fn view_for(state: State, context: Context) -> View {
   claim identical(result.waiting, waiting_for(state, context.everyone, context.person, context.now))
+  claim identical(result.taken, takings.from(state, context.person))
   claim identical(result.sent, progress.of_items_from(state, context.person))
   claim result.chased == chase.list(state, context)
   claim if result.waiting.next_shift_change is some(change) { result.ends_by(change) }
@@ -246,7 +257,7 @@ pub fn catch_up(state: State, context: Context, announced: View) -> (View, List<
   // no more news.
   claim every id: ItemId {
     announces_item(result.1, id)
-      == (is_in_inbox(state, everyone, person, id, now)
+      == (mailbox.is_in_inbox(state, everyone, person, id, now)
         and (not known.has(id) or known.misses_due_time(state, id)))
   }
 
@@ -272,6 +283,15 @@ pub fn catch_up(state: State, context: Context, announced: View) -> (View, List<
         announces_handover(result.1, role) and is_due(state, everyone, person, role, id, now)
       }
     }
+  }
+
+  // **Rule 16.** A watcher is told of exactly the items that were taken from them since the last
+  // look, unless they've been forgotten.
+  claim every id: ItemId {
+    announces_taken(result.1, id)
+      == (state.takings.row((person, id)) is some(taking)
+        and announced.taken.get(id) != taking
+        and mailbox.is_stored(state, id))
   }
 
   // A sender is told of exactly those of their items that have got further since the last look.
@@ -302,6 +322,10 @@ pub fn catch_up(state: State, context: Context, announced: View) -> (View, List<
     + sent_notices(state, context, progress.advanced(announced.sent, view.sent))
     + new_chases(announced.chased, view.chased)
   (view, found)
+}
+
+spec fn announces_taken(notices: [Notice], id: ItemId) -> Bool {
+  any notice in notices { notice is :taken(listed) and listed.id == id }
 }
 
 spec fn announces_sent(notices: [Notice], id: ItemId) -> Bool {
@@ -370,6 +394,15 @@ fn new_items(
 }
 
 fn taken_notices(state: State, context: Context, ids: [ItemId]) -> List<Notice> {
+  claim every notice in result {
+    notice is :taken(listed)
+      and mailbox.is_true_to_state(state, context.everyone, listed, context.now)
+  }
+
+  claim every id: ItemId {
+    announces_taken(result, id) == (ids.has(id) and mailbox.is_stored(state, id))
+  }
+
   mailbox.look_up(state, context.everyone, ids, context.now).map(listed => Notice.taken(listed))
 }
 

@@ -17,6 +17,8 @@ fn day_of(moment: Moment) -> Int { moment.micros().floor_div(micros_per_day) }
 
 // Returns the next midnight, unless a Moment can't hold it.
 pub fn end_of_day(now: Moment) -> Moment? {
+  claim if result is some(midnight) { now < midnight }
+
   Moment.checked_from_micros((day_of(now) + 1) * micros_per_day)
 }
 
@@ -27,7 +29,23 @@ pub fn of_shift(shift: Shift) -> (Period, Period) {
   ((size, first.floor_div(size)), (size, last.floor_div(size)))
 }
 
+pub spec fn is_filed_under(shift: Shift, period: Period) -> Bool {
+  of_shift(shift).0 == period or of_shift(shift).1 == period
+}
+
 // Returns the periods that a moment is in.
 pub fn around(now: Moment) -> List<Period> {
+  // **Rule 15.** No shift that matters today is missed by reading just these.
+  claim every shift: Shift {
+    if matters_today(shift, now) {
+      any period in result { is_filed_under(shift, period) }
+    }
+  }
+
   sizes.map(size => (size, day_of(now).floor_div(size)))
+}
+
+// Whether a shift is under way, or begins before midnight.
+pub spec fn matters_today(shift: Shift, now: Moment) -> Bool {
+  shift.covers(now) or not shift.is_steady(now, end_of_day(now))
 }

@@ -174,6 +174,10 @@ pub fn State.check_role(self, role: Name) {
 
 pub spec fn State.target_of(self, role: Name) -> Minutes? { @roles.row(role)?.target }
 
+pub spec fn State.times_taken(self, person: Name, id: ItemId) -> Int {
+  @takings.row((person, id))?.times else 0
+}
+
 pub fn State.is_in_catalog(self, duty: Duty) -> Bool {
   claim result
     == (@catalog.row(duty.room)?.kind is some(:room)
@@ -246,13 +250,40 @@ pub fn State.roster_of(self, role: Name) -> List<(ShiftId, Shift)> {
 // Returns all of a role's shifts that are under way today, and perhaps some that are near it, in
 // the order that they were added.
 fn State.roster_around(self, role: Name, now: Moment) -> List<(ShiftId, Shift)> {
-  periods.around(now)
-    .flat_map(period => @shifts.all_with_key(it => it.period, (role, period)).to_list())
-    .sorted_by(((id, _)) => id)
+  claim every (id, shift) in result { @shifts.row(id) == shift and shift.role == role }
+  claim every id: ShiftId {
+    if @shifts.row(id) is some(shift) and shift.role == role and periods.matters_today(shift, now) {
+      result.has((id, shift))
+    }
+  }
+
+  claim every at in 0..result.size {
+    every later in at..result.size { result[at].0 <= result[later].0 }
+  }
+
+  periods.around(now).flat_map(period => @roster_in(role, period)).sorted_by(((id, _)) => id)
+}
+
+fn State.roster_in(self, role: Name, period: Period) -> List<(ShiftId, Shift)> {
+  claim every (id, shift) in result { @shifts.row(id) == shift and shift.role == role }
+  claim every id: ShiftId {
+    if @shifts.row(id) is some(shift)
+        and shift.role == role
+        and periods.is_filed_under(shift, period) {
+      result.has((id, shift))
+    }
+  }
+
+  @shifts.all_with_key(it => it.period, (role, period)).to_list()
 }
 
 // Returns a time before which no shift begins or ends in the role. It's midnight at the latest.
 pub fn State.next_shift_change(self, role: Name, now: Moment) -> Moment? {
+  claim if result is some(change) { now < change }
+  claim every id: ShiftId {
+    if @shifts.row(id) is some(shift) and shift.role == role { shift.is_steady(now, result) }
+  }
+
   changes = [roster.next_change(@roster_around(role, now), now), periods.end_of_day(now)]
   changes.filter_map(change => change).min()
 }
@@ -278,13 +309,23 @@ pub fn State.holder(self, everyone: Everyone, role: Name, now: Moment) -> Name? 
   // A role has a holder whenever anyone is on duty in it, and the holder is on duty.
   claim (result is not none) == @is_covered(everyone, role, now)
   claim if result is some(person) { @is_rostered(everyone, person, role, now) }
-  claim if result is some(person) {
-    any id: ShiftId {
-      @shifts.row(id)?.person == person and @holds_role(everyone, id, role, now)
-    }
+  claim every person: Name {
+    (result == person) == @is_holder(everyone, person, role, now)
   }
 
   roster.holder(@roster_around(role, now), everyone, now)
+}
+
+pub spec fn State.is_holder(
+  self,
+  everyone: Everyone,
+  person: Name,
+  role: Name,
+  now: Moment,
+) -> Bool {
+  any id: ShiftId {
+    @shifts.row(id)?.person == person and @holds_role(everyone, id, role, now)
+  }
 }
 
 // Of the shifts that staff the role now, this one began last, and in a tie it was added last.
