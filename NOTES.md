@@ -29,11 +29,13 @@
 - There's no limit on one person's connections.
 - When a short shift inside a longer one ends, the longer one's person is the holder again, and takes back any items by a handover.
 - A person who works on into another shift in the same role keeps their items. If nobody took their items over while they were away, those are theirs again when they come back on duty, with no confirmation.
-- Each WATCH starts afresh, even on the same connection, so it repeats all that's waiting or needs chasing. It doesn't lose a `* SENT` that the connection had yet to be told.
+- Each WATCH starts afresh, even on the same connection, so it repeats all that's waiting or needs chasing. It doesn't lose a `* TAKEN` or a `* SENT` that the connection had yet to be told.
 - Notices say what has changed since the server last looked for that watcher. It looks at each save, shift change and deadline that concerns them, unless it's still making or resting from the last look, their connection is held up or the clock jumps. So an item that left the inbox and came back between two looks isn't announced again, and one that was confirmed from another device before its handover was announced gets `* ITEM`.
 - In the same way, a due time that's moved and moved back between two looks brings no notice, and nor does an item that stops being uncovered or unanswered and becomes so again. An item that's late for a new due time always brings one.
-- A watcher with over 100 items to follow, or a coordinator on a server with over 100 items and shifts, rests for up to a quarter of a second between looks. So a notice may come after the reply to a later request.
-- A completed item that's forgotten before the server looks, since 200 more of its sender's were completed, gets no `* SENT`.
+- A watcher with over 100 items to follow, counting stored ones that were taken from them, or a coordinator on a server with over 100 items and shifts, rests for up to a quarter of a second between looks. So a notice may come after the reply to a later request.
+- A completed item that's forgotten before the server looks, since 200 more of its sender's were completed, gets no `* TAKEN` or `* SENT`.
+- `* TAKEN` comes even for an item that was taken before it could be announced, or that's the watcher's again by the next look, as its line then shows. One that's taken twice between two looks brings one notice.
+- After the machine's clock is set, a watcher's news of shifts and deadlines can be up to a minute late.
 - A handover list is fixed when the holder asks for it. A role has one list at a time, so a new one makes the last `stale_list`. Asking again for an unchanged list gives the same number.
 - A swap or a cancellation takes effect at once, even during the shift. Items don't move with it, and are uncovered until the new holder confirms them.
 - One person may be on duty in several roles at once, and a swap may be between roles.

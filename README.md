@@ -9,7 +9,7 @@ A TCP server for reaching whoever is covering a hospital role, such as the night
 - `TOKENS` has everyone's name and token. Make each real token from 16 random bytes, as `openssl rand -hex 16` does. A token may be any UTF-8 text of 1 to 1,018 bytes, with no ASCII space or control character, and no two may be the same. For one with a comma or a `"`, write the whole setting as JSON, as in `{"token":"name"}`. With any other token, the server doesn't start, and exits with code 2.
 - A shift puts its person on duty only while they're in `TOKENS`. So once a leaver is taken out, their open items are uncovered until a holder confirms them, and the time that only they were to cover is a gap.
 - `COORDINATORS` names the people who keep the roles and their targets, the roster and the catalog. Restart the server to change either list.
-- `DATA` is the folder that it saves to. Data from before there were due times or targets opens as it is. Once a target has been saved, any older build refuses the data, and the one before due times also does after a due time or a CONFIRM. So take a backup before you upgrade.
+- `DATA` is the folder that it saves to. Data from older builds opens as it is. Once a CONFIRM has taken an item out of someone's inbox, the builds from before `* TAKEN` refuse the data. The ones before targets also do after a target, and the one before due times after a due time or any CONFIRM. So take a backup before you upgrade.
 
 Connections aren't encrypted, so put a TLS proxy in front of it for clients on other machines.
 
@@ -62,6 +62,8 @@ At 15:30, Bob is told that there's a handover. Item 2 arrives after he has seen 
     bob>  COMPLETE 1
             OK
 
+Ann is still on duty, so if she were watching, Bob's CONFIRM would bring her `* TAKEN` and that line.
+
 ## The protocol
 A request is one line of words, and the first has to be `LOGIN token`. The reply is `OK …` or `ERR reason`, and src/rejection.stet lists the reasons. A listing is `OK n`, followed by n lines. A name is 1 to 40 of `a-z 0-9 - . _`, and begins with a letter or a digit. A time is RFC 3339 in whole seconds, with any offset, and replies give it in UTC. `-` means nobody.
 
@@ -78,7 +80,7 @@ A request is one line of words, and the first has to be `LOGIN token`. The reply
 | `ROSTER role` | Lists `shift person start end`, for the shifts that haven't ended |
 | `GAPS hours [role]` | Lists `role start end`, for the next 1 to 8784 hours |
 | `CATALOG` | Lists `kind name` |
-| `WATCH` | `OK`. From then on, `* ITEM …` announces each item that comes into your inbox, offered or accepted, `* HANDOVER role count` a handover that's due, `* SENT …` each item of yours that's accepted, taken over or completed, and `* CHASE …` each item that comes onto your chase list or gains a reason. They come between replies, beginning with all that's in your inbox, due to be handed over or on your chase list now |
+| `WATCH` | `OK`. From then on, `* ITEM …` announces each item that comes into your inbox, offered or accepted, `* HANDOVER role count` a handover that's due, `* TAKEN …` each item that someone else's CONFIRM takes out of your inbox, `* SENT …` each item of yours that's accepted, taken over or completed, and `* CHASE …` each item that comes onto your chase list or gains a reason. They come between replies, beginning with all that's in your inbox, due to be handed over or on your chase list now |
 | `QUIT` | `OK`, and the connection closes |
 
 An item's line is `item role status person sender sent-at need room [count goods] [BY time]`. Its status is `offered`, `accepted`, `uncovered` or `completed`.
@@ -92,7 +94,7 @@ An open item needs chasing while it has any of these reasons, which are given in
 - `uncovered`: it's on the uncovered list.
 - `unanswered`: it's `offered`, and 15 minutes have passed since its sent-at. If half of the time from its sent-at to its due time, rounded down to a second, is shorter, that's the wait.
 
-Notices that come together are in the order HANDOVER, ITEM, SENT, CHASE. `* SENT` goes by item number, and has the item's latest line. The other items come in INBOX's order. Losing a reason to chase brings no notice, but gaining it again does. An item isn't announced again while it stays in your inbox, or when you confirm it from a handover that was announced. But it is announced again when its due time changes while it's there.
+Notices that come together are in the order HANDOVER, ITEM, TAKEN, SENT, CHASE. `* TAKEN` and `* SENT` go by item number, and have the item's latest line. The other items come in INBOX's order. An item that leaves your inbox for any other reason brings no `* TAKEN`, and nor does one that was uncovered when it was confirmed. Losing a reason to chase brings no notice, but gaining it again does. An item isn't announced again while it stays in your inbox, or when you confirm it from a handover that was announced. But it is announced again when its due time changes while it's there.
 
 | An open item's sender may send | Reply |
 |-|-|
@@ -124,7 +126,7 @@ The server closes the connection after a failed LOGIN or an unknown command. It 
 `ERR full` means one of these limits: 1,000 roles, 50,000 shifts (2,000 in a role), 20,000 catalog entries, or 10,000 open items (200 from a sender).
 
 ## What's proved
-Here "staff" means the people who can sign in, and a "look" is one check by the server for a watcher's news.
+Here "staff" means the people in TOKENS, and a "look" is one check by the server for a watcher's news.
 
 **Responsibility**
 - At any moment, an open item is either on the uncovered list or in exactly one inbox, whose owner is on the staff and on duty in the item's role. INBOX and UNCOVERED reply with a line for every item on those lists.
@@ -163,10 +165,11 @@ Here "staff" means the people who can sign in, and a "look" is one check by the 
 - A look announces an item in the watcher's inbox exactly when it's new to them or its due time has changed. It's new if the last look found it neither in their inbox nor in a handover. For an item from a handover, only a change since its CONFIRM counts.
 - A look announces a handover exactly when it has an item that it didn't have at the last look.
 - A look announces every reason on the watcher's chase list that the last look didn't find, and an item is chased again only for a new reason.
+- An item is recorded as taken from a person exactly when it goes from their inbox to someone else, and that record lasts as long as the item is stored. A look announces `* TAKEN` for exactly the stored items that have been taken from the watcher since the last look. A connection's first WATCH begins with none, and a later one loses none. That WATCH is given the connection's last look is only tested.
 - `* SENT` announces exactly those of the watcher's items that have got further since the last look. That this means accepted, taken over or completed, and that WATCH doesn't begin with old news of them, are only tested.
 - WATCH begins with no item, handover or reason counted as announced. After each look, every item in the watcher's inbox has been announced, by itself or in a handover. While a role has a holder, each of its open items is in their inbox or due to them in a handover.
-- The next look is set for at most a minute ahead, and no later than the next shift change or deadline that could bring news. A rest after a long look is set for at most a quarter of a second.
-- That the server does look then, and after a save, is only tested. So is a notice coming within a second, and with hundreds of watchers it can take longer (see REVIEWS.md).
+- The next look is set for at most a minute ahead, and no later than the next shift change or deadline that could bring news. That holds for the whole roster, though a look reads only the shifts around today. A rest after a long look is set for at most a quarter of a second.
+- That the server does look then, and after a save, is only tested. So is a notice coming within a second.
 
 **Access and storage**
 - Requests are served only after the token library has accepted a token, and they run in its owner's name. No other code of ours reaches the store.
@@ -178,12 +181,14 @@ Here "staff" means the people who can sign in, and a "look" is one check by the 
 **Where the proofs stop**
 - They take the libraries' word for how tables behave, how tokens are checked and that a finished save is on disk.
 - They're about requests that finish, so one that "succeeds" above may still fail to be saved.
-- No index, sum or conversion of ours can panic, but three `panic` calls and the libraries still could. That would end the connection and save nothing, or in one place in the store's library, end the server.
+- No index, sum or conversion of ours can panic, but four `panic` calls and the libraries still could. That would end the connection and save nothing, or in one place in the store's library, end the server.
 - They begin once a request has been parsed and the clock read, and end at the reply's text. Sending that reply to the client is only tested.
 - Of an item's line they cover the first four words and the due time at its end, but not how a time is written. They cover that each gap, chased item and notice gets a line, but not what that line says, nor the words of SEND's reply.
-- Two rules assume that the saved data is consistent (`State.is_valid`): that CONFIRM's items have all moved to the holder's inbox, and that a tie goes to the shift that was added last. It's proved that new data is consistent and that every change keeps it so, but data that's already on disk isn't checked.
+- Three rules assume that the saved data is consistent (`State.is_valid`): that CONFIRM's items have all moved to the holder's inbox, that just those from an inbox are recorded as taken, and that a tie goes to the shift that was added last. It's proved that new data is consistent and that every change keeps it so, but data that's already on disk isn't checked.
 
 ## What's only tested
+- That everyone on the staff can sign in, since the server doesn't start with a token that LOGIN can't take.
+- That shifts which are weeks away don't slow a look or wake anyone but a coordinator. A shift of over a day may be read from up to eight times its length away, and one of over 512 days always is. test/watchers.py times a year's roster with hundreds of watchers.
 - Reading the settings, parsing, the rest of the wording, and the reason that a refusal gives.
 - The replies to ROLES, TARGETS, ROSTER, SENT and CATALOG, the order of notices and of an item's reasons, that a list has no item twice, and the rest of what ROLE, RETIRE and CATALOG do.
 - That a coordinator who watches 10,000 items doesn't hold up other clients, and that data from before there were due times or targets opens.
@@ -196,4 +201,4 @@ Replies and notices are also compared with a plain model on random histories, in
 Nothing can stop a coordinator from putting a patient's name in the catalog or using it for a role, and removing it doesn't erase it from the disk.
 
 ## The code
-In src/, main and talk handle connections, staff signs people in, protocol and replies read and write lines, and commands carries them out. The rules are in roster, scheduling, catalog, mailbox, handover, chase, progress and notices, and state has the stored tables. src/model.tests has the plain model, and test/before-due-times/ and test/before-targets/ have data that older builds saved. NOTES.md has the rules.
+In src/, main and talk handle connections, staff signs people in, protocol and replies read and write lines, and commands carries them out. The rules are in roster, scheduling, catalog, mailbox, handover, chase, progress, takings and notices. state has the stored tables, and periods files shifts by day. src/model.tests has the plain model, and test/before-due-times/ and test/before-targets/ have data that older builds saved. NOTES.md has the rules.
