@@ -1,6 +1,8 @@
 # Shift Role Mailboxes
 A TCP server for reaching whoever is covering a hospital role, such as the night pharmacist, about stock, rooms and equipment. It follows the roster, keeps each message until it has been accepted and completed, carries unfinished items through a handover, chases the ones that slip, and shows the gaps in coverage. A message has no free text, so that it can't hold patient information.
 
+A shift puts its person on duty in a role. Of the people who are on duty, the role's *holder* is the one whose shift began last, or in a tie, was added last. A message that's sent to the role becomes an *item*, which is offered to the holder. They're *responsible* for it while they're on duty, and may still finish it after someone else's shift has begun. The new holder takes over what's left by confirming a *handover* list. An open item is *uncovered* while nobody is responsible for it, because nobody was on duty when it was sent or because its person has gone off duty. Who is on duty follows the machine's clock, and everyone who can sign in may read any item and any roster.
+
 ## Running it
     stet build
     export TOKENS=cora:example-token-for-cora,ann:example-token-for-ann,bob:example-token-for-bob

@@ -45,7 +45,7 @@ pub fn run(edit state: State, context: Context, command: Command) -> Text {
     }
   }
 
-  // **Rule 16.** An item counts as taken from a person exactly when it goes from their inbox to
+  // **Rule 8.** An item counts as taken from a person exactly when it goes from their inbox to
   // someone else, and that's remembered as long as the item is.
   claim if succeeds and (old state).is_valid() {
     every person: Name {
@@ -84,7 +84,7 @@ pub fn run(edit state: State, context: Context, command: Command) -> Text {
     }
   }
 
-  // **Rule 11.** A due time changes only by a DUE from the item's sender.
+  // **Rule 10.** A due time changes only by a DUE from the item's sender.
   claim every id: ItemId {
     if (old state).items.row(id) is some(was)
         and state.items.row(id) is some(item)
@@ -108,7 +108,7 @@ pub fn run(edit state: State, context: Context, command: Command) -> Text {
     }
   }
 
-  // **Rule 12.** An item for a role with a target begins neither late nor unable to become late.
+  // **Rule 11.** An item for a role with a target begins neither late nor unable to become late.
   claim every id: ItemId {
     if (old state).items.row(id) is none
         and state.items.row(id) is some(item)
@@ -120,7 +120,7 @@ pub fn run(edit state: State, context: Context, command: Command) -> Text {
     }
   }
 
-  // **Rule 13.** A target changes only by a coordinator's TARGET for its role, or goes with the
+  // **Rule 7.** A target changes only by a coordinator's TARGET for its role, or goes with the
   // role.
   claim every role: Name {
     if state.target_of(role) != (old state).target_of(role) {

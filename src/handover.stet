@@ -92,7 +92,7 @@ pub fn confirm(
       }
   }
 
-  // **Rule 16.** Each of them counts as taken from whoever had it in their inbox, and nobody else.
+  // **Rule 8.** Each of them counts as taken from whoever had it in their inbox, and nobody else.
   claim if succeeds and saved is some(list) {
     takings.are_recorded(old state, state, everyone, list.items, now)
   }

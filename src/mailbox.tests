@@ -280,7 +280,7 @@ test "a target doesn't stand in for a bad due time, or make a repeat new" {
   expect hospital.ask("wes", "SEND porter check ward-7") == "ERR duplicate 1"
 }
 
-// Only the sender changes a due time (rule 11).
+// Only the sender changes a due time (rule 10).
 test "setting, changing or removing a target leaves open items as they are" {
   (role, word, ending) = each(
     ("pharmacist", "5", " BY {at("09:15")}"),

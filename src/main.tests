@@ -243,7 +243,7 @@ const token_pieces: List<Text> = [
   "\u{7f}",
 ]
 
-// **Rule 14.** The padding takes a token to either side of the longest that fits in a line.
+// **Rule 4.** The padding takes a token to either side of the longest that fits in a line.
 test "whatever a token is, either LOGIN takes it or the server doesn't start" (
   picks: [u8; 2],
   padding: u8?,

@@ -179,7 +179,7 @@ pub data View {
 pub fn begin(state: State, person: Name, last_look: View?) -> View {
   claim result.is_fresh()
 
-  // **Rule 16.** WATCH neither begins with old takings, nor loses any that are yet to be told.
+  // **Rule 8.** WATCH neither begins with old takings, nor loses any that are yet to be told.
   claim every id: ItemId {
     result.taken.get(id)
       == if last_look is some(seen) { seen.taken.get(id) } else { state.takings.row((person, id)) }
@@ -285,7 +285,7 @@ pub fn catch_up(state: State, context: Context, announced: View) -> (View, List<
     }
   }
 
-  // **Rule 16.** A watcher is told of exactly the items that were taken from them since the last
+  // **Rule 8.** A watcher is told of exactly the items that were taken from them since the last
   // look, unless they've been forgotten.
   claim every id: ItemId {
     announces_taken(result.1, id)

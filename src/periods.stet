@@ -35,7 +35,7 @@ pub spec fn is_filed_under(shift: Shift, period: Period) -> Bool {
 
 // Returns the periods that a moment is in.
 pub fn around(now: Moment) -> List<Period> {
-  // **Rule 15.** No shift that matters today is missed by reading just these.
+  // **Rule 12.** No shift that matters today is missed by reading just these.
   claim every shift: Shift {
     if matters_today(shift, now) {
       any period in result { is_filed_under(shift, period) }

@@ -23,7 +23,7 @@ pub fn from_settings() -> Staff {
     fail settings.invalid("TOKENS", "has a name that isn't 1 to 40 of a-z, 0-9, '-', '.' and '_'")
   }
 
-  // **Rule 14.** Otherwise someone who can never sign in would count as cover.
+  // **Rule 4.** Otherwise someone who can never sign in would count as cover.
   if token_texts().find_where(token => not protocol.fits_in_login(token)) is some(at) {
     fail settings.invalid("TOKENS", "has a space or over 1,018 bytes in token number {at + 1}")
   }

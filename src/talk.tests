@@ -12,7 +12,7 @@ fn run_at(context: Context, line: Str) {
   _ = database.change(rules.no_caller(), (state, _) => commands.run(edit state, context, command))
 }
 
-// **Rule 15.** A watch is due once a save writes any row that its look read, so this finds a look
+// **Rule 12.** A watch is due once a save writes any row that its look read, so this finds a look
 // that reads a distant shift as well as one that's woken by it. A long shift counts as distant once
 // it's many times its own length away. Cora's watch only shows what she reads, since a real
 // coordinator's connection waits for any save.
