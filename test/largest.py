@@ -1,14 +1,11 @@
 #!/usr/bin/env python3
 """Fills the built server to each of its limits, and runs every command at that size."""
-import os
-import socket
-import subprocess
 import time
 from concurrent.futures import ThreadPoolExecutor
 
-PORT = int(os.environ["PORT"])
+from built import HOUR, Client, Server, stamp
+
 NOW = int(time.time())
-HOUR = 3600
 
 
 def name(prefix, number=0):
@@ -16,57 +13,18 @@ def name(prefix, number=0):
     return f"{prefix}-{number}-".ljust(40, "x")
 
 
-def stamp(offset):
-    return time.strftime("%Y-%m-%dT%H:%M:%SZ", time.gmtime(NOW + offset))
-
-
 CORA, ANN, BOB = name("cora"), name("ann"), name("bob")
 SENDERS = [name("sender", n) for n in range(50)]
-TOKENS = {person: os.urandom(16).hex() for person in [CORA, ANN, BOB] + SENDERS}
+STAFF = [CORA, ANN, BOB] + SENDERS
 ROLES = [name("role", n) for n in range(1000)]
 BUSY, ROOM, STOCK = ROLES[0], name("room"), name("stock")
 
 
-class Client:
-    def __init__(self, person):
-        self.socket = socket.create_connection(("127.0.0.1", PORT), timeout=120)
-        self.input = self.socket.makefile("r")
-        assert self.ask(f"LOGIN {TOKENS[person]}") == f"OK {person}"
-
-    def line(self):
-        return self.input.readline().rstrip("\n")
-
-    def ask(self, request):
-        self.socket.sendall(request.encode() + b"\n")
-        return self.line()
-
-    def listing(self, request):
-        began = time.monotonic()
-        head = self.ask(request).split()
-        assert head[:1] == ["OK"], (request, head)
-        lines = [self.line() for _ in range(int(head[1]))]
-        seconds = time.monotonic() - began
-        print(f"{request.split()[0]}: {len(lines)} lines in {seconds:.2f} s")
-        assert seconds < 3, "other clients wait while a listing is built"
-        return lines
-
-
-def start(leaver=None):
-    tokens = ",".join(f"{person}:{token}" for person, token in TOKENS.items() if person != leaver)
-    server = subprocess.Popen(
-        [os.environ["PROGRAM"], "--listen", f"127.0.0.1:{PORT}"],
-        env={**os.environ, "TOKENS": tokens, "COORDINATORS": CORA, "DATA": "data"},
-        stdout=subprocess.PIPE,
-    )
-    assert server.stdout.readline().startswith(b"listening")
-    return server
-
-
-def run_together(batches):
+def run_together(server, batches):
     """Sends each (person, requests) on a connection of its own. All have to succeed."""
 
     def run(batch):
-        client = Client(batch[0])
+        client = Client(server, batch[0])
         for request in batch[1]:
             reply = client.ask(request)
             assert reply.startswith("OK"), (request, reply)
@@ -78,33 +36,33 @@ def run_together(batches):
     print(f"{batches[0][1][0].split()[0]}: {count} in {time.monotonic() - began:.2f} s")
 
 
-def run_as(person, requests):
-    run_together([(person, requests[n::50]) for n in range(50)])
+def run_as(server, person, requests):
+    run_together(server, [(person, requests[n::50]) for n in range(50)])
 
 
 def future_shifts(role, person, count):
-    return [f"SHIFT {role} {person} {stamp(n * 2 * HOUR)} {stamp((n * 2 + 1) * HOUR)}" for n in range(1, count + 1)]
+    return [f"SHIFT {role} {person} {stamp(NOW + n * 2 * HOUR)} {stamp(NOW + (n * 2 + 1) * HOUR)}" for n in range(1, count + 1)]
 
 
-def fill():
-    cora = Client(CORA)
-    run_as(CORA, [f"ROLE {role}" for role in ROLES])
+def fill(server):
+    cora = Client(server, CORA)
+    run_as(server, CORA, [f"ROLE {role}" for role in ROLES])
     assert cora.ask("ROLE extra") == "ERR full"
-    run_as(CORA, [f"TARGET {role} 10080" for role in ROLES])
-    run_as(CORA, [f"CATALOG ADD room {ROOM}"] + [f"CATALOG ADD stock {name('stock', n)}" for n in range(19_999)])
+    run_as(server, CORA, [f"TARGET {role} 10080" for role in ROLES])
+    run_as(server, CORA, [f"CATALOG ADD room {ROOM}"] + [f"CATALOG ADD stock {name('stock', n)}" for n in range(19_999)])
     assert cora.ask("CATALOG ADD room extra") == "ERR full"
 
     # The slowest case is a role with all of the items, whose owner has all of its shifts.
-    assert cora.ask(f"SHIFT {BUSY} {ANN} {stamp(-HOUR)} {stamp(HOUR)}") == "OK 1"
-    assert cora.ask(f"SHIFT {ROLES[1]} {BOB} {stamp(-HOUR)} {stamp(HOUR)}") == "OK 2"
-    run_as(CORA, future_shifts(BUSY, ANN, 1_999))
+    assert cora.ask(f"SHIFT {BUSY} {ANN} {stamp(NOW - HOUR)} {stamp(NOW + HOUR)}") == "OK 1"
+    assert cora.ask(f"SHIFT {ROLES[1]} {BOB} {stamp(NOW - HOUR)} {stamp(NOW + HOUR)}") == "OK 2"
+    run_as(server, CORA, future_shifts(BUSY, ANN, 1_999))
     assert cora.ask(future_shifts(BUSY, BOB, 1)[0]) == "ERR full"
-    run_as(CORA, [shift for role in ROLES[1:] for shift in future_shifts(role, BOB, 49)][:47_999])
+    run_as(server, CORA, [shift for role in ROLES[1:] for shift in future_shifts(role, BOB, 49)][:47_999])
     assert cora.ask(future_shifts(ROLES[-1], ANN, 1)[0]) == "ERR full"
 
     sends = [f"SEND {BUSY} restock {ROOM} {9_999 - n} {STOCK} WITHIN {10_080 - n}" for n in range(200)]
     sends[0] = sends[0].removesuffix(" WITHIN 10080")  # The role's target gives it the same time.
-    run_together([(sender, sends) for sender in SENDERS])
+    run_together(server, [(sender, sends) for sender in SENDERS])
     assert cora.ask(sends[0]) == "ERR full"
 
 
@@ -114,14 +72,14 @@ def time_saves(sender, item):
     for _ in range(5):
         began = time.monotonic()
         for n in range(200):
-            assert sender.ask(f"DUE {item} {stamp(HOUR + n)}") == "OK"
+            assert sender.ask(f"DUE {item} {stamp(NOW + HOUR + n)}") == "OK"
         times.append(time.monotonic() - began)
     return min(times)
 
 
-def chase():
+def chase(server):
     """All 10,000 items are uncovered."""
-    cora, sender = Client(CORA), Client(SENDERS[0])
+    cora, sender = Client(server, CORA), Client(server, SENDERS[0])
     item = sender.listing("SENT")[0].split()[0]
     alone = time_saves(sender, item)
     chased = cora.listing("CHASE")
@@ -135,7 +93,7 @@ def chase():
 
     # The coordinator's own requests don't each wait for a look, or keep a notice from coming.
     due = int(time.time()) + 2
-    assert sender.ask(f"DUE {item} {stamp(due - NOW)}") == "OK"
+    assert sender.ask(f"DUE {item} {stamp(due)}") == "OK"
     answered = 0
     while (line := cora.ask("READ 0")) == "ERR no_such_item" and time.time() < due + 1:
         answered += 1
@@ -145,13 +103,13 @@ def chase():
     assert sender.ask(f"DUE {item} -") == "OK"
 
 
-def hand_over():
-    cora, ann, bob, watcher = Client(CORA), Client(ANN), Client(BOB), Client(BOB)
+def hand_over(server):
+    cora, ann, bob, watcher = Client(server, CORA), Client(server, ANN), Client(server, BOB), Client(server, BOB)
     assert len(cora.listing("ROLES")) == 1_000
     assert len(cora.listing("CATALOG")) == 20_000
     assert len(cora.listing(f"ROSTER {BUSY}")) == 2_000
     assert len(cora.listing("GAPS 8784")) == 50_998
-    assert len(Client(SENDERS[0]).listing("SENT")) == 200
+    assert len(Client(server, SENDERS[0]).listing("SENT")) == 200
     inbox = ann.listing("INBOX")
     assert len(inbox) == 10_000 and all(" BY " in line for line in inbox)
     assert cora.ask(f"TARGET {BUSY} 1") == "OK" and ann.listing("INBOX") == inbox
@@ -162,16 +120,16 @@ def hand_over():
     assert cora.ask(f"SWAP 1 {ANN} 2 {BOB}") == "OK"
     assert watcher.line() == f"* HANDOVER {BUSY} 10000"
     assert len(cora.listing("UNCOVERED")) == 10_000
-    chase()
+    chase(server)
     assert len(bob.listing(f"HANDOVER {BUSY}")) == 10_000
     assert len(bob.listing(f"CONFIRM {BUSY} 1")) == 10_000
     time.sleep(1)
     assert (line := watcher.ask("QUIT")) == "OK", f"the confirmed items brought a notice: {line}"
 
 
-def without_bob():
+def without_bob(server):
     """Bob has all of the items, and all but 2,000 of the shifts."""
-    cora = Client(CORA)
+    cora = Client(server, CORA)
     assert sum(not line.endswith(" -") for line in cora.listing("ROLES")) == 1
     assert len(cora.listing("GAPS 8784")) == 2_999
     assert len(cora.listing(f"ROSTER {BUSY}")) == 2_000
@@ -180,13 +138,13 @@ def without_bob():
     assert cora.ask(future_shifts(ROLES[-1], ANN, 1)[0]) == "ERR full"
 
 
-def take_over():
+def take_over(server):
     """Ann takes all of the items from Bob while he's on duty, and he takes them back."""
-    cora, ann, bob, watcher = Client(CORA), Client(ANN), Client(BOB), Client(BOB)
+    cora, ann, bob, watcher = Client(server, CORA), Client(server, ANN), Client(server, BOB), Client(server, BOB)
     assert watcher.ask("WATCH") == "OK"
     assert all(watcher.line().startswith("* ITEM ") for _ in range(10_000))
     assert cora.ask("CANCEL 3") == "OK"  # That makes room for another shift.
-    shift = cora.ask(f"SHIFT {BUSY} {ANN} {stamp(0)} {stamp(HOUR)}").split()[1]
+    shift = cora.ask(f"SHIFT {BUSY} {ANN} {stamp(NOW)} {stamp(NOW + HOUR)}").split()[1]
     assert len(ann.listing(f"HANDOVER {BUSY}")) == 10_000
     taken = ann.listing(f"CONFIRM {BUSY} 2")
     began = time.monotonic()
@@ -198,41 +156,33 @@ def take_over():
     assert len(bob.listing(f"HANDOVER {BUSY}")) == len(bob.listing(f"CONFIRM {BUSY} 3")) == 10_000
 
 
-def finish():
-    inbox = Client(BOB).listing("INBOX")
+def finish(server):
+    inbox = Client(server, BOB).listing("INBOX")
     assert len(inbox) == 10_000
-    watcher = Client(BOB)
+    watcher = Client(server, BOB)
     began = time.monotonic()
     assert watcher.ask("WATCH") == "OK"
     assert [watcher.line() for _ in inbox] == [f"* ITEM {line}" for line in inbox]
     print(f"WATCH: {len(inbox)} notices in {time.monotonic() - began:.2f} s")
     assert watcher.ask("QUIT") == "OK"
 
-    sender = Client(SENDERS[0])
+    sender = Client(server, SENDERS[0])
     unheard = {line.split()[0] for line in sender.listing("SENT")}
     assert sender.ask("WATCH") == "OK"
-    run_as(BOB, [f"COMPLETE {n}" for n in range(1, 10_001)])
+    run_as(server, BOB, [f"COMPLETE {n}" for n in range(1, 10_001)])
     while unheard:
         _, kind, item, _, status, *_ = sender.line().split()
         assert (kind, status) == ("SENT", "completed")
         unheard.remove(item)
-    assert Client(BOB).listing("INBOX") == []
+    assert Client(server, BOB).listing("INBOX") == []
 
 
-server = start()
-try:
-    fill()
-    hand_over()
-    server.kill()
-    server.wait()
-    server = start(leaver=BOB)
-    without_bob()
-    server.kill()
-    server.wait()
-    server = start()
-    take_over()
-    finish()
-    server.terminate()
-    assert server.wait(30) == 0
-finally:
-    server.kill()
+with Server(STAFF, [CORA]) as server:
+    fill(server)
+    hand_over(server)
+with Server([person for person in STAFF if person != BOB], [CORA]) as server:
+    without_bob(server)
+with Server(STAFF, [CORA]) as server:
+    take_over(server)
+    finish(server)
+    assert server.stop() == 0

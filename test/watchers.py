@@ -1,24 +1,16 @@
 #!/usr/bin/env python3
 """Times the built server with a long roster, while hundreds of people are watching."""
 import asyncio
-import os
 import sys
 import time
 
-PORT = int(os.environ["PORT"])
-SHIFT = 8 * 3600
+from built import HOUR, Server, stamp
+
+SHIFT = 8 * HOUR
 ROLES = [f"r{n}" for n in range(40)]
 
 
-def token(person):
-    return f"0123456789abcdef-{person}"
-
-
-def stamp(seconds):
-    return time.strftime("%Y-%m-%dT%H:%M:%SZ", time.gmtime(seconds))
-
-
-class Client:
+class AsyncClient:
     """A connection that reads all that it's sent, and notes when each notice came."""
 
     def __init__(self, reader, writer):
@@ -42,43 +34,33 @@ class Client:
         return reply.split()
 
 
-class Hospital:
+class Hospital(Server):
+    """A server with these people, its coordinators and Dee, whose clients all run at once."""
+
     def __init__(self, folder, people, coordinators=("cora",)):
-        self.folder, self.coordinators, self.clients = folder, coordinators, []
-        self.people = [*people, *coordinators, "dee"]
+        super().__init__([*people, *coordinators, "dee"], coordinators, folder)
+        self.clients = []
 
-    async def __aenter__(self):
-        tokens = ",".join(f"{person}:{token(person)}" for person in self.people)
-        self.server = await asyncio.create_subprocess_exec(
-            *[os.environ["PROGRAM"], "--listen", f"127.0.0.1:{PORT}"],
-            env={**os.environ, "TOKENS": tokens, "COORDINATORS": ",".join(self.coordinators), "DATA": self.folder},
-            stdout=asyncio.subprocess.PIPE,
-        )
-        assert (await self.server.stdout.readline()).startswith(b"listening")
-        return self
-
-    async def __aexit__(self, *_):
+    def __exit__(self, *_):
         for client in self.clients:
             client.reading.cancel()
             client.writer.close()
-        self.server.kill()
-        await self.server.wait()
+        super().__exit__()
 
-    async def sign_in(self, person):
-        client = Client(*await asyncio.open_connection("127.0.0.1", PORT))
+    async def connect(self, person):
+        client = AsyncClient(*await asyncio.open_connection(sock=self.sign_in(person)))
         self.clients.append(client)
-        await client.ask(f"LOGIN {token(person)}")
         return client
 
     async def set_up(self, rosters):
         """Takes a list of SHIFT requests for each role."""
-        cora = await self.sign_in("cora")
+        cora = await self.connect("cora")
         await cora.ask("CATALOG ADD room ward-7", "CATALOG ADD stock saline", *[f"ROLE {role}" for role in ROLES])
-        await asyncio.gather(*[(await self.sign_in("cora")).ask(*roster) for roster in rosters])
+        await asyncio.gather(*[(await self.connect("cora")).ask(*roster) for roster in rosters])
         return cora
 
     async def watch(self, people):
-        watchers = {person: await self.sign_in(person) for person in people}
+        watchers = {person: await self.connect(person) for person in people}
         for watcher in watchers.values():
             await watcher.ask("WATCH", "TARGETS")
         return watchers
@@ -91,8 +73,8 @@ def check(what, seconds, limit):
 
 async def rotating_staff():
     """Each of 199 watchers works in every role, over a year."""
-    people, first = [f"w{n}" for n in range(199)], int(time.time()) - 3600
-    async with Hospital("rotating", people) as hospital:
+    people, first = [f"w{n}" for n in range(199)], int(time.time()) - HOUR
+    with Hospital("rotating", people) as hospital:
         await hospital.set_up(
             [
                 f"SHIFT {role} {people[(i + 40 * j) % 199]} {stamp(first + j * SHIFT)} {stamp(first + (j + 1) * SHIFT)}"
@@ -100,8 +82,8 @@ async def rotating_staff():
             ]
             for i, role in enumerate(ROLES)
         )
-        watchers, dee = await hospital.watch(people), await hospital.sign_in("dee")
-        phones = {person: await hospital.sign_in(person) for person in people[:40]}
+        watchers, dee = await hospital.watch(people), await hospital.connect("dee")
+        phones = {person: await hospital.connect(person) for person in people[:40]}
 
         began = time.time()
         for n in range(200):
@@ -130,11 +112,11 @@ async def shift_change(shifts_per_role, sender_count=300, coordinator_count=1):
         start, end = start or origin + (j - 1) * SHIFT, end or origin + j * SHIFT
         return f"SHIFT {ROLES[i]} {pairs[i][j % 2]} {stamp(start)} {stamp(end)}"
 
-    async with Hospital(f"change-{shifts_per_role}-{sender_count}", people, coordinators) as hospital:
+    with Hospital(f"change-{shifts_per_role}-{sender_count}", people, coordinators) as hospital:
         # The first two shifts come last, so that the change is soon however long the rest took.
         await hospital.set_up([shift(i, j) for j in range(2, shifts_per_role)] for i in range(40))
-        clerk, dee = await hospital.sign_in("cora"), await hospital.sign_in("dee")
-        phones = [await hospital.sign_in(sender) for sender in senders]
+        clerk, dee = await hospital.connect("cora"), await hospital.connect("dee")
+        phones = [await hospital.connect(sender) for sender in senders]
         change = int(time.time()) + 9
         await clerk.ask(*[shift(i, 0, end=change) for i in range(40)], *[shift(i, 1, start=change) for i in range(40)])
         sends = [[f"SEND {ROLES[(i + j) % 40]} bring ward-7 {j + 1} saline" for j in range(5)] for i in range(sender_count)]
