@@ -72,6 +72,10 @@ class Client:
         return self.line()
 
     def listing(self, request):
+        return self.head_and_listing(request)[1]
+
+    def head_and_listing(self, request):
+        """Returns the words of the reply's first line, and the lines that follow it."""
         began = time.monotonic()
         head = self.ask(request).split()
         assert head[:1] == ["OK"], (request, head)
@@ -79,4 +83,4 @@ class Client:
         seconds = time.monotonic() - began
         print(f"{request.split()[0]}: {len(lines)} lines in {seconds:.2f} s")
         assert seconds < 3, "other clients wait while a listing is built"
-        return lines
+        return head, lines

@@ -44,7 +44,26 @@ def future_shifts(role, person, count):
     return [f"SHIFT {role} {person} {stamp(NOW + n * 2 * HOUR)} {stamp(NOW + (n * 2 + 1) * HOUR)}" for n in range(1, count + 1)]
 
 
+def shift_ids(client, role):
+    """Returns the role's shifts, in the order that they begin."""
+    return [line.split()[0] for line in client.listing(f"ROSTER {role}")]
+
+
+lists_shown = []
+
+
+def confirm_all(holder):
+    """Has the busy role's holder take over all of the items, and returns their lines."""
+    (_, _, number), shown = holder.head_and_listing(f"HANDOVER {BUSY}")
+    lists_shown.append(number)
+    assert int(number) == len(lists_shown), "lists are numbered in turn, even across a crash"
+    taken = holder.listing(f"CONFIRM {BUSY} {number}")
+    assert len(shown) == len(taken) == 10_000
+    return taken
+
+
 def fill(server):
+    """Reaches every limit. Ann ends up with all of the items, and Bob is on duty in another role."""
     cora = Client(server, CORA)
     run_as(server, CORA, [f"ROLE {role}" for role in ROLES])
     assert cora.ask("ROLE extra") == "ERR full"
@@ -104,11 +123,12 @@ def chase(server):
 
 
 def hand_over(server):
+    """Ann and Bob swap the shifts that they're working, and he takes over all of her items."""
     cora, ann, bob, watcher = Client(server, CORA), Client(server, ANN), Client(server, BOB), Client(server, BOB)
     assert len(cora.listing("ROLES")) == 1_000
     assert len(cora.listing("CATALOG")) == 20_000
     assert len(cora.listing(f"ROSTER {BUSY}")) == 2_000
-    assert len(cora.listing("GAPS 8784")) == 50_998
+    assert len(cora.listing("GAPS 8784")) == 50_000 + 1_000 - 2  # after each shift, and now in each unstaffed role
     assert len(Client(server, SENDERS[0]).listing("SENT")) == 200
     inbox = ann.listing("INBOX")
     assert len(inbox) == 10_000 and all(" BY " in line for line in inbox)
@@ -117,12 +137,12 @@ def hand_over(server):
     assert cora.listing("UNCOVERED") == []
 
     assert watcher.ask("WATCH") == "OK"
-    assert cora.ask(f"SWAP 1 {ANN} 2 {BOB}") == "OK"
+    anns_shift, bobs_shift = shift_ids(cora, BUSY)[0], shift_ids(cora, ROLES[1])[0]
+    assert cora.ask(f"SWAP {anns_shift} {ANN} {bobs_shift} {BOB}") == "OK"
     assert watcher.line() == f"* HANDOVER {BUSY} 10000"
     assert len(cora.listing("UNCOVERED")) == 10_000
     chase(server)
-    assert len(bob.listing(f"HANDOVER {BUSY}")) == 10_000
-    assert len(bob.listing(f"CONFIRM {BUSY} 1")) == 10_000
+    confirm_all(bob)
     time.sleep(1)
     assert (line := watcher.ask("QUIT")) == "OK", f"the confirmed items brought a notice: {line}"
 
@@ -131,7 +151,7 @@ def without_bob(server):
     """Bob has all of the items, and all but 2,000 of the shifts."""
     cora = Client(server, CORA)
     assert sum(not line.endswith(" -") for line in cora.listing("ROLES")) == 1
-    assert len(cora.listing("GAPS 8784")) == 2_999
+    assert len(cora.listing("GAPS 8784")) == 2_000 + 999  # around Ann's shifts, and one in each other role
     assert len(cora.listing(f"ROSTER {BUSY}")) == 2_000
     assert len(cora.listing("UNCOVERED")) == 10_000
     assert len(cora.listing("CHASE")) == 10_000
@@ -143,22 +163,23 @@ def take_over(server):
     cora, ann, bob, watcher = Client(server, CORA), Client(server, ANN), Client(server, BOB), Client(server, BOB)
     assert watcher.ask("WATCH") == "OK"
     assert all(watcher.line().startswith("* ITEM ") for _ in range(10_000))
-    assert cora.ask("CANCEL 3") == "OK"  # That makes room for another shift.
+    assert cora.ask(f"CANCEL {shift_ids(cora, BUSY)[-1]}") == "OK"  # That makes room for another shift.
     shift = cora.ask(f"SHIFT {BUSY} {ANN} {stamp(NOW)} {stamp(NOW + HOUR)}").split()[1]
-    assert len(ann.listing(f"HANDOVER {BUSY}")) == 10_000
-    taken = ann.listing(f"CONFIRM {BUSY} 2")
+    taken = confirm_all(ann)
     began = time.monotonic()
     assert [watcher.line() for _ in range(10_000)] == [f"* TAKEN {line}" for line in taken]
     print(f"TAKEN: {len(taken)} notices in {time.monotonic() - began:.2f} s")
     assert time.monotonic() - began < 1
 
     assert cora.ask(f"CANCEL {shift}") == "OK"
-    assert len(bob.listing(f"HANDOVER {BUSY}")) == len(bob.listing(f"CONFIRM {BUSY} 3")) == 10_000
+    confirm_all(bob)
 
 
 def finish(server):
+    """Bob completes all of the items, while one of their senders watches."""
     inbox = Client(server, BOB).listing("INBOX")
-    assert len(inbox) == 10_000
+    items = sorted(int(line.split()[0]) for line in inbox)
+    assert items == list(range(1, 10_001))
     watcher = Client(server, BOB)
     began = time.monotonic()
     assert watcher.ask("WATCH") == "OK"
@@ -169,7 +190,7 @@ def finish(server):
     sender = Client(server, SENDERS[0])
     unheard = {line.split()[0] for line in sender.listing("SENT")}
     assert sender.ask("WATCH") == "OK"
-    run_as(server, BOB, [f"COMPLETE {n}" for n in range(1, 10_001)])
+    run_as(server, BOB, [f"COMPLETE {item}" for item in items])
     while unheard:
         _, kind, item, _, status, *_ = sender.line().split()
         assert (kind, status) == ("SENT", "completed")
