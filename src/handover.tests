@@ -3,8 +3,8 @@ import ./harness { Hospital, with_shifts }
 // Ann has accepted item 1 and been offered item 2. Bob's shift has begun, and hers hasn't ended.
 fn at_shift_change() -> Hospital {
   var hospital = with_shifts([("ann", "08:00", "16:00"), ("bob", "15:30", "23:00")])
-  expect hospital.ask("wes", "SEND pharmacist check ward-7") == "OK 1 ann"
-  expect hospital.ask("wes", "SEND pharmacist restock ward-7 5 saline") == "OK 2 ann"
+  expect hospital.ask("dee", "SEND pharmacist check ward-7") == "OK 1 ann"
+  expect hospital.ask("dee", "SEND pharmacist restock ward-7 5 saline") == "OK 2 ann"
   expect hospital.ask("ann", "ACCEPT 1") == "OK"
   hospital.set_clock("15:30")
   hospital
@@ -28,7 +28,7 @@ test "the outgoing person stays responsible until the incoming one confirms" {
 test "an item that arrives after the list was built is offered separately" {
   var hospital = at_shift_change()
   expect first_line(hospital.ask("bob", "HANDOVER pharmacist")) == "OK 2 1"
-  expect hospital.ask("wes", "SEND pharmacist bring ward-7 1 pump") == "OK 3 bob"
+  expect hospital.ask("dee", "SEND pharmacist bring ward-7 1 pump") == "OK 3 bob"
   expect hospital.list("bob", "CONFIRM pharmacist 1") == ["1 accepted bob", "2 accepted bob"]
   expect hospital.list("bob", "INBOX") == ["1 accepted bob", "2 accepted bob", "3 offered bob"]
 }
@@ -39,13 +39,13 @@ test "a later arrival that went to someone else needs a list of its own" {
   relief = "SHIFT pharmacist cy {harness.at("15:35")} {harness.at("15:40")}"
   expect hospital.ask("cora", relief) == "OK 3"
   hospital.set_clock("15:35")
-  expect hospital.ask("wes", "SEND pharmacist bring ward-7 1 pump") == "OK 3 cy"
+  expect hospital.ask("dee", "SEND pharmacist bring ward-7 1 pump") == "OK 3 cy"
   expect hospital.ask("bob", "CONFIRM pharmacist 1") == "ERR not_holder"
   expect hospital.ask("cy", "CONFIRM pharmacist 1") == "ERR stale_list"
 
   hospital.set_clock("15:40")
   expect hospital.list("bob", "CONFIRM pharmacist 1") == ["1 accepted bob", "2 accepted bob"]
-  expect hospital.list("wes", "UNCOVERED") == ["3 uncovered -"]
+  expect hospital.list("dee", "UNCOVERED") == ["3 uncovered -"]
   expect hospital.list("bob", "HANDOVER pharmacist") == ["3 uncovered -"]
   expect hospital.list("bob", "CONFIRM pharmacist 2") == ["3 accepted bob"]
 }
@@ -55,7 +55,7 @@ test "an item that's completed during the handover isn't brought back" {
   expect first_line(hospital.ask("bob", "HANDOVER pharmacist")) == "OK 2 1"
   expect hospital.ask("ann", "COMPLETE 1") == "OK"
   expect hospital.list("bob", "CONFIRM pharmacist 1") == ["2 accepted bob"]
-  expect hospital.list("wes", "READ 1") == ["1 completed ann"]
+  expect hospital.list("dee", "READ 1") == ["1 completed ann"]
 }
 
 test "a list keeps its number until it changes" {
@@ -71,22 +71,22 @@ test "a list keeps its number until it changes" {
 
 test "items are uncovered through a gap, until the next holder confirms them" {
   var hospital = with_shifts([("ann", "08:00", "16:00"), ("bob", "18:00", "23:00")])
-  expect hospital.ask("wes", "SEND pharmacist check ward-7") == "OK 1 ann"
+  expect hospital.ask("dee", "SEND pharmacist check ward-7") == "OK 1 ann"
   hospital.set_clock("17:00")
-  expect hospital.ask("wes", "SEND pharmacist clean ward-7") == "OK 2 -"
-  expect hospital.ask("wes", "SEND porter clean ward-7") == "OK 3 -"
+  expect hospital.ask("dee", "SEND pharmacist clean ward-7") == "OK 2 -"
+  expect hospital.ask("dee", "SEND porter clean ward-7") == "OK 3 -"
   expect hospital.ask("bob", "HANDOVER pharmacist") == "ERR not_holder"
 
   hospital.set_clock("18:00")
   expect hospital.list("bob", "HANDOVER pharmacist") == ["1 uncovered -", "2 uncovered -"]
-  expect hospital.list("wes", "UNCOVERED").size == 3
+  expect hospital.list("dee", "UNCOVERED").size == 3
   expect hospital.list("bob", "CONFIRM pharmacist 1") == ["1 accepted bob", "2 accepted bob"]
-  expect hospital.list("wes", "UNCOVERED") == ["3 uncovered -"]
+  expect hospital.list("dee", "UNCOVERED") == ["3 uncovered -"]
 }
 
 test "someone who works on into another shift keeps their items" {
   var hospital = with_shifts([("ann", "08:00", "16:00"), ("ann", "16:00", "23:00")])
-  expect hospital.ask("wes", "SEND pharmacist check ward-7") == "OK 1 ann"
+  expect hospital.ask("dee", "SEND pharmacist check ward-7") == "OK 1 ann"
   hospital.set_clock("16:00")
   expect hospital.list("ann", "HANDOVER pharmacist") == []
   expect hospital.list("ann", "INBOX") == ["1 offered ann"]
@@ -94,13 +94,13 @@ test "someone who works on into another shift keeps their items" {
 
 test "an item that nobody took over goes back to its last person, with no handover" {
   var hospital = with_shifts([("ann", "08:00", "12:00"), ("ann", "20:00", "23:00")])
-  expect hospital.ask("wes", "SEND pharmacist check ward-7") == "OK 1 ann"
+  expect hospital.ask("dee", "SEND pharmacist check ward-7") == "OK 1 ann"
   expect hospital.ask("ann", "ACCEPT 1") == "OK"
   hospital.set_clock("12:00")
-  expect hospital.list("wes", "UNCOVERED") == ["1 uncovered -"]
+  expect hospital.list("dee", "UNCOVERED") == ["1 uncovered -"]
 
   hospital.set_clock("20:00")
-  expect hospital.list("wes", "UNCOVERED") == []
+  expect hospital.list("dee", "UNCOVERED") == []
   expect hospital.list("ann", "HANDOVER pharmacist") == []
   expect hospital.list("ann", "INBOX") == ["1 accepted ann"]
 }
@@ -118,7 +118,7 @@ test "only the holder gets a list, and there has to be one to confirm" {
 test "a new due time makes no list stale, and goes over with its item" {
   var hospital = at_shift_change()
   expect first_line(hospital.ask("bob", "HANDOVER pharmacist")) == "OK 2 1"
-  expect hospital.ask("wes", "DUE 2 {harness.at("17:00")}") == "OK"
+  expect hospital.ask("dee", "DUE 2 {harness.at("17:00")}") == "OK"
   if each(false, true) {
     expect first_line(hospital.ask("bob", "HANDOVER pharmacist")) == "OK 2 1"
   }

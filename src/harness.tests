@@ -9,7 +9,7 @@ import ./state { State }
 // Cora is the coordinator.
 pub data Hospital {
   state: State = State {},
-  everyone: Everyone = Frozen.of(Set.of<Text>(["cora", "ann", "bob", "cy", "wes"])),
+  everyone: Everyone = Frozen.of(Set.of<Text>(["cora", "ann", "bob", "cy", "dee"])),
   now: Moment = moment("08:00"),
 }
 

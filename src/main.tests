@@ -8,26 +8,25 @@ import ./model
 
 with scenarios
 
-const people: List<Text> = ["cora", "ann", "bob", "cy", "wes"]
+// Cora is the coordinator, and Dee sends most of the items.
+const all_staff: List<Text> = ["cora", "ann", "bob", "cy", "dee"]
 
 fn token_of(person: Str) -> Text { "0123456789abcdef-{person}" }
 
-fn tokens_setting(staff: [Text]) -> Text {
-  "TOKENS=" + staff.map(person => "{person}:{token_of(person)}").join(",")
+fn tokens_setting(people: [Text]) -> Text {
+  "TOKENS=" + people.map(person => "{person}:{token_of(person)}").join(",")
 }
 
-fn with_server(scenario: fn()) { with_staff(people, scenario) }
+fn server_settings() -> List<Text> {
+  ["--listen", "127.0.0.1:8090", tokens_setting(all_staff), "COORDINATORS=cora"]
+}
 
-// Each person has a connection under their own name, and has signed in. Cora is the coordinator.
-fn with_staff(staff: [Text], scenario: fn()) {
-  scenarios.run(
-    main,
-    settings: ["--listen", "127.0.0.1:8090", tokens_setting(staff), "COORDINATORS=cora"],
-    () => {
-      for person in staff { sign_in(person) }
-      scenario()
-    },
-  )
+// Starts a server with no data. Each of the staff signs in, on a connection under their own name.
+fn with_server(scenario: fn()) {
+  scenarios.run(main, settings: server_settings(), () => {
+    for person in all_staff { sign_in(person) }
+    scenario()
+  })
 }
 
 fn sign_in(person: Str) {
@@ -40,10 +39,10 @@ fn reconnect(person: Str) {
 }
 
 // Restarts the server with just these people in TOKENS, and signs them in.
-fn restart_with(staff: [Text]) {
+fn restart_with(people: [Text]) {
   send_sigterm()
-  start([tokens_setting(staff)])
-  for person in staff { reconnect(person) }
+  start([tokens_setting(people)])
+  for person in people { reconnect(person) }
 }
 
 // Sends a request on the named connection, which stays open. Returns the reply, which is empty if
@@ -322,12 +321,12 @@ test "QUIT closes the connection" {
 
 test "a watcher is told once of each item that's offered to them" {
   with_porter(() => {
-    expect send("wes", "SEND porter clean ward-7") == "OK 1 ann"
-    expect without_times(send("ann", "WATCH")) == "OK\n* ITEM 1 porter offered ann wes clean ward-7"
+    expect send("dee", "SEND porter clean ward-7") == "OK 1 ann"
+    expect without_times(send("ann", "WATCH")) == "OK\n* ITEM 1 porter offered ann dee clean ward-7"
     expect send("bob", "WATCH") == "OK"
 
-    expect send("wes", "SEND porter check ward-7") == "OK 2 ann"
-    expect receive("ann") == "* ITEM 2 porter offered ann wes check ward-7"
+    expect send("dee", "SEND porter check ward-7") == "OK 2 ann"
+    expect receive("ann") == "* ITEM 2 porter offered ann dee check ward-7"
     expect send("ann", "ACCEPT 1") == "OK"
     expect receive("ann", 3m) == "" and receive("bob") == ""
   })
@@ -352,20 +351,20 @@ test "an item is announced again when its due time changes, but not for a repeat
 
 test "the incoming person is told of the handover when their shift begins" {
   with_porter(() => {
-    expect send("wes", "SEND porter clean ward-7") == "OK 1 ann"
+    expect send("dee", "SEND porter clean ward-7") == "OK 1 ann"
     expect send("bob", "WATCH") == "OK"
     add_shift("bob", 30s, 8h)
     expect receive("bob", 28s) == ""
     expect receive("bob", 3s) == "* HANDOVER porter 1"
     expect without_times(send("bob", "HANDOVER porter"))
-      == "OK 1 1\n1 porter offered ann wes clean ward-7"
+      == "OK 1 1\n1 porter offered ann dee clean ward-7"
   })
 }
 
 test "a watcher hears of a handover that comes from a swap, or from setting the clock" {
   with_porter(() => {
     add_shift("bob", 5h, 8h)
-    expect send("wes", "SEND porter clean ward-7") == "OK 1 ann"
+    expect send("dee", "SEND porter clean ward-7") == "OK 1 ann"
     expect send("bob", "WATCH") == "OK"
     if each(true, false) {
       expect send("cora", "SWAP 1 ann 2 bob") == "OK"
@@ -381,8 +380,8 @@ test "when the clock is set back a little, commands and queries agree on who is 
   with_porter(() => {
     add_shift("bob", -10s, 8h)
     scenarios.move_clock(-50s)
-    expect send("wes", "ROLES") == "OK 1\nporter ann"
-    expect send("wes", "SEND porter clean ward-7") == "OK 1 ann"
+    expect send("dee", "ROLES") == "OK 1\nporter ann"
+    expect send("dee", "SEND porter clean ward-7") == "OK 1 ann"
     expect statuses() == ["offered ann"]
     expect send("bob", "HANDOVER porter") == "ERR not_holder"
   })
@@ -392,8 +391,8 @@ test "a watcher that has sent half of a line is still told of a new item" {
   with_porter(() => {
     expect send("ann", "WATCH") == "OK"
     expect write_bytes("ann", "ROL", 1s).bytes() == ""
-    expect send("wes", "SEND porter clean ward-7") == "OK 1 ann"
-    expect receive("ann") == "* ITEM 1 porter offered ann wes clean ward-7"
+    expect send("dee", "SEND porter clean ward-7") == "OK 1 ann"
+    expect receive("ann") == "* ITEM 1 porter offered ann dee clean ward-7"
     expect send("ann", "ES") == "OK 1\nporter ann"
   })
 }
@@ -403,7 +402,7 @@ test "wherever a watcher's input pauses, it gets its replies, and the news of a 
   input = "WATCH\nREAD 9\r\nQUIT\r\n"
   pause_at = each("WATCH\n".size..input.size)
   with_porter(() => {
-    expect send("wes", "SEND porter clean ward-7") == "OK 1 ann"
+    expect send("dee", "SEND porter clean ward-7") == "OK 1 ann"
     add_shift("bob", 10s, 8h)
     (first, rest) = (input[..pause_at], input[pause_at..])
     replies = ["OK\n", "ERR no_such_item\n", "OK\n"]
@@ -411,8 +410,8 @@ test "wherever a watcher's input pauses, it gets its replies, and the news of a 
     expect write_bytes("bob", first, 1s).bytes() == replies[..answered].join("")
 
     expect receive("bob", 11s) == "* HANDOVER porter 1"
-    expect send("wes", "SEND porter check ward-7") == "OK 2 bob"
-    expect receive("bob") == "* ITEM 2 porter offered bob wes check ward-7"
+    expect send("dee", "SEND porter check ward-7") == "OK 2 bob"
+    expect receive("bob") == "* ITEM 2 porter offered bob dee check ward-7"
     expect write_bytes("bob", rest, 1s).bytes() == replies[answered..].join("")
   })
 }
@@ -477,7 +476,7 @@ test "on a random history, each watcher is told at once of just what the model s
   with_server(() => {
     set_clock(model.moment_of(0))
     for request in harness.setup { expect send("cora", request) == "OK" }
-    for person in people { expect start_pager(person) == "" }
+    for person in all_staff { expect start_pager(person) == "" }
 
     var hour = model.moment_of(0)
     for step in history {
@@ -513,9 +512,9 @@ test "on a random history, each watcher is told at once of just what the model s
 
 // ## Leavers
 
-// Starts at 08:00, with Cora, Ann, Bob and Dee. Each shift is a pharmacist's name and hours.
+// Starts at 08:00. Each shift is a pharmacist's name and hours.
 fn with_pharmacists(shifts: [(Str, Str, Str)], scenario: fn()) {
-  with_staff(["cora", "ann", "bob", "dee"], () => {
+  with_server(() => {
     set_clock(harness.moment("08:00"))
     for request in ["ROLE pharmacist", "CATALOG ADD room ward-7"] {
       expect send("cora", request) == "OK"
@@ -572,7 +571,7 @@ test "a leaver's shift is a gap until they're put back, and then their items are
     expect send_at("10:00", "dee", "GAPS 6") == "OK 1\npharmacist {at("10:00")} {at("16:00")}"
     expect send("dee", "SEND pharmacist clean ward-7") == "OK 2 -"
 
-    restart_with(["cora", "ann", "bob", "dee"])
+    restart_with(all_staff)
     expect send_at("10:00", "dee", "GAPS 6") == "OK 0"
     expect harness.summaries(send("ann", "INBOX")) == ["1 accepted ann"]
     expect harness.summaries(send("dee", "UNCOVERED")) == ["2 uncovered -"]
@@ -673,21 +672,20 @@ test "items don't come back to a watcher who works straight on into another shif
 
 // ## Due times and chasing
 
-const watchers: List<Text> = ["cora", "ann", "bob", "dee"]
 const two_shifts: [(Str, Str, Str)] = [("ann", "08:00", "16:00"), ("bob", "16:00", "23:00")]
 
 // Ann works until 16:00 and then Bob does. Everyone has a pager, which watches from 08:00.
 fn with_pagers(scenario: fn()) {
   with_pharmacists(two_shifts, () => {
-    for person in watchers { expect start_pager(person) == "" }
+    for person in all_staff { expect start_pager(person) == "" }
     scenario()
   })
 }
 
 // Checks that these notices reach these people's pagers within a second, and that no others do.
 fn expect_notices(expected: [(Str, Str)]) {
-  heard = tasks.map(watchers, person => write_bytes("{person}-pager", "", 1s).bytes().utf8_lossy())
-  for index, person in watchers {
+  heard = tasks.map(all_staff, person => write_bytes("{person}-pager", "", 1s).bytes().utf8_lossy())
+  for index, person in all_staff {
     own = expected.filter(((to, _)) => to.words().has(person))
     expect heard[index] == own.map(((_, notice)) => "{notice}\n").join("")
   }
@@ -696,7 +694,7 @@ fn expect_notices(expected: [(Str, Str)]) {
 // Reaches a time of day, and checks that nobody is told anything in the seconds before it.
 fn reach_quietly(clock: Str) {
   set_clock(harness.moment(clock) - 2s)
-  for person in watchers { expect wake("{person}-pager") == "" }
+  for person in all_staff { expect wake("{person}-pager") == "" }
   expect_notices([])
   scenarios.wait(harness.moment(clock) - Moment.from_ms(checkpoint().at))
 }
@@ -707,20 +705,20 @@ test "a sender follows an item that goes unanswered, is accepted, is late and is
     expect send_at("09:00", "dee", "SEND pharmacist check ward-7 WITHIN 20") == "OK 1 ann"
     expect_notices([("ann", "* ITEM 1 pharmacist offered {rest}")])
     set_clock(harness.moment("09:10") - 1s)
-    for person in watchers { expect send(person, "CHASE") == "OK 0" }
+    for person in all_staff { expect send(person, "CHASE") == "OK 0" }
     reach_quietly("09:10")
     expect_notices([("ann cora dee", "* CHASE unanswered 1 pharmacist offered {rest}")])
     expect send("bob", "CHASE") == "OK 0"
 
     for _ in 0..2 { expect send_at("09:12", "ann", "ACCEPT 1") == "OK" }
     expect_notices([("dee", "* SENT 1 pharmacist accepted {rest}")])
-    for person in watchers { expect send(person, "CHASE") == "OK 0" }
+    for person in all_staff { expect send(person, "CHASE") == "OK 0" }
     reach_quietly("09:20")
     expect_notices([("ann cora dee", "* CHASE late 1 pharmacist accepted {rest}")])
 
     expect send_at("09:25", "ann", "COMPLETE 1") == "OK"
     expect_notices([("dee", "* SENT 1 pharmacist completed {rest}")])
-    for person in watchers { expect send(person, "CHASE") == "OK 0" }
+    for person in all_staff { expect send(person, "CHASE") == "OK 0" }
     expect send("dee", "DUE 1 {at("10:00")}") == "ERR already_completed"
   })
 }
@@ -824,18 +822,18 @@ test "with many items open, watchers are told of saves that race with their look
   with_porter(() => {
     for request in ["ROLE cook", "CATALOG ADD stock soap"] { expect send("cora", request) == "OK" }
     batch = List.filled_by(101, index => "SEND porter bring ward-7 {index + 1} soap").join("\n")
-    expect read_lines("wes", "{batch}\n", 101).count(reply => reply.starts_with("OK ")) == 101
-    for person in ["cora", "wes"] { expect start_pager(person) == "" }
+    expect read_lines("dee", "{batch}\n", 101).count(reply => reply.starts_with("OK ")) == 101
+    for person in ["cora", "dee"] { expect start_pager(person) == "" }
 
-    requests = [("ann", "ACCEPT 7"), ("wes", "SEND cook clean ward-7"), ("cora-pager", "READ 0")]
+    requests = [("ann", "ACCEPT 7"), ("dee", "SEND cook clean ward-7"), ("cora-pager", "READ 0")]
     replies =
       simulate(only: [], () => tasks.map(requests, ((device, request)) => send(device, request)))
     expect replies[..2] == ["OK", "OK 102 -"]
-    chase = "* CHASE uncovered 102 cook uncovered - wes clean ward-7"
+    chase = "* CHASE uncovered 102 cook uncovered - dee clean ward-7"
     heard = "{without_times(replies[2])}\n{receive("cora-pager")}"
     expect heard.lines().sorted() == [chase, "ERR no_such_item"]
-    expect receive("wes-pager").lines().sorted()
-      == [chase, "* SENT 7 porter accepted ann wes bring ward-7 7 soap"]
+    expect receive("dee-pager").lines().sorted()
+      == [chase, "* SENT 7 porter accepted ann dee bring ward-7 7 soap"]
 
     send_sigterm()
     expect receive("cora-pager") == "BYE shutting_down"
@@ -849,7 +847,7 @@ test "an item that was saved before there were due times is chased, and can be g
   scenarios.run(main, autostart: false, () => {
     for (name, bytes) in old_data { scenarios.write_file("data/{name}", bytes) }
     set_clock(harness.moment("09:20"))
-    start(["--listen", "127.0.0.1:8090", tokens_setting(watchers), "COORDINATORS=cora"])
+    start(server_settings())
     sign_in("dee")
     line = "1 pharmacist offered ann dee {at("09:00")} check ward-7"
     expect send("dee", "CHASE") == "OK 1\nunanswered {line}"
@@ -900,7 +898,7 @@ test "a TARGET is refused for its arguments, then its caller, then its role, and
 test "an item that's due by its role's target is announced and chased like any other" {
   with_two_roles(() => {
     expect send("cora", "TARGET porter 20") == "OK"
-    for person in watchers { expect start_pager(person) == "" }
+    for person in all_staff { expect start_pager(person) == "" }
     rest = "bob dee {at("09:00")} check ward-7 BY {at("09:20")}"
     expect send_at("09:00", "dee", "SEND porter check ward-7") == "OK 1 bob"
     expect_notices([("bob", "* ITEM 1 porter offered {rest}")])
@@ -923,7 +921,7 @@ test "a sender moves or removes a target's due time, and a restart doesn't bring
     expect send("dee", "READ 1") == "{listing} BY {at("10:00")}"
     expect send("dee", "DUE 1 -") == "OK" and send("dee", "READ 1") == listing
 
-    restart_with(watchers)
+    restart_with(all_staff)
     expect send_at("11:00", "dee", "READ 1") == listing and send("cora", "CHASE") == "OK 0"
   })
 }
@@ -963,7 +961,7 @@ test "data that was saved before there were targets opens with none, and can be 
   scenarios.run(main, autostart: false, () => {
     for (name, bytes) in data_before_targets { scenarios.write_file("data/{name}", bytes) }
     set_clock(harness.moment("09:05"))
-    start(["--listen", "127.0.0.1:8090", tokens_setting(watchers), "COORDINATORS=cora"])
+    start(server_settings())
     sign_in("cora")
     listing = "OK 1\n1 porter offered bob dee {at("09:00")} check ward-7 BY {at("10:00")}"
     expect send("cora", "TARGETS") == "OK 0" and send("cora", "READ 1") == listing
@@ -982,7 +980,7 @@ test "data that was saved before there were targets opens with none, and can be 
 // item for each of these needs.
 fn with_bobs_items(sender: Str, needs: [Str], scenario: fn()) {
   with_pharmacists([("bob", "08:00", "16:00"), ("ann", "15:30", "23:00")], () => {
-    for person in watchers { expect start_pager(person) == "" }
+    for person in all_staff { expect start_pager(person) == "" }
     for index, need in needs {
       expect send_at("15:00", sender, "SEND pharmacist {need} ward-7") == "OK {index + 1} bob"
       line = "{index + 1} pharmacist offered bob {sender} {at("15:00")} {need} ward-7"
@@ -996,7 +994,7 @@ fn with_bobs_items(sender: Str, needs: [Str], scenario: fn()) {
 // Reaches a time of day, and drops the notices up to then, which mustn't have a `* TAKEN`.
 fn reach_with_nothing_taken(clock: Str) {
   reach(clock)
-  for person in watchers { expect not wake("{person}-pager").contains("TAKEN") }
+  for person in all_staff { expect not wake("{person}-pager").contains("TAKEN") }
 }
 
 test "a watcher is told once of each item that's taken from them, whether offered or accepted" {
@@ -1055,7 +1053,7 @@ test "a long roster hides no news of today's shifts" {
       expect send("cora", "SHIFT pharmacist bob {hours.join(" ")}") == "OK {day + 1}"
     }
 
-    for person in watchers { expect start_pager(person) == "" }
+    for person in all_staff { expect start_pager(person) == "" }
     rest = "dee {at("09:00")} check ward-7"
     expect send_at("09:00", "dee", "SEND pharmacist check ward-7") == "OK 1 bob"
     expect_notices([("bob", "* ITEM 1 pharmacist offered bob {rest}")])
@@ -1090,8 +1088,8 @@ test "a watcher is told on time of a shift that begins as the next day does" {
 // Ann has accepted item 1 and been offered item 2, and Bob has been shown both on list 1.
 fn with_handover_list(scenario: fn()) {
   with_porter(() => {
-    expect send("wes", "SEND porter clean ward-7") == "OK 1 ann"
-    expect send("wes", "SEND porter check ward-7") == "OK 2 ann"
+    expect send("dee", "SEND porter clean ward-7") == "OK 1 ann"
+    expect send("dee", "SEND porter check ward-7") == "OK 2 ann"
     expect send("ann", "ACCEPT 1") == "OK"
     add_shift("bob", -1m, 8h)
     expect send("bob", "HANDOVER porter").starts_with("OK 2 1\n")
@@ -1099,10 +1097,10 @@ fn with_handover_list(scenario: fn()) {
   })
 }
 
-// Returns the status and the person of each of Wes's items, as in "offered ann".
+// Returns the status and the person of each of Dee's items, as in "offered ann".
 fn statuses() -> List<Text> {
-  reconnect("wes")
-  send("wes", "SENT").lines()[1..].map(line => line.words().list()[2..4].join(" "))
+  reconnect("dee")
+  send("dee", "SENT").lines()[1..].map(line => line.words().list()[2..4].join(" "))
 }
 
 test "a confirmation races with a completion and a new arrival" {
@@ -1110,7 +1108,7 @@ test "a confirmation races with a completion and a new arrival" {
     requests = [
       ("bob", "CONFIRM porter 1"),
       ("ann", "COMPLETE 1"),
-      ("wes", "SEND porter repair ward-7"),
+      ("dee", "SEND porter repair ward-7"),
     ]
     replies =
       simulate(only: [], () => tasks.map(requests, ((person, request)) => send(person, request)))
@@ -1133,7 +1131,7 @@ test "when a confirmation races with a completion, the outgoing person is told o
     replies =
       simulate(only: [], () => tasks.map(requests, ((person, request)) => send(person, request)))
 
-    lines = ["1 porter accepted bob wes clean ward-7", "2 porter accepted bob wes check ward-7"]
+    lines = ["1 porter accepted bob dee clean ward-7", "2 porter accepted bob dee check ward-7"]
     taken = lines[if replies[1] == "OK" { 1 } else { 0 }..]
     expect receive("ann-pager") == taken.map(line => "* TAKEN {line}").join("\n")
   })
@@ -1147,7 +1145,7 @@ test "a WATCH that races with a confirmation hears of the handover or of its ite
       simulate(only: [], () => tasks.map(requests, ((device, request)) => send(device, request)))
 
     expect replies[1].starts_with("OK 2\n")
-    items = ["1 porter accepted bob wes clean ward-7", "2 porter accepted bob wes check ward-7"]
+    items = ["1 porter accepted bob dee clean ward-7", "2 porter accepted bob dee check ward-7"]
     heard = without_times(replies[0])
     expect heard == "OK\n* HANDOVER porter 2" or heard == "OK\n* ITEM {items[0]}\n* ITEM {items[1]}"
     expect receive("pager", 2m) == ""
@@ -1157,12 +1155,12 @@ test "a WATCH that races with a confirmation hears of the handover or of its ite
 test "a watcher is told of items that another device confirmed before the handover was announced" {
   with_porter(() => {
     add_shift("bob", 5h, 8h)
-    expect send("wes", "SEND porter clean ward-7") == "OK 1 ann"
+    expect send("dee", "SEND porter clean ward-7") == "OK 1 ann"
     expect start_pager("bob") == ""
     scenarios.move_clock(6h)  // The pager's timer doesn't notice this.
     expect send("bob", "HANDOVER porter").starts_with("OK 1 1\n")
     expect send("bob", "CONFIRM porter 1").starts_with("OK 1\n")
-    expect receive("bob-pager") == "* ITEM 1 porter accepted bob wes clean ward-7"
+    expect receive("bob-pager") == "* ITEM 1 porter accepted bob dee clean ward-7"
   })
 }
 
@@ -1171,7 +1169,7 @@ test "a request that's sent from two devices at once takes effect once" {
     (person, request, rejection) = each(
       ("bob", "CONFIRM porter 1", "already_confirmed"),
       ("ann", "COMPLETE 1", "already_completed"),
-      ("wes", "SEND porter repair ward-7", "duplicate 3"),
+      ("dee", "SEND porter repair ward-7", "duplicate 3"),
       ("cora", "SWAP 1 ann 2 bob", "roster_changed"),
     )
     expect send("phone", "LOGIN {token_of(person)}") == "OK {person}"
@@ -1206,12 +1204,12 @@ test "whatever fails, a handover moves all of its items or none, and an OK is ke
 test "whatever fails, a message that's sent again is stored exactly once" {
   with_porter(() => {
     request = "SEND porter clean ward-7"
-    first = simulate(() => send("wes", request))
+    first = simulate(() => send("dee", request))
     power_loss()
     start([])
 
-    reconnect("wes")
-    if send("wes", request) == "OK 1 ann" {
+    reconnect("dee")
+    if send("dee", request) == "OK 1 ann" {
       expect not first.starts_with("OK")
     } else {
       expect first != "ERR not_saved"
@@ -1224,9 +1222,9 @@ test "whatever fails, a message that's sent again is stored exactly once" {
 test "whatever fails, a message is stored if either of two devices is told that it is" {
   set_time_limit(120s)
   with_porter(() => {
-    expect send("phone", "LOGIN {token_of("wes")}") == "OK wes"
+    expect send("phone", "LOGIN {token_of("dee")}") == "OK dee"
     replies = simulate(
-      () => tasks.map(["wes", "phone"], device => send(device, "SEND porter clean ward-7"))
+      () => tasks.map(["dee", "phone"], device => send(device, "SEND porter clean ward-7"))
     )
     power_loss()
     start([])
@@ -1239,10 +1237,10 @@ test "whatever fails, a message is stored if either of two devices is told that 
 
 // All that can be seen of the stored data.
 fn everything() -> Text {
-  reconnect("wes")
+  reconnect("dee")
   without_times(
     ["ROLES", "TARGETS", "CATALOG", "ROSTER porter", "SENT"]
-      .map(query => send("wes", query))
+      .map(query => send("dee", query))
       .join("\n")
   )
 }
@@ -1254,7 +1252,7 @@ test "whatever fails, each other command is all or nothing, an OK is kept and a 
     (person, request) = each(
       ("ann", "ACCEPT 2"),
       ("ann", "COMPLETE 1"),
-      ("wes", "DUE 1 {time.format(Moment.from_ms(checkpoint().at).round_down(1s) + 1h)}"),
+      ("dee", "DUE 1 {time.format(Moment.from_ms(checkpoint().at).round_down(1s) + 1h)}"),
       ("cora", shift_request("cy", 1h, 2h)),
       ("cora", "SWAP 1 ann 2 bob"),
       ("cora", "CANCEL 1"),
@@ -1303,7 +1301,7 @@ test "a watcher that stops reading holds nobody up, and then hears of every item
 
     expect send("ann", "WATCH") == "OK"
     batch = List.filled_by(200, index => "SEND porter bring {room} {index + 1} {goods}").join("\n")
-    for sender in ["cora", "bob", "cy", "wes"] {
+    for sender in ["cora", "bob", "cy", "dee"] {
       expect read_lines(sender, "{batch}\n", 200).count(reply => reply.starts_with("OK ")) == 200
     }
 
@@ -1314,18 +1312,18 @@ test "a watcher that stops reading holds nobody up, and then hears of every item
 
 test "replies and notices don't wait for the saves of the requests behind them" {
   with_porter(() => {
-    expect send("wes", "SEND porter clean ward-7") == "OK 1 ann"
+    expect send("dee", "SEND porter clean ward-7") == "OK 1 ann"
     set_disk_fault(:slow(5s))
     batch = "WATCH\nACCEPT 1\nCOMPLETE 1\n"
     expect without_times(write_bytes("ann", batch, 1s).bytes().utf8_lossy())
-      == "OK\n* ITEM 1 porter offered ann wes clean ward-7"
+      == "OK\n* ITEM 1 porter offered ann dee clean ward-7"
     for _ in 0..2 { expect receive("ann", 1m) == "OK" }
   })
 }
 
 test "a shift that ends while the server is down leaves its items uncovered" {
   with_porter(() => {
-    expect send("wes", "SEND porter clean ward-7") == "OK 1 ann"
+    expect send("dee", "SEND porter clean ward-7") == "OK 1 ann"
     power_loss()
     scenarios.move_clock(1h)
     start([])

@@ -44,7 +44,7 @@ data Model {
 
 fn Model.staff(self) -> List<Name> { people.filter(person => not @leavers.has(person)) }
 
-fn Model.everyone(self) -> List<Name> { @staff() + ["cora", "wes"] }
+fn Model.everyone(self) -> List<Name> { @staff() + ["cora", "dee"] }
 
 fn Model.on_duty(self, role: Str, hour: Int) -> List<ModelShift> {
   @shifts
@@ -117,7 +117,7 @@ fn Model.line(self, id: Int) -> Text {
   item = @items[id - 1]
   status = @describe([id])[0].trim_prefix("{id} ")
   ending = if item.due_hour is none { "" } else { " BY" }
-  "{id} {item.role} {status} wes bring ward-7 {id} saline{ending}"
+  "{id} {item.role} {status} dee bring ward-7 {id} saline{ending}"
 }
 
 // Items are sent on the hour, so an offer is unanswered by the end of that hour.
@@ -133,11 +133,11 @@ fn Model.reasons(self, item: ModelItem) -> List<Text> {
   reasons
 }
 
-// Cora is the coordinator, and Wes sends every item.
+// Cora is the coordinator, and Dee sends every item.
 fn Model.chased(self, person: Name) -> List<Int> {
   @by_due_time(
     item => not @reasons(item).is_empty()
-      and (person == "cora" or person == "wes" or @responsible(item) == person)
+      and (person == "cora" or person == "dee" or @responsible(item) == person)
   )
 }
 
@@ -177,7 +177,7 @@ fn Model.notices(self, earlier: Model, person: Name) -> List<Text> {
   }
 
   for index, item in @items {
-    if person == "wes" and item.events > (earlier.items.get(index)?.events else 0) {
+    if person == "dee" and item.events > (earlier.items.get(index)?.events else 0) {
       lines.push("* SENT {@line(index + 1)}")
     }
   }
@@ -284,10 +284,10 @@ fn Trial.pick_person(edit self, likely: Name?) -> Name {
   if likely is some(person) and @rng.below(4) > 0 { person } else { people[@rng.below(3)] }
 }
 
-// A leaver can't send a request, so Wes sends it.
+// A leaver can't send a request, so Dee sends it.
 fn Trial.pick_caller(edit self, likely: Name?) -> Name {
   person = @pick_person(likely)
-  if @model.leavers.has(person) { "wes" } else { person }
+  if @model.leavers.has(person) { "dee" } else { person }
 }
 
 // Picks one of the last few of `count` positions.
@@ -333,7 +333,7 @@ fn Trial.send(edit self, role: Text) {
   @model.items.push(ModelItem { role, owner, sent_hour: @model.hour, due_hour })
   id = @model.items.size
   ending = if given_hour is some(hour) { " BY {time_of(hour)}" } else { "" }
-  expect @ask("wes", "SEND {role} bring ward-7 {id} saline{ending}") == "OK {id} {owner else "-"}"
+  expect @ask("dee", "SEND {role} bring ward-7 {id} saline{ending}") == "OK {id} {owner else "-"}"
 }
 
 fn Trial.set_target(edit self, role: Text) {
@@ -350,10 +350,10 @@ fn Trial.set_target(edit self, role: Text) {
 
 fn Trial.set_due(edit self) {
   index = @pick_recent(@model.items.size)
-  person = @pick_caller("wes")
+  person = @pick_caller("dee")
   due_hour = @pick_due_hour()
   line = "DUE {index + 1} {due_hour.map(time_of) else "-"}"
-  if @check(person, line, person == "wes" and not @model.items[index].is_done) {
+  if @check(person, line, person == "dee" and not @model.items[index].is_done) {
     @model.items[index].due_hour = due_hour
   }
 }
@@ -437,7 +437,7 @@ fn Trial.work_toward_takeover(edit self, role: Text) {
 // Takes people out of TOKENS or puts them back. Each watcher then connects afresh.
 fn Trial.restart(edit self) {
   @model.leavers = []
-  var everyone: List<Text> = ["cora", "wes"]
+  var everyone: List<Text> = ["cora", "dee"]
   for person in people {
     if @rng.below(4) == 0 { @model.leavers.push(person) } else { everyone.push(person) }
   }
@@ -478,7 +478,7 @@ fn Trial.begin_hour(edit self) {
 
 fn Trial.compare(edit self) {
   model = @model
-  var listed = @hospital.list("wes", "UNCOVERED")
+  var listed = @hospital.list("dee", "UNCOVERED")
   expect listed == model.describe(model.by_due_time(item => model.responsible(item) is none))
   for person in model.staff() {
     inbox = @hospital.list(person, "INBOX")
@@ -495,7 +495,7 @@ fn Trial.compare(edit self) {
   }
 
   every_id = List.filled_by(model.items.size, index => index + 1)
-  expect @hospital.list("wes", "SENT") == model.describe(every_id)
+  expect @hospital.list("dee", "SENT") == model.describe(every_id)
   expect @lines("ROLES") == roles.map(role => "{role} {model.holder(role) else "-"}")
   expect @lines("TARGETS")
     == roles.filter_map(role => model.target_hours.get(role).map(hours => "{role} {hours * 60}"))
@@ -510,7 +510,7 @@ fn Trial.compare(edit self) {
 
 // Returns the lines of a listing, once their count has been checked.
 fn Trial.lines(edit self, query: Str) -> List<Text> {
-  reply = @hospital.ask("wes", query)
+  reply = @hospital.ask("dee", query)
   lines = reply.lines()
   expect lines[0] == "OK {lines.size - 1}"
   lines[1..].map(line => "{line}")

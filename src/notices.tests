@@ -10,10 +10,10 @@ fn told(hospital: Hospital, person: Name, edit announced: View) -> Text {
 
 test "a sender is told of an item that was taken over and then taken back" {
   var hospital = with_shifts([("ann", "08:00", "16:00"), ("bob", "09:00", "10:00")])
-  expect hospital.ask("wes", "SEND pharmacist check ward-7") == "OK 1 ann"
+  expect hospital.ask("dee", "SEND pharmacist check ward-7") == "OK 1 ann"
   expect hospital.ask("ann", "ACCEPT 1") == "OK"
-  var announced = begin(hospital.state, "wes", none)
-  expect told(hospital, "wes", edit announced) == ""
+  var announced = begin(hospital.state, "dee", none)
+  expect told(hospital, "dee", edit announced) == ""
 
   for index, (person, clock) in [(Name("bob"), "09:00"), (Name("ann"), "10:00")] {
     hospital.set_clock(clock)
@@ -21,35 +21,35 @@ test "a sender is told of an item that was taken over and then taken back" {
     expect hospital.list(person, "CONFIRM pharmacist {index + 1}").size == 1
   }
 
-  expect told(hospital, "wes", edit announced)
-    == "* SENT 1 pharmacist accepted ann wes check ward-7"
+  expect told(hospital, "dee", edit announced)
+    == "* SENT 1 pharmacist accepted ann dee check ward-7"
 }
 
 test "a second WATCH doesn't lose the news of an item that was sent and completed meanwhile" {
   var hospital = with_shifts([("ann", "08:00", "16:00")])
-  first = begin(hospital.state, "wes", none)
-  expect hospital.ask("wes", "SEND pharmacist check ward-7") == "OK 1 ann"
+  first = begin(hospital.state, "dee", none)
+  expect hospital.ask("dee", "SEND pharmacist check ward-7") == "OK 1 ann"
   for verb in ["ACCEPT", "COMPLETE"] { expect hospital.ask("ann", "{verb} 1") == "OK" }
 
-  var announced = begin(hospital.state, "wes", first)
-  expect told(hospital, "wes", edit announced)
-    == "* SENT 1 pharmacist completed ann wes check ward-7"
+  var announced = begin(hospital.state, "dee", first)
+  expect told(hospital, "dee", edit announced)
+    == "* SENT 1 pharmacist completed ann dee check ward-7"
 }
 
 test "a confirmed item is announced only if its due time changed after the confirmation" {
   var hospital = with_shifts([("ann", "08:00", "16:00"), ("bob", "16:00", "23:00")])
-  expect hospital.ask("wes", "SEND pharmacist check ward-7") == "OK 1 ann"
+  expect hospital.ask("dee", "SEND pharmacist check ward-7") == "OK 1 ann"
   hospital.set_clock("16:00")
   var announced = begin(hospital.state, "bob", none)
   expect told(hospital, "bob", edit announced) == "* HANDOVER pharmacist 1"
 
   expect hospital.list("bob", "HANDOVER pharmacist") == ["1 uncovered -"]
-  expect hospital.ask("wes", "DUE 1 {at("17:00")}") == "OK"
+  expect hospital.ask("dee", "DUE 1 {at("17:00")}") == "OK"
   expect hospital.list("bob", "CONFIRM pharmacist 1") == ["1 accepted bob"]
   if each(false, true) {
-    expect hospital.ask("wes", "DUE 1 -") == "OK"
+    expect hospital.ask("dee", "DUE 1 -") == "OK"
     expect told(hospital, "bob", edit announced)
-      == "* ITEM 1 pharmacist accepted bob wes check ward-7"
+      == "* ITEM 1 pharmacist accepted bob dee check ward-7"
   }
 
   expect told(hospital, "bob", edit announced) == ""
@@ -58,12 +58,12 @@ test "a confirmed item is announced only if its due time changed after the confi
 test "an item that's late for a new due time is chased again" {
   var hospital = with_shifts([])
   var announced = begin(hospital.state, "cora", none)
-  expect hospital.ask("wes", "SEND porter clean ward-7") == "OK 1 -"
+  expect hospital.ask("dee", "SEND porter clean ward-7") == "OK 1 -"
   for clock in ["09:00", "10:00"] {
-    expect hospital.ask("wes", "DUE 1 {at(clock)}") == "OK"
+    expect hospital.ask("dee", "DUE 1 {at(clock)}") == "OK"
     hospital.set_clock(clock)
     expect told(hospital, "cora", edit announced)
-      == "* CHASE late,uncovered 1 porter uncovered - wes clean ward-7 BY"
+      == "* CHASE late,uncovered 1 porter uncovered - dee clean ward-7 BY"
   }
 }
 
@@ -99,7 +99,7 @@ test "a watcher is told of an item that was taken, whatever else happened to it 
   var hospital =
     with_shifts([("ann", "08:00", "16:00"), ("bob", "09:00", "12:00"), ("cy", "10:00", "11:00")])
   var announced = begin(hospital.state, "ann", none)
-  expect hospital.ask("wes", "SEND pharmacist check ward-7") == "OK 1 ann"
+  expect hospital.ask("dee", "SEND pharmacist check ward-7") == "OK 1 ann"
   if each(false, true) {
     expect told(hospital, "ann", edit announced).starts_with("* ITEM 1 ")
   }
@@ -111,7 +111,7 @@ test "a watcher is told of an item that was taken, whatever else happened to it 
   if status == "uncovered -" { hospital.set_clock("17:00") }
 
   if each(false, true) { announced = begin(hospital.state, "ann", announced) }  // a second WATCH
-  expect told(hospital, "ann", edit announced) == "* TAKEN 1 pharmacist {status} wes check ward-7"
+  expect told(hospital, "ann", edit announced) == "* TAKEN 1 pharmacist {status} dee check ward-7"
   expect told(hospital, "ann", edit announced) == ""
 }
 
@@ -119,20 +119,20 @@ test "a watcher is told each time that an item is taken, even if it's theirs aga
   var hospital =
     with_shifts([("ann", "08:00", "16:00"), ("bob", "09:00", "10:00"), ("bob", "11:00", "12:00")])
   var announced = begin(hospital.state, "ann", none)
-  expect hospital.ask("wes", "SEND pharmacist check ward-7") == "OK 1 ann"
+  expect hospital.ask("dee", "SEND pharmacist check ward-7") == "OK 1 ann"
   expect told(hospital, "ann", edit announced).starts_with("* ITEM 1 ")
   for (from, until) in [("09:00", "10:00"), ("11:00", "12:00")] {
     take_over(edit hospital, "bob", from)
     take_over(edit hospital, "ann", until)
     expect told(hospital, "ann", edit announced)
-      == "* TAKEN 1 pharmacist accepted ann wes check ward-7"
+      == "* TAKEN 1 pharmacist accepted ann dee check ward-7"
   }
 }
 
 test "an item that was uncovered and then confirmed between two looks brings no TAKEN" {
   var hospital = with_shifts([("ann", "08:00", "16:00"), ("bob", "15:30", "23:00")])
   var announced = begin(hospital.state, "ann", none)
-  expect hospital.ask("wes", "SEND pharmacist check ward-7") == "OK 1 ann"
+  expect hospital.ask("dee", "SEND pharmacist check ward-7") == "OK 1 ann"
   expect told(hospital, "ann", edit announced).starts_with("* ITEM 1 ")
   take_over(edit hospital, "bob", "16:00")
   expect told(hospital, "ann", edit announced) == ""
@@ -142,32 +142,32 @@ test "TAKEN goes by item number, after ITEM and before SENT" {
   var hospital = with_shifts([("ann", "08:00", "16:00"), ("bob", "09:00", "10:00")])
   var announced = begin(hospital.state, "ann", none)
   expect hospital.ask("ann", "SEND pharmacist check ward-7") == "OK 1 ann"
-  expect hospital.ask("wes", "SEND pharmacist clean ward-7 WITHIN 600") == "OK 2 ann"
+  expect hospital.ask("dee", "SEND pharmacist clean ward-7 WITHIN 600") == "OK 2 ann"
   take_over(edit hospital, "bob", "09:00")
   expect hospital.ask("cora", "SHIFT porter ann {at("08:00")} {at("16:00")}") == "OK 3"
-  expect hospital.ask("wes", "SEND porter repair ward-7") == "OK 3 ann"
+  expect hospital.ask("dee", "SEND porter repair ward-7") == "OK 3 ann"
   expect told(hospital, "ann", edit announced) == """
-    * ITEM 3 porter offered ann wes repair ward-7
+    * ITEM 3 porter offered ann dee repair ward-7
     * TAKEN 1 pharmacist accepted bob ann check ward-7
-    * TAKEN 2 pharmacist accepted bob wes clean ward-7 BY
+    * TAKEN 2 pharmacist accepted bob dee clean ward-7 BY
     * SENT 1 pharmacist accepted bob ann check ward-7
     """
 }
 
 test "who an item was taken from is forgotten along with the item" {
   var hospital = with_shifts([("ann", "08:00", "16:00"), ("bob", "09:00", "16:00")])
-  expect hospital.ask("wes", "SEND pharmacist check ward-7") == "OK 1 ann"
+  expect hospital.ask("dee", "SEND pharmacist check ward-7") == "OK 1 ann"
   take_over(edit hospital, "bob", "09:00")
   for id in 1..=201 {
     expect hospital.state.takings.size() == 1
     if id > 1 {
-      expect hospital.ask("wes", "SEND pharmacist check ward-7") == "OK {id} bob"
+      expect hospital.ask("dee", "SEND pharmacist check ward-7") == "OK {id} bob"
     }
 
     for verb in ["ACCEPT", "COMPLETE"] { expect hospital.ask("bob", "{verb} {id}") == "OK" }
   }
 
-  expect hospital.ask("wes", "READ 1") == "ERR no_such_item" and hospital.state.takings.size() == 0
+  expect hospital.ask("dee", "READ 1") == "ERR no_such_item" and hospital.state.takings.size() == 0
 }
 
 test "a shift of any length is found all through it, and handovers come in the order of their roles" (
@@ -177,7 +177,7 @@ test "a shift of any length is found all through it, and handovers come in the o
 ) {
   var hospital = with_shifts([])
   for role in ["porter", "pharmacist"] {
-    expect hospital.ask("wes", "SEND {role} check ward-7").ends_with(" -")
+    expect hospital.ask("dee", "SEND {role} check ward-7").ends_with(" -")
   }
 
   unit = [1m, 1h, 240h][scale % 3]
@@ -188,10 +188,10 @@ test "a shift of any length is found all through it, and handovers come in the o
 
   var announced = begin(hospital.state, "ann", none)
   expect told(hospital, "ann", edit announced) == "* HANDOVER pharmacist 1\n* HANDOVER porter 1"
-  expect hospital.ask("wes", "SEND pharmacist clean ward-7") == "OK 3 ann"
+  expect hospital.ask("dee", "SEND pharmacist clean ward-7") == "OK 3 ann"
   for (moment, is_on_duty) in [(start - 1s, false), (start, true), (end - 1s, true), (end, false)] {
     hospital.now = moment
-    expect hospital.ask("wes", "ROLES").contains("pharmacist ann") == is_on_duty
+    expect hospital.ask("dee", "ROLES").contains("pharmacist ann") == is_on_duty
     expect hospital.list("ann", "INBOX").has("3 offered ann") == is_on_duty
   }
 }

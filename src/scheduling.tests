@@ -13,13 +13,13 @@ test "the holder is whoever is on duty and began last" {
     ("23:00", "-"),
   ] {
     hospital.set_clock(clock)
-    expect hospital.ask("wes", "ROLES") == "OK 2\npharmacist {holder}\nporter -"
+    expect hospital.ask("dee", "ROLES") == "OK 2\npharmacist {holder}\nporter -"
   }
 }
 
 test "of two shifts that begin together, the one that was added last holds the role" {
   var hospital = with_shifts([("bob", "08:00", "16:00"), ("ann", "08:00", "12:00")])
-  expect hospital.ask("wes", "ROLES") == "OK 2\npharmacist ann\nporter -"
+  expect hospital.ask("dee", "ROLES") == "OK 2\npharmacist ann\nporter -"
 }
 
 test "a roster is in order of time and in UTC, and leaves out the shifts that have ended" {
@@ -28,14 +28,14 @@ test "a roster is in order of time and in UTC, and leaves out the shifts that ha
   expect hospital.ask("cora", request) == "OK 3"
 
   hospital.set_clock("09:00")
-  expect hospital.ask("wes", "ROSTER pharmacist")
+  expect hospital.ask("dee", "ROSTER pharmacist")
     == "OK 2\n3 cy {at("09:00")} {at("16:00")}\n1 bob {at("16:00")} {at("23:00")}"
 }
 
 test "a canceled shift ends at once, and its ID isn't used again" {
   var hospital = with_shifts([("ann", "08:00", "16:00")])
   expect hospital.ask("cora", "CANCEL 1") == "OK"
-  expect hospital.ask("wes", "ROLES") == "OK 2\npharmacist -\nporter -"
+  expect hospital.ask("dee", "ROLES") == "OK 2\npharmacist -\nporter -"
   expect hospital.ask("cora", "SHIFT porter ann {at("08:00")} {at("16:00")}") == "OK 2"
   expect hospital.ask("cora", "CANCEL 1") == "ERR no_such_shift"
 }
@@ -47,7 +47,7 @@ test "a swap exchanges two people, and sending it again doesn't undo it" {
   expect hospital.ask("cora", "SWAP 1 ann 1 bob") == "ERR roster_changed"
   expect hospital.ask("cora", "SWAP 1 ann 2 bob") == "OK"
   expect hospital.ask("cora", "SWAP 1 ann 2 bob") == "ERR roster_changed"
-  expect hospital.ask("wes", "ROSTER pharmacist")
+  expect hospital.ask("dee", "ROSTER pharmacist")
     == "OK 2\n1 bob {at("08:00")} {at("16:00")}\n2 ann {at("16:00")} {at("23:00")}"
 
   hospital.set_clock("16:00")
@@ -61,14 +61,14 @@ test "a swap can't give someone a shift that they already have" {
 
   // Two people who work the same hours may still change places.
   expect hospital.ask("cora", "SWAP 1 ann 2 bob") == "OK"
-  expect hospital.ask("wes", "ROLES") == "OK 2\npharmacist ann\nporter -"
+  expect hospital.ask("dee", "ROLES") == "OK 2\npharmacist ann\nporter -"
 }
 
 test "shifts in different roles can be swapped" {
   var hospital = with_shifts([("ann", "08:00", "16:00")])
   expect hospital.ask("cora", "SHIFT porter bob {at("08:00")} {at("16:00")}") == "OK 2"
   expect hospital.ask("cora", "SWAP 2 bob 1 ann") == "OK"
-  expect hospital.ask("wes", "ROLES") == "OK 2\npharmacist bob\nporter ann"
+  expect hospital.ask("dee", "ROLES") == "OK 2\npharmacist bob\nporter ann"
 }
 
 test "gaps are found among shifts that overlap, nest, touch or are out of order" {
@@ -79,7 +79,7 @@ test "gaps are found among shifts that overlap, nest, touch or are out of order"
     ("bob", "13:30", "16:00"),
     ("ann", "16:00", "18:00"),
   ])
-  expect hospital.ask("wes", "GAPS 12")
+  expect hospital.ask("dee", "GAPS 12")
     == [
       "OK 3",
       "pharmacist {at("08:00")} {at("09:00")}",
@@ -88,21 +88,21 @@ test "gaps are found among shifts that overlap, nest, touch or are out of order"
     ].join("\n")
 
   hospital.set_clock("09:30")
-  expect hospital.ask("wes", "GAPS 8 pharmacist") == "OK 0"
-  expect hospital.ask("wes", "GAPS 9 pharmacist") == "OK 1\npharmacist {at("18:00")} {at("18:30")}"
+  expect hospital.ask("dee", "GAPS 8 pharmacist") == "OK 0"
+  expect hospital.ask("dee", "GAPS 9 pharmacist") == "OK 1\npharmacist {at("18:00")} {at("18:30")}"
 }
 
 test "a shift far in the future doesn't hide the gap before it" {
   var hospital = with_shifts([])
   expect hospital.ask("cora", "SHIFT porter ann 9999-01-01T00:00:00Z 9999-12-31T23:59:59Z")
     == "OK 1"
-  expect hospital.ask("wes", "GAPS 8784 porter")
+  expect hospital.ask("dee", "GAPS 8784 porter")
     == "OK 1\nporter {at("08:00")} 2028-01-08T08:00:00Z"
 }
 
 test "a role can be retired only when it has no shifts to come and no open items" {
   var hospital = with_shifts([("ann", "08:00", "16:00")])
-  expect hospital.ask("wes", "SEND porter clean ward-7") == "OK 1 -"
+  expect hospital.ask("dee", "SEND porter clean ward-7") == "OK 1 -"
   for role in ["pharmacist", "porter"] {
     expect hospital.ask("cora", "RETIRE {role}") == "ERR in_use"
   }
@@ -110,25 +110,25 @@ test "a role can be retired only when it has no shifts to come and no open items
   hospital.set_clock("16:00")
   expect hospital.ask("ann", "RETIRE pharmacist") == "ERR not_coordinator"
   expect hospital.ask("cora", "RETIRE pharmacist") == "OK"
-  expect hospital.ask("wes", "ROLES") == "OK 1\nporter -"
-  expect hospital.ask("wes", "SEND pharmacist check ward-7") == "ERR no_such_role"
+  expect hospital.ask("dee", "ROLES") == "OK 1\nporter -"
+  expect hospital.ask("dee", "SEND pharmacist check ward-7") == "ERR no_such_role"
 }
 
 test "a coordinator sets, changes and removes a target, and anyone can list them" {
   var hospital = with_shifts([("ann", "08:00", "16:00")])
-  expect hospital.ask("wes", "TARGETS") == "OK 0"
+  expect hospital.ask("dee", "TARGETS") == "OK 0"
   for words in ["porter 20", "pharmacist 60"] {
     expect hospital.ask("cora", "TARGET {words}") == "OK"
   }
 
-  expect hospital.ask("wes", "TARGETS") == "OK 2\npharmacist 60\nporter 20"
-  expect hospital.ask("wes", "ROLES") == "OK 2\npharmacist ann\nporter -"
+  expect hospital.ask("dee", "TARGETS") == "OK 2\npharmacist 60\nporter 20"
+  expect hospital.ask("dee", "ROLES") == "OK 2\npharmacist ann\nporter -"
   for words in ["porter 10080", "porter 10080", "pharmacist -", "pharmacist -"] {
     expect hospital.ask("cora", "TARGET {words}") == "OK"
   }
 
   expect hospital.ask("cora", "ROLE porter") == "ERR exists"
-  expect hospital.ask("wes", "TARGETS") == "OK 1\nporter 10080"
+  expect hospital.ask("dee", "TARGETS") == "OK 1\nporter 10080"
 }
 
 test "targets are listed by name, whatever order their roles were added in" {
@@ -137,7 +137,7 @@ test "targets are listed by name, whatever order their roles were added in" {
     for line in ["ROLE {role}", "TARGET {role} 1"] { expect hospital.ask("cora", line) == "OK" }
   }
 
-  expect hospital.ask("wes", "TARGETS") == "OK 5\n9 1\na 1\na-10 1\na-2 1\nz 1"
+  expect hospital.ask("dee", "TARGETS") == "OK 5\n9 1\na 1\na-10 1\na-2 1\nz 1"
 }
 
 test "a target doesn't keep its role in use, and is retired with it" {
@@ -146,11 +146,11 @@ test "a target doesn't keep its role in use, and is retired with it" {
     expect hospital.ask("cora", line) == "OK"
   }
 
-  expect hospital.ask("wes", "TARGETS") == "OK 0"
+  expect hospital.ask("dee", "TARGETS") == "OK 0"
   expect hospital.ask("cora", "ROLE cook") == "OK"
   hospital.set_clock("09:00")
-  expect hospital.ask("wes", "SEND cook check ward-7") == "OK 1 -"
-  expect hospital.ask("wes", "READ 1") == "OK 1\n1 cook uncovered - wes {at("09:00")} check ward-7"
+  expect hospital.ask("dee", "SEND cook check ward-7") == "OK 1 -"
+  expect hospital.ask("dee", "READ 1") == "OK 1\n1 cook uncovered - dee {at("09:00")} check ward-7"
 }
 
 test "a bad request about the roster is told why" {

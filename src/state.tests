@@ -6,7 +6,7 @@ const id = ItemId(1)
 // Returns whether the rules allow this edit to a State with one open item.
 fn is_allowed(is_accepted: Bool, make_edit: fn(edit State, Item)) -> Bool {
   var hospital = harness.with_shifts([("ann", "08:00", "16:00")])
-  expect hospital.ask("wes", "SEND pharmacist check ward-7") == "OK 1 ann"
+  expect hospital.ask("dee", "SEND pharmacist check ward-7") == "OK 1 ann"
   if is_accepted { expect hospital.ask("ann", "ACCEPT 1") == "OK" }
 
   var after = copy hospital.state, tx = saved_state.fake_tx("", hospital.now)

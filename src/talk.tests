@@ -5,7 +5,7 @@ import ./roster { Shift }
 
 with Fs, Disk, FileInfo, FileControl = FakeDisk.new(), Env = FakeEnv.new()
 
-const people: List<Name> = ["ann", "bob", "cy", "wes", "cora"]
+const people: List<Name> = ["ann", "bob", "cy", "dee", "cora"]
 
 fn run_at(context: Context, line: Str) {
   :command(command) = protocol.parse(line) else panic("that isn't a command")
@@ -35,8 +35,8 @@ test "no look depends on a shift that's weeks away" (
       run_at(hospital.context_of("cora"), "SHIFT porter {person} {at("08:00")} {at("16:00")}")
     }
 
-    run_at(hospital.context_of("wes"), "SEND porter check ward-7")
-    run_at(hospital.context_of("wes"), "SEND pharmacist check ward-7")
+    run_at(hospital.context_of("dee"), "SEND porter check ward-7")
+    run_at(hospital.context_of("dee"), "SEND pharmacist check ward-7")
     watches = people.map(person => {
       context = hospital.context_of(person)
       watch_view(context, notices.view_for(database.state(), context))
