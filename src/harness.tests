@@ -13,8 +13,10 @@ pub data Hospital {
   now: Moment = moment("08:00"),
 }
 
-// Writes out a time of day, such as "15:30", on the day of the tests.
-pub fn at(clock: Str) -> Text { "2027-01-07T{clock}:00Z" }
+// Writes out a time of day, such as "15:30" or "15:30:10", on the day of the tests.
+pub fn at(clock: Str) -> Text {
+  "2027-01-07T{clock}{if clock.count(":") == 1 { ":00" } else { "" }}Z"
+}
 
 pub fn moment(clock: Str) -> Moment { time.parse(at(clock)) else panic("that isn't a time") }
 

@@ -56,26 +56,44 @@ fn receive(connection: Str, timeout: Duration = 1s) -> Text {
   without_times(write_bytes(connection, "", timeout).bytes().utf8_lossy())
 }
 
-// Adds a shift for the porter, with its hours counted from now.
-fn add_shift(person: Str, start: Duration, end: Duration) {
-  expect send("cora", shift_request(person, start, end)).starts_with("OK ")
-}
+// A role, its person, and the times of day at which the shift begins and ends.
+type Rostered = (Str, Str, Str, Str)
 
-fn shift_request(person: Str, start: Duration, end: Duration) -> Text {
-  now = Moment.from_ms(checkpoint().at).round_down(1s)
-  "SHIFT porter {person} {time.format(now + start)} {time.format(now + end)}"
-}
-
-// Ann is the porter for the next ten minutes.
-fn with_porter(scenario: fn()) {
+// Starts at 08:00, with the room ward-7, these shifts and their roles.
+fn with_roster(shifts: [Rostered], scenario: fn()) {
   with_server(() => {
-    for request in ["ROLE porter", "CATALOG ADD room ward-7"] {
-      expect send("cora", request) == "OK"
+    set_clock(harness.moment("08:00"))
+    expect send("cora", "CATALOG ADD room ward-7") == "OK"
+    for role in Set.of(shifts.map(shift => "{shift.0}")) {
+      expect send("cora", "ROLE {role}") == "OK"
     }
 
-    add_shift("ann", -1h, 10m)
+    for index, shift in shifts {
+      expect send("cora", shift_request(shift)) == "OK {index + 1}"
+    }
+
     scenario()
   })
+}
+
+// This shift has ten minutes left when a test begins.
+const ann_is_porter: [Rostered] = [("porter", "ann", "07:00", "08:10")]
+
+fn add_shift(shift: Rostered) { expect send("cora", shift_request(shift)).starts_with("OK ") }
+
+fn shift_request(shift: Rostered) -> Text {
+  (role, person, from, until) = shift
+  "SHIFT {role} {person} {at(from)} {at(until)}"
+}
+
+fn now() -> Moment { Moment.from_ms(checkpoint().at) }
+
+fn set_clock(moment: Moment) { scenarios.move_clock(moment - now()) }
+
+// Sends a request at just that time of day.
+fn send_at(clock: Str, connection: Str, request: Str) -> Text {
+  set_clock(harness.moment(clock))
+  send(connection, request)
 }
 
 test "a client that doesn't sign in is closed, and its later lines aren't run" {
@@ -117,21 +135,21 @@ test "a restart takes away a token or a coordinator's rights" {
 }
 
 test "a swap can't give a shift to someone who has left" {
-  with_porter(() => {
-    add_shift("bob", 5h, 8h)
+  with_roster(ann_is_porter, () => {
+    add_shift(("porter", "bob", "13:00", "16:00"))
     restart_with(["cora", "bob"])
     expect send("cora", each("SWAP 1 ann 2 bob", "SWAP 2 bob 1 ann")) == "ERR no_such_person"
     expect without_times(send("cora", "ROSTER porter")) == "OK 2\n1 ann\n2 bob"
 
     // Her shift can still be canceled, and given to someone else.
     expect send("cora", "CANCEL 1") == "OK"
-    add_shift("bob", -1h, 10m)
+    add_shift(("porter", "bob", "07:00", "08:10"))
     expect send("cora", "SEND porter clean ward-7") == "OK 1 bob"
   })
 }
 
 test "what staff type about a patient reaches neither the disk nor the log" {
-  with_porter(() => {
+  with_roster(ann_is_porter, () => {
     since = checkpoint()
     for request in [
       "SEND jane-doe clean ward-7",
@@ -320,7 +338,7 @@ test "QUIT closes the connection" {
 }
 
 test "a watcher is told once of each item that's offered to them" {
-  with_porter(() => {
+  with_roster(ann_is_porter, () => {
     expect send("dee", "SEND porter clean ward-7") == "OK 1 ann"
     expect without_times(send("ann", "WATCH")) == "OK\n* ITEM 1 porter offered ann dee clean ward-7"
     expect send("bob", "WATCH") == "OK"
@@ -333,7 +351,7 @@ test "a watcher is told once of each item that's offered to them" {
 }
 
 test "an item is announced again when its due time changes, but not for a repeat of that" {
-  with_pharmacists([("ann", "08:00", "16:00")], () => {
+  with_roster([("pharmacist", "ann", "08:00", "16:00")], () => {
     expect send_at("09:00", "dee", "SEND pharmacist check ward-7") == "OK 1 ann"
     notice = "* ITEM 1 pharmacist offered ann dee {at("09:00")} check ward-7"
     expect send("ann", "WATCH") == "OK\n{notice}"
@@ -350,10 +368,11 @@ test "an item is announced again when its due time changes, but not for a repeat
 }
 
 test "the incoming person is told of the handover when their shift begins" {
-  with_porter(() => {
+  with_roster(ann_is_porter, () => {
     expect send("dee", "SEND porter clean ward-7") == "OK 1 ann"
     expect send("bob", "WATCH") == "OK"
-    add_shift("bob", 30s, 8h)
+    set_clock(harness.moment("08:00"))
+    add_shift(("porter", "bob", "08:00:30", "16:00"))
     expect receive("bob", 28s) == ""
     expect receive("bob", 3s) == "* HANDOVER porter 1"
     expect without_times(send("bob", "HANDOVER porter"))
@@ -362,8 +381,8 @@ test "the incoming person is told of the handover when their shift begins" {
 }
 
 test "a watcher hears of a handover that comes from a swap, or from setting the clock" {
-  with_porter(() => {
-    add_shift("bob", 5h, 8h)
+  with_roster(ann_is_porter, () => {
+    add_shift(("porter", "bob", "13:00", "16:00"))
     expect send("dee", "SEND porter clean ward-7") == "OK 1 ann"
     expect send("bob", "WATCH") == "OK"
     if each(true, false) {
@@ -377,8 +396,8 @@ test "a watcher hears of a handover that comes from a swap, or from setting the 
 }
 
 test "when the clock is set back a little, commands and queries agree on who is on duty" {
-  with_porter(() => {
-    add_shift("bob", -10s, 8h)
+  with_roster(ann_is_porter, () => {
+    add_shift(("porter", "bob", "07:59:50", "16:00"))
     scenarios.move_clock(-50s)
     expect send("dee", "ROLES") == "OK 1\nporter ann"
     expect send("dee", "SEND porter clean ward-7") == "OK 1 ann"
@@ -388,7 +407,7 @@ test "when the clock is set back a little, commands and queries agree on who is 
 }
 
 test "a watcher that has sent half of a line is still told of a new item" {
-  with_porter(() => {
+  with_roster(ann_is_porter, () => {
     expect send("ann", "WATCH") == "OK"
     expect write_bytes("ann", "ROL", 1s).bytes() == ""
     expect send("dee", "SEND porter clean ward-7") == "OK 1 ann"
@@ -401,9 +420,10 @@ test "wherever a watcher's input pauses, it gets its replies, and the news of a 
   set_time_limit(120s)
   input = "WATCH\nREAD 9\r\nQUIT\r\n"
   pause_at = each("WATCH\n".size..input.size)
-  with_porter(() => {
+  with_roster(ann_is_porter, () => {
     expect send("dee", "SEND porter clean ward-7") == "OK 1 ann"
-    add_shift("bob", 10s, 8h)
+    set_clock(harness.moment("08:00"))
+    add_shift(("porter", "bob", "08:00:10", "16:00"))
     (first, rest) = (input[..pause_at], input[pause_at..])
     replies = ["OK\n", "ERR no_such_item\n", "OK\n"]
     answered = first.count("\n")
@@ -450,10 +470,6 @@ test "a silent watcher stays connected, but doesn't hold up a shutdown" {
   })
 }
 
-fn set_clock(moment: Moment) {
-  scenarios.move_clock(moment - Moment.from_ms(checkpoint().at))
-}
-
 // Connects a person's pager, and returns the notices that its WATCH begins with.
 fn start_pager(person: Str) -> Text {
   expect send("{person}-pager", "LOGIN {token_of(person)}") == "OK {person}"
@@ -476,7 +492,7 @@ test "on a random history, each watcher is told at once of just what the model s
   with_server(() => {
     set_clock(model.moment_of(0))
     for request in harness.setup { expect send("cora", request) == "OK" }
-    for person in all_staff { expect start_pager(person) == "" }
+    start_pagers()
 
     var hour = model.moment_of(0)
     for step in history {
@@ -512,28 +528,6 @@ test "on a random history, each watcher is told at once of just what the model s
 
 // ## Leavers
 
-// Starts at 08:00. Each shift is a pharmacist's name and hours.
-fn with_pharmacists(shifts: [(Str, Str, Str)], scenario: fn()) {
-  with_server(() => {
-    set_clock(harness.moment("08:00"))
-    for request in ["ROLE pharmacist", "CATALOG ADD room ward-7"] {
-      expect send("cora", request) == "OK"
-    }
-
-    for index, (person, from, until) in shifts {
-      expect send("cora", "SHIFT pharmacist {person} {at(from)} {at(until)}") == "OK {index + 1}"
-    }
-
-    scenario()
-  })
-}
-
-// Sends a request at just that time of day.
-fn send_at(clock: Str, connection: Str, request: Str) -> Text {
-  set_clock(harness.moment(clock))
-  send(connection, request)
-}
-
 // At 10:00, Ann accepts Dee's item 1 and is then taken out of TOKENS.
 fn ann_accepts_and_leaves() {
   expect send_at("10:00", "dee", "SEND pharmacist check ward-7") == "OK 1 ann"
@@ -542,30 +536,33 @@ fn ann_accepts_and_leaves() {
 }
 
 test "a leaver's role passes to whoever else is on duty, who takes over their items" {
-  with_pharmacists([("bob", "08:00", "12:00"), ("ann", "09:00", "16:00")], () => {
-    ann_accepts_and_leaves()
-    expect send("dee", "ROLES") == "OK 1\npharmacist bob"
-    expect send_at("10:00", "dee", "GAPS 6") == "OK 1\npharmacist {at("12:00")} {at("16:00")}"
-    left_behind = "1 pharmacist uncovered - dee {at("10:00")} check ward-7"
-    for query in ["UNCOVERED", "READ 1", "SENT"] {
-      expect send("dee", query) == "OK 1\n{left_behind}"
-    }
+  with_roster(
+    [("pharmacist", "bob", "08:00", "12:00"), ("pharmacist", "ann", "09:00", "16:00")],
+    () => {
+      ann_accepts_and_leaves()
+      expect send("dee", "ROLES") == "OK 1\npharmacist bob"
+      expect send_at("10:00", "dee", "GAPS 6") == "OK 1\npharmacist {at("12:00")} {at("16:00")}"
+      left_behind = "1 pharmacist uncovered - dee {at("10:00")} check ward-7"
+      for query in ["UNCOVERED", "READ 1", "SENT"] {
+        expect send("dee", query) == "OK 1\n{left_behind}"
+      }
 
-    expect send("dee", "SEND pharmacist clean ward-7") == "OK 2 bob"
-    expect without_times(send("bob", "WATCH"))
-      == "OK\n* HANDOVER pharmacist 1\n* ITEM 2 pharmacist offered bob dee clean ward-7"
-    expect send("bob", "HANDOVER pharmacist") == "OK 1 1\n{left_behind}"
-    expect harness.summaries(send("bob", "CONFIRM pharmacist 1")) == ["1 accepted bob"]
+      expect send("dee", "SEND pharmacist clean ward-7") == "OK 2 bob"
+      expect without_times(send("bob", "WATCH"))
+        == "OK\n* HANDOVER pharmacist 1\n* ITEM 2 pharmacist offered bob dee clean ward-7"
+      expect send("bob", "HANDOVER pharmacist") == "OK 1 1\n{left_behind}"
+      expect harness.summaries(send("bob", "CONFIRM pharmacist 1")) == ["1 accepted bob"]
 
-    // Her shift is still stored.
-    expect without_times(send("dee", "ROSTER pharmacist")) == "OK 2\n1 bob\n2 ann"
-    expect send("cora", "SWAP 1 bob 2 ann") == "ERR no_such_person"
-    expect send("cora", "CANCEL 2") == "OK"
-  })
+      // Her shift is still stored.
+      expect without_times(send("dee", "ROSTER pharmacist")) == "OK 2\n1 bob\n2 ann"
+      expect send("cora", "SWAP 1 bob 2 ann") == "ERR no_such_person"
+      expect send("cora", "CANCEL 2") == "OK"
+    },
+  )
 }
 
 test "a leaver's shift is a gap until they're put back, and then their items are theirs again" {
-  with_pharmacists([("ann", "09:00", "16:00")], () => {
+  with_roster([("pharmacist", "ann", "09:00", "16:00")], () => {
     ann_accepts_and_leaves()
     expect send("dee", "ROLES") == "OK 1\npharmacist -"
     expect send_at("10:00", "dee", "GAPS 6") == "OK 1\npharmacist {at("10:00")} {at("16:00")}"
@@ -580,12 +577,12 @@ test "a leaver's shift is a gap until they're put back, and then their items are
 }
 
 test "a leaver's shift keeps its role in use, and the items that they sent stay open" {
-  with_pharmacists([("ann", "08:00", "16:00")], () => {
+  with_roster([("pharmacist", "ann", "08:00", "16:00")], () => {
     expect send("cora", "ROLE porter") == "OK"
     expect send("ann", "SEND porter clean ward-7") == "OK 1 -"
     restart_with(["cora", "bob", "dee"])
     expect send("cora", "RETIRE pharmacist") == "ERR in_use"
-    expect send("cora", shift_request("ann", 0s, 1h)) == "ERR no_such_person"
+    expect send("cora", shift_request(("porter", "ann", "08:00", "09:00"))) == "ERR no_such_person"
     expect without_times(send("dee", "UNCOVERED")) == "OK 1\n1 porter uncovered - ann clean ward-7"
   })
 }
@@ -600,8 +597,12 @@ fn reach(clock: Str) {
 
 // Ann watches from 08:00. She's offered two items at 09:00, and accepts just the first.
 fn with_ann_due_back(scenario: fn()) {
-  shifts = [("ann", "08:00", "16:00"), ("bob", "16:00", "20:00"), ("ann", "20:00", "23:00")]
-  with_pharmacists(shifts[..], () => {
+  shifts = [
+    ("pharmacist", "ann", "08:00", "16:00"),
+    ("pharmacist", "bob", "16:00", "20:00"),
+    ("pharmacist", "ann", "20:00", "23:00"),
+  ]
+  with_roster(shifts[..], () => {
     expect send("ann", "WATCH") == "OK"
     for (id, need) in [(1, "check"), (2, "clean")] {
       expect send_at("09:00", "dee", "SEND pharmacist {need} ward-7") == "OK {id} ann"
@@ -660,26 +661,29 @@ test "items that were announced in a handover don't come back as notices of thei
 }
 
 test "items don't come back to a watcher who works straight on into another shift" {
-  with_pharmacists([("ann", "08:00", "16:00"), ("ann", "16:00", "20:00")], () => {
-    expect send("ann", "WATCH") == "OK"
-    expect send_at("09:00", "dee", "SEND pharmacist check ward-7") == "OK 1 ann"
-    expect receive("ann") == "* ITEM 1 pharmacist offered ann dee check ward-7"
-    expect send("ann", "ACCEPT 1") == "OK"
-    reach("16:00")
-    expect receive("ann", 2m) == ""
-  })
+  with_roster(
+    [("pharmacist", "ann", "08:00", "16:00"), ("pharmacist", "ann", "16:00", "20:00")],
+    () => {
+      expect send("ann", "WATCH") == "OK"
+      expect send_at("09:00", "dee", "SEND pharmacist check ward-7") == "OK 1 ann"
+      expect receive("ann") == "* ITEM 1 pharmacist offered ann dee check ward-7"
+      expect send("ann", "ACCEPT 1") == "OK"
+      reach("16:00")
+      expect receive("ann", 2m) == ""
+    },
+  )
 }
 
 // ## Due times and chasing
 
-const two_shifts: [(Str, Str, Str)] = [("ann", "08:00", "16:00"), ("bob", "16:00", "23:00")]
+const ann_then_bob: [Rostered] = [
+  ("pharmacist", "ann", "08:00", "16:00"),
+  ("pharmacist", "bob", "16:00", "23:00"),
+]
 
-// Ann works until 16:00 and then Bob does. Everyone has a pager, which watches from 08:00.
-fn with_pagers(scenario: fn()) {
-  with_pharmacists(two_shifts, () => {
-    for person in all_staff { expect start_pager(person) == "" }
-    scenario()
-  })
+// Gives everyone a pager, which has nothing to begin with.
+fn start_pagers() {
+  for person in all_staff { expect start_pager(person) == "" }
 }
 
 // Checks that these notices reach these people's pagers within a second, and that no others do.
@@ -696,11 +700,12 @@ fn reach_quietly(clock: Str) {
   set_clock(harness.moment(clock) - 2s)
   for person in all_staff { expect wake("{person}-pager") == "" }
   expect_notices([])
-  scenarios.wait(harness.moment(clock) - Moment.from_ms(checkpoint().at))
+  scenarios.wait(harness.moment(clock) - now())
 }
 
 test "a sender follows an item that goes unanswered, is accepted, is late and is completed" {
-  with_pagers(() => {
+  with_roster(ann_then_bob, () => {
+    start_pagers()
     rest = "ann dee {at("09:00")} check ward-7 BY {at("09:20")}"
     expect send_at("09:00", "dee", "SEND pharmacist check ward-7 WITHIN 20") == "OK 1 ann"
     expect_notices([("ann", "* ITEM 1 pharmacist offered {rest}")])
@@ -724,7 +729,8 @@ test "a sender follows an item that goes unanswered, is accepted, is late and is
 }
 
 test "an item that's left at a shift change is chased, and its new holder is told that it's late" {
-  with_pagers(() => {
+  with_roster(ann_then_bob, () => {
+    start_pagers()
     rest = "dee {at("15:00")} check ward-7 BY {at("16:10")}"
     expect send_at("15:00", "dee", "SEND pharmacist check ward-7 BY {at("16:10")}") == "OK 1 ann"
     expect_notices([("ann", "* ITEM 1 pharmacist offered ann {rest}")])
@@ -746,7 +752,8 @@ test "an item that's left at a shift change is chased, and its new holder is tol
 }
 
 test "a coordinator hears once of their own item, and its due time goes over with it" {
-  with_pagers(() => {
+  with_roster(ann_then_bob, () => {
+    start_pagers()
     rest = "cora {at("15:50")} check ward-7"
     expect send_at("15:50", "cora", "SEND pharmacist check ward-7") == "OK 1 ann"
     expect_notices([("ann", "* ITEM 1 pharmacist offered ann {rest}")])
@@ -766,7 +773,8 @@ test "a coordinator hears once of their own item, and its due time goes over wit
 }
 
 test "a watcher is told of each reason that an item gains, and again if it's lost and regained" {
-  with_pagers(() => {
+  with_roster(ann_then_bob, () => {
+    start_pagers()
     line = "1 pharmacist offered ann dee {at("09:00")} check ward-7"
     expect send_at("09:00", "dee", "SEND pharmacist check ward-7") == "OK 1 ann"
     expect_notices([("ann", "* ITEM {line}")])
@@ -789,7 +797,7 @@ test "a watcher is told of each reason that an item gains, and again if it's los
 }
 
 test "WATCH begins with what slipped while the server was down, and a leaver's items are chased" {
-  with_pharmacists(two_shifts, () => {
+  with_roster(ann_then_bob, () => {
     expect send_at("09:00", "dee", "SEND pharmacist clean ward-7") == "OK 1 ann"
     expect send("dee", "SEND pharmacist check ward-7 WITHIN 5") == "OK 2 ann"
     set_clock(harness.moment("09:01"))
@@ -819,7 +827,7 @@ test "WATCH begins with what slipped while the server was down, and a leaver's i
 // That's enough items for a look to run on another thread.
 test "with many items open, watchers are told of saves that race with their looks" {
   set_time_limit(120s)
-  with_porter(() => {
+  with_roster(ann_is_porter, () => {
     for request in ["ROLE cook", "CATALOG ADD stock soap"] { expect send("cora", request) == "OK" }
     batch = List.filled_by(101, index => "SEND porter bring ward-7 {index + 1} soap").join("\n")
     expect read_lines("dee", "{batch}\n", 101).count(reply => reply.starts_with("OK ")) == 101
@@ -862,17 +870,13 @@ test "an item that was saved before there were due times is chased, and can be g
 
 // ## Targets
 
-// Ann is the pharmacist and Bob the porter, from 08:00 to 16:00.
-fn with_two_roles(scenario: fn()) {
-  with_pharmacists([("ann", "08:00", "16:00")], () => {
-    expect send("cora", "ROLE porter") == "OK"
-    expect send("cora", "SHIFT porter bob {at("08:00")} {at("16:00")}") == "OK 2"
-    scenario()
-  })
-}
+const two_roles: [Rostered] = [
+  ("pharmacist", "ann", "08:00", "16:00"),
+  ("porter", "bob", "08:00", "16:00"),
+]
 
 test "a TARGET is refused for its arguments, then its caller, then its role, and changes nothing" {
-  with_two_roles(() => {
+  with_roster(two_roles, () => {
     for (person, request, reason) in [
       ("bob", "TARGET porter 20", "not_coordinator"),
       ("bob", "TARGET porter -", "not_coordinator"),
@@ -896,9 +900,9 @@ test "a TARGET is refused for its arguments, then its caller, then its role, and
 }
 
 test "an item that's due by its role's target is announced and chased like any other" {
-  with_two_roles(() => {
+  with_roster(two_roles, () => {
     expect send("cora", "TARGET porter 20") == "OK"
-    for person in all_staff { expect start_pager(person) == "" }
+    start_pagers()
     rest = "bob dee {at("09:00")} check ward-7 BY {at("09:20")}"
     expect send_at("09:00", "dee", "SEND porter check ward-7") == "OK 1 bob"
     expect_notices([("bob", "* ITEM 1 porter offered {rest}")])
@@ -912,7 +916,7 @@ test "an item that's due by its role's target is announced and chased like any o
 }
 
 test "a sender moves or removes a target's due time, and a restart doesn't bring it back" {
-  with_two_roles(() => {
+  with_roster(two_roles, () => {
     expect send("cora", "TARGET porter 20") == "OK"
     expect send_at("09:00", "dee", "SEND porter check ward-7") == "OK 1 bob"
     expect send("bob", "ACCEPT 1") == "OK"
@@ -927,7 +931,7 @@ test "a sender moves or removes a target's due time, and a restart doesn't bring
 }
 
 test "a target survives a crash, and applies when nobody is on duty" {
-  with_two_roles(() => {
+  with_roster(two_roles, () => {
     expect send("cora", "TARGET porter 20") == "OK"
     scenarios.kill()
     start([])
@@ -939,7 +943,7 @@ test "a target survives a crash, and applies when nobody is on duty" {
 }
 
 test "a SEND that races with a change of target is due by the old one or the new one" {
-  with_two_roles(() => {
+  with_roster(two_roles, () => {
     expect send_at("09:00", "cora", "TARGET porter 20") == "OK"
     requests = [("cora", "TARGET porter 60"), ("dee", "SEND porter check ward-7")]
     replies =
@@ -976,19 +980,18 @@ test "data that was saved before there were targets opens with none, and can be 
 
 // ## Items that are taken over
 
-// Bob works until 16:00, and Ann from 15:30. Everyone has a pager. At 15:00 the sender sends an
-// item for each of these needs.
-fn with_bobs_items(sender: Str, needs: [Str], scenario: fn()) {
-  with_pharmacists([("bob", "08:00", "16:00"), ("ann", "15:30", "23:00")], () => {
-    for person in all_staff { expect start_pager(person) == "" }
-    for index, need in needs {
-      expect send_at("15:00", sender, "SEND pharmacist {need} ward-7") == "OK {index + 1} bob"
-      line = "{index + 1} pharmacist offered bob {sender} {at("15:00")} {need} ward-7"
-      expect_notices([("bob", "* ITEM {line}")])
-    }
+const ann_overlaps_bob: [Rostered] = [
+  ("pharmacist", "bob", "08:00", "16:00"),
+  ("pharmacist", "ann", "15:30", "23:00"),
+]
 
-    scenario()
-  })
+// At 15:00 the sender sends an item for each of these needs, and Bob's pager announces it.
+fn offer_to_bob(sender: Str, needs: [Str]) {
+  for index, need in needs {
+    expect send_at("15:00", sender, "SEND pharmacist {need} ward-7") == "OK {index + 1} bob"
+    line = "{index + 1} pharmacist offered bob {sender} {at("15:00")} {need} ward-7"
+    expect_notices([("bob", "* ITEM {line}")])
+  }
 }
 
 // Reaches a time of day, and drops the notices up to then, which mustn't have a `* TAKEN`.
@@ -998,7 +1001,9 @@ fn reach_with_nothing_taken(clock: Str) {
 }
 
 test "a watcher is told once of each item that's taken from them, whether offered or accepted" {
-  with_bobs_items("dee", ["check", "clean", "repair"], () => {
+  with_roster(ann_overlaps_bob, () => {
+    start_pagers()
+    offer_to_bob("dee", ["check", "clean", "repair"])
     for id in [1, 3] { expect send("bob", "ACCEPT {id}") == "OK" }
     reach_with_nothing_taken("15:20")
     reach_quietly("15:30")
@@ -1024,7 +1029,9 @@ test "a watcher is told once of each item that's taken from them, whether offere
 }
 
 test "a watcher whose own item is taken from them gets TAKEN and then SENT" {
-  with_bobs_items("bob", ["check"], () => {
+  with_roster(ann_overlaps_bob, () => {
+    start_pagers()
+    offer_to_bob("bob", ["check"])
     expect send("bob", "ACCEPT 1") == "OK"
     reach_with_nothing_taken("15:30")
     expect send("ann", "HANDOVER pharmacist").starts_with("OK 1 1\n")
@@ -1035,7 +1042,9 @@ test "a watcher whose own item is taken from them gets TAKEN and then SENT" {
 }
 
 test "an item that was already uncovered brings no TAKEN" {
-  with_bobs_items("dee", ["check"], () => {
+  with_roster(ann_overlaps_bob, () => {
+    start_pagers()
+    offer_to_bob("dee", ["check"])
     expect send("bob", "ACCEPT 1") == "OK"
     reach_with_nothing_taken("16:00")
     expect send_at("16:05", "ann", "HANDOVER pharmacist").starts_with("OK 1 1\n")
@@ -1047,13 +1056,13 @@ test "an item that was already uncovered brings no TAKEN" {
 // ## Long rosters
 
 test "a long roster hides no news of today's shifts" {
-  with_pharmacists([("bob", "08:00", "16:00")], () => {
+  with_roster([("pharmacist", "bob", "08:00", "16:00")], () => {
     for day in 1..=90 {
       hours = ["08:00", "16:00"].map(clock => time.format(harness.moment(clock) + 24h * day))
       expect send("cora", "SHIFT pharmacist bob {hours.join(" ")}") == "OK {day + 1}"
     }
 
-    for person in all_staff { expect start_pager(person) == "" }
+    start_pagers()
     rest = "dee {at("09:00")} check ward-7"
     expect send_at("09:00", "dee", "SEND pharmacist check ward-7") == "OK 1 bob"
     expect_notices([("bob", "* ITEM 1 pharmacist offered bob {rest}")])
@@ -1071,14 +1080,15 @@ test "a long roster hides no news of today's shifts" {
 
 // Until midnight, no look reads Bob's shift or is woken by it.
 test "a watcher is told on time of a shift that begins as the next day does" {
-  with_pharmacists([], () => {
+  with_roster([], () => {
+    expect send("cora", "ROLE pharmacist") == "OK"
     expect send_at("23:59", "dee", "SEND pharmacist check ward-7") == "OK 1 -"
     scenarios.wait(30s)
     expect start_pager("bob") == ""
     start = harness.moment("00:00") + 24h + each(0s, 1s)
     hours = "{time.format(start)} {time.format(start + 8h)}"
     expect send("cora", "SHIFT pharmacist bob {hours}") == "OK 1"
-    expect receive("bob-pager", start - Moment.from_ms(checkpoint().at) - 100ms) == ""
+    expect receive("bob-pager", start - now() - 100ms) == ""
     expect receive("bob-pager") == "* HANDOVER pharmacist 1"
   })
 }
@@ -1087,11 +1097,11 @@ test "a watcher is told on time of a shift that begins as the next day does" {
 
 // Ann has accepted item 1 and been offered item 2, and Bob has been shown both on list 1.
 fn with_handover_list(scenario: fn()) {
-  with_porter(() => {
+  with_roster(ann_is_porter, () => {
     expect send("dee", "SEND porter clean ward-7") == "OK 1 ann"
     expect send("dee", "SEND porter check ward-7") == "OK 2 ann"
     expect send("ann", "ACCEPT 1") == "OK"
-    add_shift("bob", -1m, 8h)
+    add_shift(("porter", "bob", "07:59", "16:00"))
     expect send("bob", "HANDOVER porter").starts_with("OK 2 1\n")
     scenario()
   })
@@ -1153,8 +1163,8 @@ test "a WATCH that races with a confirmation hears of the handover or of its ite
 }
 
 test "a watcher is told of items that another device confirmed before the handover was announced" {
-  with_porter(() => {
-    add_shift("bob", 5h, 8h)
+  with_roster(ann_is_porter, () => {
+    add_shift(("porter", "bob", "13:00", "16:00"))
     expect send("dee", "SEND porter clean ward-7") == "OK 1 ann"
     expect start_pager("bob") == ""
     scenarios.move_clock(6h)  // The pager's timer doesn't notice this.
@@ -1202,7 +1212,7 @@ test "whatever fails, a handover moves all of its items or none, and an OK is ke
 }
 
 test "whatever fails, a message that's sent again is stored exactly once" {
-  with_porter(() => {
+  with_roster(ann_is_porter, () => {
     request = "SEND porter clean ward-7"
     first = simulate(() => send("dee", request))
     power_loss()
@@ -1221,7 +1231,7 @@ test "whatever fails, a message that's sent again is stored exactly once" {
 
 test "whatever fails, a message is stored if either of two devices is told that it is" {
   set_time_limit(120s)
-  with_porter(() => {
+  with_roster(ann_is_porter, () => {
     expect send("phone", "LOGIN {token_of("dee")}") == "OK dee"
     replies = simulate(
       () => tasks.map(["dee", "phone"], device => send(device, "SEND porter clean ward-7"))
@@ -1252,8 +1262,8 @@ test "whatever fails, each other command is all or nothing, an OK is kept and a 
     (person, request) = each(
       ("ann", "ACCEPT 2"),
       ("ann", "COMPLETE 1"),
-      ("dee", "DUE 1 {time.format(Moment.from_ms(checkpoint().at).round_down(1s) + 1h)}"),
-      ("cora", shift_request("cy", 1h, 2h)),
+      ("dee", "DUE 1 {at("09:00")}"),
+      ("cora", shift_request(("porter", "cy", "09:00", "10:00"))),
       ("cora", "SWAP 1 ann 2 bob"),
       ("cora", "CANCEL 1"),
       ("cora", "ROLE nurse"),
@@ -1292,7 +1302,7 @@ fn read_lines(connection: Str, input: Str, count: Int) -> List<Text> {
 }
 
 test "a watcher that stops reading holds nobody up, and then hears of every item at once" {
-  with_porter(() => {
+  with_roster(ann_is_porter, () => {
     // These notices are well over the 64 KB that a connection can hold.
     (room, goods) = ("r".repeat(40), "g".repeat(40))
     for entry in ["room {room}", "stock {goods}"] {
@@ -1311,7 +1321,7 @@ test "a watcher that stops reading holds nobody up, and then hears of every item
 }
 
 test "replies and notices don't wait for the saves of the requests behind them" {
-  with_porter(() => {
+  with_roster(ann_is_porter, () => {
     expect send("dee", "SEND porter clean ward-7") == "OK 1 ann"
     set_disk_fault(:slow(5s))
     batch = "WATCH\nACCEPT 1\nCOMPLETE 1\n"
@@ -1322,7 +1332,7 @@ test "replies and notices don't wait for the saves of the requests behind them" 
 }
 
 test "a shift that ends while the server is down leaves its items uncovered" {
-  with_porter(() => {
+  with_roster(ann_is_porter, () => {
     expect send("dee", "SEND porter clean ward-7") == "OK 1 ann"
     power_loss()
     scenarios.move_clock(1h)
