@@ -45,10 +45,26 @@ fn restart_with(people: [Text]) {
   for person in people { reconnect(person) }
 }
 
+// The power fails and comes back, and everyone signs in again.
+fn cut_power() {
+  power_loss()
+  start([])
+  for person in all_staff { reconnect(person) }
+}
+
 // Sends a request on the named connection, which stays open. Returns the reply, which is empty if
 // there wasn't one.
 fn send(connection: Str, request: Str) -> Text {
   write_bytes(connection, "{request}\n", 10s).bytes().utf8_lossy().trim_end()
+}
+
+// Sends each request on its connection at once, and returns their replies. The test runs again for
+// other orders of the server's tasks.
+fn race(requests: [(Str, Str)]) -> List<Text> {
+  simulate(
+    only: [],
+    () => tasks.map(requests, ((connection, request)) => send(connection, request)),
+  )
 }
 
 // Returns what arrives within that time, without the time of sending that an item's line has.
@@ -288,9 +304,7 @@ test "roles survive a power failure" {
   with_server(() => {
     expect send("cora", "ROLE porter") == "OK"
     expect send("cora", "ROLE porter") == "ERR exists"
-    power_loss()
-    start([])
-    reconnect("ann")
+    cut_power()
     expect send("ann", "ROLES") == "OK 1\nporter -"
   })
 }
@@ -834,8 +848,7 @@ test "with many items open, watchers are told of saves that race with their look
     for person in ["cora", "dee"] { expect start_pager(person) == "" }
 
     requests = [("ann", "ACCEPT 7"), ("dee", "SEND cook clean ward-7"), ("cora-pager", "READ 0")]
-    replies =
-      simulate(only: [], () => tasks.map(requests, ((device, request)) => send(device, request)))
+    replies = race(requests)
     expect replies[..2] == ["OK", "OK 102 -"]
     chase = "* CHASE uncovered 102 cook uncovered - dee clean ward-7"
     heard = "{without_times(replies[2])}\n{receive("cora-pager")}"
@@ -849,21 +862,25 @@ test "with many items open, watchers are told of saves that race with their look
 }
 
 // The build before due times saved this at 09:00: Ann and Bob's shifts, and Dee's `check ward-7`.
-const old_data = embed "../test/before-due-times/"
+const data_before_due_times = embed "../test/before-due-times/"
+
+// Starts the server at this time of day, on the files that an older build saved.
+fn with_saved_data(files: [(Str, [u8])], clock: Str, scenario: fn()) {
+  scenarios.run(main, autostart: false, () => {
+    for (name, bytes) in files { scenarios.write_file("data/{name}", bytes) }
+    set_clock(harness.moment(clock))
+    start(server_settings())
+    for person in all_staff { sign_in(person) }
+    scenario()
+  })
+}
 
 test "an item that was saved before there were due times is chased, and can be given one" {
-  scenarios.run(main, autostart: false, () => {
-    for (name, bytes) in old_data { scenarios.write_file("data/{name}", bytes) }
-    set_clock(harness.moment("09:20"))
-    start(server_settings())
-    sign_in("dee")
-    line = "1 pharmacist offered ann dee {at("09:00")} check ward-7"
+  line = "1 pharmacist offered ann dee {at("09:00")} check ward-7"
+  with_saved_data(data_before_due_times, "09:20", () => {
     expect send("dee", "CHASE") == "OK 1\nunanswered {line}"
     expect send("dee", "DUE 1 {at("10:00")}") == "OK"
-
-    power_loss()
-    start([])
-    reconnect("dee")
+    cut_power()
     expect send("dee", "READ 1") == "OK 1\n{line} BY {at("10:00")}"
   })
 }
@@ -946,8 +963,7 @@ test "a SEND that races with a change of target is due by the old one or the new
   with_roster(two_roles, () => {
     expect send_at("09:00", "cora", "TARGET porter 20") == "OK"
     requests = [("cora", "TARGET porter 60"), ("dee", "SEND porter check ward-7")]
-    replies =
-      simulate(only: [], () => tasks.map(requests, ((person, request)) => send(person, request)))
+    replies = race(requests)
     expect replies == ["OK", "OK 1 bob"] and send("dee", "TARGETS") == "OK 1\nporter 60"
 
     words = send("dee", "READ 1").lines()[1].words().list()
@@ -962,18 +978,11 @@ test "a SEND that races with a change of target is due by the old one or the new
 const data_before_targets = embed "../test/before-targets/"
 
 test "data that was saved before there were targets opens with none, and can be given one" {
-  scenarios.run(main, autostart: false, () => {
-    for (name, bytes) in data_before_targets { scenarios.write_file("data/{name}", bytes) }
-    set_clock(harness.moment("09:05"))
-    start(server_settings())
-    sign_in("cora")
+  with_saved_data(data_before_targets, "09:05", () => {
     listing = "OK 1\n1 porter offered bob dee {at("09:00")} check ward-7 BY {at("10:00")}"
     expect send("cora", "TARGETS") == "OK 0" and send("cora", "READ 1") == listing
     expect send("cora", "TARGET porter 20") == "OK"
-
-    power_loss()
-    start([])
-    reconnect("cora")
+    cut_power()
     expect send("cora", "TARGETS") == "OK 1\nporter 20" and send("cora", "READ 1") == listing
   })
 }
@@ -1120,8 +1129,7 @@ test "a confirmation races with a completion and a new arrival" {
       ("ann", "COMPLETE 1"),
       ("dee", "SEND porter repair ward-7"),
     ]
-    replies =
-      simulate(only: [], () => tasks.map(requests, ((person, request)) => send(person, request)))
+    replies = race(requests)
 
     expect replies[2] == "OK 3 bob"
     if replies[1] == "OK" {
@@ -1138,8 +1146,7 @@ test "when a confirmation races with a completion, the outgoing person is told o
   with_handover_list(() => {
     expect start_pager("ann").lines().size == 2
     requests = [("bob", "CONFIRM porter 1"), ("ann", "COMPLETE 1")]
-    replies =
-      simulate(only: [], () => tasks.map(requests, ((person, request)) => send(person, request)))
+    replies = race(requests)
 
     lines = ["1 porter accepted bob dee clean ward-7", "2 porter accepted bob dee check ward-7"]
     taken = lines[if replies[1] == "OK" { 1 } else { 0 }..]
@@ -1151,8 +1158,7 @@ test "a WATCH that races with a confirmation hears of the handover or of its ite
   with_handover_list(() => {
     expect send("pager", "LOGIN {token_of("bob")}") == "OK bob"
     requests = [("pager", "WATCH"), ("bob", "CONFIRM porter 1")]
-    replies =
-      simulate(only: [], () => tasks.map(requests, ((device, request)) => send(device, request)))
+    replies = race(requests)
 
     expect replies[1].starts_with("OK 2\n")
     items = ["1 porter accepted bob dee clean ward-7", "2 porter accepted bob dee check ward-7"]
@@ -1183,10 +1189,7 @@ test "a request that's sent from two devices at once takes effect once" {
       ("cora", "SWAP 1 ann 2 bob", "roster_changed"),
     )
     expect send("phone", "LOGIN {token_of(person)}") == "OK {person}"
-    replies = simulate(
-      only: [],
-      () => tasks.map([person, "phone"], device => send(device, request)),
-    ).sorted()
+    replies = race([(person, request), ("phone", request)]).sorted()
     expect replies[0] == "ERR {rejection}" and replies[1].starts_with("OK")
   })
 }
