@@ -1,4 +1,4 @@
-import ./harness { Hospital, with_shifts }
+import ./harness { at, Hospital, with_shifts }
 
 // Ann has accepted item 1 and been offered item 2. Bob's shift has begun, and hers hasn't ended.
 fn at_shift_change() -> Hospital {
@@ -36,7 +36,7 @@ test "an item that arrives after the list was built is offered separately" {
 test "a later arrival that went to someone else needs a list of its own" {
   var hospital = at_shift_change()
   expect first_line(hospital.ask("bob", "HANDOVER pharmacist")) == "OK 2 1"
-  relief = "SHIFT pharmacist cy {harness.at("15:35")} {harness.at("15:40")}"
+  relief = "SHIFT pharmacist cy {at("15:35")} {at("15:40")}"
   expect hospital.ask("cora", relief) == "OK 3"
   hospital.set_clock("15:35")
   expect hospital.ask("dee", "SEND pharmacist bring ward-7 1 pump") == "OK 3 cy"
@@ -118,10 +118,35 @@ test "only the holder gets a list, and there has to be one to confirm" {
 test "a new due time makes no list stale, and goes over with its item" {
   var hospital = at_shift_change()
   expect first_line(hospital.ask("bob", "HANDOVER pharmacist")) == "OK 2 1"
-  expect hospital.ask("dee", "DUE 2 {harness.at("17:00")}") == "OK"
+  expect hospital.ask("dee", "DUE 2 {at("17:00")}") == "OK"
   if each(false, true) {
     expect first_line(hospital.ask("bob", "HANDOVER pharmacist")) == "OK 2 1"
   }
 
-  expect hospital.ask("bob", "CONFIRM pharmacist 1").ends_with("saline BY {harness.at("17:00")}")
+  expect hospital.ask("bob", "CONFIRM pharmacist 1").ends_with("saline BY {at("17:00")}")
+}
+
+test "an item whose room has left the catalog can't be sent again, but is handed over and completed" {
+  var hospital = harness.with_bob_as_porter()
+  expect hospital.ask("dee", "SEND porter check ward-7") == "OK 1 bob"
+  expect hospital.ask("cora", "CATALOG REMOVE ward-7") == "OK"
+  expect hospital.ask("dee", "SEND porter check ward-7") == "ERR not_in_catalog"
+
+  expect hospital.ask("cora", "SHIFT porter ann {at("09:00")} {at("16:00")}") == "OK 2"
+  rest = "dee {at("09:00")} check ward-7"
+  expect hospital.ask("ann", "HANDOVER porter") == "OK 1 1\n1 porter offered bob {rest}"
+  expect hospital.ask("ann", "CONFIRM porter 1") == "OK 1\n1 porter accepted ann {rest}"
+  expect hospital.ask("ann", "COMPLETE 1") == "OK"
+}
+
+test "a list goes when its role is retired, and its number isn't used again" {
+  var hospital = harness.with_bob_as_porter()
+  expect hospital.ask("bob", "HANDOVER porter") == "OK 0 1"
+  for line in ["CANCEL 1", "RETIRE porter", "ROLE porter"] {
+    expect hospital.ask("cora", line) == "OK"
+  }
+
+  expect hospital.ask("cora", "SHIFT porter bob {at("08:00")} {at("16:00")}") == "OK 2"
+  expect hospital.ask("bob", "CONFIRM porter 1") == "ERR stale_list"
+  expect hospital.ask("bob", "HANDOVER porter") == "OK 0 2"
 }

@@ -83,3 +83,14 @@ pub fn with_shifts(shifts: [(Str, Str, Str)]) -> Hospital {
 
   hospital
 }
+
+// It's 09:00. The only role is the porter, which Bob holds from 08:00 to 16:00 as shift 1.
+pub fn with_bob_as_porter() -> Hospital {
+  var hospital = Hospital { now: moment("09:00") }
+  for line in ["ROLE porter", "CATALOG ADD room ward-7"] {
+    expect hospital.ask("cora", line) == "OK"
+  }
+
+  expect hospital.ask("cora", "SHIFT porter bob {at("08:00")} {at("16:00")}") == "OK 1"
+  hospital
+}

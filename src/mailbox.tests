@@ -113,6 +113,26 @@ test "a sender's oldest completed items are forgotten, but never an open one" {
   expect hospital.list("dee", "SENT")[..2] == ["1 uncovered -", "3 completed ann"]
 }
 
+test "a completed item is kept, whatever a coordinator then does to its role, room or shift" {
+  var hospital = harness.with_bob_as_porter()
+  expect hospital.ask("dee", "SEND porter check ward-7") == "OK 1 bob"
+  for verb in ["ACCEPT", "COMPLETE"] { expect hospital.ask("bob", "{verb} 1") == "OK" }
+  for line in [
+    "ROLE cook",
+    "TARGET porter 20",
+    "CATALOG REMOVE ward-7",
+    "CANCEL 1",
+    "RETIRE porter",
+    "ROLE porter",
+  ] {
+    expect hospital.ask("cora", line) == "OK"
+    for query in ["READ 1", "SENT"] {
+      expect hospital.ask("dee", query)
+        == "OK 1\n1 porter completed bob dee {at("09:00")} check ward-7"
+    }
+  }
+}
+
 // ## Due times
 
 // It's 09:00, and Ann has been offered four of Dee's items.

@@ -81,6 +81,21 @@ test "the server starts only with tokens that LOGIN can take" {
   })
 }
 
+test "one person may have two tokens" {
+  with_server(() => {
+    tokens = [token_of("ann"), token_of("anns-spare")]
+    start(["TOKENS=cora:{token_of("cora")},ann:{tokens[0]},ann:{tokens[1]}"])
+    for index, token in tokens { expect send("device-{index}", "LOGIN {token}") == "OK ann" }
+  })
+}
+
+test "the server doesn't start if two people have the same token" {
+  token = "a-secret-that-two-people-share"
+  with_server(() => {
+    expect not takes_token("cora:{token_of("cora")},ann:{token},bob:{token}", token)
+  })
+}
+
 const token_pieces: List<Text> = [
   "x",
   ":",

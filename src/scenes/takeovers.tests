@@ -2,8 +2,8 @@
 import server/scenarios
 import ../harness { at }
 import ./hospital {
-  all_staff, expect_notices, reach, reach_quietly, Rostered, send, send_at, start_pagers, wake,
-  with_roster,
+  add_shift, all_staff, expect_notices, reach, reach_quietly, receive, reconnect, Rostered, send,
+  send_at, start_pager, start_pagers, wake, with_roster,
 }
 
 with scenarios
@@ -78,5 +78,28 @@ test "an item that was already uncovered brings no TAKEN" {
     expect send_at("16:05", "ann", "HANDOVER pharmacist").starts_with("OK 1 1\n")
     expect send("ann", "CONFIRM pharmacist 1").starts_with("OK 1\n")
     expect_notices([("dee", "* SENT 1 pharmacist accepted ann dee {at("15:00")} check ward-7")])
+  })
+}
+
+test "each of a person's connections gets TAKEN once, and a restart doesn't bring it again" {
+  with_roster([("porter", "bob", "08:00", "16:00")], () => {
+    expect send_at("09:00", "dee", "SEND porter check ward-7") == "OK 1 bob"
+    offer = "* ITEM 1 porter offered bob dee check ward-7"
+    expect start_pager("bob") == offer
+      and harness.without_times(send("bob", "WATCH")) == "OK\n{offer}"
+
+    add_shift(("porter", "ann", "09:00", "16:00"))
+    expect send("ann", "HANDOVER porter").starts_with("OK 1 1\n")
+    expect send("ann", "CONFIRM porter 1").starts_with("OK 1\n")
+    for connection in ["bob", "bob-pager"] {
+      expect scenarios.write_bytes(connection, "", 1s).bytes()
+        == "* TAKEN 1 porter accepted ann dee {at("09:00")} check ward-7\n"
+      expect receive(connection, 2m) == ""
+    }
+
+    scenarios.kill()
+    scenarios.start([])
+    reconnect("bob")
+    expect send("bob", "WATCH") == "OK" and receive("bob", 2m) == ""
   })
 }
