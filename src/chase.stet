@@ -1,6 +1,7 @@
 // Finds the open items that are slipping. Nothing here is stored: it all follows from the items,
 // the roster and the time.
 import ./context { Context }
+import ./coverage
 import ./items { Item, Listed }
 import ./mailbox
 import ./names { Everyone, ItemId, Name, ShiftId }
@@ -147,7 +148,7 @@ fn lines_for(context: Context, found: [Listed]) -> List<Chased> {
 }
 
 // Returns a time before which time alone can't change a person's list, or none if it never can.
-pub fn next_change(state: State, context: Context) -> Moment? {
+pub fn steady_until(state: State, context: Context) -> Moment? {
   claim every id: ItemId {
     if state.items.row(id) is some(item) and is_candidate(context, item) {
       is_steady(state, item, context.now, result)
@@ -158,12 +159,12 @@ pub fn next_change(state: State, context: Context) -> Moment? {
   roles = Set.of(items.map(item => copy item.message.role)).keys()
   changes = items.map(answer_by)
     + items.filter_map(item => item.due_at)
-    + shift_changes(state, roles, context.now)
+    + ends_of_steady_cover(state, roles, context.now)
   changes.filter(change => context.now < change).min()
 }
 
-// Returns the next time at which each role's cover could change.
-fn shift_changes(state: State, roles: [Name], now: Moment) -> List<Moment> {
+// Returns, for each role, a time before which its cover doesn't change.
+fn ends_of_steady_cover(state: State, roles: [Name], now: Moment) -> List<Moment> {
   claim every change in result { now < change }
   claim every id: ShiftId {
     if state.shifts.row(id) is some(shift) and roles.has(shift.role) {
@@ -171,7 +172,7 @@ fn shift_changes(state: State, roles: [Name], now: Moment) -> List<Moment> {
     }
   }
 
-  roles.filter_map(role => state.next_shift_change(role, now))
+  roles.filter_map(role => coverage.steady_until(state, role, now))
 }
 
 // Whether nothing that the item's reasons depend on falls between two times.
@@ -192,7 +193,7 @@ spec fn is_outside(moment: Moment, now: Moment, until: Moment?) -> Bool {
 // **Rule 9.** A watcher never sleeps through a reason.
 pub proof fn no_reason_comes_early(state: State, context: Context, later: Moment) {
   require context.now <= later
-  claim if next_change(state, context) returns next
+  claim if steady_until(state, context) returns next
       and (next is none or (next is some(change) and later < change)) {
     every id: ItemId {
       every reason: Reason {

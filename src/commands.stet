@@ -2,6 +2,7 @@
 import ./catalog
 import ./chase
 import ./context { Context }
+import ./coverage
 import ./handover
 import ./items { Item, Message }
 import ./mailbox
@@ -180,8 +181,8 @@ pub fn run(edit state: State, context: Context, command: Command) -> Text {
   claim if command is :admin(:swap_shifts(_, _)) {
     every role: Name {
       every moment: Moment {
-        state.is_covered(context.everyone, role, moment)
-          == (old state).is_covered(context.everyone, role, moment)
+        coverage.is_covered(state, context.everyone, role, moment)
+          == coverage.is_covered(old state, context.everyone, role, moment)
       }
     }
   }
@@ -195,7 +196,7 @@ pub fn run(edit state: State, context: Context, command: Command) -> Text {
         any id: ItemId {
           (old state).items.row(id) is none
             and state.items.row(id) is some(item)
-            and item.owner == (old state).holder(context.everyone, role, context.now)
+            and item.owner == coverage.holder(old state, context.everyone, role, context.now)
             and result == replies.receipt(id, item.owner)
         }
       }
@@ -216,7 +217,7 @@ pub fn run(edit state: State, context: Context, command: Command) -> Text {
   claim if command is :prepare_handover(role) {
     succeeds
         == ((old state).roles.has(role)
-          and (old state).holder(context.everyone, role, context.now) == context.person)
+          and coverage.holder(old state, context.everyone, role, context.now) == context.person)
       and if succeeds {
         state.handovers.row(role) is some(list)
           and list.items == handover.items_due(old state, role, context.person)
@@ -396,7 +397,7 @@ pub fn answer(state: State, context: Context, query: Query) -> Text {
     :roles => listing(
       state.roles.all()
         .keys()
-        .map(role => replies.role_line(role, state.holder(context.everyone, role, now)))
+        .map(role => replies.role_line(role, coverage.holder(state, context.everyone, role, now)))
     )
     :targets => listing(scheduling.targets(state).map(((role, minutes)) => "{role} {minutes}"))
     :roster(role) => listing(

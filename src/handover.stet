@@ -1,5 +1,6 @@
 // Carries a role's unfinished items over to its holder. The list is fixed when it's shown, so a
 // person takes on only what they've seen.
+import ./coverage
 import ./items { Item, Takeover }
 import ./mailbox
 import ./names { Everyone, HandoverId, ItemId, Name }
@@ -32,7 +33,7 @@ pub fn prepare(
   now: Moment,
 ) -> Handover {
   claim succeeds
-    == ((old state).roles.has(role) and (old state).holder(everyone, role, now) == person)
+    == ((old state).roles.has(role) and coverage.holder(old state, everyone, role, now) == person)
   claim identical(state, State {
     ..old state,
     handovers: state.handovers,
@@ -164,7 +165,7 @@ pub spec fn can_confirm(
   now: Moment,
 ) -> Bool {
   state.roles.has(role)
-    and state.holder(everyone, role, now) == person
+    and coverage.holder(state, everyone, role, now) == person
     and state.handovers.row(role) is some(list)
     and list.id == list_id
     and list.to == person
@@ -179,5 +180,5 @@ spec fn taken_over(row: Item?, person: Name, list_id: HandoverId) -> Item? {
 
 fn check_holder(state: State, everyone: Everyone, person: Name, role: Name, now: Moment) {
   state.check_role(role)
-  if state.holder(everyone, role, now) != person { fail Rejection.not_holder }
+  if coverage.holder(state, everyone, role, now) != person { fail Rejection.not_holder }
 }

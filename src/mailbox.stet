@@ -1,7 +1,7 @@
 // Takes an item from its sending to its completion, and says who is responsible for it meanwhile.
+import ./coverage
 import ./items { Completed, Deadline, Item, Listed, Message, Status }
-import ./names { Everyone, ItemId, Name, ShiftId }
-import ./periods { Period }
+import ./names { Everyone, ItemId, Name }
 import ./rejection { Rejection }
 import ./state { State }
 
@@ -28,16 +28,16 @@ pub fn send(
       and item.message == message
       and item.sent_at == now
       and has_first_due_time(old state, item, due_at)
-      and item.owner == (old state).holder(everyone, message.role, now)
+      and item.owner == coverage.holder(old state, everyone, message.role, now)
       and not item.is_accepted
   }
 
   // It's in the holder's inbox at once, and is uncovered only if nobody at all is on duty.
   claim if succeeds and state.items.row(result) is some(item) {
-    match (old state).holder(everyone, message.role, now) {
+    match coverage.holder(old state, everyone, message.role, now) {
       some(holder) => answers_for(state, everyone, holder, item, now)
       none => nobody_answers_for(state, everyone, item, now)
-        and not state.is_covered(everyone, message.role, now)
+        and not coverage.is_covered(state, everyone, message.role, now)
     }
   }
 
@@ -56,7 +56,7 @@ pub fn send(
     fail Rejection.full
   }
 
-  owner = state.holder(everyone, message.role, now)
+  owner = coverage.holder(state, everyone, message.role, now)
   id = ItemId(state.next_id(:item))
   first_due_at = due_at else due_by_target(state, message.role, now)
   state.items.insert(id, Item { message, sent_at: now, owner, due_at: first_due_at })
@@ -157,7 +157,8 @@ fn open_item(state: State, id: ItemId) -> Item {
 
 fn own_item(state: State, everyone: Everyone, person: Name, id: ItemId, now: Moment) -> Item {
   item = open_item(state, id)
-  if item.owner != person or not is_on_duty(state, everyone, person, item.message.role, now) {
+  if item.owner != person
+      or not coverage.is_on_duty(state, everyone, person, item.message.role, now) {
     fail Rejection.not_responsible
   }
 
@@ -172,7 +173,7 @@ pub spec fn answers_for(
   item: Item,
   now: Moment,
 ) -> Bool {
-  item.owner == person and state.is_rostered(everyone, person, item.message.role, now)
+  item.owner == person and coverage.is_rostered(state, everyone, person, item.message.role, now)
 }
 
 // Whether the item is this person's to work on, offered or accepted.
@@ -187,29 +188,8 @@ pub spec fn is_in_inbox(
 }
 
 spec fn nobody_answers_for(state: State, everyone: Everyone, item: Item, now: Moment) -> Bool {
-  not (item.owner is some(owner) and state.is_rostered(everyone, owner, item.message.role, now))
-}
-
-fn is_on_duty(state: State, everyone: Everyone, person: Name, role: Name, now: Moment) -> Bool {
-  claim result == state.is_rostered(everyone, person, role, now)
-
-  everyone.has(person)
-    and periods.around(now).any(period => has_shift_at(state, person, period, role, now))
-}
-
-fn has_shift_at(state: State, person: Name, period: Period, role: Name, now: Moment) -> Bool {
-  claim result == any id: ShiftId {
-    state.shifts.row(id) is some(shift)
-      and shift.person == person
-      and shift.role == role
-      and periods.is_filed_under(shift, period)
-      and shift.covers(now)
-  }
-
-  state.shifts
-    .all_with_key(it => it.post, (person, period, role))
-    .values()
-    .any(shift => shift.covers(now))
+  not (item.owner is some(owner)
+    and coverage.is_rostered(state, everyone, owner, item.message.role, now))
 }
 
 // Whether the owners of some items are on duty, by person and role. With this, a long listing reads
@@ -226,8 +206,8 @@ fn cover_for(state: State, everyone: Everyone, ids: [ItemId], now: Moment) -> Co
 
   var on_duty = Map<(Name, Name), Bool>()
   for at, id in ids {
-    invariant every post, known in on_duty {
-      known == state.is_rostered(everyone, post.0, post.1, now)
+    invariant every owner_and_role, known in on_duty {
+      known == coverage.is_rostered(state, everyone, owner_and_role.0, owner_and_role.1, now)
     }
 
     invariant every earlier in ids[..at] {
@@ -238,9 +218,9 @@ fn cover_for(state: State, everyone: Everyone, ids: [ItemId], now: Moment) -> Co
 
     item = state.items.get(id) else continue
     owner = item.owner else continue
-    post = (owner, item.message.role)
-    if not on_duty.has(post) {
-      on_duty[post] = is_on_duty(state, everyone, owner, item.message.role, now)
+    owner_and_role = (owner, item.message.role)
+    if not on_duty.has(owner_and_role) {
+      on_duty[owner_and_role] = coverage.is_on_duty(state, everyone, owner, item.message.role, now)
     }
   }
 
@@ -343,7 +323,8 @@ pub fn uncovered(state: State, everyone: Everyone, now: Moment) -> List<ItemId> 
   // **Rule 1.** An open item stays off the list only if someone can attend to it.
   claim every id: ItemId {
     if state.items.row(id) is some(item) and not result.has(id) {
-      item.owner is some(owner) and state.can_attend(everyone, owner, item.message.role, now)
+      item.owner is some(owner)
+        and coverage.can_attend(state, everyone, owner, item.message.role, now)
     }
   }
 

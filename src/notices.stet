@@ -1,12 +1,13 @@
 // Works out what to tell a client that has sent WATCH.
 import ./chase { Chased, Reason }
 import ./context { Context }
+import ./coverage
 import ./handover
 import ./items { Item, Listed }
 import ./mailbox
 import ./names { Everyone, ItemId, Name, ShiftId }
-import ./periods { Period }
 import ./progress { Progress }
+import ./shift_index
 import ./state { State, Taking }
 import ./takings
 
@@ -17,8 +18,8 @@ const max_wait = 1m
 pub data Waiting {
   inbox: List<ItemId> = [],
   handovers: Map<Name, List<ItemId>> = Map(),  // the items that are due, by role
-  due_times: Map<ItemId, Moment?> = Map(),     // of the items in the inbox
-  next_shift_change: Moment? = none,           // in any of today's roles, or else midnight
+  due_times: Map<ItemId, Moment?> = Map(),  // of the items in the inbox
+  steady_until: Moment? = none,  // No shift in today's roles begins or ends before this.
 }
 
 spec fn Waiting.has_due(self, role: Name, id: ItemId) -> Bool {
@@ -68,7 +69,7 @@ spec fn is_due(
   id: ItemId,
   now: Moment,
 ) -> Bool {
-  state.is_holder(everyone, person, role, now)
+  coverage.is_holder(state, everyone, person, role, now)
     and state.items.row(id) is some(item)
     and item.message.role == role
     and item.owner != person
@@ -99,14 +100,14 @@ pub fn waiting_for(state: State, everyone: Everyone, person: Name, now: Moment) 
 
   claim every id: ShiftId {
     if state.shifts.row(id) is some(shift)
-        and (shift.person == person or works_today(state, person, shift.role, now)) {
-      shift.is_steady(now, result.next_shift_change)
+        and (shift.person == person or shift_index.works_today(state, person, shift.role, now)) {
+      shift.is_steady(now, result.steady_until)
     }
   }
 
   inbox = mailbox.inbox(state, everyone, person, now)
-  var handovers = Map<Name, List<ItemId>>(), next_shift_change = periods.end_of_day(now)
-  roles = roles_of(state, person, now)
+  var handovers = Map<Name, List<ItemId>>(), steady_until = shift_index.end_of_day(now)
+  roles = shift_index.roles_today(state, person, now)
   for at, role in roles {
     invariant every other: Name {
       every id: ItemId {
@@ -117,52 +118,22 @@ pub fn waiting_for(state: State, everyone: Everyone, person: Name, now: Moment) 
 
     invariant every id: ShiftId {
       if state.shifts.row(id) is some(shift)
-          and (roles[..at].has(shift.role) or not periods.matters_today(shift, now)) {
-        shift.is_steady(now, next_shift_change)
+          and (roles[..at].has(shift.role) or not shift_index.matters_today(shift, now)) {
+        shift.is_steady(now, steady_until)
       }
     }
 
-    if state.holder(everyone, role, now) == person {
+    if coverage.holder(state, everyone, role, now) == person {
       handovers[role] = handover.items_due(state, role, person)
     }
 
-    if state.next_shift_change(role, now) is some(change) {
-      next_shift_change = min(change, next_shift_change else change)
+    if coverage.steady_until(state, role, now) is some(change) {
+      steady_until = min(change, steady_until else change)
     }
   }
 
   due_times = Map.of(inbox, id => (id, state.items.get(id)?.due_at))
-  Waiting { inbox, handovers, due_times, next_shift_change }
-}
-
-spec fn works_today(state: State, person: Name, role: Name, now: Moment) -> Bool {
-  any id: ShiftId {
-    state.shifts.row(id) is some(shift)
-      and shift.person == person
-      and shift.role == role
-      and periods.matters_today(shift, now)
-  }
-}
-
-// Returns each role in which the person has a shift today, and perhaps others of theirs, by name.
-fn roles_of(state: State, person: Name, now: Moment) -> List<Name> {
-  claim every role: Name {
-    if works_today(state, person, role, now) { result.has(role) }
-  }
-
-  Set.of(periods.around(now).flat_map(period => roles_in(state, person, period))).keys().sorted()
-}
-
-fn roles_in(state: State, person: Name, period: Period) -> List<Name> {
-  claim every id: ShiftId {
-    if state.shifts.row(id) is some(shift)
-        and shift.person == person
-        and periods.is_filed_under(shift, period) {
-      result.has(shift.role)
-    }
-  }
-
-  state.shifts.all_by(it => it.post).under((person, period)).values().map(shift => shift.role)
+  Waiting { inbox, handovers, due_times, steady_until }
 }
 
 // All that one look finds for a watcher.
@@ -171,7 +142,7 @@ pub data View {
   taken: Map<ItemId, Taking>,
   sent: Map<ItemId, Progress>,
   chased: List<Chased> = [],
-  next_change: Moment? = none,  // the first time at which time alone could bring news
+  steady_until: Moment? = none,  // Time alone brings no news before this.
 }
 
 // Returns what counts as announced when WATCH is sent. That's only what had been taken from the
@@ -196,19 +167,19 @@ pub fn view_for(state: State, context: Context) -> View {
   claim identical(result.taken, takings.from(state, context.person))
   claim identical(result.sent, progress.of_items_from(state, context.person))
   claim result.chased == chase.list(state, context)
-  claim if result.waiting.next_shift_change is some(change) { result.ends_by(change) }
-  claim if chase.next_change(state, context) is some(change) { result.ends_by(change) }
+  claim if result.waiting.steady_until is some(change) { result.ends_by(change) }
+  claim if chase.steady_until(state, context) is some(change) { result.ends_by(change) }
 
   waiting = waiting_for(state, context.everyone, context.person, context.now)
-  changes = [waiting.next_shift_change, chase.next_change(state, context)]
-  next_change = changes.filter_map(change => change).min()
+  changes = [waiting.steady_until, chase.steady_until(state, context)]
+  steady_until = changes.filter_map(change => change).min()
   taken = takings.from(state, context.person)
   sent = progress.of_items_from(state, context.person)
-  View { waiting, taken, sent, chased: chase.list(state, context), next_change }
+  View { waiting, taken, sent, chased: chase.list(state, context), steady_until }
 }
 
 spec fn View.ends_by(self, moment: Moment) -> Bool {
-  @next_change is some(change) and change <= moment
+  @steady_until is some(change) and change <= moment
 }
 
 // Estimates how many rows the next look will read, without reading them. For a coordinator that
@@ -222,10 +193,10 @@ pub fn View.rows_to_read(self, state: State, context: Context) -> Int {
 // How long it is until time alone could bring news.
 pub fn View.stays_true_for(self, now: Moment) -> Duration {
   claim result <= 1m
-  claim if @next_change is some(change) { result <= change - now }
-  claim result == 1m or (@next_change is some(change) and result == change - now)
+  claim if @steady_until is some(change) { result <= change - now }
+  claim result == 1m or (@steady_until is some(change) and result == change - now)
 
-  change = @next_change else return max_wait
+  change = @steady_until else return max_wait
   min(change - now, max_wait)
 }
 
@@ -460,13 +431,13 @@ pub proof fn no_item_waits_unseen(
   now: Moment,
 ) {
   require state.items.row(id) == item
-  claim if state.holder(everyone, item.message.role, now) == holder
+  claim if coverage.holder(state, everyone, item.message.role, now) == holder
       and waiting_for(state, everyone, holder, now) returns waiting {
     waiting.inbox.has(id) or waiting.has_due(item.message.role, id)
   }
 }
 
-// A watcher never sleeps through news: until the next shift change, time alone brings none.
+// A watcher never sleeps through news: before `steady_until`, time alone brings none.
 pub proof fn nothing_is_missed_while_asleep(
   state: State,
   everyone: Everyone,
@@ -476,8 +447,8 @@ pub proof fn nothing_is_missed_while_asleep(
 ) {
   require now <= later
   claim if waiting_for(state, everyone, person, now) returns waiting
-      and (waiting.next_shift_change is none
-        or (waiting.next_shift_change is some(change) and later < change)) {
+      and (waiting.steady_until is none
+        or (waiting.steady_until is some(change) and later < change)) {
     waiting.is_right_for(state, everyone, person, later)
   }
 }

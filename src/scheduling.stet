@@ -1,9 +1,10 @@
 // Keeps the roles and their rosters.
+import ./coverage
 import ./items { Minutes }
 import ./names { Everyone, Name, ShiftId }
-import ./periods
 import ./rejection { Rejection }
 import ./roster { Gap, Shift }
+import ./shift_index
 import ./state { Role, State }
 
 const max_roles = 1_000
@@ -183,10 +184,7 @@ spec fn given_to(row: Shift?, person: Name) -> Shift? {
 fn check_no_duplicate(state: State, shift: Shift, except: ShiftId? = none) {
   claim succeeds == every id: ShiftId { id == except or state.shifts.row(id) != shift }
 
-  post = (shift.person, periods.of_shift(shift).0, shift.role)
-  for (id, other) in state.shifts.all_with_key(it => it.post, post).to_list() {
-    if other == shift and id != except { fail Rejection.duplicate(Int(id)) }
-  }
+  if shift_index.find_copy(state, shift, except) is some(id) { fail Rejection.duplicate(Int(id)) }
 }
 
 // A shift that has ended counts as gone, whether or not it has been removed yet.
@@ -212,9 +210,23 @@ pub fn upcoming_shifts(state: State, role: Name, now: Moment) -> List<(ShiftId, 
   }
 
   state.check_role(role)
-  state.roster_of(role)
+  shifts_with_leavers(state, role)
     .filter(((_, shift)) => now < shift.end)
     .sorted_by(((_, shift)) => shift.start)
+}
+
+// Returns all of a role's stored shifts, in the order that they were added.
+fn shifts_with_leavers(state: State, role: Name) -> List<(ShiftId, Shift)> {
+  claim every (id, shift) in result { state.shifts.row(id) == shift and shift.role == role }
+  claim every id: ShiftId {
+    if state.shifts.row(id) is some(shift) and shift.role == role { result.has((id, shift)) }
+  }
+
+  claim every at in 0..result.size {
+    every later in at..result.size { result[at].0 <= result[later].0 }
+  }
+
+  state.shifts.all_with_key(it => it.role, role).to_list()
 }
 
 // Returns the gaps of one role or of all of them, with the earliest first.
@@ -235,7 +247,7 @@ pub fn gaps(
           == (state.roles.has(role)
             and (only is none or only == role)
             and from <= moment < until
-            and not state.is_covered(everyone, role, moment))
+            and not coverage.is_covered(state, everyone, role, moment))
       }
     }
   }
@@ -246,7 +258,7 @@ pub fn gaps(
       every moment: Moment {
         if state.roles.has(role) and (only is none or only == role) and from <= moment < until {
           shows_gap(result, role, moment)
-            != any person: Name { state.can_attend(everyone, person, role, moment) }
+            != any person: Name { coverage.can_attend(state, everyone, person, role, moment) }
         }
       }
     }
@@ -268,7 +280,7 @@ pub fn gaps(
         shows_gap(found, other, moment)
           == (roles[..at].has(other)
             and from <= moment < until
-            and not state.is_covered(everyone, other, moment))
+            and not coverage.is_covered(state, everyone, other, moment))
       }
     }
 
@@ -290,10 +302,30 @@ fn gaps_of_role(
   claim every (named, gap) in result { named == role and gap.start < gap.end }
   claim every moment: Moment {
     shows_gap(result, role, moment)
-      == (from <= moment < until and not state.is_covered(everyone, role, moment))
+      == (from <= moment < until and not coverage.is_covered(state, everyone, role, moment))
   }
 
-  roster.gaps(state.shifts_of(everyone, role), from, until).map(gap => (role, gap))
+  roster.gaps(shifts_without_leavers(state, everyone, role), from, until).map(gap => (role, gap))
+}
+
+// Returns the role's shifts that count as cover.
+fn shifts_without_leavers(state: State, everyone: Everyone, role: Name) -> List<Shift> {
+  claim every shift in result {
+    shift.role == role
+      and everyone.has(shift.person)
+      and any id: ShiftId { state.shifts.row(id) == shift }
+  }
+
+  claim every id: ShiftId {
+    if state.shifts.row(id) is some(shift) and shift.role == role and everyone.has(shift.person) {
+      result.has(shift)
+    }
+  }
+
+  state.shifts
+    .all_with_key(it => it.role, role)
+    .values()
+    .filter(shift => everyone.has(shift.person))
 }
 
 spec fn shows_gap(gaps: [(Name, Gap)], role: Name, moment: Moment) -> Bool {

@@ -2,10 +2,10 @@
 import server/saved_state
 import server/store
 import ./items { Completed, Duty, Item, Minutes }
-import ./names { Everyone, HandoverId, ItemId, Name, ShiftId }
-import ./periods { Period }
+import ./names { HandoverId, ItemId, Name, ShiftId }
 import ./rejection { Rejection }
 import ./roster { Shift }
+import ./shift_index { ShiftIndexes }
 
 // The target is the role's standard response time.
 pub data Role { target: Minutes? = none }
@@ -20,25 +20,6 @@ pub data Handover { id: HandoverId, to: Name, items: List<ItemId>, is_confirmed:
 pub data Taking { times: Int }
 
 pub data Counter { last: Int }
-
-pub data ShiftIndexes {
-  role: store.Index<Text>,
-  period: store.Index<(Text, Period)>,      // by role and period
-  post: store.Index<(Text, Period, Text)>,  // by person, period and role
-  end: store.Index<Moment>,
-}
-
-pub ShiftIndexes is store.Indexes<ShiftId, Shift> {
-  fn add_keys(edit self, _id: ShiftId, shift: Shift) {
-    @role.add(shift.role)
-    (first, last) = periods.of_shift(shift)
-    @period.add((shift.role, first))
-    @period.add((shift.role, last))
-    @post.add((shift.person, first, shift.role))
-    @post.add((shift.person, last, shift.role))
-    @end.add(shift.end)
-  }
-}
 
 pub data ItemIndexes {
   role: store.Index<Text>,
@@ -188,152 +169,4 @@ pub fn State.is_in_catalog(self, duty: Duty) -> Bool {
   if @catalog.get(duty.room)?.kind != Kind.room { return false }
   goods = duty.goods else return true
   @catalog.get(goods.name)?.kind is some(:stock | :equipment)
-}
-
-// Whether a stored shift has this person on duty in this role.
-pub spec fn State.is_rostered(
-  self,
-  everyone: Everyone,
-  person: Name,
-  role: Name,
-  moment: Moment,
-) -> Bool {
-  any id: ShiftId {
-    @shifts.row(id) is some(shift)
-      and shift.person == person
-      and staffs(shift, everyone, role, moment)
-  }
-}
-
-// Whether a stored shift has anyone on duty in this role.
-pub spec fn State.is_covered(self, everyone: Everyone, role: Name, moment: Moment) -> Bool {
-  any id: ShiftId {
-    @shifts.row(id) is some(shift) and staffs(shift, everyone, role, moment)
-  }
-}
-
-spec fn staffs(shift: Shift, everyone: Everyone, role: Name, moment: Moment) -> Bool {
-  shift.role == role and everyone.has(shift.person) and shift.start <= moment < shift.end
-}
-
-// Whether the person can sign in, and has a shift then. This is from the owner's words, and shares
-// nothing with the code or the other claims on who is on duty.
-pub spec fn State.can_attend(
-  self,
-  everyone: Everyone,
-  person: Name,
-  role: Name,
-  moment: Moment,
-) -> Bool {
-  everyone.has(person) and any id: ShiftId {
-    @shifts.row(id) is some(shift)
-      and shift.person == person
-      and shift.role == role
-      and shift.start <= moment < shift.end
-  }
-}
-
-// Returns a role's shifts in the order that they were added.
-pub fn State.roster_of(self, role: Name) -> List<(ShiftId, Shift)> {
-  claim every (id, shift) in result { @shifts.row(id) == shift and shift.role == role }
-  claim every id: ShiftId {
-    if @shifts.row(id) is some(shift) and shift.role == role { result.has((id, shift)) }
-  }
-
-  claim every at in 0..result.size {
-    every later in at..result.size { result[at].0 <= result[later].0 }
-  }
-
-  @shifts.all_with_key(it => it.role, role).to_list()
-}
-
-// Returns all of a role's shifts that are under way today, and perhaps some that are near it, in
-// the order that they were added.
-fn State.roster_around(self, role: Name, now: Moment) -> List<(ShiftId, Shift)> {
-  claim every (id, shift) in result { @shifts.row(id) == shift and shift.role == role }
-  claim every id: ShiftId {
-    if @shifts.row(id) is some(shift) and shift.role == role and periods.matters_today(shift, now) {
-      result.has((id, shift))
-    }
-  }
-
-  claim every at in 0..result.size {
-    every later in at..result.size { result[at].0 <= result[later].0 }
-  }
-
-  periods.around(now).flat_map(period => @roster_in(role, period)).sorted_by(((id, _)) => id)
-}
-
-fn State.roster_in(self, role: Name, period: Period) -> List<(ShiftId, Shift)> {
-  claim every (id, shift) in result { @shifts.row(id) == shift and shift.role == role }
-  claim every id: ShiftId {
-    if @shifts.row(id) is some(shift)
-        and shift.role == role
-        and periods.is_filed_under(shift, period) {
-      result.has((id, shift))
-    }
-  }
-
-  @shifts.all_with_key(it => it.period, (role, period)).to_list()
-}
-
-// Returns a time before which no shift begins or ends in the role. It's midnight at the latest.
-pub fn State.next_shift_change(self, role: Name, now: Moment) -> Moment? {
-  claim if result is some(change) { now < change }
-  claim every id: ShiftId {
-    if @shifts.row(id) is some(shift) and shift.role == role { shift.is_steady(now, result) }
-  }
-
-  changes = [roster.next_change(@roster_around(role, now), now), periods.end_of_day(now)]
-  changes.filter_map(change => change).min()
-}
-
-// Returns a role's shifts, without those of leavers.
-pub fn State.shifts_of(self, everyone: Everyone, role: Name) -> List<Shift> {
-  claim every shift in result {
-    shift.role == role
-      and everyone.has(shift.person)
-      and any id: ShiftId { @shifts.row(id) == shift }
-  }
-
-  claim every id: ShiftId {
-    if @shifts.row(id) is some(shift) and shift.role == role and everyone.has(shift.person) {
-      result.has(shift)
-    }
-  }
-
-  @shifts.all_with_key(it => it.role, role).values().filter(shift => everyone.has(shift.person))
-}
-
-pub fn State.holder(self, everyone: Everyone, role: Name, now: Moment) -> Name? {
-  // A role has a holder whenever anyone is on duty in it, and the holder is on duty.
-  claim (result is not none) == @is_covered(everyone, role, now)
-  claim if result is some(person) { @is_rostered(everyone, person, role, now) }
-  claim every person: Name {
-    (result == person) == @is_holder(everyone, person, role, now)
-  }
-
-  roster.holder(@roster_around(role, now), everyone, now)
-}
-
-pub spec fn State.is_holder(
-  self,
-  everyone: Everyone,
-  person: Name,
-  role: Name,
-  now: Moment,
-) -> Bool {
-  any id: ShiftId {
-    @shifts.row(id)?.person == person and @holds_role(everyone, id, role, now)
-  }
-}
-
-// Of the shifts that staff the role now, this one began last, and in a tie it was added last.
-spec fn State.holds_role(self, everyone: Everyone, id: ShiftId, role: Name, now: Moment) -> Bool {
-  own = @shifts.row(id) else return false
-  staffs(own, everyone, role, now) and every other_id: ShiftId {
-    if @shifts.row(other_id) is some(other) and staffs(other, everyone, role, now) {
-      other.start < own.start or (other.start == own.start and other_id <= id)
-    }
-  }
 }
