@@ -182,14 +182,6 @@ spec fn View.ends_by(self, moment: Moment) -> Bool {
   @steady_until is some(change) and change <= moment
 }
 
-// Estimates how many rows the next look will read, without reading them. For a coordinator that
-// counts every shift, so that they rest between looks while a long roster is entered.
-pub fn View.rows_to_read(self, state: State, context: Context) -> Int {
-  if context.is_coordinator { return state.items.size() + state.shifts.size() }
-  largest_handover = @waiting.handovers.map((_, due) => due.size).max() else 0
-  state.items.count_by(it => it.owner, context.person) + largest_handover + @taken.size + @sent.size
-}
-
 // How long it is until time alone could bring news.
 pub fn View.stays_true_for(self, now: Moment) -> Duration {
   claim result <= 1m

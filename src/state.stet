@@ -64,6 +64,11 @@ pub State is store.Tables
 
 pub const database = saved_state.Database<State>.new()
 
+// Whether this is what the latest read of the database returned.
+pub spec fn is_saved_state(state: State) -> Bool {
+  last saved_state.Database<State>.state returned saved and identical(saved.value, state)
+}
+
 pub State is saved_state.Stored {
   // This runs after every change, and nothing is saved if a rule is broken.
   fn rules(before: State, after: State, edit tx: saved_state.Tx) {

@@ -1,6 +1,8 @@
 import system { FakeDisk, FakeEnv }
+import server/rules
+import ./commands
 import ./harness { at }
-import ./names { Name, ShiftId }
+import ./names { ShiftId }
 import ./roster { Shift }
 
 with Fs, Disk, FileInfo, FileControl = FakeDisk.new(), Env = FakeEnv.new()
