@@ -220,7 +220,7 @@ pub fn run(edit state: State, context: Context, command: Command) -> Text {
           and coverage.holder(old state, context.everyone, role, context.now) == context.person)
       and if succeeds {
         state.handovers.row(role) is some(list)
-          and list.items == handover.items_due(old state, role, context.person)
+          and list.items == handover.items_to_take_over(old state, role, context.person)
           and result == replies.handover_listing(
             list.id,
             mailbox.look_up(state, context.everyone, list.items, context.now),

@@ -9,7 +9,7 @@ import ./state { Handover, State }
 import ./takings
 
 // Returns the role's open items that were left with someone else, or with nobody.
-pub fn items_due(state: State, role: Name, holder: Name) -> List<ItemId> {
+pub fn items_to_take_over(state: State, role: Name, holder: Name) -> List<ItemId> {
   claim every id: ItemId {
     result.has(id)
       == (state.items.row(id) is some(item) and item.message.role == role and item.owner != holder)
@@ -45,7 +45,7 @@ pub fn prepare(
     state.handovers.row(role) == result
       and result.to == person
       and not result.is_confirmed
-      and result.items == items_due(old state, role, person)
+      and result.items == items_to_take_over(old state, role, person)
   }
 
   // A number that has been shown never comes to mean another list.
@@ -56,17 +56,17 @@ pub fn prepare(
   claim if succeeds and (old state).is_valid() { state.is_valid() }
 
   check_holder(state, everyone, person, role, now)
-  due = items_due(state, role, person)
+  ids = items_to_take_over(state, role, person)
 
   // A second look at an unchanged list, perhaps from another device, doesn't spoil the first.
   if state.handovers.get(role) is some(earlier)
       and earlier.to == person
-      and earlier.items == due
+      and earlier.items == ids
       and not earlier.is_confirmed {
     return earlier
   }
 
-  list = Handover { id: HandoverId(state.next_id(:handover)), to: person, items: due }
+  list = Handover { id: HandoverId(state.next_id(:handover)), to: person, items: ids }
   state.handovers.put(role, list)
   list
 }

@@ -26,8 +26,10 @@ pub data Item {
   takeover: Takeover? = none,
 }
 
-// An item's latest CONFIRM. A watcher who missed it can still tell from this that there was one,
-// and whether the due time changed before it or after.
+// An item's latest CONFIRM, for the notices to its sender and to its new owner. A watcher who
+// missed it can still tell from this that there was one, and whether the due time changed before it
+// or after. The next CONFIRM replaces it, and it doesn't say who lost the item. A `Taking` does
+// that.
 pub data Takeover { list: HandoverId, due_at: Moment? }
 
 // How a sender says when an item is due.

@@ -144,7 +144,7 @@ fn Model.chased(self, person: Name) -> List<Int> {
 fn Model.chase_line(self, id: Int) -> Text { "{@reasons(@items[id - 1]).join(",")} {@line(id)}" }
 
 // The items that a person should take over in a role.
-fn Model.due(self, person: Name, role: Str) -> List<Int> {
+fn Model.to_take_over(self, person: Name, role: Str) -> List<Int> {
   @open_ids(item => @holder(role) == person and item.role == role and item.owner != person)
 }
 
@@ -152,9 +152,9 @@ fn Model.due(self, person: Name, role: Str) -> List<Int> {
 fn Model.notices(self, earlier: Model, person: Name) -> List<Text> {
   var lines = List<Text>()
   for role in roles {
-    due = @due(person, role)
-    if due.any(id => not earlier.due(person, role).has(id)) {
-      lines.push("* HANDOVER {role} {due.size}")
+    ids = @to_take_over(person, role)
+    if ids.any(id => not earlier.to_take_over(person, role).has(id)) {
+      lines.push("* HANDOVER {role} {ids.size}")
     }
   }
 
@@ -164,7 +164,8 @@ fn Model.notices(self, earlier: Model, person: Name) -> List<Text> {
       continue
     }
 
-    if earlier.due(person, item.role).has(id) and item.confirmed_due_hour == item.due_hour {
+    if earlier.to_take_over(person, item.role).has(id)
+        and item.confirmed_due_hour == item.due_hour {
       continue
     }
 
@@ -224,7 +225,7 @@ fn Watcher.check_inbox_is_known(edit self, model: Model, lines: Str) {
   for line in lines.lines() {
     match line.words().list()[..] {
       ["*", "ITEM", id, ..] => _ = @heard_of.add(id.to_int() else panic("that isn't an ID"))
-      ["*", "HANDOVER", role, _] => @heard_of.extend(model.due(@person, role))
+      ["*", "HANDOVER", role, _] => @heard_of.extend(model.to_take_over(@person, role))
       ["*", "TAKEN" | "SENT" | "CHASE", ..] => {}
       else => panic("that isn't a notice")
     }
@@ -232,7 +233,7 @@ fn Watcher.check_inbox_is_known(edit self, model: Model, lines: Str) {
 
   inbox = model.inbox(@person)
   expect inbox.all(id => @heard_of.has(id))
-  concerns = inbox + roles.flat_map(role => model.due(@person, role))
+  concerns = inbox + roles.flat_map(role => model.to_take_over(@person, role))
   @heard_of.retain(id => concerns.has(id))
 }
 
@@ -383,15 +384,15 @@ fn Trial.prepare(edit self, role: Text) {
     return
   }
 
-  due = @model.due(person, role)
-  expect summaries(@ask(person, "HANDOVER {role}")) == @model.describe(due)
+  ids = @model.to_take_over(person, role)
+  expect summaries(@ask(person, "HANDOVER {role}")) == @model.describe(ids)
   if @model.lists.get(role) is some(list)
-      and list == ModelList { id: list.id, to: person, items: due } {
+      and list == ModelList { id: list.id, to: person, items: ids } {
     return
   }
 
   @model.list_count += 1
-  @model.lists[role] = ModelList { id: @model.list_count, to: person, items: due }
+  @model.lists[role] = ModelList { id: @model.list_count, to: person, items: ids }
 }
 
 fn Trial.confirm(edit self, role: Text) {
@@ -425,7 +426,7 @@ fn Trial.work_toward_takeover(edit self, role: Text) {
   holder = @model.holder(role) else return @add_shift(role, @model.hour)
   if @model.lists.get(role) is some(list) and list.to == holder and not list.is_confirmed {
     @confirm(role)
-  } else if not @model.due(holder, role).is_empty() {
+  } else if not @model.to_take_over(holder, role).is_empty() {
     @prepare(role)
   } else if @model.open_ids(item => item.role == role).is_empty() {
     @send(role)

@@ -17,31 +17,31 @@ const max_wait = 1m
 // What is waiting for a person to act on it.
 pub data Waiting {
   inbox: List<ItemId> = [],
-  handovers: Map<Name, List<ItemId>> = Map(),  // the items that are due, by role
+  handovers: Map<Name, List<ItemId>> = Map(),  // the items to take over, by role
   due_times: Map<ItemId, Moment?> = Map(),  // of the items in the inbox
   steady_until: Moment? = none,  // No shift in today's roles begins or ends before this.
 }
 
-spec fn Waiting.has_due(self, role: Name, id: ItemId) -> Bool {
-  @handovers.get(role) is some(due) and due.has(id)
+spec fn Waiting.has_in_handover(self, role: Name, id: ItemId) -> Bool {
+  @handovers.get(role) is some(left) and left.has(id)
 }
 
 // Whether it has the item, by itself or in a handover.
 spec fn Waiting.has(self, id: ItemId) -> Bool {
-  @inbox.has(id) or any role: Name { @has_due(role, id) }
+  @inbox.has(id) or any role: Name { @has_in_handover(role, id) }
 }
 
 fn Waiting.items(self) -> Set<ItemId> {
   claim every id: ItemId { result.has(id) == @has(id) }
 
   var ids = Set.of(@inbox)
-  for _, due in @handovers {
+  for _, left in @handovers {
     invariant every id: ItemId {
       ids.has(id)
-        == (@inbox.has(id) or any role: Name { not _rest.has(role) and @has_due(role, id) })
+        == (@inbox.has(id) or any role: Name { not _rest.has(role) and @has_in_handover(role, id) })
     }
 
-    ids.extend(due)
+    ids.extend(left)
   }
 
   ids
@@ -61,7 +61,7 @@ fn Waiting.misses_due_time(self, state: State, id: ItemId) -> Bool {
 }
 
 // Whether the item is this person's to take over.
-spec fn is_due(
+spec fn is_to_take_over(
   state: State,
   everyone: Everyone,
   person: Name,
@@ -85,14 +85,17 @@ spec fn Waiting.is_right_for(
 ) -> Bool {
   every id: ItemId {
     @inbox.has(id) == mailbox.is_in_inbox(state, everyone, person, id, now) and every role: Name {
-      @has_due(role, id) == is_due(state, everyone, person, role, id, now)
+      @has_in_handover(role, id) == is_to_take_over(state, everyone, person, role, id, now)
     }
   }
 }
 
 pub fn waiting_for(state: State, everyone: Everyone, person: Name, now: Moment) -> Waiting {
   claim result.is_right_for(state, everyone, person, now)
-  claim every role, due in result.handovers { due == handover.items_due(state, role, person) }
+  claim every role, left in result.handovers {
+    left == handover.items_to_take_over(state, role, person)
+  }
+
   claim every id: ItemId {
     result.due_times.has(id) == result.inbox.has(id)
       and if result.due_times.get(id) is some(due_at) { due_at == state.items.row(id)?.due_at }
@@ -111,8 +114,8 @@ pub fn waiting_for(state: State, everyone: Everyone, person: Name, now: Moment) 
   for at, role in roles {
     invariant every other: Name {
       every id: ItemId {
-        (handovers.get(other) is some(due) and due.has(id))
-          == (roles[..at].has(other) and is_due(state, everyone, person, other, id, now))
+        (handovers.get(other) is some(left) and left.has(id))
+          == (roles[..at].has(other) and is_to_take_over(state, everyone, person, other, id, now))
       }
     }
 
@@ -124,7 +127,7 @@ pub fn waiting_for(state: State, everyone: Everyone, person: Name, now: Moment) 
     }
 
     if coverage.holder(state, everyone, role, now) == person {
-      handovers[role] = handover.items_due(state, role, person)
+      handovers[role] = handover.items_to_take_over(state, role, person)
     }
 
     if coverage.steady_until(state, role, now) is some(change) {
@@ -192,12 +195,10 @@ pub fn View.stays_true_for(self, now: Moment) -> Duration {
   min(change - now, max_wait)
 }
 
-pub type Notice =
-  | handover(role: Name, count: Int)
-  | item(Listed)
-  | taken(Listed)
-  | sent(Listed)
-  | chase(Chased)
+pub type Notice = handover(role: Name, count: Int) | item(News, Listed) | chase(Chased)
+
+// What a notice with an item's line says of it. These are `* ITEM`, `* TAKEN` and `* SENT`.
+pub type News = in_inbox | taken | sent
 
 // Returns the notices that a watcher hasn't had yet, after what will then count as announced.
 pub fn catch_up(state: State, context: Context, announced: View) -> (View, List<Notice>) {
@@ -208,9 +209,8 @@ pub fn catch_up(state: State, context: Context, announced: View) -> (View, List<
   claim identical(result.0, view_for(state, context))
   claim every notice in result.1 {
     match notice {
-      :handover(role, count) => count == handover.items_due(state, role, person).size
-      :item(listed) | :taken(listed) | :sent(listed) =>
-        mailbox.is_true_to_state(state, everyone, listed, now)
+      :handover(role, count) => count == handover.items_to_take_over(state, role, person).size
+      :item(_, listed) => mailbox.is_true_to_state(state, everyone, listed, now)
       :chase(line) => chase.list(state, context).has(line)
     }
   }
@@ -219,7 +219,7 @@ pub fn catch_up(state: State, context: Context, announced: View) -> (View, List<
   // of it or its due time has changed. So one that they confirm from an announced handover brings
   // no more news.
   claim every id: ItemId {
-    announces_item(result.1, id)
+    announces_item(result.1, :in_inbox, id)
       == (mailbox.is_in_inbox(state, everyone, person, id, now)
         and (not known.has(id) or known.misses_due_time(state, id)))
   }
@@ -227,7 +227,8 @@ pub fn catch_up(state: State, context: Context, announced: View) -> (View, List<
   // A handover is announced exactly when it has an item that they haven't heard of.
   claim every role: Name {
     announces_handover(result.1, role) == any id: ItemId {
-      is_due(state, everyone, person, role, id, now) and not known.has_due(role, id)
+      is_to_take_over(state, everyone, person, role, id, now)
+        and not known.has_in_handover(role, id)
     }
   }
 
@@ -242,8 +243,9 @@ pub fn catch_up(state: State, context: Context, announced: View) -> (View, List<
 
   claim every id: ItemId {
     if result.0.waiting.has(id) and not known.has(id) {
-      announces_item(result.1, id) or any role: Name {
-        announces_handover(result.1, role) and is_due(state, everyone, person, role, id, now)
+      announces_item(result.1, :in_inbox, id) or any role: Name {
+        announces_handover(result.1, role)
+          and is_to_take_over(state, everyone, person, role, id, now)
       }
     }
   }
@@ -251,7 +253,7 @@ pub fn catch_up(state: State, context: Context, announced: View) -> (View, List<
   // **Rule 8.** A watcher is told of exactly the items that were taken from them since the last
   // look, unless they've been forgotten.
   claim every id: ItemId {
-    announces_taken(result.1, id)
+    announces_item(result.1, :taken, id)
       == (state.takings.row((person, id)) is some(taking)
         and announced.taken.get(id) != taking
         and mailbox.is_stored(state, id))
@@ -259,7 +261,7 @@ pub fn catch_up(state: State, context: Context, announced: View) -> (View, List<
 
   // A sender is told of exactly those of their items that have got further since the last look.
   claim every id: ItemId {
-    announces_sent(result.1, id)
+    announces_item(result.1, :sent, id)
       == (mailbox.is_from(state, person, id)
         and progress.of(state, id) != (announced.sent.get(id) else Progress {}))
   }
@@ -279,20 +281,22 @@ pub fn catch_up(state: State, context: Context, announced: View) -> (View, List<
   }
 
   view = view_for(state, context)
-  found = new_handovers(announced.waiting, view.waiting)
-    + new_items(state, context.everyone, announced.waiting, view.waiting, context.now)
-    + taken_notices(state, context, takings.between(announced.taken, view.taken))
-    + sent_notices(state, context, progress.advanced(announced.sent, view.sent))
-    + new_chases(announced.chased, view.chased)
+  found = handover_notices(announced.waiting, view.waiting)
+    + item_notices(state, context, :in_inbox, new_in_inbox(state, announced.waiting, view.waiting))
+    + item_notices(state, context, :taken, takings.between(announced.taken, view.taken))
+    + item_notices(state, context, :sent, progress.advanced(announced.sent, view.sent))
+    + chase_notices(announced.chased, view.chased)
   (view, found)
 }
 
-spec fn announces_taken(notices: [Notice], id: ItemId) -> Bool {
-  any notice in notices { notice is :taken(listed) and listed.id == id }
+spec fn announces_handover(notices: [Notice], role: Name) -> Bool {
+  any notice in notices { notice is :handover(named, _) and named == role }
 }
 
-spec fn announces_sent(notices: [Notice], id: ItemId) -> Bool {
-  any notice in notices { notice is :sent(listed) and listed.id == id }
+spec fn announces_item(notices: [Notice], news: News, id: ItemId) -> Bool {
+  any notice in notices {
+    notice is :item(given, listed) and given == news and listed.id == id
+  }
 }
 
 spec fn announces_reason(notices: [Notice], id: ItemId, reason: Reason) -> Bool {
@@ -305,84 +309,53 @@ spec fn has_new_reason(line: Chased, earlier: [Chased]) -> Bool {
   any reason in line.reasons { not chase.gives_reason(earlier, line.listed.id, reason) }
 }
 
-spec fn announces_item(notices: [Notice], id: ItemId) -> Bool {
-  any notice in notices { notice is :item(listed) and listed.id == id }
-}
-
-spec fn announces_handover(notices: [Notice], role: Name) -> Bool {
-  any notice in notices { notice is :handover(named, _) and named == role }
-}
-
-fn new_handovers(announced: Waiting, waiting: Waiting) -> List<Notice> {
+fn handover_notices(announced: Waiting, waiting: Waiting) -> List<Notice> {
   claim every notice in result {
     notice is :handover(role, count) and waiting.handovers.get(role)?.size == count
   }
 
   claim every role: Name {
     announces_handover(result, role) == any id: ItemId {
-      waiting.has_due(role, id) and not announced.has_due(role, id)
+      waiting.has_in_handover(role, id) and not announced.has_in_handover(role, id)
     }
   }
 
   var found = List<Notice>()
-  for role, due in waiting.handovers {
+  for role, left in waiting.handovers {
     known = Set.of(announced.handovers.get(role) else [])
-    if due.any(id => not known.has(id)) { found.push(:handover(role, due.size)) }
+    if left.any(id => not known.has(id)) { found.push(:handover(role, left.size)) }
   }
 
   found
 }
 
-fn new_items(
-  state: State,
-  everyone: Everyone,
-  announced: Waiting,
-  waiting: Waiting,
-  now: Moment,
-) -> List<Notice> {
-  claim every notice in result {
-    notice is :item(listed) and mailbox.is_true_to_state(state, everyone, listed, now)
-  }
-
+// Returns the items in the inbox that haven't been announced, or not with their present due time.
+fn new_in_inbox(state: State, announced: Waiting, waiting: Waiting) -> List<ItemId> {
   claim every id: ItemId {
-    announces_item(result, id)
-      == (waiting.inbox.has(id)
-        and (not announced.has(id) or announced.misses_due_time(state, id))
-        and mailbox.is_stored(state, id))
+    result.has(id)
+      == (waiting.inbox.has(id) and (not announced.has(id) or announced.misses_due_time(state, id)))
   }
 
   known = announced.items()
-  ids = waiting.inbox.filter(id => not known.has(id) or announced.misses_due_time(state, id))
-  mailbox.look_up(state, everyone, ids, now).map(listed => Notice.item(listed))
+  waiting.inbox.filter(id => not known.has(id) or announced.misses_due_time(state, id))
 }
 
-fn taken_notices(state: State, context: Context, ids: [ItemId]) -> List<Notice> {
+fn item_notices(state: State, context: Context, news: News, ids: [ItemId]) -> List<Notice> {
   claim every notice in result {
-    notice is :taken(listed)
+    notice is :item(given, listed)
+      and given == news
       and mailbox.is_true_to_state(state, context.everyone, listed, context.now)
   }
 
   claim every id: ItemId {
-    announces_taken(result, id) == (ids.has(id) and mailbox.is_stored(state, id))
+    announces_item(result, news, id) == (ids.has(id) and mailbox.is_stored(state, id))
   }
 
-  mailbox.look_up(state, context.everyone, ids, context.now).map(listed => Notice.taken(listed))
+  mailbox.look_up(state, context.everyone, ids, context.now)
+    .map(listed => Notice.item(news, listed))
 }
 
-fn sent_notices(state: State, context: Context, ids: [ItemId]) -> List<Notice> {
-  claim every notice in result {
-    notice is :sent(listed)
-      and mailbox.is_true_to_state(state, context.everyone, listed, context.now)
-  }
-
-  claim every id: ItemId {
-    announces_sent(result, id) == (ids.has(id) and mailbox.is_stored(state, id))
-  }
-
-  mailbox.look_up(state, context.everyone, ids, context.now).map(listed => Notice.sent(listed))
-}
-
-fn new_chases(announced: [Chased], chased: [Chased]) -> List<Notice> {
+fn chase_notices(announced: [Chased], chased: [Chased]) -> List<Notice> {
   claim every notice in result {
     notice is :chase(line) and chased.has(line) and has_new_reason(line, announced)
   }
@@ -425,7 +398,7 @@ pub proof fn no_item_waits_unseen(
   require state.items.row(id) == item
   claim if coverage.holder(state, everyone, item.message.role, now) == holder
       and waiting_for(state, everyone, holder, now) returns waiting {
-    waiting.inbox.has(id) or waiting.has_due(item.message.role, id)
+    waiting.inbox.has(id) or waiting.has_in_handover(item.message.role, id)
   }
 }
 

@@ -87,7 +87,7 @@ test "notices that come together are in the order HANDOVER, ITEM, SENT, CHASE" {
     """
 }
 
-// The person, who holds the role from this time of day, confirms all that's due to them.
+// The person, who holds the role from this time of day, confirms all that was left for them.
 fn take_over(edit hospital: Hospital, person: Name, clock: Str) {
   hospital.set_clock(clock)
   reply = hospital.ask(person, "HANDOVER pharmacist")

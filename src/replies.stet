@@ -3,7 +3,7 @@ import time
 import ./chase { Chased, Reason }
 import ./items { Duty, Listed, Status }
 import ./names { HandoverId, ItemId, Name, ShiftId }
-import ./notices { Notice }
+import ./notices { News, Notice }
 import ./roster { Gap, Shift }
 
 pub fn listing(lines: [Text]) -> Text { with_lines("OK {lines.size}", lines) }
@@ -58,11 +58,15 @@ pub fn notice_lines(notices: [Notice]) -> Text {
 fn notice_line(notice: Notice) -> Text {
   match notice {
     :handover(role, count) => "* HANDOVER {role} {count}\n"
-    :item(listed) => "* ITEM {item_line(listed)}\n"
-    :taken(listed) => "* TAKEN {item_line(listed)}\n"
-    :sent(listed) => "* SENT {item_line(listed)}\n"
+    :item(news, listed) => "* {news_word(news)} {item_line(listed)}\n"
     :chase(line) => "* CHASE {chase_line(line)}\n"
   }
+}
+
+table news_word(news: News) -> Str {
+  :in_inbox => "ITEM"
+  :taken    => "TAKEN"
+  :sent     => "SENT"
 }
 
 pub fn role_line(role: Name, holder: Name?) -> Text { "{role} {person_word(holder)}" }

@@ -16,7 +16,9 @@ pub data Entry { kind: Kind }
 // A role's latest handover list.
 pub data Handover { id: HandoverId, to: Name, items: List<ItemId>, is_confirmed: Bool = false }
 
-// How often a CONFIRM has taken one item out of one person's inbox. It's kept as long as the item.
+// How often a CONFIRM has taken one item out of one person's inbox, for that person's `* TAKEN`.
+// Unlike the item's own `Takeover`, it outlasts later CONFIRMs, being kept as long as the item, and
+// a CONFIRM of an uncovered item makes none.
 pub data Taking { times: Int }
 
 pub data Counter { last: Int }

@@ -86,7 +86,7 @@ test "a watcher is told of items that another device confirmed before the handov
 // ## Items that come back
 
 // Ann watches from 08:00. She's offered two items at 09:00, and accepts just the first.
-fn with_ann_due_back(scenario: fn()) {
+fn with_ann_coming_back(scenario: fn()) {
   shifts = [
     ("pharmacist", "ann", "08:00", "16:00"),
     ("pharmacist", "bob", "16:00", "20:00"),
@@ -113,7 +113,7 @@ const returned_items: Text = """
   """
 
 test "a watcher is told of the items that come back to them, whether or not they're accepted" {
-  with_ann_due_back(() => {
+  with_ann_coming_back(() => {
     reach("16:00")
     expect receive("ann") == ""
     reach("20:00")
@@ -124,7 +124,7 @@ test "a watcher is told of the items that come back to them, whether or not they
 }
 
 test "WATCH begins with the items that came back while the client was away" {
-  with_ann_due_back(() => {
+  with_ann_coming_back(() => {
     reach("16:00")
     scenarios.close("ann")
     reach("20:30")
@@ -136,7 +136,7 @@ test "WATCH begins with the items that came back while the client was away" {
 }
 
 test "items that were announced in a handover don't come back as notices of their own" {
-  with_ann_due_back(() => {
+  with_ann_coming_back(() => {
     expect send_at("15:00", "bob", "WATCH") == "OK"
     reach("16:00")
     expect receive("bob") == "* HANDOVER pharmacist 2"
