@@ -203,4 +203,4 @@ Replies and notices are also compared with a plain model on random histories, in
 Nothing can stop a coordinator from putting a patient's name in the catalog or using it for a role, and removing it doesn't erase it from the disk.
 
 ## The code
-In src/, main, talk, watching and pace handle connections, staff signs people in, protocol and replies read and write lines, and commands carries them out. The rules are in roster, scheduling, coverage, catalog, mailbox, handover, chase, progress, takings and notices. state has the stored tables, and shift_index files shifts by day. src/scenes/ has the tests of the whole server, src/model.tests has the plain model, and test/before-due-times/ and test/before-targets/ have data that older builds saved. NOTES.md has the rules.
+In src/, main, talk, watching and pace handle connections, staff signs people in, protocol and replies read and write lines, and commands carries them out, as promises says. The rules are in roster, scheduling, coverage, catalog, mailbox, handover, chase, progress, takings and notices. state has the stored tables, and shift_index files shifts by day. src/scenes/ has the tests of the whole server, src/model.tests has the plain model, and test/before-due-times/ and test/before-targets/ have data that older builds saved. NOTES.md has the rules.

@@ -1,10 +1,11 @@
 // The wording of replies. README.md describes each kind of line.
 import time
 import ./chase { Chased, Reason }
-import ./items { Duty, Listed, Status }
+import ./items { Duty, Listed, Minutes, Status }
 import ./names { HandoverId, ItemId, Name, ShiftId }
 import ./notices { News, Notice }
 import ./roster { Gap, Shift }
+import ./state { Kind }
 
 pub fn listing(lines: [Text]) -> Text { with_lines("OK {lines.size}", lines) }
 
@@ -70,6 +71,10 @@ table news_word(news: News) -> Str {
 }
 
 pub fn role_line(role: Name, holder: Name?) -> Text { "{role} {person_word(holder)}" }
+
+pub fn target_line(role: Name, minutes: Minutes) -> Text { "{role} {minutes}" }
+
+pub fn entry_line(name: Name, kind: Kind) -> Text { "{kind.name} {name}" }
 
 pub fn shift_line(id: ShiftId, shift: Shift) -> Text {
   "{id} {shift.person} {time_word(shift.start)} {time_word(shift.end)}"
