@@ -31,7 +31,7 @@ These are the ones that neither SPEC.md nor README.md gives.
 - A sender can't have two open items with the same role and words. The second is refused as a `duplicate`.
 - SEND is refused for its role, its catalog names, being a `duplicate`, `bad_due` and `full`, in that order. DUE is refused for `no_such_item` or `already_completed`, whoever asks, then `not_sender`, and then `bad_due`.
 - Removing a catalog entry leaves the items that name it as they are.
-- The wait before an item is `unanswered` follows the due time as it is now. So moving the due time can bring that reason or take it away.
+- The wait before an item is `unanswered` counts from the sent-at that its line shows, and follows the due time as it is now. So moving the due time can bring that reason or take it away.
 
 ### Handovers
 - A person's items are theirs whenever they're on duty in the role, with no confirmation, until someone else takes them over. That holds if they work on into another shift, come back for a later one, or are put back in TOKENS after leaving.
